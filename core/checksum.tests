@@ -1,0 +1,24 @@
+import random
+import ./plain
+
+test "a block's sum is the plain CRC, wherever the block is split" {
+  var rng = random.new(1)
+  block = rng.bytes(each(0, 1, 15, 16, 63, 64, 255, 256, 1000, 4096))
+  cut = rng.below(block.size + 1)
+  expect block_sum(block) == plain.block_sum(block)
+  expect extend_sum(block_sum(block[..cut]), block[cut..]) == plain.block_sum(block)
+}
+
+test "runs of one byte have a different sum for each length" {
+  run = List<u8>.filled(100, each(0, 255))
+  expect Set.of(List.filled_by(100, size => block_sum(run[..size]))).size == 100
+}
+
+fn with_own_crc(page: [u8]) -> List<u8> { concat([page, crc.crc64(0, page).le_bytes()]) }
+
+test "pages that end in their own CRC-64 are told apart" {
+  before = with_own_crc("balance: 10")
+  after = with_own_crc("balance: 99")
+  expect crc.crc64(0, before) == crc.crc64(0, after)
+  expect block_sum(before) != block_sum(after)
+}
