@@ -1,0 +1,55 @@
+import ./plain
+
+fn numbered(count: Size) -> List<u64> { List.filled_by(count, block => u64(block)) }
+
+fn sums_of(block_sums: [u64]) -> Sums {
+  var sums = Sums.new(block_sums.size)
+  if not block_sums.is_empty() {
+    sums.set_blocks(0, block_sums.size, block => block_sums[block])
+  }
+
+  sums.refresh()
+  sums
+}
+
+fn Sums.damage(edit self, node: Node) { @bytes[@offset(node.level, node.index)] ^= 1 }
+
+test top_level {
+  0       => 1
+  16      => 1
+  17      => 2
+  256     => 2
+  257     => 3
+  1 << 56 => 14
+}
+
+test "the top sum is the plain tree's, on both sides of each new level" {
+  blocks = numbered(each(0, 1, 2, 15, 16, 17, 255, 256, 257, 4095, 4096, 4097))
+  expect sums_of(blocks).top_sum() == plain.top_sum(blocks)
+}
+
+test "the array has no gaps" {
+  expect sums_of(numbered(300)).bytes.size == 8 * (300 + 19 + 2 + 1)
+}
+
+test "swapping two cousins changes the top sum" {
+  var swapped = numbered(256)
+  swapped.swap(1, 16)
+  expect sums_of(swapped).top_sum() != sums_of(numbered(256)).top_sum()
+}
+
+test "nodes change only at a refresh, and only on the marked paths" {
+  var blocks = numbered(1000), sums = sums_of(blocks)
+  far_away = Node { level: 1, index: 50 }
+  sums.damage(far_away)
+  nodes = copy sums.bytes[sums.starts[1]..]
+
+  blocks[250..260].fill(7)
+  sums.set_blocks(250, 260, _ => 7)
+  expect sums.needs_refresh() and sums.bytes[sums.starts[1]..] == nodes
+  expect sums.damage_above(250, 260) is none
+
+  sums.refresh()
+  expect sums.top_sum() == plain.top_sum(blocks)
+  expect sums.damage_above(0, 1000) == far_away
+}
