@@ -18,11 +18,12 @@ pub type Sums {
   pub readonly block_count: Size,
 
   // Every sum, level after level from the bottom. They're bytes so that siblings can be hashed
-  // where they lie.
+  // where they lie. Each level may be followed by room to grow.
   bytes: List<u8>,
   starts: Starts,
 
-  // For each level, the nodes that wait for a refresh. A stale node's parent is stale too.
+  // For each level, the nodes that wait for a refresh. A stale node's parent is stale too. A node
+  // that's been cut off may keep its mark, since it would need one if it came back.
   stale: List<BitSet>,
 }
 
@@ -51,18 +52,13 @@ fn layout(block_count: Size) -> Starts {
   starts
 }
 
-// Every node starts out stale, and the caller has to set every block's sum.
-pub fn Sums.new(block_count: Size) -> Sums {
-  starts = layout(block_count)
-  var sums = Sums {
-    block_count,
-    bytes: List.filled(starts[max_level + 1], u8(0)),
-    starts,
+pub fn Sums.new() -> Sums {
+  Sums {
+    block_count: 0,
+    bytes: checksum.node_sum(1, []).le_bytes().list(),
+    starts: layout(0),
     stale: List.filled(max_level + 1, BitSet.new()),
   }
-
-  sums.mark_paths(0, max(block_count, 1))
-  sums
 }
 
 fn Sums.offset(self, level: Level, index: Size) -> Int { @starts[level] + sum_size * index }
@@ -148,4 +144,48 @@ fn Sums.refresh_node(edit self, node: Node) {
 
   @bytes.store_le64(@offset(node.level, node.index), @sum_of_children(node))
   @stale[node.level].remove(node.index)
+}
+
+// Adds or drops blocks at the end, and marks the paths that this changes. Those can include the
+// path of the last block that's kept, so ask `damage_above` about it first. The caller has to set
+// the sums of new blocks.
+pub fn Sums.resize(edit self, block_count: Size) {
+  if block_count == @block_count { return }
+
+  before = @block_count
+  if block_count > @room() { @move_levels(max(block_count, @room() + @room() / 2)) }
+  @block_count = block_count
+  if block_count < @room() / 4 { @shrink_to_fit() }
+
+  // A tree with no blocks still has the node above block 0.
+  end = max(block_count, 1)
+  @mark_paths(min(before, end - 1), end)
+}
+
+pub fn Sums.shrink_to_fit(edit self) {
+  @move_levels(@block_count)
+  @bytes.shrink_to_fit()
+}
+
+// How many blocks the array has room for.
+fn Sums.room(self) -> Size { @starts[1] / sum_size }
+
+// Lays the array out for `room` blocks. Level 0, which is nearly all of it, stays in place.
+fn Sums.move_levels(edit self, room: Size) {
+  require room >= @block_count
+
+  nodes = List.filled_by(top_level(@block_count), below => copy @level_bytes(below + 1))
+  @bytes.truncate(@offset(0, @block_count))
+  @starts = layout(room)
+  @bytes.reserve_exact(@starts[max_level + 1] - @bytes.size)
+  for below, sums in nodes {
+    @bytes.grow_to(@starts[below + 1], 0)
+    @bytes.extend(sums)
+  }
+
+  @bytes.grow_to(@starts[max_level + 1], 0)
+}
+
+fn Sums.level_bytes(self, level: Level) -> [u8] {
+  @bytes[@offset(level, 0)..@offset(level, width(@block_count, level))]
 }

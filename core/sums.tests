@@ -3,7 +3,8 @@ import ./plain
 fn numbered(count: Size) -> List<u64> { List.filled_by(count, block => u64(block)) }
 
 fn sums_of(block_sums: [u64]) -> Sums {
-  var sums = Sums.new(block_sums.size)
+  var sums = Sums.new()
+  sums.resize(block_sums.size)
   if not block_sums.is_empty() {
     sums.set_blocks(0, block_sums.size, block => block_sums[block])
   }
@@ -52,4 +53,36 @@ test "nodes change only at a refresh, and only on the marked paths" {
   sums.refresh()
   expect sums.top_sum() == plain.top_sum(blocks)
   expect sums.damage_above(0, 1000) == far_away
+}
+
+fn any_count() -> Size { each(0, 1, 16, 17, 32, 256, 257, 300) }
+
+test "any two resizes give the plain tree, with or without a refresh between them" {
+  var blocks = numbered(any_count()), sums = sums_of(blocks)
+  refreshes_between = each(false, true)
+  for round in 1..=2 {
+    before = blocks.size
+    count = any_count()
+    blocks.truncate(count)
+    blocks.grow_to(count, u64(round))
+    sums.resize(count)
+    if count > before { sums.set_blocks(before, count, _ => u64(round)) }
+    expect count == 0 or sums.damage_above(0, count) is none
+    if refreshes_between { sums.refresh() }
+  }
+
+  sums.refresh()
+  expect sums.top_sum() == plain.top_sum(blocks)
+}
+
+test "growing a block at a time seldom moves the levels, and a deep cut gives the room back" {
+  var sums = Sums.new(), rooms = Set<Size>()
+  for count in 1..=10_000 {
+    sums.resize(count)
+    rooms.add(sums.room())
+  }
+
+  expect rooms.size < 30
+  sums.resize(10)
+  expect sums.bytes.size == 8 * 11
 }
