@@ -1,0 +1,30 @@
+// What the tree needs of a file.
+
+part of sumtree
+
+// Bytes that can be read at any offset.
+pub trait Source {
+  type Failure
+
+  // Fills `into`, and returns how many bytes it read. That's fewer only at the end of the file.
+  read_at(self, at: Size, edit into: [u8]) -> Size fails Self.Failure
+}
+
+pub io.File is Source {
+  fn read_at(self, at: Size, edit into: [u8]) -> Size fails io.Error uses files.read {
+    @read_at(at, edit into)
+  }
+}
+
+// A file that's held in memory.
+pub data Memory { bytes: List<u8> = [] }
+
+pub Memory is Source {
+  fn read_at(self, at: Size, edit into: [u8]) -> Size {
+    if at >= @bytes.size { return 0 }
+
+    found = @bytes[at..].first_items(into.size)
+    into[..found.size].copy_from(found)
+    found.size
+  }
+}
