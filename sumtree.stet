@@ -8,7 +8,7 @@ import io
 import ./core/checksum
 import ./core/sums { Sums }
 
-part storage
+part reading, storage
 
 pub type BlockSize = Size where it >= 1
 
