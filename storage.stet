@@ -10,10 +10,20 @@ pub trait Source {
   read_at(self, at: Size, edit into: [u8]) -> Size fails Self.Failure
 }
 
+// Bytes that can also be changed.
+pub trait Storage: Source {
+  // Grows the file if it has to. A failed call may have written a part of `data`.
+  write_at(edit self, at: Size, data: [u8]) fails Self.Failure
+}
+
 pub io.File is Source {
   fn read_at(self, at: Size, edit into: [u8]) -> Size fails io.Error uses files.read {
     @read_at(at, edit into)
   }
+}
+
+pub io.File is Storage {
+  fn write_at(edit self, at: Size, data: [u8]) fails io.Error uses files { @write_at(at, data) }
 }
 
 // A file that's held in memory.
@@ -26,5 +36,12 @@ pub Memory is Source {
     found = @bytes[at..].first_items(into.size)
     into[..found.size].copy_from(found)
     found.size
+  }
+}
+
+pub Memory is Storage {
+  fn write_at(edit self, at: Size, data: [u8]) {
+    @bytes.grow_to(at + data.size, 0)
+    @bytes[at..at + data.size].copy_from(data)
   }
 }

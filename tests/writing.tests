@@ -1,0 +1,94 @@
+import sumtree { Damage, Memory, NeedsRefresh, OutOfRange, Source, Storage, Tree }
+import ../core/plain
+import ./samples { noise, noisy_file }
+
+test "every write reads back at once, and gives the plain root after a refresh" {
+  before = noisy_file(each(47, 48))
+  built = Tree.build(before, 3)
+  for at in 0..=built.size {
+    for size in [0, 1, 2, 3, 4, 7, 50] {
+      var file = copy before, tree = copy built
+      data = noise(size, seed: 2)
+      expected = concat([before.bytes[..at], data, before.bytes[min(at + size, built.size)..]])
+      tree.write(edit file, at, data)
+      expect file.bytes == expected and tree.read(file, 0, tree.size) == expected
+      expect tree.needs_refresh() == (size > 0)
+      expect tree.refresh() == plain.root(expected, 3)
+    }
+  }
+}
+
+test "an outdated root is never given out" {
+  var file = Memory {}, tree = Tree.new()
+  tree.append(edit file, "news")
+  expect tree.root() fails NeedsRefresh {}
+  root = tree.refresh()
+  expect tree.root() == root
+}
+
+test "a write can't start outside the file" {
+  var file = noisy_file(10), tree = Tree.build(file, 4)
+  at = each(-1, 11, Int.max_value())
+  expect tree.write(edit file, at, "x") fails OutOfRange { at, size: 1, file_size: 10 }
+  expect file == noisy_file(10)
+}
+
+test "a write that would keep part of a damaged block is refused, and a whole one mends it" {
+  var file = noisy_file(22), tree = Tree.build(file, 4)
+  file.bytes[9] ^= 1
+  file.bytes[21] ^= 1
+  damaged = copy file
+  (at, size) = each((8, 1), (10, 1), (11, 1), (4, 5), (10, 6))
+  expect tree.write(edit file, at, noise(size)) fails Damage.block(2)
+  expect file == damaged and not tree.needs_refresh()
+
+  tree.write(edit file, 8, "good")
+  tree.write(edit file, 20, "ok")
+  expect tree.refresh() == plain.root(file.bytes, 4)
+}
+
+test "an append leaves a damaged last block damaged" {
+  var file = noisy_file(6), tree = Tree.build(file, 4)
+  file.bytes[5] ^= 1
+  tree.append(edit file, "abcd")
+  tree.refresh()
+  expect tree.read(file, 5, 1) fails Damage.block(1)
+  expect tree.read(file, 8, 2) == "cd".bytes
+}
+
+test "a write that the disk lost is noticed, before and after the refresh" {
+  var file = noisy_file(20), tree = Tree.build(file, 4)
+  tree.write(edit file, 13, "x")
+  if each(false, true) { tree.refresh() }
+  expect tree.read(noisy_file(20), 0, 20) fails Damage.block(3)
+}
+
+// A file whose next write stops after so many bytes.
+data Tearing { file: Memory, stops_after: Size? }
+data Torn {}
+
+Tearing is Source {
+  fn read_at(self, at: Size, edit into: [u8]) -> Size fails Torn { @file.read_at(at, edit into) }
+}
+
+Tearing is Storage {
+  fn write_at(edit self, at: Size, data: [u8]) fails Torn {
+    count = @stops_after.take() else return @file.write_at(at, data)
+    @file.write_at(at, data.first_items(count))
+    fail Torn {}
+  }
+}
+
+test "a torn write spares the bytes beside it, and can be repeated" {
+  before = noisy_file(22)
+  var disk = Tearing { file: before, stops_after: each(0..=9) }, tree = Tree.build(before, 4)
+  at = each(2, 4, 18, 22)
+  end = min(at + 9, 22)
+  expect tree.write(edit disk, at, "new bytes") fails Torn {}
+  expect tree.read(disk, 0, at) == before.bytes[..at]
+  expect tree.read(disk, end, 22 - end) == before.bytes[end..]
+
+  tree.write(edit disk, at, "new bytes")
+  expect disk.file.bytes == concat([before.bytes[..at], "new bytes", before.bytes[end..]])
+  expect tree.refresh() == plain.root(disk.file.bytes, 4)
+}

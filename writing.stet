@@ -1,0 +1,68 @@
+// Changes to the file. Each sums its blocks at once, from the caller's bytes, and leaves the nodes
+// above them to the next refresh. Whatever a change will take on trust is checked first, and the
+// tree changes last, so a failure leaves the tree as it was.
+
+part of sumtree
+
+// Writes `data` at offset `at`. It may run past the end of the file, but can't start past it.
+//
+// A block that's only partly replaced has to pass its check. One that's wholly replaced isn't read,
+// so that's the way to mend it. If the file fails, a block in the range may read as damaged until
+// the write is repeated.
+pub fn Tree.write<S: Storage>(edit self, edit file: S, at: Int, data: [u8])
+    fails Damage | OutOfRange | S.Failure {
+  claim if fails { identical(self, old self) } else { @size == max(old @size, at + data.size) }
+
+  if not 0 <= at <= @size { fail OutOfRange { at, size: data.size, file_size: @size } }
+  if at == @size { return @append(edit file, data) }
+  if data.is_empty() { return }
+
+  data_end = at + data.size
+  (first, end) = @blocks_of(at, data_end)
+  @check_paths(first, min(end, @block_count()))  // New blocks have no paths yet.
+
+  // These are the old first and last blocks, or empty if the write keeps nothing of them.
+  head_start = first * @block_size
+  tail_start = (end - 1) * @block_size
+  keeps_tail = data_end < min(end * @block_size, @size)
+  var head = List<u8>(), tail = List<u8>()
+  if at > head_start or (keeps_tail and first == end - 1) {
+    @read_blocks(file, first, first + 1, edit head)
+  }
+
+  if keeps_tail and first < end - 1 { @read_blocks(file, end - 1, end, edit tail) }
+
+  file.write_at(at, data) catch failure {
+    // A torn edge block would fail its check when the write is repeated, and the bytes beside the
+    // range would be lost with it. If this fails too, the first failure is the one to report.
+    if not head.is_empty() {
+      file.write_at(head_start, head) catch _ {}
+    }
+
+    if not tail.is_empty() {
+      file.write_at(tail_start, tail) catch _ {}
+    }
+
+    fail failure
+  }
+
+  last = if first == end - 1 { head[..] } else { tail[..] }
+  after = if keeps_tail { last[data_end - tail_start..] } else { [] }
+  @record(at, data, checksum.block_sum(head[..at - head_start]), after)
+}
+
+// Adds `data` to the end of the file, without reading any of it.
+pub fn Tree.append<S: Storage>(edit self, edit file: S, data: [u8]) fails Damage | S.Failure {
+  claim if fails { identical(self, old self) } else { @size == old @size + data.size }
+
+  if data.is_empty() { return }
+
+  @check_last_path(@block_count())
+  file.write_at(@size, data)
+  @record_append(data)
+}
+
+// A change of size marks the path of the last block that's kept.
+fn Tree.check_last_path(self, kept_blocks: Size) fails Damage {
+  if kept_blocks > 0 { @check_paths(kept_blocks - 1, kept_blocks) }
+}
