@@ -14,6 +14,9 @@ pub trait Source {
 pub trait Storage: Source {
   // Grows the file if it has to. A failed call may have written a part of `data`.
   write_at(edit self, at: Size, data: [u8]) fails Self.Failure
+
+  // Cuts the file to `size` bytes, or extends it with zeros.
+  resize(edit self, size: Size) fails Self.Failure
 }
 
 pub io.File is Source {
@@ -24,6 +27,7 @@ pub io.File is Source {
 
 pub io.File is Storage {
   fn write_at(edit self, at: Size, data: [u8]) fails io.Error uses files { @write_at(at, data) }
+  fn resize(edit self, size: Size) fails io.Error uses files { @resize(size) }
 }
 
 // A file that's held in memory.
@@ -43,5 +47,10 @@ pub Memory is Storage {
   fn write_at(edit self, at: Size, data: [u8]) {
     @bytes.grow_to(at + data.size, 0)
     @bytes[at..at + data.size].copy_from(data)
+  }
+
+  fn resize(edit self, size: Size) {
+    @bytes.truncate(size)
+    @bytes.grow_to(size, 0)
   }
 }

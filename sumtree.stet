@@ -14,6 +14,8 @@ pub type BlockSize = Size where it >= 1
 
 pub const default_block_size: BlockSize = 4096
 
+const max_file_size = 1 << 56  // This is the largest Size.
+
 // A long range is read in pieces of about this size, which are still in the cache when they're
 // summed.
 const piece_size = 256 * 1024
@@ -39,7 +41,7 @@ pub fn Tree.build<S: Source>(file: S, block_size: BlockSize = default_block_size
   var tree = Tree.new(block_size), piece = List.filled(piece_size, u8(0))
   loop {
     count = file.read_at(tree.size, edit piece)
-    if count > 0 { tree.record_append(piece[..count]) }
+    tree.record_append(piece[..count])
     if count < piece.size { break }
   }
 
@@ -78,6 +80,8 @@ fn Tree.blocks_of(self, start: Size, end: Size) -> (Size, Size) {
 // The last block's sum is carried on, so its old bytes aren't needed, and any damage to them will
 // still show.
 fn Tree.record_append(edit self, data: [u8]) {
+  if data.is_empty() { return }
+
   is_partial = @size % @block_size != 0
   sum_before = if is_partial { @sums.block_sum(@block_count() - 1) } else { checksum.empty_sum }
   @record(@size, data, sum_before, [])

@@ -62,6 +62,58 @@ pub fn Tree.append<S: Storage>(edit self, edit file: S, data: [u8]) fails Damage
   @record_append(data)
 }
 
+// Cuts the file to `size` bytes. If that splits a block, the block has to pass its check.
+pub fn Tree.truncate<S: Storage>(edit self, edit file: S, size: Int)
+    fails Damage | OutOfRange | S.Failure {
+  claim if fails { identical(self, old self) } else { @size == size }
+
+  @check_range(0, size)
+  kept_blocks = size.ceil_div(@block_size)
+  @check_last_path(kept_blocks)
+
+  splits_block = size < @size and size % @block_size != 0
+  var last = List<u8>()
+  if splits_block { @read_blocks(file, kept_blocks - 1, kept_blocks, edit last) }
+
+  file.resize(size)
+  @size = size
+  @sums.resize(kept_blocks)
+  if splits_block {
+    sum = checksum.block_sum(last[..size % @block_size])
+    @sums.set_blocks(kept_blocks - 1, kept_blocks, _ => sum)
+  }
+}
+
+// Adds `count` zeros to the end of the file by resizing it, so a sparse file stays sparse.
+pub fn Tree.append_zeros<S: Storage>(edit self, edit file: S, count: Int)
+    fails Damage | OutOfRange | S.Failure {
+  claim if fails { identical(self, old self) } else { @size == old @size + count }
+
+  if not 0 <= count <= max_file_size - @size {
+    fail OutOfRange { at: @size, size: count, file_size: @size }
+  }
+
+  if count == 0 { return }
+
+  new_size = @size + count
+  @check_last_path(@block_count())
+  file.resize(@size)  // This drops what a failed append may have left where the zeros will go.
+  file.resize(new_size)
+
+  // Fill the last block, add whole blocks, which all have one sum, and then add the rest.
+  zeros = List.filled(min(count, @block_size), u8(0))
+  @record_append(zeros.first_items(@block_count() * @block_size - @size))
+  (first, end) = (@block_count(), new_size / @block_size)
+  if first < end {
+    sum = checksum.block_sum(zeros)
+    @size = end * @block_size
+    @sums.resize(end)
+    @sums.set_blocks(first, end, _ => sum)
+  }
+
+  @record_append(zeros[..new_size - @size])
+}
+
 // A change of size marks the path of the last block that's kept.
 fn Tree.check_last_path(self, kept_blocks: Size) fails Damage {
   if kept_blocks > 0 { @check_paths(kept_blocks - 1, kept_blocks) }

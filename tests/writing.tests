@@ -77,6 +77,8 @@ Tearing is Storage {
     @file.write_at(at, data.first_items(count))
     fail Torn {}
   }
+
+  fn resize(edit self, size: Size) { @file.resize(size) }
 }
 
 test "a torn write spares the bytes beside it, and can be repeated" {
@@ -91,4 +93,51 @@ test "a torn write spares the bytes beside it, and can be repeated" {
   tree.write(edit disk, at, "new bytes")
   expect disk.file.bytes == concat([before.bytes[..at], "new bytes", before.bytes[end..]])
   expect tree.refresh() == plain.root(disk.file.bytes, 4)
+}
+
+test "every truncation gives the plain root" {
+  before = noisy_file(53)
+  var file = copy before, tree = Tree.build(file, 3)
+  size = each(0..=53)
+  tree.truncate(edit file, size)
+  expect file.bytes == before.bytes[..size] and tree.read(file, 0, size) == file.bytes
+  expect tree.refresh() == plain.root(file.bytes, 3)
+}
+
+test "a truncation can drop a damaged block, but can't split it" {
+  var file = noisy_file(20), tree = Tree.build(file, 4)
+  file.bytes[8] ^= 1
+  expect tree.truncate(edit file, 10) fails Damage.block(2)
+  expect file.bytes.size == 20
+  tree.truncate(edit file, 8)
+  expect tree.refresh() == plain.root(file.bytes, 4)
+}
+
+test "added zeros give the plain root" {
+  before = noisy_file(each(0, 1, 3, 4))
+  var file = copy before, tree = Tree.build(file, 4)
+  count = each(0, 1, 2, 3, 4, 5, 8, 70)
+  tree.append_zeros(edit file, count)
+  expect file.bytes == before.bytes + List.filled(count, u8(0))
+  expect tree.refresh() == plain.root(file.bytes, 4)
+}
+
+test "zeros that follow a torn append are zeros" {
+  var disk = Tearing { file: Memory {}, stops_after: 2 }, tree = Tree.new()
+  expect tree.append(edit disk, "lost") fails Torn {}
+  tree.append_zeros(edit disk, 3)
+  expect tree.read(disk, 0, 3) == [0, 0, 0]
+}
+
+test "an impossible size is refused" {
+  var file = noisy_file(10), tree = Tree.build(file, 4)
+  for size in [-1, 11] {
+    expect tree.truncate(edit file, size) fails OutOfRange { .. }
+  }
+
+  for count in [-1, 1 << 56, Int.max_value()] {
+    expect tree.append_zeros(edit file, count) fails OutOfRange { .. }
+  }
+
+  expect file == noisy_file(10)
 }
