@@ -8,7 +8,7 @@ import io
 import ./core/checksum
 import ./core/sums { Sums }
 
-part reading, storage, writing
+part reading, saving, storage, writing
 
 pub type BlockSize = Size where it >= 1
 
@@ -58,6 +58,14 @@ pub fn Tree.needs_refresh(self) -> Bool { @sums.needs_refresh() }
 pub fn Tree.refresh(edit self) -> ignorable u64 {
   @sums.refresh()
   @fresh_root()
+}
+
+// Recomputes every node from the blocks' sums, and returns the root. Use it after a node has
+// disagreed. If it was a block's own sum that was damaged, the root changes, and that block reads
+// as damaged until it's wholly written again.
+pub fn Tree.rebuild_nodes(edit self) -> ignorable u64 {
+  @sums.mark_all()
+  @refresh()
 }
 
 // Returns one sum of the file's bytes, its size and the block size.

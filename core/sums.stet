@@ -61,6 +61,23 @@ pub fn Sums.new() -> Sums {
   }
 }
 
+// Takes what `pack` wrote, and returns none if its size is wrong. No sum is checked.
+pub fn Sums.unpack(take bytes: List<u8>, block_count: Size) -> Sums? {
+  starts = layout(block_count)
+  if bytes.size != starts[max_level + 1] { return none }
+  Sums { block_count, bytes, starts, stale: List.filled(max_level + 1, BitSet.new()) }
+}
+
+// Returns the array without its room to grow. The list can take `spare` more bytes without moving.
+pub fn Sums.pack(self, spare: Size) -> List<u8> {
+  require not @needs_refresh()
+
+  var bytes = List<u8>()
+  bytes.reserve_exact(layout(@block_count)[max_level + 1] + spare)
+  for level in 0..=top_level(@block_count) { bytes.extend(@level_bytes(level)) }
+  bytes
+}
+
 fn Sums.offset(self, level: Level, index: Size) -> Int { @starts[level] + sum_size * index }
 
 fn Sums.sum(self, node: Node) -> u64 { @bytes.load_le64(@offset(node.level, node.index)) }
@@ -121,6 +138,8 @@ pub fn Sums.set_blocks(edit self, first: Size, end: Size, sum_of: fn(Size) -> u6
   for block in first..end { @bytes.store_le64(@offset(0, block), sum_of(block)) }
   @mark_paths(first, end)
 }
+
+pub fn Sums.mark_all(edit self) { @mark_paths(0, max(@block_count, 1)) }
 
 fn Sums.mark_paths(edit self, first: Size, end: Size) {
   for level in 1..=top_level(@block_count) {

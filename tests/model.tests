@@ -14,6 +14,7 @@ type Step =
   | append_zeros(Amount)
   | truncate(Amount)
   | refresh
+  | save_and_load
 
 data World { tree: Tree, file: Memory, expected: List<u8> }
 
@@ -46,6 +47,10 @@ fn World.apply(edit self, step: Step, seed: Int) {
       @expected.truncate(size)
     }
     :refresh => { @tree.refresh() }
+    :save_and_load => {
+      @tree.refresh()
+      @tree = Tree.from_bytes(@tree.to_bytes())
+    }
   }
 }
 
@@ -62,6 +67,7 @@ test "after any steps, reads are right and a refresh gives the root from scratch
     if step is :refresh {
       expect world.tree.root() == plain.root(world.expected, block_size)
       expect world.tree.root() == Tree.build(world.file, block_size).root()
+      expect world.tree.to_bytes() == Tree.build(world.file, block_size).to_bytes()
     }
   }
 }
