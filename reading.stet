@@ -15,7 +15,7 @@ Damage is Shown {
   fn text(self) -> Text {
     match self {
       :block(block) => "block {block} disagrees with its checksum"
-      :node(node) => "tree node {node.index} on level {node.level} disagrees with its children"
+      :node(node) => "tree {node} disagrees with its children"
     }
   }
 }

@@ -8,7 +8,7 @@ import io
 import ./core/checksum
 import ./core/sums { Sums }
 
-part reading, saving, storage, writing
+part comparing, reading, saving, storage, writing
 
 pub type BlockSize = Size where it >= 1
 

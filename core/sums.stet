@@ -14,6 +14,10 @@ pub type Level = Int where 0 <= it <= max_level
 // A node of the tree. It covers 16^level blocks, from block index * 16^level on.
 pub data Node { level: Level, index: Size }
 
+Node is Shown {
+  fn text(self) -> Text { "node {@index} on level {@level}" }
+}
+
 pub type Sums {
   pub readonly block_count: Size,
 
@@ -207,4 +211,48 @@ fn Sums.move_levels(edit self, room: Size) {
 
 fn Sums.level_bytes(self, level: Level) -> [u8] {
   @bytes[@offset(level, 0)..@offset(level, width(@block_count, level))]
+}
+
+// A node that a comparison was about to descend from disagrees with its children.
+pub type DamagedTree = this(Node) | other(Node)
+
+DamagedTree is Shown {
+  fn text(self) -> Text {
+    match self {
+      :this(node) => "in this tree, {node} disagrees with its children"
+      :other(node) => "in the other tree, {node} disagrees with its children"
+    }
+  }
+}
+
+// Returns the blocks whose sums differ, or that only one tree has, in ascending order.
+pub fn Sums.differing_blocks(self, other: Sums) -> List<Size> fails DamagedTree {
+  require not @needs_refresh(), not other.needs_refresh()
+
+  // The shorter tree's top covers the same blocks as the first node on that level of the taller.
+  top = Node { level: min(@top().level, other.top().level), index: 0 }
+  var blocks = List<Size>()
+  if @sum(top) != other.sum(top) { @descend(other, top, edit blocks) }
+
+  for block in min(@block_count, other.block_count)..max(@block_count, other.block_count) {
+    blocks.push(block)
+  }
+
+  blocks
+}
+
+fn Sums.descend(self, other: Sums, node: Node, edit blocks: List<Size>) fails DamagedTree {
+  // A comparison never descends into subtrees whose sums match.
+  proved require @sum(node) != other.sum(node)
+
+  if node.level == 0 { return blocks.push(node.index) }
+  if @is_damaged(node) { fail :this(node) }
+  if other.is_damaged(node) { fail :other(node) }
+
+  (first, end) = @children(node)
+  (_, other_end) = other.children(node)
+  for index in first..min(end, other_end) {
+    child = Node { level: node.level - 1, index }
+    if @sum(child) != other.sum(child) { @descend(other, child, edit blocks) }
+  }
 }

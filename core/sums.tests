@@ -86,3 +86,18 @@ test "growing a block at a time seldom moves the levels, and a deep cut gives th
   sums.resize(10)
   expect sums.bytes.size == 8 * 11
 }
+
+test "a comparison looks at nothing below sums that match" {
+  var changed = numbered(1000)
+  changed[700] = 0
+  var sums = sums_of(changed)
+
+  // Damage every sum whose parent isn't above the changed block.
+  for level in 0..3 {
+    for index in 0..width(1000, level) {
+      if index / 16 != ancestor(700, level + 1) { sums.damage(Node { level, index }) }
+    }
+  }
+
+  expect sums.differing_blocks(sums_of(numbered(1000))) == [700]
+}

@@ -94,3 +94,26 @@ test "while the file decays, exactly the blocks that are still right can be read
 
   expect world.tree.refresh() == plain.root(world.expected, block_size)
 }
+
+fn plain_differences(a: [u8], b: [u8], block_size: Size) -> List<Size> {
+  var blocks = List<Size>()
+  for block in 0..max(a.size, b.size).ceil_div(block_size) {
+    if a.chunks(block_size).get(block) != b.chunks(block_size).get(block) { blocks.push(block) }
+  }
+
+  blocks
+}
+
+test "a comparison lists exactly the blocks that steps have changed" (
+  size: Amount,
+  block_size: SmallBlock,
+  steps: List<Step>,
+) {
+  before = World.new(size, block_size)
+  var after = copy before
+  for seed, step in steps + [Step.refresh] { after.apply(step, seed) }
+
+  expected = plain_differences(before.expected, after.expected, block_size)
+  expect before.tree.differing_blocks(after.tree) == expected
+  expect after.tree.differing_blocks(before.tree) == expected
+}
