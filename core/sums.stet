@@ -28,7 +28,7 @@ pub type Sums {
 
   // For each level, the nodes that wait for a refresh. A stale node's parent is stale too. A node
   // that's been cut off may keep its mark, since it would need one if it came back.
-  stale: List<BitSet>,
+  stale: [BitSet; max_level + 1],
 }
 
 // Where each level starts in the array, and last, where the array ends.
@@ -61,7 +61,7 @@ pub fn Sums.new() -> Sums {
     block_count: 0,
     bytes: checksum.node_sum(1, []).le_bytes().list(),
     starts: layout(0),
-    stale: List.filled(max_level + 1, BitSet.new()),
+    stale: [BitSet.new(); max_level + 1],
   }
 }
 
@@ -69,7 +69,7 @@ pub fn Sums.new() -> Sums {
 pub fn Sums.unpack(take bytes: List<u8>, block_count: Size) -> Sums? {
   starts = layout(block_count)
   if bytes.size != starts[max_level + 1] { return none }
-  Sums { block_count, bytes, starts, stale: List.filled(max_level + 1, BitSet.new()) }
+  Sums { block_count, bytes, starts, stale: [BitSet.new(); max_level + 1] }
 }
 
 // Returns the array without its room to grow. The list can take `spare` more bytes without moving.
@@ -157,6 +157,9 @@ pub fn Sums.refresh(edit self) {
 }
 
 fn Sums.refresh_node(edit self, node: Node) {
+  claim terminates
+  decreases node.level
+
   if node.level > 1 {
     (first, end) = @children(node)
     for index in first..end {
@@ -244,6 +247,8 @@ pub fn Sums.differing_blocks(self, other: Sums) -> List<Size> fails DamagedTree 
 fn Sums.descend(self, other: Sums, node: Node, edit blocks: List<Size>) fails DamagedTree {
   // A comparison never descends into subtrees whose sums match.
   proved require @sum(node) != other.sum(node)
+  claim terminates
+  decreases node.level
 
   if node.level == 0 { return blocks.push(node.index) }
   if @is_damaged(node) { fail :this(node) }
