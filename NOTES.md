@@ -11,3 +11,14 @@
 4. A read touches only its own blocks and their paths to the root, so damage elsewhere doesn't stop it.
 5. No write, append, truncation or refresh makes damaged bytes pass as good.
 6. A comparison lists exactly the blocks that differ, and never descends into subtrees whose sums match.
+
+## Other rules
+- A range that isn't wholly inside the file fails with `OutOfRange`. A read is never cut short, and `truncate` never grows a file.
+- An empty read or write checks nothing but its offset.
+- If a range has several faults, nodes are reported before blocks, the lowest level first, and then the first in the file.
+- The tree's size is the file's size. Bytes past it, such as those of a failed append, are ignored.
+- An append doesn't read the last block. If that was damaged it stays so, along with the bytes that were added to it.
+- If a write fails, the blocks that it only partly covers are written back as they were, if the file allows. Those that it wholly covers may read as damaged until the write is repeated.
+- Loading checks only the footer and the top sum. Damage to other sums is found by the calls that use them.
+- A comparison fails if the block sizes differ, or if it meets a damaged node, and then says in which tree.
+- The package never syncs a file.

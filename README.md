@@ -1,2 +1,80 @@
 # sumtree
-A flat tree of checksums that verifies any range of a huge file on demand, and stays current through writes, appends and truncation.
+A flat tree of checksums that verifies any range of a huge file on demand, and stays current through writes, appends and truncation. It finds accidents, such as bit rot and lost or misplaced writes. It's no defense against an attacker.
+
+Add it with `stet add DIR local/sumtree`, where DIR is this folder. To use it on an `io.File`, put the indented line `may use files` below its entry in your package.stet. It opens no files of its own.
+
+```stet
+import io
+import local/sumtree { Damage, Tree }
+
+fn main() {
+  var file = io.open_to_write("disk.img")
+  var tree = Tree.build(file)  // This reads the whole file, once.
+  tree.append(edit file, "hello, world")
+  tree.write(edit file, 0, "J")
+  tree.refresh()
+  file.sync()
+  io.save("disk.sums", tree.to_bytes())
+
+  // A later run loads the tree, and checks only what it reads.
+  loaded = Tree.from_bytes(io.read("disk.sums"))
+  bytes = loaded.read(file, 0, 5) catch Damage(damage) {
+    Log.line("{damage}")  // Such as "block 0 disagrees with its checksum".
+    return
+  }
+
+  Console.print(bytes.utf8_lossy())  // Jello
+}
+```
+
+demo/main.stet goes on to compare two trees, and to mend a damaged block from a mirror.
+
+| Call | What it does |
+|-|-|
+| `Tree.build(file, block_size)`, `Tree.new(block_size)` | Make the tree of a file as it is now, or of an empty one. Blocks are 4,096 bytes by default. |
+| `read(file, at, size)` | Returns the bytes, once their blocks and paths have passed the check. `read_into` reuses your list. |
+| `verify(file, at, size)` | Makes the same check a piece at a time, so the range can be the whole file. |
+| `write(edit file, at, data)`, `append(edit file, data)`, `append_zeros(edit file, count)`, `truncate(edit file, size)` | Change the file and its blocks' sums, and mark their paths. A write may run past the end, but can't start past it. |
+| `refresh()` | Recomputes each marked node once, without reading the file, and returns the root. |
+| `root()` | Returns one 64-bit sum of the contents, the size and the block size. |
+| `differing_blocks(other)` | Lists the blocks that differ, or that only one file has, without reading either file. |
+| `to_bytes()`, `Tree.from_bytes(bytes)` | Save and load a tree. saving.stet describes the format. |
+| `rebuild_nodes()` | Recomputes every node from the blocks' sums. |
+
+You can read at any time, but `root`, `differing_blocks` and `to_bytes` fail with `NeedsRefresh` while paths are marked. A file is an `io.File`, a `Memory`, or your own type that meets `Source` or `Storage` (storage.stet).
+
+## When a check fails
+- **`Damage.block(n)`**: block n's bytes are wrong or missing. Write the whole block again from a good copy. A write or a truncation that would keep only part of it fails in the same way, since a new sum would hide the damage.
+- **`Damage.node(node)`**: that node isn't the sum of its children, so the tree is damaged, and the file may be fine. Reads and changes below it fail until you call `rebuild_nodes`. If the root then changes, a block's own sum was hit, and `verify` names that block.
+
+The file and its saved tree aren't updated atomically. After a crash, blocks that changed since the last save read as damaged, and later appends aren't seen. A sum that decays in memory while its parent waits for a refresh is still noticed by a read, but a block's sum is then blamed on the block, and the root is wrong until that's mended.
+
+## How it works
+Each block has a CRC-64, and each node has the XXH64 of up to 16 children. The levels lie one after another in a single array. That takes about 8.5 bytes of memory for each block, which is 2.1 GiB for a TiB of 4 KiB blocks, or 137 MiB with 64 KiB blocks. Growing reserves up to half as much again.
+
+These times are from bench/main.stet, on one core of a Xeon with AVX-512. The reads and writes are of random 4 KiB blocks, and the files are in the page cache.
+
+| | 4 GiB file | 1 TiB sparse file |
+|-|-|-|
+| Build, or verify it all | 0.5 s | not timed |
+| A checked read (and an unchecked one) | 1.3 µs (0.8 µs) | 1.8 µs (1.2 µs) |
+| Refresh after 20,000 writes | 1.5 ms | 9 ms |
+| Find those blocks by comparing | 3 ms | 16 ms |
+
+Building the tree of a 32 GiB file, which didn't fit in memory, took 10 s.
+
+## What's proved and what's tested
+Proved, for calls that don't panic:
+- A comparison descends only from nodes whose two sums differ.
+- A `read_into` that fails leaves your list empty. A read that succeeds gives just as many bytes as you asked for.
+- A write, append or truncation that fails leaves the tree as it was. One that succeeds gives it the right size.
+- `root`, `to_bytes` and `differing_blocks` fail whenever `needs_refresh()` is true. That a change makes it true is only tested.
+
+Only tested, mostly against a plain list of bytes and a slow tree that's built from scratch:
+- After a refresh, the root equals that of a tree built from scratch.
+- Sound blocks read back right, from their own blocks alone, and damage is blamed on the right block or node.
+- No change makes damaged bytes pass as good, and a torn write can be repeated.
+- A comparison lists exactly the blocks that differ.
+- A saved tree loads as it was.
+
+Indexes and arithmetic that the compiler can't prove safe are checked at run time. Random damage has about one chance in 2^64 of matching a sum.
