@@ -1,7 +1,7 @@
 # sumtree
 A flat tree of checksums that verifies any range of a huge file on demand, and stays current through writes, appends and truncation. It finds accidents, such as bit rot and lost or misplaced writes. It's no defense against an attacker.
 
-Add it with `stet add DIR local/sumtree`, where DIR is this folder. To use it on an `io.File`, put the indented line `may use files` below its entry in your package.stet. It opens no files of its own.
+Add it with `stet add DIR local/sumtree`, where DIR is this folder. To use it on an `io.File`, put the indented line `may use files` below its entry in your package.stet. It opens no files of its own. This example also needs `may edit disk.img, disk.sums` in your program's limits.
 
 ```stet
 import io
