@@ -4,6 +4,8 @@
 import bitset { BitSet }
 import ./checksum
 
+part differences, levels, packing
+
 const fan_out_bits = 4
 const fan_out = 1 << fan_out_bits
 const sum_size = 8
@@ -31,9 +33,6 @@ pub type Sums {
   stale: [BitSet; max_level + 1],
 }
 
-// Where each level starts in the array, and last, where the array ends.
-type Starts = [Int; max_level + 2]
-
 fn top_level(block_count: Size) -> Level {
   max(1, u64(max(block_count, 1) - 1).bit_width().ceil_div(fan_out_bits))
 }
@@ -47,15 +46,6 @@ fn width(block_count: Size, level: Level) -> Size {
   ancestor(max(block_count, 1) - 1, level) + 1
 }
 
-fn layout(block_count: Size) -> Starts {
-  var starts = [0; max_level + 2]
-  for level in 0..=max_level {
-    starts[level + 1] = starts[level] + sum_size * width(block_count, level)
-  }
-
-  starts
-}
-
 pub fn Sums.new() -> Sums {
   Sums {
     block_count: 0,
@@ -64,27 +54,6 @@ pub fn Sums.new() -> Sums {
     stale: [BitSet.new(); max_level + 1],
   }
 }
-
-// Takes what `pack` wrote, and returns none if its size is wrong. No sum is checked.
-pub fn Sums.unpack(take bytes: List<u8>, block_count: Size) -> Sums? {
-  starts = layout(block_count)
-  if bytes.size != starts[max_level + 1] { return none }
-  Sums { block_count, bytes, starts, stale: [BitSet.new(); max_level + 1] }
-}
-
-// Returns the array without its room to grow. The list can take `spare` more bytes without moving.
-pub fn Sums.pack(self, spare: Size) -> List<u8> {
-  require not @needs_refresh()
-
-  var bytes = List<u8>()
-  bytes.reserve_exact(layout(@block_count)[max_level + 1] + spare)
-  for level in 0..=top_level(@block_count) { bytes.extend(@level_bytes(level)) }
-  bytes
-}
-
-fn Sums.offset(self, level: Level, index: Size) -> Int { @starts[level] + sum_size * index }
-
-fn Sums.sum(self, node: Node) -> u64 { @bytes.load_le64(@offset(node.level, node.index)) }
 
 fn Sums.top(self) -> Node { Node { level: top_level(@block_count), index: 0 } }
 
@@ -186,78 +155,4 @@ pub fn Sums.resize(edit self, block_count: Size) {
   // A tree with no blocks still has the node above block 0.
   end = max(block_count, 1)
   @mark_paths(min(before, end - 1), end)
-}
-
-pub fn Sums.shrink_to_fit(edit self) {
-  @move_levels(@block_count)
-  @bytes.shrink_to_fit()
-}
-
-// How many blocks the array has room for.
-fn Sums.room(self) -> Size { @starts[1] / sum_size }
-
-// Lays the array out for `room` blocks. Level 0, which is nearly all of it, stays in place.
-fn Sums.move_levels(edit self, room: Size) {
-  require room >= @block_count
-
-  nodes = List.filled_by(top_level(@block_count), below => copy @level_bytes(below + 1))
-  @bytes.truncate(@offset(0, @block_count))
-  @starts = layout(room)
-  @bytes.reserve_exact(@starts[max_level + 1] - @bytes.size)
-  for below, sums in nodes {
-    @bytes.grow_to(@starts[below + 1], 0)
-    @bytes.extend(sums)
-  }
-
-  @bytes.grow_to(@starts[max_level + 1], 0)
-}
-
-fn Sums.level_bytes(self, level: Level) -> [u8] {
-  @bytes[@offset(level, 0)..@offset(level, width(@block_count, level))]
-}
-
-// A node that a comparison was about to descend from disagrees with its children.
-pub type DamagedTree = this(Node) | other(Node)
-
-DamagedTree is Shown {
-  fn text(self) -> Text {
-    match self {
-      :this(node) => "in this tree, {node} disagrees with its children"
-      :other(node) => "in the other tree, {node} disagrees with its children"
-    }
-  }
-}
-
-// Returns the blocks whose sums differ, or that only one tree has, in ascending order.
-pub fn Sums.differing_blocks(self, other: Sums) -> List<Size> fails DamagedTree {
-  require not @needs_refresh(), not other.needs_refresh()
-
-  // The shorter tree's top covers the same blocks as the first node on that level of the taller.
-  top = Node { level: min(@top().level, other.top().level), index: 0 }
-  var blocks = List<Size>()
-  if @sum(top) != other.sum(top) { @descend(other, top, edit blocks) }
-
-  for block in min(@block_count, other.block_count)..max(@block_count, other.block_count) {
-    blocks.push(block)
-  }
-
-  blocks
-}
-
-fn Sums.descend(self, other: Sums, node: Node, edit blocks: List<Size>) fails DamagedTree {
-  // A comparison never descends into subtrees whose sums match.
-  proved require @sum(node) != other.sum(node)
-  claim terminates
-  decreases node.level
-
-  if node.level == 0 { return blocks.push(node.index) }
-  if @is_damaged(node) { fail :this(node) }
-  if other.is_damaged(node) { fail :other(node) }
-
-  (first, end) = @children(node)
-  (_, other_end) = other.children(node)
-  for index in first..min(end, other_end) {
-    child = Node { level: node.level - 1, index }
-    if @sum(child) != other.sum(child) { @descend(other, child, edit blocks) }
-  }
 }

@@ -1,0 +1,49 @@
+// Comparing two trees from the top.
+
+part of sums
+
+// A node that a comparison was about to descend from disagrees with its children.
+pub type DamagedTree = this(Node) | other(Node)
+
+DamagedTree is Shown {
+  fn text(self) -> Text {
+    match self {
+      :this(node) => "in this tree, {node} disagrees with its children"
+      :other(node) => "in the other tree, {node} disagrees with its children"
+    }
+  }
+}
+
+// Returns the blocks whose sums differ, or that only one tree has, in ascending order.
+pub fn Sums.differing_blocks(self, other: Sums) -> List<Size> fails DamagedTree {
+  require not @needs_refresh(), not other.needs_refresh()
+
+  // The shorter tree's top covers the same blocks as the first node on that level of the taller.
+  top = Node { level: min(@top().level, other.top().level), index: 0 }
+  var blocks = List<Size>()
+  if @sum(top) != other.sum(top) { @descend(other, top, edit blocks) }
+
+  for block in min(@block_count, other.block_count)..max(@block_count, other.block_count) {
+    blocks.push(block)
+  }
+
+  blocks
+}
+
+fn Sums.descend(self, other: Sums, node: Node, edit blocks: List<Size>) fails DamagedTree {
+  // A comparison never descends into subtrees whose sums match.
+  proved require @sum(node) != other.sum(node)
+  claim terminates
+  decreases node.level
+
+  if node.level == 0 { return blocks.push(node.index) }
+  if @is_damaged(node) { fail :this(node) }
+  if other.is_damaged(node) { fail :other(node) }
+
+  (first, end) = @children(node)
+  (_, other_end) = other.children(node)
+  for index in first..min(end, other_end) {
+    child = Node { level: node.level - 1, index }
+    if @sum(child) != other.sum(child) { @descend(other, child, edit blocks) }
+  }
+}
