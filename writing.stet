@@ -57,6 +57,15 @@ pub fn Tree.append<S: Storage>(edit self, edit file: S, data: [u8]) fails Damage
 
   if data.is_empty() { return }
 
+  // Most small appends fit in the last block, and find its path marked by the one before.
+  last = @block_count() - 1
+  if @size + data.size <= @block_count() * @block_size and @sums.is_path_stale(last) {
+    file.write_at(@size, data)
+    @sums.set_stale_block(last, checksum.extend_sum(@sums.block_sum(last), data))
+    @size += data.size
+    return
+  }
+
   @check_last_path(@block_count())
   file.write_at(@size, data)
   @record_append(data)

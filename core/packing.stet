@@ -6,7 +6,7 @@ part of sums
 pub fn Sums.unpack(take bytes: List<u8>, block_count: Size) -> Sums? {
   starts = layout(block_count)
   if bytes.size != starts[max_level + 1] { return none }
-  Sums { block_count, bytes, starts, stale: [BitSet.new(); max_level + 1] }
+  Sums { block_count, bytes, starts, stale: [Marks.new(); max_level + 1] }
 }
 
 // Returns the array without its room to grow. The list can take `spare` more bytes without moving.

@@ -1,8 +1,8 @@
 // The tree itself, which knows nothing of files. Level 0 has a sum for each block, and each node on
 // a higher level has the sum of up to 16 children. The top level has one node, and is at least 1.
 
-import bitset { BitSet }
 import ./checksum
+import ./marks { Marks }
 
 part differences, levels, packing
 
@@ -29,8 +29,8 @@ pub type Sums {
   starts: Starts,
 
   // For each level, the nodes that wait for a refresh. A stale node's parent is stale too. A node
-  // that's been cut off may keep its mark, since it would need one if it came back.
-  stale: [BitSet; max_level + 1],
+  // that's been cut off keeps its mark until the refresh.
+  stale: [Marks; max_level + 1],
 }
 
 fn top_level(block_count: Size) -> Level {
@@ -51,7 +51,7 @@ pub fn Sums.new() -> Sums {
     block_count: 0,
     bytes: checksum.node_sum(1, []).le_bytes().list(),
     starts: layout(0),
-    stale: [BitSet.new(); max_level + 1],
+    stale: [Marks.new(); max_level + 1],
   }
 }
 
@@ -75,7 +75,7 @@ fn Sums.is_damaged(self, node: Node) -> Bool {
   not @is_stale(node) and @sum(node) != @sum_of_children(node)
 }
 
-pub fn Sums.needs_refresh(self) -> Bool { @is_stale(@top()) }
+pub fn Sums.needs_refresh(self) -> Bool { not @stale[1].is_empty() }
 
 pub fn Sums.top_sum(self) -> u64 {
   require not @needs_refresh()
@@ -88,6 +88,9 @@ pub fn Sums.block_sum(self, block: Size) -> u64 {
 
   @sum(Node { level: 0, index: block })
 }
+
+// Whether a block's whole path is marked, so that there's nothing on it to check, or to mark.
+pub inline fn Sums.is_path_stale(self, block: Size) -> Bool { @stale[1].has(ancestor(block, 1)) }
 
 // Returns the lowest node above the blocks first..end that disagrees with its children.
 pub fn Sums.damage_above(self, first: Size, end: Size) -> Node? {
@@ -112,6 +115,13 @@ pub fn Sums.set_blocks(edit self, first: Size, end: Size, sum_of: fn(Size) -> u6
   @mark_paths(first, end)
 }
 
+// Sets the sum of a block whose path is marked already.
+pub inline fn Sums.set_stale_block(edit self, block: Size, sum: u64) {
+  require block < @block_count, @is_path_stale(block)
+
+  @bytes.store_le64(@offset(0, block), sum)
+}
+
 pub fn Sums.mark_all(edit self) { @mark_paths(0, max(@block_count, 1)) }
 
 fn Sums.mark_paths(edit self, first: Size, end: Size) {
@@ -122,23 +132,22 @@ fn Sums.mark_paths(edit self, first: Size, end: Size) {
 
 // Recomputes each stale node once, and no others.
 pub fn Sums.refresh(edit self) {
-  if @needs_refresh() { @refresh_node(@top()) }
-}
-
-fn Sums.refresh_node(edit self, node: Node) {
   claim terminates
-  decreases node.level
 
-  if node.level > 1 {
-    (first, end) = @children(node)
-    for index in first..end {
-      child = Node { level: node.level - 1, index }
-      if @is_stale(child) { @refresh_node(child) }
-    }
+  for level in 1..=max_level {
+    if @stale[level].is_empty() { break }
+
+    var marks = replace(edit @stale[level], Marks.new())
+    end = width(@block_count, level)
+    marks.drain(index => {
+      node = Node { level, index }
+      if index < end {
+        @bytes.store_le64(@offset(level, index), @sum_of_children(node))
+      }
+    })
+
+    @stale[level] = marks
   }
-
-  @bytes.store_le64(@offset(node.level, node.index), @sum_of_children(node))
-  @stale[node.level].remove(node.index)
 }
 
 // Adds or drops blocks at the end, and marks the paths that this changes. Those can include the

@@ -101,3 +101,11 @@ test "a comparison looks at nothing below sums that match" {
 
   expect sums.differing_blocks(sums_of(numbered(1000))) == [700]
 }
+
+test "a refresh clears the marks of nodes that were cut off" {
+  var sums = sums_of(numbered(1000))
+  sums.set_blocks(900, 901, _ => 7)
+  sums.resize(10)
+  sums.refresh()
+  expect sums.stale.all(marks => marks.is_empty())
+}
