@@ -114,10 +114,8 @@ pub fn Tree.append_zeros<S: Storage>(edit self, edit file: S, count: Int)
   @record_append(zeros.first_items(@block_count() * @block_size - @size))
   (first, end) = (@block_count(), new_size / @block_size)
   if first < end {
-    sum = checksum.block_sum(zeros)
     @size = end * @block_size
-    @sums.resize(end)
-    @sums.set_blocks(first, end, _ => sum)
+    @sums.add_zeros(end, checksum.block_sum(zeros))
   }
 
   @record_append(zeros[..new_size - @size])

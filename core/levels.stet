@@ -1,47 +1,111 @@
-// Where each sum lies in the array.
+// Where each sum lies in the array. The levels are flat, apart from the tiles' share of the lowest
+// three (tiles.stet).
 
 part of sums
 
-// Where each level starts in the array, and last, where the array ends.
+// Where each level starts in the array, and last, where the levels end.
 type Starts = [Int; max_level + 2]
 
-fn layout(block_count: Size) -> Starts {
+// How many of a level's sums are flat, if those of the first `flat_count` blocks are.
+fn flat_width(flat_count: Size, block_count: Size, level: Level) -> Size {
+  width(if level < tile_level { flat_count } else { block_count }, level)
+}
+
+fn layout(flat_count: Size, block_count: Size) -> Starts {
   var starts = [0; max_level + 2]
   for level in 0..=max_level {
-    starts[level + 1] = starts[level] + sum_size * width(block_count, level)
+    starts[level + 1] = starts[level] + sum_size * flat_width(flat_count, block_count, level)
   }
 
   starts
 }
 
-fn Sums.offset(self, level: Level, index: Size) -> Int { @starts[level] + sum_size * index }
+fn Sums.flat_width(self, level: Level) -> Size { flat_width(@flat_count, @block_count, level) }
 
-fn Sums.sum(self, node: Node) -> u64 { @bytes.load_le64(@offset(node.level, node.index)) }
-
-pub fn Sums.shrink_to_fit(edit self) {
-  @move_levels(@block_count)
-  @bytes.shrink_to_fit()
+inline fn Sums.is_flat(self, node: Node) -> Bool {
+  @tiles.is_empty() or node.level >= tile_level or node.index < ancestor(@flat_count, node.level)
 }
 
-// How many blocks the array has room for.
+fn Sums.offset(self, level: Level, index: Size) -> Int { @starts[level] + sum_size * index }
+
+inline fn Sums.sum(self, node: Node) -> u64 {
+  if @is_flat(node) { @bytes.load_le64(@offset(node.level, node.index)) } else { @tiled_sum(node) }
+}
+
+inline fn Sums.set_sum(edit self, node: Node, sum: u64) {
+  if not @is_flat(node) { return @set_tiled_sum(node, sum) }
+  @bytes.store_le64(@offset(node.level, node.index), sum)
+}
+
+fn Sums.sum_of_children(self, node: Node) -> u64 {
+  (first, end) = @children(node)
+  below = node.level - 1
+  if @is_flat(Node { level: below, index: first }) {
+    return checksum.node_sum(node.level, @bytes[@offset(below, first)..@offset(below, end)])
+  }
+
+  group = @tiled_group(Node { level: below, index: first }) else {
+    if end - first == fan_out { return @zero_sums[node.level] }
+    repeated(@zero_sums[below])
+  }
+
+  checksum.node_sum(node.level, group[..sum_size * (end - first)])
+}
+
+// Changes the number of blocks, and of those that are flat. It sets no sums, and marks nothing.
+fn Sums.set_counts(edit self, flat_count: Size, block_count: Size) {
+  @make_room(flat_count, block_count)
+  was_cut = block_count < @block_count
+  (@flat_count, @block_count) = (flat_count, block_count)
+  if flat_count < block_count or not @tiles.is_empty() { @fit_tiles(was_cut) }
+  if block_count < @upper_room / 4 { @shrink_to_fit() }
+}
+
+pub fn Sums.shrink_to_fit(edit self) {
+  @close_gaps()
+  @move_levels(@flat_count, @block_count)
+  @bytes.shrink_to_fit()
+  @tiles.shrink_to_fit()
+}
+
+// How many blocks the lower levels have room for.
 fn Sums.room(self) -> Size { @starts[1] / sum_size }
 
-// Lays the array out for `room` blocks. Level 0, which is nearly all of it, stays in place.
-fn Sums.move_levels(edit self, room: Size) {
-  require room >= @block_count
+// Returns a room that's enough for `count` blocks. A large one grows by less, since it's all
+// memory.
+fn grown(room: Size, count: Size) -> Size {
+  if count <= room {
+    room
+  } else {
+    max(count, room + max(room / 16, min(room / 2, tile_blocks)))
+  }
+}
+
+inline fn Sums.make_room(edit self, flat_count: Size, block_count: Size) {
+  if flat_count > @room() or block_count > @upper_room {
+    @move_levels(grown(@room(), flat_count), grown(@upper_room, block_count))
+  }
+}
+
+// Lays the array out afresh. Level 0, which is nearly all of it, stays in place.
+fn Sums.move_levels(edit self, room: Size, upper_room: Size) {
+  require room >= @flat_count, upper_room >= @block_count
 
   nodes = List.filled_by(top_level(@block_count), below => copy @level_bytes(below + 1))
-  @bytes.truncate(@offset(0, @block_count))
-  @starts = layout(room)
-  @bytes.reserve_exact(@starts[max_level + 1] - @bytes.size)
+  entries = @bytes.split_off(@entry_offset(0))
+  @bytes.truncate(@offset(0, @flat_count))
+  (@starts, @upper_room) = (layout(room, upper_room), upper_room)
+  @bytes.reserve_exact(@entry_offset(0) + entries.size - @bytes.size)
   for below, sums in nodes {
     @bytes.grow_to(@starts[below + 1], 0)
     @bytes.extend(sums)
   }
 
-  @bytes.grow_to(@starts[max_level + 1], 0)
+  @bytes.grow_to(@entry_offset(0), 0)
+  @bytes.extend(entries)
 }
 
+// Returns a level's flat sums.
 fn Sums.level_bytes(self, level: Level) -> [u8] {
-  @bytes[@offset(level, 0)..@offset(level, width(@block_count, level))]
+  @bytes[@offset(level, 0)..@offset(level, @flat_width(level))]
 }

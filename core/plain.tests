@@ -16,16 +16,22 @@ pub fn block_sum(block: [u8]) -> u64 {
   register
 }
 
-pub fn top_sum(block_sums: [u64]) -> u64 {
-  if block_sums.is_empty() { return hash([], 1) }
+// Returns every sum, level by level from the bottom.
+pub fn levels(block_sums: [u64]) -> List<List<u64>> {
+  if block_sums.is_empty() { return [[], [hash([], 1)]] }
 
-  var sums = block_sums.list(), level: u64 = 0
-  while level == 0 or sums.size > 1 {
-    level += 1
-    sums = sums.chunks(16).map(children => hash(children, level))
+  var sums = block_sums.list(), all: List<List<u64>> = [sums]
+  while all.size == 1 or sums.size > 1 {
+    sums = sums.chunks(16).map(children => hash(children, u64(all.size)))
+    all.push(sums)
   }
 
-  sums[0]
+  all
+}
+
+pub fn top_sum(block_sums: [u64]) -> u64 {
+  all = levels(block_sums)
+  all[all.size - 1][0]
 }
 
 pub fn root(file: [u8], block_size: Size) -> u64 {

@@ -4,7 +4,7 @@
 import ./checksum
 import ./marks { Marks }
 
-part differences, levels, packing
+part differences, levels, packing, tiles
 
 const fan_out_bits = 4
 const fan_out = 1 << fan_out_bits
@@ -23,14 +23,22 @@ Node is Shown {
 pub type Sums {
   pub readonly block_count: Size,
 
-  // Every sum, level after level from the bottom. They're bytes so that siblings can be hashed
-  // where they lie. Each level may be followed by room to grow.
+  // The sums, level after level from the bottom, and then the tiles' entries. They're bytes so that
+  // siblings can be hashed where they lie. Each level may be followed by room to grow.
   bytes: List<u8>,
   starts: Starts,
+  upper_room: Size,  // How many blocks the levels from `tile_level` up have room for.
+
+  // The blocks from `flat_count` on are in tiles. If there are any, it's a multiple of a tile's
+  // blocks, and isn't 0.
+  flat_count: Size,
+  tiles: List<Tile> = [],
+  entry_count: Size = 0,
+  zero_sums: ZeroSums = [0; tile_level + 1],  // These are set only if there are tiles.
 
   // For each level, the nodes that wait for a refresh. A stale node's parent is stale too. A node
   // that's been cut off keeps its mark until the refresh.
-  stale: [Marks; max_level + 1],
+  stale: [Marks; max_level + 1] = [Marks.new(); max_level + 1],
 }
 
 fn top_level(block_count: Size) -> Level {
@@ -47,12 +55,13 @@ fn width(block_count: Size, level: Level) -> Size {
 }
 
 pub fn Sums.new() -> Sums {
-  Sums {
-    block_count: 0,
-    bytes: checksum.node_sum(1, []).le_bytes().list(),
-    starts: layout(0),
-    stale: [Marks.new(); max_level + 1],
-  }
+  Sums.of_levels(checksum.node_sum(1, []).le_bytes().list(), 0, 0)
+}
+
+// `bytes` starts with flat levels that have no room to grow.
+fn Sums.of_levels(take bytes: List<u8>, flat_count: Size, block_count: Size) -> Sums {
+  starts = layout(flat_count, block_count)
+  Sums { block_count, bytes, starts, upper_room: block_count, flat_count }
 }
 
 fn Sums.top(self) -> Node { Node { level: top_level(@block_count), index: 0 } }
@@ -61,12 +70,6 @@ fn Sums.top(self) -> Node { Node { level: top_level(@block_count), index: 0 } }
 fn Sums.children(self, node: Node) -> (Size, Size) {
   first = node.index * fan_out
   (first, min(first + fan_out, width(@block_count, node.level - 1)))
-}
-
-fn Sums.sum_of_children(self, node: Node) -> u64 {
-  (first, end) = @children(node)
-  below = node.level - 1
-  checksum.node_sum(node.level, @bytes[@offset(below, first)..@offset(below, end)])
 }
 
 fn Sums.is_stale(self, node: Node) -> Bool { @stale[node.level].has(node.index) }
@@ -111,21 +114,35 @@ pub fn Sums.damage_above(self, first: Size, end: Size) -> Node? {
 pub fn Sums.set_blocks(edit self, first: Size, end: Size, sum_of: fn(Size) -> u64) {
   require first < end <= @block_count
 
-  for block in first..end { @bytes.store_le64(@offset(0, block), sum_of(block)) }
+  for block in first..end { @set_sum(Node { level: 0, index: block }, sum_of(block)) }
   @mark_paths(first, end)
+  @flatten_if_dense()
 }
 
 // Sets the sum of a block whose path is marked already.
 pub inline fn Sums.set_stale_block(edit self, block: Size, sum: u64) {
   require block < @block_count, @is_path_stale(block)
 
-  @bytes.store_le64(@offset(0, block), sum)
+  @set_sum(Node { level: 0, index: block }, sum)
 }
 
-pub fn Sums.mark_all(edit self) { @mark_paths(0, max(@block_count, 1)) }
+// Marks every node, apart from those in tiles that can only have the sum of zeros.
+pub fn Sums.mark_all(edit self) {
+  end = max(@block_count, 1)
+  @mark_paths(0, max(@flat_count, 1))
+  @mark_paths(0, end, tile_level)
+  @mark_paths(end - 1, end)
 
-fn Sums.mark_paths(edit self, first: Size, end: Size) {
-  for level in 1..=top_level(@block_count) {
+  var blocks = List<Size>()
+  for number in 0..@tiles.size {
+    blocks.clear()
+    @each_entry(number, (node, _) => blocks.push(node.index << (fan_out_bits * node.level)))
+    for block in blocks { @mark_paths(block, block + 1) }
+  }
+}
+
+fn Sums.mark_paths(edit self, first: Size, end: Size, lowest: Level = 1) {
+  for level in lowest..=top_level(@block_count) {
     for index in ancestor(first, level)..=ancestor(end - 1, level) { @stale[level].add(index) }
   }
 }
@@ -141,27 +158,52 @@ pub fn Sums.refresh(edit self) {
     end = width(@block_count, level)
     marks.drain(index => {
       node = Node { level, index }
-      if index < end {
-        @bytes.store_le64(@offset(level, index), @sum_of_children(node))
-      }
+      if index < end { @set_sum(node, @sum_of_children(node)) }
     })
 
     @stale[level] = marks
   }
 }
 
-// Adds or drops blocks at the end, and marks the paths that this changes. Those can include the
-// path of the last block that's kept, so ask `damage_above` about it first. The caller has to set
-// the sums of new blocks.
+// Adds or drops blocks at the end. Either can lead to marks on the path of the last block that's
+// kept, so ask `damage_above` about it first. The caller has to set the sums of new blocks.
 pub fn Sums.resize(edit self, block_count: Size) {
   if block_count == @block_count { return }
 
-  before = @block_count
-  if block_count > @room() { @move_levels(max(block_count, @room() + @room() / 2)) }
-  @block_count = block_count
-  if block_count < @room() / 4 { @shrink_to_fit() }
+  was_cut = block_count < @block_count
+  @set_counts(
+    if @tiles.is_empty() { block_count } else { min(@flat_count, block_count) },
+    block_count,
+  )
+  if was_cut {
+    // A tree with no blocks still has the node above block 0.
+    end = max(block_count, 1)
+    @mark_paths(end - 1, end)
+    @flatten_if_dense()
+  }
+}
 
-  // A tree with no blocks still has the node above block 0.
-  end = max(block_count, 1)
-  @mark_paths(min(before, end - 1), end)
+// Adds blocks of zeros, which each have the sum `zero_sum`, until there are `block_count`. As with
+// `resize`, ask `damage_above` about the last block first.
+pub fn Sums.add_zeros(edit self, block_count: Size, zero_sum: u64) {
+  require block_count > @block_count
+
+  if @tiles.is_empty() {
+    // Tiles start at the next boundary, if the zeros will fill at least one.
+    boundary = max(@block_count, 1).round_up(tile_blocks)
+    (first, end) =
+      (@block_count, if block_count < boundary + tile_blocks { block_count } else { boundary })
+    @resize(end)
+    if first < end { @set_blocks(first, end, _ => zero_sum) }
+    if end == block_count { return }
+
+    @zero_sums = zero_sums_above(zero_sum)
+  }
+
+  // A full node in a tile has the right sum already, if all of its blocks are new.
+  first = @block_count
+  @set_counts(@flat_count, block_count)
+  @mark_paths(first, first + 1)
+  @mark_paths(block_count - 1, block_count)
+  @mark_paths(first, block_count, tile_level)
 }

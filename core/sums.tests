@@ -109,3 +109,142 @@ test "a refresh clears the marks of nodes that were cut off" {
   sums.refresh()
   expect sums.stale.all(marks => marks.is_empty())
 }
+
+const zero = plain.block_sum([0, 0])
+
+// A tree and the plain list of its blocks' sums.
+type Pair { sums: Sums, blocks: List<u64> }
+
+// Returns a tree that has `flat` numbered blocks, and then zeros up to `count`.
+fn Pair.new(flat: Size, count: Size) -> Pair {
+  var pair = Pair { sums: sums_of(numbered(flat)), blocks: numbered(flat) }
+  pair.add_zeros(count - flat)
+  pair
+}
+
+fn Pair.add_zeros(edit self, count: Size) {
+  @blocks.grow_by(count, zero)
+  @sums.add_zeros(@blocks.size, zero)
+}
+
+// Sets blocks from `first` on, and adds any that are past the end.
+fn Pair.write(edit self, first: Size, count: Size, sum: u64) {
+  @blocks.grow_to(first + count, 0)
+  @blocks[first..first + count].fill(sum)
+  @sums.resize(@blocks.size)
+  @sums.set_blocks(first, first + count, _ => sum)
+}
+
+fn Pair.cut(edit self, count: Size) {
+  @blocks.truncate(count)
+  @sums.resize(count)
+}
+
+// Whether a refresh leaves every sum as the plain tree has it.
+fn Pair.refreshes_right(edit self) -> Bool {
+  @sums.refresh()
+  for level, sums in plain.levels(@blocks) {
+    if sums != List.filled_by(sums.size, index => @sums.sum(Node { level, index })) { return false }
+  }
+
+  @sums.block_count == @blocks.size and @sums.entry_count == @sums.tiles.sum(tile => tile.count())
+}
+
+test "zeros give the plain tree, wherever they start and end" {
+  flat = each(0, 1, 4095, 4096)
+  count = each(8191, 8192, 8193, 8192 + 256, 12_288)
+  var pair = Pair.new(flat, count)
+  expect pair.sums.tiles.is_empty() == (count < 8192)
+  expect pair.sums.damage_above(0, count) is none
+  expect pair.refreshes_right()
+}
+
+test "what was cut from a tile doesn't come back with the zeros that replace it" {
+  var pair = Pair.new(10, 16_000)
+  for block in 12_000..16_000 by 100 { pair.write(block, 3, 7) }
+  pair.sums.refresh()
+  pair.cut(each(100, 4096, 4097, 12_288, 12_301, 12_544))
+  if each(false, true) { expect pair.refreshes_right() }
+  pair.add_zeros(9000)
+  expect pair.refreshes_right()
+}
+
+test "tiles that fill up in turn stay right and close together, and end up flat" {
+  var pair = Pair.new(0, 5 * 4096)
+  for round in 0..1700 {
+    for tile in 1..5 { pair.write(4096 * tile + round * 1237 % 4096, 1, u64(round)) }
+    expect pair.sums.entry_room() <= 2 * pair.sums.entry_count + 2 * tile_positions
+    if round % 600 == 0 {
+      expect not pair.sums.tiles.is_empty() and pair.refreshes_right()
+    }
+  }
+
+  expect pair.sums.tiles.is_empty() and pair.refreshes_right()
+}
+
+test "a tile can be full, if the others are empty" {
+  var pair = Pair.new(0, 5 * 4096)
+  pair.write(8192 + each(0, 1), 4095, 7)
+  expect pair.refreshes_right() and not pair.sums.tiles.is_empty()
+  expect pair.sums.damage_above(0, 5 * 4096) is none
+}
+
+test "a damaged sum in a tile is blamed on its node, and marking everything mends a node" {
+  var pair = Pair.new(10, 13_000)
+  pair.write(9000, 2, 7)
+  pair.sums.refresh()
+  block = each(4096, 9000, 9002, 12_999)
+  level = each(0, 1, 2, 3)
+  node = Node { level, index: ancestor(block, level) }
+  pair.sums.set_sum(node, pair.sums.sum(node) ^ 1)
+  blamed = if level == 0 { Node { level: 1, index: block / 16 } } else { node }
+  expect pair.sums.damage_above(block, block + 1) == blamed
+  expect pair.sums.damage_above(0, 13_000) == blamed
+
+  if level == 0 { pair.blocks[block] ^= 1 }
+  pair.sums.mark_all()
+  expect pair.refreshes_right()
+}
+
+type Count = Int where 1 <= it <= 300
+
+type Step = write(u16, Count, Bool) | append(Count) | add_zeros(Count) | cut(u16) | refresh
+
+fn Pair.apply(edit self, step: Step, seed: Size) {
+  // Generated numbers are mostly small, so this spreads them over the tiles.
+  end = @blocks.size
+  match step {
+    :write(place, count, is_zeros) => {
+      @write(Int(place) * 1031 % (end + 1), count, if is_zeros { zero } else { u64(seed) })
+    }
+    :append(count) => @write(end, count, u64(seed))
+    :add_zeros(count) => @add_zeros(count * count % 9001 + 1)
+    :cut(place) => @cut(end - Int(place) * 257 % (end + 1))
+    :refresh => @sums.refresh()
+  }
+}
+
+test "after any steps, a tree with tiles is the plain one, and differs where that does" (
+  steps: List<Step>,
+) {
+  var before = Pair.new(100, 13_000)
+  before.sums.refresh()
+  var after = copy before
+  for seed, step in steps { after.apply(step, seed) }
+  expect after.blocks.is_empty() or after.sums.damage_above(0, after.blocks.size) is none
+  expect after.refreshes_right()
+
+  var expected = List<Size>()
+  for block in 0..max(before.blocks.size, after.blocks.size) {
+    if before.blocks.get(block) != after.blocks.get(block) { expected.push(block) }
+  }
+
+  expect before.sums.differing_blocks(after.sums) == expected
+  expect after.sums.differing_blocks(before.sums) == expected
+}
+
+test "a TiB of zeros takes less than a MiB" {
+  var sums = Sums.new()
+  sums.add_zeros(1 << 28, zero)
+  expect sums.bytes.size < 1 << 20
+}
