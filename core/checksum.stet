@@ -17,6 +17,9 @@ pub fn block_sum(block: [u8]) -> u64 { extend_sum(empty_sum, block) }
 // Returns a block's sum after `more` is added to its end.
 pub fn extend_sum(sum: u64, more: [u8]) -> u64 { block_crc.update_raw(sum, more) }
 
+// Returns the sum of a block of `size` zeros, in about a microsecond whatever its size.
+pub fn zeros_sum(size: Size) -> u64 { block_crc.combine(empty_sum, 0, size) }
+
 // `children` holds their sums, in little-endian order. A CRC won't do here: it's linear, so
 // swapping child 0 of node 1 with child 1 of node 0 would leave the root as it was.
 pub fn node_sum(level: Size, children: [u8]) -> u64 { xxh.xxh64(children, u64(level)) }

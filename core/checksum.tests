@@ -22,3 +22,8 @@ test "pages that end in their own CRC-64 are told apart" {
   expect crc.crc64(0, before) == crc.crc64(0, after)
   expect block_sum(before) != block_sum(after)
 }
+
+test "the sum of zeros is found without reading them" {
+  size = each(0, 1, 7, 64, 1000, 4096)
+  expect zeros_sum(size) == plain.block_sum(List.filled(size, u8(0)))
+}

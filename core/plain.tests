@@ -38,6 +38,18 @@ pub fn root(file: [u8], block_size: Size) -> u64 {
   hash([top_sum(file.chunks(block_size).map(block_sum)), u64(file.size), u64(block_size)], 0)
 }
 
+// Returns the tree in the format that has every sum, which was once the only one.
+pub fn saved(file: [u8], block_size: Size) -> List<u8> {
+  var bytes = List<u8>()
+  footer = [u64(file.size), u64(block_size), root(file, block_size)].list()
+  for word in levels(file.chunks(block_size).map(block_sum)).flatten() + footer {
+    bytes.put_le64(word)
+  }
+
+  bytes.extend("sumtree1")
+  bytes
+}
+
 fn hash(words: [u64], seed: u64) -> u64 {
   var bytes = List<u8>()
   for word in words { bytes.put_le64(word) }

@@ -208,7 +208,13 @@ test "a damaged sum in a tile is blamed on its node, and marking everything mend
 
 type Count = Int where 1 <= it <= 300
 
-type Step = write(u16, Count, Bool) | append(Count) | add_zeros(Count) | cut(u16) | refresh
+type Step =
+  | write(u16, Count, Bool)
+  | append(Count)
+  | add_zeros(Count)
+  | cut(u16)
+  | refresh
+  | save_and_load
 
 fn Pair.apply(edit self, step: Step, seed: Size) {
   // Generated numbers are mostly small, so this spreads them over the tiles.
@@ -221,6 +227,17 @@ fn Pair.apply(edit self, step: Step, seed: Size) {
     :add_zeros(count) => @add_zeros(count * count % 9001 + 1)
     :cut(place) => @cut(end - Int(place) * 257 % (end + 1))
     :refresh => @sums.refresh()
+    :save_and_load => {
+      @sums.refresh()
+      (bytes, has_tiles) = @sums.pack(2, 0)
+      loaded = if has_tiles {
+        Sums.unpack_with_tiles(bytes, end, 2)
+      } else {
+        Sums.unpack(bytes, end)
+      }
+
+      @sums = loaded else panic("what was packed doesn't unpack")
+    }
   }
 }
 
@@ -233,6 +250,7 @@ test "after any steps, a tree with tiles is the plain one, and differs where tha
   for seed, step in steps { after.apply(step, seed) }
   expect after.blocks.is_empty() or after.sums.damage_above(0, after.blocks.size) is none
   expect after.refreshes_right()
+  expect after.sums.pack(2, 0) == sums_of(after.blocks).pack(2, 0)
 
   var expected = List<Size>()
   for block in 0..max(before.blocks.size, after.blocks.size) {

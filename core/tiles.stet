@@ -219,20 +219,23 @@ fn Sums.fit_tiles(edit self, was_cut: Bool) {
 
 // Drops a tile's entries that aren't for nodes of the tree.
 fn Sums.trim_tile(edit self, tile_number: Size) {
-  tile = @tiles[tile_number]
-  var kept: Size = 0
-  for index in 0..tile.count() {
-    node = node_at(@first_block(tile_number), position_at(@entries(tile), index))
-    if node.index < width(@block_count, node.level) {
-      from = @entry_offset(tile.start() + index)
-      @bytes.copy_items(from, @entry_offset(tile.start() + kept), entry_size)
-      kept += 1
-    }
+  var kept = List<u8>()
+  for entry in @entries(@tiles[tile_number]).chunks(entry_size) {
+    node = node_at(@first_block(tile_number), position_at(entry, 0))
+    if node.index < width(@block_count, node.level) { kept.extend(entry) }
   }
 
-  @bytes[@entry_offset(tile.start() + kept)..@entry_offset(tile.start() + tile.count())].fill(0xff)
-  @tiles[tile_number] = Tile.of(tile.start(), kept)
-  @entry_count -= tile.count() - kept
+  @replace_entries(tile_number, kept)
+}
+
+// Gives a tile other entries, of which there are no more than it has.
+fn Sums.replace_entries(edit self, tile_number: Size, entries: [u8]) {
+  tile = @tiles[tile_number]
+  edit place = @bytes[@entry_offset(tile.start())..@entry_offset(tile.start() + tile.count())]
+  place[..entries.size].copy_from(entries)
+  place[entries.size..].fill(0xff)
+  @tiles[tile_number] = Tile.of(tile.start(), entries.size / entry_size)
+  @entry_count -= tile.count() - entries.size / entry_size
 }
 
 // Once the entries take half as much room as flat levels would, those are better, as they're

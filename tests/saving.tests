@@ -33,6 +33,7 @@ test "any flipped bit in the top sum or the footer is refused" {
 }
 
 test "no sizes in a footer can make a load panic" (size: u64, block_size: u64) {
-  bytes = concat([size.le_bytes(), block_size.le_bytes(), [u8(0); 8], "sumtree1"])
+  signature = each("sumtree1", "sumtree2")
+  bytes = concat([size.le_bytes(), block_size.le_bytes(), [u8(0); 8], signature])
   expect Tree.from_bytes(bytes) fails LoadError(_)
 }
