@@ -50,9 +50,9 @@ pub fn Tree.read_into<S: Source>(self, file: S, at: Int, size: Int, edit into: L
   @check_range(at, size)
   if size > 0 {
     (first, end) = @blocks_of(at, at + size)
-    @check_paths(first, end)
-    @read_blocks(file, first, end, edit buffer)
-    buffer.remove_range(0, at - first * @block_size)
+    @read_checked(file, first, end, edit buffer)
+    skipped = at - first * @block_size
+    if skipped > 0 { buffer.copy_items(skipped, 0, size) }
   }
 
   buffer.truncate(size)
@@ -86,7 +86,20 @@ fn Tree.check_paths(self, first: Size, end: Size) fails Damage {
   if @sums.damage_above(first, end) is some(node) { fail Damage.node(node) }
 }
 
-// Reads whole blocks, and checks them against their sums. Check their paths first, or a damaged sum
+// Reads whole blocks, and checks them and their paths. The paths come second, so that their sums
+// reach the cache while the file is read, but a damaged node is still the fault that's reported.
+fn Tree.read_checked<S: Source>(self, file: S, first: Size, end: Size, edit buffer: List<u8>)
+    fails Damage | S.Failure {
+  @sums.prefetch_path(first)
+  @read_blocks(file, first, end, edit buffer) catch failure {
+    @check_paths(first, end)
+    fail failure
+  }
+
+  @check_paths(first, end)
+}
+
+// Reads whole blocks, and checks them against their sums. Check their paths too, or a damaged sum
 // would be blamed on its block.
 fn Tree.read_blocks<S: Source>(self, file: S, first: Size, end: Size, edit buffer: List<u8>)
     fails Damage | S.Failure {
@@ -95,6 +108,7 @@ fn Tree.read_blocks<S: Source>(self, file: S, first: Size, end: Size, edit buffe
   buffer.truncate(size)
   buffer.grow_to(size, 0)
   count = file.read_at(start, edit buffer)
+  @sums.prefetch_entries(first)
 
   for block in first..end {
     from = (block - first) * @block_size

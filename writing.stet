@@ -19,6 +19,7 @@ pub fn Tree.write<S: Storage>(edit self, edit file: S, at: Int, data: [u8])
 
   data_end = at + data.size
   (first, end) = @blocks_of(at, data_end)
+  @sums.prefetch_path(first)
   @check_paths(first, min(end, @block_count()))  // New blocks have no paths yet.
 
   // These are the old first and last blocks, or empty if the write keeps nothing of them.

@@ -37,6 +37,12 @@ inline fn Sums.set_sum(edit self, node: Node, sum: u64) {
   @bytes.store_le64(@offset(node.level, node.index), sum)
 }
 
+// Starts to load a flat sum and its siblings, which may lie across three cache lines.
+inline fn Sums.prefetch_group(self, level: Level, index: Size) {
+  at = @offset(level, index.round_down(fan_out))
+  for step in [0, 64, 127] { @bytes.prefetch(at + step) }
+}
+
 fn Sums.sum_of_children(self, node: Node) -> u64 {
   (first, end) = @children(node)
   below = node.level - 1

@@ -74,7 +74,12 @@ fn Sums.children(self, node: Node) -> (Size, Size) {
 
 fn Sums.is_stale(self, node: Node) -> Bool { @stale[node.level].has(node.index) }
 
-fn Sums.is_damaged(self, node: Node) -> Bool {
+inline fn Sums.is_damaged(self, node: Node) -> Bool {
+  // A low node is seldom stale, and its mark is seldom in the cache, so that's looked at last.
+  if node.level < tile_level {
+    return @sum(node) != @sum_of_children(node) and not @is_stale(node)
+  }
+
   not @is_stale(node) and @sum(node) != @sum_of_children(node)
 }
 
@@ -94,6 +99,18 @@ pub fn Sums.block_sum(self, block: Size) -> u64 {
 
 // Whether a block's whole path is marked, so that there's nothing on it to check, or to mark.
 pub inline fn Sums.is_path_stale(self, block: Size) -> Bool { @stale[1].has(ancestor(block, 1)) }
+
+// Starts to load the lower part of a block's path into the cache. The rest is usually there.
+pub inline fn Sums.prefetch_path(self, block: Size) {
+  require block < @block_count
+
+  if block < @flat_count {
+    for level in 0..tile_level { @prefetch_group(level, ancestor(block, level)) }
+  } else {
+    for level in tile_level..tile_level + 2 { @prefetch_group(level, ancestor(block, level)) }
+    @tiles.prefetch(@tile_number(Node { level: 0, index: block }))
+  }
+}
 
 // Returns the lowest node above the blocks first..end that disagrees with its children.
 pub fn Sums.damage_above(self, first: Size, end: Size) -> Node? {

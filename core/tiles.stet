@@ -101,6 +101,16 @@ inline fn Sums.entries(self, tile: Tile) -> [u8] {
   @bytes[@entry_offset(tile.start())..@entry_offset(tile.start() + tile.count())]
 }
 
+// Starts to load the first entries of a block's tile, if it's in one. Call it a while after
+// `prefetch_path`, which loads where those are.
+pub inline fn Sums.prefetch_entries(self, block: Size) {
+  if block < @flat_count { return }
+
+  entries = @entries(@tiles[@tile_number(Node { level: 0, index: block })])
+  if entries.is_empty() { return }
+  for step in [0, 64, 128] { entries.prefetch(min(step, entries.size - 1)) }
+}
+
 fn Sums.each_entry(self, tile_number: Size, visit: fn(Node, u64)) {
   tile = @tiles[tile_number]
   entries = @entries(tile)

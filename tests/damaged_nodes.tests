@@ -1,6 +1,6 @@
 // The sample has 300 blocks, so its array has 300 sums on level 0, and then 19, 2 and 1.
 
-import sumtree { Damage, Node, Tree }
+import sumtree { Damage, Node, Source, Tree }
 import ../core/plain
 import ./samples { noisy_file, with_damaged_sum }
 
@@ -31,6 +31,22 @@ test "a damaged sum is blamed on a node, and fails just the reads whose paths us
       }
     }
   }
+}
+
+// A file that can't be read.
+data Unreadable {}
+
+Unreadable is Source {
+  fn read_at(self, _at: Size, edit _into: [u8]) -> Size fails Unreadable { fail Unreadable {} }
+}
+
+test "a damaged node is reported before a damaged block, or a file that fails" {
+  var file = noisy_file(600)
+  tree = with_damaged_sum(Tree.build(file, 2), 20)
+  file.bytes[0] ^= 1
+  expect tree.read(file, 0, 600) fails Damage.node(blamed_for(20))
+  expect tree.read(Unreadable {}, 0, 600) fails Damage.node(blamed_for(20))
+  expect tree.read(Unreadable {}, 0, 2) fails Unreadable {}
 }
 
 test "no change is made below a node that disagrees" {
