@@ -113,8 +113,19 @@ fn Tree.read_blocks<S: Source>(self, file: S, first: Size, end: Size, edit buffe
   for block in first..end {
     from = (block - first) * @block_size
     to = min(from + @block_size, size)
-    if to > count or checksum.block_sum(buffer[from..to]) != @sums.block_sum(block) {
+    if to > count or @sum_of(block, buffer[from..to]) != @sums.block_sum(block) {
       fail Damage.block(block)
     }
   }
+}
+
+// Returns the sum of the bytes that were read for a block.
+inline fn Tree.sum_of(self, block: Size, bytes: [u8]) -> u64 {
+  if @sums.likely_zero_sum(block) is some(sum)
+      and bytes.size == @block_size
+      and checksum.is_zeros(bytes) {
+    return sum
+  }
+
+  checksum.block_sum(bytes)
 }

@@ -20,6 +20,24 @@ pub fn extend_sum(sum: u64, more: [u8]) -> u64 { block_crc.update_raw(sum, more)
 // Returns the sum of a block of `size` zeros, in about a microsecond whatever its size.
 pub fn zeros_sum(size: Size) -> u64 { block_crc.combine(empty_sum, 0, size) }
 
+// This is several times faster than a sum.
+pub simd fn is_zeros(bytes: [u8]) -> Bool {
+  var at: Size = 0
+  while at + 512 <= bytes.size {
+    var lanes = [u8(0); 32]
+    for row in 0..16 {
+      for k in 0..32 { lanes[k] |= bytes[at + 32 * row + k] }
+    }
+
+    var any: u8 = 0
+    for k in 0..32 { any |= lanes[k] }
+    if any != 0 { return false }
+    at += 512
+  }
+
+  bytes[at..].all(byte => byte == 0)
+}
+
 // `children` holds their sums, in little-endian order. A CRC won't do here: it's linear, so
 // swapping child 0 of node 1 with child 1 of node 0 would leave the root as it was.
 pub fn node_sum(level: Size, children: [u8]) -> u64 { xxh.xxh64(children, u64(level)) }

@@ -27,3 +27,13 @@ test "the sum of zeros is found without reading them" {
   size = each(0, 1, 7, 64, 1000, 4096)
   expect zeros_sum(size) == plain.block_sum(List.filled(size, u8(0)))
 }
+
+test "one byte anywhere keeps a block from being zeros" {
+  var block = List<u8>.filled(each(0, 1, 511, 512, 513, 1100), 0)
+  expect is_zeros(block)
+  for at in 0..block.size {
+    block[at] = u8(1) << (at % 8)
+    expect not is_zeros(block)
+    block[at] = 0
+  }
+}

@@ -97,6 +97,12 @@ pub fn Sums.block_sum(self, block: Size) -> u64 {
   @sum(Node { level: 0, index: block })
 }
 
+// Returns the sum of a whole block of zeros, if this block is in a tile, and so is likely to be
+// one.
+pub inline fn Sums.likely_zero_sum(self, block: Size) -> u64? {
+  if block < @flat_count { none } else { @zero_sums[0] }
+}
+
 // Whether a block's whole path is marked, so that there's nothing on it to check, or to mark.
 pub inline fn Sums.is_path_stale(self, block: Size) -> Bool { @stale[1].has(ancestor(block, 1)) }
 

@@ -113,3 +113,16 @@ test "no bytes in the saved tiles can make a call panic" (changes: List<(u8, u8)
   tree.refresh()
   expect tree.read(file, 4096, 9000) == noise(9000)
 }
+
+test "in a tile, damage to zeros is found, and so is data that has turned to zeros" {
+  var file = Memory {}, tree = Tree.new(2)
+  tree.append_zeros(edit file, 20_001)
+  tree.write(edit file, 9000, "ab")
+  if each(false, true) { tree.refresh() }
+  expect tree.read(file, 8999, 11_002) == file.bytes[8999..]
+
+  at = each(8192, 9000, 12_001, 20_000)
+  if at == 9000 { file.bytes[9000..9002].fill(0) } else { file.bytes[at] = 1 }
+  expect tree.read(file, at, 1) fails Damage.block(at / 2)
+  expect tree.verify(file, 0, tree.size) fails Damage.block(at / 2)
+}
