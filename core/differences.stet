@@ -42,8 +42,25 @@ fn Sums.descend(self, other: Sums, node: Node, edit blocks: List<Size>) fails Da
 
   (first, end) = @children(node)
   (_, other_end) = other.children(node)
-  for index in first..min(end, other_end) {
-    child = Node { level: node.level - 1, index }
+  count = min(end, other_end) - first
+  below = Node { level: node.level - 1, index: first }
+  (group, other_group) = (@group(below, count), other.group(below, count))
+
+  // Looking a child up in a tile takes a search, so the groups rule out most of them first.
+  var candidates: u32 = 0
+  for place in 0..fan_out {
+    at = sum_size * place
+    candidates |= u32(Int(group.load_le64(at) != other_group.load_le64(at))) << place
+  }
+
+  while candidates != 0 {
+    decreases candidates
+
+    place = candidates.trailing_zeros()
+    if place >= count { break }
+
+    child = Node { level: below.level, index: first + place }
     if @sum(child) != other.sum(child) { @descend(other, child, edit blocks) }
+    candidates &= candidates - 1
   }
 }

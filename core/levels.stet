@@ -43,6 +43,19 @@ inline fn Sums.prefetch_group(self, level: Level, index: Size) {
   for step in [0, 64, 127] { @bytes.prefetch(at + step) }
 }
 
+// Returns the sums of `first` and its later siblings. Only the first `count` mean anything.
+inline fn Sums.group(self, first: Node, count: Size) -> Group {
+  if not @is_flat(first) {
+    return @tiled_group(first) else repeated(@zero_sums[first.level])
+  }
+
+  var group = repeated(0)
+  group[..sum_size * count].copy_from(
+    @bytes[@offset(first.level, first.index)..][..sum_size * count]
+  )
+  group
+}
+
 fn Sums.sum_of_children(self, node: Node) -> u64 {
   (first, end) = @children(node)
   below = node.level - 1
