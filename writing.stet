@@ -20,7 +20,7 @@ pub fn Tree.write<S: Storage>(edit self, edit file: S, at: Int, data: [u8])
   data_end = at + data.size
   (first, end) = @blocks_of(at, data_end)
   @sums.prefetch_path(first)
-  @check_paths(first, min(end, @block_count()))  // New blocks have no paths yet.
+  @check_before_marking(first, min(end, @block_count()))  // New blocks have no paths yet.
 
   // These are the old first and last blocks, or empty if the write keeps nothing of them.
   head_start = first * @block_size
@@ -60,7 +60,7 @@ pub fn Tree.append<S: Storage>(edit self, edit file: S, data: [u8]) fails Damage
 
   // Most small appends fit in the last block, and find its path marked by the one before.
   last = @block_count() - 1
-  if @size + data.size <= @block_count() * @block_size and @sums.is_path_stale(last) {
+  if @size + data.size <= @block_count() * @block_size and @sums.is_path_stale(last, last + 1) {
     file.write_at(@size, data)
     @sums.set_stale_block(last, checksum.extend_sum(@sums.block_sum(last), data))
     @size += data.size
@@ -124,5 +124,10 @@ pub fn Tree.append_zeros<S: Storage>(edit self, edit file: S, count: Int)
 
 // A change of size marks the path of the last block that's kept.
 fn Tree.check_last_path(self, kept_blocks: Size) fails Damage {
-  if kept_blocks > 0 { @check_paths(kept_blocks - 1, kept_blocks) }
+  if kept_blocks > 0 { @check_before_marking(kept_blocks - 1, kept_blocks) }
+}
+
+// Changes tend to follow one another, so they often find their path marked.
+fn Tree.check_before_marking(self, first: Size, end: Size) fails Damage {
+  if not @sums.is_path_stale(first, end) { @check_paths(first, end) }
 }

@@ -37,6 +37,17 @@ inline fn Sums.set_sum(edit self, node: Node, sum: u64) {
   @bytes.store_le64(@offset(node.level, node.index), sum)
 }
 
+inline fn Sums.set_flat_sums(
+  edit self,
+  level: Level,
+  first: Size,
+  end: Size,
+  sum_of: fn(Size) -> u64,
+) {
+  edit sums = @bytes[@offset(level, first)..@offset(level, end)]
+  for index in first..end { sums.store_le64(sum_size * (index - first), sum_of(index)) }
+}
+
 // Starts to load a flat sum and its siblings, which may lie across three cache lines.
 inline fn Sums.prefetch_group(self, level: Level, index: Size) {
   at = @offset(level, index.round_down(fan_out))
@@ -106,22 +117,32 @@ inline fn Sums.make_room(edit self, flat_count: Size, block_count: Size) {
   }
 }
 
-// Lays the array out afresh. Level 0, which is nearly all of it, stays in place.
+// Lays the array out afresh, with both rooms at least as large as they were, or both at most.
+// Level 0, which is nearly all of it, stays in place.
 fn Sums.move_levels(edit self, room: Size, upper_room: Size) {
   require room >= @flat_count, upper_room >= @block_count
 
-  nodes = List.filled_by(top_level(@block_count), below => copy @level_bytes(below + 1))
-  entries = @bytes.split_off(@entry_offset(0))
-  @bytes.truncate(@offset(0, @flat_count))
+  (before, size_before) = (@starts, @bytes.size)
+  entries_size = size_before - @entry_offset(0)
   (@starts, @upper_room) = (layout(room, upper_room), upper_room)
-  @bytes.reserve_exact(@entry_offset(0) + entries.size - @bytes.size)
-  for below, sums in nodes {
-    @bytes.grow_to(@starts[below + 1], 0)
-    @bytes.extend(sums)
-  }
+  size = @entry_offset(0) + entries_size
+  top = top_level(@block_count)
 
-  @bytes.grow_to(@entry_offset(0), 0)
-  @bytes.extend(entries)
+  // Each part moves before the one that takes its place.
+  if size > size_before {
+    @bytes.reserve_exact(size - size_before)
+    @bytes.grow_to(size, 0)
+    @bytes.copy_items(before[max_level + 1], @entry_offset(0), entries_size)
+    for level in reverse 1..=top { @move_level(level, before[level]) }
+  } else {
+    for level in 1..=top { @move_level(level, before[level]) }
+    @bytes.copy_items(before[max_level + 1], @entry_offset(0), entries_size)
+    @bytes.truncate(size)
+  }
+}
+
+fn Sums.move_level(edit self, level: Level, from: Int) {
+  @bytes.copy_items(from, @starts[level], sum_size * @flat_width(level))
 }
 
 // Returns a level's flat sums.

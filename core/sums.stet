@@ -36,9 +36,9 @@ pub type Sums {
   entry_count: Size = 0,
   zero_sums: ZeroSums = [0; tile_level + 1],  // These are set only if there are tiles.
 
-  // For each level, the nodes that wait for a refresh. A stale node's parent is stale too. A node
-  // that's been cut off keeps its mark until the refresh.
-  stale: [Marks; max_level + 1] = [Marks.new(); max_level + 1],
+  // For each level that has had any, the nodes that wait for a refresh. A stale node's parent is
+  // stale too. A node that's been cut off keeps its mark until the refresh.
+  stale: List<Marks> = [],
 }
 
 fn top_level(block_count: Size) -> Level {
@@ -72,7 +72,9 @@ fn Sums.children(self, node: Node) -> (Size, Size) {
   (first, min(first + fan_out, width(@block_count, node.level - 1)))
 }
 
-fn Sums.is_stale(self, node: Node) -> Bool { @stale[node.level].has(node.index) }
+inline fn Sums.is_stale(self, node: Node) -> Bool {
+  node.level < @stale.size and @stale[node.level].has(node.index)
+}
 
 inline fn Sums.is_damaged(self, node: Node) -> Bool {
   // A low node is seldom stale, and its mark is seldom in the cache, so that's looked at last.
@@ -83,7 +85,7 @@ inline fn Sums.is_damaged(self, node: Node) -> Bool {
   not @is_stale(node) and @sum(node) != @sum_of_children(node)
 }
 
-pub fn Sums.needs_refresh(self) -> Bool { not @stale[1].is_empty() }
+pub fn Sums.needs_refresh(self) -> Bool { @stale.size > 1 and not @stale[1].is_empty() }
 
 pub fn Sums.top_sum(self) -> u64 {
   require not @needs_refresh()
@@ -103,8 +105,14 @@ pub inline fn Sums.likely_zero_sum(self, block: Size) -> u64? {
   if block < @flat_count { none } else { @zero_sums[0] }
 }
 
-// Whether a block's whole path is marked, so that there's nothing on it to check, or to mark.
-pub inline fn Sums.is_path_stale(self, block: Size) -> Bool { @stale[1].has(ancestor(block, 1)) }
+// Whether the blocks first..end share a path that's marked already, so that there's nothing on it
+// to check, or to mark.
+pub inline fn Sums.is_path_stale(self, first: Size, end: Size) -> Bool {
+  require first < end
+
+  index = ancestor(first, 1)
+  index == ancestor(end - 1, 1) and @is_stale(Node { level: 1, index })
+}
 
 // Starts to load the lower part of a block's path into the cache. The rest is usually there.
 pub inline fn Sums.prefetch_path(self, block: Size) {
@@ -137,14 +145,19 @@ pub fn Sums.damage_above(self, first: Size, end: Size) -> Node? {
 pub fn Sums.set_blocks(edit self, first: Size, end: Size, sum_of: fn(Size) -> u64) {
   require first < end <= @block_count
 
-  for block in first..end { @set_sum(Node { level: 0, index: block }, sum_of(block)) }
-  @mark_paths(first, end)
-  @flatten_if_dense()
+  if end > @flat_count { @flatten_if_dense(more: end - max(first, @flat_count)) }
+  if end <= @flat_count {
+    @set_flat_sums(0, first, end, sum_of)
+  } else {
+    for block in first..end { @set_sum(Node { level: 0, index: block }, sum_of(block)) }
+  }
+
+  if not @is_path_stale(first, end) { @mark_paths(first, end) }
 }
 
 // Sets the sum of a block whose path is marked already.
 pub inline fn Sums.set_stale_block(edit self, block: Size, sum: u64) {
-  require block < @block_count, @is_path_stale(block)
+  require block < @block_count, @is_path_stale(block, block + 1)
 
   @set_sum(Node { level: 0, index: block }, sum)
 }
@@ -165,7 +178,9 @@ pub fn Sums.mark_all(edit self) {
 }
 
 fn Sums.mark_paths(edit self, first: Size, end: Size, lowest: Level = 1) {
-  for level in lowest..=top_level(@block_count) {
+  top = top_level(@block_count)
+  while @stale.size <= top { @stale.push(Marks.new()) }
+  for level in lowest..=top {
     for index in ancestor(first, level)..=ancestor(end - 1, level) { @stale[level].add(index) }
   }
 }
@@ -174,7 +189,7 @@ fn Sums.mark_paths(edit self, first: Size, end: Size, lowest: Level = 1) {
 pub fn Sums.refresh(edit self) {
   claim terminates
 
-  for level in 1..=max_level {
+  for level in 1..@stale.size {
     if @stale[level].is_empty() { break }
 
     var marks = replace(edit @stale[level], Marks.new())

@@ -170,7 +170,7 @@ test "what was cut from a tile doesn't come back with the zeros that replace it"
 }
 
 test "tiles that fill up in turn stay right and close together, and end up flat" {
-  var pair = Pair.new(0, 5 * 4096)
+  var pair = Pair.new(0, 17 * 4096)
   for round in 0..1700 {
     for tile in 1..5 { pair.write(4096 * tile + round * 1237 % 4096, 1, u64(round)) }
     expect pair.sums.entry_room() <= 2 * pair.sums.entry_count + 2 * tile_positions
@@ -183,10 +183,10 @@ test "tiles that fill up in turn stay right and close together, and end up flat"
 }
 
 test "a tile can be full, if the others are empty" {
-  var pair = Pair.new(0, 5 * 4096)
+  var pair = Pair.new(0, 13 * 4096)
   pair.write(8192 + each(0, 1), 4095, 7)
   expect pair.refreshes_right() and not pair.sums.tiles.is_empty()
-  expect pair.sums.damage_above(0, 5 * 4096) is none
+  expect pair.sums.damage_above(0, 13 * 4096) is none
 }
 
 test "a damaged sum in a tile is blamed on its node, and marking everything mends a node" {
@@ -244,7 +244,7 @@ fn Pair.apply(edit self, step: Step, seed: Size) {
 test "after any steps, a tree with tiles is the plain one, and differs where that does" (
   steps: List<Step>,
 ) {
-  var before = Pair.new(100, 13_000)
+  var before = Pair.new(100, 30_000)
   before.sums.refresh()
   var after = copy before
   for seed, step in steps { after.apply(step, seed) }

@@ -161,7 +161,7 @@ fn Sums.set_tiled_sum(edit self, node: Node, sum: u64) {
 }
 
 fn Sums.insert_entry(edit self, tile_number: Size, index: Size, position: Size) {
-  if not @can_grow(@tiles[tile_number]) { @move_to_end(tile_number) }
+  if not @can_grow(@tiles[tile_number]) { @make_room_in(tile_number) }
 
   tile = @tiles[tile_number]
   at = @entry_offset(tile.start() + index)
@@ -184,7 +184,8 @@ fn spare_entries(count: Size) -> Size { count / 8 }
 // This many more let a small tile take a write and the nodes above it without moving again.
 const extra_entries = 4
 
-fn Sums.move_to_end(edit self, tile_number: Size) {
+// Moves a tile to the end of the array, unless it's there already, and puts free entries after it.
+fn Sums.make_room_in(edit self, tile_number: Size) {
   // Closing the gaps visits every tile and entry, so it waits until enough are free to pay for
   // that.
   if @entry_room() - @entry_count > (@entry_count + @tiles.size) / 3 + tile_positions {
@@ -192,12 +193,15 @@ fn Sums.move_to_end(edit self, tile_number: Size) {
   }
 
   tile = @tiles[tile_number]
-  (from, size) = (@entry_offset(tile.start()), entry_size * tile.count())
-  @tiles[tile_number] = Tile.of(@entry_room(), tile.count())
-  to = @bytes.size
-  @bytes.grow_by(size + entry_size * (spare_entries(tile.count()) + extra_entries), 0xff)
-  @bytes.copy_items(from, to, size)
-  @bytes[from..from + size].fill(0xff)
+  if tile.start() + tile.count() != @entry_room() {
+    (from, to, size) = (@entry_offset(tile.start()), @bytes.size, entry_size * tile.count())
+    @tiles[tile_number] = Tile.of(@entry_room(), tile.count())
+    @bytes.grow_by(size, 0)
+    @bytes.copy_items(from, to, size)
+    @bytes[from..from + size].fill(0xff)
+  }
+
+  @bytes.grow_by(entry_size * (spare_entries(tile.count()) + extra_entries), 0xff)
 }
 
 fn Sums.close_gaps(edit self) {
@@ -248,18 +252,22 @@ fn Sums.replace_entries(edit self, tile_number: Size, entries: [u8]) {
   @entry_count -= tile.count() - entries.size / entry_size
 }
 
-// Once the entries take half as much room as flat levels would, those are better, as they're
-// faster.
-fn Sums.flatten_if_dense(edit self) {
-  if @tiles.is_empty() or 2 * entry_size * @entry_count < sum_size * (@block_count - @flat_count) {
-    return
-  }
+// Flat levels are faster to change, so tiles are kept only while they're this many times smaller.
+const least_saving = 8
 
+// Moves the tiles' sums to the flat levels, if they'd be too large with `more` entries.
+inline fn Sums.flatten_if_dense(edit self, more: Size = 0) {
+  if @tiles.is_empty() { return }
+
+  tiled_size = entry_size * (@entry_count + more)
+  if tiled_size > sum_size * (@block_count - @flat_count) / least_saving { @flatten() }
+}
+
+fn Sums.flatten(edit self) {
   @make_room(@block_count, @block_count)
   for level in 0..tile_level {
-    for index in @flat_width(level)..width(@block_count, level) {
-      @bytes.store_le64(@offset(level, index), @zero_sums[level])
-    }
+    sum = @zero_sums[level]
+    @set_flat_sums(level, @flat_width(level), width(@block_count, level), _ => sum)
   }
 
   for number, tile in @tiles.take() {
