@@ -27,11 +27,17 @@ pub fn Tree.write<S: Storage>(edit self, edit file: S, at: Int, data: [u8])
   tail_start = (end - 1) * @block_size
   keeps_tail = data_end < min(end * @block_size, @size)
   var head = List<u8>(), tail = List<u8>()
-  if at > head_start or (keeps_tail and first == end - 1) {
-    @read_blocks(file, first, first + 1, edit head)
-  }
+  if at > head_start and keeps_tail and end - first == 2 {
+    // A read costs more than a copy, so neighbors are read together.
+    @read_blocks(file, first, end, edit head)
+    tail = head.split_off(@block_size)
+  } else {
+    if at > head_start or (keeps_tail and first == end - 1) {
+      @read_blocks(file, first, first + 1, edit head)
+    }
 
-  if keeps_tail and first < end - 1 { @read_blocks(file, end - 1, end, edit tail) }
+    if keeps_tail and first < end - 1 { @read_blocks(file, end - 1, end, edit tail) }
+  }
 
   file.write_at(at, data) catch failure {
     // A torn edge block would fail its check when the write is repeated, and the bytes beside the

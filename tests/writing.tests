@@ -38,7 +38,7 @@ test "a write that would keep part of a damaged block is refused, and a whole on
   file.bytes[9] ^= 1
   file.bytes[21] ^= 1
   damaged = copy file
-  (at, size) = each((8, 1), (10, 1), (11, 1), (4, 5), (10, 6))
+  (at, size) = each((8, 1), (10, 1), (11, 1), (4, 5), (10, 6), (6, 3), (11, 2))
   expect tree.write(edit file, at, noise(size)) fails Damage.block(2)
   expect file == damaged and not tree.needs_refresh()
 
@@ -83,7 +83,9 @@ Tearing is Storage {
 
 test "a torn write spares the bytes beside it, and can be repeated" {
   before = noisy_file(22)
-  var disk = Tearing { file: before, stops_after: each(0..=9) }, tree = Tree.build(before, 4)
+  block_size = each(4, 8)
+  var disk = Tearing { file: before, stops_after: each(0..=9) }
+  var tree = Tree.build(before, block_size)
   at = each(2, 4, 18, 22)
   end = min(at + 9, 22)
   expect tree.write(edit disk, at, "new bytes") fails Torn {}
@@ -92,7 +94,7 @@ test "a torn write spares the bytes beside it, and can be repeated" {
 
   tree.write(edit disk, at, "new bytes")
   expect disk.file.bytes == concat([before.bytes[..at], "new bytes", before.bytes[end..]])
-  expect tree.refresh() == plain.root(disk.file.bytes, 4)
+  expect tree.refresh() == plain.root(disk.file.bytes, block_size)
 }
 
 test "every truncation gives the plain root" {
