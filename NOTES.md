@@ -3,6 +3,7 @@
 ## Open questions
 - SPEC.md speaks of blocks that differ "by accident". We took that to mean that there's no attacker, so the sums are 64 bits and not cryptographic.
 - SPEC.md doesn't say what a read does between a write and the next refresh. It's allowed: its blocks are checked, and so is each node on its path that isn't waiting for the refresh.
+- SPEC.md asks for a sum for each block, packed in one flat array. We took that to allow leaving the sums of a long run of zeros out of the array, since they're all alike. Those blocks are still read and checked like any others.
 
 ## Rules that must always hold
 1. After a refresh, the root is that of a tree built from scratch, whatever was written, appended or cut off.
@@ -11,6 +12,7 @@
 4. A read touches only its own blocks and their paths to the root, so damage elsewhere doesn't stop it.
 5. No write, append, truncation or refresh makes damaged bytes pass as good.
 6. A comparison lists exactly the blocks that differ, and never descends into subtrees whose sums match.
+7. A tree that any earlier version saved still loads.
 
 ## Other rules
 - A range that isn't wholly inside the file fails with `OutOfRange`. A read is never cut short, and `truncate` never grows a file.
@@ -19,6 +21,8 @@
 - The tree's size is the file's size. Bytes past it, such as those of a failed append, are ignored.
 - An append doesn't read the last block. If that was damaged it stays so, along with the bytes that were added to it.
 - If a write fails, the blocks that it only partly covers are written back as they were, if the file allows. Those that it wholly covers may read as damaged until the write is repeated.
-- Loading checks only the footer and the top sum. Damage to other sums is found by the calls that use them.
+- Loading checks only the footer, the size and the top sum. Damage to other sums is found by the calls that use them.
+- The saved bytes depend only on the file's contents and the block size. The tree of a file that's mostly zeros is saved as "sumtree2", which versions from before that format refuse with `not_a_tree`. It has two copies of its tiles' counts, and is refused with `wrong_size` if neither adds up.
+- A read may read its blocks from the file even if a node on their path turns out to be damaged. It still reports the node, and returns no data.
 - A comparison fails if the block sizes differ, or if it meets a damaged node, and then says in which tree.
 - The package never syncs a file.

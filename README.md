@@ -50,18 +50,22 @@ You can read at any time, but `root`, `differing_blocks` and `to_bytes` fail wit
 The file and its saved tree aren't updated atomically. After a crash, blocks that changed since the last save read as damaged, and later appends aren't seen. A sum that decays in memory while its parent waits for a refresh is still noticed by a read, but a block's sum is then blamed on the block, and the root is wrong until that's mended.
 
 ## How it works
-Each block has a CRC-64, and each node has the XXH64 of up to 16 children. The levels lie one after another in a single array. That takes about 8.5 bytes of memory for each block, which is 2.1 GiB for a TiB of 4 KiB blocks, or 137 MiB with 64 KiB blocks. Growing reserves up to half as much again.
+Each block has a CRC-64, and each node has the XXH64 of up to 16 children. The levels lie one after another in a single array. That takes about 8.5 bytes of memory for each block, which is 2.1 GiB for a TiB of 4 KiB blocks, or 137 MiB with 64 KiB blocks. Growing a large tree reserves up to a sixteenth more.
 
-These times are from bench/main.stet, on one core of a Xeon with AVX-512. The reads and writes are of random 4 KiB blocks, and the files are in the page cache.
+After a long run from `append_zeros`, the array leaves out the sums that are those of zeros (core/tiles.stet). A TiB of them takes about 1 MiB, and each scattered write there adds 50 to 100 bytes. Once about a tenth of those blocks have been written, their sums are all stored again. A saved tree leaves them out too, if that at least halves its size. `build` stores every sum, so the tree of a sparse file that it has read shrinks only when it's saved and loaded.
 
-| | 4 GiB file | 1 TiB sparse file |
+These times are from `bench/image 4096 1024 1000000`, on one core of a Xeon with AVX-512, with the file in the page cache. The mix is a million checked reads and 100,000 writes at random places, a million small appends, 100 truncations, and a refresh after every 1,000 changes. About 85% of the time is spent in the kernel, reading and writing the file. The whole run peaks at 45 MB.
+
+| | 4 GiB file | Grown to a sparse TiB |
 |-|-|-|
-| Build, or verify it all | 0.5 s | not timed |
-| A checked read (and an unchecked one) | 1.3 µs (0.8 µs) | 1.8 µs (1.2 µs) |
-| Refresh after 20,000 writes | 1.5 ms | 9 ms |
-| Find those blocks by comparing | 3 ms | 16 ms |
+| Build, or verify it all | 0.7 s | not timed |
+| Grow it by zeros | | 2 ms |
+| Copy the tree | 3 ms | 6 ms |
+| The mix | 5 s | 8 s |
+| Find the 200,000 changed blocks by comparing | 6 ms | 40 ms |
+| Save the tree to disk, and load it | 17 ms | 30 ms |
 
-Building the tree of a 32 GiB file, which didn't fit in memory, took 10 s.
+bench/main.stet times single calls. A checked read of a random 4 KiB block takes about 0.35 µs more than an unchecked one.
 
 ## What's proved and what's tested
 Proved, for calls that don't panic:
@@ -75,6 +79,7 @@ Only tested, mostly against a plain list of bytes and a slow tree that's built f
 - Sound blocks read back right, from their own blocks alone, and damage is blamed on the right block or node.
 - No change makes damaged bytes pass as good, and a torn write can be repeated.
 - A comparison lists exactly the blocks that differ.
-- A saved tree loads as it was.
+- A saved tree loads as it was, in either format.
+- Leaving out the sums of zeros changes no sum, root or answer.
 
 Indexes and arithmetic that the compiler can't prove safe are checked at run time. Random damage has about one chance in 2^64 of matching a sum.
