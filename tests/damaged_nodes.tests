@@ -59,6 +59,33 @@ test "no change is made below a node that disagrees" {
   expect file == noisy_file(600)
 }
 
+test "a change checks its path while other paths wait for a refresh" {
+  var file = noisy_file(100), tree = with_damaged_sum(Tree.build(file, 1), 50)
+  tree.write(edit file, each(0, 47, 64), "x")
+  before = copy file
+  node = Node { level: 1, index: 3 }
+  expect tree.write(edit file, 51, "x") fails Damage.node(node)
+
+  // One end of each of these may be on the path that's marked.
+  expect tree.write(edit file, 47, "xy") fails Damage.node(node)
+  expect tree.write(edit file, 63, "xy") fails Damage.node(node)
+  expect tree.write(edit file, 47, "eighteen bytes, xy") fails Damage.node(node)
+  expect tree.truncate(edit file, 52) fails Damage.node(node)
+  expect file == before
+
+  tree.refresh()
+  expect tree.read(file, 51, 1) fails Damage.node(node)
+}
+
+test "an append checks its path while other paths wait for a refresh" {
+  var file = noisy_file(each(599, 600)), tree = with_damaged_sum(Tree.build(file, 2), 290)
+  tree.write(edit file, each(0, 574), "ab")
+  node = blamed_for(290)
+  expect tree.append(edit file, "a") fails Damage.node(node)
+  expect tree.append_zeros(edit file, 1) fails Damage.node(node)
+  expect tree.write(edit file, 574, [u8(7); 40]) fails Damage.node(node)
+}
+
 test "a change elsewhere doesn't hide a damaged node, before or after the refresh" {
   word = each(290, 318)
   node = blamed_for(word)

@@ -101,6 +101,21 @@ test "a saved tree with tiles is refused if its start is lost or its footer is d
   }
 }
 
+test "a rebuild mends the last nodes of a tile that has lost their entries" {
+  var file = Memory {}, good = Tree.new(1)
+  good.append_zeros(edit file, 13_003)
+  root = good.refresh()
+
+  // The only entries are for the last nodes on levels 2 and 1, which aren't full. A load drops an
+  // entry whose position is past the end of its tile.
+  var bytes = good.to_bytes()
+  for entry in 0..each(1, 2) { bytes[entries_start + 10 * entry + 1] = 0x7f }
+  var tree = Tree.from_bytes(bytes)
+  expect tree.read(file, 13_002, 1) fails Damage.node(_)
+  expect tree.rebuild_nodes() == root
+  expect tree.read(file, 0, 13_003) == file.bytes
+}
+
 test "no bytes in the saved tiles can make a call panic" (changes: List<(u8, u8)>) {
   var (tree, file) = sparse_file()
   var bytes = tree.to_bytes()
