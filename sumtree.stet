@@ -50,7 +50,7 @@ pub fn Tree.build<S: Source>(file: S, block_size: BlockSize = default_block_size
   tree
 }
 
-pub fn Tree.block_count(self) -> Size { @sums.block_count }
+pub fn Tree.block_count(self) -> Size { @sums.block_count() }
 
 pub fn Tree.needs_refresh(self) -> Bool { @sums.needs_refresh() }
 
@@ -103,7 +103,6 @@ fn Tree.record(edit self, at: Size, data: [u8], sum_before: u64, after: [u8]) {
   block_size = @block_size
   (first, end) = @blocks_of(at, at + data.size)
   @size = max(@size, at + data.size)
-  @sums.resize(max(@block_count(), end))
   @sums.set_blocks(first, end, block => {
     start = block * block_size - at
     sum = checksum.extend_sum(

@@ -93,7 +93,7 @@ pub fn Tree.truncate<S: Storage>(edit self, edit file: S, size: Int)
 
   file.resize(size)
   @size = size
-  @sums.resize(kept_blocks)
+  @sums.truncate(kept_blocks)
   if splits_block {
     sum = checksum.block_sum(last[..size % @block_size])
     @sums.set_blocks(kept_blocks - 1, kept_blocks, _ => sum)

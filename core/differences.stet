@@ -19,11 +19,11 @@ pub fn Sums.differing_blocks(self, other: Sums) -> List<Size> fails DamagedTree 
   require not @needs_refresh(), not other.needs_refresh()
 
   // The shorter tree's top covers the same blocks as the first node on that level of the taller.
-  top = Node { level: min(@top().level, other.top().level), index: 0 }
+  top = Node { level: min(@array.top().level, other.array.top().level), index: 0 }
   var blocks = List<Size>()
-  if @sum(top) != other.sum(top) { @descend(other, top, edit blocks) }
+  if @array.sum(top) != other.array.sum(top) { @descend(other, top, edit blocks) }
 
-  for block in min(@block_count, other.block_count)..max(@block_count, other.block_count) {
+  for block in min(@block_count(), other.block_count())..max(@block_count(), other.block_count()) {
     blocks.push(block)
   }
 
@@ -32,7 +32,7 @@ pub fn Sums.differing_blocks(self, other: Sums) -> List<Size> fails DamagedTree 
 
 fn Sums.descend(self, other: Sums, node: Node, edit blocks: List<Size>) fails DamagedTree {
   // A comparison never descends into subtrees whose sums match.
-  proved require @sum(node) != other.sum(node)
+  proved require @array.sum(node) != other.array.sum(node)
   claim terminates
   decreases node.level
 
@@ -40,11 +40,11 @@ fn Sums.descend(self, other: Sums, node: Node, edit blocks: List<Size>) fails Da
   if @is_damaged(node) { fail :this(node) }
   if other.is_damaged(node) { fail :other(node) }
 
-  (first, end) = @children(node)
-  (_, other_end) = other.children(node)
+  (first, end) = @array.children(node)
+  (_, other_end) = other.array.children(node)
   count = min(end, other_end) - first
   below = Node { level: node.level - 1, index: first }
-  (group, other_group) = (@group(below, count), other.group(below, count))
+  (group, other_group) = (@array.group(below, count), other.array.group(below, count))
 
   // Looking a child up in a tile takes a search, so the groups rule out most of them first.
   var candidates: u32 = 0
@@ -60,7 +60,7 @@ fn Sums.descend(self, other: Sums, node: Node, edit blocks: List<Size>) fails Da
     if place >= count { break }
 
     child = Node { level: below.level, index: first + place }
-    if @sum(child) != other.sum(child) { @descend(other, child, edit blocks) }
+    if @array.sum(child) != other.array.sum(child) { @descend(other, child, edit blocks) }
     candidates &= candidates - 1
   }
 }

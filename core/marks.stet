@@ -1,53 +1,110 @@
 // The set of a level's nodes that wait for a refresh. It's a bit set that has only the pages that
 // are in use, so a few marks are cheap to hold and to list, however wide the level is.
 
+must only panic explicitly
+
 const page_words = 16
 const page_bits = 64 * page_words
 
-type Page { number: Size, words: [u64; page_words] }
+pub type Index = Int where 0 <= it < 1 << 56
+
+type PageNumber = Int where 0 <= it < (1 << 56) / page_bits
+
+type Page { number: PageNumber, words: [u64; page_words] }
 
 pub type Marks {
   pages: List<Page> = [],
 
-  // For each page number, 1 more than its place in `pages`, or 0 if it has no marks.
+  // For each page number, 1 more than its place in `pages`, or 0 if it has no page.
   slots: List<Size> = [],
 }
+  claim every number, slot in @slots {
+    slot == 0 or (slot <= @pages.size and @pages[slot - 1].number == number)
+  }
+  claim every place, page in @pages {
+    page.number < @slots.size and @slots[page.number] == place + 1
+  }
 
-pub fn Marks.new() -> Marks { Marks {} }
+// The set that the pages stand for.
+pub spec fn Marks.holds(self, index: Int) -> Bool {
+  opaque
+
+  claim if result { 0 <= index < 1 << 56 and not @is_empty() }
+
+  if not 0 <= index < page_bits * @slots.size { return false }
+  slot = @slots[index / page_bits]
+  slot > 0 and has_bit(@pages[slot - 1].words[index % page_bits / 64], index % 64)
+}
+
+// This gets smaller with each `pop`, so a loop of them ends.
+pub spec fn Marks.weight(self) -> Int {
+  opaque
+
+  claim result >= 0
+
+  @pages.sum(page => page.words.sum())
+}
+
+pub fn Marks.new() -> Marks {
+  claim result.is_empty()
+
+  Marks {}
+}
 
 pub fn Marks.is_empty(self) -> Bool { @pages.is_empty() }
 
 pub inline fn Marks.has(self, index: Size) -> Bool {
+  claim result == @holds(index)
+
   slot = @slots.get(index / page_bits) else 0
   slot > 0 and ((@pages[slot - 1].words[index % page_bits / 64] >> (index % 64)) & 1) == 1
 }
 
-pub inline fn Marks.add(edit self, index: Size) {
+pub inline fn Marks.add(edit self, index: Index) {
+  claim @holds(index)
+  claim every other: Int { other == index or @holds(other) == (old self).holds(other) }
+
   number = index / page_bits
   if (@slots.get(number) else 0) == 0 { @add_page(number) }
   @pages[@slots[number] - 1].words[index % page_bits / 64] |= u64(1) << (index % 64)
 }
 
-fn Marks.add_page(edit self, number: Size) {
+fn Marks.add_page(edit self, number: PageNumber) {
+  proved require (@slots.get(number) else 0) == 0
+  claim number < @slots.size and @slots[number] > 0
+  claim every index: Int { @holds(index) == (old self).holds(index) }
+
   @slots.grow_to(number + 1, 0)
   @pages.push(Page { number, words: [0; page_words] })
   @slots[number] = @pages.size
 }
 
-// Removes every mark, and passes each to `visit`, in no particular order.
-pub fn Marks.drain(edit self, visit: fn(Size)) {
-  for page in @pages {
-    @slots[page.number] = 0
-    for place, word in page.words {
-      var rest = word
-      while rest != 0 {
-        decreases rest
-
-        visit(page.number * page_bits + 64 * place + rest.trailing_zeros())
-        rest &= rest - 1
-      }
-    }
+// Removes one of the marks, and returns it.
+pub inline fn Marks.pop(edit self) -> Index? {
+  claim terminates
+  claim if result is some(index) {
+    (old self).holds(index) and not @holds(index) and @weight() < (old self).weight()
+  } else {
+    @is_empty()
   }
 
-  @pages.clear()
+  claim every other: Int { result == other or @holds(other) == (old self).holds(other) }
+
+  while not @pages.is_empty() {
+    invariant every index: Int { @holds(index) == (old self).holds(index) }
+    invariant @weight() == (old self).weight()
+    decreases @pages.size
+
+    last = @pages.size - 1
+    if @pages[last].words.find_where(word => word != 0) is some(place) {
+      word = @pages[last].words[place]
+      @pages[last].words[place] = word & (word - 1)
+      return @pages[last].number * page_bits + 64 * place + word.trailing_zeros()
+    }
+
+    @slots[@pages[last].number] = 0
+    @pages.truncate(last)
+  }
+
+  none
 }

@@ -10,7 +10,7 @@ test "marks behave as a set, before and after they're drained" (rounds: List<Lis
     }
 
     var drained = List<u16>()
-    marks.drain(index => drained.push(u16(index)))
+    while marks.pop() is some(index) { drained.push(u16(index)) }
     expect drained.sorted() == Set.of(indexes).keys().sorted()
     expect marks.is_empty() and not indexes.any(index => marks.has(index))
   }

@@ -17,14 +17,15 @@ fn index_size(tile_count: Size) -> Size { 2 * count_size * tile_count + 8 }
 pub fn Sums.pack(self, block_size: Size, spare: Size) -> (List<u8>, Bool) {
   require not @needs_refresh()
 
-  if @block_count >= 2 * tile_blocks and @pack_with_tiles(block_size, spare) is some(bytes) {
+  if @block_count() >= 2 * tile_blocks
+      and @array.pack_with_tiles(block_size, spare) is some(bytes) {
     return (bytes, true)
   }
 
-  (@pack_levels(@block_count, spare), false)
+  (@array.pack_levels(@block_count(), spare), false)
 }
 
-fn Sums.pack_levels(self, flat_count: Size, spare: Size) -> List<u8> {
+fn Array.pack_levels(self, flat_count: Size, spare: Size) -> List<u8> {
   var bytes = List<u8>()
   bytes.reserve_exact(flat_size(flat_count, @block_count) + spare)
   for level in 0..=top_level(@block_count) {
@@ -36,7 +37,7 @@ fn Sums.pack_levels(self, flat_count: Size, spare: Size) -> List<u8> {
   bytes
 }
 
-fn Sums.pack_with_tiles(self, block_size: Size, spare: Size) -> List<u8>? {
+fn Array.pack_with_tiles(self, block_size: Size, spare: Size) -> List<u8>? {
   zero_sums = zero_sums_above(checksum.zeros_sum(block_size))
   counts = List.filled_by(@block_count.ceil_div(tile_blocks), tile => {
     var count = 0
@@ -67,7 +68,7 @@ fn Sums.pack_with_tiles(self, block_size: Size, spare: Size) -> List<u8>? {
 }
 
 // Visits the sums that the array has for a tile, whether it's flat or not, in order of position.
-inline fn Sums.each_stored(self, first_block: Size, visit: fn(Node, u64)) {
+inline fn Array.each_stored(self, first_block: Size, visit: fn(Node, u64)) {
   if first_block >= @flat_count {
     return @each_entry((first_block - @flat_count) / tile_blocks, visit)
   }
@@ -96,7 +97,7 @@ fn best_flat_tiles(counts: [u16]) -> Size {
 // Takes what `pack` wrote without tiles, and returns none if its size is wrong. No sum is checked.
 pub fn Sums.unpack(take bytes: List<u8>, block_count: Size) -> Sums? {
   if bytes.size != flat_size(block_count, block_count) { return none }
-  Sums.of_levels(bytes, block_count, block_count)
+  Sums { array: Array.of_levels(bytes, block_count, block_count) }
 }
 
 // The same, for what it wrote with tiles.
@@ -115,13 +116,13 @@ pub fn Sums.unpack_with_tiles(take bytes: List<u8>, block_count: Size, block_siz
     else try tiles_of(bytes[middle..bytes.size - 8], entries_size)
 
   bytes.truncate(end)
-  var sums = Sums.of_levels(bytes, flat_count, block_count)
-  sums.tiles = tiles
-  sums.entry_count = entries_size / entry_size
-  sums.zero_sums = zero_sums_above(checksum.zeros_sum(block_size))
-  for number in 0..tile_count { sums.order_tile(number) }
-  sums.trim_tile(tile_count - 1)
-  sums
+  var array = Array.of_levels(bytes, flat_count, block_count)
+  array.tiles = tiles
+  array.entry_count = entries_size / entry_size
+  array.zero_sums = zero_sums_above(checksum.zeros_sum(block_size))
+  for number in 0..tile_count { array.order_tile(number) }
+  array.trim_tile(tile_count - 1)
+  Sums { array }
 }
 
 // Returns the tiles that have these counts, or none if their entries aren't of this size.
@@ -140,7 +141,7 @@ fn tiles_of(counts: [u8], entries_size: Size) -> List<Tile>? {
 
 // A search needs a tile's positions to rise, and a damaged one may not. This puts them in order,
 // which leaves a sum or two wrong, for the calls that use those to find.
-fn Sums.order_tile(edit self, tile_number: Size) {
+fn Array.order_tile(edit self, tile_number: Size) {
   tile = @tiles[tile_number]
   entries = @entries(tile)
   var previous = -1, is_rising = true

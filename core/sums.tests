@@ -4,7 +4,6 @@ fn numbered(count: Size) -> List<u64> { List.filled_by(count, block => u64(block
 
 fn sums_of(block_sums: [u64]) -> Sums {
   var sums = Sums.new()
-  sums.resize(block_sums.size)
   if not block_sums.is_empty() {
     sums.set_blocks(0, block_sums.size, block => block_sums[block])
   }
@@ -13,7 +12,7 @@ fn sums_of(block_sums: [u64]) -> Sums {
   sums
 }
 
-fn Sums.damage(edit self, node: Node) { @bytes[@offset(node.level, node.index)] ^= 1 }
+fn Sums.damage(edit self, node: Node) { @array.bytes[@array.offset(node.level, node.index)] ^= 1 }
 
 test top_level {
   0       => 1
@@ -30,7 +29,7 @@ test "the top sum is the plain tree's, on both sides of each new level" {
 }
 
 test "the array has no gaps" {
-  expect sums_of(numbered(300)).bytes.size == 8 * (300 + 19 + 2 + 1)
+  expect sums_of(numbered(300)).array.bytes.size == 8 * (300 + 19 + 2 + 1)
 }
 
 test "swapping two cousins changes the top sum" {
@@ -43,11 +42,11 @@ test "nodes change only at a refresh, and only on the marked paths" {
   var blocks = numbered(1000), sums = sums_of(blocks)
   far_away = Node { level: 1, index: 50 }
   sums.damage(far_away)
-  nodes = copy sums.bytes[sums.starts[1]..]
+  nodes = copy sums.array.bytes[sums.array.starts[1]..]
 
   blocks[250..260].fill(7)
   sums.set_blocks(250, 260, _ => 7)
-  expect sums.needs_refresh() and sums.bytes[sums.starts[1]..] == nodes
+  expect sums.needs_refresh() and sums.array.bytes[sums.array.starts[1]..] == nodes
   expect sums.damage_above(250, 260) is none
 
   sums.refresh()
@@ -65,8 +64,12 @@ test "any two resizes give the plain tree, with or without a refresh between the
     count = any_count()
     blocks.truncate(count)
     blocks.grow_to(count, u64(round))
-    sums.resize(count)
-    if count > before { sums.set_blocks(before, count, _ => u64(round)) }
+    if count > before {
+      sums.set_blocks(before, count, _ => u64(round))
+    } else {
+      sums.truncate(count)
+    }
+
     expect count == 0 or sums.damage_above(0, count) is none
     if refreshes_between { sums.refresh() }
   }
@@ -78,13 +81,13 @@ test "any two resizes give the plain tree, with or without a refresh between the
 test "growing a block at a time seldom moves the levels, and a deep cut gives the room back" {
   var sums = Sums.new(), rooms = Set<Size>()
   for count in 1..=10_000 {
-    sums.resize(count)
-    rooms.add(sums.room())
+    sums.set_blocks(count - 1, count, _ => 7)
+    rooms.add(sums.array.room())
   }
 
   expect rooms.size < 30
-  sums.resize(10)
-  expect sums.bytes.size == 8 * 11
+  sums.truncate(10)
+  expect sums.array.bytes.size == 8 * 11
 }
 
 test "a comparison looks at nothing below sums that match" {
@@ -105,7 +108,7 @@ test "a comparison looks at nothing below sums that match" {
 test "a refresh clears the marks of nodes that were cut off" {
   var sums = sums_of(numbered(1000))
   sums.set_blocks(900, 901, _ => 7)
-  sums.resize(10)
+  sums.truncate(10)
   sums.refresh()
   expect sums.stale.all(marks => marks.is_empty())
 }
@@ -131,30 +134,32 @@ fn Pair.add_zeros(edit self, count: Size) {
 fn Pair.write(edit self, first: Size, count: Size, sum: u64) {
   @blocks.grow_to(first + count, 0)
   @blocks[first..first + count].fill(sum)
-  @sums.resize(@blocks.size)
   @sums.set_blocks(first, first + count, _ => sum)
 }
 
 fn Pair.cut(edit self, count: Size) {
   @blocks.truncate(count)
-  @sums.resize(count)
+  @sums.truncate(count)
 }
 
 // Whether a refresh leaves every sum as the plain tree has it.
 fn Pair.refreshes_right(edit self) -> Bool {
   @sums.refresh()
   for level, sums in plain.levels(@blocks) {
-    if sums != List.filled_by(sums.size, index => @sums.sum(Node { level, index })) { return false }
+    if sums != List.filled_by(sums.size, index => @sums.array.sum(Node { level, index })) {
+      return false
+    }
   }
 
-  @sums.block_count == @blocks.size and @sums.entry_count == @sums.tiles.sum(tile => tile.count())
+  @sums.block_count() == @blocks.size
+    and @sums.array.entry_count == @sums.array.tiles.sum(tile => tile.count())
 }
 
 test "zeros give the plain tree, wherever they start and end" {
   flat = each(0, 1, 4095, 4096)
   count = each(8191, 8192, 8193, 8192 + 256, 12_288)
   var pair = Pair.new(flat, count)
-  expect pair.sums.tiles.is_empty() == (count < 8192)
+  expect pair.sums.array.tiles.is_empty() == (count < 8192)
   expect pair.sums.damage_above(0, count) is none
   expect pair.refreshes_right()
 }
@@ -173,19 +178,19 @@ test "tiles that fill up in turn stay right and close together, and end up flat"
   var pair = Pair.new(0, 17 * 4096)
   for round in 0..1700 {
     for tile in 1..5 { pair.write(4096 * tile + round * 1237 % 4096, 1, u64(round)) }
-    expect pair.sums.entry_room() <= 2 * pair.sums.entry_count + 2 * tile_positions
+    expect pair.sums.array.entry_room() <= 2 * pair.sums.array.entry_count + 2 * tile_positions
     if round % 600 == 0 {
-      expect not pair.sums.tiles.is_empty() and pair.refreshes_right()
+      expect not pair.sums.array.tiles.is_empty() and pair.refreshes_right()
     }
   }
 
-  expect pair.sums.tiles.is_empty() and pair.refreshes_right()
+  expect pair.sums.array.tiles.is_empty() and pair.refreshes_right()
 }
 
 test "a tile can be full, if the others are empty" {
   var pair = Pair.new(0, 13 * 4096)
   pair.write(8192 + each(0, 1), 4095, 7)
-  expect pair.refreshes_right() and not pair.sums.tiles.is_empty()
+  expect pair.refreshes_right() and not pair.sums.array.tiles.is_empty()
   expect pair.sums.damage_above(0, 13 * 4096) is none
 }
 
@@ -196,7 +201,7 @@ test "a damaged sum in a tile is blamed on its node, and marking everything mend
   block = each(4096, 9000, 9002, 12_999)
   level = each(0, 1, 2, 3)
   node = Node { level, index: ancestor(block, level) }
-  pair.sums.set_sum(node, pair.sums.sum(node) ^ 1)
+  pair.sums.array.set_sum(node, pair.sums.array.sum(node) ^ 1)
   blamed = if level == 0 { Node { level: 1, index: block / 16 } } else { node }
   expect pair.sums.damage_above(block, block + 1) == blamed
   expect pair.sums.damage_above(0, 13_000) == blamed
@@ -264,5 +269,5 @@ test "after any steps, a tree with tiles is the plain one, and differs where tha
 test "a TiB of zeros takes less than a MiB" {
   var sums = Sums.new()
   sums.add_zeros(1 << 28, zero)
-  expect sums.bytes.size < 1 << 20
+  expect sums.array.bytes.size < 1 << 20
 }

@@ -87,23 +87,21 @@ inline fn rank(entries: [u8], count: Size, position: Size) -> Size {
 }
 
 // Returns a node's place in `tiles`.
-inline fn Sums.tile_number(self, node: Node) -> Size {
+inline fn Array.tile_number(self, node: Node) -> Size {
   ancestor(node.index, tile_level - node.level) - @flat_count / tile_blocks
 }
 
-fn Sums.first_block(self, tile_number: Size) -> Size { @flat_count + tile_number * tile_blocks }
+fn Array.first_block(self, tile_number: Size) -> Size { @flat_count + tile_number * tile_blocks }
 
-inline fn Sums.entry_offset(self, entry: Size) -> Int {
+inline fn Array.entry_offset(self, entry: Size) -> Int {
   @starts[max_level + 1] + entry_size * entry
 }
 
-inline fn Sums.entries(self, tile: Tile) -> [u8] {
+inline fn Array.entries(self, tile: Tile) -> [u8] {
   @bytes[@entry_offset(tile.start())..@entry_offset(tile.start() + tile.count())]
 }
 
-// Starts to load the first entries of a block's tile, if it's in one. Call it a while after
-// `prefetch_path`, which loads where those are.
-pub inline fn Sums.prefetch_entries(self, block: Size) {
+inline fn Array.prefetch_entries(self, block: Size) {
   if block < @flat_count { return }
 
   entries = @entries(@tiles[@tile_number(Node { level: 0, index: block })])
@@ -111,7 +109,7 @@ pub inline fn Sums.prefetch_entries(self, block: Size) {
   for step in [0, 64, 128] { entries.prefetch(min(step, entries.size - 1)) }
 }
 
-fn Sums.each_entry(self, tile_number: Size, visit: fn(Node, u64)) {
+fn Array.each_entry(self, tile_number: Size, visit: fn(Node, u64)) {
   tile = @tiles[tile_number]
   entries = @entries(tile)
   for index in 0..tile.count() {
@@ -119,7 +117,7 @@ fn Sums.each_entry(self, tile_number: Size, visit: fn(Node, u64)) {
   }
 }
 
-fn Sums.tiled_sum(self, node: Node) -> u64 {
+fn Array.tiled_sum(self, node: Node) -> u64 {
   tile = @tiles[@tile_number(node)]
   entries = @entries(tile)
   index = rank(entries, tile.count(), position(node))
@@ -131,7 +129,7 @@ fn Sums.tiled_sum(self, node: Node) -> u64 {
 }
 
 // Returns the sums of `first` and its later siblings, or none if they're all those of zeros.
-inline fn Sums.tiled_group(self, first: Node) -> Group? {
+inline fn Array.tiled_group(self, first: Node) -> Group? {
   tile = @tiles[@tile_number(first)]
   entries = @entries(tile)
   start = position(first)
@@ -148,7 +146,7 @@ inline fn Sums.tiled_group(self, first: Node) -> Group? {
   group
 }
 
-fn Sums.set_tiled_sum(edit self, node: Node, sum: u64) {
+fn Array.set_tiled_sum(edit self, node: Node, sum: u64) {
   number = @tile_number(node)
   count = @tiles[number].count()
   index = rank(@entries(@tiles[number]), count, position(node))
@@ -160,7 +158,7 @@ fn Sums.set_tiled_sum(edit self, node: Node, sum: u64) {
   @bytes.store_le64(@entry_offset(@tiles[number].start() + index) + 2, sum)
 }
 
-fn Sums.insert_entry(edit self, tile_number: Size, index: Size, position: Size) {
+fn Array.insert_entry(edit self, tile_number: Size, index: Size, position: Size) {
   if not @can_grow(@tiles[tile_number]) { @make_room_in(tile_number) }
 
   tile = @tiles[tile_number]
@@ -171,12 +169,12 @@ fn Sums.insert_entry(edit self, tile_number: Size, index: Size, position: Size) 
   @entry_count += 1
 }
 
-fn Sums.can_grow(self, tile: Tile) -> Bool {
+fn Array.can_grow(self, tile: Tile) -> Bool {
   tile.count() > 0 and @bytes.le16(@entry_offset(tile.start() + tile.count())) == free_position
 }
 
 // How many entries the array has, with the free ones.
-fn Sums.entry_room(self) -> Size { (@bytes.size - @entry_offset(0)) / entry_size }
+fn Array.entry_room(self) -> Size { (@bytes.size - @entry_offset(0)) / entry_size }
 
 // A tile gets free entries in proportion to its size, so that it seldom has to move.
 fn spare_entries(count: Size) -> Size { count / 8 }
@@ -185,7 +183,7 @@ fn spare_entries(count: Size) -> Size { count / 8 }
 const extra_entries = 4
 
 // Moves a tile to the end of the array, unless it's there already, and puts free entries after it.
-fn Sums.make_room_in(edit self, tile_number: Size) {
+fn Array.make_room_in(edit self, tile_number: Size) {
   // Closing the gaps visits every tile and entry, so it waits until enough are free to pay for
   // that.
   if @entry_room() - @entry_count > (@entry_count + @tiles.size) / 3 + tile_positions {
@@ -204,7 +202,7 @@ fn Sums.make_room_in(edit self, tile_number: Size) {
   @bytes.grow_by(entry_size * (spare_entries(tile.count()) + extra_entries), 0xff)
 }
 
-fn Sums.close_gaps(edit self) {
+fn Array.close_gaps(edit self) {
   var entries = List<u8>()
   entries.reserve_exact(entry_size * (@entry_count + spare_entries(@entry_count)))
   for number in 0..@tiles.size {
@@ -221,7 +219,7 @@ fn Sums.close_gaps(edit self) {
 
 // Adds or drops tiles to fit `block_count`. It drops the entries of nodes that were cut off too, so
 // that those are zeros if they come back.
-fn Sums.fit_tiles(edit self, was_cut: Bool) {
+fn Array.fit_tiles(edit self, was_cut: Bool) {
   tile_count = (@block_count - @flat_count).ceil_div(tile_blocks)
   for number in tile_count..@tiles.size { @entry_count -= @tiles[number].count() }
   @tiles.truncate(tile_count)
@@ -232,7 +230,7 @@ fn Sums.fit_tiles(edit self, was_cut: Bool) {
 }
 
 // Drops a tile's entries that aren't for nodes of the tree.
-fn Sums.trim_tile(edit self, tile_number: Size) {
+fn Array.trim_tile(edit self, tile_number: Size) {
   var kept = List<u8>()
   for entry in @entries(@tiles[tile_number]).chunks(entry_size) {
     node = node_at(@first_block(tile_number), position_at(entry, 0))
@@ -243,7 +241,7 @@ fn Sums.trim_tile(edit self, tile_number: Size) {
 }
 
 // Gives a tile other entries, of which there are no more than it has.
-fn Sums.replace_entries(edit self, tile_number: Size, entries: [u8]) {
+fn Array.replace_entries(edit self, tile_number: Size, entries: [u8]) {
   tile = @tiles[tile_number]
   edit place = @bytes[@entry_offset(tile.start())..@entry_offset(tile.start() + tile.count())]
   place[..entries.size].copy_from(entries)
@@ -256,14 +254,14 @@ fn Sums.replace_entries(edit self, tile_number: Size, entries: [u8]) {
 const least_saving = 8
 
 // Moves the tiles' sums to the flat levels, if they'd be too large with `more` entries.
-inline fn Sums.flatten_if_dense(edit self, more: Size = 0) {
+inline fn Array.flatten_if_dense(edit self, more: Size = 0) {
   if @tiles.is_empty() { return }
 
   tiled_size = entry_size * (@entry_count + more)
   if tiled_size > sum_size * (@block_count - @flat_count) / least_saving { @flatten() }
 }
 
-fn Sums.flatten(edit self) {
+fn Array.flatten(edit self) {
   @make_room(@block_count, @block_count)
   for level in 0..tile_level {
     sum = @zero_sums[level]
