@@ -3,37 +3,45 @@
 
 part of sums
 
-const sum_size = 8
-
-// The sums of a tree. It has one for each node, and knows nothing of marks.
-type Array {
-  block_count: Size,
-
-  // The sums, level after level from the bottom, and then the tiles' entries. They're bytes so that
-  // siblings can be hashed where they lie. Each level may be followed by room to grow.
-  bytes: List<u8>,
-  starts: Starts,
-  upper_room: Size,  // How many blocks the levels from `tile_level` up have room for.
-
-  // The blocks from `flat_count` on are in tiles. If there are any, it's a multiple of a tile's
-  // blocks, and isn't 0.
-  flat_count: Size,
-  tiles: List<Tile> = [],
-  entry_count: Size = 0,
-  zero_sums: ZeroSums = [0; tile_level + 1],  // These are set only if there are tiles.
-}
-
 // Where each level starts in the array, and last, where the levels end.
 type Starts = [Int; max_level + 2]
 
+// The levels follow one another, with room for so many flat blocks, and so many in all.
+spec fn is_layout(starts: Starts, room: Int, upper_room: Int) -> Bool {
+  opaque
+
+  claim if result {
+    starts[0] == 0 and starts[1] == 8 * room and 0 <= room <= 1 << 56 and 0 <= upper_room <= 1 << 56
+  }
+
+  claim if result { 0 <= starts[15] <= 15 << 59 }
+
+  starts[0] == 0
+    and 0 <= room <= 1 << 56
+    and 0 <= upper_room <= 1 << 56
+    and (every level in 0..16 { 0 <= starts[level] <= level * (1 << 59) })
+    and every level in 0..15 {
+      starts[level + 1] == starts[level] + 8 * flat_nodes(room, upper_room, level)
+    }
+}
+
 // How many of a level's sums are flat, if those of the first `flat_count` blocks are.
 fn flat_width(flat_count: Size, block_count: Size, level: Level) -> Size {
+  claim result == flat_nodes(flat_count, block_count, level)
+
   width(if level < tile_level { flat_count } else { block_count }, level)
 }
 
 fn layout(flat_count: Size, block_count: Size) -> Starts {
+  claim is_layout(result, flat_count, block_count)
+
   var starts = [0; max_level + 2]
-  for level in 0..=max_level {
+  for level in 0..max_level + 1 {
+    invariant every low in 0..=level { 0 <= starts[low] <= low * (1 << 59) }
+    invariant every low in 0..level {
+      starts[low + 1] == starts[low] + 8 * flat_nodes(flat_count, block_count, low)
+    }
+
     starts[level + 1] = starts[level] + sum_size * flat_width(flat_count, block_count, level)
   }
 
@@ -41,36 +49,67 @@ fn layout(flat_count: Size, block_count: Size) -> Starts {
 }
 
 // `bytes` starts with flat levels that have no room to grow.
-fn Array.of_levels(take bytes: List<u8>, flat_count: Size, block_count: Size) -> Array {
+inline fn Array.of_levels(take bytes: List<u8>, flat_count: Size, block_count: Size) -> Array {
   starts = layout(flat_count, block_count)
   Array { block_count, bytes, starts, upper_room: block_count, flat_count }
 }
 
-fn Array.top(self) -> Node { Node { level: top_level(@block_count), index: 0 } }
+fn Array.flat_width(self, level: Level) -> Size {
+  claim result == @flat_nodes(level)
 
-// Returns the range of a node's children on the level below.
-fn Array.children(self, node: Node) -> (Size, Size) {
-  first = node.index * fan_out
-  (first, min(first + fan_out, width(@block_count, node.level - 1)))
+  flat_width(@flat_count, @block_count, level)
 }
 
-fn Array.flat_width(self, level: Level) -> Size { flat_width(@flat_count, @block_count, level) }
-
 inline fn Array.is_flat(self, node: Node) -> Bool {
+  proved require @is_valid()
+  claim if @has(node.level, node.index) { result == (node.index < @flat_nodes(node.level)) }
+  claim result or (node.level < tile_level and not @tiles.is_empty())
+
+  proof valid_parts(self)
+  proof path_of(@flat_count)
   @tiles.is_empty() or node.level >= tile_level or node.index < ancestor(@flat_count, node.level)
 }
 
-fn Array.offset(self, level: Level, index: Size) -> Int { @starts[level] + sum_size * index }
+fn Array.offset(self, level: Level, index: Size) -> Int {
+  proved require @are_levels_laid_out()
+
+  proof level_has_room(self, level)
+  @starts[level] + sum_size * index
+}
 
 inline fn Array.sum(self, node: Node) -> u64 {
+  proved require @is_valid(), @has(node.level, node.index)
+  claim result == @at(node.level, node.index)
+
+  proof valid_parts(self)
+  proof level_has_room(self, node.level)
   if @is_flat(node) { @bytes.load_le64(@offset(node.level, node.index)) } else { @tiled_sum(node) }
 }
 
 inline fn Array.set_sum(edit self, node: Node, sum: u64) {
+  proved require @is_valid(), @has(node.level, node.index)
+  claim @is_valid() and @has_shape_of(old self)
+  claim @at(node.level, node.index) == sum
+  claim @differs_only_at(old self, node.level, node.index, node.index + 1)
+
+  proof valid_parts(self)
   if not @is_flat(node) { return @set_tiled_sum(node, sum) }
+
+  proof level_has_room(self, node.level)
   @bytes.store_le64(@offset(node.level, node.index), sum)
+  proof wrote_flat_sums(old self, self, node.level, node.index, node.index + 1)
 }
 
+// No sum has changed but those from `first` to `end` on one level.
+spec fn Array.differs_only_at(self, before: Array, changed: Int, first: Int, end: Int) -> Bool {
+  every level in 0..=max_level {
+    every index in 0..nodes_on(@block_count, level) {
+      (level == changed and first <= index < end) or @at(level, index) == before.at(level, index)
+    }
+  }
+}
+
+// This may also fill the room after a level.
 inline fn Array.set_flat_sums(
   edit self,
   level: Level,
@@ -78,22 +117,59 @@ inline fn Array.set_flat_sums(
   end: Size,
   sum_of: fn(Size) -> u64,
 ) {
+  proved require @is_valid(), first <= end, 8 * end <= @starts[level + 1] - @starts[level]
+  claim @is_valid() and identical(self, Array { ..old self, bytes: @bytes })
+  claim every index in first..end { @slot(level, index) == sum_of(index) }
+  claim @wrote_only(old self, level, first, end)
+
+  proof valid_parts(self)
+  proof level_has_room(self, level)
   edit sums = @bytes[@offset(level, first)..@offset(level, end)]
-  for index in first..end { sums.store_le64(sum_size * (index - first), sum_of(index)) }
+  for index in first..end {
+    invariant every done in first..index { sums.load_le64(8 * (done - first)) == sum_of(done) }
+
+    sums.store_le64(sum_size * (index - first), sum_of(index))
+  }
+
+  proof wrote_flat_sums(old self, self, level, first, end)
+}
+
+// Nothing has changed but the slots from `first` to `end` on one level.
+spec fn Array.wrote_only(self, before: Array, changed: Int, first: Int, end: Int) -> Bool {
+  @has_tiles_of(before)
+    and @differs_only_at(before, changed, first, min(end, @flat_nodes(changed)))
+    and every level in 0..=max_level {
+      every index in 0..(@starts[level + 1] - @starts[level]) / 8 {
+        (level == changed and first <= index < end)
+          or @slot(level, index) == before.slot(level, index)
+      }
+    }
 }
 
 // Starts to load a flat sum and its siblings, which may lie across three cache lines.
 inline fn Array.prefetch_group(self, level: Level, index: Size) {
+  proved require @is_valid()
+
+  proof valid_parts(self)
+  proof level_has_room(self, level)
   at = @offset(level, index.round_down(fan_out))
   for step in [0, 64, 127] { @bytes.prefetch(at + step) }
 }
 
 // Returns the sums of `first` and its later siblings. Only the first `count` mean anything.
 inline fn Array.group(self, first: Node, count: Size) -> Group {
+  proved require @is_valid(), first.index % 16 == 0, 1 <= count <= 16
+  proved require @has(first.level, first.index + count - 1)
+  claim every child in 0..count {
+    result.load_le64(8 * child) == @at(first.level, first.index + child)
+  }
+
+  proof valid_parts(self)
   if not @is_flat(first) {
     return @tiled_group(first) else repeated(@zero_sums[first.level])
   }
 
+  proof flat_siblings(self, first.level, first.index, count)
   var group = repeated(0)
   group[..sum_size * count].copy_from(
     @bytes[@offset(first.level, first.index)..][..sum_size * count]
@@ -102,92 +178,226 @@ inline fn Array.group(self, first: Node, count: Size) -> Group {
 }
 
 fn Array.sum_of_children(self, node: Node) -> u64 {
+  proved require @is_valid(), node.level > 0, @has(node.level, node.index)
+  claim result == @due(node.level, node.index)
+
+  proof valid_parts(self)
+  proof levels_narrow(@block_count, node.level)
+  spec sums = @child_sums(node.level, node.index)
   (first, end) = @children(node)
   below = node.level - 1
   if @is_flat(Node { level: below, index: first }) {
-    return checksum.node_sum(node.level, @bytes[@offset(below, first)..@offset(below, end)])
+    proof flat_siblings(self, below, first, end - first)
+    children = @bytes[@offset(below, first)..@offset(below, end)]
+    proof hash_of_bytes(node.level, sums, children)
+    return checksum.node_sum(node.level, children)
   }
 
   group = @tiled_group(Node { level: below, index: first }) else {
-    if end - first == fan_out { return @zero_sums[node.level] }
+    if end - first == fan_out {
+      proof hash_of_zeros(@zero_sums, node.level, sums)
+      return @zero_sums[node.level]
+    }
+
     repeated(@zero_sums[below])
   }
 
+  proof hash_of_bytes(node.level, sums, group[..8 * (end - first)])
   checksum.node_sum(node.level, group[..sum_size * (end - first)])
 }
 
 // Adds or drops blocks at the end. It sets no sums.
 inline fn Array.resize(edit self, block_count: Size) {
+  proved require @is_valid()
+  claim @is_valid() and @block_count == block_count and @keeps_sums_of(old self)
+  claim @zero_sums == old @zero_sums and (@tiles.is_empty() or not (old @tiles).is_empty())
+
+  proof valid_parts(self)
   @set_counts(
     if @tiles.is_empty() { block_count } else { min(@flat_count, block_count) },
     block_count,
   )
+  proof valid_parts(self)
 }
 
-// Changes the number of blocks, and of those that are flat. It sets no sums.
+// Changes the number of blocks, and of those that are flat. It sets no sums, but a node that it
+// adds to a tile has that of zeros.
 fn Array.set_counts(edit self, flat_count: Size, block_count: Size) {
+  proved require @is_valid(), flat_count <= block_count
+  proved require if flat_count == block_count {
+    @tiles.is_empty() or flat_count <= @flat_count
+  } else {
+    flat_count == @flat_count
+      and flat_count > 0
+      and flat_count % 4096 == 0
+      and are_zero_sums(@zero_sums)
+  }
+
+  claim @is_valid() and @zero_sums == old @zero_sums
+  claim @flat_count == flat_count and @block_count == block_count
+  claim @keeps_sums_of(old self)
+  claim if flat_count < block_count { @has_zeros_past(old @block_count) }
+
   @make_room(flat_count, block_count)
+  spec roomy = self
+  proof valid_parts(self)
   was_cut = block_count < @block_count
   (@flat_count, @block_count) = (flat_count, block_count)
+  proof same_bytes(roomy, self)
   if flat_count < block_count or not @tiles.is_empty() { @fit_tiles(was_cut) }
+  proof changed_counts(roomy, self)
   if block_count < @upper_room / 4 { @shrink_to_fit() }
 }
 
+// The low nodes that a tree of `count` blocks lacks have the sums of zeros.
+spec fn Array.has_zeros_past(self, count: Int) -> Bool {
+  every level in 0..tile_level {
+    every index in nodes_on(count, level)..nodes_on(@block_count, level) {
+      @at(level, index) == @zero_sums[level]
+    }
+  }
+}
+
 fn Array.shrink_to_fit(edit self) {
+  proved require @is_valid()
+  claim @is_valid() and @has_shape_of(old self) and @keeps_sums_of(old self)
+
+  proof valid_parts(self)
   @close_gaps()
+  proof same_levels(old self, self)
   @move_levels(@flat_count, @block_count)
+  spec moved = self
   @bytes.shrink_to_fit()
   @tiles.shrink_to_fit()
+  prove identical(self, moved)
+  proof same_parts(old self, self)
 }
 
 // How many blocks the lower levels have room for.
-fn Array.room(self) -> Size { @starts[1] / sum_size }
+fn Array.room(self) -> Size {
+  proved require @are_levels_laid_out()
+
+  @starts[1] / sum_size
+}
 
 // Returns a room that's enough for `count` blocks. A large one grows by less, since it's all
 // memory.
 fn grown(room: Size, count: Size) -> Size {
-  if count <= room {
-    room
-  } else {
-    max(count, room + max(room / 16, min(room / 2, tile_blocks)))
-  }
+  claim result >= max(room, count)
+
+  if count <= room { return room }
+  max(count, min(room + max(room / 16, min(room / 2, tile_blocks)), max_blocks))
 }
 
 inline fn Array.make_room(edit self, flat_count: Size, block_count: Size) {
+  proved require @is_valid()
+  claim @is_valid() and @has_shape_of(old self) and @keeps_sums_of(old self)
+  claim flat_count <= @starts[1] / 8 and block_count <= @upper_room
+
+  proof valid_parts(self)
   if flat_count > @room() or block_count > @upper_room {
     @move_levels(grown(@room(), flat_count), grown(@upper_room, block_count))
+    proof same_parts(old self, self)
   }
 }
 
 // Lays the array out afresh, with both rooms at least as large as they were, or both at most.
 // Level 0, which is nearly all of it, stays in place.
 fn Array.move_levels(edit self, room: Size, upper_room: Size) {
-  require room >= @flat_count, upper_room >= @block_count
+  proved require @is_laid_out(), room >= @flat_count, upper_room >= @block_count
+  proved require (room >= @starts[1] / 8 and upper_room >= @upper_room)
+    or (room <= @starts[1] / 8 and upper_room <= @upper_room)
+  claim @is_laid_out() and @starts[1] == 8 * room and @upper_room == upper_room
+  claim @has_shape_of(old self) and @has_slots_of(old self) and @has_tiles_of(old self)
 
-  (before, size_before) = (@starts, @bytes.size)
-  entries_size = size_before - @entry_offset(0)
-  (@starts, @upper_room) = (layout(room, upper_room), upper_room)
-  size = @entry_offset(0) + entries_size
-  top = top_level(@block_count)
+  starts = layout(room, upper_room)
+  proof levels_have_room(self, @starts, @starts[1] / 8, @upper_room)
+  proof levels_have_room(self, starts, room, upper_room)
+  proof layouts_keep_order(@starts, @starts[1] / 8, @upper_room, starts, room, upper_room)
+  proof layouts_keep_order(starts, room, upper_room, @starts, @starts[1] / 8, @upper_room)
+  if starts[max_level + 1] > @starts[max_level + 1] { @move_up(starts) } else { @move_down(starts) }
+  (@starts, @upper_room) = (starts, upper_room)
+  proof moved_levels(old self, self)
+}
 
-  // Each part moves before the one that takes its place.
-  if size > size_before {
-    @bytes.reserve_exact(size - size_before)
-    @bytes.grow_to(size, 0)
-    @bytes.copy_items(before[max_level + 1], @entry_offset(0), entries_size)
-    for level in reverse 1..=top { @move_level(level, before[level]) }
-  } else {
-    for level in 1..=top { @move_level(level, before[level]) }
-    @bytes.copy_items(before[max_level + 1], @entry_offset(0), entries_size)
-    @bytes.truncate(size)
+// Each part moves before the one that takes its place.
+inline fn Array.move_up(edit self, starts: Starts) {
+  proved require @can_move_to(starts), every level in 0..16 { @starts[level] <= starts[level] }
+  claim (old self).was_moved_to(@bytes, starts)
+    and identical(self, Array { ..old self, bytes: @bytes })
+
+  (from, to) = (@starts[max_level + 1], starts[max_level + 1])
+  entries_size = @bytes.size - from
+  @bytes.reserve_exact(to - from)
+  @bytes.grow_by(to - from, 0)
+  @bytes.copy_items(from, to, entries_size)
+  for level in reverse 1..top_level(@block_count) + 1 {
+    invariant identical(self, Array { ..old self, bytes: @bytes })
+    invariant @bytes.size == to + entries_size and @bytes[to..] == (old @bytes)[from..]
+    invariant every low in 0..level { (old self).is_level_at(low, @bytes, @starts) }
+    invariant every high in level..15 { (old self).is_level_at(high, @bytes, starts) }
+
+    @bytes.copy_items(@starts[level], starts[level], sum_size * @flat_width(level))
   }
 }
 
-fn Array.move_level(edit self, level: Level, from: Int) {
-  @bytes.copy_items(from, @starts[level], sum_size * @flat_width(level))
+inline fn Array.move_down(edit self, starts: Starts) {
+  proved require @can_move_to(starts), every level in 0..16 { starts[level] <= @starts[level] }
+  claim (old self).was_moved_to(@bytes, starts)
+    and identical(self, Array { ..old self, bytes: @bytes })
+
+  (from, to) = (@starts[max_level + 1], starts[max_level + 1])
+  entries_size = @bytes.size - from
+  for level in 1..top_level(@block_count) + 1 {
+    invariant identical(self, Array { ..old self, bytes: @bytes })
+    invariant @bytes.size == from + entries_size and @bytes[from..] == (old @bytes)[from..]
+    invariant every low in 0..level { (old self).is_level_at(low, @bytes, starts) }
+    invariant every high in level..15 { (old self).is_level_at(high, @bytes, @starts) }
+
+    @bytes.copy_items(@starts[level], starts[level], sum_size * @flat_width(level))
+  }
+
+  @bytes.copy_items(from, to, entries_size)
+  @bytes.truncate(to + entries_size)
+}
+
+spec fn Array.can_move_to(self, starts: Starts) -> Bool {
+  @starts[15] <= @bytes.size
+    and @fits_in(@starts)
+    and @fits_in(starts)
+    and every level in height(@block_count) + 1..15 { @flat_nodes(level) == 0 }
+}
+
+// Each level's flat sums end before any higher level starts.
+spec fn Array.fits_in(self, starts: Starts) -> Bool {
+  starts[0] == 0
+    and (every level in 0..16 { 0 <= starts[level] <= 15 << 59 })
+    and every high in 0..16 {
+      every low in 0..high { starts[low] + 8 * @flat_nodes(low) <= starts[high] }
+    }
+}
+
+spec fn Array.was_moved_to(self, bytes: [u8], starts: Starts) -> Bool {
+  0 <= starts[15] <= bytes.size
+    and 0 <= @starts[15] <= @bytes.size
+    and bytes[starts[15]..] == @bytes[@starts[15]..]
+    and every level in 0..15 { @is_level_at(level, bytes, starts) }
+}
+
+spec fn Array.is_level_at(self, level: Int, bytes: [u8], starts: Starts) -> Bool {
+  require 0 <= level < 15
+
+  size = 8 * @flat_nodes(level)
+  span(bytes, starts[level], size) == span(@bytes, @starts[level], size)
 }
 
 // Returns a level's flat sums.
 fn Array.level_bytes(self, level: Level) -> [u8] {
+  proved require @is_valid()
+  claim result.size == 8 * @flat_nodes(level)
+  claim every index in 0..@flat_nodes(level) { result.load_le64(8 * index) == @at(level, index) }
+
+  proof valid_parts(self)
+  proof level_has_room(self, level)
   @bytes[@offset(level, 0)..@offset(level, @flat_width(level))]
 }

@@ -70,7 +70,13 @@ fn Array.pack_with_tiles(self, block_size: Size, spare: Size) -> List<u8>? {
 // Visits the sums that the array has for a tile, whether it's flat or not, in order of position.
 inline fn Array.each_stored(self, first_block: Size, visit: fn(Node, u64)) {
   if first_block >= @flat_count {
-    return @each_entry((first_block - @flat_count) / tile_blocks, visit)
+    number = (first_block - @flat_count) / tile_blocks
+    for index in 0..@tiles[number].count() {
+      (node, sum) = @entry(number, index)
+      visit(node, sum)
+    }
+
+    return
   }
 
   for level in reverse 0..tile_level {
@@ -143,7 +149,7 @@ fn tiles_of(counts: [u8], entries_size: Size) -> List<Tile>? {
 // which leaves a sum or two wrong, for the calls that use those to find.
 fn Array.order_tile(edit self, tile_number: Size) {
   tile = @tiles[tile_number]
-  entries = @entries(tile)
+  entries = @entries(tile_number)
   var previous = -1, is_rising = true
   for index in 0..tile.count() {
     is_rising &= previous < position_at(entries, index)

@@ -4,7 +4,8 @@
 import ./checksum
 import ./marks { Marks }
 
-part differences, levels, packing, shape, tiles
+part array, differences, entries, levels, packing, shape, tiles
+part proofs/entries, proofs/levels, proofs/shape, proofs/tiles
 
 pub type Sums {
   array: Array,
@@ -134,11 +135,11 @@ pub fn Sums.mark_all(edit self) {
   @mark_paths(0, end, tile_level)
   @mark_paths(end - 1, end)
 
-  var blocks = List<Size>()
   for number in 0..@array.tiles.size {
-    blocks.clear()
-    @array.each_entry(number, (node, _) => blocks.push(node.index << (fan_out_bits * node.level)))
-    for block in blocks { @mark_paths(block, block + 1) }
+    for index in 0..@array.tiles[number].count() {
+      block = @array.entry(number, index).0.first_block()
+      @mark_paths(block, block + 1)
+    }
   }
 }
 

@@ -1,29 +1,24 @@
 // The sums that follow a long run of zeros, most of which needn't be stored.
 //
 // A tile is the part of the tree below one node on level 3: 4,096 blocks, and the nodes on levels 1
-// and 2. Only those of its sums that differ from a tile of zeros' are in the array. Each is an
-// entry of 10 bytes, which has its position in the tile and then the sum. The entries come after
-// the flat levels, and each tile's are together, in order of position.
+// and 2. Only those of its sums that differ from a tile of zeros' are in the array, each in an
+// entry (entries.stet). The entries come after the flat levels, and each tile's are together.
 
 part of sums
 
 const tile_level = 3
 const tile_blocks = 1 << (fan_out_bits * tile_level)
 
-// Level 2 comes first in a tile and level 0 last, so that an appended block moves no entries.
-const first_positions = [16 + 256, 16, 0]
-const tile_positions = 16 + 256 + tile_blocks
-
-const entry_size = 2 + sum_size
 const free_position = 0xffff  // The tile before an entry with this position may grow into it.
 
 // Where a tile's entries start, and how many there are. A TiB has 65,536 tiles, so it's one word.
-type Tile { word: Size = 0 }
+type Tile { word: Int = 0 } where word >= 0
 
 const count_bits = 13
 
 fn Tile.of(start: Size, count: Size) -> Tile {
-  require count <= tile_positions
+  proved require start <= 1 << 48, count <= tile_positions
+  claim result.start() == start and result.count() == count
 
   Tile { word: (start << count_bits) + count }
 }
@@ -32,13 +27,47 @@ fn Tile.start(self) -> Size { @word >> count_bits }
 
 fn Tile.count(self) -> Size { @word % (1 << count_bits) }
 
+spec fn Tile.end(self) -> Int { @start() + @count() }
+
+// The tiles are among the first `room` entries, and no two share one.
+spec fn are_packed(tiles: [Tile], room: Int) -> Bool {
+  opaque
+
+  (every tile in tiles { tile.count() <= tile_positions and tile.end() <= room })
+    and every one in 0..tiles.size { is_clear(tiles, one, tiles[one].start(), tiles[one].end()) }
+}
+
+// No tile but this one has any of the entries start..end.
+spec fn is_clear(tiles: [Tile], number: Int, start: Int, end: Int) -> Bool {
+  every other in 0..tiles.size {
+    other == number
+      or start == end
+      or tiles[other].count() == 0
+      or tiles[other].end() <= start
+      or end <= tiles[other].start()
+  }
+}
+
 // The sum of a block of zeros, and of a full node above such blocks on each of the next levels.
 type ZeroSums = [u64; tile_level + 1]
 
+spec fn are_zero_sums(sums: ZeroSums) -> Bool {
+  opaque
+
+  every level in 1..=tile_level { sums[level] == hash(level, [sums[level - 1]; 16]) }
+}
+
 fn zero_sums_above(block_sum: u64) -> ZeroSums {
+  claim result[0] == block_sum and are_zero_sums(result)
+
   var sums = [block_sum; tile_level + 1]
-  for level in 1..=tile_level {
-    sums[level] = checksum.node_sum(level, repeated(sums[level - 1]))
+  for level in 1..tile_level + 1 {
+    invariant sums[0] == block_sum
+    invariant every low in 1..level { sums[low] == hash(low, [sums[low - 1]; 16]) }
+
+    children = repeated(sums[level - 1])
+    proof hash_of_bytes(level, [sums[level - 1]; 16], children)
+    sums[level] = checksum.node_sum(level, children)
   }
 
   sums
@@ -48,80 +77,96 @@ fn zero_sums_above(block_sum: u64) -> ZeroSums {
 type Group = [u8; fan_out * sum_size]
 
 inline fn repeated(sum: u64) -> Group {
+  claim every child in 0..16 { result.load_le64(8 * child) == sum }
+
   var group = [u8(0); fan_out * sum_size]
-  for child in 0..fan_out { group.store_le64(sum_size * child, sum) }
+  for child in 0..fan_out {
+    invariant every done in 0..child { group.load_le64(8 * done) == sum }
+
+    group.store_le64(sum_size * child, sum)
+  }
+
   group
 }
 
-inline fn position(node: Node) -> Size {
-  first_positions[node.level] + (node.index & (ancestor(tile_blocks, node.level) - 1))
+// A node's place in `tiles`.
+spec fn Array.tile_of(self, level: Int, index: Int) -> Int {
+  (if level == 0 { index / 4096 } else if level == 1 { index / 256 } else { index / 16 })
+    - @flat_count / 4096
 }
 
-// Returns the node at a position in the tile that starts at `first_block`.
-fn node_at(first_block: Size, position: Size) -> Node {
-  level = Int(position < first_positions[0]) + Int(position < first_positions[1])
-  Node { level, index: ancestor(first_block, level) + position - first_positions[level] }
+spec fn Array.is_tiled(self, level: Int, index: Int) -> Bool {
+  @has(level, index) and index >= @flat_nodes(level)
 }
 
-inline fn position_at(entries: [u8], index: Int) -> Size { entries.load_le16(entry_size * index) }
-
-inline fn sum_at(entries: [u8], index: Int) -> u64 { entries.load_le64(entry_size * index + 2) }
-
-// Returns how many of a tile's entries come before a position.
-inline fn rank(entries: [u8], count: Size, position: Size) -> Size {
-  // Appends work on the last entry.
-  if count == 0 or position_at(entries, count - 1) < position { return count }
-  if position_at(entries, count - 1) == position { return count - 1 }
-
-  // No two entries have one position, so the fuller the tile is, the less there is to search.
-  var low = max(0, position - (tile_positions - count)), span = min(count - 1, position) - low + 1
-  while span > 1 {
-    decreases span
-
-    half = span / 2
-    low += half * Int(position_at(entries, low + half - 1) < position)
-    span -= half
-  }
-
-  low
-}
-
-// Returns a node's place in `tiles`.
 inline fn Array.tile_number(self, node: Node) -> Size {
+  proved require @is_valid(), @is_tiled(node.level, node.index)
+  claim result == @tile_of(node.level, node.index) and result < @tiles.size
+
+  proof node_in_tile(self, node.level, node.index)
+  proof path_of(node.index)
   ancestor(node.index, tile_level - node.level) - @flat_count / tile_blocks
 }
 
-fn Array.first_block(self, tile_number: Size) -> Size { @flat_count + tile_number * tile_blocks }
+fn Array.first_block(self, tile_number: Size) -> Size {
+  proved require @blocks_from(tile_number) > 0
+
+  @flat_count + tile_number * tile_blocks
+}
 
 inline fn Array.entry_offset(self, entry: Size) -> Int {
+  proved require 0 <= @starts[15] <= @bytes.size
+
   @starts[max_level + 1] + entry_size * entry
 }
 
-inline fn Array.entries(self, tile: Tile) -> [u8] {
+inline fn Array.entries(self, tile_number: Size) -> [u8] {
+  proved require @is_laid_out(), tile_number < @tiles.size
+  claim result == @tile(tile_number) and result.size == 10 * @tiles[tile_number].count()
+
+  proof tile_is_inside(self, tile_number)
+  tile = @tiles[tile_number]
   @bytes[@entry_offset(tile.start())..@entry_offset(tile.start() + tile.count())]
 }
 
 inline fn Array.prefetch_entries(self, block: Size) {
+  proved require @is_valid(), block < @block_count
+
   if block < @flat_count { return }
 
-  entries = @entries(@tiles[@tile_number(Node { level: 0, index: block })])
+  proof valid_parts(self)
+  entries = @entries(@tile_number(Node { level: 0, index: block }))
   if entries.is_empty() { return }
   for step in [0, 64, 128] { entries.prefetch(min(step, entries.size - 1)) }
 }
 
-fn Array.each_entry(self, tile_number: Size, visit: fn(Node, u64)) {
-  tile = @tiles[tile_number]
-  entries = @entries(tile)
-  for index in 0..tile.count() {
-    visit(node_at(@first_block(tile_number), position_at(entries, index)), sum_at(entries, index))
-  }
+// Returns the node that one of a tile's entries is for, and its sum.
+inline fn Array.entry(self, tile_number: Size, index: Size) -> (Node, u64) {
+  proved require @is_valid(), tile_number < @tiles.size, index < @tiles[tile_number].count()
+  spec node = result.0
+  claim @is_tiled(node.level, node.index) and node.level < tile_level
+  claim @tile_of(node.level, node.index) == tile_number
+  claim place_of(node.level, node.index) == key(@tile(tile_number), index)
+  claim result.1 == @at(node.level, node.index)
+
+  proof valid_parts(self)
+  entries = @entries(tile_number)
+  proof keys_rise(entries)
+  proof entries_are_stored(entries)
+  proof unfold stays_within(entries, @blocks_from(tile_number))
+  (node_at(@first_block(tile_number), position_at(entries, index)), sum_at(entries, index))
 }
 
 fn Array.tiled_sum(self, node: Node) -> u64 {
-  tile = @tiles[@tile_number(node)]
-  entries = @entries(tile)
-  index = rank(entries, tile.count(), position(node))
-  if index < tile.count() and position_at(entries, index) == position(node) {
+  proved require @is_valid(), @is_tiled(node.level, node.index)
+  claim result == @at(node.level, node.index)
+
+  proof valid_parts(self)
+  number = @tile_number(node)
+  (entries, count) = (@entries(number), @tiles[number].count())
+  index = rank(entries, count, position(node))
+  proof stored_at_rank(entries, place_of(node.level, node.index), index)
+  if index < count and position_at(entries, index) == position(node) {
     return sum_at(entries, index)
   }
 
@@ -130,14 +175,44 @@ fn Array.tiled_sum(self, node: Node) -> u64 {
 
 // Returns the sums of `first` and its later siblings, or none if they're all those of zeros.
 inline fn Array.tiled_group(self, first: Node) -> Group? {
-  tile = @tiles[@tile_number(first)]
-  entries = @entries(tile)
-  start = position(first)
-  from = rank(entries, tile.count(), start)
-  if from == tile.count() or position_at(entries, from) >= start + fan_out { return none }
+  proved require @is_valid(), @is_tiled(first.level, first.index), first.index % 16 == 0
+  claim every child in 0..16 {
+    @at(first.level, first.index + child)
+      == if result is some(group) { group.load_le64(8 * child) } else { @zero_sums[first.level] }
+  }
 
-  var group = repeated(@zero_sums[first.level])
-  for index in from..tile.count() {
+  proof valid_parts(self)
+  proof tiled_siblings(self, first.level, first.index)
+  group_at(@entries(@tile_number(first)), position(first), @zero_sums[first.level])
+}
+
+// Returns the sums at 16 positions from `start` on, or none if the tile has none of them.
+inline fn group_at(entries: [u8], start: Size, zero_sum: u64) -> Group? {
+  proved require is_ordered(entries), start < tile_positions
+  claim every child in 0..16 {
+    (stored(entries, start + child) else zero_sum)
+      == if result is some(group) { group.load_le64(8 * child) } else { zero_sum }
+  }
+
+  proof keys_rise(entries)
+  proof entries_are_stored(entries)
+  count = entries.size / entry_size
+  from = rank(entries, count, start)
+  proof gaps_are_empty(entries, from)
+  if from == count or position_at(entries, from) >= start + fan_out { return none }
+
+  var group = repeated(zero_sum)
+  for index in from..count {
+    invariant every child in 0..16 {
+      group.load_le64(8 * child)
+        == if index == count or start + child < key(entries, index) {
+          stored(entries, start + child) else zero_sum
+        } else {
+          zero_sum
+        }
+    }
+
+    proof gaps_are_empty(entries, index + 1)
     child = position_at(entries, index) - start
     if child >= fan_out { break }
     group.store_le64(sum_size * child, sum_at(entries, index))
@@ -147,34 +222,111 @@ inline fn Array.tiled_group(self, first: Node) -> Group? {
 }
 
 fn Array.set_tiled_sum(edit self, node: Node, sum: u64) {
+  proved require @is_valid(), @is_tiled(node.level, node.index)
+  claim @is_valid() and @has_shape_of(old self)
+  claim @at(node.level, node.index) == sum
+  claim @differs_only_at(old self, node.level, node.index, node.index + 1)
+
+  proof valid_parts(self)
   number = @tile_number(node)
   count = @tiles[number].count()
-  index = rank(@entries(@tiles[number]), count, position(node))
-  if index == count or position_at(@entries(@tiles[number]), index) != position(node) {
+  index = rank(@entries(number), count, position(node))
+  spec before = @tile(number)
+  spec place = place_of(node.level, node.index)
+  proof stored_at_rank(before, place, index)
+  if index < count and position_at(@entries(number), index) == position(node) {
+    @replace_sum(number, index, sum)
+    proof replaced_entry(before, @tile(number), index)
+  } else {
     if sum == @zero_sums[node.level] { return }
-    @insert_entry(number, index, position(node))
+
+    proof keys_spread(before)
+    @insert_entry(number, index, position(node), sum)
+    proof inserted_entry(before, @tile(number), index)
   }
 
-  @bytes.store_le64(@entry_offset(@tiles[number].start() + index) + 2, sum)
+  proof wrote_tiled_sum(old self, self, node.level, node.index, sum)
 }
 
-fn Array.insert_entry(edit self, tile_number: Size, index: Size, position: Size) {
-  if not @can_grow(@tiles[tile_number]) { @make_room_in(tile_number) }
+// Nothing has changed but one tile, and where the others lie.
+spec fn Array.differs_only_in_tile(self, before: Array, number: Int) -> Bool {
+  @is_laid_out()
+    and @has_shape_of(before)
+    and @has_levels_of(before)
+    and @has_other_tiles_of(before, number)
+}
 
+inline fn Array.replace_sum(edit self, tile_number: Size, index: Size, sum: u64) {
+  proved require @is_laid_out(), tile_number < @tiles.size, index < @tiles[tile_number].count()
+  claim @differs_only_in_tile(old self, tile_number)
+  claim is_replaced((old self).tile(tile_number), @tile(tile_number), index)
+  claim value(@tile(tile_number), index) == sum
+
+  proof tile_is_inside(self, tile_number)
+  @bytes.store_le64(@entry_offset(@tiles[tile_number].start() + index) + 2, sum)
+  proof wrote_in_tile(old self, self, tile_number)
+}
+
+spec fn is_replaced(before: [u8], after: [u8], index: Int) -> Bool {
+  0 <= index < before.size / 10
+    and after.size == before.size
+    and after[..10 * index + 2] == before[..10 * index + 2]
+    and after[10 * index + 10..] == before[10 * index + 10..]
+}
+
+fn Array.insert_entry(edit self, tile_number: Size, index: Size, position: Size, sum: u64) {
+  proved require @is_laid_out(), @are_tiles_ordered(), tile_number < @tiles.size
+  proved require index <= @tiles[tile_number].count() < tile_positions, position < tile_positions
+  claim @differs_only_in_tile(old self, tile_number)
+  claim is_inserted((old self).tile(tile_number), @tile(tile_number), index)
+  claim key(@tile(tile_number), index) == position and value(@tile(tile_number), index) == sum
+
+  if not @can_grow(tile_number) { @make_room_in(tile_number) }
+
+  spec roomy = self
+  proof tile_is_inside(old self, tile_number)
+  proof tile_is_inside(self, tile_number)
   tile = @tiles[tile_number]
   at = @entry_offset(tile.start() + index)
   @bytes.copy_items(at, at + entry_size, entry_size * (tile.count() - index))
   @bytes.store_le16(at, u16(position))
+  @bytes.store_le64(at + 2, sum)
   @tiles[tile_number] = Tile.of(tile.start(), tile.count() + 1)
   @entry_count += 1
+  proof wrote_in_tile(roomy, self, tile_number)
 }
 
-fn Array.can_grow(self, tile: Tile) -> Bool {
+spec fn is_inserted(before: [u8], after: [u8], index: Int) -> Bool {
+  0 <= index <= before.size / 10
+    and after.size == before.size + 10
+    and after[..10 * index] == before[..10 * index]
+    and after[10 * index + 10..] == before[10 * index..]
+}
+
+// The entry after a tile's last is free.
+spec fn Array.has_space_after(self, number: Int) -> Bool {
+  require 0 <= number < @tiles.size
+
+  end = @tiles[number].end()
+  @starts[15] + 10 * end < @bytes.size and is_clear(@tiles, number, end, end + 1)
+}
+
+fn Array.can_grow(self, tile_number: Size) -> Bool {
+  proved require @is_laid_out(), @are_tiles_ordered(), tile_number < @tiles.size
+  claim if result { @has_space_after(tile_number) }
+
+  proof tile_is_inside(self, tile_number)
+  tile = @tiles[tile_number]
+  proof free_entry_is_clear(self, tile.end())
   tile.count() > 0 and @bytes.le16(@entry_offset(tile.start() + tile.count())) == free_position
 }
 
 // How many entries the array has, with the free ones.
-fn Array.entry_room(self) -> Size { (@bytes.size - @entry_offset(0)) / entry_size }
+fn Array.entry_room(self) -> Size {
+  proved require 0 <= @starts[15] <= @bytes.size
+
+  (@bytes.size - @entry_offset(0)) / entry_size
+}
 
 // A tile gets free entries in proportion to its size, so that it seldom has to move.
 fn spare_entries(count: Size) -> Size { count / 8 }
@@ -184,12 +336,17 @@ const extra_entries = 4
 
 // Moves a tile to the end of the array, unless it's there already, and puts free entries after it.
 fn Array.make_room_in(edit self, tile_number: Size) {
+  proved require @is_laid_out(), tile_number < @tiles.size
+  claim @differs_only_in_tile(old self, -1) and @has_space_after(tile_number)
+
   // Closing the gaps visits every tile and entry, so it waits until enough are free to pay for
   // that.
   if @entry_room() - @entry_count > (@entry_count + @tiles.size) / 3 + tile_positions {
     @close_gaps()
   }
 
+  spec closed = self
+  proof tile_is_inside(self, tile_number)
   tile = @tiles[tile_number]
   if tile.start() + tile.count() != @entry_room() {
     (from, to, size) = (@entry_offset(tile.start()), @bytes.size, entry_size * tile.count())
@@ -200,54 +357,116 @@ fn Array.make_room_in(edit self, tile_number: Size) {
   }
 
   @bytes.grow_by(entry_size * (spare_entries(tile.count()) + extra_entries), 0xff)
+  proof moved_tile_to_end(closed, self, tile_number)
 }
 
 fn Array.close_gaps(edit self) {
+  proved require @is_laid_out()
+  claim @differs_only_in_tile(old self, -1)
+
   var entries = List<u8>()
   entries.reserve_exact(entry_size * (@entry_count + spare_entries(@entry_count)))
   for number in 0..@tiles.size {
+    invariant @tiles.size == old @tiles.size and @tiles[number..] == (old @tiles)[number..]
+    invariant @entry_count == @tiles.sum(tile => tile.count())
+    invariant entries.size % 10 == 0 and are_packed(@tiles[..number], entries.size / 10)
+    invariant every done in 0..number {
+      @tiles[done].end() <= entries.size / 10
+        and span(entries, 10 * @tiles[done].start(), 10 * @tiles[done].count())
+          == (old self).tile(done)
+    }
+
+    proof tile_is_inside(old self, number)
+    spec packed = @tiles[..number]
+    spec room = entries.size / 10
     tile = @tiles[number]
     start = if tile.count() == 0 { 0 } else { entries.size / entry_size }
-    entries.extend(@entries(tile))
+    entries.extend(@bytes[@entry_offset(tile.start())..@entry_offset(tile.start() + tile.count())])
     entries.grow_by(entry_size * spare_entries(tile.count()), 0xff)
     @tiles[number] = Tile.of(start, tile.count())
+    proof packed_one_more(packed, room, @tiles[..number + 1], entries.size / 10)
   }
 
   @bytes.truncate(@entry_offset(0))
   @bytes.extend(entries)
+  prove @tiles[..@tiles.size] == @tiles
 }
 
 // Adds or drops tiles to fit `block_count`. It drops the entries of nodes that were cut off too, so
 // that those are zeros if they come back.
 fn Array.fit_tiles(edit self, was_cut: Bool) {
+  proved require @is_laid_out(), @are_tiles_ordered()
+  proved require @flat_count == @block_count or (@flat_count > 0 and @flat_count % 4096 == 0)
+  proved require was_cut or @are_tiles_trimmed()
+  claim @was_fitted_from(old self)
+
   tile_count = (@block_count - @flat_count).ceil_div(tile_blocks)
-  for number in tile_count..@tiles.size { @entry_count -= @tiles[number].count() }
+  @set_tile_count(tile_count)
+  spec counted = self
+  if was_cut and tile_count > 0 { @trim_tile(tile_count - 1) }
+  proof fitted_tiles(old self, counted, self)
+}
+
+spec fn Array.was_fitted_from(self, before: Array) -> Bool {
+  @is_laid_out()
+    and @are_tiles_ordered()
+    and @are_tiles_trimmed()
+    and @has_levels_of(before)
+    and (@block_count, @flat_count) == (before.block_count, before.flat_count)
+    and @zero_sums == before.zero_sums
+    and @tiles.size == (@block_count - @flat_count + 4095) / 4096
+    and every number in 0..@tiles.size {
+      is_trimmed_from(before.tile(number), @tile(number), @blocks_from(number))
+    }
+}
+
+// Drops the last tiles, or adds empty ones.
+inline fn Array.set_tile_count(edit self, tile_count: Size) {
+  proved require @is_laid_out()
+  claim @is_laid_out() and @tiles.size == tile_count
+  claim @has_levels_of(old self) and @has_tiles_of(old self)
+  claim (@block_count, @flat_count) == (old @block_count, old @flat_count)
+    and @zero_sums == old @zero_sums
+
+  for number in min(tile_count, @tiles.size)..@tiles.size {
+    invariant @entry_count
+      == @tiles[..min(tile_count, @tiles.size)].sum(tile => tile.count())
+        + @tiles[number..].sum(tile => tile.count())
+
+    @entry_count -= @tiles[number].count()
+  }
+
   @tiles.truncate(tile_count)
   @tiles.grow_to(tile_count, Tile {})
-  if tile_count == 0 { return @bytes.truncate(@entry_offset(0)) }
-
-  if was_cut { @trim_tile(tile_count - 1) }
+  if tile_count == 0 { @bytes.truncate(@entry_offset(0)) }
+  proof changed_tile_count(old self, self)
 }
 
 // Drops a tile's entries that aren't for nodes of the tree.
 fn Array.trim_tile(edit self, tile_number: Size) {
-  var kept = List<u8>()
-  for entry in @entries(@tiles[tile_number]).chunks(entry_size) {
-    node = node_at(@first_block(tile_number), position_at(entry, 0))
-    if node.index < width(@block_count, node.level) { kept.extend(entry) }
-  }
+  proved require @is_laid_out(), tile_number < @tiles.size, is_ordered(@tile(tile_number))
+  proved require @flat_count > 0, @flat_count % 4096 == 0, @blocks_from(tile_number) > 0
+  claim @differs_only_in_tile(old self, tile_number) and is_ordered(@tile(tile_number))
+  claim is_trimmed_from((old self).tile(tile_number), @tile(tile_number), @blocks_from(tile_number))
 
+  kept = trimmed(@entries(tile_number), @block_count - @first_block(tile_number))
   @replace_entries(tile_number, kept)
 }
 
 // Gives a tile other entries, of which there are no more than it has.
 fn Array.replace_entries(edit self, tile_number: Size, entries: [u8]) {
+  proved require @is_laid_out(), tile_number < @tiles.size
+  proved require entries.size % 10 == 0, entries.size <= 10 * @tiles[tile_number].count()
+  claim @differs_only_in_tile(old self, tile_number) and @tile(tile_number) == entries
+
+  proof tile_is_inside(self, tile_number)
   tile = @tiles[tile_number]
   edit place = @bytes[@entry_offset(tile.start())..@entry_offset(tile.start() + tile.count())]
   place[..entries.size].copy_from(entries)
   place[entries.size..].fill(0xff)
   @tiles[tile_number] = Tile.of(tile.start(), entries.size / entry_size)
   @entry_count -= tile.count() - entries.size / entry_size
+  proof wrote_in_tile(old self, self, tile_number)
 }
 
 // Flat levels are faster to change, so tiles are kept only while they're this many times smaller.
@@ -255,6 +474,10 @@ const least_saving = 8
 
 // Moves the tiles' sums to the flat levels, if they'd be too large with `more` entries.
 inline fn Array.flatten_if_dense(edit self, more: Size = 0) {
+  proved require @is_valid()
+  claim @is_valid() and @block_count == old @block_count and @keeps_sums_of(old self)
+  claim @zero_sums == old @zero_sums and (@tiles.is_empty() or not (old @tiles).is_empty())
+
   if @tiles.is_empty() { return }
 
   tiled_size = entry_size * (@entry_count + more)
@@ -262,19 +485,87 @@ inline fn Array.flatten_if_dense(edit self, more: Size = 0) {
 }
 
 fn Array.flatten(edit self) {
+  proved require @is_valid(), not @tiles.is_empty()
+  claim @is_valid() and @block_count == old @block_count and @keeps_sums_of(old self)
+  claim @zero_sums == old @zero_sums and @tiles.is_empty()
+
   @make_room(@block_count, @block_count)
+  spec roomy = self
+  @fill_room_with_zeros()
+  for number in 0..@tiles.size {
+    invariant @is_valid() and @is_only_room_changed(roomy) and @has_copied(number, 0)
+
+    @copy_tile_to_room(number)
+  }
+
+  spec copied = self
+  proof valid_parts(self)
+  @tiles = []
+  @bytes.truncate(@entry_offset(0))
+  (@flat_count, @entry_count) = (@block_count, 0)
+  proof dropped_tiles(copied, self)
+}
+
+spec fn Array.is_only_room_changed(self, before: Array) -> Bool {
+  identical(self, Array { ..before, bytes: @bytes }) and @keeps_sums_of(before)
+}
+
+// The room after the flat levels has the tiles' sums, as far as a position in one tile, and then
+// those of zeros.
+spec fn Array.has_copied(self, number: Int, position: Int) -> Bool {
+  opaque
+
+  every level in 0..tile_level {
+    every index in @flat_nodes(level)..nodes_on(@block_count, level) {
+      tile = @tile_of(level, index)
+      is_done = tile < number or (tile == number and place_of(level, index) < position)
+      @slot(level, index) == if is_done { @at(level, index) } else { @zero_sums[level] }
+    }
+  }
+}
+
+inline fn Array.fill_room_with_zeros(edit self) {
+  proved require @is_valid(), @block_count <= @starts[1] / 8
+  claim @is_valid() and @is_only_room_changed(old self) and @has_copied(0, 0)
+
   for level in 0..tile_level {
+    invariant @is_valid() and @is_only_room_changed(old self)
+    invariant every low in 0..level {
+      every index in @flat_nodes(low)..nodes_on(@block_count, low) {
+        @slot(low, index) == @zero_sums[low]
+      }
+    }
+
+    proof room_for_all(self)
     sum = @zero_sums[level]
     @set_flat_sums(level, @flat_width(level), width(@block_count, level), _ => sum)
   }
 
-  for number, tile in @tiles.take() {
-    for index in 0..tile.count() {
-      node = node_at(@first_block(number), position_at(@entries(tile), index))
-      @bytes.store_le64(@offset(node.level, node.index), sum_at(@entries(tile), index))
-    }
-  }
+  proof nothing_copied(self)
+}
 
-  @bytes.truncate(@entry_offset(0))
-  (@flat_count, @entry_count) = (@block_count, 0)
+inline fn Array.copy_tile_to_room(edit self, number: Size) {
+  proved require @is_valid(),
+    @block_count <= @starts[1] / 8,
+    number < @tiles.size,
+    @has_copied(number, 0)
+  claim @is_valid() and @is_only_room_changed(old self) and @has_copied(number + 1, 0)
+
+  spec entries = @tile(number)
+  proof copied_a_gap(self, number, 0)
+  for index in 0..@tiles[number].count() {
+    invariant @is_valid() and @is_only_room_changed(old self) and @tile(number) == entries
+    invariant if index < @tiles[number].count() {
+      @has_copied(number, key(entries, index))
+    } else {
+      @has_copied(number + 1, 0)
+    }
+
+    spec before = self
+    proof room_for_all(self)
+    (node, sum) = @entry(number, index)
+    @set_flat_sums(node.level, node.index, node.index + 1, _ => sum)
+    proof copied_an_entry(before, self, node.level, node.index)
+    proof copied_a_gap(self, number, index + 1)
+  }
 }

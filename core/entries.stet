@@ -1,0 +1,185 @@
+// The entries of one tile (tiles.stet). Each has 10 bytes: a node's position in the tile, and then
+// its sum. They're in order of position.
+
+part of sums
+
+// Level 2 comes first in a tile and level 0 last, so that an appended block moves no entries.
+const first_positions = [16 + 256, 16, 0]
+const tile_positions = 16 + 256 + tile_blocks
+
+const entry_size = 2 + sum_size
+
+// The sum that a tile has for a position, if it has one.
+spec fn stored(entries: [u8], position: Int) -> u64? {
+  opaque
+
+  index = try range_list(0, entries.size / 10).first_where(index => key(entries, index) == position)
+  value(entries, index)
+}
+
+spec fn key(entries: [u8], index: Int) -> Int {
+  if 0 <= index < entries.size / 10 { entries.load_le16(10 * index) } else { 0 }
+}
+
+spec fn value(entries: [u8], index: Int) -> u64 { word_at(entries, 10 * index + 2) }
+
+spec fn is_ordered(entries: [u8]) -> Bool {
+  opaque
+
+  entries.size % 10 == 0 and every late in 0..entries.size / 10 {
+    key(entries, late) < tile_positions
+      and every early in 0..late { key(entries, early) < key(entries, late) }
+  }
+}
+
+// `position` belongs at this index, whether or not the tile has it.
+spec fn is_rank(entries: [u8], position: Int, index: Int) -> Bool {
+  0 <= index <= entries.size / 10
+    and (index == 0 or key(entries, index - 1) < position)
+    and (index == entries.size / 10 or position <= key(entries, index))
+}
+
+// Every entry is for a node above one of the tile's first blocks.
+spec fn stays_within(entries: [u8], blocks: Int) -> Bool {
+  opaque
+
+  every position in 0..tile_positions {
+    stored(entries, position) is none or first_block_below(position) < blocks
+  }
+}
+
+spec fn first_block_below(position: Int) -> Int {
+  if position < 16 {
+    256 * position
+  } else if position < 272 {
+    16 * (position - 16)
+  } else {
+    position - 272
+  }
+}
+
+// A node's position in its tile.
+spec fn place_of(level: Int, index: Int) -> Int {
+  if level == 0 { 272 + index % 4096 } else if level == 1 { 16 + index % 256 } else { index % 16 }
+}
+
+inline fn position(node: Node) -> Size {
+  proved require node.level < tile_level
+  claim result == place_of(node.level, node.index)
+
+  proof path_of(tile_blocks)
+  first_positions[node.level] + (node.index & (ancestor(tile_blocks, node.level) - 1))
+}
+
+// Returns the node at a position in the tile that starts at `first_block`.
+fn node_at(first_block: Size, position: Size) -> Node {
+  proved require first_block % 4096 == 0, first_block < max_blocks, position < tile_positions
+  claim result.level < tile_level and place_of(result.level, result.index) == position
+  claim first_block_of(result.level, result.index) == first_block + first_block_below(position)
+
+  proof path_of(first_block)
+  level = Int(position < first_positions[0]) + Int(position < first_positions[1])
+  Node { level, index: ancestor(first_block, level) + position - first_positions[level] }
+}
+
+// The first block below a node of a tile.
+spec fn first_block_of(level: Int, index: Int) -> Int {
+  if level == 0 { index } else if level == 1 { 16 * index } else { 256 * index }
+}
+
+fn Node.first_block(self) -> Size {
+  proved require @level < tile_level, first_block_of(@level, @index) <= max_blocks
+  claim result == first_block_of(@level, @index)
+
+  @index << (fan_out_bits * @level)
+}
+
+inline fn position_at(entries: [u8], index: Int) -> Size {
+  proved require 0 <= index < entries.size / 10
+  claim result == key(entries, index)
+
+  entries.load_le16(entry_size * index)
+}
+
+inline fn sum_at(entries: [u8], index: Int) -> u64 {
+  proved require 0 <= index < entries.size / 10
+  claim result == value(entries, index)
+
+  entries.load_le64(entry_size * index + 2)
+}
+
+// Returns how many of a tile's entries come before a position.
+inline fn rank(entries: [u8], count: Size, position: Size) -> Size {
+  proved require is_ordered(entries), entries.size == 10 * count, position < tile_positions
+  claim is_rank(entries, position, result)
+
+  proof keys_rise(entries)
+  proof keys_spread(entries)
+
+  // Appends work on the last entry.
+  if count == 0 or position_at(entries, count - 1) < position { return count }
+  if position_at(entries, count - 1) == position { return count - 1 }
+
+  // No two entries have one position, so the fuller the tile is, the less there is to search.
+  var low = max(0, position - (tile_positions - count)), left = min(count - 1, position) - low + 1
+  while left > 1 {
+    invariant 0 <= low and 1 <= left and low + left <= count
+    invariant low == 0 or key(entries, low - 1) < position
+    invariant position <= key(entries, low + left - 1)
+    decreases left
+
+    half = left / 2
+    low += half * Int(position_at(entries, low + half - 1) < position)
+    left -= half
+  }
+
+  low
+}
+
+// `after` has those of the entries that are for nodes above the tile's first blocks.
+spec fn is_trimmed_from(before: [u8], after: [u8], blocks: Int) -> Bool {
+  opaque
+
+  every position in 0..tile_positions {
+    stored(after, position)
+      == if first_block_below(position) < blocks { stored(before, position) } else { none }
+  }
+}
+
+fn trimmed(entries: [u8], blocks: Size) -> List<u8> {
+  proved require is_ordered(entries)
+  claim is_ordered(result) and result.size <= entries.size and result.size % 10 == 0
+  claim is_trimmed_from(entries, result, blocks)
+
+  proof keys_rise(entries)
+  proof entries_are_stored(entries)
+  proof gaps_are_empty(entries, 0)
+  proof no_entries([])
+  var kept = List<u8>()
+  count = entries.size / entry_size
+  for index in 0..count {
+    spec next = if index < count { key(entries, index) } else { tile_positions }
+
+    invariant is_ordered(kept) and kept.size <= 10 * index and kept.size % 10 == 0
+    invariant kept.is_empty() or key(kept, kept.size / 10 - 1) < next
+    invariant every place in 0..tile_positions {
+      stored(kept, place)
+        == if place < next and first_block_below(place) < blocks {
+          stored(entries, place)
+        } else {
+          none
+        }
+    }
+
+    proof gaps_are_empty(entries, index + 1)
+    node = node_at(0, position_at(entries, index))
+    if node.first_block() < blocks {
+      spec before = kept
+      kept.extend(entries[entry_size * index..entry_size * (index + 1)])
+      proof same_entry(kept, before.size / 10, entries, index)
+      proof inserted_entry(before, kept, before.size / 10)
+    }
+  }
+
+  kept
+}

@@ -1,0 +1,368 @@
+// Lemmas on the flat levels, and on what a change to the array leaves alone.
+
+part of sums
+
+proof fn valid_parts(array: Array) {
+  require array.is_valid()
+  claim array.is_laid_out() and array.are_tiles_ordered()
+  claim array.do_tiles_fit() and array.are_tiles_trimmed()
+  claim array.tiles.is_empty() == (array.flat_count == array.block_count)
+  claim if not array.tiles.is_empty() {
+    array.flat_nodes(1) == array.flat_count / 16
+      and array.flat_nodes(2) == array.flat_count / 256
+      and nodes_on(array.block_count, 1) == (array.block_count + 15) / 16
+      and nodes_on(array.block_count, 2) == (array.block_count + 255) / 256
+  }
+
+  unfold array.is_valid()
+  if not array.tiles.is_empty() {
+    low_levels(array.flat_count)
+    low_levels(array.block_count)
+  }
+}
+
+proof fn starts_rise(starts: Starts, room: Int, upper_room: Int, low: Int, high: Int) {
+  require is_layout(starts, room, upper_room), 0 <= low < high <= 15
+  decreases high
+  claim 0 <= starts[low] <= starts[low + 1] <= starts[high] <= 15 << 59
+  claim starts[low + 1] == starts[low] + 8 * flat_nodes(room, upper_room, low)
+
+  unfold is_layout(starts, room, upper_room)
+  if low + 1 < high { starts_rise(starts, room, upper_room, low, high - 1) }
+}
+
+proof fn level_has_room(array: Array, level: Int) {
+  require array.are_levels_laid_out(), 0 <= level <= max_level
+  claim 0 <= array.starts[level] and array.starts[level + 1] <= array.starts[15]
+  claim array.starts[level] + 8 * array.flat_nodes(level) <= array.starts[level + 1]
+  claim array.flat_nodes(level) <= nodes_on(array.block_count, level)
+
+  starts_rise(array.starts, array.starts[1] / 8, array.upper_room, level, 15)
+  more_blocks_more_nodes(array.flat_count, array.starts[1] / 8, level)
+  more_blocks_more_nodes(array.flat_count, array.block_count, level)
+  more_blocks_more_nodes(array.block_count, array.upper_room, level)
+}
+
+proof fn levels_have_room(array: Array, starts: Starts, room: Int, upper_room: Int) {
+  require is_layout(starts, room, upper_room)
+  require array.flat_count <= room, array.flat_count <= array.block_count <= upper_room
+  claim array.fits_in(starts)
+  claim every level in height(array.block_count) + 1..15 { array.flat_nodes(level) == 0 } by {
+    levels_narrow(array.block_count, level)
+    more_blocks_more_nodes(array.flat_count, array.block_count, level)
+  }
+
+  prove every level in 0..15 { 0 <= starts[level] <= 15 << 59 } by {
+    starts_rise(starts, room, upper_room, level, 15)
+  }
+
+  prove every high in 0..16 {
+    every low in 0..high { starts[low] + 8 * array.flat_nodes(low) <= starts[high] }
+  } by {
+    starts_rise(starts, room, upper_room, low, high)
+    more_blocks_more_nodes(array.flat_count, room, low)
+    more_blocks_more_nodes(array.block_count, upper_room, low)
+  }
+}
+
+// More room moves each level up, and no further than the end of the levels.
+proof fn layouts_keep_order(
+  small: Starts,
+  room: Int,
+  upper: Int,
+  large: Starts,
+  more: Int,
+  more_upper: Int,
+) {
+  require is_layout(small, room, upper), is_layout(large, more, more_upper)
+  claim if room <= more and upper <= more_upper {
+    every level in 0..16 { 0 <= large[level] - small[level] <= large[15] - small[15] }
+  }
+
+  if room <= more and upper <= more_upper {
+    prove every level in 0..16 { 0 <= large[level] - small[level] <= large[15] - small[15] } by {
+      gaps_widen(small, room, upper, large, more, more_upper, 0, level)
+      gaps_widen(small, room, upper, large, more, more_upper, level, 15)
+    }
+  }
+}
+
+proof fn gaps_widen(
+  small: Starts,
+  room: Int,
+  upper: Int,
+  large: Starts,
+  more: Int,
+  more_upper: Int,
+  low: Int,
+  high: Int,
+) {
+  require is_layout(small, room, upper), is_layout(large, more, more_upper)
+  require room <= more, upper <= more_upper, 0 <= low <= high <= 15
+  decreases high
+  claim small[high] - small[low] <= large[high] - large[low]
+
+  if low < high {
+    gaps_widen(small, room, upper, large, more, more_upper, low, high - 1)
+    starts_rise(small, room, upper, high - 1, high)
+    starts_rise(large, more, more_upper, high - 1, high)
+    more_blocks_more_nodes(room, more, high - 1)
+    more_blocks_more_nodes(upper, more_upper, high - 1)
+  }
+}
+
+proof fn same_word(a: [u8], in_a: Int, b: [u8], in_b: Int, size: Int, at: Int) {
+  require 0 <= in_a,
+    in_a + size <= a.size,
+    0 <= in_b,
+    in_b + size <= b.size,
+    0 <= at,
+    at + 8 <= size
+  require a[in_a..in_a + size] == b[in_b..in_b + size]
+  claim a.load_le64(in_a + at) == b.load_le64(in_b + at)
+}
+
+proof fn moved_levels(before: Array, after: Array) {
+  require before.is_laid_out(),
+    after.are_levels_laid_out(),
+    before.was_moved_to(after.bytes, after.starts)
+  require after.has_shape_of(before), after.tiles == before.tiles
+  claim after.has_slots_of(before) and after.has_tiles_of(before)
+
+  prove every level in 0..=max_level {
+    every index in 0..before.flat_nodes(level) {
+      after.slot(level, index) == before.slot(level, index)
+    }
+  } by {
+    level_has_room(before, level)
+    level_has_room(after, level)
+    prove before.is_level_at(level, after.bytes, after.starts)
+    same_word(
+      after.bytes,
+      after.starts[level],
+      before.bytes,
+      before.starts[level],
+      8 * before.flat_nodes(level),
+      8 * index,
+    )
+  }
+
+  prove every number in 0..after.tiles.size { after.tile(number) == before.tile(number) } by {
+    tile_is_inside(before, number)
+    unfold after.tile(number)
+  }
+}
+
+proof fn same_levels(before: Array, after: Array) {
+  require before.are_levels_laid_out(), after.are_levels_laid_out(), after.has_levels_of(before)
+  claim every level in 0..=max_level {
+    every index in 0..(after.starts[level + 1] - after.starts[level]) / 8 {
+      after.slot(level, index) == before.slot(level, index)
+    }
+  } by {
+    level_has_room(before, level)
+    same_word(after.bytes, 0, before.bytes, 0, after.starts[15], after.starts[level] + 8 * index)
+  }
+
+  claim every level in 0..=max_level {
+    every index in 0..before.flat_nodes(level) {
+      after.slot(level, index) == before.slot(level, index)
+    }
+  } by {
+    level_has_room(before, level)
+  }
+}
+
+proof fn same_bytes(before: Array, after: Array) {
+  require after.bytes == before.bytes, after.starts == before.starts, after.tiles == before.tiles
+  claim after.has_tiles_of(before)
+  claim if before.are_tiles_trimmed()
+      and after.flat_count == before.flat_count
+      and after.block_count >= before.block_count {
+    after.are_tiles_trimmed()
+  }
+
+  prove after.has_tiles_of(before)
+}
+
+proof fn same_parts(before: Array, after: Array) {
+  require before.is_valid(), after.is_laid_out(), after.has_shape_of(before)
+  require after.has_slots_of(before), after.has_tiles_of(before)
+  claim after.is_valid() and after.keeps_sums_of(before)
+
+  valid_parts(before)
+  prove every level in 0..=max_level {
+    every index in 0..nodes_on(after.block_count, level) {
+      after.at(level, index) == before.at(level, index)
+    }
+  } by {
+    if before.is_tiled(level, index) { node_in_tile(before, level, index) }
+    unfold after.at(level, index)
+    unfold before.at(level, index)
+  }
+}
+
+proof fn wrote_flat_sums(before: Array, after: Array, changed: Int, first: Int, end: Int) {
+  require before.is_valid(), identical(after, Array { ..before, bytes: after.bytes })
+  require 0 <= changed <= max_level, 0 <= first <= end, after.bytes.size == before.bytes.size
+
+  spec from = before.starts[changed] + 8 * first
+  spec to = before.starts[changed] + 8 * end
+
+  require 0 <= from, to <= before.starts[changed + 1] <= before.bytes.size
+  require after.bytes[..from] == before.bytes[..from], after.bytes[to..] == before.bytes[to..]
+
+  claim after.is_valid() and after.wrote_only(before, changed, first, end)
+
+  valid_parts(before)
+  level_has_room(before, changed)
+  prove every number in 0..after.tiles.size { after.tile(number) == before.tile(number) } by {
+    tile_is_inside(before, number)
+    unfold after.tile(number)
+  }
+
+  prove every level in 0..=max_level {
+    every index in 0..(after.starts[level + 1] - after.starts[level]) / 8 {
+      (level == changed and first <= index < end)
+        or after.slot(level, index) == before.slot(level, index)
+    }
+  } by {
+    level_has_room(before, level)
+    if level != changed {
+      starts_rise(
+        before.starts,
+        before.starts[1] / 8,
+        before.upper_room,
+        min(level, changed),
+        max(level, changed),
+      )
+    }
+
+    unfold after.slot(level, index)
+    unfold before.slot(level, index)
+  }
+
+  prove every level in 0..=max_level {
+    every index in 0..nodes_on(after.block_count, level) {
+      (level == changed and first <= index < min(end, after.flat_nodes(changed)))
+        or after.at(level, index) == before.at(level, index)
+    }
+  } by {
+    level_has_room(before, level)
+    if before.is_tiled(level, index) { node_in_tile(before, level, index) }
+    unfold after.at(level, index)
+    unfold before.at(level, index)
+  }
+}
+
+// Siblings are flat together.
+proof fn flat_siblings(array: Array, level: Int, first: Int, count: Int) {
+  require array.is_valid(), 0 <= level <= max_level, 0 <= first, first % 16 == 0, 0 <= count <= 16
+  require first + count <= nodes_on(array.block_count, level)
+  require first < array.flat_nodes(level) or array.tiles.is_empty()
+
+  spec start = array.starts[level] + 8 * first
+  claim 0 <= start and start + 8 * count <= array.bytes.size
+  claim every child in 0..count {
+    array.bytes.load_le64(start + 8 * child) == array.at(level, first + child)
+  }
+
+  valid_parts(array)
+  level_has_room(array, level)
+  prove first + count <= array.flat_nodes(level)
+}
+
+proof fn hash_of_bytes(level: Int, sums: [u64], bytes: [u8]) {
+  require 0 <= level <= max_level, sums.size <= 16, bytes.size == 8 * sums.size
+  require every index in 0..sums.size { bytes.load_le64(8 * index) == sums[index] }
+  claim bytes == bytes_of(sums) and hash(level, sums) == checksum.node_sum(level, bytes)
+
+  prove every at in 0..bytes.size { bytes[at] == bytes_of(sums)[at] } by {
+    loaded_word_has_bytes(bytes, 8 * (at / 8))
+    prove byte_of(sums[at / 8], at % 8) == bytes[at]
+    unfold bytes_of(sums)
+  }
+
+  prove bytes == bytes_of(sums)
+
+  unfold hash(level, sums)
+}
+
+proof fn hash_of_zeros(zero_sums: ZeroSums, level: Int, sums: [u64]) {
+  require are_zero_sums(zero_sums), 1 <= level <= tile_level
+  require sums.size == 16, every child in 0..16 { sums[child] == zero_sums[level - 1] }
+  claim hash(level, sums) == zero_sums[level]
+
+  prove sums == [zero_sums[level - 1]; 16]
+}
+
+proof fn changed_counts(before: Array, after: Array) {
+  require before.is_valid()
+  require after.flat_count <= after.block_count
+  require if after.flat_count == after.block_count {
+    before.tiles.is_empty() or after.flat_count <= before.flat_count
+  } else {
+    after.flat_count == before.flat_count
+  }
+
+  require after.is_laid_out(),
+    after.are_tiles_ordered(),
+    after.are_tiles_trimmed(),
+    after.do_tiles_fit()
+  require after.has_levels_of(before), after.zero_sums == before.zero_sums
+  require every number in 0..after.tiles.size {
+    is_trimmed_from(before.tile(number), after.tile(number), after.blocks_from(number))
+  }
+
+  claim after.is_valid() and after.keeps_sums_of(before)
+  claim if after.flat_count < after.block_count { after.has_zeros_past(before.block_count) }
+
+  prove after.is_valid()
+
+  valid_parts(before)
+  valid_parts(after)
+  same_levels(before, after)
+  prove every level in 0..=max_level {
+    every index in 0..nodes_on(after.block_count, level) {
+      if before.has(level, index) { after.at(level, index) == before.at(level, index) }
+    }
+  } by {
+    if after.is_tiled(level, index) {
+      node_in_tile(after, level, index)
+      number = after.tile_of(level, index)
+      unfold is_trimmed_from(before.tile(number), after.tile(number), after.blocks_from(number))
+    } else {
+      if not before.tiles.is_empty() {
+        more_blocks_more_nodes(after.flat_count, before.flat_count, level)
+      }
+
+      prove index < before.flat_nodes(level)
+    }
+
+    unfold after.at(level, index)
+    unfold before.at(level, index)
+  }
+
+  if after.flat_count < after.block_count {
+    low_levels(before.block_count)
+    prove every level in 0..tile_level {
+      every index in nodes_on(before.block_count, level)..nodes_on(after.block_count, level) {
+        after.at(level, index) == after.zero_sums[level]
+      }
+    } by {
+      node_in_tile(after, level, index)
+      number = after.tile_of(level, index)
+      prove first_block_of(level, index) >= before.block_count
+      if number < before.tiles.size {
+        unfold stays_within(before.tile(number), before.blocks_from(number))
+      } else {
+        unfold before.tile(number)
+        no_entries(before.tile(number))
+      }
+
+      prove stored(before.tile(number), place_of(level, index)) is none
+      unfold is_trimmed_from(before.tile(number), after.tile(number), after.blocks_from(number))
+      unfold after.at(level, index)
+    }
+  }
+}
