@@ -34,10 +34,12 @@ fn flat_width(flat_count: Size, block_count: Size, level: Level) -> Size {
 
 fn layout(flat_count: Size, block_count: Size) -> Starts {
   claim is_layout(result, flat_count, block_count)
+  claim every level in 0..16 { result[level] == level_start(flat_count, block_count, level) }
 
   var starts = [0; max_level + 2]
   for level in 0..max_level + 1 {
     invariant every low in 0..=level { 0 <= starts[low] <= low * (1 << 59) }
+    invariant every low in 0..=level { starts[low] == level_start(flat_count, block_count, low) }
     invariant every low in 0..level {
       starts[low + 1] == starts[low] + 8 * flat_nodes(flat_count, block_count, low)
     }
@@ -52,6 +54,37 @@ fn layout(flat_count: Size, block_count: Size) -> Starts {
 inline fn Array.of_levels(take bytes: List<u8>, flat_count: Size, block_count: Size) -> Array {
   starts = layout(flat_count, block_count)
   Array { block_count, bytes, starts, upper_room: block_count, flat_count }
+}
+
+// `bytes` has every sum, and no room to grow.
+fn Array.of_flat_levels(take bytes: List<u8>, block_count: Size) -> Array {
+  proved require bytes.size == level_start(block_count, block_count, 15)
+  claim result.is_valid() and result.block_count == block_count and result.tiles.is_empty()
+  claim result.has_levels_in(bytes, block_count)
+
+  array = Array.of_levels(bytes, block_count, block_count)
+  proof levels_as_saved(array)
+  array
+}
+
+// `bytes` starts with the flat levels of `flat_count` blocks, with no room between them.
+spec fn Array.has_levels_in(self, bytes: [u8], flat_count: Int) -> Bool {
+  every level in 0..=max_level {
+    every index in 0..flat_nodes(flat_count, @block_count, level) {
+      @at(level, index) == word_at(bytes, level_start(flat_count, @block_count, level) + 8 * index)
+    }
+  }
+}
+
+// Where a level starts, if there's no room to grow.
+spec fn level_start(flat_count: Int, block_count: Int, level: Int) -> Int {
+  opaque
+
+  decreases level
+
+  if level <= 0 { return 0 }
+  level_start(flat_count, block_count, level - 1)
+    + 8 * flat_nodes(flat_count, block_count, level - 1)
 }
 
 fn Array.flat_width(self, level: Level) -> Size {
@@ -217,6 +250,72 @@ inline fn Array.resize(edit self, block_count: Size) {
     if @tiles.is_empty() { block_count } else { min(@flat_count, block_count) },
     block_count,
   )
+  proof valid_parts(self)
+}
+
+// Sets the sums of the blocks first..end, and adds any that are new.
+inline fn Array.set_blocks(edit self, first: Size, end: Size, sum_of: fn(Size) -> u64) {
+  proved require @is_valid(), first < end
+  claim @is_valid() and @block_count == max(old @block_count, end)
+  claim @zero_sums == old @zero_sums and (@tiles.is_empty() or not (old @tiles).is_empty())
+  claim every block in first..end { @at(0, block) == sum_of(block) }
+  claim @keeps_all_but_blocks(old self, first, end)
+
+  @make_room_for_blocks(first, end)
+  spec roomy = self
+  if end <= @flat_count {
+    proof valid_parts(self)
+    proof level_has_room(self, 0)
+    @set_flat_sums(0, first, end, sum_of)
+    prove every block in first..end { @at(0, block) == @slot(0, block) }
+  } else {
+    for block in first..end {
+      invariant @is_valid() and @has_shape_of(roomy) and @differs_only_at(roomy, 0, first, block)
+      invariant every done in first..block { @at(0, done) == sum_of(done) }
+
+      @set_sum(Node { level: 0, index: block }, sum_of(block))
+    }
+  }
+}
+
+inline fn Array.make_room_for_blocks(edit self, first: Size, end: Size) {
+  proved require @is_valid(), first < end
+  claim @is_valid() and @block_count == max(old @block_count, end) and @keeps_sums_of(old self)
+  claim @zero_sums == old @zero_sums and (@tiles.is_empty() or not (old @tiles).is_empty())
+
+  if end > @block_count { @resize(end) }
+  if end > @flat_count { @flatten_if_dense(more: end - max(first, @flat_count)) }
+}
+
+// Each node that both arrays have has the same sum in both, apart from the blocks first..end.
+spec fn Array.keeps_all_but_blocks(self, other: Array, first: Int, end: Int) -> Bool {
+  every level in 0..=max_level {
+    every index in 0..nodes_on(@block_count, level) {
+      if other.has(level, index) and not (level == 0 and first <= index < end) {
+        @at(level, index) == other.at(level, index)
+      }
+    }
+  }
+}
+
+// Adds blocks to the tiles, and starts those if there are none.
+inline fn Array.add_tiled_zeros(edit self, block_count: Size, zero_sum: u64) {
+  proved require @is_valid(), block_count > @block_count
+  proved require not @tiles.is_empty() or (@block_count > 0 and @block_count % 4096 == 0)
+  claim @is_valid()
+    and @block_count == block_count
+    and not @tiles.is_empty()
+    and old @block_count >= 4096
+  claim @zero_sums[0] == if (old @tiles).is_empty() { zero_sum } else { (old @zero_sums)[0] }
+  claim @keeps_sums_of(old self) and @has_zeros_past(old @block_count)
+
+  proof valid_parts(self)
+  if @tiles.is_empty() {
+    @zero_sums = zero_sums_above(zero_sum)
+    proof zero_sums_are_unused(old self, self)
+  }
+
+  @set_counts(@flat_count, block_count)
   proof valid_parts(self)
 }
 

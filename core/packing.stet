@@ -103,7 +103,7 @@ fn best_flat_tiles(counts: [u16]) -> Size {
 // Takes what `pack` wrote without tiles, and returns none if its size is wrong. No sum is checked.
 pub fn Sums.unpack(take bytes: List<u8>, block_count: Size) -> Sums? {
   if bytes.size != flat_size(block_count, block_count) { return none }
-  Sums { array: Array.of_levels(bytes, block_count, block_count) }
+  Sums.of(Array.of_flat_levels(bytes, block_count))
 }
 
 // The same, for what it wrote with tiles.
@@ -128,7 +128,7 @@ pub fn Sums.unpack_with_tiles(take bytes: List<u8>, block_count: Size, block_siz
   array.zero_sums = zero_sums_above(checksum.zeros_sum(block_size))
   for number in 0..tile_count { array.order_tile(number) }
   array.trim_tile(tile_count - 1)
-  Sums { array }
+  Sums.of(array)
 }
 
 // Returns the tiles that have these counts, or none if their entries aren't of this size.

@@ -27,6 +27,11 @@ pub spec fn above(block: Int, level: Int) -> Int {
   if level <= 0 { block } else { above(block, level - 1) / 16 }
 }
 
+// The node is above one of the blocks first..end.
+pub spec fn is_over(first: Int, end: Int, level: Int, index: Int) -> Bool {
+  above(first, level) <= index <= above(end - 1, level)
+}
+
 // The top level of a tree of `count` blocks.
 pub spec fn height(count: Int) -> Int {
   opaque

@@ -4,48 +4,176 @@
 import ./checksum
 import ./marks { Marks }
 
-part array, differences, entries, levels, packing, shape, tiles
-part proofs/entries, proofs/levels, proofs/shape, proofs/tiles
+part array, differences, entries, levels, packing, shape, stale, tiles
+part proofs/differences, proofs/entries, proofs/levels, proofs/shape, proofs/sums, proofs/tiles
 
-pub type Sums {
-  array: Array,
+pub type Sums { array: Array, stale: Stale = Stale {} }
+  claim @array.is_valid()
+  claim @stale.is_grounded() and @stale.is_closed(height(@array.block_count))
 
-  // For each level that has had any, the nodes that wait for a refresh. A stale node's parent is
-  // stale too. A node that's been cut off keeps its mark until the refresh.
-  stale: List<Marks> = [],
+// The sum that the tree has for a node.
+pub spec fn Sums.at(self, level: Int, index: Int) -> u64 { @array.at(level, index) }
+
+pub spec fn Sums.is_marked(self, level: Int, index: Int) -> Bool { @stale.holds(level, index) }
+
+// The node doesn't wait for a refresh, and yet its sum isn't the one that its children give.
+pub spec fn Sums.disagrees(self, level: Int, index: Int) -> Bool {
+  opaque
+
+  claim if result { @block_count() > 0 and 1 <= level <= height(@block_count()) }
+  claim if result { 0 <= index < nodes_on(@block_count(), level) }
+
+  @block_count() > 0
+    and 1 <= level <= height(@block_count())
+    and @array.has(level, index)
+    and not @stale.holds(level, index)
+    and @array.at(level, index) != @array.due(level, index)
+}
+
+// No node above the blocks first..end disagrees.
+pub spec fn Sums.is_sound_over(self, first: Int, end: Int) -> Bool {
+  opaque
+
+  every level in 1..=max_level {
+    every index in 0..max_blocks {
+      not (@disagrees(level, index) and is_over(first, end, level, index))
+    }
+  }
+}
+
+// No node disagrees at all.
+pub spec fn Sums.is_sound(self) -> Bool {
+  opaque
+
+  @is_sound_if_empty() and every level in 1..=max_level {
+    every index in 0..max_blocks { not @disagrees(level, index) }
+  }
+}
+
+// A tree with no blocks has one node, which no call checks, since it has nothing to protect.
+spec fn Sums.is_sound_if_empty(self) -> Bool {
+  @block_count() > 0 or @stale.holds(1, 0) or @array.at(1, 0) == @array.due(1, 0)
+}
+
+// Of the nodes above any block, this tree has just the disagreements that the other one had. So no
+// damage has been hidden, and none has been made.
+pub spec fn Sums.has_damage_of(self, before: Sums) -> Bool {
+  opaque
+
+  (@is_sound_if_empty() or not before.is_sound_if_empty()) and every level in 1..=max_level {
+    every index in 0..max_blocks {
+      @disagrees(level, index)
+        == (before.disagrees(level, index)
+          and @block_count() > 0
+          and index < nodes_on(@block_count(), level))
+    }
+  }
+}
+
+// This node is the lowest above the blocks first..end that disagrees, and then the first.
+pub spec fn Sums.is_first_damage(self, first: Int, end: Int, node: Node) -> Bool {
+  opaque
+
+  claim if result {
+    @disagrees(node.level, node.index) and not @is_sound_over(first, end)
+  }
+
+  @disagrees(node.level, node.index)
+    and is_over(first, end, node.level, node.index)
+    and @is_sound_before(first, end, node.level, node.index)
+}
+
+spec fn Sums.is_sound_before(self, first: Int, end: Int, level: Int, index: Int) -> Bool {
+  every low in 1..=max_level {
+    every early in 0..max_blocks {
+      if @disagrees(low, early) and is_over(first, end, low, early) {
+        low > level or (low == level and early >= index)
+      }
+    }
+  }
+}
+
+// The blocks that both trees have, apart from first..end, have the same sums in both.
+pub spec fn Sums.keeps_blocks_of(self, before: Sums, first: Int, end: Int) -> Bool {
+  (@zero_sum() is none or @zero_sum() == before.zero_sum()) and @has_blocks_of(before, first, end)
+}
+
+pub spec fn Sums.has_blocks_of(self, before: Sums, first: Int, end: Int) -> Bool {
+  every block in 0..min(@block_count(), before.block_count()) {
+    first <= block < end or @at(0, block) == before.at(0, block)
+  }
+}
+
+// What the tiles take a whole block of zeros' sum to be, if there are any.
+pub spec fn Sums.zero_sum(self) -> u64? {
+  if @array.tiles.is_empty() { none } else { @array.zero_sums[0] }
 }
 
 pub fn Sums.new() -> Sums {
-  Sums { array: Array.of_levels(checksum.node_sum(1, []).le_bytes().list(), 0, 0) }
+  claim result.block_count() == 0 and result.is_sound() and result.zero_sum() is none
+  claim not result.needs_refresh()
+
+  var bytes = List<u8>()
+  bytes.put_le64(checksum.node_sum(1, []))
+  proof levels_narrow(0, 1)
+  proof flat_size_of_nothing()
+  array = Array.of_flat_levels(bytes, 0)
+  proof hash_of_bytes(1, array.child_sums(1, 0), [])
+  Sums.of(array)
+}
+
+fn Sums.of(take array: Array) -> Sums {
+  proved require array.is_valid()
+  claim identical(result.array, array) and not result.needs_refresh()
+
+  Sums { array }
 }
 
 pub fn Sums.block_count(self) -> Size { @array.block_count }
 
-pub fn Sums.shrink_to_fit(edit self) { @array.shrink_to_fit() }
+pub fn Sums.shrink_to_fit(edit self) {
+  claim @block_count() == (old self).block_count()
+  claim @keeps_blocks_of(old self, 0, 0) and @has_damage_of(old self)
 
-inline fn Sums.is_stale(self, node: Node) -> Bool {
-  node.level < @stale.size and @stale[node.level].has(node.index)
+  @array.shrink_to_fit()
+  proof same_sums(old self, self)
 }
 
 inline fn Sums.is_damaged(self, node: Node) -> Bool {
+  proved require node.level > 0, @array.has(node.level, node.index)
+  claim if @block_count() > 0 { result == @disagrees(node.level, node.index) }
+  claim if @block_count() == 0 { result == not @is_sound_if_empty() }
+
+  proof levels_narrow(@block_count(), node.level)
+
   // A low node is seldom stale, and its mark is seldom in the cache, so that's looked at last.
   if node.level < tile_level {
-    return @array.sum(node) != @array.sum_of_children(node) and not @is_stale(node)
+    return @array.sum(node) != @array.sum_of_children(node) and not @stale.has(node)
   }
 
-  not @is_stale(node) and @array.sum(node) != @array.sum_of_children(node)
+  not @stale.has(node) and @array.sum(node) != @array.sum_of_children(node)
 }
 
-pub fn Sums.needs_refresh(self) -> Bool { @stale.size > 1 and not @stale[1].is_empty() }
+pub fn Sums.needs_refresh(self) -> Bool {
+  // Level 1 speaks for all of them.
+  claim result or every level in 1..=max_level {
+    every index in 0..max_blocks { not @is_marked(level, index) }
+  }
+
+  @stale.levels.size > 1 and not @stale.levels[1].is_empty()
+}
 
 pub fn Sums.top_sum(self) -> u64 {
   require not @needs_refresh()
+  claim result == @at(height(@block_count()), 0)
 
+  proof levels_narrow(@block_count(), height(@block_count()))
   @array.sum(@array.top())
 }
 
 pub fn Sums.block_sum(self, block: Size) -> u64 {
   require block < @block_count()
+  claim result == @at(0, block)
 
   @array.sum(Node { level: 0, index: block })
 }
@@ -53,6 +181,9 @@ pub fn Sums.block_sum(self, block: Size) -> u64 {
 // Returns the sum of a whole block of zeros, if this block is in a tile, and so is likely to be
 // one.
 pub inline fn Sums.likely_zero_sum(self, block: Size) -> u64? {
+  claim result is none or block >= @block_count() or result == @zero_sum()
+
+  proof valid_parts(@array)
   if block < @array.flat_count { none } else { @array.zero_sums[0] }
 }
 
@@ -60,9 +191,14 @@ pub inline fn Sums.likely_zero_sum(self, block: Size) -> u64? {
 // to check, or to mark.
 pub inline fn Sums.is_path_stale(self, first: Size, end: Size) -> Bool {
   require first < end
+  claim result == (first / 16 == (end - 1) / 16 and @is_marked(1, first / 16))
+  claim if result { @is_sound_over(first, end) }
 
+  proof path_of(first)
+  proof path_of(end - 1)
+  proof stale_path_is_sound(self, first, end)
   index = ancestor(first, 1)
-  index == ancestor(end - 1, 1) and @is_stale(Node { level: 1, index })
+  index == ancestor(end - 1, 1) and @stale.has(Node { level: 1, index })
 }
 
 // Starts to load the lower part of a block's path into the cache. The rest is usually there.
@@ -88,9 +224,20 @@ pub inline fn Sums.prefetch_entries(self, block: Size) {
 // Returns the lowest node above the blocks first..end that disagrees with its children.
 pub fn Sums.damage_above(self, first: Size, end: Size) -> Node? {
   require first < end <= @block_count()
+  claim if result is some(node) {
+    @is_first_damage(first, end, node)
+  } else {
+    @is_sound_over(first, end)
+  }
 
-  for level in 1..=top_level(@block_count()) {
-    for index in ancestor(first, level)..=ancestor(end - 1, level) {
+  for level in 1..top_level(@block_count()) + 1 {
+    invariant @is_sound_before(first, end, level, 0)
+
+    proof path_is_in_tree(@block_count(), end - 1, level)
+    proof paths_keep_order(first, end - 1, level)
+    for index in ancestor(first, level)..ancestor(end - 1, level) + 1 {
+      invariant @is_sound_before(first, end, level, index)
+
       node = Node { level, index }
       if @is_damaged(node) { return node }
     }
@@ -102,106 +249,266 @@ pub fn Sums.damage_above(self, first: Size, end: Size) -> Node? {
 // Sets the sums of the blocks first..end, adds any that are new, and marks their paths. Ask
 // `damage_above` first, about the last block too if any are new: once a node is stale, the next
 // refresh takes all of its children on trust.
-pub fn Sums.set_blocks(edit self, first: Size, end: Size, sum_of: fn(Size) -> u64) {
+pub inline fn Sums.set_blocks(edit self, first: Size, end: Size, sum_of: fn(Size) -> u64) {
   require first < end, first <= @block_count()
+  claim @block_count() == max((old self).block_count(), end)
+  claim every block in first..end { @at(0, block) == sum_of(block) }
+  claim @keeps_blocks_of(old self, first, end) and @has_marked(first, end)
+  claim if (old self).is_sound_over(first, end) { @has_damage_of(old self) }
 
-  if end > @block_count() { @array.resize(end) }
-  if end > @array.flat_count {
-    @array.flatten_if_dense(more: end - max(first, @array.flat_count))
+  was_stale = @is_path_stale(first, end)
+  @array.set_blocks(first, end, sum_of)
+  if not was_stale { @stale.mark_paths(top_level(@array.block_count), first, end) }
+
+  proof if was_stale {
+    path_was_marked(old @stale, old @array.block_count, first, end)
   }
 
-  if end <= @array.flat_count {
-    @array.set_flat_sums(0, first, end, sum_of)
-  } else {
-    for block in first..end {
-      @array.set_sum(Node { level: 0, index: block }, sum_of(block))
+  proof marks_stay_closed(
+    old @stale,
+    @stale,
+    old @array.block_count,
+    @array.block_count,
+    first,
+    end,
+    1,
+  )
+  proof changed_paths(old self, self, first, end)
+  proof marked_paths(old @stale, self, first, end)
+}
+
+// Every node above the blocks first..end waits for a refresh.
+pub spec fn Sums.has_marked(self, first: Int, end: Int) -> Bool {
+  opaque
+
+  claim if result { @needs_refresh() }
+
+  @needs_refresh() and every level in 1..=height(@block_count()) {
+    every index in 0..max_blocks {
+      if is_over(first, end, level, index) { @is_marked(level, index) }
     }
   }
-
-  if not @is_path_stale(first, end) { @mark_paths(first, end) }
 }
 
 // Sets the sum of a block whose path is marked already.
 pub inline fn Sums.set_stale_block(edit self, block: Size, sum: u64) {
   require block < @block_count(), @is_path_stale(block, block + 1)
+  claim @block_count() == (old self).block_count() and @at(0, block) == sum
+  claim @keeps_blocks_of(old self, block, block + 1) and @has_marked(block, block + 1)
+  claim @has_damage_of(old self)
 
   @array.set_sum(Node { level: 0, index: block }, sum)
-}
-
-// Marks every node, apart from those in tiles that can only have the sum of zeros.
-pub fn Sums.mark_all(edit self) {
-  end = max(@block_count(), 1)
-  @mark_paths(0, max(@array.flat_count, 1))
-  @mark_paths(0, end, tile_level)
-  @mark_paths(end - 1, end)
-
-  for number in 0..@array.tiles.size {
-    for index in 0..@array.tiles[number].count() {
-      block = @array.entry(number, index).0.first_block()
-      @mark_paths(block, block + 1)
-    }
-  }
-}
-
-fn Sums.mark_paths(edit self, first: Size, end: Size, lowest: Level = 1) {
-  top = top_level(@block_count())
-  while @stale.size <= top { @stale.push(Marks.new()) }
-  for level in lowest..=top {
-    for index in ancestor(first, level)..=ancestor(end - 1, level) { @stale[level].add(index) }
-  }
-}
-
-// Recomputes each stale node once, and no others.
-pub fn Sums.refresh(edit self) {
-  claim terminates
-
-  for level in 1..@stale.size {
-    if @stale[level].is_empty() { break }
-
-    end = width(@block_count(), level)
-    while @stale[level].pop() is some(index) {
-      decreases @stale[level].weight()
-
-      node = Node { level, index }
-      if index < end { @array.set_sum(node, @array.sum_of_children(node)) }
-    }
-  }
+  proof path_was_marked(@stale, @array.block_count, block, block + 1)
+  proof changed_paths(old self, self, block, block + 1)
+  proof marked_paths(@stale, self, block, block + 1)
 }
 
 // Drops blocks at the end. That marks the path of the last block that's kept, so ask `damage_above`
 // about it first.
 pub fn Sums.truncate(edit self, block_count: Size) {
   require block_count <= @block_count()
+  claim @block_count() == block_count and @keeps_blocks_of(old self, 0, 0)
+  claim block_count == (old self).block_count() or @needs_refresh()
+  claim if block_count == 0 or (old self).is_sound_over(block_count - 1, block_count) {
+    @has_damage_of(old self)
+  }
 
+  proof same_sums(self, self)
   if block_count == @block_count() { return }
+
   @array.resize(block_count)
+  @array.flatten_if_dense()
 
   // A tree with no blocks still has the node above block 0.
   end = max(block_count, 1)
-  @mark_paths(end - 1, end)
-  @array.flatten_if_dense()
+  @stale.mark_paths(top_level(block_count), end - 1, end)
+
+  proof marks_stay_closed(old @stale, @stale, old @array.block_count, block_count, end - 1, end, 1)
+  proof marked_paths(old @stale, self, end - 1, end)
+  proof if block_count > 0 { changed_paths(old self, self, end - 1, end) }
 }
 
 // Adds blocks of zeros, which each have the sum `zero_sum`, until there are `block_count`. As with
 // `set_blocks`, ask `damage_above` about the last block first.
 pub fn Sums.add_zeros(edit self, block_count: Size, zero_sum: u64) {
   require block_count > @block_count()
+  spec count = (old self).block_count()
+  claim @block_count() == block_count and @needs_refresh() and @has_blocks_of(old self, 0, 0)
+  claim if ((old self).zero_sum() else zero_sum) == zero_sum {
+    (@zero_sum() else zero_sum) == zero_sum
+      and every block in count..block_count { @at(0, block) == zero_sum }
+  }
 
+  claim if (old self).is_sound_over(count, max_blocks) { @has_damage_of(old self) }
+
+  proof same_sums(self, self)
   if @array.tiles.is_empty() {
     // Tiles start at the next boundary, if the zeros will fill at least one.
     boundary = max(@block_count(), 1).round_up(tile_blocks)
     (first, end) =
       (@block_count(), if block_count < boundary + tile_blocks { block_count } else { boundary })
+    proof sound_over_less(self, count, max_blocks, first, end)
     if first < end { @set_blocks(first, end, _ => zero_sum) }
     if end == block_count { return }
-
-    @array.zero_sums = zero_sums_above(zero_sum)
   }
 
-  // A full node in a tile has the right sum already, if all of its blocks are new.
+  spec flat = self
+  @add_tiled_zeros(block_count, zero_sum)
+  proof if (old self).is_sound_over(count, max_blocks) {
+    keeps_soundness(old self, flat, count, max_blocks)
+    sound_over_less(flat, count, max_blocks, flat.block_count(), block_count)
+    damage_carries_on(old self, flat, self)
+  }
+}
+
+fn Sums.add_tiled_zeros(edit self, block_count: Size, zero_sum: u64) {
+  proved require block_count > @block_count()
+  proved require @zero_sum() is not none or (@block_count() > 0 and @block_count() % 4096 == 0)
+  spec count = (old self).block_count()
+  claim @block_count() == block_count and @needs_refresh() and @has_blocks_of(old self, 0, 0)
+  claim @zero_sum() == ((old self).zero_sum() else zero_sum)
+  claim every block in count..block_count { @zero_sum() == @at(0, block) }
+  claim if (old self).is_sound_over(count, block_count) { @has_damage_of(old self) }
+
   first = @block_count()
-  @array.set_counts(@array.flat_count, block_count)
-  @mark_paths(first, first + 1)
-  @mark_paths(block_count - 1, block_count)
-  @mark_paths(first, block_count, tile_level)
+  @array.add_tiled_zeros(block_count, zero_sum)
+
+  // A full node in a tile has the right sum already, if all of its blocks are new.
+  top = top_level(block_count)
+  @stale.mark_edges(top, first, block_count, proof_only(first))
+  proof low_levels(first)
+  proof zeros_agree(@array, first)
+  prove every level in 1..=max_level { above(first, level) <= above(block_count - 1, level) } by {
+    paths_keep_order(first, block_count - 1, level)
+  }
+
+  prove every level in top + 1..=max_level { nodes_on(block_count, level) == 0 } by {
+    levels_narrow(block_count, level)
+  }
+
+  proof changed_paths(old self, self, first, block_count)
+}
+
+// Marks every node, apart from those in tiles that can only have the sum of zeros.
+pub fn Sums.mark_all(edit self) {
+  claim @is_sound()
+    and @block_count() == (old self).block_count()
+    and @keeps_blocks_of(old self, 0, 0)
+
+  (top, end) = (top_level(@block_count()), max(@block_count(), 1))
+  proof valid_parts(@array)
+  @mark_blocks(0, max(@array.flat_count, 1))
+  @stale.mark_edges(top, 0, end, proof_only(@array.block_count))
+  spec marked = self
+  for number in 0..@array.tiles.size {
+    invariant @stale.is_grounded() and @stale.is_closed(top) and identical(@array, old @array)
+    invariant @stale.includes(marked.stale)
+    invariant every done in 0..number { @stale.covers(@array, done, @array.tiles[done].count()) }
+
+    for index in 0..@array.tiles[number].count() {
+      invariant @stale.is_grounded() and @stale.is_closed(top) and identical(@array, old @array)
+      invariant @stale.includes(marked.stale) and @stale.covers(@array, number, index)
+      invariant every done in 0..number { @stale.covers(@array, done, @array.tiles[done].count()) }
+
+      (node, _) = @array.entry(number, index)
+      proof node_in_tile(@array, node.level, node.index)
+      block = node.first_block()
+      proof path_of(block)
+      @mark_blocks(block, block + 1)
+    }
+  }
+
+  proof all_marked(self)
+}
+
+fn Sums.mark_blocks(edit self, first: Size, end: Size) {
+  proved require first < end <= max(@block_count(), 1)
+  claim identical(@array, old @array) and @stale.includes(old @stale)
+  claim @stale.adds_paths_to(old @stale, first, end, 1, height(@array.block_count))
+
+  @stale.mark_paths(top_level(@array.block_count), first, end)
+  proof marks_stay_closed(old @stale, @stale, @array.block_count, @array.block_count, first, end, 1)
+}
+
+// Recomputes each stale node once, and no others.
+pub fn Sums.refresh(edit self) {
+  claim terminates
+  claim not @needs_refresh() and @block_count() == (old self).block_count()
+  claim @keeps_blocks_of(old self, 0, 0) and @has_damage_of(old self)
+
+  proof unfold @stale.is_grounded()
+  for level in 1..max(1, @stale.levels.size) {
+    invariant @array.is_valid() and @array.has_shape_of(old @array)
+    invariant @stale.levels.size == old @stale.levels.size
+    invariant every low in 1..level { not @stale.has_any(low) }
+    invariant every high in level..@stale.levels.size {
+      identical(@stale.levels[high], (old @stale.levels)[high])
+    }
+
+    invariant @array.is_refreshed_below(old @array, old @stale, level)
+
+    if @stale.levels[level].is_empty() {
+      proof nothing_left(old @array, @array, old @stale, level)
+      break
+    }
+
+    spec before = @array
+    @array.refresh_level(level, edit @stale.levels[level])
+    proof refreshed_a_level(old @array, before, @array, old @stale, level)
+  }
+
+  proof no_marks(@stale, height(@array.block_count))
+  proof refreshed_all(old self, self)
+}
+
+// The stale nodes below a level have their children's sums, and no other sum has changed.
+spec fn Array.is_refreshed_below(self, before: Array, stale: Stale, end: Int) -> Bool {
+  every level in 0..=max_level {
+    every index in 0..nodes_on(@block_count, level) {
+      @at(level, index)
+        == if level < end and stale.holds(level, index) {
+          @due(level, index)
+        } else {
+          before.at(level, index)
+        }
+    }
+  }
+}
+
+inline fn Array.refresh_level(edit self, level: Level, edit marks: Marks) {
+  proved require @is_valid(), level > 0
+  claim @is_valid() and @has_shape_of(old self) and marks.is_empty()
+  claim @differs_only_at(old self, level, 0, max_blocks)
+  claim every index in 0..nodes_on(@block_count, level) {
+    @at(level, index)
+      == if (old marks).holds(index) {
+        (old self).due(level, index)
+      } else {
+        (old self).at(level, index)
+      }
+  }
+
+  end = width(@block_count, level)
+  while marks.pop() is some(index) {
+    invariant @is_valid()
+      and @has_shape_of(old self)
+      and @differs_only_at(old self, level, 0, max_blocks)
+    invariant every each in 0..end {
+      ((old marks).holds(each) or not marks.holds(each))
+        and @at(level, each)
+          == if (old marks).holds(each) and not marks.holds(each) {
+            (old self).due(level, each)
+          } else {
+            (old self).at(level, each)
+          }
+    }
+
+    decreases marks.weight()
+
+    node = Node { level, index }
+    if index < end {
+      proof same_children(old self, self, level, index)
+      @set_sum(node, @sum_of_children(node))
+    }
+  }
 }

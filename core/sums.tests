@@ -110,7 +110,7 @@ test "a refresh clears the marks of nodes that were cut off" {
   sums.set_blocks(900, 901, _ => 7)
   sums.truncate(10)
   sums.refresh()
-  expect sums.stale.all(marks => marks.is_empty())
+  expect sums.stale.levels.all(marks => marks.is_empty())
 }
 
 const zero = plain.block_sum([0, 0])

@@ -366,3 +366,51 @@ proof fn changed_counts(before: Array, after: Array) {
     }
   }
 }
+
+proof fn zero_sums_are_unused(before: Array, after: Array) {
+  require before.is_valid(), before.tiles.is_empty()
+  require identical(after, Array { ..before, zero_sums: after.zero_sums })
+  claim after.is_valid() and after.keeps_sums_of(before)
+
+  valid_parts(before)
+  prove every level in 0..=max_level {
+    every index in 0..nodes_on(after.block_count, level) {
+      after.at(level, index) == before.at(level, index)
+    }
+  } by {
+    unfold after.at(level, index)
+    unfold before.at(level, index)
+  }
+}
+
+proof fn levels_as_saved(array: Array) {
+  require array.are_levels_laid_out()
+  require every level in 0..16 {
+    array.starts[level] == level_start(array.flat_count, array.block_count, level)
+  }
+
+  claim array.has_levels_in(array.bytes, array.flat_count)
+}
+
+// The levels above the top take no room.
+proof fn levels_end_at_top(flat_count: Int, block_count: Int, level: Int) {
+  require 0 <= flat_count <= block_count <= max_blocks, level > height(block_count)
+  decreases level
+  claim level_start(flat_count, block_count, level)
+    == level_start(flat_count, block_count, height(block_count) + 1)
+
+  if level > height(block_count) + 1 {
+    levels_end_at_top(flat_count, block_count, level - 1)
+    levels_narrow(block_count, level - 1)
+    more_blocks_more_nodes(flat_count, block_count, level - 1)
+    unfold level_start(flat_count, block_count, level)
+  }
+}
+
+proof fn flat_size_of_nothing() {
+  claim level_start(0, 0, 1) == 0 and level_start(0, 0, 15) == 8 and nodes_on(0, 1) == 1
+
+  levels_narrow(0, 1)
+  levels_end_at_top(0, 0, 15)
+  unfold level_start(0, 0, 2) 3
+}

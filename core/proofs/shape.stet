@@ -94,3 +94,45 @@ proof fn low_levels(count: Int) {
   levels_narrow(count, 2)
   levels_narrow(count, 3)
 }
+
+proof fn first_block_is_leftmost(level: Int) { claim above(0, level) == 0 }
+
+proof fn siblings_share_a_path(one: Int, other: Int, level: Int) {
+  require one / 16 == other / 16, level >= 1
+  decreases level
+  claim above(one, level) == above(other, level)
+
+  path_of(one)
+  path_of(other)
+  if level > 1 { siblings_share_a_path(one, other, level - 1) }
+}
+
+proof fn next_block_is_near(block: Int, level: Int) {
+  require block >= 1
+  decreases level
+  claim above(block, level) <= above(block - 1, level) + 1
+
+  if level > 0 { next_block_is_near(block, level - 1) }
+}
+
+proof fn path_is_in_tree(count: Int, block: Int, level: Int) {
+  require 0 <= block < count <= max_blocks, 0 <= level <= height(count)
+  claim above(block, level) < nodes_on(count, level)
+
+  path_of(block)
+  paths_keep_order(block, count - 1, level)
+}
+
+// A node to the left of a block's path is full, even if that block would be the next to be added.
+proof fn left_of_path(count: Int, block: Int, level: Int, index: Int) {
+  require 0 <= block <= count <= max_blocks, level >= 1, 0 <= index < above(block, level)
+  claim level <= height(count) and index < nodes_on(count, level)
+  claim 16 * index + 16 <= min(above(block, level - 1), nodes_on(count, level - 1))
+
+  parent_on_path(block, level)
+  next_block_is_near(block, level - 1)
+  paths_keep_order(block - 1, count - 1, level - 1)
+  if level > 1 { top_is_first_single(count, level - 1) }
+  path_is_in_tree(count, block - 1, level - 1)
+  levels_narrow(count, level)
+}

@@ -1,0 +1,164 @@
+// Lemmas on what a comparison lists.
+
+part of sums
+
+proof fn lowest_bit(bits: u32) {
+  require bits != 0
+
+  spec lowest = bits.trailing_zeros()
+  claim lowest < 32 and has_bit32(bits, lowest)
+  claim every place in 0..32 {
+    (place >= lowest or not has_bit32(bits, place))
+      and has_bit32(bits & (bits - 1), place) == (has_bit32(bits, place) and place != lowest)
+  }
+}
+
+proof fn shared_top(count: Int, other_count: Int) {
+  require 0 <= count <= max_blocks, 0 <= other_count <= max_blocks
+
+  spec shared_count = min(count, other_count)
+  spec top = height(shared_count)
+  claim nodes_on(count, top) > 0 and nodes_on(other_count, top) > 0
+  claim top <= min(height(count), height(other_count))
+  claim every block in 0..shared_count { above(block, top) == 0 } by {
+    path_is_in_tree(shared_count, block, top)
+    levels_narrow(shared_count, top)
+  }
+
+  levels_narrow(shared_count, top)
+  more_blocks_more_nodes(shared_count, max(count, other_count), top)
+}
+
+proof fn listed_a_block(one: Sums, other: Sums, before: [Size], blocks: [Size], last: Int) {
+  require 0 <= last < min(one.block_count(), other.block_count()),
+    one.at(0, last) != other.at(0, last)
+  require one.lists(other, before, before, 0, last, last), blocks == before + [Size(last)]
+  claim one.lists(other, blocks, before, 0, last, last + 1)
+
+  prove every block: Size { above(block, 0) == block }
+  prove one.differs_up_to(other, last, 0)
+}
+
+proof fn listed_nothing(one: Sums, other: Sums, blocks: [Size], level: Int, index: Int) {
+  require level >= 1, one.lists(other, blocks, blocks, level, index, index)
+  claim one.lists(other, blocks, blocks, level - 1, 16 * index, 16 * index)
+
+  prove every listed in blocks { above(listed, level - 1) < 16 * index } by {
+    parent_on_path(listed, level)
+  }
+}
+
+proof fn skipped_matches(
+  one: Sums,
+  other: Sums,
+  before: [Size],
+  blocks: [Size],
+  level: Int,
+  first: Int,
+  next: Int,
+  end: Int,
+) {
+  require first <= next <= end, one.lists(other, blocks, before, level, first, next)
+  require every index in next..end { one.at(level, index) == other.at(level, index) }
+  claim one.lists(other, blocks, before, level, first, end)
+
+  prove every block in 0..max_blocks {
+    not (next <= above(block, level) < end and one.differs_up_to(other, block, level))
+  } by {
+    unfold one.differs_up_to(other, block, level)
+  }
+}
+
+proof fn listed_more(
+  one: Sums,
+  other: Sums,
+  start: [Size],
+  before: [Size],
+  blocks: [Size],
+  level: Int,
+  first: Int,
+  index: Int,
+) {
+  require first <= index, one.lists(other, before, start, level, first, index)
+  require one.lists(other, blocks, before, level, index, index + 1)
+  claim one.lists(other, blocks, start, level, first, index + 1)
+}
+
+proof fn listed_children(
+  one: Sums,
+  other: Sums,
+  before: [Size],
+  blocks: [Size],
+  level: Int,
+  index: Int,
+  count: Int,
+) {
+  require level >= 1, index >= 0, one.array.has(level, index), other.array.has(level, index)
+  require one.at(level, index) != other.at(level, index)
+  require count == min(one.array.child_count(level, index), other.array.child_count(level, index))
+  require one.lists(other, blocks, before, level - 1, 16 * index, 16 * index + count)
+  claim one.lists(other, blocks, before, level, index, index + 1)
+
+  levels_narrow(one.block_count(), level)
+  levels_narrow(other.block_count(), level)
+  prove every listed in blocks { above(listed, level) <= index } by {
+    parent_on_path(listed, level)
+  }
+
+  prove every block in 0..min(one.block_count(), other.block_count()) {
+    (above(block, level) == index and one.differs_up_to(other, block, level))
+      == (16 * index <= above(block, level - 1) < 16 * index + count
+        and one.differs_up_to(other, block, level - 1))
+  } by {
+    parent_on_path(block, level)
+    path_is_in_tree(one.block_count(), block, level - 1)
+    path_is_in_tree(other.block_count(), block, level - 1)
+    unfold one.differs_up_to(other, block, level)
+  }
+}
+
+proof fn difference_reaches(one: Sums, other: Sums, block: Int, level: Int) {
+  require 0 <= block < min(one.block_count(), other.block_count())
+  require 0 <= level <= min(height(one.block_count()), height(other.block_count()))
+  require not one.needs_refresh(), not other.needs_refresh()
+  decreases level
+  claim if one.differs_up_to(other, block, level) { one.at(0, block) != other.at(0, block) }
+  claim if one.is_sound() and other.is_sound() and one.has_no_collision_with(other) {
+    one.at(0, block) == other.at(0, block) or one.differs_up_to(other, block, level)
+  }
+
+  path_of(block)
+  unfold one.differs_up_to(other, block, level)
+  if level > 0 {
+    difference_reaches(one, other, block, level - 1)
+    if one.is_sound() and other.is_sound() and one.has_no_collision_with(other) {
+      index = above(block, level)
+      child = above(block, level - 1) - 16 * index
+      parent_on_path(block, level)
+      path_is_in_tree(one.block_count(), block, level)
+      path_is_in_tree(other.block_count(), block, level)
+      path_is_in_tree(one.block_count(), block, level - 1)
+      path_is_in_tree(other.block_count(), block, level - 1)
+      sound_node_agrees(one, level, index)
+      sound_node_agrees(other, level, index)
+      unfold one.differs_up_to(other, block, level - 1)
+      unfold one.has_no_collision_with(other)
+      prove one.array.child_sums(level, index)[child] == one.at(level - 1, above(block, level - 1))
+      prove other.array.child_sums(level, index)[child]
+        == other.at(level - 1, above(block, level - 1))
+    }
+  }
+}
+
+// A block that's shown to differ has two sums. In sound trees, only a collision can hide one.
+pub proof fn differences_show(one: Sums, other: Sums, block: Int) {
+  require 0 <= block < min(one.block_count(), other.block_count())
+  require not one.needs_refresh(), not other.needs_refresh()
+  claim if one.shows_difference(other, block) { one.at(0, block) != other.at(0, block) }
+  claim if one.is_sound() and other.is_sound() and one.has_no_collision_with(other) {
+    one.shows_difference(other, block) == (one.at(0, block) != other.at(0, block))
+  }
+
+  shared_top(one.block_count(), other.block_count())
+  difference_reaches(one, other, block, height(min(one.block_count(), other.block_count())))
+}
