@@ -136,6 +136,25 @@ inline fn rank(entries: [u8], count: Size, position: Size) -> Size {
   low
 }
 
+// The entries are in order, and `position` would come after all of them.
+spec fn ends_before(entries: [u8], position: Int) -> Bool {
+  is_ordered(entries)
+    and entries.size % 10 == 0
+    and (entries.is_empty() or key(entries, entries.size / 10 - 1) < position)
+}
+
+inline fn add_entry(edit entries: List<u8>, position: Size, sum: u64) {
+  proved require ends_before(entries, position), position < tile_positions
+  claim ends_before(entries, position + 1) and entries.size == old entries.size + 10
+  claim stores_one_more(old entries, entries, position, sum)
+
+  entries.put_le16(u16(position))
+  entries.put_le64(sum)
+  spec index = old entries.size / 10
+  prove key(entries, index) == position and value(entries, index) == sum
+  proof inserted_entry(old entries, entries, index)
+}
+
 // `after` has those of the entries that are for nodes above the tile's first blocks.
 spec fn is_trimmed_from(before: [u8], after: [u8], blocks: Int) -> Bool {
   opaque

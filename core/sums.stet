@@ -4,7 +4,7 @@
 import ./checksum
 import ./marks { Marks }
 
-part array, differences, entries, levels, packing, shape, stale, tiles
+part array, differences, entries, levels, packing, shape, stale, tiles, unpacking
 part proofs/differences, proofs/entries, proofs/levels, proofs/shape, proofs/sums, proofs/tiles
 
 pub type Sums { array: Array, stale: Stale = Stale {} }
