@@ -32,7 +32,13 @@ OutOfRange is Shown {
 // Returns `size` bytes from offset `at`, once their blocks and paths have passed the check.
 pub fn Tree.read<S: Source>(self, file: S, at: Int, size: Int) -> List<u8>
     fails Damage | OutOfRange | S.Failure {
+  claim (fails OutOfRange) == not @has_range(at, size)
+  claim if succeeds { @passes(file.known_bytes(), at, size) }
+  claim if fails Damage(damage) { @blames(file.known_bytes(), at, size, damage) }
+  claim if file.known_bytes() is not none { succeeds or fails Damage or fails OutOfRange }
   claim if succeeds { result.size == size }
+  claim if succeeds and @is_lawful() { @vouches_for(result, at) }
+  claim if succeeds and file.known_bytes() is some(bytes) { result == part(bytes, at, at + size) }
 
   var bytes = List<u8>()
   @read_into(file, at, size, edit bytes)
@@ -42,8 +48,13 @@ pub fn Tree.read<S: Source>(self, file: S, at: Int, size: Int) -> List<u8>
 // Like `read`, but replaces the contents of `into`, so that a loop can use its memory again.
 pub fn Tree.read_into<S: Source>(self, file: S, at: Int, size: Int, edit into: List<u8>)
     fails Damage | OutOfRange | S.Failure {
+  claim (fails OutOfRange) == not @has_range(at, size)
+  claim if succeeds { @passes(file.known_bytes(), at, size) }
+  claim if fails Damage(damage) { @blames(file.known_bytes(), at, size, damage) }
+  claim if file.known_bytes() is not none { succeeds or fails Damage or fails OutOfRange }
   claim into.size == if succeeds { size } else { 0 }
-  claim if succeeds { 0 <= at and at + size <= @size }
+  claim if succeeds and @is_lawful() { @vouches_for(into, at) }
+  claim if succeeds and file.known_bytes() is some(bytes) { into == part(bytes, at, at + size) }
 
   // The caller gets the buffer back only when all is well.
   var buffer = into.take()
@@ -51,8 +62,13 @@ pub fn Tree.read_into<S: Source>(self, file: S, at: Int, size: Int, edit into: L
   if size > 0 {
     (first, end) = @blocks_of(at, at + size)
     @read_checked(file, first, end, edit buffer)
-    skipped = at - first * @block_size
+    spec blocks = buffer
+    skipped = at - @offset_of(first)
     if skipped > 0 { buffer.copy_items(skipped, 0, size) }
+    prove buffer[..size] == blocks[skipped..skipped + size]
+    prove if @is_lawful() { @vouches_for(buffer[..size], at) } by {
+      cut_from_blocks(self, blocks, buffer[..size], at)
+    }
   }
 
   buffer.truncate(size)
@@ -62,6 +78,11 @@ pub fn Tree.read_into<S: Source>(self, file: S, at: Int, size: Int, edit into: L
 // Checks a range as `read` does, but a piece at a time, and keeps none of it.
 pub fn Tree.verify<S: Source>(self, file: S, at: Int, size: Int)
     fails Damage | OutOfRange | S.Failure {
+  claim (fails OutOfRange) == not @has_range(at, size)
+  claim if succeeds { @passes(file.known_bytes(), at, size) }
+  claim if fails Damage(damage) { @blames(file.known_bytes(), at, size, damage) }
+  claim if file.known_bytes() is not none { succeeds or fails Damage or fails OutOfRange }
+
   @check_range(at, size)
   if size == 0 { return }
 
@@ -70,6 +91,7 @@ pub fn Tree.verify<S: Source>(self, file: S, at: Int, size: Int)
 
   var buffer = List<u8>(), next = first
   while next < end {
+    invariant first <= next <= end and @file_matches(file.known_bytes(), first, next)
     decreases end - next
 
     piece_end = min(next + max(1, piece_size / @block_size), end)
@@ -83,6 +105,12 @@ fn Tree.check_range(self, at: Int, size: Int) fails OutOfRange {
 }
 
 fn Tree.check_paths(self, first: Size, end: Size) fails Damage {
+  proved require first < end <= @block_count()
+  claim succeeds == @sums.is_sound_over(first, end)
+  claim if fails damage {
+    damage is :node(node) and @sums.is_first_damage(first, end, node)
+  }
+
   if @sums.damage_above(first, end) is some(node) { fail Damage.node(node) }
 }
 
@@ -90,6 +118,14 @@ fn Tree.check_paths(self, first: Size, end: Size) fails Damage {
 // reach the cache while the file is read, but a damaged node is still the fault that's reported.
 fn Tree.read_checked<S: Source>(self, file: S, first: Size, end: Size, edit buffer: List<u8>)
     fails Damage | S.Failure {
+  proved require first < end <= @block_count()
+  claim if succeeds {
+    @sums.is_sound_over(first, end) and @has_read(file.known_bytes(), first, end, buffer)
+  }
+
+  claim if fails Damage(damage) { @is_first_fault(file.known_bytes(), first, end, damage) }
+  claim if file.known_bytes() is not none { succeeds or fails Damage }
+
   @sums.prefetch_path(first)
   @read_blocks(file, first, end, edit buffer) catch failure {
     @check_paths(first, end)
@@ -103,27 +139,62 @@ fn Tree.read_checked<S: Source>(self, file: S, first: Size, end: Size, edit buff
 // would be blamed on its block.
 fn Tree.read_blocks<S: Source>(self, file: S, first: Size, end: Size, edit buffer: List<u8>)
     fails Damage | S.Failure {
-  start = first * @block_size
-  size = min(end * @block_size, @size) - start
+  proved require first < end <= @block_count()
+  claim if succeeds { @has_read(file.known_bytes(), first, end, buffer) }
+  claim if fails Damage(damage) {
+    damage is :block(block) and @is_first_mismatch(file.known_bytes(), first, end, block)
+  }
+
+  claim if file.known_bytes() is not none { succeeds or fails Damage }
+
+  proof starts_keep_order(first, end, @block_size)
+  start = @offset_of(first)
+  size = min(@offset_of(end), @size) - start
   buffer.truncate(size)
   buffer.grow_to(size, 0)
   count = file.read_at(start, edit buffer)
   @sums.prefetch_entries(first)
 
   for block in first..end {
-    from = (block - first) * @block_size
+    invariant block == first or min(@block_start(block), @size) <= start + count
+    invariant not @is_lawful() or @blocks_match(buffer, start, first, block)
+    invariant @file_matches(file.known_bytes(), first, block)
+
+    proof starts_keep_order(first, block, @block_size)
+    proof starts_keep_order(block, block + 1, @block_size)
+    proof starts_keep_order(block, end, @block_size)
+    from = @offset_of(block) - start
     to = min(from + @block_size, size)
+    prove to == @block_end(block) - start
+    proof unfold @block_matches(buffer, start, block)
+    proof if file.known_bytes() is some(bytes) {
+      block_was_read(self, bytes, buffer, start, count, block)
+    }
+
     if to > count or @sum_of(block, buffer[from..to]) != @sums.block_sum(block) {
       fail Damage.block(block)
     }
   }
 }
 
+// `buffer` has the file's blocks first..end, and they match their sums.
+spec fn Tree.has_read(self, file: [u8]?, first: Int, end: Int, buffer: [u8]) -> Bool {
+  start = @block_start(first)
+  buffer.size == min(@block_start(end), @size) - start
+    and (not @is_lawful() or @blocks_match(buffer, start, first, end))
+    and @file_matches(file, first, end)
+    and if file is some(bytes) { buffer == part(bytes, start, start + buffer.size) } else { true }
+}
+
 // Returns the sum of the bytes that were read for a block.
 inline fn Tree.sum_of(self, block: Size, bytes: [u8]) -> u64 {
+  proved require block < @block_count()
+  claim if @is_lawful() { result == checksum.sum_of(bytes) }
+
   if @sums.likely_zero_sum(block) is some(sum)
       and bytes.size == @block_size
       and checksum.is_zeros(bytes) {
+    proof if @is_lawful() { checksum.sum_of_zeros(@block_size, bytes) }
     return sum
   }
 

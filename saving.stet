@@ -55,7 +55,9 @@ pub fn Tree.from_bytes(take bytes: List<u8>) -> Tree fails LoadError {
     Sums.unpack(bytes, block_count)
   }
 
-  tree = Tree { size, block_size, sums: unpacked else fail :wrong_size }
+  loaded = unpacked else fail :wrong_size
+  prove loaded.block_count() == size.ceil_div(block_size)
+  tree = Tree { size, block_size, sums: loaded }
   if tree.fresh_root() != footer.load_le64(16) { fail :wrong_root }
   tree
 }

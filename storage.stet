@@ -6,8 +6,15 @@ part of sumtree
 pub trait Source {
   type Failure
 
+  // What the file holds, if a proof can know that. It can't for a real file, which may fail or be
+  // changed by another program, so your own type can leave this out.
+  spec known_bytes(self) -> [u8]? { none }
+
   // Fills `into`, and returns how many bytes it read. That's fewer only at the end of the file.
   read_at(self, at: Size, edit into: [u8]) -> Size fails Self.Failure
+    claim if @known_bytes() is some(bytes) {
+      succeeds and result <= into.size and into[..result] == part(bytes, at, at + into.size)
+    }
 }
 
 // Bytes that can also be changed.
@@ -34,6 +41,8 @@ pub io.File is Storage {
 pub data Memory { bytes: List<u8> = [] }
 
 pub Memory is Source {
+  spec fn known_bytes(self) -> [u8]? { @bytes }
+
   fn read_at(self, at: Size, edit into: [u8]) -> Size {
     if at >= @bytes.size { return 0 }
 

@@ -8,7 +8,8 @@ import io
 import ./core/checksum
 import ./core/sums { Sums }
 
-part comparing, reading, saving, storage, writing
+part comparing, laws, meaning, reading, saving, storage, writing
+part lemmas/blocks
 
 pub type BlockSize = Size where it >= 1
 
@@ -22,6 +23,10 @@ const piece_size = 256 * 1024
 
 // The sums of one file. It doesn't hold the file, so pass the same one to each call.
 pub type Tree { pub readonly size: Size, pub readonly block_size: BlockSize, sums: Sums }
+  claim @sums.block_count() == @size.ceil_div(@block_size)
+  claim if checksum.is_lawful(@block_size) and @sums.zero_sum() is some(sum) {
+    sum == checksum.zeros_sum(@block_size)
+  }
 
 // The tree has changed since its last refresh.
 pub data NeedsRefresh {}
@@ -78,10 +83,32 @@ pub fn Tree.root(self) -> u64 fails NeedsRefresh {
 
 fn Tree.fresh_root(self) -> u64 { checksum.root_sum(@sums.top_sum(), @size, @block_size) }
 
+// Returns where a block starts, which for one after the last may be past the end of the file.
+inline fn Tree.offset_of(self, block: Size) -> Int {
+  proved require block <= @block_count()
+  claim result == @block_start(block) and 0 <= result < @size + @block_size
+  claim (result < @size) == (block < @block_count())
+
+  proof block_is_in_file(@size, @block_size, block)
+  proof starts_keep_order(block, @block_count(), @block_size)
+  proof unfold start_of(block, @block_size)
+  block * @block_size
+}
+
 // Returns the range of blocks that holds the bytes start..end.
 fn Tree.blocks_of(self, start: Size, end: Size) -> (Size, Size) {
   require start < end
+  claim result.0 == @block_at(start) and result.1 == @block_at(end - 1) + 1 and result.0 < result.1
+  claim @block_start(result.0) <= start < @block_start(result.0) + @block_size
+  claim @block_start(result.1) - @block_size < end <= @block_start(result.1)
+  claim if end <= @size { result.1 <= @block_count() }
+  claim if start < @size { result.0 < @block_count() }
 
+  proof block_holds(start, @block_size)
+  proof block_is_in_file(end, @block_size, start / @block_size)
+  proof block_is_in_file(@size, @block_size, start / @block_size)
+  proof block_is_in_file(@size, @block_size, end.ceil_div(@block_size) - 1)
+  proof starts_keep_order(end.ceil_div(@block_size) - 1, end.ceil_div(@block_size), @block_size)
   (start / @block_size, end.ceil_div(@block_size))
 }
 

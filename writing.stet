@@ -130,10 +130,22 @@ pub fn Tree.append_zeros<S: Storage>(edit self, edit file: S, count: Int)
 
 // A change of size marks the path of the last block that's kept.
 fn Tree.check_last_path(self, kept_blocks: Size) fails Damage {
+  proved require kept_blocks <= @block_count()
+  claim succeeds == (kept_blocks == 0 or @sums.is_sound_over(kept_blocks - 1, kept_blocks))
+  claim if fails damage {
+    damage is :node(node) and @sums.is_first_damage(kept_blocks - 1, kept_blocks, node)
+  }
+
   if kept_blocks > 0 { @check_before_marking(kept_blocks - 1, kept_blocks) }
 }
 
 // Changes tend to follow one another, so they often find their path marked.
 fn Tree.check_before_marking(self, first: Size, end: Size) fails Damage {
+  proved require first < end <= @block_count()
+  claim succeeds == @sums.is_sound_over(first, end)
+  claim if fails damage {
+    damage is :node(node) and @sums.is_first_damage(first, end, node)
+  }
+
   if not @sums.is_path_stale(first, end) { @check_paths(first, end) }
 }

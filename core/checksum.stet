@@ -12,25 +12,90 @@ const block_crc = crc.Crc64.of(0x8248_e79f_21cc_0c7d)
 // block that so far holds just this number, so it mustn't be a likely one, such as 0 or all ones.
 pub const empty_sum: u64 = 0x703e_c1e2_8730_7059
 
-pub fn block_sum(block: [u8]) -> u64 { extend_sum(empty_sum, block) }
+pub fn block_sum(block: [u8]) -> u64 {
+  claim result == sum_of(block)
+
+  extend_sum(empty_sum, block)
+}
 
 // Returns a block's sum after `more` is added to its end.
-pub fn extend_sum(sum: u64, more: [u8]) -> u64 { block_crc.update_raw(sum, more) }
+pub fn extend_sum(sum: u64, more: [u8]) -> u64 {
+  claim result == extended(sum, more)
+
+  block_crc.update_raw(sum, more)
+}
 
 // Returns the sum of a block of `size` zeros, in about a microsecond whatever its size.
 pub fn zeros_sum(size: Size) -> u64 { block_crc.combine(empty_sum, 0, size) }
 
+// These are the same sums, for a proof's lists, which can be longer than any in memory.
+pub spec fn sum_of(block: [u8]) -> u64 { extended(empty_sum, block) }
+
+pub spec fn extended(sum: u64, more: [u8]) -> u64 {
+  opaque
+
+  if more.size <= 1 << 48 { block_crc.update_raw(sum, more) } else { 0 }
+}
+
+// Any CRC has these laws, but std doesn't prove them for this polynomial. So they're tested, and a
+// claim that needs them has `is_lawful` as its condition.
+fn laws_hold(sum: u64, bytes: [u8], cut: Size) -> Bool {
+  require cut <= bytes.size
+
+  extend_sum(sum, []) == sum
+    and extend_sum(extend_sum(sum, bytes[..cut]), bytes[cut..]) == extend_sum(sum, bytes)
+    and (zeros_sum(bytes.size) == block_sum(bytes) or bytes.any(byte => byte != 0))
+}
+
+// Blocks of this size fit in a list, and the CRC keeps its laws.
+pub spec fn is_lawful(block_size: Int) -> Bool {
+  opaque
+
+  claim if result { block_size <= 1 << 48 }
+
+  block_size <= 1 << 48 and every sum: u64 {
+    every bytes: List<u8> {
+      every cut in 0..=bytes.size { laws_hold(sum, bytes, cut) }
+    }
+  }
+}
+
+pub proof fn sum_of_zeros(block_size: Int, zeros: [u8]) {
+  require is_lawful(block_size), zeros.size == block_size, every byte in zeros { byte == 0 }
+  claim sum_of(zeros) == zeros_sum(block_size)
+
+  unfold is_lawful(block_size)
+  prove laws_hold(0, zeros, 0)
+}
+
 // This is several times faster than a sum.
 pub simd fn is_zeros(bytes: [u8]) -> Bool {
+  claim if result {
+    every byte in bytes { byte == 0 }
+  }
+
   var at: Size = 0
   while at + 512 <= bytes.size {
+    invariant at <= bytes.size and every done in 0..at { bytes[done] == 0 }
+
     var lanes = [u8(0); 32]
     for row in 0..16 {
-      for k in 0..32 { lanes[k] |= bytes[at + 32 * row + k] }
+      invariant every done in 0..32 * row { lanes[done % 32] != 0 or bytes[at + done] == 0 }
+
+      for k in 0..32 {
+        invariant every done in 0..32 * row + k { lanes[done % 32] != 0 or bytes[at + done] == 0 }
+
+        lanes[k] |= bytes[at + 32 * row + k]
+      }
     }
 
     var any: u8 = 0
-    for k in 0..32 { any |= lanes[k] }
+    for k in 0..32 {
+      invariant any != 0 or every done in 0..k { lanes[done] == 0 }
+
+      any |= lanes[k]
+    }
+
     if any != 0 { return false }
     at += 512
   }

@@ -37,3 +37,11 @@ test "one byte anywhere keeps a block from being zeros" {
     block[at] = 0
   }
 }
+
+test "the CRC keeps the laws that the proofs rest on" (sum: u64, size: u16, cut: u16, seed: Int) {
+  var rng = random.new(seed)
+  for count in [Int(size), Int(size) * 263 % 70_000] {
+    bytes = if seed % 3 == 0 { List.filled(count, u8(0)) } else { rng.bytes(count) }
+    expect laws_hold(sum, bytes, Int(cut) * 131 % (count + 1))
+  }
+}

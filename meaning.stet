@@ -1,0 +1,116 @@
+// The words that the claims use, for what a tree says about a file. None of this is built.
+
+part of sumtree
+
+// The bytes from `start` to `end`, or as many of them as there are.
+pub spec fn part(bytes: [u8], start: Int, end: Int) -> [u8] {
+  if 0 <= start <= min(end, bytes.size) { bytes[start..min(end, bytes.size)] } else { [] }
+}
+
+// Where a block starts. Naming it keeps products out of most proofs.
+pub spec fn start_of(block: Int, block_size: Int) -> Int {
+  opaque
+
+  block * block_size
+}
+
+pub spec fn Tree.block_start(self, block: Int) -> Int { start_of(block, @block_size) }
+
+pub spec fn Tree.block_end(self, block: Int) -> Int {
+  min(@block_start(block) + @block_size, @size)
+}
+
+// The block that has the byte at an offset.
+pub spec fn Tree.block_at(self, at: Int) -> Int { at / @block_size }
+
+// The CRC keeps the laws in core/checksum.stet, which are only tested.
+pub spec fn Tree.is_lawful(self) -> Bool { checksum.is_lawful(@block_size) }
+
+pub spec fn Tree.has_range(self, at: Int, size: Int) -> Bool {
+  0 <= at and 0 <= size and at + size <= @size
+}
+
+// `bytes` starts at an offset in the file. It has the whole of a block, and that matches its sum.
+pub spec fn Tree.block_matches(self, bytes: [u8], offset: Int, block: Int) -> Bool {
+  opaque
+
+  (start, end) = (@block_start(block) - offset, @block_end(block) - offset)
+  0 <= start <= end <= bytes.size and checksum.sum_of(bytes[start..end]) == @sums.at(0, block)
+}
+
+pub spec fn Tree.blocks_match(self, bytes: [u8], offset: Int, first: Int, end: Int) -> Bool {
+  every block in first..end { @block_matches(bytes, offset, block) }
+}
+
+// The tree has the size and the blocks' sums of a file with these contents. The real file may have
+// been damaged since.
+pub spec fn Tree.describes(self, contents: [u8]) -> Bool {
+  opaque
+
+  claim if result { contents.size == @size }
+
+  contents.size == @size and @blocks_match(contents, 0, 0, @block_count())
+}
+
+// Every node is the sum of its children, or else waits for a refresh.
+pub spec fn Tree.is_sound(self) -> Bool { @sums.is_sound() }
+
+// One block of a file.
+pub spec fn Tree.block_in(self, file: [u8], block: Int) -> [u8] {
+  part(file, @block_start(block), @block_end(block))
+}
+
+// A block of the file isn't that of `contents`, and has the same sum by chance.
+pub spec fn Tree.collides(self, file: [u8], contents: [u8], block: Int) -> Bool {
+  @block_in(file, block) != @block_in(contents, block)
+    and checksum.sum_of(@block_in(file, block)) == checksum.sum_of(@block_in(contents, block))
+}
+
+// No node above the blocks first..end disagrees, and each of them matches its sum.
+pub spec fn Tree.blocks_pass(self, file: [u8]?, first: Int, end: Int) -> Bool {
+  @sums.is_sound_over(first, end) and @file_matches(file, first, end)
+}
+
+// If the file's bytes aren't known, this and the next few say only what they can without them.
+pub spec fn Tree.file_matches(self, file: [u8]?, first: Int, end: Int) -> Bool {
+  if @is_lawful() and file is some(bytes) { @blocks_match(bytes, 0, first, end) } else { true }
+}
+
+// This is the lowest and first node above the blocks first..end that disagrees with its children.
+// Or else there's none, and it's the first of those blocks that doesn't match its sum.
+pub spec fn Tree.is_first_fault(self, file: [u8]?, first: Int, end: Int, damage: Damage) -> Bool {
+  match damage {
+    :node(node) => @sums.is_first_damage(first, end, node)
+    :block(block) => @sums.is_sound_over(first, end) and @is_first_mismatch(file, first, end, block)
+  }
+}
+
+pub spec fn Tree.is_first_mismatch(self, file: [u8]?, first: Int, end: Int, block: Int) -> Bool {
+  first <= block < end
+    and if @is_lawful() and file is some(bytes) {
+      @blocks_match(bytes, 0, first, block) and not @block_matches(bytes, 0, block)
+    } else {
+      true
+    }
+}
+
+// The same two, for the blocks that hold a range of bytes.
+pub spec fn Tree.passes(self, file: [u8]?, at: Int, size: Int) -> Bool {
+  size == 0 or @blocks_pass(file, @block_at(at), @block_at(at + size - 1) + 1)
+}
+
+pub spec fn Tree.blames(self, file: [u8]?, at: Int, size: Int, damage: Damage) -> Bool {
+  size > 0 and @is_first_fault(file, @block_at(at), @block_at(at + size - 1) + 1, damage)
+}
+
+// `data` was cut at an offset from whole blocks, and each of those matches its sum.
+pub spec fn Tree.vouches_for(self, data: [u8], at: Int) -> Bool {
+  opaque
+
+  (first, end) = (@block_at(at), @block_at(at + data.size - 1) + 1)
+  offset = @block_start(first)
+  data.is_empty() or any blocks: List<u8> {
+    @blocks_match(blocks, offset, first, end)
+      and data == part(blocks, at - offset, at - offset + data.size)
+  }
+}
