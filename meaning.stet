@@ -7,6 +7,18 @@ pub spec fn part(bytes: [u8], start: Int, end: Int) -> [u8] {
   if 0 <= start <= min(end, bytes.size) { bytes[start..min(end, bytes.size)] } else { [] }
 }
 
+// What a file holds after a write, and after it's cut or grown by zeros.
+pub spec fn written(bytes: [u8], at: Int, data: [u8]) -> [u8] {
+  part(bytes, 0, at) + data + part(bytes, at + data.size, bytes.size)
+}
+
+pub spec fn resized(bytes: [u8], size: Int) -> [u8] {
+  part(bytes, 0, size) + repeated_byte(0, max(size - bytes.size, 0))
+}
+
+// What a file would hold if nothing had been damaged. It can be longer than a list in memory.
+pub spec data Contents { bytes: List<u8> }
+
 // Where a block starts. Naming it keeps products out of most proofs.
 pub spec fn start_of(block: Int, block_size: Int) -> Int {
   opaque
@@ -50,6 +62,11 @@ pub spec fn Tree.describes(self, contents: [u8]) -> Bool {
   claim if result { contents.size == @size }
 
   contents.size == @size and @blocks_match(contents, 0, 0, @block_count())
+}
+
+// The two trees have the same size and the same sum for each block.
+pub spec fn Tree.has_blocks_of(self, other: Tree) -> Bool {
+  @size == other.size and @block_size == other.block_size and @sums.has_blocks_of(other.sums, 0, 0)
 }
 
 // Every node is the sum of its children, or else waits for a refresh.
@@ -113,4 +130,46 @@ pub spec fn Tree.vouches_for(self, data: [u8], at: Int) -> Bool {
     @blocks_match(blocks, offset, first, end)
       and data == part(blocks, at - offset, at - offset + data.size)
   }
+}
+
+// The node does disagree with its children, or the file's block doesn't match its sum.
+pub spec fn Tree.has_fault(self, file: [u8]?, damage: Damage) -> Bool {
+  match damage {
+    :node(node) => @sums.disagrees(node.level, node.index)
+    :block(block) => block < @block_count() and @is_first_mismatch(file, block, block + 1, block)
+  }
+}
+
+// The nodes that disagree are those that did before, apart from any that were cut off. So a change
+// has neither hidden any damage to the tree nor made any.
+pub spec fn Tree.has_damage_of(self, before: Tree) -> Bool {
+  @block_size == before.block_size and @sums.has_damage_of(before.sums)
+}
+
+// Every node above a range of bytes waits for a refresh.
+pub spec fn Tree.has_marked(self, at: Int, size: Int) -> Bool {
+  size == 0 or @sums.has_marked(@block_at(at), @block_at(at + size - 1) + 1)
+}
+
+// Whatever contents the tree described before, it now describes them with `data` added.
+pub spec fn Tree.has_appended(self, before: Tree, data: [u8]) -> Bool {
+  opaque
+
+  claim if result {
+    @size == before.size + data.size and @block_size == before.block_size
+  }
+
+  @size == before.size + data.size
+    and @block_size == before.block_size
+    and every contents: Contents {
+      if @is_lawful() and before.describes(contents.bytes) { @describes(contents.bytes + data) }
+    }
+}
+
+// The tree describes some contents, and no block of the file collides with theirs.
+pub spec fn Tree.can_tell(self, file: [u8]?, contents: [u8]) -> Bool {
+  @is_lawful()
+    and @describes(contents)
+    and file is some(bytes)
+    and every block in 0..@block_count() { not @collides(bytes, contents, block) }
 }

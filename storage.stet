@@ -21,9 +21,15 @@ pub trait Source {
 pub trait Storage: Source {
   // Grows the file if it has to. A failed call may have written a part of `data`.
   write_at(edit self, at: Size, data: [u8]) fails Self.Failure
+    claim if (old self).known_bytes() is some(before) {
+      succeeds and (at > before.size or @known_bytes() == written(before, at, data))
+    }
 
   // Cuts the file to `size` bytes, or extends it with zeros.
   resize(edit self, size: Size) fails Self.Failure
+    claim if (old self).known_bytes() is some(before) {
+      succeeds and @known_bytes() == resized(before, size)
+    }
 }
 
 pub io.File is Source {

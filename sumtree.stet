@@ -9,7 +9,7 @@ import ./core/checksum
 import ./core/sums { Sums }
 
 part comparing, laws, meaning, reading, saving, storage, writing
-part lemmas/blocks
+part lemmas/blocks, lemmas/changes
 
 pub type BlockSize = Size where it >= 1
 
@@ -37,21 +37,55 @@ NeedsRefresh is Shown {
 
 // Returns the tree of an empty file.
 pub fn Tree.new(block_size: BlockSize = default_block_size) -> Tree {
+  claim result.block_size == block_size and result.describes([])
+  claim result.is_sound() and not result.needs_refresh()
+
   Tree { size: 0, block_size, sums: Sums.new() }
 }
 
 // Reads a file to its end, and returns its tree. Whatever the file holds now is taken to be good.
 pub fn Tree.build<S: Source>(file: S, block_size: BlockSize = default_block_size) -> Tree
     fails S.Failure {
+  claim if succeeds {
+    result.block_size == block_size and result.is_sound() and not result.needs_refresh()
+  }
+
+  claim if file.known_bytes() is some(bytes) {
+    succeeds and (result.describes(bytes) or not result.is_lawful())
+  }
+
   var tree = Tree.new(block_size), piece = List.filled(piece_size, u8(0))
   loop {
+    invariant tree.block_size == block_size and tree.is_sound() and piece.size == piece_size
+    invariant if tree.is_lawful() and file.known_bytes() is some(bytes) {
+      tree.size <= bytes.size and tree.describes(bytes[..tree.size])
+    }
+
+    decreases max_file_size - tree.size
+
     count = file.read_at(tree.size, edit piece)
+    if count > piece.size { panic("a Source can't read more than it's asked for") }
+
+    spec before = tree
+    tree.require_room_for(count)
+    proof sums.nothing_to_check(tree.sums, tree.block_count() - 1, tree.block_count())
     tree.record_append(piece[..count])
+    proof sums.keeps_soundness(before.sums, tree.sums, 0, 0)
+    proof if tree.is_lawful() and file.known_bytes() is some(bytes) {
+      appended_to(before, tree, bytes[..before.size], piece[..count])
+      prove bytes[..before.size] + piece[..count] == bytes[..tree.size]
+    }
+
     if count < piece.size { break }
   }
 
+  spec roomy = tree
   tree.sums.shrink_to_fit()
+  spec fitted = tree
   tree.refresh()
+  proof sums.keeps_soundness(roomy.sums, fitted.sums, 0, 0)
+  proof sums.keeps_soundness(fitted.sums, tree.sums, 0, 0)
+  proof if file.known_bytes() is some(bytes) { same_blocks(roomy, tree, bytes) }
   tree
 }
 
@@ -61,6 +95,9 @@ pub fn Tree.needs_refresh(self) -> Bool { @sums.needs_refresh() }
 
 // Brings the marked paths up to date, and returns the root. It doesn't read the file.
 pub fn Tree.refresh(edit self) -> ignorable u64 {
+  claim not @needs_refresh() and result == @root()
+  claim @has_blocks_of(old self) and @has_damage_of(old self)
+
   @sums.refresh()
   @fresh_root()
 }
@@ -69,8 +106,14 @@ pub fn Tree.refresh(edit self) -> ignorable u64 {
 // disagreed. If it was a block's own sum that was damaged, the root changes, and that block reads
 // as damaged until it's wholly written again.
 pub fn Tree.rebuild_nodes(edit self) -> ignorable u64 {
+  claim not @needs_refresh() and result == @root()
+  claim @has_blocks_of(old self) and @is_sound()
+
   @sums.mark_all()
-  @refresh()
+  spec marked = self
+  root = @refresh()
+  proof sums.keeps_soundness(marked.sums, @sums, 0, 0)
+  root
 }
 
 // Returns one sum of the file's bytes, its size and the block size.
@@ -82,6 +125,12 @@ pub fn Tree.root(self) -> u64 fails NeedsRefresh {
 }
 
 fn Tree.fresh_root(self) -> u64 { checksum.root_sum(@sums.top_sum(), @size, @block_size) }
+
+inline fn Tree.require_room_for(self, count: Size) {
+  claim @size + count <= max_file_size
+
+  if count > max_file_size - @size { panic("a file can't grow past 2^56 bytes") }
+}
 
 // Returns where a block starts, which for one after the last may be past the end of the file.
 inline fn Tree.offset_of(self, block: Size) -> Int {
@@ -115,28 +164,80 @@ fn Tree.blocks_of(self, start: Size, end: Size) -> (Size, Size) {
 // The last block's sum is carried on, so its old bytes aren't needed, and any damage to them will
 // still show.
 fn Tree.record_append(edit self, data: [u8]) {
+  proved require @size + data.size <= max_file_size, @is_last_path_sound()
+  claim @has_appended(old self, data) and @has_marked(old @size, data.size)
+  claim @has_damage_of(old self) and @is_last_path_sound()
+  claim if data.is_empty() { identical(self, old self) }
+
+  proof appended_nothing(self)
   if data.is_empty() { return }
 
+  proof last_block(self, data.size)
   is_partial = @size % @block_size != 0
   sum_before = if is_partial { @sums.block_sum(@block_count() - 1) } else { checksum.empty_sum }
   @record(@size, data, sum_before, [])
+  proof recorded_append(old self, self, data, sum_before)
+  proof last_path_stays_sound(old self, self)
+}
+
+// A change of size marks this path, so it has to be checked first.
+spec fn Tree.is_last_path_sound(self) -> Bool {
+  @block_count() == 0 or @sums.is_sound_over(@block_count() - 1, @block_count())
 }
 
 // Updates the tree for `data` that the file now has at `at`. `sum_before` is the sum of the bytes
 // that precede it in its first block, and `after` has those that follow it in its last.
 fn Tree.record(edit self, at: Size, data: [u8], sum_before: u64, after: [u8]) {
-  require at <= @size, data.size > 0
+  proved require at <= @size, data.size > 0, at + data.size <= max_file_size
+
+  // A path is never marked until it has passed its check.
+  proved require @sums.is_sound_over(@block_at(at), @block_at(at + data.size - 1) + 1)
+  claim @has_recorded(old self, at, data, sum_before, after)
+  claim @has_damage_of(old self) and @has_marked(at, data.size)
 
   block_size = @block_size
   (first, end) = @blocks_of(at, at + data.size)
+  proof count_after_write(@size, block_size, at, at + data.size)
   @size = max(@size, at + data.size)
   @sums.set_blocks(first, end, block => {
-    start = block * block_size - at
     sum = checksum.extend_sum(
       if block == first { sum_before } else { checksum.empty_sum },
-      data[max(start, 0)..min(start + block_size, data.size)],
+      share_of(data, at, block, block_size),
     )
 
     if block == end - 1 { checksum.extend_sum(sum, after) } else { sum }
   })
+}
+
+// Returns the bytes that fall in a block, of `data` that's written at an offset.
+inline fn share_of(data: [u8], at: Size, block: Size, block_size: BlockSize) -> [u8] {
+  spec from = start_of(block, block_size) - at
+  claim result == part(data, max(from, 0), from + block_size)
+
+  proof unfold start_of(block, block_size)
+  start = block * block_size - at
+  data[max(start, 0)..min(start + block_size, data.size)]
+}
+
+spec fn Tree.has_recorded(
+  self,
+  before: Tree,
+  at: Int,
+  data: [u8],
+  sum_before: u64,
+  after: [u8],
+) -> Bool {
+  (first, end) = (@block_at(at), @block_at(at + data.size - 1) + 1)
+  @size == max(before.size, at + data.size)
+    and @block_size == before.block_size
+    and @sums.has_blocks_of(before.sums, first, end)
+    and every block in first..end {
+      from = @block_start(block) - at
+      sum = checksum.extended(
+        if block == first { sum_before } else { checksum.empty_sum },
+        part(data, max(from, 0), from + @block_size),
+      )
+
+      @sums.at(0, block) == if block == end - 1 { checksum.extended(sum, after) } else { sum }
+    }
 }

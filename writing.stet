@@ -61,15 +61,31 @@ pub fn Tree.write<S: Storage>(edit self, edit file: S, at: Int, data: [u8])
 // Adds `data` to the end of the file, without reading any of it.
 pub fn Tree.append<S: Storage>(edit self, edit file: S, data: [u8]) fails Damage | S.Failure {
   claim if fails { identical(self, old self) } else { @size == old @size + data.size }
+  claim if succeeds { @has_appended(old self, data) }
+  claim if succeeds {
+    @has_damage_of(old self) and @has_marked(old @size, data.size)
+  }
 
+  claim if fails Damage(damage) { damage is :node(_) and @has_fault(none, damage) }
+  claim if (old file).known_bytes() is some(bytes) {
+    fails Damage
+      or (succeeds
+        and (bytes.size < old @size or file.known_bytes() == written(bytes, old @size, data)))
+  }
+
+  proof appended_nothing(self)
   if data.is_empty() { return }
 
   // Most small appends fit in the last block, and find its path marked by the one before.
+  proof last_block(self, data.size)
+  @require_room_for(data.size)
   last = @block_count() - 1
-  if @size + data.size <= @block_count() * @block_size and @sums.is_path_stale(last, last + 1) {
+  if @size + data.size <= @offset_of(@block_count()) and @sums.is_path_stale(last, last + 1) {
     file.write_at(@size, data)
+    proof count_after_write(@size, @block_size, @size, @size + data.size)
     @sums.set_stale_block(last, checksum.extend_sum(@sums.block_sum(last), data))
     @size += data.size
+    proof filled_last_block(old self, self, data)
     return
   }
 
@@ -104,28 +120,85 @@ pub fn Tree.truncate<S: Storage>(edit self, edit file: S, size: Int)
 pub fn Tree.append_zeros<S: Storage>(edit self, edit file: S, count: Int)
     fails Damage | OutOfRange | S.Failure {
   claim if fails { identical(self, old self) } else { @size == old @size + count }
+  claim if succeeds { @has_appended(old self, repeated_byte(0, count)) }
+  claim if succeeds {
+    @has_damage_of(old self) and (count == 0 or @needs_refresh())
+  }
+
+  claim (fails OutOfRange) == not 0 <= count <= (1 << 56) - old @size
+  claim if fails Damage(damage) { damage is :node(_) and @has_fault(none, damage) }
+  claim if (old file).known_bytes() is some(bytes) {
+    fails Damage
+      or fails OutOfRange
+      or (succeeds
+        and (count == 0 or file.known_bytes() == resized(resized(bytes, old @size), @size)))
+  }
 
   if not 0 <= count <= max_file_size - @size {
     fail OutOfRange { at: @size, size: count, file_size: @size }
   }
 
+  proof appended_nothing(self)
   if count == 0 { return }
 
-  new_size = @size + count
   @check_last_path(@block_count())
   file.resize(@size)  // This drops what a failed append may have left where the zeros will go.
-  file.resize(new_size)
+  file.resize(@size + count)
+  @record_zeros(count)
+}
 
-  // Fill the last block, add whole blocks, which all have one sum, and then add the rest.
+// Fills the last block, adds whole blocks, which all have one sum, and then adds the rest.
+fn Tree.record_zeros(edit self, count: Size) {
+  proved require count > 0, @size + count <= max_file_size, @is_last_path_sound()
+  claim @has_added_zeros(old self, count)
+
+  new_size = @size + count
   zeros = List.filled(min(count, @block_size), u8(0))
-  @record_append(zeros.first_items(@block_count() * @block_size - @size))
-  (first, end) = (@block_count(), new_size / @block_size)
-  if first < end {
-    @size = end * @block_size
-    @sums.add_zeros(end, checksum.block_sum(zeros))
+  proof added_no_zeros(self)
+  filling = zeros.first_items(@offset_of(@block_count()) - @size)
+  @record_append(filling)
+  proof added_more_zeros(old self, old self, self, filling)
+
+  spec filled = self
+  proof after_filling(old self, self, new_size)
+  end = new_size / @block_size
+  if @block_count() < end {
+    @record_zero_blocks(end, zeros)
+    proof added_more_zeros(old self, filled, self, repeated_byte(0, @size - filled.size))
   }
 
-  @record_append(zeros[..new_size - @size])
+  spec nearly = self
+  rest = zeros[..new_size - @size]
+  @record_append(rest)
+  proof added_more_zeros(old self, nearly, self, rest)
+}
+
+spec fn Tree.has_added_zeros(self, before: Tree, count: Int) -> Bool {
+  @has_appended(before, repeated_byte(0, count))
+    and @has_damage_of(before)
+    and @is_last_path_sound()
+    and @block_count() >= before.block_count()
+    and (count == 0 or @needs_refresh())
+}
+
+// Adds copies of a block of zeros until there are `end` blocks.
+fn Tree.record_zero_blocks(edit self, end: Size, zeros: [u8]) {
+  proved require @size == @block_start(@block_count()), @block_count() < end
+  proved require @block_start(end) <= max_file_size, @is_last_path_sound()
+  proved require zeros.size == @block_size, every byte in zeros { byte == 0 }
+  claim @size == @block_start(end) and @size > old @size and @needs_refresh()
+  claim @has_appended(old self, repeated_byte(0, @size - old @size))
+  claim @has_damage_of(old self) and @is_last_path_sound()
+
+  proof starts_keep_order(@block_count(), end, @block_size)
+  proof whole_blocks(end, @block_size)
+  proof if @is_lawful() { checksum.sum_of_zeros(@block_size, zeros) }
+  proof sums.nothing_to_check(@sums, @block_count(), 1 << 56)
+  proof sums.sound_over_less(@sums, @block_count() - 1, @block_count(), @block_count(), 1 << 56)
+  @size = end * @block_size
+  @sums.add_zeros(end, checksum.block_sum(zeros))
+  proof added_zero_blocks(old self, self, zeros)
+  proof last_path_stays_sound(old self, self)
 }
 
 // A change of size marks the path of the last block that's kept.

@@ -60,6 +60,16 @@ pub spec fn is_lawful(block_size: Int) -> Bool {
   }
 }
 
+pub proof fn sum_carries_on(block_size: Int, early: [u8], late: [u8]) {
+  require is_lawful(block_size), early.size + late.size <= block_size
+  claim extended(sum_of(early), late) == sum_of(early + late) and sum_of([]) == empty_sum
+
+  unfold is_lawful(block_size)
+  bytes = early + late
+  prove laws_hold(empty_sum, bytes, early.size)
+  prove bytes[..early.size] == early and bytes[early.size..] == late
+}
+
 pub proof fn sum_of_zeros(block_size: Int, zeros: [u8]) {
   require is_lawful(block_size), zeros.size == block_size, every byte in zeros { byte == 0 }
   claim sum_of(zeros) == zeros_sum(block_size)

@@ -118,3 +118,9 @@ proof fn same_blocks_same_bytes(tree: Tree, file: [u8], contents: [u8], at: Int,
 
   prove at + size - 1 < file.size and file[at + size - 1] == contents[at + size - 1]
 }
+
+proof fn whole_blocks(count: Int, block_size: Int) {
+  require block_size >= 1, count >= 0
+  claim start_of(count, block_size) == count * block_size
+    and (count * block_size).ceil_div(block_size) == count
+}

@@ -1,0 +1,314 @@
+// Lemmas on what a tree describes after a change.
+
+part of sumtree
+
+proof fn same_blocks(before: Tree, after: Tree, contents: [u8]) {
+  require after.has_blocks_of(before)
+  claim if before.describes(contents) { after.describes(contents) }
+
+  if before.describes(contents) {
+    prove every block in 0..after.block_count() { after.block_matches(contents, 0, block) } by {
+      described_block(before, contents, block)
+      unfold after.block_matches(contents, 0, block)
+    }
+  }
+}
+
+proof fn count_after_write(size: Int, block_size: Int, at: Int, end: Int) {
+  require block_size >= 1, 0 <= at <= size, at < end
+
+  spec count = size.ceil_div(block_size)
+  claim at / block_size <= count
+  claim max(size, end).ceil_div(block_size) == max(count, (end - 1) / block_size + 1)
+
+  block_holds(at, block_size)
+  block_is_in_file(size, block_size, at / block_size - 1)
+  starts_keep_order(at / block_size - 1, at / block_size, block_size)
+  block_is_in_file(size, block_size, end.ceil_div(block_size))
+  block_is_in_file(end, block_size, size.ceil_div(block_size))
+}
+
+// An append starts in the last block if that has room, and else in the next. It stays under the
+// last block's path, or to the right of it.
+proof fn last_block(tree: Tree, more: Int) {
+  require more > 0
+
+  spec count = tree.block_count()
+  spec first = tree.block_at(tree.size)
+  claim first == if tree.size % tree.block_size != 0 { count - 1 } else { count }
+  claim first >= 0 and (tree.size % tree.block_size == 0) == (tree.block_start(count) == tree.size)
+  claim tree.block_start(first) <= tree.size <= tree.block_start(count)
+  claim if tree.size + more <= tree.block_start(count) {
+    tree.block_at(tree.size + more - 1) == count - 1
+  }
+
+  claim if tree.is_last_path_sound() {
+    tree.sums.is_sound_over(first, tree.block_at(tree.size + more - 1) + 1)
+  }
+
+  last = tree.block_at(tree.size + more - 1)
+  block_holds(tree.size, tree.block_size)
+  block_holds(tree.size + more - 1, tree.block_size)
+  block_is_in_file(tree.size, tree.block_size, first)
+  starts_keep_order(first, count, tree.block_size)
+  starts_keep_order(first + 1, count, tree.block_size)
+  starts_keep_order(first, first + 1, tree.block_size)
+  starts_keep_order(last, count, tree.block_size)
+  starts_keep_order(last, first, tree.block_size)
+  sums.nothing_to_check(tree.sums, first, last + 1)
+  sums.sound_over_less(tree.sums, count - 1, count, first, last + 1)
+}
+
+proof fn last_path_stays_sound(before: Tree, after: Tree) {
+  require before.is_last_path_sound(), after.has_damage_of(before), after.size >= before.size
+  claim after.is_last_path_sound() and after.block_count() >= before.block_count()
+
+  (was, count) = (before.block_count(), after.block_count())
+  block_is_in_file(before.size, before.block_size, count)
+  block_is_in_file(after.size, before.block_size, count)
+  sums.nothing_to_check(before.sums, count - 1, count)
+  sums.sound_over_less(before.sums, was - 1, was, count - 1, count)
+  sums.keeps_soundness(before.sums, after.sums, count - 1, count)
+}
+
+// The new sums are right if the bytes on either side of the write were those of `contents`.
+proof fn recorded_write(
+  before: Tree,
+  after: Tree,
+  contents: [u8],
+  at: Int,
+  data: [u8],
+  sum_before: u64,
+  tail: [u8],
+) {
+  spec first = before.block_at(at)
+  spec last = before.block_at(at + data.size - 1)
+
+  require 0 <= at <= before.size,
+    data.size > 0,
+    after.has_recorded(before, at, data, sum_before, tail)
+  require before.is_lawful(), before.describes(contents)
+  require sum_before == checksum.sum_of(part(contents, before.block_start(first), at))
+  require tail == part(contents, at + data.size, before.block_start(last) + before.block_size)
+
+  claim after.describes(written(contents, at, data))
+
+  block_size = before.block_size
+  now = written(contents, at, data)
+  block_holds(at, block_size)
+  block_holds(at + data.size - 1, block_size)
+  prove now.size == after.size
+  prove every block in 0..after.block_count() { after.block_matches(now, 0, block) } by {
+    (start, end) = (after.block_start(block), after.block_end(block))
+    block_is_in_file(after.size, block_size, block)
+    block_is_in_file(before.size, block_size, block)
+    starts_keep_order(block, first, block_size)
+    starts_keep_order(block, last, block_size)
+    if block < first or block > last {
+      described_block(before, contents, block)
+      prove now[start..end] == contents[start..before.block_end(block)]
+    } else {
+      head = part(contents, start, at)
+      share = part(data, max(start - at, 0), start - at + block_size)
+      rest = part(contents, at + data.size, start + block_size)
+      block_after_write(contents, at, data, start, block_size)
+      checksum.sum_carries_on(block_size, head, share)
+      checksum.sum_carries_on(block_size, head + share, rest)
+      prove block == first or head == []
+      prove block == last or rest == []
+      prove after.sums.at(0, block) == checksum.sum_of(head + share + rest)
+    }
+
+    unfold after.block_matches(now, 0, block)
+  }
+}
+
+proof fn block_after_write(contents: [u8], at: Int, data: [u8], start: Int, block_size: Int) {
+  require 0 <= at <= contents.size,
+    0 <= start < at + data.size,
+    at < start + block_size,
+    block_size >= 1
+
+  spec now = written(contents, at, data)
+  claim now[start..min(start + block_size, now.size)]
+    == part(contents, start, at)
+      + part(data, max(start - at, 0), start - at + block_size)
+      + part(contents, at + data.size, start + block_size)
+}
+
+proof fn recorded_append(before: Tree, after: Tree, data: [u8], sum_before: u64) {
+  require data.size > 0, after.has_recorded(before, before.size, data, sum_before, [])
+  require sum_before
+    == if before.size % before.block_size != 0 {
+      before.sums.at(0, before.block_count() - 1)
+    } else {
+      checksum.empty_sum
+    }
+
+  claim after.has_appended(before, data)
+
+  last_block(before, data.size)
+  prove every contents: Contents {
+    if after.is_lawful() and before.describes(contents.bytes) {
+      after.describes(contents.bytes + data)
+    }
+  } by {
+    block_holds(before.size, before.block_size)
+    checksum.sum_carries_on(before.block_size, [], [])
+    if before.size % before.block_size != 0 {
+      described_block(before, contents.bytes, before.block_count() - 1)
+    }
+
+    recorded_write(before, after, contents.bytes, before.size, data, sum_before, [])
+    prove written(contents.bytes, before.size, data) == contents.bytes + data
+  }
+}
+
+proof fn appended_nothing(tree: Tree) {
+  claim tree.has_appended(tree, []) and tree.has_damage_of(tree)
+
+  sums.nothing_to_check(tree.sums, 0, 0)
+  prove every contents: Contents { contents.bytes + [] == contents.bytes }
+}
+
+proof fn appended_to(before: Tree, after: Tree, contents: [u8], data: [u8]) {
+  require after.has_appended(before, data)
+  claim if after.is_lawful() and before.describes(contents) { after.describes(contents + data) }
+
+  unfold after.has_appended(before, data)
+  whole = Contents { bytes: contents }
+  prove if after.is_lawful() and before.describes(whole.bytes) {
+    after.describes(whole.bytes + data)
+  }
+}
+
+// An append that fits in the last block needs only to carry that block's sum on.
+proof fn filled_last_block(before: Tree, after: Tree, data: [u8]) {
+  spec last = before.block_count() - 1
+
+  require data.size > 0, after.size == before.size + data.size <= before.block_start(last + 1)
+  require after.block_size == before.block_size, after.block_count() == last + 1
+  require after.sums.has_blocks_of(before.sums, last, last + 1)
+  require after.sums.at(0, last) == checksum.extended(before.sums.at(0, last), data)
+
+  claim after.has_appended(before, data)
+
+  last_block(before, data.size)
+  starts_keep_order(last, last + 1, before.block_size)
+  prove every contents: Contents {
+    if after.is_lawful() and before.describes(contents.bytes) {
+      after.describes(contents.bytes + data)
+    }
+  } by {
+    now = contents.bytes + data
+    prove every block in 0..last + 1 { after.block_matches(now, 0, block) } by {
+      start = after.block_start(block)
+      starts_keep_order(block, last, before.block_size)
+      described_block(before, contents.bytes, block)
+      if block == last {
+        checksum.sum_carries_on(before.block_size, contents.bytes[start..], data)
+        prove now[start..after.block_end(block)] == contents.bytes[start..] + data
+      } else {
+        prove now[start..after.block_end(block)] == contents.bytes[start..before.block_end(block)]
+      }
+
+      unfold after.block_matches(now, 0, block)
+    }
+  }
+}
+
+proof fn added_no_zeros(tree: Tree) {
+  require tree.is_last_path_sound()
+  claim tree.has_added_zeros(tree, 0)
+
+  appended_nothing(tree)
+  prove repeated_byte(0, 0) == []
+}
+
+proof fn added_more_zeros(start: Tree, before: Tree, after: Tree, zeros: [u8]) {
+  spec count = before.size - start.size
+
+  require count >= 0, before.has_added_zeros(start, count), every byte in zeros { byte == 0 }
+  require after.has_appended(before, zeros), after.has_damage_of(before)
+  require if zeros.is_empty() { identical(after, before) } else { after.needs_refresh() }
+
+  claim after.has_added_zeros(start, after.size - start.size)
+
+  last_path_stays_sound(before, after)
+  sums.damage_carries_on(start.sums, before.sums, after.sums)
+  all = repeated_byte(0, after.size - start.size)
+  prove all == repeated_byte(0, count) + zeros
+  prove every contents: Contents {
+    if after.is_lawful() and start.describes(contents.bytes) {
+      after.describes(contents.bytes + all)
+    }
+  } by {
+    appended_to(start, before, contents.bytes, repeated_byte(0, count))
+    appended_to(before, after, contents.bytes + repeated_byte(0, count), zeros)
+    prove contents.bytes + repeated_byte(0, count) + zeros == contents.bytes + all
+  }
+
+  prove after.has_appended(start, all)
+}
+
+// Zeros have been added until the last block was full, or the file had its new size.
+proof fn after_filling(before: Tree, after: Tree, new_size: Int) {
+  spec block_size = before.block_size
+  spec end = new_size / block_size
+
+  require after.block_size == block_size, before.size < new_size
+  require after.size == min(new_size, before.block_start(before.block_count()))
+
+  claim after.block_start(end) <= new_size < after.block_start(end) + block_size
+    and 0 <= end <= new_size
+  claim if after.block_count() < end {
+    after.size == after.block_start(after.block_count()) and new_size - before.size >= block_size
+  } else {
+    new_size - after.size < block_size
+  }
+
+  count = before.block_count()
+  block_holds(new_size, block_size)
+  block_is_in_file(before.size, block_size, count - 1)
+  block_is_in_file(after.size, block_size, count - 1)
+  block_is_in_file(after.size, block_size, count)
+  prove after.block_count() == count
+  starts_keep_order(count, end, block_size)
+}
+
+proof fn added_zero_blocks(before: Tree, after: Tree, zeros: [u8]) {
+  spec was = before.block_count()
+  spec count = after.block_count()
+
+  require after.block_size == before.block_size == zeros.size, every byte in zeros { byte == 0 }
+  require before.size == before.block_start(was),
+    after.size == after.block_start(count),
+    after.size > before.size
+  require after.sums.has_blocks_of(before.sums, 0, 0)
+  require not after.is_lawful()
+    or every block in was..count { after.sums.at(0, block) == checksum.sum_of(zeros) }
+
+  spec added = repeated_byte(0, after.size - before.size)
+  claim after.has_appended(before, added)
+
+  prove every contents: Contents {
+    if after.is_lawful() and before.describes(contents.bytes) {
+      after.describes(contents.bytes + added)
+    }
+  } by {
+    now = contents.bytes + added
+    prove every block in 0..count { after.block_matches(now, 0, block) } by {
+      (start, end) = (after.block_start(block), after.block_end(block))
+      starts_keep_order(block, was, before.block_size)
+      starts_keep_order(block, count, before.block_size)
+      if block < was {
+        described_block(before, contents.bytes, block)
+        prove now[start..end] == contents.bytes[start..before.block_end(block)]
+      } else {
+        prove now[start..end] == zeros
+      }
+
+      unfold after.block_matches(now, 0, block)
+    }
+  }
+}
