@@ -11,34 +11,51 @@ part of sumtree
 // the write is repeated.
 pub fn Tree.write<S: Storage>(edit self, edit file: S, at: Int, data: [u8])
     fails Damage | OutOfRange | S.Failure {
+  spec was = (old file).known_bytes()
   claim if fails { identical(self, old self) } else { @size == max(old @size, at + data.size) }
+  claim if succeeds { @has_damage_of(old self) and @has_marked(at, data.size) }
+  claim every contents: Contents {
+    if succeeds and (old self).can_tell(was, contents.bytes) {
+      @describes(written(contents.bytes, at, data))
+    }
+  }
 
-  if not 0 <= at <= @size { fail OutOfRange { at, size: data.size, file_size: @size } }
-  if at == @size { return @append(edit file, data) }
+  claim (fails OutOfRange) == not (0 <= at <= old @size and at + data.size <= 1 << 56)
+  claim if fails Damage(damage) { @has_fault(was, damage) }
+  claim if fails Damage.block(block) {
+    @block_start(block) < at or at + data.size < @block_end(block)
+  }
+
+  claim if was is some(bytes) {
+    fails Damage
+      or fails OutOfRange
+      or (succeeds and (bytes.size < at or file.known_bytes() == written(bytes, at, data)))
+  }
+
+  if not 0 <= at <= min(@size, max_file_size - data.size) {
+    fail OutOfRange { at, size: data.size, file_size: @size }
+  }
+
+  proof wrote_nothing(self, at)
+  if at == @size {
+    @append(edit file, data)
+    proof wrote_at_end(old self, self, data)
+    return
+  }
+
   if data.is_empty() { return }
 
   data_end = at + data.size
   (first, end) = @blocks_of(at, data_end)
   @sums.prefetch_path(first)
   @check_before_marking(first, min(end, @block_count()))  // New blocks have no paths yet.
+  proof sums.sound_over_less(@sums, first, min(end, @block_count()), first, end)
 
-  // These are the old first and last blocks, or empty if the write keeps nothing of them.
-  head_start = first * @block_size
-  tail_start = (end - 1) * @block_size
-  keeps_tail = data_end < min(end * @block_size, @size)
   var head = List<u8>(), tail = List<u8>()
-  if at > head_start and keeps_tail and end - first == 2 {
-    // A read costs more than a copy, so neighbors are read together.
-    @read_blocks(file, first, end, edit head)
-    tail = head.split_off(@block_size)
-  } else {
-    if at > head_start or (keeps_tail and first == end - 1) {
-      @read_blocks(file, first, first + 1, edit head)
-    }
-
-    if keeps_tail and first < end - 1 { @read_blocks(file, end - 1, end, edit tail) }
-  }
-
+  @read_edges(file, at, data_end, edit head, edit tail)
+  head_start = @offset_of(first)
+  tail_start = (end - 1) * @block_size
+  proof whole_blocks(end - 1, @block_size)
   file.write_at(at, data) catch failure {
     // A torn edge block would fail its check when the write is repeated, and the bytes beside the
     // range would be lost with it. If this fails too, the first failure is the one to report.
@@ -54,8 +71,84 @@ pub fn Tree.write<S: Storage>(edit self, edit file: S, at: Int, data: [u8])
   }
 
   last = if first == end - 1 { head[..] } else { tail[..] }
-  after = if keeps_tail { last[data_end - tail_start..] } else { [] }
-  @record(at, data, checksum.block_sum(head[..at - head_start]), after)
+  after = last[min(data_end - tail_start, last.size)..]
+  sum_before = checksum.block_sum(head[..at - head_start])
+  @record(at, data, sum_before, after)
+  prove every contents: Contents {
+    if (old self).can_tell(was, contents.bytes) { @describes(written(contents.bytes, at, data)) }
+  } by {
+    kept_edges(old self, was, contents.bytes, at, data_end, head, tail)
+    recorded_write(old self, self, contents.bytes, at, data, sum_before, after)
+  }
+}
+
+// Reads and checks the first and last blocks of a write, if it will keep a part of them. If they're
+// the same block, it goes in `head`.
+inline fn Tree.read_edges<S: Source>(
+  self,
+  file: S,
+  at: Size,
+  data_end: Size,
+  edit head: List<u8>,
+  edit tail: List<u8>,
+) fails Damage | S.Failure {
+  proved require at < min(data_end, @size), head.is_empty(), tail.is_empty()
+  claim if succeeds {
+    @has_read_edges(file.known_bytes(), at, data_end, head, tail)
+  }
+
+  claim if fails Damage(damage) {
+    damage is :block(block)
+      and @has_fault(file.known_bytes(), damage)
+      and (@block_start(block) < at or data_end < @block_end(block))
+  }
+
+  claim if file.known_bytes() is not none { succeeds or fails Damage }
+
+  (first, end) = @blocks_of(at, data_end)
+  proof starts_keep_order(first, first + 1, @block_size)
+  proof starts_keep_order(end - 1, end, @block_size)
+  proof block_is_in_file(@size, @block_size, end - 1)
+  proof whole_blocks(end, @block_size)
+  keeps_head = at > @offset_of(first)
+  keeps_tail = data_end < min(end * @block_size, @size)
+  if keeps_head and keeps_tail and end - first == 2 {
+    // A read costs more than a copy, so neighbors are read together.
+    @read_blocks(file, first, end, edit head)
+    tail = head.split_off(@block_size)
+    return
+  }
+
+  if keeps_head or (keeps_tail and first == end - 1) {
+    @read_blocks(file, first, first + 1, edit head)
+  }
+
+  if keeps_tail and first < end - 1 { @read_blocks(file, end - 1, end, edit tail) }
+}
+
+spec fn Tree.has_read_edges(
+  self,
+  file: [u8]?,
+  at: Int,
+  data_end: Int,
+  head: [u8],
+  tail: [u8],
+) -> Bool {
+  (first, last) = (@block_at(at), @block_at(data_end - 1))
+  keeps_tail = data_end < @block_end(last)
+  has_head = at > @block_start(first) or (keeps_tail and first == last)
+  (if has_head { @has_read_block(file, first, head) } else { head.is_empty() })
+    and if keeps_tail and first < last {
+      @has_read_block(file, last, tail)
+    } else {
+      tail.is_empty()
+    }
+}
+
+spec fn Tree.has_read_block(self, file: [u8]?, block: Int, buffer: [u8]) -> Bool {
+  buffer.size == @block_end(block) - @block_start(block)
+    and @file_matches(file, block, block + 1)
+    and if file is some(bytes) { buffer == @block_in(bytes, block) } else { true }
 }
 
 // Adds `data` to the end of the file, without reading any of it.
@@ -97,9 +190,27 @@ pub fn Tree.append<S: Storage>(edit self, edit file: S, data: [u8]) fails Damage
 // Cuts the file to `size` bytes. If that splits a block, the block has to pass its check.
 pub fn Tree.truncate<S: Storage>(edit self, edit file: S, size: Int)
     fails Damage | OutOfRange | S.Failure {
+  spec was = (old file).known_bytes()
   claim if fails { identical(self, old self) } else { @size == size }
+  claim if succeeds {
+    @has_damage_of(old self) and (size == old @size or @needs_refresh())
+  }
+
+  claim every contents: Contents {
+    if succeeds and (old self).can_tell(was, contents.bytes) {
+      @describes(part(contents.bytes, 0, size))
+    }
+  }
+
+  claim (fails OutOfRange) == not 0 <= size <= old @size
+  claim if fails Damage(damage) { @has_fault(was, damage) }
+  claim if fails Damage.block(block) { @block_start(block) < size < @block_end(block) }
+  claim if was is some(bytes) {
+    fails Damage or fails OutOfRange or (succeeds and file.known_bytes() == resized(bytes, size))
+  }
 
   @check_range(0, size)
+  proof cut_at(self, size)
   kept_blocks = size.ceil_div(@block_size)
   @check_last_path(kept_blocks)
 
@@ -111,8 +222,21 @@ pub fn Tree.truncate<S: Storage>(edit self, edit file: S, size: Int)
   @size = size
   @sums.truncate(kept_blocks)
   if splits_block {
+    spec cut = @sums
     sum = checksum.block_sum(last[..size % @block_size])
+    proof sums.keeps_soundness(old @sums, cut, kept_blocks - 1, kept_blocks)
     @sums.set_blocks(kept_blocks - 1, kept_blocks, _ => sum)
+    proof sums.damage_carries_on(old @sums, cut, @sums)
+  }
+
+  prove every contents: Contents {
+    if (old self).can_tell(was, contents.bytes) { @describes(part(contents.bytes, 0, size)) }
+  } by {
+    if splits_block {
+      read_a_true_block(old self, was, contents.bytes, kept_blocks - 1, last)
+    }
+
+    recorded_cut(old self, self, contents.bytes)
   }
 }
 

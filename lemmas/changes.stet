@@ -312,3 +312,114 @@ proof fn added_zero_blocks(before: Tree, after: Tree, zeros: [u8]) {
     }
   }
 }
+
+proof fn wrote_nothing(tree: Tree, at: Int) {
+  require 0 <= at <= tree.size
+  claim tree.has_damage_of(tree)
+  claim every contents: Contents {
+    if tree.describes(contents.bytes) { written(contents.bytes, at, []) == contents.bytes }
+  }
+
+  appended_nothing(tree)
+}
+
+proof fn wrote_at_end(before: Tree, after: Tree, data: [u8]) {
+  require after.has_appended(before, data)
+  claim every contents: Contents {
+    if before.is_lawful() and before.describes(contents.bytes) {
+      after.describes(written(contents.bytes, before.size, data))
+    }
+  } by {
+    appended_to(before, after, contents.bytes, data)
+    prove written(contents.bytes, before.size, data) == contents.bytes + data
+  }
+}
+
+proof fn read_a_true_block(tree: Tree, file: [u8]?, contents: [u8], block: Int, buffer: [u8]) {
+  require tree.can_tell(file, contents),
+    0 <= block < tree.block_count(),
+    tree.has_read_block(file, block, buffer)
+  claim buffer == tree.block_in(contents, block)
+
+  if file is some(bytes) { block_against_contents(tree, bytes, contents, block) }
+}
+
+// The edge blocks have passed their checks, so the bytes that a write keeps of them are right.
+proof fn kept_edges(
+  tree: Tree,
+  file: [u8]?,
+  contents: [u8],
+  at: Int,
+  data_end: Int,
+  head: [u8],
+  tail: [u8],
+) {
+  require tree.can_tell(file, contents), 0 <= at < min(data_end, tree.size)
+  require tree.has_read_edges(file, at, data_end, head, tail)
+
+  spec first = tree.block_at(at)
+  spec last = tree.block_at(data_end - 1)
+  spec edge = if first == last { head } else { tail }
+  claim part(head, 0, at - tree.block_start(first)) == part(contents, tree.block_start(first), at)
+  claim part(edge, data_end - tree.block_start(last), edge.size)
+    == part(contents, data_end, tree.block_start(last) + tree.block_size)
+
+  block_holds(at, tree.block_size)
+  block_holds(data_end - 1, tree.block_size)
+  starts_keep_order(first, last, tree.block_size)
+  block_is_in_file(tree.size, tree.block_size, first)
+  block_is_in_file(tree.size, tree.block_size, last)
+  if not head.is_empty() { read_a_true_block(tree, file, contents, first, head) }
+  if not tail.is_empty() { read_a_true_block(tree, file, contents, last, tail) }
+}
+
+proof fn cut_at(tree: Tree, size: Int) {
+  require 0 <= size <= tree.size
+
+  spec kept = size.ceil_div(tree.block_size)
+  spec start = tree.block_start(kept - 1)
+  claim 0 <= kept <= tree.block_count() and tree.block_start(kept) == start + tree.block_size
+  claim if size % tree.block_size == 0 {
+    size == tree.block_start(kept) and (size == tree.size or kept < tree.block_count())
+  } else {
+    kept > 0 and size == start + size % tree.block_size
+  }
+
+  whole = size / tree.block_size
+  block_holds(size, tree.block_size)
+  block_is_in_file(size, tree.block_size, whole)
+  block_is_in_file(size, tree.block_size, whole - 1)
+  block_is_in_file(size, tree.block_size, whole + 1)
+  starts_keep_order(whole - 1, whole, tree.block_size)
+  starts_keep_order(whole, whole + 1, tree.block_size)
+  block_is_in_file(tree.size, tree.block_size, kept - 1)
+  block_is_in_file(tree.size, tree.block_size, kept)
+}
+
+proof fn recorded_cut(before: Tree, after: Tree, contents: [u8]) {
+  require before.describes(contents),
+    after.block_size == before.block_size,
+    after.size <= before.size
+
+  spec last = after.block_count() - 1
+
+  require if after.size < before.size and after.size % after.block_size != 0 {
+    after.sums.has_blocks_of(before.sums, last, last + 1)
+      and after.sums.at(0, last)
+        == checksum.sum_of(part(contents, after.block_start(last), after.size))
+  } else {
+    after.sums.has_blocks_of(before.sums, 0, 0)
+  }
+
+  claim after.describes(part(contents, 0, after.size))
+
+  now = contents[..after.size]
+  cut_at(before, after.size)
+  prove every block in 0..last + 1 { after.block_matches(now, 0, block) } by {
+    (start, end) = (after.block_start(block), after.block_end(block))
+    starts_keep_order(block, last, after.block_size)
+    described_block(before, contents, block)
+    prove now[start..end] == contents[start..end]
+    unfold after.block_matches(now, 0, block)
+  }
+}

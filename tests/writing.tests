@@ -143,3 +143,33 @@ test "an impossible size is refused" {
 
   expect file == noisy_file(10)
 }
+
+// A file of zeros that takes any size, and counts its writes.
+data Bottomless { writes: Int = 0 }
+
+Bottomless is Source {
+  fn read_at(self, _at: Size, edit into: [u8]) -> Size {
+    into.fill(0)
+    into.size
+  }
+}
+
+Bottomless is Storage {
+  fn write_at(edit self, _at: Size, _data: [u8]) { @writes += 1 }
+  fn resize(edit self, _size: Size) {}
+}
+
+test "a write can reach the largest size, and is refused if it would pass it" {
+  // A tree of one block that's a byte short of that size. An append doesn't read the block.
+  size = (1 << 56) - 1
+  top = plain.top_sum([7])
+  words = [7, top, u64(size), 1 << 56, plain.hash([top, u64(size), 1 << 56], 0)]
+  var tree = Tree.from_bytes(concat([words.flat_map(word => word.le_bytes().list()), "sumtree1"]))
+  var file = Bottomless {}
+  at = size - each(0, 1)
+  expect tree.write(edit file, at, "abc") fails OutOfRange { at, size: 3, file_size: size }
+  expect file.writes == 0
+
+  tree.write(edit file, size, "a")
+  expect tree.size == 1 << 56
+}
