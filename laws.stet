@@ -63,3 +63,45 @@ pub proof fn blame_is_deserved(tree: Tree, file: Memory, contents: [u8], at: Int
     }
   }
 }
+
+// The root depends only on the contents and the block size, and not on how the tree came to be.
+pub proof fn contents_decide_root(one: Tree, other: Tree, contents: [u8]) {
+  require one.block_size == other.block_size, one.describes(contents), other.describes(contents)
+  require one.is_sound(), other.is_sound(), not one.needs_refresh(), not other.needs_refresh()
+  claim one.root() == other.root()
+
+  prove every block in 0..one.block_count() {
+    one.sums.at(0, block) == other.sums.at(0, block)
+  } by {
+    described_block(one, contents, block)
+    described_block(other, contents, block)
+  }
+
+  sums.blocks_decide_top(one.sums, other.sums)
+}
+
+// A refresh or a rebuild doesn't change what a tree describes.
+pub proof fn blocks_decide_contents(before: Tree, after: Tree, contents: [u8]) {
+  require after.has_blocks_of(before)
+  claim after.describes(contents) == before.describes(contents)
+
+  same_blocks(before, after, contents)
+  same_blocks(after, before, contents)
+}
+
+// No change or refresh damages a sound tree.
+pub proof fn stays_sound(before: Tree, after: Tree) {
+  require after.has_damage_of(before), before.is_sound()
+  claim after.is_sound()
+
+  sums.keeps_soundness(before.sums, after.sums, 0, 0)
+}
+
+// A sound tree finds no fault in a file that it describes.
+pub proof fn finds_no_fault(tree: Tree, file: [u8]) {
+  require tree.is_lawful(), tree.is_sound(), tree.describes(file)
+  claim tree.can_tell(file, file) and every damage: Damage { not tree.has_fault(file, damage) }
+
+  unfold tree.describes(file)
+  unfold tree.sums.is_sound()
+}
