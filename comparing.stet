@@ -17,6 +17,16 @@ BlockSizesDiffer is Shown {
 pub fn Tree.differing_blocks(self, other: Tree) -> List<Size>
     fails BlockSizesDiffer | DamagedTree | NeedsRefresh {
   claim if @needs_refresh() or other.needs_refresh() { fails }
+  claim (fails BlockSizesDiffer) == (@block_size != other.block_size)
+  claim if fails NeedsRefresh { @needs_refresh() or other.needs_refresh() }
+  claim if fails DamagedTree.this(node) { @sums.is_blamed(node) }
+  claim if fails DamagedTree.other(node) { other.sums.is_blamed(node) }
+  claim if succeeds { sums.is_ascending(result) }
+  claim if succeeds {
+    every block: Size {
+      result.has(block) == @sums.shows_difference(other.sums, block)
+    }
+  }
 
   if @block_size != other.block_size {
     fail BlockSizesDiffer { this: @block_size, other: other.block_size }

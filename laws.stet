@@ -105,3 +105,23 @@ pub proof fn finds_no_fault(tree: Tree, file: [u8]) {
   unfold tree.describes(file)
   unfold tree.sums.is_sound()
 }
+
+// Two sound trees can be compared, and the list has exactly the blocks that differ.
+pub proof fn comparison_is_exact(one: Tree, other: Tree, mine: [u8], theirs: [u8], block: Size) {
+  require one.block_size == other.block_size, one.describes(mine), other.describes(theirs)
+  require one.is_sound(), other.is_sound(), not one.needs_refresh(), not other.needs_refresh()
+
+  spec differs = one.block_in(mine, block) != other.block_in(theirs, block)
+  claim if one.differing_blocks(other).has(block) { differs }
+  claim if differs and one.has_no_collision_with(other, mine, theirs) {
+    one.differing_blocks(other).has(block)
+  }
+
+  block_is_in_file(one.size, one.block_size, block)
+  block_is_in_file(other.size, one.block_size, block)
+  if block < one.block_count() { described_block(one, mine, block) }
+  if block < other.block_count() { described_block(other, theirs, block) }
+  if block < min(one.block_count(), other.block_count()) {
+    sums.differences_show(one.sums, other.sums, block)
+  }
+}

@@ -173,3 +173,12 @@ pub spec fn Tree.can_tell(self, file: [u8]?, contents: [u8]) -> Bool {
     and file is some(bytes)
     and every block in 0..@block_count() { not @collides(bytes, contents, block) }
 }
+
+// Wherever the two files differ, or their trees do, no block or node has the same sum by chance.
+pub spec fn Tree.has_no_collision_with(self, other: Tree, mine: [u8], theirs: [u8]) -> Bool {
+  @sums.has_no_collision_with(other.sums)
+    and every block in 0..min(@block_count(), other.block_count()) {
+      (one, another) = (@block_in(mine, block), other.block_in(theirs, block))
+      one == another or checksum.sum_of(one) != checksum.sum_of(another)
+    }
+}
