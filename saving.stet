@@ -25,6 +25,28 @@ LoadError is Shown {
   }
 }
 
+// The bytes stand for this tree, in one format or the other.
+pub spec fn Tree.is_saved_in(self, bytes: [u8]) -> Bool {
+  if bytes.size < footer_size or @needs_refresh() { return false }
+
+  (body, footer) = (bytes[..bytes.size - footer_size], bytes[bytes.size - footer_size..])
+  has_tiles = bytes.ends_with(tiled_signature)
+  (has_tiles or bytes.ends_with(flat_signature))
+    and footer.load_le64(0) == @size
+    and footer.load_le64(8) == @block_size
+    and footer.load_le64(16) == @fresh_root()
+    and @sums.is_packed_in(body, has_tiles, checksum.zeros_sum(@block_size))
+}
+
+// The two have the same blocks and the same root, and the same nodes disagree in both.
+pub spec fn Tree.is_copy_of(self, other: Tree) -> Bool {
+  not @needs_refresh()
+    and not other.needs_refresh()
+    and @has_blocks_of(other)
+    and @has_damage_of(other)
+    and @fresh_root() == other.fresh_root()
+}
+
 pub fn Tree.to_bytes(self) -> List<u8> fails NeedsRefresh {
   claim fails == @needs_refresh()
 
@@ -40,6 +62,11 @@ pub fn Tree.to_bytes(self) -> List<u8> fails NeedsRefresh {
 // Keeps the list as the tree's array, and checks only the root. The other sums are checked by the
 // calls that use them, so damage to one doesn't cost you the rest.
 pub fn Tree.from_bytes(take bytes: List<u8>) -> Tree fails LoadError {
+  claim if succeeds { not result.needs_refresh() }
+  claim every saved: Tree {
+    if saved.is_saved_in(old bytes) { succeeds and result.is_copy_of(saved) }
+  }
+
   has_tiles = bytes.ends_with(tiled_signature)
   if bytes.size < footer_size or not (has_tiles or bytes.ends_with(flat_signature)) {
     fail :not_a_tree
@@ -48,16 +75,40 @@ pub fn Tree.from_bytes(take bytes: List<u8>) -> Tree fails LoadError {
   footer = bytes.split_off(bytes.size - footer_size)
   size = Size.of(footer.load_le64(0)) else fail :not_a_tree
   block_size = BlockSize.of(footer.load_le64(8)) else fail :not_a_tree
+  tree = Tree.unpack(bytes, has_tiles, size, block_size) else fail :wrong_size
+  if tree.fresh_root() != footer.load_le64(16) { fail :wrong_root }
+  tree
+}
+
+// Takes all that comes before the footer, and returns none if it isn't of the right size.
+fn Tree.unpack(take bytes: List<u8>, has_tiles: Bool, size: Size, block_size: BlockSize) -> Tree? {
+  spec zero_sum = checksum.zeros_sum(block_size)
+  claim if result is some(tree) { not tree.needs_refresh() }
+  claim every saved: Tree {
+    if (saved.size, saved.block_size) == (size, block_size)
+        and not saved.needs_refresh()
+        and saved.sums.is_packed_in(old bytes, has_tiles, zero_sum) {
+      result is some(tree) and tree.is_copy_of(saved)
+    }
+  }
+
   block_count = size.ceil_div(block_size)
-  unpacked = if has_tiles {
+  unpacked = try if has_tiles {
     Sums.unpack_with_tiles(bytes, block_count, block_size)
   } else {
     Sums.unpack(bytes, block_count)
   }
 
-  loaded = unpacked else fail :wrong_size
-  prove loaded.block_count() == size.ceil_div(block_size)
-  tree = Tree { size, block_size, sums: loaded }
-  if tree.fresh_root() != footer.load_le64(16) { fail :wrong_root }
+  tree = Tree { size, block_size, sums: unpacked }
+  prove every saved: Tree {
+    if (saved.size, saved.block_size) == (size, block_size)
+        and not saved.needs_refresh()
+        and saved.sums.is_packed_in(old bytes, has_tiles, zero_sum) {
+      tree.is_copy_of(saved)
+    }
+  } by {
+    sums.bytes_decide_sums(tree.sums, saved.sums, old bytes, has_tiles, zero_sum)
+  }
+
   tree
 }

@@ -4,8 +4,14 @@
 import ./checksum
 import ./marks { Marks }
 
-part array, differences, entries, levels, packing, shape, stale, tiles, unpacking
-part proofs/differences, proofs/entries, proofs/levels, proofs/shape, proofs/sums, proofs/tiles
+part array, differences, entries, format, levels, packing, shape, stale, tiles, unpacking
+part proofs/differences
+part proofs/entries
+part proofs/format
+part proofs/levels
+part proofs/shape
+part proofs/sums
+part proofs/tiles
 
 pub type Sums { array: Array, stale: Stale = Stale {} }
   claim @array.is_valid()

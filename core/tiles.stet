@@ -91,8 +91,12 @@ inline fn repeated(sum: u64) -> Group {
 
 // A node's place in `tiles`.
 spec fn Array.tile_of(self, level: Int, index: Int) -> Int {
-  (if level == 0 { index / 4096 } else if level == 1 { index / 256 } else { index / 16 })
-    - @flat_count / 4096
+  tile_above(level, index) - @flat_count / 4096
+}
+
+// The index of the node on level 3 that's above a lower one.
+spec fn tile_above(level: Int, index: Int) -> Int {
+  if level == 0 { index / 4096 } else if level == 1 { index / 256 } else { index / 16 }
 }
 
 spec fn Array.is_tiled(self, level: Int, index: Int) -> Bool {

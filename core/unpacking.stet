@@ -9,6 +9,10 @@ pub fn Sums.unpack(take bytes: List<u8>, block_count: Size) -> Sums? {
     sums.block_count() == block_count and not sums.needs_refresh() and sums.zero_sum() is none
   }
 
+  claim if is_packed(old bytes, block_count, false) {
+    result is some(sums) and every zero_sum: u64 { sums.is_packed_in(old bytes, false, zero_sum) }
+  }
+
   if bytes.size != flat_size(block_count, block_count) { return none }
   Sums.of(Array.of_flat_levels(bytes, block_count))
 }
@@ -21,6 +25,10 @@ pub fn Sums.unpack_with_tiles(take bytes: List<u8>, block_count: Size, block_siz
       and sums.zero_sum() == checksum.zeros_sum(block_size)
   }
 
+  claim if is_packed(old bytes, block_count, true) {
+    result is some(sums) and sums.is_packed_in(old bytes, true, checksum.zeros_sum(block_size))
+  }
+
   flat_count = try Size.of(try bytes.le64(bytes.size - 8))
   if not 0 < flat_count < block_count or flat_count % tile_blocks != 0 { return none }
 
@@ -31,6 +39,9 @@ pub fn Sums.unpack_with_tiles(take bytes: List<u8>, block_count: Size, block_siz
 
   // One damaged count would cost every tile after it, which is why there's a second copy.
   middle = end + count_size * tile_count
+  spec saved = bytes
+  prove saved_counts(saved, block_count) == bytes[end..middle]
+  prove saved_entries(saved, block_count).size == entries_size
   tiles = tiles_of(bytes[end..middle], entries_size)
     else try tiles_of(bytes[middle..bytes.size - 8], entries_size)
 
@@ -39,7 +50,10 @@ pub fn Sums.unpack_with_tiles(take bytes: List<u8>, block_count: Size, block_siz
   array.tiles = tiles
   array.entry_count = entries_size / entry_size
   array.zero_sums = zero_sums_above(checksum.zeros_sum(block_size))
+  spec untidy = array
+  proof if is_packed(saved, block_count, true) { loaded_tiles(array, saved) }
   array.tidy_tiles()
+  proof if is_packed(saved, block_count, true) { loaded_sums(untidy, array, saved) }
   Sums.of(array)
 }
 
@@ -52,12 +66,18 @@ fn tiles_of(counts: [u8], entries_size: Size) -> List<Tile>? {
       and are_packed(tiles, entries_size / 10)
   }
 
+  claim if do_counts_fit(counts, entries_size) {
+    result is some(tiles) and have_counts(tiles, counts)
+  }
+
   var tiles = List<Tile>(), start: Size = 0
   tiles.reserve_exact(counts.size / count_size)
   for number in 0..counts.size / count_size {
     invariant tiles.size == number and start == tiles.sum(tile => tile.count())
     invariant are_packed(tiles, start)
+    invariant start == entries_before(counts, number) and have_counts(tiles, counts)
 
+    proof counts_add_up(counts, number, counts.size / 2)
     count = Int(counts.load_le16(count_size * number))
     if count > tile_positions or entry_size * (start + count) > entries_size { return none }
 
@@ -70,14 +90,22 @@ fn tiles_of(counts: [u8], entries_size: Size) -> List<Tile>? {
   if entry_size * start == entries_size { tiles } else { none }
 }
 
+spec fn have_counts(tiles: [Tile], counts: [u8]) -> Bool {
+  every number, tile in tiles {
+    tile.start() == entries_before(counts, number) and tile.count() == count_at(counts, number)
+  }
+}
+
 // Makes the tiles that were just loaded fit to use.
 fn Array.tidy_tiles(edit self) {
   proved require @is_laid_out(), @do_tiles_fit(), not @tiles.is_empty()
   claim @is_valid() and @has_shape_of(old self) and @has_levels_of(old self)
+  claim if (old self).are_tiles_ordered() { @was_fitted_from(old self) }
 
   for number in 0..@tiles.size {
     invariant @is_laid_out() and @has_shape_of(old self) and @has_levels_of(old self)
     invariant every done in 0..number { is_ordered(@tile(done)) }
+    invariant identical(self, old self) or not (old self).are_tiles_ordered()
 
     @order_tile(number)
   }

@@ -14,7 +14,9 @@ proof fn same_children(before: Array, after: Array, level: Int, index: Int) {
 }
 
 proof fn same_sums(before: Sums, after: Sums) {
-  require after.block_count() == before.block_count(), identical(after.stale, before.stale)
+  require after.block_count() == before.block_count()
+  require identical(after.stale, before.stale)
+    or not (before.needs_refresh() or after.needs_refresh())
   require after.array.keeps_sums_of(before.array)
   claim after.has_damage_of(before)
 
