@@ -1,4 +1,4 @@
-// The spec's first rule, proved of the real calls in any order. Nothing runs this.
+// The rules that span several calls, proved of the real ones. Nothing runs this.
 
 import ./sumtree { BlockSize, Contents, Damage, Memory, OutOfRange, Tree }
 
@@ -9,6 +9,7 @@ pub type Step =
   | truncate(Int)
   | refresh
   | rebuild_nodes
+  | save_and_load
 
 // After a refresh, the root equals that of a tree built from scratch.
 pub fn refreshes_to_root_from_scratch(
@@ -19,8 +20,9 @@ pub fn refreshes_to_root_from_scratch(
   claim result
 
   var file = Memory { bytes }, tree = Tree.build(file, block_size)
+  spec is_lawful = tree.is_lawful()
   for step in steps {
-    invariant tree.block_size == block_size and (is_true_to(tree, file) or not tree.is_lawful())
+    invariant if is_lawful { tree.block_size == block_size and is_true_to(tree, file) }
 
     _ = take_step(edit tree, edit file, step)
   }
@@ -28,13 +30,13 @@ pub fn refreshes_to_root_from_scratch(
   spec stale = tree
   root = tree.refresh()
   scratch = Tree.build(file, block_size)
-  proof if tree.is_lawful() {
+  proof if is_lawful {
     sumtree.stays_sound(stale, tree)
     sumtree.blocks_decide_contents(stale, tree, file.bytes)
     sumtree.contents_decide_root(tree, scratch, file.bytes)
   }
 
-  proof_only(root == scratch.root() or not tree.is_lawful())
+  proof_only(root == scratch.root() or not is_lawful)
 }
 
 spec fn is_true_to(tree: Tree, file: Memory) -> Bool {
@@ -43,8 +45,8 @@ spec fn is_true_to(tree: Tree, file: Memory) -> Bool {
 
 // Returns the damage that the step reports. There's none, if the tree is true to the file.
 fn take_step(edit tree: Tree, edit file: Memory, step: Step) -> Damage? {
-  claim tree.block_size == old tree.block_size
-  claim if tree.is_lawful() and is_true_to(old tree, old file) {
+  claim if (old tree).is_lawful() { tree.block_size == old tree.block_size }
+  claim if (old tree).is_lawful() and is_true_to(old tree, old file) {
     result is none and is_true_to(tree, file)
   }
 
@@ -59,6 +61,7 @@ fn take_step(edit tree: Tree, edit file: Memory, step: Step) -> Damage? {
       :truncate(size) => tree.truncate(edit file, size)
       :refresh => { tree.refresh() }
       :rebuild_nodes => { tree.rebuild_nodes() }
+      :save_and_load => if reloaded(tree) is some(loaded) { tree = loaded }
     }
   } catch failure {
     return match failure {
@@ -68,11 +71,22 @@ fn take_step(edit tree: Tree, edit file: Memory, step: Step) -> Damage? {
   }
 
   proof if was_true {
-    if step is not :rebuild_nodes { sumtree.stays_sound(old tree, tree) }
-    if step is :refresh | :rebuild_nodes {
+    if tree.has_damage_of(old tree) { sumtree.stays_sound(old tree, tree) }
+    if tree.has_blocks_of(old tree) {
       sumtree.blocks_decide_contents(old tree, tree, contents.bytes)
     }
   }
 
   none
+}
+
+// A tree that's saved loads as it was, and any damage to its nodes is still there to be found.
+pub fn reloaded(tree: Tree) -> Tree? {
+  claim if tree.is_lawful() and not tree.needs_refresh() {
+    result is some(loaded) and loaded.is_copy_of(tree)
+  }
+
+  claim if tree.needs_refresh() { result is none }
+
+  Tree.from_bytes(tree.to_bytes()) catch _ { none }
 }

@@ -49,13 +49,16 @@ pub spec fn Tree.is_copy_of(self, other: Tree) -> Bool {
 
 pub fn Tree.to_bytes(self) -> List<u8> fails NeedsRefresh {
   claim fails == @needs_refresh()
+  claim if succeeds and @is_lawful() { @is_saved_in(result) }
 
   root = @root()
   var (bytes, has_tiles) = @sums.pack(@block_size, spare: footer_size)
+  spec body = bytes
   bytes.put_le64(u64(@size))
   bytes.put_le64(u64(@block_size))
   bytes.put_le64(root)
   bytes.extend(if has_tiles { tiled_signature } else { flat_signature })
+  prove bytes[..bytes.size - footer_size] == body and bytes.ends_with(tiled_signature) == has_tiles
   bytes
 }
 

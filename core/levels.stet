@@ -76,6 +76,16 @@ spec fn Array.has_levels_in(self, bytes: [u8], flat_count: Int) -> Bool {
   }
 }
 
+spec fn Array.has_level_in(self, level: Int, bytes: [u8], flat_count: Int) -> Bool {
+  opaque
+
+  start = level_start(flat_count, @block_count, level)
+  count = flat_nodes(flat_count, @block_count, level)
+  0 <= start
+    and start + 8 * count <= bytes.size
+    and every index in 0..count { @at(level, index) == word_at(bytes, start + 8 * index) }
+}
+
 // Where a level starts, if there's no room to grow.
 spec fn level_start(flat_count: Int, block_count: Int, level: Int) -> Int {
   opaque

@@ -18,9 +18,11 @@ fn index_size(tile_count: Size) -> Size { 2 * count_size * tile_count + 8 }
 // least halves its size. The list can take `spare` more bytes without moving.
 pub fn Sums.pack(self, block_size: Size, spare: Size) -> (List<u8>, Bool) {
   require not @needs_refresh()
+  spec zero_sum = checksum.zeros_sum(block_size)
+  claim if (@zero_sum() else zero_sum) == zero_sum { @is_packed_in(result.0, result.1, zero_sum) }
 
   if @block_count() >= 2 * tile_blocks
-      and @array.pack_with_tiles(block_size, spare) is some(bytes) {
+      and @array.pack_with_tiles(checksum.zeros_sum(block_size), spare) is some(bytes) {
     return (bytes, true)
   }
 
@@ -29,74 +31,263 @@ pub fn Sums.pack(self, block_size: Size, spare: Size) -> (List<u8>, Bool) {
 
 fn Array.pack_levels(self, flat_count: Size, spare: Size) -> List<u8> {
   proved require @is_valid(), flat_count <= @block_count
+  claim result.size == level_start(flat_count, @block_count, 15)
+    and @has_levels_in(result, flat_count)
 
   var bytes = List<u8>()
   bytes.reserve_exact(flat_size(flat_count, @block_count) + spare)
-  for level in 0..=top_level(@block_count) {
+  proof unfold level_start(flat_count, @block_count, 0)
+  for level in 0..top_level(@block_count) + 1 {
+    invariant bytes.size == level_start(flat_count, @block_count, level)
+    invariant every low in 0..level { @has_level_in(low, bytes, flat_count) }
+
+    spec before = bytes
     proof more_blocks_more_nodes(flat_count, @block_count, level)
-    end = flat_width(flat_count, @block_count, level)
-    bytes.extend(@level_bytes(level).first_items(sum_size * end))
-    for index in @flat_width(level)..end { bytes.put_le64(@sum(Node { level, index })) }
+    @pack_level(level, flat_width(flat_count, @block_count, level), edit bytes)
+    proof packed_a_level(self, before, bytes, flat_count, level)
+  }
+
+  proof packed_all_levels(self, bytes, flat_count)
+  bytes
+}
+
+// Adds the first `end` sums of a level to `bytes`.
+inline fn Array.pack_level(self, level: Level, end: Size, edit bytes: List<u8>) {
+  proved require @is_valid(), end <= nodes_on(@block_count, level)
+  spec start = old bytes.size
+  claim bytes.size == start + 8 * end and bytes[..start] == old bytes
+  claim every index in 0..end { word_at(bytes, start + 8 * index) == @at(level, index) }
+
+  flat_end = min(@flat_width(level), end)
+  bytes.extend(@level_bytes(level)[..sum_size * flat_end])
+  prove every index in 0..flat_end { word_at(bytes, start + 8 * index) == @at(level, index) } by {
+    same_word(bytes, start, @level_bytes(level), 0, 8 * flat_end, 8 * index)
+  }
+
+  for index in flat_end..end {
+    invariant bytes.size == start + 8 * index and bytes[..start] == old bytes
+    invariant every done in 0..index { word_at(bytes, start + 8 * done) == @at(level, done) }
+
+    bytes.put_le64(@sum(Node { level, index }))
+  }
+}
+
+fn Array.pack_with_tiles(self, zero_sum: u64, spare: Size) -> List<u8>? {
+  proved require @is_valid(), @block_count >= 4096
+  claim if result is some(bytes) and (@tiles.is_empty() or @zero_sums[0] == zero_sum) {
+    is_packed(bytes, @block_count, true)
+      and @has_levels_in(bytes, saved_flat_count(bytes))
+      and @has_tiles_in(bytes, zero_sum)
+  }
+
+  zero_sums = zero_sums_above(zero_sum)
+  (flat_count, tiles_size) = try @plan_tiles(zero_sums)
+  var bytes = @pack_levels(flat_count, tiles_size + spare)
+  spec levels = bytes
+  counts = @pack_tiles(flat_count, zero_sums, edit bytes)
+  spec entries = bytes[levels.size..]
+  prove bytes == levels + entries
+  bytes.extend(counts)
+  bytes.extend(counts)
+  bytes.put_le64(u64(flat_count))
+  proof if @tiles.is_empty() or @zero_sums[0] == zero_sum {
+    valid_parts(self)
+    zero_sums_follow(zero_sums)
+    if not @tiles.is_empty() { zero_sums_follow(@zero_sums) }
+    packed_with_tiles(self, flat_count, zero_sums, levels, entries, counts, bytes)
   }
 
   bytes
 }
 
-fn Array.pack_with_tiles(self, block_size: Size, spare: Size) -> List<u8>? {
-  proved require @is_valid()
+// Returns how many blocks to save flat, and the size of all that follows their levels. It's none if
+// tiles aren't worth having.
+fn Array.plan_tiles(self, zero_sums: ZeroSums) -> (Size, Size)? {
+  proved require @is_valid(), @block_count >= 4096
+  claim if result is some((flat_count, _)) {
+    0 < flat_count < @block_count and flat_count % 4096 == 0
+  }
 
-  zero_sums = zero_sums_above(checksum.zeros_sum(block_size))
-  counts = List.filled_by(@block_count.ceil_div(tile_blocks), tile => {
-    var count = 0
-    @each_stored(tile * tile_blocks, (node, sum) => count += Int(sum != zero_sums[node.level]))
-    u16(count)
-  })
-
+  counts = List.filled_by(
+    @block_count.ceil_div(tile_blocks),
+    tile => @count_entries(tile * tile_blocks, zero_sums),
+  )
   flat_tiles = best_flat_tiles(counts)
-  flat_count = flat_tiles * tile_blocks
   tiled = counts[flat_tiles..]
+  if tiled.is_empty() { return none }
+
+  flat_count = flat_tiles * tile_blocks
   tiles_size = entry_size * tiled.sum(count => Int(count)) + index_size(tiled.size)
   size = flat_size(flat_count, @block_count) + tiles_size
-  if tiled.is_empty() or 2 * size > flat_size(@block_count, @block_count) { return none }
-
-  var bytes = @pack_levels(flat_count, tiles_size + spare)
-  for first_block in flat_count..@block_count by tile_blocks {
-    @each_stored(first_block, (node, sum) => {
-      if sum != zero_sums[node.level] {
-        bytes.put_le16(u16(position(node)))
-        bytes.put_le64(sum)
-      }
-    })
-  }
-
-  for _ in 0..2 { bytes.put_le16s(tiled, count => count) }
-  bytes.put_le64(u64(flat_count))
-  bytes
+  if 2 * size > flat_size(@block_count, @block_count) { return none }
+  (flat_count, tiles_size)
 }
 
-// Visits the sums that the array has for a tile, whether it's flat or not, in order of position.
-inline fn Array.each_stored(self, first_block: Size, visit: fn(Node, u64)) {
+// Returns how many entries `list_entries` would give, several times faster.
+inline fn Array.count_entries(self, first_block: Size, zero_sums: ZeroSums) -> u16 {
   proved require @is_valid(), first_block < @block_count, first_block % 4096 == 0
+  proved require @block_count >= 4096
 
   proof valid_parts(self)
+  var count = 0
   if first_block >= @flat_count {
     number = (first_block - @flat_count) / tile_blocks
     for index in 0..@tiles[number].count() {
       (node, sum) = @entry(number, index)
-      visit(node, sum)
+      count += Int(sum != zero_sums[node.level])
     }
-
-    return
-  }
-
-  for level in reverse 0..tile_level {
-    first = ancestor(first_block, level)
-    sums =
-      @level_bytes(level)[sum_size * first..].first_items(sum_size * ancestor(tile_blocks, level))
-    for index in 0..sums.size / sum_size {
-      visit(Node { level, index: first + index }, sums.load_le64(sum_size * index))
+  } else {
+    for level in 0..tile_level {
+      sums = @flat_part(first_block, level)
+      for index in 0..sums.size / sum_size {
+        count += Int(sums.load_le64(sum_size * index) != zero_sums[level])
+      }
     }
   }
+
+  u16(count)
+}
+
+// Returns the sums on one level of a tile that's flat.
+inline fn Array.flat_part(self, first_block: Size, level: Level) -> [u8] {
+  proved require @is_valid(), first_block < @flat_count, first_block % 4096 == 0, level < tile_level
+  proved require @block_count >= 4096
+  spec first = above(first_block, level)
+  claim result.size == 8 * min(above(4096, level), nodes_on(@block_count, level) - first)
+  claim every index in 0..result.size / 8 {
+    result.load_le64(8 * index) == @at(level, first + index)
+  }
+
+  proof valid_parts(self)
+  proof low_levels(@block_count)
+  proof path_of(first_block)
+  proof path_of(tile_blocks)
+  sums = @level_bytes(level)[sum_size * ancestor(first_block, level)..]
+  sums.first_items(sum_size * ancestor(tile_blocks, level))
+}
+
+// Adds the entries of each tile from `flat_count` on to `bytes`, and returns their counts.
+fn Array.pack_tiles(self, flat_count: Size, zero_sums: ZeroSums, edit bytes: List<u8>) -> List<u8> {
+  proved require @is_valid(), 0 < flat_count < @block_count, flat_count % 4096 == 0
+  spec start = old bytes.size
+  claim bytes.size >= start and bytes[..start] == old bytes
+  claim result.size == 2 * ((@block_count - flat_count + 4095) / 4096)
+  claim if @has_zero_sums(zero_sums) {
+    @are_tiles_listed(flat_count, zero_sums, bytes[start..], result)
+  }
+
+  var counts = List<u8>(), entries = List<u8>()
+  proof listed_no_tiles(self, flat_count, zero_sums)
+  for number in 0..(@block_count - flat_count).ceil_div(tile_blocks) {
+    invariant bytes.size >= start and bytes[..start] == old bytes and counts.size == 2 * number
+    invariant if @has_zero_sums(zero_sums) {
+      @are_tiles_listed(flat_count, zero_sums, bytes[start..], counts)
+    }
+
+    spec earlier = bytes[start..]
+    spec earlier_counts = counts
+    @list_entries(flat_count + number * tile_blocks, zero_sums, edit entries)
+    proof keys_spread(entries)
+    prove entries.is_empty() or key(entries, 0) <= tile_positions - entries.size / 10
+    bytes.extend(entries)
+    counts.put_le16(u16(entries.size / entry_size))
+    prove bytes[start..] == earlier + entries
+    proof if @has_zero_sums(zero_sums) {
+      listed_a_tile(self, flat_count, zero_sums, earlier, earlier_counts, entries, counts)
+    }
+  }
+
+  counts
+}
+
+// Replaces `entries` with those of a tile's sums that aren't those of zeros, whether or not the
+// array has the tile flat.
+fn Array.list_entries(self, first_block: Size, zero_sums: ZeroSums, edit entries: List<u8>) {
+  proved require @is_valid(), 0 < first_block < @block_count, first_block % 4096 == 0
+  claim ends_before(entries, tile_positions)
+  claim if @has_zero_sums(zero_sums) { @is_listed(first_block, zero_sums, entries, tile_positions) }
+
+  entries.clear()
+  proof no_entries(entries)
+  proof listed_no_entries(self, first_block, zero_sums, entries)
+  if first_block >= @flat_count {
+    @list_tiled_entries(first_block, zero_sums, edit entries)
+  } else {
+    @list_flat_entries(first_block, 2, zero_sums, edit entries)
+    @list_flat_entries(first_block, 1, zero_sums, edit entries)
+    @list_flat_entries(first_block, 0, zero_sums, edit entries)
+  }
+}
+
+inline fn Array.list_tiled_entries(
+  self,
+  first_block: Size,
+  zero_sums: ZeroSums,
+  edit entries: List<u8>,
+) {
+  proved require @is_valid(), @flat_count <= first_block < @block_count, first_block % 4096 == 0
+  proved require ends_before(entries, 0), @is_listed(first_block, zero_sums, entries, 0)
+  claim ends_before(entries, tile_positions)
+  claim if @has_zero_sums(zero_sums) { @is_listed(first_block, zero_sums, entries, tile_positions) }
+
+  proof valid_parts(self)
+  number = (first_block - @flat_count) / tile_blocks
+  spec tile = @tile(number)
+  proof tile_is_inside(self, number)
+  proof keys_rise(tile)
+  proof if @has_zero_sums(zero_sums) { listed_a_gap(self, first_block, zero_sums, entries, 0) }
+  for index in 0..@tiles[number].count() {
+    spec next = if index < @tiles[number].count() { key(tile, index) } else { tile_positions }
+
+    invariant ends_before(entries, next)
+    invariant if @has_zero_sums(zero_sums) { @is_listed(first_block, zero_sums, entries, next) }
+
+    (node, sum) = @entry(number, index)
+    proof node_in_tile(self, node.level, node.index)
+    spec before = entries
+    if sum != zero_sums[node.level] { add_entry(edit entries, position(node), sum) }
+    proof if @has_zero_sums(zero_sums) {
+      listed_a_node(self, first_block, zero_sums, before, entries, node.level, node.index)
+      listed_a_gap(self, first_block, zero_sums, entries, index + 1)
+    }
+  }
+}
+
+fn Array.list_flat_entries(
+  self,
+  first_block: Size,
+  level: Level,
+  zero_sums: ZeroSums,
+  edit entries: List<u8>,
+) {
+  spec from = place_of(level, 0)
+  spec to = from + if level == 0 { 4096 } else if level == 1 { 256 } else { 16 }
+  proved require @is_valid(),
+    0 < first_block < @flat_count,
+    first_block % 4096 == 0,
+    level < tile_level
+  proved require ends_before(entries, from), @is_listed(first_block, zero_sums, entries, from)
+  claim ends_before(entries, to) and @is_listed(first_block, zero_sums, entries, to)
+
+  proof valid_parts(self)
+  proof low_levels(@block_count)
+  proof path_of(first_block)
+  proof path_of(tile_blocks)
+  first = ancestor(first_block, level)
+  sums = @flat_part(first_block, level)
+  for index in 0..sums.size / sum_size {
+    invariant ends_before(entries, from + index)
+      and @is_listed(first_block, zero_sums, entries, from + index)
+
+    spec before = entries
+    sum = sums.load_le64(sum_size * index)
+    prove place_of(level, first + index) == from + index
+      and tile_above(level, first + index) == first_block / 4096
+    if sum != zero_sums[level] { add_entry(edit entries, first_positions[level] + index, sum) }
+    proof listed_a_node(self, first_block, zero_sums, before, entries, level, first + index)
+  }
+
+  proof listed_past_end(self, first_block, zero_sums, entries, from + sums.size / 8, to)
 }
 
 // Returns how many tiles to save flat, for the smallest size. The first always is.
