@@ -4,6 +4,9 @@
 
 pub module
 
+// A release has to prove every index and sum, whatever a saved tree or a file holds.
+must only panic explicitly
+
 import io
 import ./core/checksum
 import ./core/sums { Sums }
@@ -124,7 +127,11 @@ pub fn Tree.root(self) -> u64 fails NeedsRefresh {
   @fresh_root()
 }
 
-fn Tree.fresh_root(self) -> u64 { checksum.root_sum(@sums.top_sum(), @size, @block_size) }
+fn Tree.fresh_root(self) -> u64 {
+  proved require not @needs_refresh()
+
+  checksum.root_sum(@sums.top_sum(), @size, @block_size)
+}
 
 inline fn Tree.require_room_for(self, count: Size) {
   claim @size + count <= max_file_size

@@ -167,7 +167,8 @@ inline fn Array.set_flat_sums(
 
   proof valid_parts(self)
   proof level_has_room(self, level)
-  edit sums = @bytes[@offset(level, first)..@offset(level, end)]
+  (from, to) = @slot_range(level, first, end)
+  edit sums = @bytes[from..to]
   for index in first..end {
     invariant every done in first..index { sums.load_le64(8 * (done - first)) == sum_of(done) }
 
@@ -175,6 +176,20 @@ inline fn Array.set_flat_sums(
   }
 
   proof wrote_flat_sums(old self, self, level, first, end)
+}
+
+// Returns where some of a level's slots are in `bytes`. Claims can't prove a guard in code that
+// takes a closure, so `set_flat_sums` has its range tested here.
+fn Array.slot_range(self, level: Level, first: Size, end: Size) -> (Int, Int) {
+  proved require @are_levels_laid_out(),
+    first <= end,
+    8 * end <= @starts[level + 1] - @starts[level]
+  claim 0 <= result.0 <= result.1 <= @bytes.size and result.1 == result.0 + 8 * (end - first)
+
+  proof level_has_room(self, level)
+  (from, to) = (@offset(level, first), @offset(level, end))
+  if not 0 <= from <= to <= @bytes.size { never }
+  (from, to)
 }
 
 // Nothing has changed but the slots from `first` to `end` on one level.

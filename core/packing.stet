@@ -5,6 +5,8 @@ part of sums
 
 const count_size = 2
 
+type EntryCount = u16 where it <= tile_positions
+
 fn flat_size(flat_count: Size, block_count: Size) -> Int {
   claim result == level_start(flat_count, block_count, 15) and 0 <= result <= 15 << 59
 
@@ -12,7 +14,7 @@ fn flat_size(flat_count: Size, block_count: Size) -> Int {
 }
 
 // The size of the tiles' counts, which are saved twice, and of the number of flat blocks.
-fn index_size(tile_count: Size) -> Size { 2 * count_size * tile_count + 8 }
+fn index_size(tile_count: Size) -> Int { 2 * count_size * tile_count + 8 }
 
 // Returns the array without its room to grow, and whether it has tiles. It has them if that at
 // least halves its size. The list can take `spare` more bytes without moving.
@@ -26,16 +28,16 @@ pub fn Sums.pack(self, block_size: Size, spare: Size) -> (List<u8>, Bool) {
     return (bytes, true)
   }
 
-  (@array.pack_levels(@block_count(), spare), false)
+  (@array.pack_levels(@block_count(), flat_size(@block_count(), @block_count()) + spare), false)
 }
 
-fn Array.pack_levels(self, flat_count: Size, spare: Size) -> List<u8> {
-  proved require @is_valid(), flat_count <= @block_count
+fn Array.pack_levels(self, flat_count: Size, capacity: Int) -> List<u8> {
+  proved require @is_valid(), flat_count <= @block_count, capacity >= 0
   claim result.size == level_start(flat_count, @block_count, 15)
     and @has_levels_in(result, flat_count)
 
   var bytes = List<u8>()
-  bytes.reserve_exact(flat_size(flat_count, @block_count) + spare)
+  bytes.reserve_exact(capacity)
   proof unfold level_start(flat_count, @block_count, 0)
   for level in 0..top_level(@block_count) + 1 {
     invariant bytes.size == level_start(flat_count, @block_count, level)
@@ -81,8 +83,8 @@ fn Array.pack_with_tiles(self, zero_sum: u64, spare: Size) -> List<u8>? {
   }
 
   zero_sums = zero_sums_above(zero_sum)
-  (flat_count, tiles_size) = try @plan_tiles(zero_sums)
-  var bytes = @pack_levels(flat_count, tiles_size + spare)
+  (flat_count, size) = try @plan_tiles(zero_sums)
+  var bytes = @pack_levels(flat_count, size + spare)
   spec levels = bytes
   counts = @pack_tiles(flat_count, zero_sums, edit bytes)
   spec entries = bytes[levels.size..]
@@ -100,12 +102,12 @@ fn Array.pack_with_tiles(self, zero_sum: u64, spare: Size) -> List<u8>? {
   bytes
 }
 
-// Returns how many blocks to save flat, and the size of all that follows their levels. It's none if
-// tiles aren't worth having.
-fn Array.plan_tiles(self, zero_sums: ZeroSums) -> (Size, Size)? {
+// Returns how many blocks to save flat, and the size that's then saved. It's none if tiles aren't
+// worth having.
+fn Array.plan_tiles(self, zero_sums: ZeroSums) -> (Size, Int)? {
   proved require @is_valid(), @block_count >= 4096
-  claim if result is some((flat_count, _)) {
-    0 < flat_count < @block_count and flat_count % 4096 == 0
+  claim if result is some((flat_count, size)) {
+    0 < flat_count < @block_count and flat_count % 4096 == 0 and 0 <= size <= 1 << 62
   }
 
   counts = List.filled_by(
@@ -117,14 +119,15 @@ fn Array.plan_tiles(self, zero_sums: ZeroSums) -> (Size, Size)? {
   if tiled.is_empty() { return none }
 
   flat_count = flat_tiles * tile_blocks
+  proof sum_bounds(tiled, count => Int(count), 0, tile_positions)
   tiles_size = entry_size * tiled.sum(count => Int(count)) + index_size(tiled.size)
-  size = flat_size(flat_count, @block_count) + tiles_size
-  if 2 * size > flat_size(@block_count, @block_count) { return none }
-  (flat_count, tiles_size)
+  levels_size = flat_size(flat_count, @block_count)
+  if tiles_size > flat_size(@block_count, @block_count) / 2 - levels_size { return none }
+  (flat_count, levels_size + tiles_size)
 }
 
 // Returns how many entries `list_entries` would give, several times faster.
-inline fn Array.count_entries(self, first_block: Size, zero_sums: ZeroSums) -> u16 {
+inline fn Array.count_entries(self, first_block: Size, zero_sums: ZeroSums) -> EntryCount {
   proved require @is_valid(), first_block < @block_count, first_block % 4096 == 0
   proved require @block_count >= 4096
 
@@ -291,11 +294,14 @@ fn Array.list_flat_entries(
 }
 
 // Returns how many tiles to save flat, for the smallest size. The first always is.
-fn best_flat_tiles(counts: [u16]) -> Size {
+fn best_flat_tiles(counts: [EntryCount]) -> Size {
+  proved require counts.size <= 1 << 44
   claim min(1, counts.size) <= result <= counts.size
 
   var best = counts.size, best_saving = 0, saving = 0
   for tile in reverse 1..counts.size {
+    invariant -65_536 * (counts.size - tile) <= saving <= 65_536 * (counts.size - tile)
+
     saving += sum_size * tile_positions - entry_size * Int(counts[tile]) - 2 * count_size
     if saving > best_saving { (best, best_saving) = (tile, saving) }
   }
