@@ -62,17 +62,31 @@ pub fn Tree.read_into<S: Source>(self, file: S, at: Int, size: Int, edit into: L
   if size > 0 {
     (first, end) = @blocks_of(at, at + size)
     @read_checked(file, first, end, edit buffer)
-    spec blocks = buffer
-    skipped = at - @offset_of(first)
-    if skipped > 0 { buffer.copy_items(skipped, 0, size) }
-    prove buffer[..size] == blocks[skipped..skipped + size]
-    prove if @is_lawful() { @vouches_for(buffer[..size], at) } by {
-      cut_from_blocks(self, blocks, buffer[..size], at)
-    }
+    @keep_range(at, size, edit buffer)
+  } else {
+    buffer.clear()
   }
 
-  buffer.truncate(size)
   into = buffer
+}
+
+// Cuts the whole blocks that were read for a range down to the range.
+fn Tree.keep_range(self, at: Size, size: Size, edit buffer: List<u8>) {
+  spec first = @block_at(at)
+  spec end = @block_at(at + size - 1) + 1
+  spec from = at - @block_start(first)
+  proved require size > 0, @has_range(at, size), @has_read(none, first, end, buffer)
+  claim buffer.size == size and buffer == part(old buffer, from, from + size) and from >= 0
+  claim if @is_lawful() { @vouches_for(buffer, at) }
+
+  proof block_holds(at, @block_size)
+  proof block_holds(at + size - 1, @block_size)
+  proof starts_keep_order(end - 1, end, @block_size)
+  skipped = at % @block_size
+  if skipped > 0 { buffer.copy_items(skipped, 0, size) }
+  buffer.truncate(size)
+  prove buffer == (old buffer)[skipped..skipped + size]
+  proof if @is_lawful() { cut_from_blocks(self, old buffer, buffer, at) }
 }
 
 // Checks a range as `read` does, but a piece at a time, and keeps none of it.
@@ -147,40 +161,72 @@ fn Tree.read_blocks<S: Source>(self, file: S, first: Size, end: Size, edit buffe
 
   claim if file.known_bytes() is not none { succeeds or fails Damage }
 
+  @fit_to_blocks(first, end, edit buffer)
+  count = file.read_at(@offset_in_file(first), edit buffer)
+  proof if file.known_bytes() is some(bytes) {
+    blocks_were_read(self, bytes, buffer, count, first, end)
+  }
+
+  if @first_mismatch(first, end, buffer, count) is some(block) { fail Damage.block(block) }
+}
+
+fn Tree.fit_to_blocks(self, first: Size, end: Size, edit buffer: List<u8>) {
+  proved require first < end <= @block_count()
+  claim buffer.size == @size_of_blocks(first, end)
+
   proof starts_keep_order(first, end, @block_size)
-  start = @offset_of(first)
-  size = min(@offset_of(end), @size) - start
+  size = min(@offset_of(end), @size) - @offset_of(first)
   buffer.truncate(size)
   buffer.grow_to(size, 0)
-  count = file.read_at(start, edit buffer)
-  @sums.prefetch_entries(first)
+}
 
+spec fn Tree.size_of_blocks(self, first: Int, end: Int) -> Int {
+  min(@block_start(end), @size) - @block_start(first)
+}
+
+// `buffer` is for the blocks first..end, and a read has given its first `count` bytes. This returns
+// the first of them that's incomplete, or doesn't match its sum.
+fn Tree.first_mismatch(self, first: Size, end: Size, buffer: [u8], count: Size) -> Size? {
+  proved require first < end <= @block_count(), buffer.size == @size_of_blocks(first, end)
+  claim if result is some(block) { first <= block < end } else { buffer.size <= count }
+  claim if @is_lawful() {
+    (every block in first..(result else end) { @was_read_right(buffer, count, first, block) })
+      and if result is some(block) {
+        not @was_read_right(buffer, count, first, block)
+      } else {
+        true
+      }
+  }
+
+  @sums.prefetch_entries(first)
+  start = @offset_of(first)
   for block in first..end {
-    invariant block == first or min(@block_start(block), @size) <= start + count
-    invariant not @is_lawful() or @blocks_match(buffer, start, first, block)
-    invariant @file_matches(file.known_bytes(), first, block)
+    invariant block == first or @size_of_blocks(first, block) <= count
+    invariant not @is_lawful()
+      or every done in first..block { @was_read_right(buffer, count, first, done) }
 
     proof starts_keep_order(first, block, @block_size)
     proof starts_keep_order(block, block + 1, @block_size)
     proof starts_keep_order(block, end, @block_size)
     from = @offset_of(block) - start
-    to = min(from + @block_size, size)
+    to = min(from + @block_size, buffer.size)
     prove to == @block_end(block) - start
     proof unfold @block_matches(buffer, start, block)
-    proof if file.known_bytes() is some(bytes) {
-      block_was_read(self, bytes, buffer, start, count, block)
-    }
-
-    if to > count or @sum_of(block, buffer[from..to]) != @sums.block_sum(block) {
-      fail Damage.block(block)
-    }
+    if to > count or @sum_of(block, buffer[from..to]) != @sums.block_sum(block) { return block }
   }
+
+  none
+}
+
+spec fn Tree.was_read_right(self, buffer: [u8], count: Int, first: Int, block: Int) -> Bool {
+  @block_end(block) <= @block_start(first) + count
+    and @block_matches(buffer, @block_start(first), block)
 }
 
 // `buffer` has the file's blocks first..end, and they match their sums.
 spec fn Tree.has_read(self, file: [u8]?, first: Int, end: Int, buffer: [u8]) -> Bool {
   start = @block_start(first)
-  buffer.size == min(@block_start(end), @size) - start
+  buffer.size == @size_of_blocks(first, end)
     and (not @is_lawful() or @blocks_match(buffer, start, first, end))
     and @file_matches(file, first, end)
     and if file is some(bytes) { buffer == part(bytes, start, start + buffer.size) } else { true }

@@ -4,7 +4,10 @@
 
 pub module
 
-// A release has to prove every index and sum, whatever a saved tree or a file holds.
+// A release has to prove every index and sum, whatever a saved tree or a file holds. A user's
+// release proves those of the generic functions again, and without the claims. So those functions
+// use the file, and leave the indexes to helpers that are neither generic nor inline
+// (slow/user.sh).
 must only panic explicitly
 
 import io
@@ -140,7 +143,7 @@ inline fn Tree.require_room_for(self, count: Size) {
 }
 
 // Returns where a block starts, which for one after the last may be past the end of the file.
-inline fn Tree.offset_of(self, block: Size) -> Int {
+fn Tree.offset_of(self, block: Size) -> Int {
   proved require block <= @block_count()
   claim result == @block_start(block) and 0 <= result < @size + @block_size
   claim (result < @size) == (block < @block_count())
@@ -151,9 +154,17 @@ inline fn Tree.offset_of(self, block: Size) -> Int {
   block * @block_size
 }
 
+// The same, for a block that the file has.
+fn Tree.offset_in_file(self, block: Size) -> Size {
+  proved require block < @block_count()
+  claim result == @block_start(block)
+
+  @offset_of(block)
+}
+
 // Returns the range of blocks that holds the bytes start..end.
 fn Tree.blocks_of(self, start: Size, end: Size) -> (Size, Size) {
-  require start < end
+  proved require start < end
   claim result.0 == @block_at(start) and result.1 == @block_at(end - 1) + 1 and result.0 < result.1
   claim @block_start(result.0) <= start < @block_start(result.0) + @block_size
   claim @block_start(result.1) - @block_size < end <= @block_start(result.1)

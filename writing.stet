@@ -53,31 +53,54 @@ pub fn Tree.write<S: Storage>(edit self, edit file: S, at: Int, data: [u8])
 
   var head = List<u8>(), tail = List<u8>()
   @read_edges(file, at, data_end, edit head, edit tail)
-  head_start = @offset_of(first)
-  tail_start = (end - 1) * @block_size
-  proof whole_blocks(end - 1, @block_size)
   file.write_at(at, data) catch failure {
     // A torn edge block would fail its check when the write is repeated, and the bytes beside the
     // range would be lost with it. If this fails too, the first failure is the one to report.
     if not head.is_empty() {
-      file.write_at(head_start, head) catch _ {}
+      file.write_at(@offset_in_file(first), head) catch _ {}
     }
 
     if not tail.is_empty() {
-      file.write_at(tail_start, tail) catch _ {}
+      file.write_at(@offset_in_file(end - 1), tail) catch _ {}
     }
 
     fail failure
   }
 
-  last = if first == end - 1 { head[..] } else { tail[..] }
-  after = last[min(data_end - tail_start, last.size)..]
-  sum_before = checksum.block_sum(head[..at - head_start])
+  @record_write(at, data, head, tail, proof_only(was))
+}
+
+// `head` and `tail` are what `read_edges` found in the file.
+fn Tree.record_write(
+  edit self,
+  at: Size,
+  data: [u8],
+  head: [u8],
+  tail: [u8],
+  file: ProofOnly<List<u8>?>,
+) {
+  spec data_end = at + data.size
+  proved require at < min(data_end, @size), data_end <= max_file_size
+  proved require @has_read_edges(file, at, data_end, head, tail)
+  proved require @sums.is_sound_over(@block_at(at), @block_at(data_end - 1) + 1)
+  claim @size == max(old @size, data_end)
+    and @has_damage_of(old self)
+    and @has_marked(at, data.size)
+  claim every contents: Contents {
+    if (old self).can_tell(file, contents.bytes) { @describes(written(contents.bytes, at, data)) }
+  }
+
+  (first, end) = @blocks_of(at, at + data.size)
+  proof whole_blocks(end - 1, @block_size)
+  proof starts_keep_order(end - 1, end, @block_size)
+  last = if first == end - 1 { head } else { tail }
+  after = last[min(at + data.size - (end - 1) * @block_size, last.size)..]
+  sum_before = checksum.block_sum(head[..at - @offset_of(first)])
   @record(at, data, sum_before, after)
   prove every contents: Contents {
-    if (old self).can_tell(was, contents.bytes) { @describes(written(contents.bytes, at, data)) }
+    if (old self).can_tell(file, contents.bytes) { @describes(written(contents.bytes, at, data)) }
   } by {
-    kept_edges(old self, was, contents.bytes, at, data_end, head, tail)
+    kept_edges(old self, file, contents.bytes, at, data_end, head, tail)
     recorded_write(old self, self, contents.bytes, at, data, sum_before, after)
   }
 }
@@ -109,13 +132,12 @@ inline fn Tree.read_edges<S: Source>(
   proof starts_keep_order(first, first + 1, @block_size)
   proof starts_keep_order(end - 1, end, @block_size)
   proof block_is_in_file(@size, @block_size, end - 1)
-  proof whole_blocks(end, @block_size)
   keeps_head = at > @offset_of(first)
-  keeps_tail = data_end < min(end * @block_size, @size)
+  keeps_tail = data_end < @size and data_end < @offset_of(end)
   if keeps_head and keeps_tail and end - first == 2 {
     // A read costs more than a copy, so neighbors are read together.
     @read_blocks(file, first, end, edit head)
-    tail = head.split_off(@block_size)
+    tail = @split_after_block(edit head)
     return
   }
 
@@ -124,6 +146,12 @@ inline fn Tree.read_edges<S: Source>(
   }
 
   if keeps_tail and first < end - 1 { @read_blocks(file, end - 1, end, edit tail) }
+}
+
+fn Tree.split_after_block(self, edit bytes: List<u8>) -> List<u8> {
+  proved require bytes.size >= @block_size
+
+  bytes.split_off(@block_size)
 }
 
 spec fn Tree.has_read_edges(
@@ -169,22 +197,37 @@ pub fn Tree.append<S: Storage>(edit self, edit file: S, data: [u8]) fails Damage
   proof appended_nothing(self)
   if data.is_empty() { return }
 
-  // Most small appends fit in the last block, and find its path marked by the one before.
-  proof last_block(self, data.size)
   @require_room_for(data.size)
-  last = @block_count() - 1
-  if @size + data.size <= @offset_of(@block_count()) and @sums.is_path_stale(last, last + 1) {
+  if @fits_in_marked_block(data.size) {
     file.write_at(@size, data)
-    proof count_after_write(@size, @block_size, @size, @size + data.size)
-    @sums.set_stale_block(last, checksum.extend_sum(@sums.block_sum(last), data))
-    @size += data.size
-    proof filled_last_block(old self, self, data)
-    return
+    return @record_in_marked_block(data)
   }
 
   @check_last_path(@block_count())
   file.write_at(@size, data)
   @record_append(data)
+}
+
+// Most small appends fit in the last block, and find its path marked by the one before.
+fn Tree.fits_in_marked_block(self, count: Size) -> Bool {
+  proved require count > 0
+
+  end = @block_count()
+  @size + count <= @offset_of(end) and @sums.is_path_stale(end - 1, end)
+}
+
+fn Tree.record_in_marked_block(edit self, data: [u8]) {
+  proved require data.size > 0, @size + data.size <= max_file_size, @fits_in_marked_block(data.size)
+  claim @has_appended(old self, data)
+    and @has_damage_of(old self)
+    and @has_marked(old @size, data.size)
+
+  proof last_block(self, data.size)
+  proof count_after_write(@size, @block_size, @size, @size + data.size)
+  last = @block_count() - 1
+  @sums.set_stale_block(last, checksum.extend_sum(@sums.block_sum(last), data))
+  @size += data.size
+  proof filled_last_block(old self, self, data)
 }
 
 // Cuts the file to `size` bytes. If that splits a block, the block has to pass its check.
@@ -219,9 +262,29 @@ pub fn Tree.truncate<S: Storage>(edit self, edit file: S, size: Int)
   if splits_block { @read_blocks(file, kept_blocks - 1, kept_blocks, edit last) }
 
   file.resize(size)
+  @record_cut(size, last, proof_only(was))
+}
+
+// If the cut splits a block, `last` has that block as it was read from the file.
+fn Tree.record_cut(edit self, size: Size, last: [u8], file: ProofOnly<List<u8>?>) {
+  spec kept = size.ceil_div(old @block_size)
+  proved require size <= @size, kept == 0 or @sums.is_sound_over(kept - 1, kept)
+  proved require if size < @size and size % @block_size != 0 {
+    @has_read_block(file, kept - 1, last)
+  } else {
+    last.is_empty()
+  }
+
+  claim @size == size and @has_damage_of(old self) and (size == old @size or @needs_refresh())
+  claim every contents: Contents {
+    if (old self).can_tell(file, contents.bytes) { @describes(part(contents.bytes, 0, size)) }
+  }
+
+  proof cut_at(self, size)
+  kept_blocks = size.ceil_div(@block_size)
   @size = size
   @sums.truncate(kept_blocks)
-  if splits_block {
+  if not last.is_empty() {
     spec cut = @sums
     sum = checksum.block_sum(last[..size % @block_size])
     proof sums.keeps_soundness(old @sums, cut, kept_blocks - 1, kept_blocks)
@@ -230,10 +293,10 @@ pub fn Tree.truncate<S: Storage>(edit self, edit file: S, size: Int)
   }
 
   prove every contents: Contents {
-    if (old self).can_tell(was, contents.bytes) { @describes(part(contents.bytes, 0, size)) }
+    if (old self).can_tell(file, contents.bytes) { @describes(part(contents.bytes, 0, size)) }
   } by {
-    if splits_block {
-      read_a_true_block(old self, was, contents.bytes, kept_blocks - 1, last)
+    if not last.is_empty() {
+      read_a_true_block(old self, file, contents.bytes, kept_blocks - 1, last)
     }
 
     recorded_cut(old self, self, contents.bytes)

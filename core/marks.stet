@@ -1,8 +1,6 @@
 // The set of a level's nodes that wait for a refresh. It's a bit set that has only the pages that
 // are in use, so a few marks are cheap to hold and to list, however wide the level is.
 
-must only panic explicitly
-
 const page_words = 16
 const page_bits = 64 * page_words
 

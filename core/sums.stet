@@ -208,8 +208,8 @@ pub inline fn Sums.is_path_stale(self, first: Size, end: Size) -> Bool {
 }
 
 // Starts to load the lower part of a block's path into the cache. The rest is usually there.
-pub inline fn Sums.prefetch_path(self, block: Size) {
-  require block < @block_count()
+pub fn Sums.prefetch_path(self, block: Size) {
+  proved require block < @block_count()
 
   if block < @array.flat_count {
     for level in 0..tile_level { @array.prefetch_group(level, ancestor(block, level)) }

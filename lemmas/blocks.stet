@@ -37,20 +37,23 @@ proof fn block_is_in_file(size: Int, block_size: Int, block: Int) {
 }
 
 // A block that was read into a buffer matches its sum there just if it does in the file.
-proof fn block_was_read(tree: Tree, file: [u8], buffer: [u8], offset: Int, count: Int, block: Int) {
-  require 0 <= offset <= tree.block_start(block), tree.block_end(block) <= offset + buffer.size
-  require tree.block_start(block) < tree.size
+proof fn blocks_were_read(tree: Tree, file: [u8], buffer: [u8], count: Int, first: Int, end: Int) {
+  spec offset = tree.block_start(first)
+
+  require 0 <= first < end <= tree.block_count(), buffer.size == tree.size_of_blocks(first, end)
   require 0 <= count <= buffer.size, buffer[..count] == part(file, offset, offset + buffer.size)
-  claim tree.block_matches(file, 0, block)
-    == (tree.block_end(block) <= offset + count and tree.block_matches(buffer, offset, block))
 
-  (start, end) = (tree.block_start(block), tree.block_end(block))
-  if end <= offset + count {
-    prove buffer[start - offset..end - offset] == file[start..end]
+  claim every block in first..end {
+    tree.block_matches(file, 0, block) == tree.was_read_right(buffer, count, first, block)
+  } by {
+    (from, to) = (tree.block_start(block), tree.block_end(block))
+    starts_keep_order(first, block, tree.block_size)
+    starts_keep_order(block, end, tree.block_size)
+    block_is_in_file(tree.size, tree.block_size, block)
+    if to <= offset + count { prove buffer[from - offset..to - offset] == file[from..to] }
+    unfold tree.block_matches(file, 0, block)
+    unfold tree.block_matches(buffer, offset, block)
   }
-
-  unfold tree.block_matches(file, 0, block)
-  unfold tree.block_matches(buffer, offset, block)
 }
 
 proof fn cut_from_blocks(tree: Tree, blocks: List<u8>, data: [u8], at: Int) {

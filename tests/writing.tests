@@ -167,9 +167,9 @@ test "a write can reach the largest size, and is refused if it would pass it" {
   var tree = Tree.from_bytes(concat([words.flat_map(word => word.le_bytes().list()), "sumtree1"]))
   var file = Bottomless {}
   at = size - each(0, 1)
-  expect tree.write(edit file, at, "abc") fails OutOfRange { at, size: 3, file_size: size }
+  expect tree.write(edit file, at, noise(3)) fails OutOfRange { at, size: 3, file_size: size }
   expect file.writes == 0
 
-  tree.write(edit file, size, "a")
+  tree.write(edit file, size, noise(1))
   expect tree.size == 1 << 56
 }
