@@ -1,7 +1,7 @@
 // The set of a level's nodes that wait for a refresh. It's a bit set that has only the pages that
 // are in use, so a few marks are cheap to hold and to list, however wide the level is.
 
-const page_words = 16
+pub const page_words = 16
 const page_bits = 64 * page_words
 
 pub type Index = Int where 0 <= it < 1 << 56
@@ -34,15 +34,6 @@ pub spec fn Marks.holds(self, index: Int) -> Bool {
   slot > 0 and has_bit(@pages[slot - 1].words[index % page_bits / 64], index % 64)
 }
 
-// This gets smaller with each `pop`, so a loop of them ends.
-pub spec fn Marks.weight(self) -> Int {
-  opaque
-
-  claim result >= 0
-
-  @pages.sum(page => page.words.sum())
-}
-
 pub fn Marks.new() -> Marks {
   claim result.is_empty()
 
@@ -50,6 +41,8 @@ pub fn Marks.new() -> Marks {
 }
 
 pub fn Marks.is_empty(self) -> Bool { @pages.is_empty() }
+
+pub fn Marks.page_count(self) -> Size { @pages.size }
 
 pub inline fn Marks.has(self, index: Size) -> Bool {
   claim result == @holds(index)
@@ -77,32 +70,21 @@ fn Marks.add_page(edit self, number: PageNumber) {
   @slots[number] = @pages.size
 }
 
-// Removes one of the marks, and returns it.
-pub inline fn Marks.pop(edit self) -> Index? {
-  claim terminates
-  claim if result is some(index) {
-    (old self).holds(index) and not @holds(index) and @weight() < (old self).weight()
-  } else {
-    @is_empty()
-  }
-
-  claim every other: Int { result == other or @holds(other) == (old self).holds(other) }
-
-  while not @pages.is_empty() {
-    invariant every index: Int { @holds(index) == (old self).holds(index) }
-    invariant @weight() == (old self).weight()
-    decreases @pages.size
-
-    last = @pages.size - 1
-    if @pages[last].words.find_where(word => word != 0) is some(place) {
-      word = @pages[last].words[place]
-      @pages[last].words[place] = word & (word - 1)
-      return @pages[last].number * page_bits + 64 * place + word.trailing_zeros()
+// Removes a page of marks. It returns the page's first index, and a bit for each from there on.
+pub fn Marks.pop_page(edit self) -> (Index, [u64; page_words]) {
+  require not @is_empty()
+  claim @page_count() == (old self).page_count() - 1
+  claim result.0 % page_bits == 0
+  claim every index: Int {
+    if result.0 <= index < result.0 + page_bits {
+      not @holds(index)
+        and (old self).holds(index) == has_bit(result.1[index % page_bits / 64], index % 64)
+    } else {
+      @holds(index) == (old self).holds(index)
     }
-
-    @slots[@pages[last].number] = 0
-    @pages.truncate(last)
   }
 
-  none
+  page = @pages.pop() else never
+  @slots[page.number] = 0
+  (page.number * page_bits, page.words)
 }

@@ -10,7 +10,13 @@ test "marks behave as a set, before and after they're drained" (rounds: List<Lis
     }
 
     var drained = List<u16>()
-    while marks.pop() is some(index) { drained.push(u16(index)) }
+    while not marks.is_empty() {
+      (first, words) = marks.pop_page()
+      for bit in 0..page_bits {
+        if ((words[bit / 64] >> (bit % 64)) & 1) == 1 { drained.push(u16(first + bit)) }
+      }
+    }
+
     expect drained.sorted() == Set.of(indexes).keys().sorted()
     expect marks.is_empty() and not indexes.any(index => marks.has(index))
   }

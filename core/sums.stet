@@ -481,40 +481,101 @@ spec fn Array.is_refreshed_below(self, before: Array, stale: Stale, end: Int) ->
   }
 }
 
-inline fn Array.refresh_level(edit self, level: Level, edit marks: Marks) {
+inline fn Array.refresh_level(edit self, level: Level, edit pending: Marks) {
   proved require @is_valid(), level > 0
-  claim @is_valid() and @has_shape_of(old self) and marks.is_empty()
-  claim @differs_only_at(old self, level, 0, max_blocks)
+  claim @differs_only_on(old self, level) and pending.is_empty()
   claim every index in 0..nodes_on(@block_count, level) {
-    @at(level, index)
-      == if (old marks).holds(index) {
-        (old self).due(level, index)
-      } else {
-        (old self).at(level, index)
-      }
+    @is_refreshed_if((old pending).holds(index), old self, level, index)
+  }
+
+  while not pending.is_empty() {
+    invariant @differs_only_on(old self, level)
+    invariant every index in 0..nodes_on(@block_count, level) {
+      ((old pending).holds(index) or not pending.holds(index))
+        and @is_refreshed_if(
+          (old pending).holds(index) and not pending.holds(index),
+          old self,
+          level,
+          index,
+        )
+    }
+
+    decreases pending.page_count()
+
+    (first, words) = pending.pop_page()
+    proof same_level_below(old self, self, level)
+    @refresh_page(level, first, words)
+  }
+}
+
+// Recomputes the nodes from `first` on whose bits are set, apart from any that were cut off.
+inline fn Array.refresh_page(
+  edit self,
+  level: Level,
+  first: marks.Index,
+  words: [u64; marks.page_words],
+) {
+  proved require @is_valid(), level > 0, first % 1024 == 0
+  claim @differs_only_on(old self, level)
+  claim every index in 0..nodes_on(@block_count, level) {
+    is_marked = first <= index < first + 1024 and has_bit(words[index % 1024 / 64], index % 64)
+    @is_refreshed_if(is_marked, old self, level, index)
+  }
+
+  for place in 0..marks.page_words {
+    invariant @differs_only_on(old self, level)
+    invariant every index in 0..nodes_on(@block_count, level) {
+      is_done =
+        first <= index < first + 64 * place and has_bit(words[index % 1024 / 64], index % 64)
+      @is_refreshed_if(is_done, old self, level, index)
+    }
+
+    proof same_level_below(old self, self, level)
+    if words[place] != 0 { @refresh_word(level, first + 64 * place, words[place]) }
+  }
+}
+
+fn Array.refresh_word(edit self, level: Level, first: marks.Index, word: u64) {
+  proved require @is_valid(), level > 0, first % 64 == 0
+  claim @differs_only_on(old self, level)
+  claim every index in 0..nodes_on(@block_count, level) {
+    @is_refreshed_if(
+      first <= index < first + 64 and has_bit(word, index % 64),
+      old self,
+      level,
+      index,
+    )
   }
 
   end = width(@block_count, level)
-  while marks.pop() is some(index) {
-    invariant @is_valid()
-      and @has_shape_of(old self)
-      and @differs_only_at(old self, level, 0, max_blocks)
-    invariant every each in 0..end {
-      ((old marks).holds(each) or not marks.holds(each))
-        and @at(level, each)
-          == if (old marks).holds(each) and not marks.holds(each) {
-            (old self).due(level, each)
-          } else {
-            (old self).at(level, each)
-          }
+  var left = word
+  while left != 0 {
+    invariant @differs_only_on(old self, level)
+    invariant every bit in 0..64 { has_bit(word, bit) or not has_bit(left, bit) }
+    invariant every index in 0..end {
+      is_done =
+        first <= index < first + 64 and has_bit(word, index % 64) and not has_bit(left, index % 64)
+      @is_refreshed_if(is_done, old self, level, index)
     }
 
-    decreases marks.weight()
+    decreases left
 
-    node = Node { level, index }
+    proof lowest_of_64(left)
+    index = first + left.trailing_zeros()
+    left &= left - 1
     if index < end {
       proof same_children(old self, self, level, index)
+      node = Node { level, index }
       @set_sum(node, @sum_of_children(node))
     }
   }
+}
+
+spec fn Array.differs_only_on(self, before: Array, level: Int) -> Bool {
+  @is_valid() and @has_shape_of(before) and @differs_only_at(before, level, 0, max_blocks)
+}
+
+// The node has the sum that its children gave, or else the one that it had.
+spec fn Array.is_refreshed_if(self, is_done: Bool, before: Array, level: Int, index: Int) -> Bool {
+  @at(level, index) == if is_done { before.due(level, index) } else { before.at(level, index) }
 }

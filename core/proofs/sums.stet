@@ -467,3 +467,22 @@ pub proof fn blocks_decide_top(one: Sums, other: Sums) {
   levels_narrow(one.block_count(), height(one.block_count()))
   blocks_decide_level(one, other, height(one.block_count()))
 }
+
+proof fn same_level_below(before: Array, after: Array, level: Int) {
+  require 1 <= level <= max_level, after.differs_only_on(before, level)
+  claim every index in 0..nodes_on(after.block_count, level) {
+    after.due(level, index) == before.due(level, index)
+  } by {
+    same_children(before, after, level, index)
+  }
+}
+
+proof fn lowest_of_64(bits: u64) {
+  require bits != 0
+
+  spec lowest = bits.trailing_zeros()
+  claim lowest < 64 and has_bit(bits, lowest)
+  claim every bit in 0..64 {
+    has_bit(bits & (bits - 1), bit) == (has_bit(bits, bit) and bit != lowest)
+  }
+}
