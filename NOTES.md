@@ -16,6 +16,7 @@
 
 ## Other rules
 - A range that isn't wholly inside the file fails with `OutOfRange`. A read is never cut short, and `truncate` never grows a file.
+- A file has at most 2^56 bytes. A `write` or `append_zeros` that would pass that fails with `OutOfRange`. An `append` panics before it touches the file, since it has no such failure.
 - An empty read or write checks nothing but its offset.
 - If a range has several faults, nodes are reported before blocks, the lowest level first, and then the first in the file.
 - The tree's size is the file's size. Bytes past it, such as those of a failed append, are ignored.
