@@ -73,7 +73,7 @@ The claims are on each call, in the words of meaning.stet, and the rules that fo
 Proved, for any kind of file:
 - A read or `verify` succeeds only if no node on its paths disagrees. If it blames a node, that's the lowest and first one there that does. If it blames a block, that's one of its own, and its paths are sound.
 - What a read returns is cut from whole blocks that match their sums, and is as long as you asked for. A `read_into` that fails leaves your list empty.
-- A write, append or truncation that fails leaves the tree as it was. One that succeeds gives it the right size. A write or an append marks every node above its bytes, and any change of size makes `needs_refresh()` true.
+- A write, append or truncation that fails leaves the tree as it was. One that succeeds gives it the right size. A `write` or an `append` marks every node above its bytes, and any change of size makes `needs_refresh()` true.
 - No change or refresh hides a damaged node, or makes one: the same nodes disagree afterward, apart from any that were cut off. `rebuild_nodes` leaves the tree sound, with its blocks' sums as they were.
 - After an append, of data or of zeros, the blocks' sums are those of the old contents and the new bytes, even if the file is damaged.
 - Two sound, refreshed trees of the same contents and block size have the same root. `root`, `to_bytes` and `differing_blocks` fail while a refresh is due.

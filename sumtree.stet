@@ -60,14 +60,15 @@ pub fn Tree.build<S: Source>(file: S, block_size: BlockSize = default_block_size
     succeeds and (result.describes(bytes) or not result.is_lawful())
   }
 
-  var tree = Tree.new(block_size), piece = List.filled(piece_size, u8(0))
-  loop {
+  var tree = Tree.new(block_size), piece = List.filled(piece_size, u8(0)), at = 0
+  while at <= max_file_size {
     invariant tree.block_size == block_size and tree.is_sound() and piece.size == piece_size
     invariant if tree.is_lawful() and file.known_bytes() is some(bytes) {
       tree.size <= bytes.size and tree.describes(bytes[..tree.size])
     }
 
-    decreases max_file_size - tree.size
+    invariant at == tree.size
+    decreases max_file_size - at
 
     count = file.read_at(tree.size, edit piece)
     if count > piece.size { panic("a Source can't read more than it's asked for") }
@@ -82,7 +83,8 @@ pub fn Tree.build<S: Source>(file: S, block_size: BlockSize = default_block_size
       prove bytes[..before.size] + piece[..count] == bytes[..tree.size]
     }
 
-    if count < piece.size { break }
+    if count < piece_size { break }
+    at += piece_size
   }
 
   spec roomy = tree

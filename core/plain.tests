@@ -50,7 +50,7 @@ pub fn saved(file: [u8], block_size: Size) -> List<u8> {
   bytes
 }
 
-pub fn hash(words: [u64], seed: u64) -> u64 {
+fn hash(words: [u64], seed: u64) -> u64 {
   var bytes = List<u8>()
   for word in words { bytes.put_le64(word) }
   xxh.xxh64(bytes, seed)

@@ -160,12 +160,9 @@ Bottomless is Storage {
 }
 
 test "a write can reach the largest size, and is refused if it would pass it" {
-  // A tree of one block that's a byte short of that size. An append doesn't read the block.
   size = (1 << 56) - 1
-  top = plain.top_sum([7])
-  words = [7, top, u64(size), 1 << 56, plain.hash([top, u64(size), 1 << 56], 0)]
-  var tree = Tree.from_bytes(concat([words.flat_map(word => word.le_bytes().list()), "sumtree1"]))
-  var file = Bottomless {}
+  var file = Bottomless {}, tree = Tree.new(1 << 26)
+  tree.append_zeros(edit file, size)
   at = size - each(0, 1)
   expect tree.write(edit file, at, noise(3)) fails OutOfRange { at, size: 3, file_size: size }
   expect file.writes == 0
