@@ -17,11 +17,7 @@ pub proof fn sound_read_succeeds(tree: Tree, file: Memory, contents: [u8], at: I
 
   claim tree.read(file, at, size) == contents[at..at + size]
 
-  sums.nothing_to_check(tree.sums, first, end)
-  blocks_of_range(tree, at, size)
-  prove every block in first..end { tree.block_matches(file.bytes, 0, block) } by {
-    block_against_contents(tree, file.bytes, contents, block)
-  }
+  prove every block in first..end { tree.block_matches(file.bytes, 0, block) }
 
   same_blocks_same_bytes(tree, file.bytes, contents, at, size)
 }
@@ -33,13 +29,6 @@ pub proof fn read_is_right(tree: Tree, file: Memory, contents: [u8], at: Int, si
   claim if tree.read(file, at, size) returns data { data == part(contents, at, at + size) }
 
   if size > 0 and tree.has_range(at, size) and tree.passes(file.bytes, at, size) {
-    blocks_of_range(tree, at, size)
-    prove every block in tree.block_at(at)..tree.block_at(at + size - 1) + 1 {
-      tree.block_in(file.bytes, block) == tree.block_in(contents, block)
-    } by {
-      block_against_contents(tree, file.bytes, contents, block)
-    }
-
     same_blocks_same_bytes(tree, file.bytes, contents, at, size)
   }
 }
@@ -53,13 +42,9 @@ pub proof fn blame_is_deserved(tree: Tree, file: Memory, contents: [u8], at: Int
   }
 
   if size > 0 and tree.has_range(at, size) {
-    blocks_of_range(tree, at, size)
-    sums.nothing_to_check(tree.sums, tree.block_at(at), tree.block_at(at + size - 1) + 1)
     prove every block in 0..tree.block_count() {
       tree.block_matches(file.bytes, 0, block)
         or tree.block_in(file.bytes, block) != tree.block_in(contents, block)
-    } by {
-      block_against_contents(tree, file.bytes, contents, block)
     }
   }
 }
@@ -70,13 +55,6 @@ pub proof fn contents_decide_root(one: Tree, other: Tree, contents: [u8]) {
   require one.is_sound(), other.is_sound(), not one.needs_refresh(), not other.needs_refresh()
   claim one.root() == other.root()
 
-  prove every block in 0..one.block_count() {
-    one.sums.at(0, block) == other.sums.at(0, block)
-  } by {
-    described_block(one, contents, block)
-    described_block(other, contents, block)
-  }
-
   sums.blocks_decide_top(one.sums, other.sums)
 }
 
@@ -84,26 +62,18 @@ pub proof fn contents_decide_root(one: Tree, other: Tree, contents: [u8]) {
 pub proof fn blocks_decide_contents(before: Tree, after: Tree, contents: [u8]) {
   require after.has_blocks_of(before)
   claim after.describes(contents) == before.describes(contents)
-
-  same_blocks(before, after, contents)
-  same_blocks(after, before, contents)
 }
 
 // No change or refresh damages a sound tree.
 pub proof fn stays_sound(before: Tree, after: Tree) {
   require after.has_damage_of(before), before.is_sound()
   claim after.is_sound()
-
-  sums.keeps_soundness(before.sums, after.sums, 0, 0)
 }
 
 // A sound tree finds no fault in a file that it describes.
 pub proof fn finds_no_fault(tree: Tree, file: [u8]) {
   require tree.is_lawful(), tree.is_sound(), tree.describes(file)
   claim tree.can_tell(file, file) and every damage: Damage { not tree.has_fault(file, damage) }
-
-  unfold tree.describes(file)
-  unfold tree.sums.is_sound()
 }
 
 // Two sound trees can be compared, and the list has exactly the blocks that differ.
@@ -117,8 +87,6 @@ pub proof fn comparison_is_exact(one: Tree, other: Tree, mine: [u8], theirs: [u8
     one.differing_blocks(other).has(block)
   }
 
-  block_is_in_file(one.size, one.block_size, block)
-  block_is_in_file(other.size, one.block_size, block)
   if block < one.block_count() { described_block(one, mine, block) }
   if block < other.block_count() { described_block(other, theirs, block) }
   if block < min(one.block_count(), other.block_count()) {

@@ -79,14 +79,9 @@ fn Tree.keep_range(self, at: Size, size: Size, edit buffer: List<u8>) {
   claim buffer.size == size and buffer == part(old buffer, from, from + size) and from >= 0
   claim if @is_lawful() { @vouches_for(buffer, at) }
 
-  proof block_holds(at, @block_size)
-  proof block_holds(at + size - 1, @block_size)
-  proof starts_keep_order(end - 1, end, @block_size)
   skipped = at % @block_size
   if skipped > 0 { buffer.copy_items(skipped, 0, size) }
   buffer.truncate(size)
-  prove buffer == (old buffer)[skipped..skipped + size]
-  proof if @is_lawful() { cut_from_blocks(self, old buffer, buffer, at) }
 }
 
 // Checks a range as `read` does, but a piece at a time, and keeps none of it.
@@ -174,7 +169,6 @@ fn Tree.fit_to_blocks(self, first: Size, end: Size, edit buffer: List<u8>) {
   proved require first < end <= @block_count()
   claim buffer.size == @size_of_blocks(first, end)
 
-  proof starts_keep_order(first, end, @block_size)
   size = min(@offset_of(end), @size) - @offset_of(first)
   buffer.truncate(size)
   buffer.grow_to(size, 0)
@@ -201,17 +195,9 @@ fn Tree.first_mismatch(self, first: Size, end: Size, buffer: [u8], count: Size) 
   @sums.prefetch_entries(first)
   start = @offset_of(first)
   for block in first..end {
-    invariant block == first or @size_of_blocks(first, block) <= count
-    invariant not @is_lawful()
-      or every done in first..block { @was_read_right(buffer, count, first, done) }
-
-    proof starts_keep_order(first, block, @block_size)
-    proof starts_keep_order(block, block + 1, @block_size)
     proof starts_keep_order(block, end, @block_size)
     from = @offset_of(block) - start
     to = min(from + @block_size, buffer.size)
-    prove to == @block_end(block) - start
-    proof unfold @block_matches(buffer, start, block)
     if to > count or @sum_of(block, buffer[from..to]) != @sums.block_sum(block) { return block }
   }
 

@@ -118,9 +118,7 @@ pub fn Tree.rebuild_nodes(edit self) -> ignorable u64 {
   claim @has_blocks_of(old self) and @is_sound()
 
   @sums.mark_all()
-  spec marked = self
   root = @refresh()
-  proof sums.keeps_soundness(marked.sums, @sums, 0, 0)
   root
 }
 
@@ -150,9 +148,6 @@ fn Tree.offset_of(self, block: Size) -> Int {
   claim result == @block_start(block) and 0 <= result < @size + @block_size
   claim (result < @size) == (block < @block_count())
 
-  proof block_is_in_file(@size, @block_size, block)
-  proof starts_keep_order(block, @block_count(), @block_size)
-  proof unfold start_of(block, @block_size)
   block * @block_size
 }
 
@@ -173,11 +168,6 @@ fn Tree.blocks_of(self, start: Size, end: Size) -> (Size, Size) {
   claim if end <= @size { result.1 <= @block_count() }
   claim if start < @size { result.0 < @block_count() }
 
-  proof block_holds(start, @block_size)
-  proof block_is_in_file(end, @block_size, start / @block_size)
-  proof block_is_in_file(@size, @block_size, start / @block_size)
-  proof block_is_in_file(@size, @block_size, end.ceil_div(@block_size) - 1)
-  proof starts_keep_order(end.ceil_div(@block_size) - 1, end.ceil_div(@block_size), @block_size)
   (start / @block_size, end.ceil_div(@block_size))
 }
 
@@ -189,10 +179,8 @@ fn Tree.record_append(edit self, data: [u8]) {
   claim @has_damage_of(old self) and @is_last_path_sound()
   claim if data.is_empty() { identical(self, old self) }
 
-  proof appended_nothing(self)
   if data.is_empty() { return }
 
-  proof last_block(self, data.size)
   is_partial = @size % @block_size != 0
   sum_before = if is_partial { @sums.block_sum(@block_count() - 1) } else { checksum.empty_sum }
   @record(@size, data, sum_before, [])
@@ -217,7 +205,6 @@ fn Tree.record(edit self, at: Size, data: [u8], sum_before: u64, after: [u8]) {
 
   block_size = @block_size
   (first, end) = @blocks_of(at, at + data.size)
-  proof count_after_write(@size, block_size, at, at + data.size)
   @size = max(@size, at + data.size)
   @sums.set_blocks(first, end, block => {
     sum = checksum.extend_sum(
@@ -234,7 +221,6 @@ inline fn share_of(data: [u8], at: Size, block: Size, block_size: BlockSize) -> 
   spec from = start_of(block, block_size) - at
   claim result == part(data, max(from, 0), from + block_size)
 
-  proof unfold start_of(block, block_size)
   start = block * block_size - at
   data[max(start, 0)..min(start + block_size, data.size)]
 }

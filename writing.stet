@@ -36,10 +36,8 @@ pub fn Tree.write<S: Storage>(edit self, edit file: S, at: Int, data: [u8])
     fail OutOfRange { at, size: data.size, file_size: @size }
   }
 
-  proof wrote_nothing(self, at)
   if at == @size {
     @append(edit file, data)
-    proof wrote_at_end(old self, self, data)
     return
   }
 
@@ -49,7 +47,6 @@ pub fn Tree.write<S: Storage>(edit self, edit file: S, at: Int, data: [u8])
   (first, end) = @blocks_of(at, data_end)
   @sums.prefetch_path(first)
   @check_before_marking(first, min(end, @block_count()))  // New blocks have no paths yet.
-  proof sums.sound_over_less(@sums, first, min(end, @block_count()), first, end)
 
   var head = List<u8>(), tail = List<u8>()
   @read_edges(file, at, data_end, edit head, edit tail)
@@ -92,7 +89,6 @@ fn Tree.record_write(
 
   (first, end) = @blocks_of(at, at + data.size)
   proof whole_blocks(end - 1, @block_size)
-  proof starts_keep_order(end - 1, end, @block_size)
   last = if first == end - 1 { head } else { tail }
   after = last[min(at + data.size - (end - 1) * @block_size, last.size)..]
   sum_before = checksum.block_sum(head[..at - @offset_of(first)])
@@ -130,8 +126,6 @@ inline fn Tree.read_edges<S: Source>(
 
   (first, end) = @blocks_of(at, data_end)
   proof starts_keep_order(first, first + 1, @block_size)
-  proof starts_keep_order(end - 1, end, @block_size)
-  proof block_is_in_file(@size, @block_size, end - 1)
   keeps_head = at > @offset_of(first)
   keeps_tail = data_end < @size and data_end < @offset_of(end)
   if keeps_head and keeps_tail and end - first == 2 {
@@ -194,7 +188,6 @@ pub fn Tree.append<S: Storage>(edit self, edit file: S, data: [u8]) fails Damage
         and (bytes.size < old @size or file.known_bytes() == written(bytes, old @size, data)))
   }
 
-  proof appended_nothing(self)
   if data.is_empty() { return }
 
   @require_room_for(data.size)
@@ -222,8 +215,6 @@ fn Tree.record_in_marked_block(edit self, data: [u8]) {
     and @has_damage_of(old self)
     and @has_marked(old @size, data.size)
 
-  proof last_block(self, data.size)
-  proof count_after_write(@size, @block_size, @size, @size + data.size)
   last = @block_count() - 1
   @sums.set_stale_block(last, checksum.extend_sum(@sums.block_sum(last), data))
   @size += data.size
@@ -253,7 +244,6 @@ pub fn Tree.truncate<S: Storage>(edit self, edit file: S, size: Int)
   }
 
   @check_range(0, size)
-  proof cut_at(self, size)
   kept_blocks = size.ceil_div(@block_size)
   @check_last_path(kept_blocks)
 
@@ -325,7 +315,6 @@ pub fn Tree.append_zeros<S: Storage>(edit self, edit file: S, count: Int)
     fail OutOfRange { at: @size, size: count, file_size: @size }
   }
 
-  proof appended_nothing(self)
   if count == 0 { return }
 
   @check_last_path(@block_count())
@@ -347,7 +336,6 @@ fn Tree.record_zeros(edit self, count: Size) {
   proof added_more_zeros(old self, old self, self, filling)
 
   spec filled = self
-  proof after_filling(old self, self, new_size)
   end = new_size / @block_size
   if @block_count() < end {
     @record_zero_blocks(end, zeros)
@@ -378,9 +366,7 @@ fn Tree.record_zero_blocks(edit self, end: Size, zeros: [u8]) {
   claim @has_damage_of(old self) and @is_last_path_sound()
 
   proof starts_keep_order(@block_count(), end, @block_size)
-  proof whole_blocks(end, @block_size)
   proof if @is_lawful() { checksum.sum_of_zeros(@block_size, zeros) }
-  proof sums.nothing_to_check(@sums, @block_count(), 1 << 56)
   proof sums.sound_over_less(@sums, @block_count() - 1, @block_count(), @block_count(), 1 << 56)
   @size = end * @block_size
   @sums.add_zeros(end, checksum.block_sum(zeros))

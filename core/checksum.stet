@@ -64,18 +64,13 @@ pub proof fn sum_carries_on(block_size: Int, early: [u8], late: [u8]) {
   require is_lawful(block_size), early.size + late.size <= block_size
   claim extended(sum_of(early), late) == sum_of(early + late) and sum_of([]) == empty_sum
 
-  unfold is_lawful(block_size)
   bytes = early + late
   prove laws_hold(empty_sum, bytes, early.size)
-  prove bytes[..early.size] == early and bytes[early.size..] == late
 }
 
 pub proof fn sum_of_zeros(block_size: Int, zeros: [u8]) {
   require is_lawful(block_size), zeros.size == block_size, every byte in zeros { byte == 0 }
   claim sum_of(zeros) == zeros_sum(block_size)
-
-  unfold is_lawful(block_size)
-  prove laws_hold(0, zeros, 0)
 }
 
 // This is several times faster than a sum.
@@ -92,19 +87,11 @@ pub simd fn is_zeros(bytes: [u8]) -> Bool {
     for row in 0..16 {
       invariant every done in 0..32 * row { lanes[done % 32] != 0 or bytes[at + done] == 0 }
 
-      for k in 0..32 {
-        invariant every done in 0..32 * row + k { lanes[done % 32] != 0 or bytes[at + done] == 0 }
-
-        lanes[k] |= bytes[at + 32 * row + k]
-      }
+      for k in 0..32 { lanes[k] |= bytes[at + 32 * row + k] }
     }
 
     var any: u8 = 0
-    for k in 0..32 {
-      invariant any != 0 or every done in 0..k { lanes[done] == 0 }
-
-      any |= lanes[k]
-    }
+    for k in 0..32 { any |= lanes[k] }
 
     if any != 0 { return false }
     at += 512

@@ -69,15 +69,10 @@ pub fn Sums.differing_blocks(self, other: Sums) -> List<Size> fails DamagedTree 
   spec found = blocks
   prove every block in 0..shared_count {
     found.has(block) == @differs_up_to(other, block, top.level)
-  } by {
-    unfold @differs_up_to(other, block, top.level)
   }
 
   for block in shared_count..max(@block_count(), other.block_count()) {
     invariant is_ascending(blocks) and every listed in blocks { listed < block }
-    invariant every each: Size {
-      blocks.has(each) == (found.has(each) or shared_count <= each < block)
-    }
 
     blocks.push(block)
   }

@@ -67,7 +67,6 @@ inline fn position(node: Node) -> Size {
   proved require node.level < tile_level
   claim result == place_of(node.level, node.index)
 
-  proof path_of(tile_blocks)
   first_positions[node.level] + (node.index & (ancestor(tile_blocks, node.level) - 1))
 }
 
@@ -77,7 +76,6 @@ fn node_at(first_block: Size, position: Size) -> Node {
   claim result.level < tile_level and place_of(result.level, result.index) == position
   claim first_block_of(result.level, result.index) == first_block + first_block_below(position)
 
-  proof path_of(first_block)
   level = Int(position < first_positions[0]) + Int(position < first_positions[1])
   Node { level, index: ancestor(first_block, level) + position - first_positions[level] }
 }
@@ -113,7 +111,6 @@ inline fn rank(entries: [u8], count: Size, position: Size) -> Size {
   proved require is_ordered(entries), entries.size == 10 * count, position < tile_positions
   claim is_rank(entries, position, result)
 
-  proof keys_rise(entries)
   proof keys_spread(entries)
 
   // Appends work on the last entry.
@@ -124,7 +121,6 @@ inline fn rank(entries: [u8], count: Size, position: Size) -> Size {
   var low = max(0, position - (tile_positions - count)), left = min(count - 1, position) - low + 1
   while left > 1 {
     invariant 0 <= low and 1 <= left and low + left <= count
-    invariant low == 0 or key(entries, low - 1) < position
     invariant position <= key(entries, low + left - 1)
     decreases left
 
@@ -151,7 +147,6 @@ inline fn add_entry(edit entries: List<u8>, position: Size, sum: u64) {
   entries.put_le16(u16(position))
   entries.put_le64(sum)
   spec index = old entries.size / 10
-  prove key(entries, index) == position and value(entries, index) == sum
   proof inserted_entry(old entries, entries, index)
 }
 
@@ -170,16 +165,11 @@ fn trimmed(entries: [u8], blocks: Size) -> List<u8> {
   claim is_ordered(result) and result.size <= entries.size and result.size % 10 == 0
   claim is_trimmed_from(entries, result, blocks)
 
-  proof keys_rise(entries)
-  proof entries_are_stored(entries)
-  proof gaps_are_empty(entries, 0)
-  proof no_entries([])
   var kept = List<u8>()
   count = entries.size / entry_size
   for index in 0..count {
     spec next = if index < count { key(entries, index) } else { tile_positions }
 
-    invariant is_ordered(kept) and kept.size <= 10 * index and kept.size % 10 == 0
     invariant kept.is_empty() or key(kept, kept.size / 10 - 1) < next
     invariant every place in 0..tile_positions {
       stored(kept, place)
@@ -190,12 +180,10 @@ fn trimmed(entries: [u8], blocks: Size) -> List<u8> {
         }
     }
 
-    proof gaps_are_empty(entries, index + 1)
     node = node_at(0, position_at(entries, index))
     if node.first_block() < blocks {
       spec before = kept
       kept.extend(entries[entry_size * index..entry_size * (index + 1)])
-      proof same_entry(kept, before.size / 10, entries, index)
       proof inserted_entry(before, kept, before.size / 10)
     }
   }

@@ -38,11 +38,7 @@ fn layout(flat_count: Size, block_count: Size) -> Starts {
 
   var starts = [0; max_level + 2]
   for level in 0..max_level + 1 {
-    invariant every low in 0..=level { 0 <= starts[low] <= low * (1 << 59) }
     invariant every low in 0..=level { starts[low] == level_start(flat_count, block_count, low) }
-    invariant every low in 0..level {
-      starts[low + 1] == starts[low] + 8 * flat_nodes(flat_count, block_count, low)
-    }
 
     starts[level + 1] = starts[level] + sum_size * flat_width(flat_count, block_count, level)
   }
@@ -109,7 +105,6 @@ inline fn Array.is_flat(self, node: Node) -> Bool {
   claim result or (node.level < tile_level and not @tiles.is_empty())
 
   proof valid_parts(self)
-  proof path_of(@flat_count)
   @tiles.is_empty() or node.level >= tile_level or node.index < ancestor(@flat_count, node.level)
 }
 
@@ -124,8 +119,6 @@ inline fn Array.sum(self, node: Node) -> u64 {
   proved require @is_valid(), @has(node.level, node.index)
   claim result == @at(node.level, node.index)
 
-  proof valid_parts(self)
-  proof level_has_room(self, node.level)
   if @is_flat(node) { @bytes.load_le64(@offset(node.level, node.index)) } else { @tiled_sum(node) }
 }
 
@@ -135,10 +128,8 @@ inline fn Array.set_sum(edit self, node: Node, sum: u64) {
   claim @at(node.level, node.index) == sum
   claim @differs_only_at(old self, node.level, node.index, node.index + 1)
 
-  proof valid_parts(self)
   if not @is_flat(node) { return @set_tiled_sum(node, sum) }
 
-  proof level_has_room(self, node.level)
   @bytes.store_le64(@offset(node.level, node.index), sum)
   proof wrote_flat_sums(old self, self, node.level, node.index, node.index + 1)
 }
@@ -165,7 +156,6 @@ inline fn Array.set_flat_sums(
   claim every index in first..end { @slot(level, index) == sum_of(index) }
   claim @wrote_only(old self, level, first, end)
 
-  proof valid_parts(self)
   proof level_has_room(self, level)
   (from, to) = @slot_range(level, first, end)
   edit sums = @bytes[from..to]
@@ -186,7 +176,6 @@ fn Array.slot_range(self, level: Level, first: Size, end: Size) -> (Int, Int) {
     8 * end <= @starts[level + 1] - @starts[level]
   claim 0 <= result.0 <= result.1 <= @bytes.size and result.1 == result.0 + 8 * (end - first)
 
-  proof level_has_room(self, level)
   (from, to) = (@offset(level, first), @offset(level, end))
   if not 0 <= from <= to <= @bytes.size { never }
   (from, to)
@@ -208,8 +197,6 @@ spec fn Array.wrote_only(self, before: Array, changed: Int, first: Int, end: Int
 inline fn Array.prefetch_group(self, level: Level, index: Size) {
   proved require @is_valid()
 
-  proof valid_parts(self)
-  proof level_has_room(self, level)
   at = @offset(level, index.round_down(fan_out))
   for step in [0, 64, 127] { @bytes.prefetch(at + step) }
 }
@@ -222,7 +209,6 @@ inline fn Array.group(self, first: Node, count: Size) -> Group {
     result.load_le64(8 * child) == @at(first.level, first.index + child)
   }
 
-  proof valid_parts(self)
   if not @is_flat(first) {
     return @tiled_group(first) else repeated(@zero_sums[first.level])
   }
@@ -239,7 +225,6 @@ fn Array.sum_of_children(self, node: Node) -> u64 {
   proved require @is_valid(), node.level > 0, @has(node.level, node.index)
   claim result == @due(node.level, node.index)
 
-  proof valid_parts(self)
   proof levels_narrow(@block_count, node.level)
   spec sums = @child_sums(node.level, node.index)
   (first, end) = @children(node)
@@ -270,12 +255,10 @@ inline fn Array.resize(edit self, block_count: Size) {
   claim @is_valid() and @block_count == block_count and @keeps_sums_of(old self)
   claim @zero_sums == old @zero_sums and (@tiles.is_empty() or not (old @tiles).is_empty())
 
-  proof valid_parts(self)
   @set_counts(
     if @tiles.is_empty() { block_count } else { min(@flat_count, block_count) },
     block_count,
   )
-  proof valid_parts(self)
 }
 
 // Sets the sums of the blocks first..end, and adds any that are new.
@@ -287,15 +270,10 @@ inline fn Array.set_blocks(edit self, first: Size, end: Size, sum_of: fn(Size) -
   claim @keeps_all_but_blocks(old self, first, end)
 
   @make_room_for_blocks(first, end)
-  spec roomy = self
   if end <= @flat_count {
-    proof valid_parts(self)
-    proof level_has_room(self, 0)
     @set_flat_sums(0, first, end, sum_of)
-    prove every block in first..end { @at(0, block) == @slot(0, block) }
   } else {
     for block in first..end {
-      invariant @is_valid() and @has_shape_of(roomy) and @differs_only_at(roomy, 0, first, block)
       invariant every done in first..block { @at(0, done) == sum_of(done) }
 
       @set_sum(Node { level: 0, index: block }, sum_of(block))
@@ -335,13 +313,9 @@ inline fn Array.add_tiled_zeros(edit self, block_count: Size, zero_sum: u64) {
   claim @keeps_sums_of(old self) and @has_zeros_past(old @block_count)
 
   proof valid_parts(self)
-  if @tiles.is_empty() {
-    @zero_sums = zero_sums_above(zero_sum)
-    proof zero_sums_are_unused(old self, self)
-  }
+  if @tiles.is_empty() { @zero_sums = zero_sums_above(zero_sum) }
 
   @set_counts(@flat_count, block_count)
-  proof valid_parts(self)
 }
 
 // Changes the number of blocks, and of those that are flat. It sets no sums, but a node that it
@@ -364,10 +338,8 @@ fn Array.set_counts(edit self, flat_count: Size, block_count: Size) {
 
   @make_room(flat_count, block_count)
   spec roomy = self
-  proof valid_parts(self)
   was_cut = block_count < @block_count
   (@flat_count, @block_count) = (flat_count, block_count)
-  proof same_bytes(roomy, self)
   if flat_count < block_count or not @tiles.is_empty() { @fit_tiles(was_cut) }
   proof changed_counts(roomy, self)
   if block_count < @upper_room / 4 { @shrink_to_fit() }
@@ -386,14 +358,11 @@ fn Array.shrink_to_fit(edit self) {
   proved require @is_valid()
   claim @is_valid() and @has_shape_of(old self) and @keeps_sums_of(old self)
 
-  proof valid_parts(self)
   @close_gaps()
   proof same_levels(old self, self)
   @move_levels(@flat_count, @block_count)
-  spec moved = self
   @bytes.shrink_to_fit()
   @tiles.shrink_to_fit()
-  prove identical(self, moved)
   proof same_parts(old self, self)
 }
 
@@ -418,10 +387,8 @@ inline fn Array.make_room(edit self, flat_count: Size, block_count: Size) {
   claim @is_valid() and @has_shape_of(old self) and @keeps_sums_of(old self)
   claim flat_count <= @starts[1] / 8 and block_count <= @upper_room
 
-  proof valid_parts(self)
   if flat_count > @room() or block_count > @upper_room {
     @move_levels(grown(@room(), flat_count), grown(@upper_room, block_count))
-    proof same_parts(old self, self)
   }
 }
 
@@ -456,8 +423,6 @@ inline fn Array.move_up(edit self, starts: Starts) {
   @bytes.grow_by(to - from, 0)
   @bytes.copy_items(from, to, entries_size)
   for level in reverse 1..top_level(@block_count) + 1 {
-    invariant identical(self, Array { ..old self, bytes: @bytes })
-    invariant @bytes.size == to + entries_size and @bytes[to..] == (old @bytes)[from..]
     invariant every low in 0..level { (old self).is_level_at(low, @bytes, @starts) }
     invariant every high in level..15 { (old self).is_level_at(high, @bytes, starts) }
 
@@ -473,9 +438,7 @@ inline fn Array.move_down(edit self, starts: Starts) {
   (from, to) = (@starts[max_level + 1], starts[max_level + 1])
   entries_size = @bytes.size - from
   for level in 1..top_level(@block_count) + 1 {
-    invariant identical(self, Array { ..old self, bytes: @bytes })
     invariant @bytes.size == from + entries_size and @bytes[from..] == (old @bytes)[from..]
-    invariant every low in 0..level { (old self).is_level_at(low, @bytes, starts) }
     invariant every high in level..15 { (old self).is_level_at(high, @bytes, @starts) }
 
     @bytes.copy_items(@starts[level], starts[level], sum_size * @flat_width(level))
@@ -522,6 +485,5 @@ fn Array.level_bytes(self, level: Level) -> [u8] {
   claim every index in 0..@flat_nodes(level) { result.load_le64(8 * index) == @at(level, index) }
 
   proof valid_parts(self)
-  proof level_has_room(self, level)
   @bytes[@offset(level, 0)..@offset(level, @flat_width(level))]
 }

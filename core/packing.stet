@@ -38,15 +38,12 @@ fn Array.pack_levels(self, flat_count: Size, capacity: Int) -> List<u8> {
 
   var bytes = List<u8>()
   bytes.reserve_exact(capacity)
-  proof unfold level_start(flat_count, @block_count, 0)
   for level in 0..top_level(@block_count) + 1 {
     invariant bytes.size == level_start(flat_count, @block_count, level)
     invariant every low in 0..level { @has_level_in(low, bytes, flat_count) }
 
-    spec before = bytes
     proof more_blocks_more_nodes(flat_count, @block_count, level)
     @pack_level(level, flat_width(flat_count, @block_count, level), edit bytes)
-    proof packed_a_level(self, before, bytes, flat_count, level)
   }
 
   proof packed_all_levels(self, bytes, flat_count)
@@ -62,9 +59,6 @@ inline fn Array.pack_level(self, level: Level, end: Size, edit bytes: List<u8>) 
 
   flat_end = min(@flat_width(level), end)
   bytes.extend(@level_bytes(level)[..sum_size * flat_end])
-  prove every index in 0..flat_end { word_at(bytes, start + 8 * index) == @at(level, index) } by {
-    same_word(bytes, start, @level_bytes(level), 0, 8 * flat_end, 8 * index)
-  }
 
   for index in flat_end..end {
     invariant bytes.size == start + 8 * index and bytes[..start] == old bytes
@@ -88,14 +82,10 @@ fn Array.pack_with_tiles(self, zero_sum: u64, spare: Size) -> List<u8>? {
   spec levels = bytes
   counts = @pack_tiles(flat_count, zero_sums, edit bytes)
   spec entries = bytes[levels.size..]
-  prove bytes == levels + entries
   bytes.extend(counts)
   bytes.extend(counts)
   bytes.put_le64(u64(flat_count))
   proof if @tiles.is_empty() or @zero_sums[0] == zero_sum {
-    valid_parts(self)
-    zero_sums_follow(zero_sums)
-    if not @tiles.is_empty() { zero_sums_follow(@zero_sums) }
     packed_with_tiles(self, flat_count, zero_sums, levels, entries, counts, bytes)
   }
 
@@ -119,7 +109,6 @@ fn Array.plan_tiles(self, zero_sums: ZeroSums) -> (Size, Int)? {
   if tiled.is_empty() { return none }
 
   flat_count = flat_tiles * tile_blocks
-  proof sum_bounds(tiled, count => Int(count), 0, tile_positions)
   tiles_size = entry_size * tiled.sum(count => Int(count)) + index_size(tiled.size)
   levels_size = flat_size(flat_count, @block_count)
   if tiles_size > flat_size(@block_count, @block_count) / 2 - levels_size { return none }
@@ -131,7 +120,6 @@ inline fn Array.count_entries(self, first_block: Size, zero_sums: ZeroSums) -> E
   proved require @is_valid(), first_block < @block_count, first_block % 4096 == 0
   proved require @block_count >= 4096
 
-  proof valid_parts(self)
   var count = 0
   if first_block >= @flat_count {
     number = (first_block - @flat_count) / tile_blocks
@@ -162,9 +150,6 @@ inline fn Array.flat_part(self, first_block: Size, level: Level) -> [u8] {
   }
 
   proof valid_parts(self)
-  proof low_levels(@block_count)
-  proof path_of(first_block)
-  proof path_of(tile_blocks)
   sums = @level_bytes(level)[sum_size * ancestor(first_block, level)..]
   sums.first_items(sum_size * ancestor(tile_blocks, level))
 }
@@ -180,21 +165,15 @@ fn Array.pack_tiles(self, flat_count: Size, zero_sums: ZeroSums, edit bytes: Lis
   }
 
   var counts = List<u8>(), entries = List<u8>()
-  proof listed_no_tiles(self, flat_count, zero_sums)
   for number in 0..(@block_count - flat_count).ceil_div(tile_blocks) {
     invariant bytes.size >= start and bytes[..start] == old bytes and counts.size == 2 * number
-    invariant if @has_zero_sums(zero_sums) {
-      @are_tiles_listed(flat_count, zero_sums, bytes[start..], counts)
-    }
 
     spec earlier = bytes[start..]
     spec earlier_counts = counts
     @list_entries(flat_count + number * tile_blocks, zero_sums, edit entries)
     proof keys_spread(entries)
-    prove entries.is_empty() or key(entries, 0) <= tile_positions - entries.size / 10
     bytes.extend(entries)
     counts.put_le16(u16(entries.size / entry_size))
-    prove bytes[start..] == earlier + entries
     proof if @has_zero_sums(zero_sums) {
       listed_a_tile(self, flat_count, zero_sums, earlier, earlier_counts, entries, counts)
     }
@@ -211,8 +190,6 @@ fn Array.list_entries(self, first_block: Size, zero_sums: ZeroSums, edit entries
   claim if @has_zero_sums(zero_sums) { @is_listed(first_block, zero_sums, entries, tile_positions) }
 
   entries.clear()
-  proof no_entries(entries)
-  proof listed_no_entries(self, first_block, zero_sums, entries)
   if first_block >= @flat_count {
     @list_tiled_entries(first_block, zero_sums, edit entries)
   } else {
@@ -233,11 +210,8 @@ inline fn Array.list_tiled_entries(
   claim ends_before(entries, tile_positions)
   claim if @has_zero_sums(zero_sums) { @is_listed(first_block, zero_sums, entries, tile_positions) }
 
-  proof valid_parts(self)
   number = (first_block - @flat_count) / tile_blocks
   spec tile = @tile(number)
-  proof tile_is_inside(self, number)
-  proof keys_rise(tile)
   proof if @has_zero_sums(zero_sums) { listed_a_gap(self, first_block, zero_sums, entries, 0) }
   for index in 0..@tiles[number].count() {
     spec next = if index < @tiles[number].count() { key(tile, index) } else { tile_positions }
@@ -246,7 +220,6 @@ inline fn Array.list_tiled_entries(
     invariant if @has_zero_sums(zero_sums) { @is_listed(first_block, zero_sums, entries, next) }
 
     (node, sum) = @entry(number, index)
-    proof node_in_tile(self, node.level, node.index)
     spec before = entries
     if sum != zero_sums[node.level] { add_entry(edit entries, position(node), sum) }
     proof if @has_zero_sums(zero_sums) {
@@ -272,7 +245,6 @@ fn Array.list_flat_entries(
   proved require ends_before(entries, from), @is_listed(first_block, zero_sums, entries, from)
   claim ends_before(entries, to) and @is_listed(first_block, zero_sums, entries, to)
 
-  proof valid_parts(self)
   proof low_levels(@block_count)
   proof path_of(first_block)
   proof path_of(tile_blocks)
@@ -282,12 +254,10 @@ fn Array.list_flat_entries(
     invariant ends_before(entries, from + index)
       and @is_listed(first_block, zero_sums, entries, from + index)
 
-    spec before = entries
     sum = sums.load_le64(sum_size * index)
     prove place_of(level, first + index) == from + index
       and tile_above(level, first + index) == first_block / 4096
     if sum != zero_sums[level] { add_entry(edit entries, first_positions[level] + index, sum) }
-    proof listed_a_node(self, first_block, zero_sums, before, entries, level, first + index)
   }
 
   proof listed_past_end(self, first_block, zero_sums, entries, from + sums.size / 8, to)
@@ -300,8 +270,6 @@ fn best_flat_tiles(counts: [EntryCount]) -> Size {
 
   var best = counts.size, best_saving = 0, saving = 0
   for tile in reverse 1..counts.size {
-    invariant -65_536 * (counts.size - tile) <= saving <= 65_536 * (counts.size - tile)
-
     saving += sum_size * tile_positions - entry_size * Int(counts[tile]) - 2 * count_size
     if saving > best_saving { (best, best_saving) = (tile, saving) }
   }

@@ -81,7 +81,6 @@ fn Array.children(self, node: Node) -> (Size, Size) {
   proved require node.level > 0, @has(node.level, node.index)
   claim result.0 == 16 * node.index and result.1 == result.0 + @child_count(node.level, node.index)
 
-  proof levels_narrow(@block_count, node.level)
   first = node.index * fan_out
   (first, min(first + fan_out, width(@block_count, node.level - 1)))
 }

@@ -53,10 +53,7 @@ fn Stale.mark_paths(edit self, top: Level, first: Size, end: Size, lowest: Level
   proved require every low in 1..lowest { lowest > top or @has_any(low) }
   claim @is_grounded() and @adds_paths_to(old self, first, end, lowest, top)
 
-  proof unfold @is_grounded()
   while @levels.size <= top {
-    invariant @levels.size <= max_level + 1
-      and @adds_paths_to(old self, first, end, lowest, lowest - 1)
     invariant every level in 1..=max_level { @has_any(level) == (old self).has_any(level) }
     decreases top + 1 - @levels.size
 
@@ -70,7 +67,6 @@ fn Stale.mark_paths(edit self, top: Level, first: Size, end: Size, lowest: Level
       @has_any(each) == ((old self).has_any(each) or lowest <= each < level)
     }
 
-    proof paths_keep_order(first, end - 1, level)
     @mark_range(level, ancestor(first, level), ancestor(end - 1, level) + 1)
   }
 }
@@ -125,8 +121,6 @@ inline fn Stale.mark_range(edit self, level: Level, first: Size, end: Size) {
 
     marks.add(index)
   }
-
-  prove marks.holds(first)
 }
 
 // Marks the paths of the first and last of the blocks first..end, and all that's above their tiles.
@@ -153,7 +147,6 @@ fn Stale.mark_edges(edit self, top: Level, first: Size, end: Size, count_before:
   prove @holds(1, above(first, 1)) and (top < 2 or @holds(2, above(first, 2)))
   @mark_paths(top, first, end, tile_level)
   proof marks_stay_closed(both_edges, self, end, end, first, end, tile_level)
-  prove @holds(1, above(first, 1))
 }
 
 spec fn Stale.includes(self, other: Stale) -> Bool {

@@ -121,7 +121,6 @@ pub fn Sums.new() -> Sums {
 
   var bytes = List<u8>()
   bytes.put_le64(checksum.node_sum(1, []))
-  proof levels_narrow(0, 1)
   proof flat_size_of_nothing()
   array = Array.of_flat_levels(bytes, 0)
   proof hash_of_bytes(1, array.child_sums(1, 0), [])
@@ -173,7 +172,6 @@ pub fn Sums.top_sum(self) -> u64 {
   require not @needs_refresh()
   claim result == @at(height(@block_count()), 0)
 
-  proof levels_narrow(@block_count(), height(@block_count()))
   @array.sum(@array.top())
 }
 
@@ -189,7 +187,6 @@ pub fn Sums.block_sum(self, block: Size) -> u64 {
 pub inline fn Sums.likely_zero_sum(self, block: Size) -> u64? {
   claim result is none or block >= @block_count() or result == @zero_sum()
 
-  proof valid_parts(@array)
   if block < @array.flat_count { none } else { @array.zero_sums[0] }
 }
 
@@ -200,8 +197,6 @@ pub inline fn Sums.is_path_stale(self, first: Size, end: Size) -> Bool {
   claim result == (first / 16 == (end - 1) / 16 and @is_marked(1, first / 16))
   claim if result { @is_sound_over(first, end) }
 
-  proof path_of(first)
-  proof path_of(end - 1)
   proof stale_path_is_sound(self, first, end)
   index = ancestor(first, 1)
   index == ancestor(end - 1, 1) and @stale.has(Node { level: 1, index })
@@ -237,13 +232,11 @@ pub fn Sums.damage_above(self, first: Size, end: Size) -> Node? {
   }
 
   for level in 1..top_level(@block_count()) + 1 {
+    // No lower node disagrees, so the first that does is the one to blame.
     invariant @is_sound_before(first, end, level, 0)
 
     proof path_is_in_tree(@block_count(), end - 1, level)
-    proof paths_keep_order(first, end - 1, level)
     for index in ancestor(first, level)..ancestor(end - 1, level) + 1 {
-      invariant @is_sound_before(first, end, level, index)
-
       node = Node { level, index }
       if @is_damaged(node) { return node }
     }
@@ -280,7 +273,6 @@ pub inline fn Sums.set_blocks(edit self, first: Size, end: Size, sum_of: fn(Size
     1,
   )
   proof changed_paths(old self, self, first, end)
-  proof marked_paths(old @stale, self, first, end)
 }
 
 // Every node above the blocks first..end waits for a refresh.
@@ -306,7 +298,6 @@ pub inline fn Sums.set_stale_block(edit self, block: Size, sum: u64) {
   @array.set_sum(Node { level: 0, index: block }, sum)
   proof path_was_marked(@stale, @array.block_count, block, block + 1)
   proof changed_paths(old self, self, block, block + 1)
-  proof marked_paths(@stale, self, block, block + 1)
 }
 
 // Drops blocks at the end. That marks the path of the last block that's kept, so ask `damage_above`
@@ -319,7 +310,6 @@ pub fn Sums.truncate(edit self, block_count: Size) {
     @has_damage_of(old self)
   }
 
-  proof same_sums(self, self)
   if block_count == @block_count() { return }
 
   @array.resize(block_count)
@@ -347,7 +337,6 @@ pub fn Sums.add_zeros(edit self, block_count: Size, zero_sum: u64) {
 
   claim if (old self).is_sound_over(count, max_blocks) { @has_damage_of(old self) }
 
-  proof same_sums(self, self)
   if @array.tiles.is_empty() {
     // Tiles start at the next boundary, if the zeros will fill at least one.
     boundary = max(@block_count(), 1).round_up(tile_blocks)
@@ -361,7 +350,6 @@ pub fn Sums.add_zeros(edit self, block_count: Size, zero_sum: u64) {
   spec flat = self
   @add_tiled_zeros(block_count, zero_sum)
   proof if (old self).is_sound_over(count, max_blocks) {
-    keeps_soundness(old self, flat, count, max_blocks)
     sound_over_less(flat, count, max_blocks, flat.block_count(), block_count)
     damage_carries_on(old self, flat, self)
   }
@@ -382,15 +370,12 @@ fn Sums.add_tiled_zeros(edit self, block_count: Size, zero_sum: u64) {
   // A full node in a tile has the right sum already, if all of its blocks are new.
   top = top_level(block_count)
   @stale.mark_edges(top, first, block_count, proof_only(first))
-  proof low_levels(first)
   proof zeros_agree(@array, first)
   prove every level in 1..=max_level { above(first, level) <= above(block_count - 1, level) } by {
     paths_keep_order(first, block_count - 1, level)
   }
 
-  prove every level in top + 1..=max_level { nodes_on(block_count, level) == 0 } by {
-    levels_narrow(block_count, level)
-  }
+  prove every level in top + 1..=max_level { nodes_on(block_count, level) == 0 }
 
   proof changed_paths(old self, self, first, block_count)
 }
@@ -407,19 +392,12 @@ pub fn Sums.mark_all(edit self) {
   @stale.mark_edges(top, 0, end, proof_only(@array.block_count))
   spec marked = self
   for number in 0..@array.tiles.size {
-    invariant @stale.is_grounded() and @stale.is_closed(top) and identical(@array, old @array)
-    invariant @stale.includes(marked.stale)
-    invariant every done in 0..number { @stale.covers(@array, done, @array.tiles[done].count()) }
-
     for index in 0..@array.tiles[number].count() {
-      invariant @stale.is_grounded() and @stale.is_closed(top) and identical(@array, old @array)
       invariant @stale.includes(marked.stale) and @stale.covers(@array, number, index)
       invariant every done in 0..number { @stale.covers(@array, done, @array.tiles[done].count()) }
 
       (node, _) = @array.entry(number, index)
-      proof node_in_tile(@array, node.level, node.index)
       block = node.first_block()
-      proof path_of(block)
       @mark_blocks(block, block + 1)
     }
   }
@@ -442,21 +420,12 @@ pub fn Sums.refresh(edit self) {
   claim not @needs_refresh() and @block_count() == (old self).block_count()
   claim @keeps_blocks_of(old self, 0, 0) and @has_damage_of(old self)
 
-  proof unfold @stale.is_grounded()
   for level in 1..max(1, @stale.levels.size) {
-    invariant @array.is_valid() and @array.has_shape_of(old @array)
-    invariant @stale.levels.size == old @stale.levels.size
-    invariant every low in 1..level { not @stale.has_any(low) }
-    invariant every high in level..@stale.levels.size {
-      identical(@stale.levels[high], (old @stale.levels)[high])
-    }
-
+    // The levels are refreshed from the bottom, so each node's children are done before it.
     invariant @array.is_refreshed_below(old @array, old @stale, level)
+    invariant every low in 1..level { not @stale.has_any(low) }
 
-    if @stale.levels[level].is_empty() {
-      proof nothing_left(old @array, @array, old @stale, level)
-      break
-    }
+    if @stale.levels[level].is_empty() { break }
 
     spec before = @array
     @array.refresh_level(level, edit @stale.levels[level])
@@ -489,7 +458,6 @@ inline fn Array.refresh_level(edit self, level: Level, edit pending: Marks) {
   }
 
   while not pending.is_empty() {
-    invariant @differs_only_on(old self, level)
     invariant every index in 0..nodes_on(@block_count, level) {
       ((old pending).holds(index) or not pending.holds(index))
         and @is_refreshed_if(
@@ -523,7 +491,6 @@ inline fn Array.refresh_page(
   }
 
   for place in 0..marks.page_words {
-    invariant @differs_only_on(old self, level)
     invariant every index in 0..nodes_on(@block_count, level) {
       is_done =
         first <= index < first + 64 * place and has_bit(words[index % 1024 / 64], index % 64)

@@ -62,9 +62,6 @@ fn zero_sums_above(block_sum: u64) -> ZeroSums {
 
   var sums = [block_sum; tile_level + 1]
   for level in 1..tile_level + 1 {
-    invariant sums[0] == block_sum
-    invariant every low in 1..level { sums[low] == hash(low, [sums[low - 1]; 16]) }
-
     children = repeated(sums[level - 1])
     proof hash_of_bytes(level, [sums[level - 1]; 16], children)
     sums[level] = checksum.node_sum(level, children)
@@ -80,11 +77,7 @@ inline fn repeated(sum: u64) -> Group {
   claim every child in 0..16 { result.load_le64(8 * child) == sum }
 
   var group = [u8(0); fan_out * sum_size]
-  for child in 0..fan_out {
-    invariant every done in 0..child { group.load_le64(8 * done) == sum }
-
-    group.store_le64(sum_size * child, sum)
-  }
+  for child in 0..fan_out { group.store_le64(sum_size * child, sum) }
 
   group
 }
@@ -107,8 +100,6 @@ inline fn Array.tile_number(self, node: Node) -> Size {
   proved require @is_valid(), @is_tiled(node.level, node.index)
   claim result == @tile_of(node.level, node.index) and result < @tiles.size
 
-  proof node_in_tile(self, node.level, node.index)
-  proof path_of(node.index)
   ancestor(node.index, tile_level - node.level) - @flat_count / tile_blocks
 }
 
@@ -128,7 +119,6 @@ inline fn Array.entries(self, tile_number: Size) -> [u8] {
   proved require @is_laid_out(), tile_number < @tiles.size
   claim result == @tile(tile_number) and result.size == 10 * @tiles[tile_number].count()
 
-  proof tile_is_inside(self, tile_number)
   tile = @tiles[tile_number]
   @bytes[@entry_offset(tile.start())..@entry_offset(tile.start() + tile.count())]
 }
@@ -138,7 +128,6 @@ inline fn Array.prefetch_entries(self, block: Size) {
 
   if block < @flat_count { return }
 
-  proof valid_parts(self)
   entries = @entries(@tile_number(Node { level: 0, index: block }))
   if entries.is_empty() { return }
   for step in [0, 64, 128] { entries.prefetch(min(step, entries.size - 1)) }
@@ -155,9 +144,7 @@ inline fn Array.entry(self, tile_number: Size, index: Size) -> (Node, u64) {
 
   proof valid_parts(self)
   entries = @entries(tile_number)
-  proof keys_rise(entries)
   proof entries_are_stored(entries)
-  proof unfold stays_within(entries, @blocks_from(tile_number))
   (node_at(@first_block(tile_number), position_at(entries, index)), sum_at(entries, index))
 }
 
@@ -165,7 +152,6 @@ fn Array.tiled_sum(self, node: Node) -> u64 {
   proved require @is_valid(), @is_tiled(node.level, node.index)
   claim result == @at(node.level, node.index)
 
-  proof valid_parts(self)
   number = @tile_number(node)
   (entries, count) = (@entries(number), @tiles[number].count())
   index = rank(entries, count, position(node))
@@ -185,8 +171,6 @@ inline fn Array.tiled_group(self, first: Node) -> Group? {
       == if result is some(group) { group.load_le64(8 * child) } else { @zero_sums[first.level] }
   }
 
-  proof valid_parts(self)
-  proof tiled_siblings(self, first.level, first.index)
   group_at(@entries(@tile_number(first)), position(first), @zero_sums[first.level])
 }
 
@@ -202,7 +186,6 @@ inline fn group_at(entries: [u8], start: Size, zero_sum: u64) -> Group? {
   proof entries_are_stored(entries)
   count = entries.size / entry_size
   from = rank(entries, count, start)
-  proof gaps_are_empty(entries, from)
   if from == count or position_at(entries, from) >= start + fan_out { return none }
 
   var group = repeated(zero_sum)
@@ -231,13 +214,10 @@ fn Array.set_tiled_sum(edit self, node: Node, sum: u64) {
   claim @at(node.level, node.index) == sum
   claim @differs_only_at(old self, node.level, node.index, node.index + 1)
 
-  proof valid_parts(self)
   number = @tile_number(node)
   count = @tiles[number].count()
   index = rank(@entries(number), count, position(node))
   spec before = @tile(number)
-  spec place = place_of(node.level, node.index)
-  proof stored_at_rank(before, place, index)
   if index < count and position_at(@entries(number), index) == position(node) {
     @replace_sum(number, index, sum)
     proof replaced_entry(before, @tile(number), index)
@@ -266,7 +246,6 @@ inline fn Array.replace_sum(edit self, tile_number: Size, index: Size, sum: u64)
   claim is_replaced((old self).tile(tile_number), @tile(tile_number), index)
   claim value(@tile(tile_number), index) == sum
 
-  proof tile_is_inside(self, tile_number)
   @bytes.store_le64(@entry_offset(@tiles[tile_number].start() + index) + 2, sum)
   proof wrote_in_tile(old self, self, tile_number)
 }
@@ -319,9 +298,7 @@ fn Array.can_grow(self, tile_number: Size) -> Bool {
   proved require @is_laid_out(), @are_tiles_ordered(), tile_number < @tiles.size
   claim if result { @has_space_after(tile_number) }
 
-  proof tile_is_inside(self, tile_number)
   tile = @tiles[tile_number]
-  proof free_entry_is_clear(self, tile.end())
   tile.count() > 0 and @bytes.le16(@entry_offset(tile.start() + tile.count())) == free_position
 }
 
@@ -371,7 +348,6 @@ fn Array.close_gaps(edit self) {
   var entries = List<u8>()
   entries.reserve_exact(entry_size * (@entry_count + spare_entries(@entry_count)))
   for number in 0..@tiles.size {
-    invariant @tiles.size == old @tiles.size and @tiles[number..] == (old @tiles)[number..]
     invariant @entry_count == @tiles.sum(tile => tile.count())
     invariant entries.size % 10 == 0 and are_packed(@tiles[..number], entries.size / 10)
     invariant every done in 0..number {
@@ -381,19 +357,15 @@ fn Array.close_gaps(edit self) {
     }
 
     proof tile_is_inside(old self, number)
-    spec packed = @tiles[..number]
-    spec room = entries.size / 10
     tile = @tiles[number]
     start = if tile.count() == 0 { 0 } else { entries.size / entry_size }
     entries.extend(@bytes[@entry_offset(tile.start())..@entry_offset(tile.start() + tile.count())])
     entries.grow_by(entry_size * spare_entries(tile.count()), 0xff)
     @tiles[number] = Tile.of(start, tile.count())
-    proof packed_one_more(packed, room, @tiles[..number + 1], entries.size / 10)
   }
 
   @bytes.truncate(@entry_offset(0))
   @bytes.extend(entries)
-  prove @tiles[..@tiles.size] == @tiles
 }
 
 // Adds or drops tiles to fit `block_count`. It drops the entries of nodes that were cut off too, so
@@ -470,7 +442,6 @@ fn Array.replace_entries(edit self, tile_number: Size, entries: [u8]) {
   place[entries.size..].fill(0xff)
   @tiles[tile_number] = Tile.of(tile.start(), entries.size / entry_size)
   @entry_count -= tile.count() - entries.size / entry_size
-  proof wrote_in_tile(old self, self, tile_number)
 }
 
 // Flat levels are faster to change, so tiles are kept only while they're this many times smaller.
@@ -494,16 +465,10 @@ fn Array.flatten(edit self) {
   claim @zero_sums == old @zero_sums and @tiles.is_empty()
 
   @make_room(@block_count, @block_count)
-  spec roomy = self
   @fill_room_with_zeros()
-  for number in 0..@tiles.size {
-    invariant @is_valid() and @is_only_room_changed(roomy) and @has_copied(number, 0)
-
-    @copy_tile_to_room(number)
-  }
+  for number in 0..@tiles.size { @copy_tile_to_room(number) }
 
   spec copied = self
-  proof valid_parts(self)
   @tiles = []
   @bytes.truncate(@entry_offset(0))
   (@flat_count, @entry_count) = (@block_count, 0)
@@ -533,13 +498,6 @@ inline fn Array.fill_room_with_zeros(edit self) {
   claim @is_valid() and @is_only_room_changed(old self) and @has_copied(0, 0)
 
   for level in 0..tile_level {
-    invariant @is_valid() and @is_only_room_changed(old self)
-    invariant every low in 0..level {
-      every index in @flat_nodes(low)..nodes_on(@block_count, low) {
-        @slot(low, index) == @zero_sums[low]
-      }
-    }
-
     proof room_for_all(self)
     sum = @zero_sums[level]
     @set_flat_sums(level, @flat_width(level), width(@block_count, level), _ => sum)
@@ -556,7 +514,6 @@ inline fn Array.copy_tile_to_room(edit self, number: Size) {
   claim @is_valid() and @is_only_room_changed(old self) and @has_copied(number + 1, 0)
 
   spec entries = @tile(number)
-  proof copied_a_gap(self, number, 0)
   for index in 0..@tiles[number].count() {
     invariant @is_valid() and @is_only_room_changed(old self) and @tile(number) == entries
     invariant if index < @tiles[number].count() {
@@ -565,11 +522,9 @@ inline fn Array.copy_tile_to_room(edit self, number: Size) {
       @has_copied(number + 1, 0)
     }
 
-    spec before = self
     proof room_for_all(self)
     (node, sum) = @entry(number, index)
     @set_flat_sums(node.level, node.index, node.index + 1, _ => sum)
-    proof copied_an_entry(before, self, node.level, node.index)
     proof copied_a_gap(self, number, index + 1)
   }
 }

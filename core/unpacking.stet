@@ -40,8 +40,6 @@ pub fn Sums.unpack_with_tiles(take bytes: List<u8>, block_count: Size, block_siz
   // One damaged count would cost every tile after it, which is why there's a second copy.
   middle = end + count_size * tile_count
   spec saved = bytes
-  prove saved_counts(saved, block_count) == bytes[end..middle]
-  prove saved_entries(saved, block_count).size == entries_size
   tiles = tiles_of(bytes[end..middle], entries_size)
     else try tiles_of(bytes[middle..bytes.size - 8], entries_size)
 
@@ -73,17 +71,12 @@ fn tiles_of(counts: [u8], entries_size: Size) -> List<Tile>? {
   var tiles = List<Tile>(), start: Size = 0
   tiles.reserve_exact(counts.size / count_size)
   for number in 0..counts.size / count_size {
-    invariant tiles.size == number and start == tiles.sum(tile => tile.count())
-    invariant are_packed(tiles, start)
     invariant start == entries_before(counts, number) and have_counts(tiles, counts)
 
-    proof counts_add_up(counts, number, counts.size / 2)
     count = Int(counts.load_le16(count_size * number))
     if count > tile_positions or entry_size * (start + count) > entries_size { return none }
 
-    spec before = tiles
     tiles.push(Tile.of(start, count))
-    proof packed_one_more(before, start, tiles, start + count)
     start += count
   }
 
@@ -103,8 +96,6 @@ fn Array.tidy_tiles(edit self) {
   claim if (old self).are_tiles_ordered() { @was_fitted_from(old self) }
 
   for number in 0..@tiles.size {
-    invariant @is_laid_out() and @has_shape_of(old self) and @has_levels_of(old self)
-    invariant every done in 0..number { is_ordered(@tile(done)) }
     invariant identical(self, old self) or not (old self).are_tiles_ordered()
 
     @order_tile(number)
@@ -133,14 +124,6 @@ inline fn do_positions_rise(entries: [u8]) -> Bool {
 
   var previous = -1, is_rising = true
   for index in 0..entries.size / entry_size {
-    invariant previous == if index == 0 { -1 } else { key(entries, index - 1) }
-    invariant is_rising or not is_ordered(entries)
-    invariant not is_rising or every late in 0..index {
-      key(entries, late) <= previous
-        and every early in 0..late { key(entries, early) < key(entries, late) }
-    }
-
-    proof if is_ordered(entries) { keys_rise(entries) }
     is_rising &= previous < position_at(entries, index)
     previous = position_at(entries, index)
   }
@@ -155,7 +138,6 @@ fn ordered(entries: [u8]) -> List<u8> {
   var indexes = List.filled_by(entries.size / entry_size, index => index)
   indexes.sort_by(index => position_at(entries, index))
 
-  proof no_entries([])
   var kept = List<u8>(), next: Size = 0
   for done, index in indexes {
     invariant ends_before(kept, next) and kept.size <= 10 * done

@@ -5,27 +5,6 @@ part of sumtree
 proof fn same_blocks(before: Tree, after: Tree, contents: [u8]) {
   require after.has_blocks_of(before)
   claim if before.describes(contents) { after.describes(contents) }
-
-  if before.describes(contents) {
-    prove every block in 0..after.block_count() { after.block_matches(contents, 0, block) } by {
-      described_block(before, contents, block)
-      unfold after.block_matches(contents, 0, block)
-    }
-  }
-}
-
-proof fn count_after_write(size: Int, block_size: Int, at: Int, end: Int) {
-  require block_size >= 1, 0 <= at <= size, at < end
-
-  spec count = size.ceil_div(block_size)
-  claim at / block_size <= count
-  claim max(size, end).ceil_div(block_size) == max(count, (end - 1) / block_size + 1)
-
-  block_holds(at, block_size)
-  block_is_in_file(size, block_size, at / block_size - 1)
-  starts_keep_order(at / block_size - 1, at / block_size, block_size)
-  block_is_in_file(size, block_size, end.ceil_div(block_size))
-  block_is_in_file(end, block_size, size.ceil_div(block_size))
 }
 
 // An append starts in the last block if that has room, and else in the next. It stays under the
@@ -47,15 +26,6 @@ proof fn last_block(tree: Tree, more: Int) {
   }
 
   last = tree.block_at(tree.size + more - 1)
-  block_holds(tree.size, tree.block_size)
-  block_holds(tree.size + more - 1, tree.block_size)
-  block_is_in_file(tree.size, tree.block_size, first)
-  starts_keep_order(first, count, tree.block_size)
-  starts_keep_order(first + 1, count, tree.block_size)
-  starts_keep_order(first, first + 1, tree.block_size)
-  starts_keep_order(last, count, tree.block_size)
-  starts_keep_order(last, first, tree.block_size)
-  sums.nothing_to_check(tree.sums, first, last + 1)
   sums.sound_over_less(tree.sums, count - 1, count, first, last + 1)
 }
 
@@ -64,11 +34,7 @@ proof fn last_path_stays_sound(before: Tree, after: Tree) {
   claim after.is_last_path_sound() and after.block_count() >= before.block_count()
 
   (was, count) = (before.block_count(), after.block_count())
-  block_is_in_file(before.size, before.block_size, count)
-  block_is_in_file(after.size, before.block_size, count)
-  sums.nothing_to_check(before.sums, count - 1, count)
   sums.sound_over_less(before.sums, was - 1, was, count - 1, count)
-  sums.keeps_soundness(before.sums, after.sums, count - 1, count)
 }
 
 // The new sums are right if the bytes on either side of the write were those of `contents`.
@@ -96,17 +62,12 @@ proof fn recorded_write(
   block_size = before.block_size
   now = written(contents, at, data)
   block_holds(at, block_size)
-  block_holds(at + data.size - 1, block_size)
-  prove now.size == after.size
   prove every block in 0..after.block_count() { after.block_matches(now, 0, block) } by {
     (start, end) = (after.block_start(block), after.block_end(block))
-    block_is_in_file(after.size, block_size, block)
-    block_is_in_file(before.size, block_size, block)
     starts_keep_order(block, first, block_size)
     starts_keep_order(block, last, block_size)
     if block < first or block > last {
       described_block(before, contents, block)
-      prove now[start..end] == contents[start..before.block_end(block)]
     } else {
       head = part(contents, start, at)
       share = part(data, max(start - at, 0), start - at + block_size)
@@ -114,12 +75,7 @@ proof fn recorded_write(
       block_after_write(contents, at, data, start, block_size)
       checksum.sum_carries_on(block_size, head, share)
       checksum.sum_carries_on(block_size, head + share, rest)
-      prove block == first or head == []
-      prove block == last or rest == []
-      prove after.sums.at(0, block) == checksum.sum_of(head + share + rest)
     }
-
-    unfold after.block_matches(now, 0, block)
   }
 }
 
@@ -153,33 +109,18 @@ proof fn recorded_append(before: Tree, after: Tree, data: [u8], sum_before: u64)
       after.describes(contents.bytes + data)
     }
   } by {
-    block_holds(before.size, before.block_size)
     checksum.sum_carries_on(before.block_size, [], [])
     if before.size % before.block_size != 0 {
       described_block(before, contents.bytes, before.block_count() - 1)
     }
 
     recorded_write(before, after, contents.bytes, before.size, data, sum_before, [])
-    prove written(contents.bytes, before.size, data) == contents.bytes + data
   }
-}
-
-proof fn appended_nothing(tree: Tree) {
-  claim tree.has_appended(tree, []) and tree.has_damage_of(tree)
-
-  sums.nothing_to_check(tree.sums, 0, 0)
-  prove every contents: Contents { contents.bytes + [] == contents.bytes }
 }
 
 proof fn appended_to(before: Tree, after: Tree, contents: [u8], data: [u8]) {
   require after.has_appended(before, data)
   claim if after.is_lawful() and before.describes(contents) { after.describes(contents + data) }
-
-  unfold after.has_appended(before, data)
-  whole = Contents { bytes: contents }
-  prove if after.is_lawful() and before.describes(whole.bytes) {
-    after.describes(whole.bytes + data)
-  }
 }
 
 // An append that fits in the last block needs only to carry that block's sum on.
@@ -193,8 +134,6 @@ proof fn filled_last_block(before: Tree, after: Tree, data: [u8]) {
 
   claim after.has_appended(before, data)
 
-  last_block(before, data.size)
-  starts_keep_order(last, last + 1, before.block_size)
   prove every contents: Contents {
     if after.is_lawful() and before.describes(contents.bytes) {
       after.describes(contents.bytes + data)
@@ -204,15 +143,10 @@ proof fn filled_last_block(before: Tree, after: Tree, data: [u8]) {
     prove every block in 0..last + 1 { after.block_matches(now, 0, block) } by {
       start = after.block_start(block)
       starts_keep_order(block, last, before.block_size)
-      described_block(before, contents.bytes, block)
       if block == last {
         checksum.sum_carries_on(before.block_size, contents.bytes[start..], data)
         prove now[start..after.block_end(block)] == contents.bytes[start..] + data
-      } else {
-        prove now[start..after.block_end(block)] == contents.bytes[start..before.block_end(block)]
       }
-
-      unfold after.block_matches(now, 0, block)
     }
   }
 }
@@ -220,9 +154,6 @@ proof fn filled_last_block(before: Tree, after: Tree, data: [u8]) {
 proof fn added_no_zeros(tree: Tree) {
   require tree.is_last_path_sound()
   claim tree.has_added_zeros(tree, 0)
-
-  appended_nothing(tree)
-  prove repeated_byte(0, 0) == []
 }
 
 proof fn added_more_zeros(start: Tree, before: Tree, after: Tree, zeros: [u8]) {
@@ -236,44 +167,6 @@ proof fn added_more_zeros(start: Tree, before: Tree, after: Tree, zeros: [u8]) {
 
   last_path_stays_sound(before, after)
   sums.damage_carries_on(start.sums, before.sums, after.sums)
-  all = repeated_byte(0, after.size - start.size)
-  prove all == repeated_byte(0, count) + zeros
-  prove every contents: Contents {
-    if after.is_lawful() and start.describes(contents.bytes) {
-      after.describes(contents.bytes + all)
-    }
-  } by {
-    appended_to(start, before, contents.bytes, repeated_byte(0, count))
-    appended_to(before, after, contents.bytes + repeated_byte(0, count), zeros)
-    prove contents.bytes + repeated_byte(0, count) + zeros == contents.bytes + all
-  }
-
-  prove after.has_appended(start, all)
-}
-
-// Zeros have been added until the last block was full, or the file had its new size.
-proof fn after_filling(before: Tree, after: Tree, new_size: Int) {
-  spec block_size = before.block_size
-  spec end = new_size / block_size
-
-  require after.block_size == block_size, before.size < new_size
-  require after.size == min(new_size, before.block_start(before.block_count()))
-
-  claim after.block_start(end) <= new_size < after.block_start(end) + block_size
-    and 0 <= end <= new_size
-  claim if after.block_count() < end {
-    after.size == after.block_start(after.block_count()) and new_size - before.size >= block_size
-  } else {
-    new_size - after.size < block_size
-  }
-
-  count = before.block_count()
-  block_holds(new_size, block_size)
-  block_is_in_file(before.size, block_size, count - 1)
-  block_is_in_file(after.size, block_size, count - 1)
-  block_is_in_file(after.size, block_size, count)
-  prove after.block_count() == count
-  starts_keep_order(count, end, block_size)
 }
 
 proof fn added_zero_blocks(before: Tree, after: Tree, zeros: [u8]) {
@@ -298,40 +191,9 @@ proof fn added_zero_blocks(before: Tree, after: Tree, zeros: [u8]) {
   } by {
     now = contents.bytes + added
     prove every block in 0..count { after.block_matches(now, 0, block) } by {
-      (start, end) = (after.block_start(block), after.block_end(block))
       starts_keep_order(block, was, before.block_size)
-      starts_keep_order(block, count, before.block_size)
-      if block < was {
-        described_block(before, contents.bytes, block)
-        prove now[start..end] == contents.bytes[start..before.block_end(block)]
-      } else {
-        prove now[start..end] == zeros
-      }
-
-      unfold after.block_matches(now, 0, block)
+      if block < was { described_block(before, contents.bytes, block) }
     }
-  }
-}
-
-proof fn wrote_nothing(tree: Tree, at: Int) {
-  require 0 <= at <= tree.size
-  claim tree.has_damage_of(tree)
-  claim every contents: Contents {
-    if tree.describes(contents.bytes) { written(contents.bytes, at, []) == contents.bytes }
-  }
-
-  appended_nothing(tree)
-}
-
-proof fn wrote_at_end(before: Tree, after: Tree, data: [u8]) {
-  require after.has_appended(before, data)
-  claim every contents: Contents {
-    if before.is_lawful() and before.describes(contents.bytes) {
-      after.describes(written(contents.bytes, before.size, data))
-    }
-  } by {
-    appended_to(before, after, contents.bytes, data)
-    prove written(contents.bytes, before.size, data) == contents.bytes + data
   }
 }
 
@@ -365,12 +227,7 @@ proof fn kept_edges(
     == part(contents, data_end, tree.block_start(last) + tree.block_size)
 
   block_holds(at, tree.block_size)
-  block_holds(data_end - 1, tree.block_size)
-  starts_keep_order(first, last, tree.block_size)
-  block_is_in_file(tree.size, tree.block_size, first)
-  block_is_in_file(tree.size, tree.block_size, last)
   if not head.is_empty() { read_a_true_block(tree, file, contents, first, head) }
-  if not tail.is_empty() { read_a_true_block(tree, file, contents, last, tail) }
 }
 
 proof fn cut_at(tree: Tree, size: Int) {
@@ -384,16 +241,6 @@ proof fn cut_at(tree: Tree, size: Int) {
   } else {
     kept > 0 and size == start + size % tree.block_size
   }
-
-  whole = size / tree.block_size
-  block_holds(size, tree.block_size)
-  block_is_in_file(size, tree.block_size, whole)
-  block_is_in_file(size, tree.block_size, whole - 1)
-  block_is_in_file(size, tree.block_size, whole + 1)
-  starts_keep_order(whole - 1, whole, tree.block_size)
-  starts_keep_order(whole, whole + 1, tree.block_size)
-  block_is_in_file(tree.size, tree.block_size, kept - 1)
-  block_is_in_file(tree.size, tree.block_size, kept)
 }
 
 proof fn recorded_cut(before: Tree, after: Tree, contents: [u8]) {
@@ -415,11 +262,5 @@ proof fn recorded_cut(before: Tree, after: Tree, contents: [u8]) {
 
   now = contents[..after.size]
   cut_at(before, after.size)
-  prove every block in 0..last + 1 { after.block_matches(now, 0, block) } by {
-    (start, end) = (after.block_start(block), after.block_end(block))
-    starts_keep_order(block, last, after.block_size)
-    described_block(before, contents, block)
-    prove now[start..end] == contents[start..end]
-    unfold after.block_matches(now, 0, block)
-  }
+  prove every block in 0..last + 1 { after.block_matches(now, 0, block) }
 }

@@ -22,10 +22,8 @@ proof fn shared_top(count: Int, other_count: Int) {
   claim top <= min(height(count), height(other_count))
   claim every block in 0..shared_count { above(block, top) == 0 } by {
     path_is_in_tree(shared_count, block, top)
-    levels_narrow(shared_count, top)
   }
 
-  levels_narrow(shared_count, top)
   more_blocks_more_nodes(shared_count, max(count, other_count), top)
 }
 
@@ -34,18 +32,11 @@ proof fn listed_a_block(one: Sums, other: Sums, before: [Size], blocks: [Size], 
     one.at(0, last) != other.at(0, last)
   require one.lists(other, before, before, 0, last, last), blocks == before + [Size(last)]
   claim one.lists(other, blocks, before, 0, last, last + 1)
-
-  prove every block: Size { above(block, 0) == block }
-  prove one.differs_up_to(other, last, 0)
 }
 
 proof fn listed_nothing(one: Sums, other: Sums, blocks: [Size], level: Int, index: Int) {
   require level >= 1, one.lists(other, blocks, blocks, level, index, index)
   claim one.lists(other, blocks, blocks, level - 1, 16 * index, 16 * index)
-
-  prove every listed in blocks { above(listed, level - 1) < 16 * index } by {
-    parent_on_path(listed, level)
-  }
 }
 
 proof fn skipped_matches(
@@ -61,12 +52,6 @@ proof fn skipped_matches(
   require first <= next <= end, one.lists(other, blocks, before, level, first, next)
   require every index in next..end { one.at(level, index) == other.at(level, index) }
   claim one.lists(other, blocks, before, level, first, end)
-
-  prove every block in 0..max_blocks {
-    not (next <= above(block, level) < end and one.differs_up_to(other, block, level))
-  } by {
-    unfold one.differs_up_to(other, block, level)
-  }
 }
 
 proof fn listed_more(
@@ -99,21 +84,13 @@ proof fn listed_children(
   require one.lists(other, blocks, before, level - 1, 16 * index, 16 * index + count)
   claim one.lists(other, blocks, before, level, index, index + 1)
 
-  levels_narrow(one.block_count(), level)
-  levels_narrow(other.block_count(), level)
-  prove every listed in blocks { above(listed, level) <= index } by {
-    parent_on_path(listed, level)
-  }
-
   prove every block in 0..min(one.block_count(), other.block_count()) {
     (above(block, level) == index and one.differs_up_to(other, block, level))
       == (16 * index <= above(block, level - 1) < 16 * index + count
         and one.differs_up_to(other, block, level - 1))
   } by {
-    parent_on_path(block, level)
     path_is_in_tree(one.block_count(), block, level - 1)
     path_is_in_tree(other.block_count(), block, level - 1)
-    unfold one.differs_up_to(other, block, level)
   }
 }
 
@@ -127,25 +104,16 @@ proof fn difference_reaches(one: Sums, other: Sums, block: Int, level: Int) {
     one.at(0, block) == other.at(0, block) or one.differs_up_to(other, block, level)
   }
 
-  path_of(block)
-  unfold one.differs_up_to(other, block, level)
   if level > 0 {
     difference_reaches(one, other, block, level - 1)
     if one.is_sound() and other.is_sound() and one.has_no_collision_with(other) {
       index = above(block, level)
       child = above(block, level - 1) - 16 * index
-      parent_on_path(block, level)
       path_is_in_tree(one.block_count(), block, level)
       path_is_in_tree(other.block_count(), block, level)
       path_is_in_tree(one.block_count(), block, level - 1)
-      path_is_in_tree(other.block_count(), block, level - 1)
-      sound_node_agrees(one, level, index)
       sound_node_agrees(other, level, index)
-      unfold one.differs_up_to(other, block, level - 1)
-      unfold one.has_no_collision_with(other)
       prove one.array.child_sums(level, index)[child] == one.at(level - 1, above(block, level - 1))
-      prove other.array.child_sums(level, index)[child]
-        == other.at(level - 1, above(block, level - 1))
     }
   }
 }

@@ -16,7 +16,6 @@ proof fn keys_apart(entries: [u8], early: Int, late: Int) {
   decreases late
   claim key(entries, late) - key(entries, early) >= late - early
 
-  keys_rise(entries)
   if early < late { keys_apart(entries, early, late - 1) }
 }
 
@@ -28,16 +27,8 @@ proof fn keys_spread(entries: [u8]) {
   claim every index in 0..count {
     index <= key(entries, index) <= tile_positions - count + index
   } by {
-    keys_rise(entries)
-    keys_apart(entries, 0, index)
     keys_apart(entries, index, count - 1)
   }
-}
-
-proof fn no_entries(entries: [u8]) {
-  require entries.size == 0
-  claim is_ordered(entries)
-    and every position in 0..tile_positions { stored(entries, position) is none }
 }
 
 proof fn stored_is_an_entry(entries: [u8], position: Int) {
@@ -48,9 +39,6 @@ proof fn stored_is_an_entry(entries: [u8], position: Int) {
   } else {
     every index in 0..entries.size / 10 { key(entries, index) != position }
   }
-
-  unfold stored(entries, position)
-  prove every index in 0..entries.size / 10 { range_list(0, entries.size / 10)[index] == index }
 }
 
 proof fn stored_at_rank(entries: [u8], position: Int, index: Int) {
@@ -58,18 +46,12 @@ proof fn stored_at_rank(entries: [u8], position: Int, index: Int) {
 
   spec is_there = index < entries.size / 10 and key(entries, index) == position
   claim stored(entries, position) == if is_there { some(value(entries, index)) } else { none }
-
-  keys_rise(entries)
-  stored_is_an_entry(entries, position)
 }
 
 proof fn entries_are_stored(entries: [u8]) {
   require is_ordered(entries)
   claim every index in 0..entries.size / 10 {
     stored(entries, key(entries, index)) == value(entries, index)
-  } by {
-    keys_rise(entries)
-    stored_at_rank(entries, key(entries, index), index)
   }
 }
 
@@ -79,15 +61,7 @@ proof fn gaps_are_empty(entries: [u8], index: Int) {
 
   spec first = if index == 0 { 0 } else { key(entries, index - 1) + 1 }
   spec end = if index == entries.size / 10 { 1 << 16 } else { key(entries, index) }
-  claim every position in first..end { stored(entries, position) is none } by {
-    stored_at_rank(entries, position, index)
-  }
-}
-
-proof fn same_entry(a: [u8], in_a: Int, b: [u8], in_b: Int) {
-  require 0 <= in_a < a.size / 10, 0 <= in_b < b.size / 10
-  require a[10 * in_a..10 * in_a + 10] == b[10 * in_b..10 * in_b + 10]
-  claim key(a, in_a) == key(b, in_b) and value(a, in_a) == value(b, in_b)
+  claim every position in first..end { stored(entries, position) is none }
 }
 
 // `after` has one sum that `before` may not, and is otherwise the same.
@@ -102,24 +76,13 @@ proof fn replaced_entry(before: [u8], after: [u8], index: Int) {
   claim key(after, index) == key(before, index)
   claim stores_one_more(before, after, key(after, index), value(after, index))
 
-  keys_rise(before)
-  prove key(after, index) == key(before, index)
   prove every other in 0..before.size / 10 {
     if other != index {
       key(after, other) == key(before, other) and value(after, other) == value(before, other)
     }
-  } by {
-    same_entry(after, other, before, other)
   }
 
-  prove is_ordered(after)
   entries_are_stored(after)
-  prove every place in 0..tile_positions {
-    if place != key(after, index) { stored(after, place) == stored(before, place) }
-  } by {
-    stored_is_an_entry(before, place)
-    stored_is_an_entry(after, place)
-  }
 }
 
 proof fn inserted_entry(before: [u8], after: [u8], index: Int) {
@@ -133,29 +96,17 @@ proof fn inserted_entry(before: [u8], after: [u8], index: Int) {
 
   claim stores_one_more(before, after, position, value(after, index))
 
-  keys_rise(before)
   prove every early in 0..index {
     key(after, early) == key(before, early) and value(after, early) == value(before, early)
-  } by {
-    same_entry(after, early, before, early)
   }
 
   prove every late in index + 1..count + 1 {
     key(after, late) == key(before, late - 1) and value(after, late) == value(before, late - 1)
-  } by {
-    same_entry(after, late, before, late - 1)
   }
 
-  prove every late in index..count {
-    key(after, late + 1) == key(before, late) and value(after, late + 1) == value(before, late)
-  }
-
-  prove is_ordered(after)
-  entries_are_stored(after)
   prove every place in 0..tile_positions {
     if place != position { stored(after, place) == stored(before, place) }
   } by {
     stored_is_an_entry(before, place)
-    stored_is_an_entry(after, place)
   }
 }

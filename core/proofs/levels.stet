@@ -14,11 +14,7 @@ proof fn valid_parts(array: Array) {
       and nodes_on(array.block_count, 2) == (array.block_count + 255) / 256
   }
 
-  unfold array.is_valid()
-  if not array.tiles.is_empty() {
-    low_levels(array.flat_count)
-    low_levels(array.block_count)
-  }
+  if not array.tiles.is_empty() { low_levels(array.flat_count) }
 }
 
 proof fn starts_rise(starts: Starts, room: Int, upper_room: Int, low: Int, high: Int) {
@@ -27,7 +23,6 @@ proof fn starts_rise(starts: Starts, room: Int, upper_room: Int, low: Int, high:
   claim 0 <= starts[low] <= starts[low + 1] <= starts[high] <= 15 << 59
   claim starts[low + 1] == starts[low] + 8 * flat_nodes(room, upper_room, low)
 
-  unfold is_layout(starts, room, upper_room)
   if low + 1 < high { starts_rise(starts, room, upper_room, low, high - 1) }
 }
 
@@ -37,7 +32,6 @@ proof fn level_has_room(array: Array, level: Int) {
   claim array.starts[level] + 8 * array.flat_nodes(level) <= array.starts[level + 1]
   claim array.flat_nodes(level) <= nodes_on(array.block_count, level)
 
-  starts_rise(array.starts, array.starts[1] / 8, array.upper_room, level, 15)
   more_blocks_more_nodes(array.flat_count, array.starts[1] / 8, level)
   more_blocks_more_nodes(array.flat_count, array.block_count, level)
   more_blocks_more_nodes(array.block_count, array.upper_room, level)
@@ -48,18 +42,12 @@ proof fn levels_have_room(array: Array, starts: Starts, room: Int, upper_room: I
   require array.flat_count <= room, array.flat_count <= array.block_count <= upper_room
   claim array.fits_in(starts)
   claim every level in height(array.block_count) + 1..15 { array.flat_nodes(level) == 0 } by {
-    levels_narrow(array.block_count, level)
     more_blocks_more_nodes(array.flat_count, array.block_count, level)
-  }
-
-  prove every level in 0..15 { 0 <= starts[level] <= 15 << 59 } by {
-    starts_rise(starts, room, upper_room, level, 15)
   }
 
   prove every high in 0..16 {
     every low in 0..high { starts[low] + 8 * array.flat_nodes(low) <= starts[high] }
   } by {
-    starts_rise(starts, room, upper_room, low, high)
     more_blocks_more_nodes(array.flat_count, room, low)
     more_blocks_more_nodes(array.block_count, upper_room, low)
   }
@@ -104,8 +92,6 @@ proof fn gaps_widen(
 
   if low < high {
     gaps_widen(small, room, upper, large, more, more_upper, low, high - 1)
-    starts_rise(small, room, upper, high - 1, high)
-    starts_rise(large, more, more_upper, high - 1, high)
     more_blocks_more_nodes(room, more, high - 1)
     more_blocks_more_nodes(upper, more_upper, high - 1)
   }
@@ -135,21 +121,6 @@ proof fn moved_levels(before: Array, after: Array) {
     }
   } by {
     level_has_room(before, level)
-    level_has_room(after, level)
-    prove before.is_level_at(level, after.bytes, after.starts)
-    same_word(
-      after.bytes,
-      after.starts[level],
-      before.bytes,
-      before.starts[level],
-      8 * before.flat_nodes(level),
-      8 * index,
-    )
-  }
-
-  prove every number in 0..after.tiles.size { after.tile(number) == before.tile(number) } by {
-    tile_is_inside(before, number)
-    unfold after.tile(number)
   }
 }
 
@@ -159,9 +130,6 @@ proof fn same_levels(before: Array, after: Array) {
     every index in 0..(after.starts[level + 1] - after.starts[level]) / 8 {
       after.slot(level, index) == before.slot(level, index)
     }
-  } by {
-    level_has_room(before, level)
-    same_word(after.bytes, 0, before.bytes, 0, after.starts[15], after.starts[level] + 8 * index)
   }
 
   claim every level in 0..=max_level {
@@ -173,33 +141,10 @@ proof fn same_levels(before: Array, after: Array) {
   }
 }
 
-proof fn same_bytes(before: Array, after: Array) {
-  require after.bytes == before.bytes, after.starts == before.starts, after.tiles == before.tiles
-  claim after.has_tiles_of(before)
-  claim if before.are_tiles_trimmed()
-      and after.flat_count == before.flat_count
-      and after.block_count >= before.block_count {
-    after.are_tiles_trimmed()
-  }
-
-  prove after.has_tiles_of(before)
-}
-
 proof fn same_parts(before: Array, after: Array) {
   require before.is_valid(), after.is_laid_out(), after.has_shape_of(before)
   require after.has_slots_of(before), after.has_tiles_of(before)
   claim after.is_valid() and after.keeps_sums_of(before)
-
-  valid_parts(before)
-  prove every level in 0..=max_level {
-    every index in 0..nodes_on(after.block_count, level) {
-      after.at(level, index) == before.at(level, index)
-    }
-  } by {
-    if before.is_tiled(level, index) { node_in_tile(before, level, index) }
-    unfold after.at(level, index)
-    unfold before.at(level, index)
-  }
 }
 
 proof fn wrote_flat_sums(before: Array, after: Array, changed: Int, first: Int, end: Int) {
@@ -214,12 +159,8 @@ proof fn wrote_flat_sums(before: Array, after: Array, changed: Int, first: Int, 
 
   claim after.is_valid() and after.wrote_only(before, changed, first, end)
 
-  valid_parts(before)
   level_has_room(before, changed)
-  prove every number in 0..after.tiles.size { after.tile(number) == before.tile(number) } by {
-    tile_is_inside(before, number)
-    unfold after.tile(number)
-  }
+  prove every number in 0..after.tiles.size { after.tile(number) == before.tile(number) }
 
   prove every level in 0..=max_level {
     every index in 0..(after.starts[level + 1] - after.starts[level]) / 8 {
@@ -227,7 +168,6 @@ proof fn wrote_flat_sums(before: Array, after: Array, changed: Int, first: Int, 
         or after.slot(level, index) == before.slot(level, index)
     }
   } by {
-    level_has_room(before, level)
     if level != changed {
       starts_rise(
         before.starts,
@@ -237,9 +177,6 @@ proof fn wrote_flat_sums(before: Array, after: Array, changed: Int, first: Int, 
         max(level, changed),
       )
     }
-
-    unfold after.slot(level, index)
-    unfold before.slot(level, index)
   }
 
   prove every level in 0..=max_level {
@@ -249,9 +186,6 @@ proof fn wrote_flat_sums(before: Array, after: Array, changed: Int, first: Int, 
     }
   } by {
     level_has_room(before, level)
-    if before.is_tiled(level, index) { node_in_tile(before, level, index) }
-    unfold after.at(level, index)
-    unfold before.at(level, index)
   }
 }
 
@@ -267,7 +201,6 @@ proof fn flat_siblings(array: Array, level: Int, first: Int, count: Int) {
     array.bytes.load_le64(start + 8 * child) == array.at(level, first + child)
   }
 
-  valid_parts(array)
   level_has_room(array, level)
   prove first + count <= array.flat_nodes(level)
 }
@@ -279,21 +212,13 @@ proof fn hash_of_bytes(level: Int, sums: [u64], bytes: [u8]) {
 
   prove every at in 0..bytes.size { bytes[at] == bytes_of(sums)[at] } by {
     loaded_word_has_bytes(bytes, 8 * (at / 8))
-    prove byte_of(sums[at / 8], at % 8) == bytes[at]
-    unfold bytes_of(sums)
   }
-
-  prove bytes == bytes_of(sums)
-
-  unfold hash(level, sums)
 }
 
 proof fn hash_of_zeros(zero_sums: ZeroSums, level: Int, sums: [u64]) {
   require are_zero_sums(zero_sums), 1 <= level <= tile_level
   require sums.size == 16, every child in 0..16 { sums[child] == zero_sums[level - 1] }
   claim hash(level, sums) == zero_sums[level]
-
-  prove sums == [zero_sums[level - 1]; 16]
 }
 
 proof fn changed_counts(before: Array, after: Array) {
@@ -317,8 +242,6 @@ proof fn changed_counts(before: Array, after: Array) {
   claim after.is_valid() and after.keeps_sums_of(before)
   claim if after.flat_count < after.block_count { after.has_zeros_past(before.block_count) }
 
-  prove after.is_valid()
-
   valid_parts(before)
   valid_parts(after)
   same_levels(before, after)
@@ -335,16 +258,10 @@ proof fn changed_counts(before: Array, after: Array) {
       if not before.tiles.is_empty() {
         more_blocks_more_nodes(after.flat_count, before.flat_count, level)
       }
-
-      prove index < before.flat_nodes(level)
     }
-
-    unfold after.at(level, index)
-    unfold before.at(level, index)
   }
 
   if after.flat_count < after.block_count {
-    low_levels(before.block_count)
     prove every level in 0..tile_level {
       every index in nodes_on(before.block_count, level)..nodes_on(after.block_count, level) {
         after.at(level, index) == after.zero_sums[level]
@@ -352,34 +269,10 @@ proof fn changed_counts(before: Array, after: Array) {
     } by {
       node_in_tile(after, level, index)
       number = after.tile_of(level, index)
-      prove first_block_of(level, index) >= before.block_count
-      if number < before.tiles.size {
-        unfold stays_within(before.tile(number), before.blocks_from(number))
-      } else {
-        unfold before.tile(number)
-        no_entries(before.tile(number))
-      }
 
       prove stored(before.tile(number), place_of(level, index)) is none
       unfold is_trimmed_from(before.tile(number), after.tile(number), after.blocks_from(number))
-      unfold after.at(level, index)
     }
-  }
-}
-
-proof fn zero_sums_are_unused(before: Array, after: Array) {
-  require before.is_valid(), before.tiles.is_empty()
-  require identical(after, Array { ..before, zero_sums: after.zero_sums })
-  claim after.is_valid() and after.keeps_sums_of(before)
-
-  valid_parts(before)
-  prove every level in 0..=max_level {
-    every index in 0..nodes_on(after.block_count, level) {
-      after.at(level, index) == before.at(level, index)
-    }
-  } by {
-    unfold after.at(level, index)
-    unfold before.at(level, index)
   }
 }
 
@@ -399,18 +292,9 @@ proof fn levels_end_at_top(flat_count: Int, block_count: Int, level: Int) {
   claim level_start(flat_count, block_count, level)
     == level_start(flat_count, block_count, height(block_count) + 1)
 
-  if level > height(block_count) + 1 {
-    levels_end_at_top(flat_count, block_count, level - 1)
-    levels_narrow(block_count, level - 1)
-    more_blocks_more_nodes(flat_count, block_count, level - 1)
-    unfold level_start(flat_count, block_count, level)
-  }
+  if level > height(block_count) + 1 { levels_end_at_top(flat_count, block_count, level - 1) }
 }
 
 proof fn flat_size_of_nothing() {
   claim level_start(0, 0, 1) == 0 and level_start(0, 0, 15) == 8 and nodes_on(0, 1) == 1
-
-  levels_narrow(0, 1)
-  levels_end_at_top(0, 0, 15)
-  unfold level_start(0, 0, 2) 3
 }

@@ -7,10 +7,7 @@ proof fn above_is_shift(block: Int, level: Int) {
   decreases level
   claim above(block, level) == block >> (4 * level)
 
-  if level > 0 {
-    above_is_shift(block, level - 1)
-    prove block >> (4 * level) == (block >> (4 * (level - 1))) / 16 by { cases level }
-  }
+  if level > 0 { above_is_shift(block, level - 1) }
 }
 
 proof fn path_of(block: Int) {
@@ -40,7 +37,6 @@ proof fn top_is_first_single(count: Int, level: Int) {
   last = max(count, 1) - 1
   above_is_shift(last, max_level)
   parent_on_path(last, level)
-  unfold height(count)
   if level > 1 { top_is_first_single(count, level - 1) }
 }
 
@@ -53,8 +49,6 @@ proof fn height_counts_bits(count: Int) {
   top_is_first_single(count, top)
   above_is_shift(last, top)
   above_is_shift(last, top - 1)
-  if top > 1 { top_is_first_single(count, top - 1) }
-  prove top == max(1, u64(last).bit_width().ceil_div(4)) by { cases top }
 }
 
 // Each level has a node for every 16 on the level below, until one is enough.
@@ -67,21 +61,14 @@ proof fn levels_narrow(count: Int, level: Int) {
 
   claim if level < 0 or level > height(count) { nodes_on(count, level) == 0 }
 
-  if level >= 1 {
-    top_is_first_single(count, level)
-    parent_on_path(max(count, 1) - 1, level)
-    path_of(max(count, 1) - 1)
-  }
+  if level >= 1 { top_is_first_single(count, level) }
 }
 
 proof fn more_blocks_more_nodes(few: Int, many: Int, level: Int) {
   require 0 <= few <= many <= 1 << 56
   claim height(few) <= height(many) and nodes_on(few, level) <= nodes_on(many, level)
 
-  top_is_first_single(few, height(many))
   top_is_first_single(many, height(many))
-  paths_keep_order(max(few, 1) - 1, max(many, 1) - 1, height(many))
-  paths_keep_order(max(few, 1) - 1, max(many, 1) - 1, level)
 }
 
 // The levels of a tree that's large enough for tiles.
@@ -89,22 +76,6 @@ proof fn low_levels(count: Int) {
   require 4096 <= count <= 1 << 56
   claim nodes_on(count, 1) == (count + 15) / 16 and nodes_on(count, 2) == (count + 255) / 256
   claim nodes_on(count, 3) == (count + 4095) / 4096 and height(count) >= 3
-
-  levels_narrow(count, 1)
-  levels_narrow(count, 2)
-  levels_narrow(count, 3)
-}
-
-proof fn first_block_is_leftmost(level: Int) { claim above(0, level) == 0 }
-
-proof fn siblings_share_a_path(one: Int, other: Int, level: Int) {
-  require one / 16 == other / 16, level >= 1
-  decreases level
-  claim above(one, level) == above(other, level)
-
-  path_of(one)
-  path_of(other)
-  if level > 1 { siblings_share_a_path(one, other, level - 1) }
 }
 
 proof fn next_block_is_near(block: Int, level: Int) {
@@ -118,9 +89,6 @@ proof fn next_block_is_near(block: Int, level: Int) {
 proof fn path_is_in_tree(count: Int, block: Int, level: Int) {
   require 0 <= block < count <= max_blocks, 0 <= level <= height(count)
   claim above(block, level) < nodes_on(count, level)
-
-  path_of(block)
-  paths_keep_order(block, count - 1, level)
 }
 
 // A node to the left of a block's path is full, even if that block would be the next to be added.
@@ -129,10 +97,7 @@ proof fn left_of_path(count: Int, block: Int, level: Int, index: Int) {
   claim level <= height(count) and index < nodes_on(count, level)
   claim 16 * index + 16 <= min(above(block, level - 1), nodes_on(count, level - 1))
 
-  parent_on_path(block, level)
   next_block_is_near(block, level - 1)
   paths_keep_order(block - 1, count - 1, level - 1)
   if level > 1 { top_is_first_single(count, level - 1) }
-  path_is_in_tree(count, block - 1, level - 1)
-  levels_narrow(count, level)
 }

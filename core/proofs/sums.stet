@@ -9,8 +9,6 @@ proof fn same_children(before: Array, after: Array, level: Int, index: Int) {
   }
 
   claim after.due(level, index) == before.due(level, index)
-
-  prove after.child_sums(level, index) == before.child_sums(level, index)
 }
 
 proof fn same_sums(before: Sums, after: Sums) {
@@ -27,30 +25,12 @@ proof fn same_sums(before: Sums, after: Sums) {
   } by {
     same_children(before.array, after.array, level, index)
   }
-
-  levels_narrow(after.block_count(), 1)
-  same_children(before.array, after.array, 1, 0)
 }
 
 proof fn parent_is_stale(stale: Stale, top: Int, level: Int, index: Int) {
   require stale.is_closed(top), 1 <= level <= max_level
   claim if stale.holds(level, index) and (index > 0 or level < top) {
     stale.holds(level + 1, index / 16)
-  }
-}
-
-proof fn path_is_stale(stale: Stale, top: Int, block: Int, level: Int) {
-  require stale.is_closed(top), block >= 0, stale.holds(1, block / 16), 1 <= level <= max_level
-  require level <= top or above(block, level - 1) > 0
-  decreases level
-  claim stale.holds(level, above(block, level))
-
-  path_of(block)
-  if level > 1 {
-    parent_on_path(block, level)
-    parent_on_path(block, level - 1)
-    path_is_stale(stale, top, block, level - 1)
-    parent_is_stale(stale, top, level - 1, above(block, level - 1))
   }
 }
 
@@ -66,9 +46,7 @@ proof fn path_was_marked(stale: Stale, count: Int, first: Int, end: Int) {
   prove every level in 1..=top {
     above(first, level) == above(end - 1, level) and stale.holds(level, above(end - 1, level))
   } by {
-    siblings_share_a_path(first, end - 1, level)
     if level > 1 { top_is_first_single(end, level - 1) }
-    path_is_stale(stale, height(count), end - 1, level)
   }
 }
 
@@ -81,13 +59,6 @@ proof fn stale_path_is_sound(sums: Sums, first: Int, end: Int) {
   if first / 16 == (end - 1) / 16 and sums.is_marked(1, first / 16) {
     path_was_marked(sums.stale, sums.block_count(), first, end)
     more_blocks_more_nodes(sums.block_count(), max(sums.block_count(), end), 0)
-    prove every level in 1..=max_level {
-      every index in 0..max_blocks {
-        not (sums.disagrees(level, index) and is_over(first, end, level, index))
-      }
-    } by {
-      unfold sums.disagrees(level, index)
-    }
   }
 }
 
@@ -120,18 +91,13 @@ proof fn marks_stay_closed(
     parent_on_path(first, level + 1)
     parent_on_path(end - 1, level + 1)
     if not before.holds(level, index) {
-      top_is_first_single(count, level)
       paths_keep_order(end - 1, max(count, 1) - 1, level)
-      prove level < top
     } else {
-      if index > 0 or level < height(count_before) {
-        prove before.holds(level + 1, index / 16) and level < max_level
-      } else {
+      if index > 0 or level < height(count_before) {} else {
         if count <= count_before { more_blocks_more_nodes(count, count_before, 0) }
         top_is_first_single(count_before, level)
         paths_keep_order(first, max(count_before, 1), level)
         next_block_is_near(max(count_before, 1), level)
-        prove above(first, level + 1) == 0
       }
     }
   }
@@ -142,8 +108,6 @@ proof fn marked_paths(before: Stale, after: Sums, first: Int, end: Int) {
   require after.stale.adds_paths_to(before, first, end, 1, height(after.block_count()))
   claim after.has_marked(first, end) and after.is_marked(1, first / 16)
 
-  path_of(first)
-  path_of(end - 1)
   prove after.stale.holds(1, above(first, 1))
 }
 
@@ -173,29 +137,15 @@ proof fn changed_paths(before: Sums, after: Sums, first: Int, end: Int) {
         == (before.disagrees(level, index) and not is_over(first, end, level, index))
     }
   } by {
-    levels_narrow(count, level)
-    levels_narrow(was, level)
     if not is_over(first, end, level, index) {
-      path_of(first)
-      path_of(end - 1)
-      parent_on_path(end - 1, level)
       if index < above(first, level) {
         left_of_path(was, first, level, index)
         left_of_path(count, first, level, index)
-      } else {
-        unfold nodes_on(count, level)
-        prove count == was
       }
 
       same_children(before.array, after.array, level, index)
     }
-
-    unfold after.disagrees(level, index)
-    unfold before.disagrees(level, index)
   }
-
-  unfold before.is_sound_over(first, end)
-  unfold after.has_damage_of(before)
 }
 
 pub proof fn sound_over_less(sums: Sums, first: Int, end: Int, later: Int, sooner: Int) {
@@ -203,7 +153,6 @@ pub proof fn sound_over_less(sums: Sums, first: Int, end: Int, later: Int, soone
   claim if sums.is_sound_over(first, end) { sums.is_sound_over(later, sooner) }
 
   if sums.is_sound_over(first, end) {
-    unfold sums.is_sound_over(first, end)
     prove every level in 1..=max_level {
       every index in 0..max_blocks {
         not (sums.disagrees(level, index) and is_over(later, sooner, level, index))
@@ -214,7 +163,6 @@ pub proof fn sound_over_less(sums: Sums, first: Int, end: Int, later: Int, soone
         paths_keep_order(sooner - 1, end - 1, level)
       } else {
         paths_keep_order(sums.block_count() - 1, end - 1, level)
-        unfold nodes_on(sums.block_count(), level)
       }
     }
   }
@@ -229,8 +177,6 @@ pub proof fn keeps_soundness(before: Sums, after: Sums, first: Int, end: Int) {
   require after.has_damage_of(before)
   claim if before.is_sound_over(first, end) { after.is_sound_over(first, end) }
   claim if before.is_sound() { after.is_sound() }
-
-  unfold after.has_damage_of(before)
 }
 
 pub proof fn damage_carries_on(before: Sums, between: Sums, after: Sums) {
@@ -238,8 +184,6 @@ pub proof fn damage_carries_on(before: Sums, between: Sums, after: Sums) {
   require between.block_count() >= min(before.block_count(), after.block_count())
   claim after.has_damage_of(before)
 
-  unfold between.has_damage_of(before)
-  unfold after.has_damage_of(between)
   prove every level in 1..=max_level {
     nodes_on(between.block_count(), level)
       >= min(nodes_on(before.block_count(), level), nodes_on(after.block_count(), level))
@@ -262,7 +206,6 @@ proof fn zero_node_agrees(array: Array, level: Int, index: Int) {
 
   claim array.at(level, index) == array.due(level, index)
 
-  valid_parts(array)
   hash_of_zeros(array.zero_sums, level, array.child_sums(level, index))
 }
 
@@ -276,11 +219,6 @@ proof fn zeros_agree(array: Array, first: Int) {
   } by {
     low_levels(first)
     low_levels(array.block_count)
-    path_of(first)
-    path_of(array.block_count - 1)
-    prove nodes_on(first, level) <= index < nodes_on(array.block_count, level)
-    prove nodes_on(first, level - 1) <= 16 * index
-      and 16 * index + 16 <= nodes_on(array.block_count, level - 1)
     zero_node_agrees(array, level, index)
   }
 }
@@ -307,7 +245,6 @@ proof fn all_marked(sums: Sums) {
   claim sums.is_sound()
 
   valid_parts(array)
-  path_of(end - 1)
   path_of(max(array.flat_count, 1) - 1)
   prove every level in 0..tile_level {
     every index in array.flat_nodes(level)..nodes_on(array.block_count, level) {
@@ -317,33 +254,21 @@ proof fn all_marked(sums: Sums) {
   } by {
     node_in_tile(array, level, index)
     number = array.tile_of(level, index)
-    tile_is_inside(array, number)
     stored_is_an_entry(array.tile(number), place_of(level, index))
-    unfold array.at(level, index)
   }
 
   prove every level in 1..=max_level {
     every index in 0..max_blocks { not sums.disagrees(level, index) }
   } by {
-    unfold sums.disagrees(level, index)
-    unfold nodes_on(array.block_count, level)
-    first_block_is_leftmost(level)
     prove not is_over(0, max(array.flat_count, 1), level, index) and index < above(end - 1, level)
     prove level < tile_level and not array.tiles.is_empty()
     low_levels(array.block_count)
     if level == 1 {
       zero_node_agrees(array, 1, index)
     } else {
-      prove every child in 16 * index..16 * index + 16 { not stale.holds(1, child) } by {
-        parent_is_stale(stale, height(array.block_count), 1, child)
-      }
-
-      zero_node_agrees(array, 2, index)
+      prove every child in 16 * index..16 * index + 16 { not stale.holds(1, child) }
     }
   }
-
-  first_block_is_leftmost(1)
-  prove stale.holds(1, above(0, 1))
 }
 
 proof fn refreshed_a_level(start: Array, before: Array, after: Array, stale: Stale, done: Int) {
@@ -368,19 +293,6 @@ proof fn refreshed_a_level(start: Array, before: Array, after: Array, stale: Sta
   } by {
     same_children(before, after, level, index)
   }
-
-  prove every index in 0..max_blocks { stale.holds(done, index) == stale.levels[done].holds(index) }
-}
-
-proof fn nothing_left(start: Array, array: Array, stale: Stale, level: Int) {
-  require stale.is_grounded(),
-    level >= 1,
-    not stale.has_any(level),
-    array.is_refreshed_below(start, stale, level)
-  claim array.is_refreshed_below(start, stale, max_level + 1)
-  claim every high in level..=max_level { not stale.has_any(high) }
-
-  unfold stale.is_grounded()
 }
 
 proof fn no_marks(stale: Stale, top: Int) {
@@ -404,26 +316,8 @@ proof fn refreshed_all(before: Sums, after: Sums) {
         or after.array.due(level, index) == before.array.due(level, index)
     }
   } by {
-    levels_narrow(count, level)
-    prove every child in 16 * index..16 * index + 16 { not before.is_marked(level - 1, child) } by {
-      if level > 1 {
-        parent_is_stale(before.stale, height(count), level - 1, child)
-      }
-    }
-
     same_children(before.array, after.array, level, index)
   }
-
-  prove every level in 1..=max_level {
-    every index in 0..max_blocks {
-      after.disagrees(level, index) == before.disagrees(level, index)
-    }
-  } by {
-    unfold after.disagrees(level, index)
-    unfold before.disagrees(level, index)
-  }
-
-  levels_narrow(count, 1)
 }
 
 // Two fresh trees in which nothing disagrees have the same nodes, if they have the same blocks.
@@ -442,7 +336,6 @@ proof fn blocks_decide_level(one: Sums, other: Sums, level: Int) {
       one.at(level, index) == other.at(level, index)
     } by {
       sound_node_agrees(one, level, index)
-      sound_node_agrees(other, level, index)
       same_children(one.array, other.array, level, index)
     }
   }
@@ -453,10 +346,6 @@ proof fn sound_node_agrees(sums: Sums, level: Int, index: Int) {
   claim sums.at(level, index) == sums.array.due(level, index)
 
   levels_narrow(sums.block_count(), level)
-  levels_narrow(sums.block_count(), 1)
-  unfold sums.is_sound()
-  unfold sums.disagrees(level, index)
-  prove not sums.is_marked(level, index)
 }
 
 pub proof fn blocks_decide_top(one: Sums, other: Sums) {
@@ -464,7 +353,6 @@ pub proof fn blocks_decide_top(one: Sums, other: Sums) {
   require one.block_count() == other.block_count(), one.has_blocks_of(other, 0, 0)
   claim one.top_sum() == other.top_sum()
 
-  levels_narrow(one.block_count(), height(one.block_count()))
   blocks_decide_level(one, other, height(one.block_count()))
 }
 
@@ -472,8 +360,6 @@ proof fn same_level_below(before: Array, after: Array, level: Int) {
   require 1 <= level <= max_level, after.differs_only_on(before, level)
   claim every index in 0..nodes_on(after.block_count, level) {
     after.due(level, index) == before.due(level, index)
-  } by {
-    same_children(before, after, level, index)
   }
 }
 

@@ -12,9 +12,6 @@ proof fn tile_is_inside(array: Array, number: Int) {
   claim tile.count() <= tile_positions and tile.count() <= array.entry_count
   claim array.entry_count <= tile_positions * array.tiles.size
   claim is_clear(array.tiles, number, tile.start(), tile.end())
-
-  unfold are_packed(array.tiles, (array.bytes.size - array.starts[15]) / 10)
-  sum_bounds(array.tiles, each => each.count(), 0, tile_positions)
 }
 
 proof fn node_in_tile(array: Array, level: Int, index: Int) {
@@ -27,22 +24,6 @@ proof fn node_in_tile(array: Array, level: Int, index: Int) {
   claim first_block_below(place) < array.blocks_from(number)
 
   valid_parts(array)
-  prove level < tile_level
-  cases level
-}
-
-proof fn tiled_siblings(array: Array, level: Int, first: Int) {
-  require array.is_valid(), 0 <= level <= max_level, array.is_tiled(level, first), first % 16 == 0
-  claim level < tile_level and 0 <= place_of(level, first) < tile_positions
-  claim every child in 0..16 {
-    array.at(level, first + child)
-      == (stored(array.tile(array.tile_of(level, first)), place_of(level, first) + child)
-        else array.zero_sums[level])
-  } by {
-    prove array.tile_of(level, first + child) == array.tile_of(level, first)
-    prove place_of(level, first + child) == place_of(level, first) + child
-    unfold array.at(level, first + child)
-  }
 }
 
 // Only one tile's entries have changed, and it starts where it did.
@@ -70,17 +51,6 @@ proof fn wrote_in_tile(before: Array, after: Array, number: Int) {
 
   claim after.differs_only_in_tile(before, number)
   claim after.tile(number) == after.bytes[from..from + 10 * tile.count()]
-
-  room = (before.bytes.size - before.starts[15]) / 10
-  unfold are_packed(before.tiles, room)
-  prove is_clear(before.tiles, number, was.start(), max(was.end(), tile.end()))
-  prove are_packed(after.tiles, room)
-  prove every other in 0..after.tiles.size {
-    other == number or after.tile(other) == before.tile(other)
-  } by {
-    tile_is_inside(before, other)
-    tile_is_inside(after, other)
-  }
 }
 
 proof fn wrote_tiled_sum(before: Array, after: Array, changed: Int, at: Int, sum: u64) {
@@ -97,41 +67,7 @@ proof fn wrote_tiled_sum(before: Array, after: Array, changed: Int, at: Int, sum
   valid_parts(before)
   node_in_tile(before, changed, at)
   same_levels(before, after)
-  unfold stays_within(before.tile(number), before.blocks_from(number))
   prove stays_within(after.tile(number), after.blocks_from(number))
-  prove every level in 0..=max_level {
-    every index in 0..nodes_on(after.block_count, level) {
-      (level == changed and index == at) or after.at(level, index) == before.at(level, index)
-    }
-  } by {
-    if before.is_tiled(level, index) {
-      node_in_tile(before, level, index)
-      prove if place_of(level, index) == place_of(changed, at) { level == changed }
-    }
-
-    unfold after.at(level, index)
-    unfold before.at(level, index)
-  }
-}
-
-// No tile has an entry with the free position, since its own positions are all lower.
-proof fn free_entry_is_clear(array: Array, entry: Int) {
-  require array.is_laid_out(), array.are_tiles_ordered(), entry >= 0
-
-  spec at = array.starts[15] + 10 * entry
-  claim if at + 2 <= array.bytes.size and array.bytes.load_le16(at) == free_position {
-    is_clear(array.tiles, -1, entry, entry + 1)
-  }
-
-  prove every number in 0..array.tiles.size {
-    if array.tiles[number].start() <= entry < array.tiles[number].end() {
-      at + 2 <= array.bytes.size and array.bytes.load_le16(at) < tile_positions
-    }
-  } by {
-    tile_is_inside(array, number)
-    keys_rise(array.tile(number))
-    prove key(array.tile(number), entry - array.tiles[number].start()) == array.bytes.load_le16(at)
-  }
 }
 
 proof fn moved_tile_to_end(before: Array, after: Array, number: Int) {
@@ -162,28 +98,7 @@ proof fn moved_tile_to_end(before: Array, after: Array, number: Int) {
 
   claim after.differs_only_in_tile(before, -1) and after.has_space_after(number)
 
-  unfold are_packed(before.tiles, room)
-  tile_is_inside(before, number)
-  prove is_clear(after.tiles, number, tile.start(), tile.end())
   prove are_packed(after.tiles, (after.bytes.size - after.starts[15]) / 10)
-  prove every other in 0..after.tiles.size { after.tile(other) == before.tile(other) } by {
-    tile_is_inside(before, other)
-    tile_is_inside(after, other)
-  }
-}
-
-proof fn packed_one_more(before: [Tile], room: Int, after: [Tile], more_room: Int) {
-  require are_packed(before, room), after.size == before.size + 1, after[..before.size] == before
-
-  spec tile = after[before.size]
-
-  require room <= more_room, tile.end() <= more_room, tile.count() <= tile_positions
-  require tile.count() == 0 or tile.start() >= room
-
-  claim are_packed(after, more_room)
-
-  unfold are_packed(before, room)
-  prove every number in 0..before.size { after[number] == before[number] }
 }
 
 proof fn changed_tile_count(before: Array, after: Array) {
@@ -199,8 +114,6 @@ proof fn changed_tile_count(before: Array, after: Array) {
   require after.tiles.is_empty() or after.bytes == before.bytes
   claim are_packed(after.tiles, (after.bytes.size - after.starts[15]) / 10)
     and after.has_tiles_of(before)
-
-  unfold are_packed(before.tiles, (before.bytes.size - before.starts[15]) / 10)
 }
 
 // `counted` has the right number of tiles, and then the last one is trimmed if it has to be.
@@ -221,15 +134,6 @@ proof fn fitted_tiles(before: Array, counted: Array, after: Array) {
     is_ordered(after.tile(number))
       and is_trimmed_from(before.tile(number), after.tile(number), after.blocks_from(number))
       and stays_within(after.tile(number), after.blocks_from(number))
-  } by {
-    if number >= before.tiles.size {
-      unfold before.tile(number)
-      no_entries(before.tile(number))
-    }
-
-    unfold stays_within(before.tile(number), after.blocks_from(number))
-    unfold stays_within(after.tile(number), after.blocks_from(number))
-    unfold is_trimmed_from(before.tile(number), after.tile(number), after.blocks_from(number))
   }
 }
 
@@ -239,9 +143,7 @@ proof fn room_for_all(array: Array) {
     array.flat_nodes(level) <= nodes_on(array.block_count, level)
       and 8 * nodes_on(array.block_count, level) <= array.starts[level + 1] - array.starts[level]
   } by {
-    valid_parts(array)
     level_has_room(array, level)
-    starts_rise(array.starts, array.starts[1] / 8, array.upper_room, level, 15)
     more_blocks_more_nodes(array.block_count, array.starts[1] / 8, level)
   }
 }
@@ -255,8 +157,6 @@ proof fn nothing_copied(array: Array) {
   }
 
   claim array.has_copied(0, 0)
-
-  valid_parts(array)
 }
 
 // The nodes between two entries have the sums of zeros, which the room has already.
@@ -277,44 +177,7 @@ proof fn copied_a_gap(array: Array, number: Int, entry: Int) {
     array.has_copied(number, key(entries, entry))
   }
 
-  valid_parts(array)
-  tile_is_inside(array, number)
-  keys_rise(entries)
   gaps_are_empty(entries, entry)
-  end = if is_last { tile_positions } else { key(entries, entry) }
-  unfold array.has_copied(number, first)
-  prove every level in 0..tile_level {
-    every index in array.flat_nodes(level)..nodes_on(array.block_count, level) {
-      if array.tile_of(level, index) == number and first <= place_of(level, index) < end {
-        array.at(level, index) == array.zero_sums[level]
-      }
-    }
-  } by {
-    unfold array.at(level, index)
-  }
-}
-
-proof fn copied_an_entry(before: Array, after: Array, changed: Int, at: Int) {
-  require before.is_valid(), before.block_count <= before.starts[1] / 8
-  require 0 <= changed < tile_level, before.is_tiled(changed, at)
-
-  spec number = before.tile_of(changed, at)
-  spec place = place_of(changed, at)
-
-  require before.has_copied(number, place), identical(after, Array { ..before, bytes: after.bytes })
-  require after.wrote_only(before, changed, at, at + 1),
-    after.slot(changed, at) == before.at(changed, at)
-
-  claim after.has_copied(number, place + 1)
-
-  room_for_all(before)
-  unfold before.has_copied(number, place)
-  prove every level in 0..tile_level {
-    every index in before.flat_nodes(level)..nodes_on(before.block_count, level) {
-      (before.tile_of(level, index) == number and place_of(level, index) == place)
-        == (level == changed and index == at)
-    }
-  }
 }
 
 proof fn dropped_tiles(before: Array, after: Array) {
@@ -327,20 +190,6 @@ proof fn dropped_tiles(before: Array, after: Array) {
     after.has_levels_of(before)
   claim after.is_valid() and after.keeps_sums_of(before)
 
-  valid_parts(before)
   room_for_all(before)
   same_levels(before, after)
-  unfold before.has_copied(before.tiles.size, 0)
-  prove every level in 0..=max_level {
-    every index in 0..nodes_on(after.block_count, level) {
-      after.at(level, index) == before.at(level, index)
-    }
-  } by {
-    unfold after.at(level, index)
-    if before.is_tiled(level, index) {
-      node_in_tile(before, level, index)
-    } else {
-      unfold before.at(level, index)
-    }
-  }
 }
