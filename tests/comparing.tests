@@ -27,3 +27,24 @@ test "a damaged sum isn't listed as a block that differs" {
   expect damaged.differing_blocks(good) fails DamagedTree.this(Node { level: 1, index: 1 })
   expect good.differing_blocks(damaged) fails DamagedTree.other(Node { level: 1, index: 1 })
 }
+
+test "an outdated sum doesn't hide a changed block from a shorter tree" {
+  // The backup's top is node 0 on this level of the longer tree, and this word of its array.
+  (size, level, word) = each((16, 1, 20), (256, 2, 260 + 17))
+  var file = noisy_file(size), tree = Tree.build(file, 1)
+  backup = copy tree
+  tree.append(edit file, "more")
+  tree.refresh()
+  earlier = tree.to_bytes()
+  tree.write(edit file, 5, [~file.bytes[5]])
+  tree.refresh()
+  expect tree.differing_blocks(backup) == [5, size, size + 1, size + 2, size + 3]
+
+  // The disk loses the write of that one sum.
+  var saved = tree.to_bytes()
+  saved.store_le64(8 * word, earlier.load_le64(8 * word))
+  damaged = Tree.from_bytes(saved)
+  parent = Node { level: level + 1, index: 0 }
+  expect damaged.differing_blocks(backup) fails DamagedTree.this(parent)
+  expect backup.differing_blocks(damaged) fails DamagedTree.other(parent)
+}
