@@ -21,7 +21,10 @@ pub fn Tree.differing_blocks(self, other: Tree) -> List<Size>
   claim if fails NeedsRefresh { @needs_refresh() or other.needs_refresh() }
   claim if fails DamagedTree.this(node) { @sums.is_blamed(node) }
   claim if fails DamagedTree.other(node) { other.sums.is_blamed(node) }
-  claim if succeeds { sums.is_ascending(result) }
+  claim if succeeds {
+    sums.is_ascending(result) and @sums.can_be_compared_with(other.sums)
+  }
+
   claim if succeeds {
     every block: Size {
       result.has(block) == @sums.shows_difference(other.sums, block)

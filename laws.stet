@@ -93,3 +93,19 @@ pub proof fn comparison_is_exact(one: Tree, other: Tree, mine: [u8], theirs: [u8
     sums.differences_show(one.sums, other.sums, block)
   }
 }
+
+// However two trees are damaged, a comparison either fails or gives the list of the sound ones.
+pub proof fn damage_never_changes_comparison(
+  one: Tree,
+  other: Tree,
+  sound: Tree,
+  other_sound: Tree,
+  block: Size,
+) {
+  require one.stands_for(sound), other.stands_for(other_sound)
+  claim if one.differing_blocks(other) returns blocks {
+    blocks.has(block) == sound.differing_blocks(other_sound).has(block)
+  }
+
+  sums.shows_what_sound_trees_do(one.sums, other.sums, sound.sums, other_sound.sums, block)
+}

@@ -182,3 +182,9 @@ pub spec fn Tree.has_no_collision_with(self, other: Tree, mine: [u8], theirs: [u
       one == another or checksum.sum_of(one) != checksum.sum_of(another)
     }
 }
+
+// This is a sound tree, after any damage to the sums below its top that isn't a collision. A load
+// checks the top against the root.
+pub spec fn Tree.stands_for(self, sound: Tree) -> Bool {
+  @size == sound.size and @block_size == sound.block_size and @sums.stands_for(sound.sums)
+}

@@ -31,6 +31,45 @@ pub spec fn Sums.shows_difference(self, other: Sums, block: Int) -> Bool {
   block >= 0 and @differs_up_to(other, block, height(shared_count))
 }
 
+// On a block's path, from a level down to the first two sums that match, no node disagrees.
+spec fn Sums.agrees_down_from(self, other: Sums, block: Int, level: Int) -> Bool {
+  opaque
+
+  decreases level
+
+  index = above(block, level)
+  level <= 0
+    or @at(level, index) == other.at(level, index)
+    or (not @disagrees(level, index)
+      and not other.disagrees(level, index)
+      and @agrees_down_from(other, block, level - 1))
+}
+
+// No node disagrees above the first one on a level.
+spec fn Sums.agrees_above(self, level: Int) -> Bool {
+  every high in level + 1..=max_level { not @disagrees(high, 0) }
+}
+
+// Each sum that decides whether a block is listed has an unbroken path to its own tree's top.
+pub spec fn Sums.can_be_compared_with(self, other: Sums) -> Bool {
+  shared_count = min(@block_count(), other.block_count())
+  top = height(shared_count)
+  every block in 0..shared_count {
+    @agrees_above(top) and other.agrees_above(top) and @agrees_down_from(other, block, top)
+  }
+}
+
+// This is a sound tree, with any damage below its top, apart from a collision.
+pub spec fn Sums.stands_for(self, sound: Sums) -> Bool {
+  top = height(@block_count())
+  sound.is_sound()
+    and not @needs_refresh()
+    and not sound.needs_refresh()
+    and @block_count() == sound.block_count()
+    and @at(top, 0) == sound.at(top, 0)
+    and @has_no_collision_with(sound)
+}
+
 // Nodes in the same place that have different children also have different sums.
 pub spec fn Sums.has_no_collision_with(self, other: Sums) -> Bool {
   opaque
@@ -51,7 +90,7 @@ pub spec fn is_ascending(blocks: [Size]) -> Bool {
 // Returns the blocks whose sums differ, or that only one tree has, in ascending order.
 pub fn Sums.differing_blocks(self, other: Sums) -> List<Size> fails DamagedTree {
   require not @needs_refresh(), not other.needs_refresh()
-  claim if succeeds { is_ascending(result) }
+  claim if succeeds { is_ascending(result) and @can_be_compared_with(other) }
   claim if succeeds {
     every block: Size { result.has(block) == @shows_difference(other, block) }
   }
@@ -87,7 +126,8 @@ pub spec fn Sums.is_blamed(self, node: Node) -> Bool {
   @disagrees(node.level, node.index) or not @is_sound_if_empty()
 }
 
-// `blocks` has what `before` did, and then the blocks that differ below the nodes first..end.
+// `blocks` has what `before` did, and then the blocks that differ below the nodes first..end. No
+// node that was passed on the way disagrees.
 spec fn Sums.lists(
   self,
   other: Sums,
@@ -104,6 +144,9 @@ spec fn Sums.lists(
       blocks.has(block)
         == (before.has(block)
           or (first <= above(block, level) < end and @differs_up_to(other, block, level)))
+    }
+    and every block in 0..shared_count {
+      if first <= above(block, level) < end { @agrees_down_from(other, block, level) }
     }
 }
 

@@ -80,6 +80,8 @@ proof fn listed_children(
 ) {
   require level >= 1, index >= 0, one.array.has(level, index), other.array.has(level, index)
   require one.at(level, index) != other.at(level, index)
+  require min(one.block_count(), other.block_count()) == 0
+    or not (one.disagrees(level, index) or other.disagrees(level, index))
   require count == min(one.array.child_count(level, index), other.array.child_count(level, index))
   require one.lists(other, blocks, before, level - 1, 16 * index, 16 * index + count)
   claim one.lists(other, blocks, before, level, index, index + 1)
@@ -89,6 +91,14 @@ proof fn listed_children(
       == (16 * index <= above(block, level - 1) < 16 * index + count
         and one.differs_up_to(other, block, level - 1))
   } by {
+    path_is_in_tree(one.block_count(), block, level - 1)
+    path_is_in_tree(other.block_count(), block, level - 1)
+  }
+
+  prove every block in 0..min(one.block_count(), other.block_count()) {
+    if above(block, level) == index { one.agrees_down_from(other, block, level) }
+  } by {
+    parent_on_path(block, level)
     path_is_in_tree(one.block_count(), block, level - 1)
     path_is_in_tree(other.block_count(), block, level - 1)
   }
@@ -129,4 +139,85 @@ pub proof fn differences_show(one: Sums, other: Sums, block: Int) {
 
   shared_top(one.block_count(), other.block_count())
   difference_reaches(one, other, block, height(min(one.block_count(), other.block_count())))
+}
+
+// A node that has the sound tree's sum, and agrees with its children, has that tree's children too.
+proof fn child_is_right(sums: Sums, sound: Sums, block: Int, level: Int) {
+  require sums.stands_for(sound), 0 <= block < sums.block_count()
+  require 1 <= level <= height(sums.block_count()), not sums.disagrees(level, above(block, level))
+  require sums.at(level, above(block, level)) == sound.at(level, above(block, level))
+  claim sums.at(level - 1, above(block, level - 1)) == sound.at(level - 1, above(block, level - 1))
+
+  index = above(block, level)
+  child = above(block, level - 1) - 16 * index
+  parent_on_path(block, level)
+  path_is_in_tree(sums.block_count(), block, level)
+  path_is_in_tree(sums.block_count(), block, level - 1)
+  sound_node_agrees(sound, level, index)
+  prove sums.at(level, index) == sums.array.due(level, index)
+  prove sums.array.child_sums(level, index) == sound.array.child_sums(level, index)
+  prove sums.array.child_sums(level, index)[child] == sums.at(level - 1, above(block, level - 1))
+  prove sound.array.child_sums(level, index)[child] == sound.at(level - 1, above(block, level - 1))
+}
+
+proof fn first_node_is_right(sums: Sums, sound: Sums, level: Int) {
+  require sums.stands_for(sound), sums.block_count() > 0
+  require 1 <= level <= height(sums.block_count()), sums.agrees_above(level)
+  decreases max_level - level
+  claim sums.at(level, 0) == sound.at(level, 0)
+
+  if level < height(sums.block_count()) {
+    first_node_is_right(sums, sound, level + 1)
+    child_is_right(sums, sound, 0, level + 1)
+  }
+}
+
+proof fn path_differs_alike(
+  one: Sums,
+  other: Sums,
+  sound: Sums,
+  other_sound: Sums,
+  block: Int,
+  level: Int,
+) {
+  require one.stands_for(sound), other.stands_for(other_sound)
+  require 0 <= block < min(one.block_count(), other.block_count())
+  require 0 <= level <= min(height(one.block_count()), height(other.block_count()))
+
+  spec index = above(block, level)
+
+  require one.at(level, index) == sound.at(level, index)
+  require other.at(level, index) == other_sound.at(level, index)
+  require one.agrees_down_from(other, block, level)
+  decreases level
+
+  claim one.differs_up_to(other, block, level) == sound.differs_up_to(other_sound, block, level)
+
+  if level > 0 and one.at(level, index) != other.at(level, index) {
+    child_is_right(one, sound, block, level)
+    child_is_right(other, other_sound, block, level)
+    path_differs_alike(one, other, sound, other_sound, block, level - 1)
+  }
+}
+
+// Damage that a comparison doesn't meet makes no difference to it.
+pub proof fn shows_what_sound_trees_do(
+  one: Sums,
+  other: Sums,
+  sound: Sums,
+  other_sound: Sums,
+  block: Int,
+) {
+  require one.stands_for(sound), other.stands_for(other_sound)
+  claim if one.can_be_compared_with(other) {
+    one.shows_difference(other, block) == sound.shows_difference(other_sound, block)
+  }
+
+  shared_count = min(one.block_count(), other.block_count())
+  if one.can_be_compared_with(other) and 0 <= block < shared_count {
+    shared_top(one.block_count(), other.block_count())
+    first_node_is_right(one, sound, height(shared_count))
+    first_node_is_right(other, other_sound, height(shared_count))
+    path_differs_alike(one, other, sound, other_sound, block, height(shared_count))
+  }
 }
