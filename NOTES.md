@@ -25,5 +25,5 @@
 - Loading checks only the footer, the size and the top sum. Damage to other sums is found by the calls that use them.
 - The saved bytes depend only on the file's contents and the block size. The tree of a file that's mostly zeros is saved as "sumtree2", which versions from before that format refuse with `not_a_tree`. It has two copies of its tiles' counts, and is refused with `wrong_size` if neither adds up.
 - A read may read its blocks from the file even if a node on their path turns out to be damaged. It still reports the node, and returns no data.
-- A comparison fails if the block sizes differ, or if it meets a damaged node, and then says in which tree.
+- A comparison fails if the block sizes differ, or if it meets a damaged node, and then says in which tree. It meets the nodes that it descends from, and those of the taller tree that are above the shorter one's top.
 - The package never syncs a file.

@@ -2,7 +2,7 @@
 
 part of sums
 
-// A node that a comparison was about to descend from disagrees with its children.
+// A node that a comparison relies on disagrees with its children.
 pub type DamagedTree = this(Node) | other(Node)
 
 DamagedTree is Shown {
@@ -105,6 +105,10 @@ pub fn Sums.differing_blocks(self, other: Sums) -> List<Size> fails DamagedTree 
   var blocks = List<Size>()
   if @array.sum(top) != other.array.sum(top) { @descend(other, top, edit blocks) }
 
+  // Only the nodes above it tie that node to the taller tree's root.
+  if @damage_over_first(top.level) is some(node) { fail :this(node) }
+  if other.damage_over_first(top.level) is some(node) { fail :other(node) }
+
   spec found = blocks
   prove every block in 0..shared_count {
     found.has(block) == @differs_up_to(other, block, top.level)
@@ -117,6 +121,21 @@ pub fn Sums.differing_blocks(self, other: Sums) -> List<Size> fails DamagedTree 
   }
 
   blocks
+}
+
+// Returns the lowest node that disagrees, of those above the first one on a level.
+fn Sums.damage_over_first(self, level: Level) -> Node? {
+  proved require 1 <= level <= height(@block_count())
+  claim if result is some(node) { @is_blamed(node) } else { @agrees_above(level) }
+
+  for high in level + 1..top_level(@block_count()) + 1 {
+    invariant every done in level + 1..high { not @disagrees(done, 0) }
+
+    node = Node { level: high, index: 0 }
+    if @is_damaged(node) { return node }
+  }
+
+  none
 }
 
 // The node disagrees, or else it's the one node of a tree with no blocks, and that's wrong.
