@@ -21,6 +21,19 @@ test "a write that fills the disk loses nothing, and works once there's space" {
   expect tree.refresh() == plain.root(io.read("data"), 16)
 }
 
+test "a write that fills the disk loses nothing in a block that starts with a hole" {
+  var file = io.open_to_write("data"), tree = Tree.new(65_536)
+  tree.append_zeros(edit file, 65_536)
+  tree.write(edit file, 65_000, "precious")
+  Disk.free_bytes = 4096
+  expect tree.write(edit file, 32_768, noise(8192)) fails io.Error { reason: :full, .. }
+  expect tree.read(file, 65_000, 8) == "precious".bytes
+
+  Disk.free_bytes = 100_000
+  tree.write(edit file, 32_768, noise(8192))
+  expect tree.refresh() == plain.root(io.read("data"), 65_536)
+}
+
 test "whatever the disk fails at, the tree has just the changes that succeeded" {
   var expected = noise(100)
   io.save("data", expected)
