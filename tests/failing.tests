@@ -1,0 +1,110 @@
+// Runs generated changes on a sparse file that fails, and repeats each one that does.
+
+import sumtree { Memory, Source, Storage, Tree }
+import ../core/plain
+import ./samples { noise }
+
+type SmallBlock = Int where 1 <= it <= 12
+type Amount = Int where 0 <= it <= 40
+type Call = Int where 0 <= it <= 1
+
+type Fault =
+  | full(Amount)               // There's space for only so many more bytes, from now on.
+  | torn_write(Amount)         // The next write stops after so many bytes.
+  | failed_resize(Call, Bool)  // The first or second resize fails, and may have taken effect.
+
+data Failed {}
+
+// Only the bytes that have been written take up space.
+data Disk { file: Memory = Memory {}, is_written: List<Bool> = [], fault: Fault? = none }
+
+Disk is Source {
+  fn read_at(self, at: Size, edit into: [u8]) -> Size fails Failed { @file.read_at(at, edit into) }
+}
+
+Disk is Storage {
+  fn write_at(edit self, at: Size, data: [u8]) fails Failed {
+    for done, byte in data {
+      if @fault == :torn_write(done) { @fail_once() }
+
+      if @fault is :full(space) and not (@is_written.get(at + done) else false) {
+        if space == 0 { fail Failed {} }
+        @fault = :full(space - 1)
+      }
+
+      @file.write_at(at + done, [byte])
+      @is_written.grow_to(at + done + 1, false)
+      @is_written[at + done] = true
+    }
+
+    if @fault is :torn_write(_) { @fail_once() }
+  }
+
+  fn resize(edit self, size: Size) fails Failed {
+    if @fault is :failed_resize(0, false) { @fail_once() }
+    @file.resize(size)
+    @is_written.truncate(size)
+    if @fault is :failed_resize(0, _) { @fail_once() }
+    if @fault is :failed_resize(1, takes_effect) { @fault = :failed_resize(0, takes_effect) }
+  }
+}
+
+fn Disk.fail_once(edit self) {
+  @fault = none
+  fail Failed {}
+}
+
+type Change = write(u8, Amount) | append(Amount) | append_zeros(Amount) | truncate(u8)
+
+data World { tree: Tree, disk: Disk = Disk {}, expected: List<u8> = [] }
+
+// Returns the range of the old bytes that a change replaces or cuts off.
+fn World.range_of(self, change: Change) -> (Size, Size) {
+  size = @expected.size
+  match change {
+    :write(place, count) => (place % (size + 1), min(place % (size + 1) + count, size))
+    :truncate(place) => (place % (size + 1), size)
+    :append(_) | :append_zeros(_) => (size, size)
+  }
+}
+
+fn World.apply(edit self, change: Change, seed: Int) {
+  (start, end) = @range_of(change)
+  data = match change {
+    :write(_, count) | :append(count) => noise(count, seed)
+    :append_zeros(count) => List.filled(count, u8(0))
+    :truncate(_) => []
+  }
+
+  match change {
+    :write(_, _) => @tree.write(edit @disk, start, data)
+    :append(_) => @tree.append(edit @disk, data)
+    :append_zeros(count) => @tree.append_zeros(edit @disk, count)
+    :truncate(_) => @tree.truncate(edit @disk, start)
+  }
+
+  @expected.replace_range(start, end, data)
+}
+
+test "a change that fails spares every byte outside its range, and can be repeated" (
+  block_size: SmallBlock,
+  steps: List<(Change, Fault)>,
+) {
+  var world = World { tree: Tree.new(block_size) }
+  world.apply(:append_zeros(40), 0)
+  world.apply(:append(10), 0)
+  for seed, (change, fault) in steps {
+    world.disk.fault = fault
+    world.apply(change, seed) catch Failed(_) {
+      (start, end) = world.range_of(change)
+      expect world.tree.read(world.disk, 0, start) == world.expected[..start]
+      expect world.tree.read(world.disk, end, world.tree.size - end) == world.expected[end..]
+
+      world.disk.fault = none
+      world.apply(change, seed)
+    }
+
+    expect world.disk.file.bytes == world.expected
+    expect world.tree.refresh() == plain.root(world.expected, block_size)
+  }
+}
