@@ -21,7 +21,7 @@
 - If a range has several faults, nodes are reported before blocks, the lowest level first, and then the first in the file.
 - The tree's size is the file's size. Bytes past it, such as those of a failed append, are ignored.
 - An append doesn't read the last block. If that was damaged it stays so, along with the bytes that were added to it.
-- If a write fails, the blocks that it only partly covers are written back as they were, if the file allows. Those that it wholly covers may read as damaged until the write is repeated.
+- If a write or a truncation fails, the blocks that it only partly covers are put back as they were, if the file allows. Those that it wholly covers may read as damaged until it's repeated.
 - Loading checks only the footer, the size and the top sum. Damage to other sums is found by the calls that use them.
 - The saved bytes depend only on the file's contents and the block size. The tree of a file that's mostly zeros is saved as "sumtree2", which versions from before that format refuse with `not_a_tree`. It has two copies of its tiles' counts, and is refused with `wrong_size` if neither adds up.
 - A read may read its blocks from the file even if a node on their path turns out to be damaged. It still reports the node, and returns no data.

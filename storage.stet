@@ -25,7 +25,7 @@ pub trait Storage: Source {
       succeeds and (at > before.size or @known_bytes() == written(before, at, data))
     }
 
-  // Cuts the file to `size` bytes, or extends it with zeros.
+  // Cuts the file to `size` bytes, or extends it with zeros. A failed call may have done so.
   resize(edit self, size: Size) fails Self.Failure
     claim if (old self).known_bytes() is some(before) {
       succeeds and @known_bytes() == resized(before, size)

@@ -52,19 +52,32 @@ pub fn Tree.write<S: Storage>(edit self, edit file: S, at: Int, data: [u8])
   @read_edges(file, at, data_end, edit head, edit tail)
   file.write_at(at, data) catch failure {
     // A torn edge block would fail its check when the write is repeated, and the bytes beside the
-    // range would be lost with it. If this fails too, the first failure is the one to report.
-    if not head.is_empty() {
-      file.write_at(@offset_in_file(first), head) catch _ {}
-    }
-
+    // range would be lost with it.
+    put_back(edit file, at, @rest_of_block(head, at).first_items(data.size))
     if not tail.is_empty() {
-      file.write_at(@offset_in_file(end - 1), tail) catch _ {}
+      put_back(edit file, @offset_in_file(end - 1), tail.first_items(data_end % @block_size))
     }
 
     fail failure
   }
 
   @record_write(at, data, head, tail, proof_only(was))
+}
+
+// Writes back what a failed change may have overwritten or cut off. Pass it no more than that,
+// since a full disk would stop at a hole beside it. If this fails too, the first failure is the one
+// to report.
+fn put_back<S: Storage>(edit file: S, at: Size, old_bytes: [u8]) {
+  if not old_bytes.is_empty() {
+    file.write_at(at, old_bytes) catch _ {}
+  }
+}
+
+// Returns what a block has from an offset in the file on, or nothing if the block wasn't read.
+fn Tree.rest_of_block(self, block: [u8], at: Size) -> [u8] {
+  proved require block.is_empty() or at % @block_size <= block.size
+
+  if block.is_empty() { block } else { block[at % @block_size..] }
 }
 
 // `head` and `tail` are what `read_edges` found in the file.
@@ -221,7 +234,8 @@ fn Tree.record_in_marked_block(edit self, data: [u8]) {
   proof filled_last_block(old self, self, data)
 }
 
-// Cuts the file to `size` bytes. If that splits a block, the block has to pass its check.
+// Cuts the file to `size` bytes. If that splits a block, the block has to pass its check. If the
+// file fails, the blocks after that one may read as damaged until the truncation is repeated.
 pub fn Tree.truncate<S: Storage>(edit self, edit file: S, size: Int)
     fails Damage | OutOfRange | S.Failure {
   spec was = (old file).known_bytes()
@@ -251,7 +265,12 @@ pub fn Tree.truncate<S: Storage>(edit self, edit file: S, size: Int)
   var last = List<u8>()
   if splits_block { @read_blocks(file, kept_blocks - 1, kept_blocks, edit last) }
 
-  file.resize(size)
+  file.resize(size) catch failure {
+    // If it took effect anyway, the block that it split would never pass its check again.
+    put_back(edit file, size, @rest_of_block(last, size))
+    fail failure
+  }
+
   @record_cut(size, last, proof_only(was))
 }
 
