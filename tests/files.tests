@@ -34,6 +34,16 @@ test "a write that fills the disk loses nothing in a block that starts with a ho
   expect tree.refresh() == plain.root(io.read("data"), 65_536)
 }
 
+test "after an append fills the disk, the root is still that of a tree built from scratch" {
+  io.save("data", noise(100))
+  var file = io.open_to_write("data"), tree = Tree.build(file, 16)
+  Disk.free_bytes = 10
+  expect tree.append(edit file, noise(50)) fails io.Error { reason: :full, .. }
+  tree.append(edit file, "ab")
+  expect tree.refresh() == Tree.build(file, 16).root()
+  expect io.read("data") == concat([noise(100), "ab"])
+}
+
 test "whatever the disk fails at, the tree has just the changes that succeeded" {
   var expected = noise(100)
   io.save("data", expected)
