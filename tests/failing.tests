@@ -1,6 +1,6 @@
 // Runs generated changes on a sparse file that fails, and repeats each one that does.
 
-import sumtree { Memory, Source, Storage, Tree }
+import sumtree { Damage, Memory, Source, Storage, Tree }
 import ../core/plain
 import ./samples { noise }
 
@@ -86,19 +86,30 @@ fn World.apply(edit self, change: Change, seed: Int) {
   @expected.replace_range(start, end, data)
 }
 
-test "a change that fails spares every byte outside its range, and can be repeated" (
+fn World.passes_check(self) -> Bool {
+  @tree.verify(@disk, 0, @tree.size) catch Damage(_) { return false }
+  true
+}
+
+test "a change that fails leaves nothing outside its range changed, and can be repeated" (
   block_size: SmallBlock,
   steps: List<(Change, Fault)>,
 ) {
   var world = World { tree: Tree.new(block_size) }
   world.apply(:append_zeros(40), 0)
   world.apply(:append(10), 0)
+  world.tree.refresh()
   for seed, (change, fault) in steps {
     world.disk.fault = fault
     world.apply(change, seed) catch Failed(_) {
       (start, end) = world.range_of(change)
       expect world.tree.read(world.disk, 0, start) == world.expected[..start]
       expect world.tree.read(world.disk, end, world.tree.size - end) == world.expected[end..]
+
+      // A file that passes its check has the tree's root, and none has bytes that aren't checked.
+      scratch = Tree.build(world.disk, block_size)
+      expect world.passes_check() == (world.tree.root() == scratch.root())
+      expect scratch.size <= world.tree.size
 
       world.disk.fault = none
       world.apply(change, seed)
