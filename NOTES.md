@@ -19,7 +19,7 @@
 - A file has at most 2^56 bytes. A `write` or `append_zeros` that would pass that fails with `OutOfRange`. An `append` panics before it touches the file, since it has no such failure.
 - An empty read or write checks nothing but its offset.
 - If a range has several faults, nodes are reported before blocks, the lowest level first, and then the first in the file.
-- The tree's size is the file's size. Bytes past it, such as those of a failed append, are ignored.
+- The tree's size is the file's size. Bytes past it, such as those that were appended just before a crash, are ignored by reads and by the root. `truncate` and `append_zeros` cut them off. So does a write or an append that fails while it's growing the file, if the file allows.
 - An append doesn't read the last block. If that was damaged it stays so, along with the bytes that were added to it.
 - If a write or a truncation fails, the blocks that it only partly covers are put back as they were, if the file allows. Those that it wholly covers may read as damaged until it's repeated.
 - Loading checks only the footer, the size and the top sum. Damage to other sums is found by the calls that use them.

@@ -95,7 +95,7 @@ Where the proofs stop:
 
 Only tested, mostly against a plain list of bytes and a slow tree that's built from scratch:
 - The sums, the root and the saved bytes are exactly those of earlier versions, and the choice of format depends only on the contents and the block size.
-- Real files, and files that fail: a change that's torn, or that fills the disk, spares the bytes beside it and can be repeated.
+- Real files, and files that fail: a change that's torn, or that fills the disk, spares the bytes beside it, leaves none past the end, and can be repeated.
 - A read takes only its own blocks from the file.
 - Which error a damaged saved tree is refused with, and that damage to one tile or to one copy of the counts spares the rest.
 - How much memory a tree takes.

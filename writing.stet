@@ -51,6 +51,8 @@ pub fn Tree.write<S: Storage>(edit self, edit file: S, at: Int, data: [u8])
   var head = List<u8>(), tail = List<u8>()
   @read_edges(file, at, data_end, edit head, edit tail)
   file.write_at(at, data) catch failure {
+    if data_end > @size { @drop_excess(edit file) }
+
     // A torn edge block would fail its check when the write is repeated, and the bytes beside the
     // range would be lost with it.
     put_back(edit file, at, @rest_of_block(head, at).first_items(data.size))
@@ -71,6 +73,12 @@ fn put_back<S: Storage>(edit file: S, at: Size, old_bytes: [u8]) {
   if not old_bytes.is_empty() {
     file.write_at(at, old_bytes) catch _ {}
   }
+}
+
+// Cuts off what a failed change may have added, which a tree built from scratch would take in. Here
+// too, the first failure is the one to report.
+fn Tree.drop_excess<S: Storage>(self, edit file: S) {
+  file.resize(@size) catch _ {}
 }
 
 // Returns what a block has from an offset in the file on, or nothing if the block wasn't read.
@@ -204,14 +212,15 @@ pub fn Tree.append<S: Storage>(edit self, edit file: S, data: [u8]) fails Damage
   if data.is_empty() { return }
 
   @require_room_for(data.size)
-  if @fits_in_marked_block(data.size) {
-    file.write_at(@size, data)
-    return @record_in_marked_block(data)
+  fits = @fits_in_marked_block(data.size)
+  if not fits { @check_last_path(@block_count()) }
+
+  file.write_at(@size, data) catch failure {
+    @drop_excess(edit file)
+    fail failure
   }
 
-  @check_last_path(@block_count())
-  file.write_at(@size, data)
-  @record_append(data)
+  if fits { @record_in_marked_block(data) } else { @record_append(data) }
 }
 
 // Most small appends fit in the last block, and find its path marked by the one before.
@@ -337,8 +346,12 @@ pub fn Tree.append_zeros<S: Storage>(edit self, edit file: S, count: Int)
   if count == 0 { return }
 
   @check_last_path(@block_count())
-  file.resize(@size)  // This drops what a failed append may have left where the zeros will go.
-  file.resize(@size + count)
+  file.resize(@size)  // This drops what a crash may have left where the zeros will go.
+  file.resize(@size + count) catch failure {
+    @drop_excess(edit file)
+    fail failure
+  }
+
   @record_zeros(count)
 }
 

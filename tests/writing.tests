@@ -131,6 +131,12 @@ test "zeros that follow a torn append are zeros" {
   expect tree.read(disk, 0, 3) == [0, 0, 0]
 }
 
+test "zeros replace any bytes that the file has past the tree's size" {
+  var file = Memory { bytes: "unseen".bytes }, tree = Tree.new()
+  tree.append_zeros(edit file, 3)
+  expect tree.read(file, 0, 3) == [0, 0, 0]
+}
+
 test "an impossible size is refused" {
   var file = noisy_file(10), tree = Tree.build(file, 4)
   for size in [-1, 11] {
