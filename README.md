@@ -73,7 +73,7 @@ The claims are on each call, in the words of meaning.stet, and the rules that fo
 Proved, for any kind of file:
 - A read or `verify` succeeds only if no node on its paths disagrees. If it blames a node, that's the lowest and first one there that does. If it blames a block, that's one of its own, and its paths are sound.
 - What a read returns is cut from whole blocks that match their sums, and is as long as you asked for. A `read_into` that fails leaves your list empty.
-- A write, append or truncation that fails leaves the tree as it was. One that succeeds gives it the right size. A `write` or an `append` marks every node above its bytes, and any change of size makes `needs_refresh()` true.
+- A write, append or truncation that fails leaves the tree as it was, and blames a node only if it disagrees and is on the change's own paths. One that succeeds gives it the right size. A `write` or an `append` marks every node above its bytes, and any change of size makes `needs_refresh()` true.
 - No change or refresh hides a damaged node, or makes one: the same nodes disagree afterward, apart from any that were cut off. `rebuild_nodes` leaves the tree sound, with its blocks' sums as they were.
 - After an append, of data or of zeros, the blocks' sums are those of the old contents and the new bytes, even if the file is damaged.
 - Two sound, refreshed trees of the same contents and block size have the same root. `root`, `to_bytes` and `differing_blocks` fail while a refresh is due.
@@ -85,7 +85,7 @@ Proved, for any kind of file:
 Proved for `Memory`, and for any file that tells the proofs what it holds (`known_bytes` in storage.stet). A real file runs the same code:
 - After any writes, appends, truncations, refreshes, rebuilds, saves and loads of an undamaged file, a refresh gives the root of a tree built from scratch, and no step reports damage.
 - A read succeeds if its own blocks and their paths are sound, whatever else is damaged. It never gives wrong bytes, unless a damaged block has the right sum by chance. The block that it blames is the first that doesn't match its sum.
-- After a write or a truncation, the blocks' sums are those of what the file should hold, so damaged bytes don't pass as good, with the same exception. A write is refused for a damaged block only if it would keep a part of that block.
+- After a write or a truncation, the blocks' sums are those of what the file should hold, so damaged bytes don't pass as good, with the same exception. A write is refused for a damaged block only if it starts or ends inside that block. A change that's refused leaves the file as it was.
 
 Where the proofs stop:
 - What they say of blocks' bytes, and of saving, takes the CRC's algebra as given: a sum can be carried on from where it stopped, and `zeros_sum` is the sum of that many zeros. std doesn't prove that for this polynomial, so it's tested (`laws_hold` in core/checksum.stet). It's also only for blocks of up to 2^48 bytes.

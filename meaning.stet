@@ -35,6 +35,16 @@ pub spec fn Tree.block_end(self, block: Int) -> Int {
 // The block that has the byte at an offset.
 pub spec fn Tree.block_at(self, at: Int) -> Int { at / @block_size }
 
+// The block has bytes on both sides of an offset.
+pub spec fn Tree.splits(self, block: Int, at: Int) -> Bool {
+  @block_start(block) < at < @block_end(block)
+}
+
+// The node is on the path of one of the bytes start..end.
+pub spec fn Tree.is_above(self, node: Node, start: Int, end: Int) -> Bool {
+  sums.is_over(@block_at(start), @block_at(end - 1) + 1, node.level, node.index)
+}
+
 // The CRC keeps the laws in core/checksum.stet, which are only tested.
 pub spec fn Tree.is_lawful(self) -> Bool { checksum.is_lawful(@block_size) }
 

@@ -22,10 +22,12 @@ pub fn Tree.write<S: Storage>(edit self, edit file: S, at: Int, data: [u8])
 
   claim (fails OutOfRange) == not (0 <= at <= old @size and at + data.size <= 1 << 56)
   claim if fails Damage(damage) { @has_fault(was, damage) }
-  claim if fails Damage.block(block) {
-    @block_start(block) < at or at + data.size < @block_end(block)
+  claim if fails Damage.block(block) { @splits(block, at) or @splits(block, at + data.size) }
+  claim if fails Damage.node(node) {
+    @is_above(node, min(at, @size - 1), min(at + data.size, @size))
   }
 
+  claim if fails Damage(_) or fails OutOfRange(_) { file.known_bytes() == was }
   claim if was is some(bytes) {
     fails Damage
       or fails OutOfRange
@@ -140,7 +142,7 @@ inline fn Tree.read_edges<S: Source>(
   claim if fails Damage(damage) {
     damage is :block(block)
       and @has_fault(file.known_bytes(), damage)
-      and (@block_start(block) < at or data_end < @block_end(block))
+      and (@splits(block, at) or @splits(block, data_end))
   }
 
   claim if file.known_bytes() is not none { succeeds or fails Damage }
@@ -203,6 +205,8 @@ pub fn Tree.append<S: Storage>(edit self, edit file: S, data: [u8]) fails Damage
   }
 
   claim if fails Damage(damage) { damage is :node(_) and @has_fault(none, damage) }
+  claim if fails Damage.node(node) { @is_above(node, @size - 1, @size) }
+  claim if fails Damage(_) { file.known_bytes() == (old file).known_bytes() }
   claim if (old file).known_bytes() is some(bytes) {
     fails Damage
       or (succeeds
@@ -261,7 +265,9 @@ pub fn Tree.truncate<S: Storage>(edit self, edit file: S, size: Int)
 
   claim (fails OutOfRange) == not 0 <= size <= old @size
   claim if fails Damage(damage) { @has_fault(was, damage) }
-  claim if fails Damage.block(block) { @block_start(block) < size < @block_end(block) }
+  claim if fails Damage.block(block) { @splits(block, size) }
+  claim if fails Damage.node(node) { @is_above(node, size - 1, size) }
+  claim if fails Damage(_) or fails OutOfRange(_) { file.known_bytes() == was }
   claim if was is some(bytes) {
     fails Damage or fails OutOfRange or (succeeds and file.known_bytes() == resized(bytes, size))
   }
@@ -332,6 +338,8 @@ pub fn Tree.append_zeros<S: Storage>(edit self, edit file: S, count: Int)
 
   claim (fails OutOfRange) == not 0 <= count <= (1 << 56) - old @size
   claim if fails Damage(damage) { damage is :node(_) and @has_fault(none, damage) }
+  claim if fails Damage.node(node) { @is_above(node, @size - 1, @size) }
+  claim if fails Damage(_) or fails OutOfRange(_) { file.known_bytes() == (old file).known_bytes() }
   claim if (old file).known_bytes() is some(bytes) {
     fails Damage
       or fails OutOfRange
