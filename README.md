@@ -79,7 +79,7 @@ Proved, for any kind of file:
 - Two sound, refreshed trees of the same contents and block size have the same root. `root`, `to_bytes` and `differing_blocks` fail while a refresh is due.
 - Two sound, refreshed trees with the same block size can be compared. The list is ascending, and has exactly the blocks that differ, unless two sums collide. A comparison descends only from nodes whose two sums differ, and blames only a tree that's damaged.
 - If sums below the trees' tops are damaged, a comparison either fails or gives the list that it would without the damage, unless two sums collide.
-- A saved tree loads with the same blocks, the same root and the same damaged nodes. So do any bytes that stand for a tree in either format (core/format.stet).
+- A saved tree loads with the same blocks, the same root and the same damaged nodes. So do any bytes that stand for a tree in either format (core/format.stet). Whatever loads has the size, the block size and the root that its footer gives.
 - No index, range or sum can fail, whatever a saved tree or a file holds, apart from one 64-bit count of entries.
 
 Proved for `Memory`, and for any file that tells the proofs what it holds (`known_bytes` in storage.stet). A real file runs the same code:

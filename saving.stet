@@ -29,13 +29,20 @@ LoadError is Shown {
 pub spec fn Tree.is_saved_in(self, bytes: [u8]) -> Bool {
   if bytes.size < footer_size or @needs_refresh() { return false }
 
-  (body, footer) = (bytes[..bytes.size - footer_size], bytes[bytes.size - footer_size..])
+  body = bytes[..bytes.size - footer_size]
   has_tiles = bytes.ends_with(tiled_signature)
   (has_tiles or bytes.ends_with(flat_signature))
-    and footer.load_le64(0) == @size
+    and @matches_footer_of(bytes)
+    and @sums.is_packed_in(body, has_tiles, checksum.zeros_sum(@block_size))
+}
+
+pub spec fn Tree.matches_footer_of(self, bytes: [u8]) -> Bool {
+  if bytes.size < footer_size or @needs_refresh() { return false }
+
+  footer = bytes[bytes.size - footer_size..]
+  footer.load_le64(0) == @size
     and footer.load_le64(8) == @block_size
     and footer.load_le64(16) == @fresh_root()
-    and @sums.is_packed_in(body, has_tiles, checksum.zeros_sum(@block_size))
 }
 
 // The two have the same blocks and the same root, and the same nodes disagree in both.
@@ -65,7 +72,11 @@ pub fn Tree.to_bytes(self) -> List<u8> fails NeedsRefresh {
 // Keeps the list as the tree's array, and checks only the root. The other sums are checked by the
 // calls that use them, so damage to one doesn't cost you the rest.
 pub fn Tree.from_bytes(take bytes: List<u8>) -> Tree fails LoadError {
-  claim if succeeds { not result.needs_refresh() }
+  // Every later check ends at the top sum, so this is what ties it to the root.
+  claim if succeeds {
+    not result.needs_refresh() and result.matches_footer_of(old bytes)
+  }
+
   claim every saved: Tree {
     if saved.is_saved_in(old bytes) { succeeds and result.is_copy_of(saved) }
   }
