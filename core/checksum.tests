@@ -28,6 +28,14 @@ test "the sum of zeros is found without reading them" {
   expect zeros_sum(size) == plain.block_sum(List.filled(size, u8(0)))
 }
 
+// These were worked out in Python, as powers of x modulo the polynomial.
+test zeros_sum {
+  1 << 26       => 0xaf7d_cab6_eca3_dc63
+  (1 << 29) + 5 => 0x152c_9378_00e6_b742
+  (1 << 32) + 7 => 0x493b_31eb_3286_9dc2
+  1 << 48       => 0x0708_5f6a_3ca6_896a
+}
+
 test "one byte anywhere keeps a block from being zeros" {
   var block = List<u8>.filled(each(0, 1, 511, 512, 513, 1100), 0)
   expect is_zeros(block)
