@@ -4,6 +4,10 @@
 - SPEC.md speaks of blocks that differ "by accident". We took that to mean that there's no attacker, so the sums are 64 bits and not cryptographic.
 - SPEC.md doesn't say what a read does between a write and the next refresh. It's allowed: its blocks are checked, and so is each node on its path that isn't waiting for the refresh.
 - SPEC.md asks for a sum for each block, packed in one flat array. We took that to allow leaving the sums of a long run of zeros out of the array, since they're all alike. Those blocks are still read and checked like any others.
+- Should `append` fail with `OutOfRange` past 2^56 bytes, as `write` does? It panics. Failing would be kinder, but callers that list or match its failures would have to change.
+- Should the block size have a limit? Any size is accepted, but a read, a partial write and `append_zeros` hold up to a whole block in memory, so with blocks of 2^50 bytes they end the program. A limit would refuse trees that load today.
+- If a change fails, and putting its edge blocks back fails too, those blocks read as damaged until they're wholly written from a good copy. Is that enough? The alternative is for the tree to keep their old bytes until the change is repeated.
+- A load trusts the first copy of a saved tree's counts if it adds up. If damage changes two counts and keeps their total, the tiles between them read as damaged, though the second copy is right. Should a load check the tiles to choose a copy?
 
 ## Rules that must always hold
 1. After a refresh, the root is that of a tree built from scratch, whatever was written, appended or cut off.
@@ -11,8 +15,9 @@
 3. A read that fails its check says whether a block or a tree node disagreed, and which one.
 4. A read touches only its own blocks and their paths to the root, so damage elsewhere doesn't stop it.
 5. No write, append, truncation or refresh makes damaged bytes pass as good.
-6. A comparison lists exactly the blocks that differ, and never descends into subtrees whose sums match.
+6. A comparison lists exactly the blocks that differ or else fails, even if a tree is damaged. It never descends into subtrees whose sums match.
 7. A tree that any earlier version saved still loads.
+8. A change that fails costs no bytes outside its range and leaves none past the end, if the file lets it clean up.
 
 ## Other rules
 - A range that isn't wholly inside the file fails with `OutOfRange`. A read is never cut short, and `truncate` never grows a file.

@@ -70,7 +70,9 @@ bench/main.stet times single calls. A checked read of a random 4 KiB block takes
 ## What's proved and what's tested
 The claims are on each call, in the words of meaning.stet, and the rules that follow from them are in laws.stet and proved.stet. They cover the code as it ships, with its tiles, its paged marks and its shortcuts. Below, a tree is *sound* if each node is the sum of its children or waits for a refresh.
 
-Proved, for any kind of file:
+The calls that take a file are proved for `io.File` and `Memory`, apart from `verify` on a `Memory`. Your own type runs the same code, but these proofs aren't made for it.
+
+Proved, whatever the file holds and however it fails:
 - A read or `verify` succeeds only if no node on its paths disagrees. If it blames a node, that's the lowest and first one there that does. If it blames a block, that's one of its own, and its paths are sound.
 - What a read returns is cut from whole blocks that match their sums, and is as long as you asked for. A `read_into` that fails leaves your list empty.
 - A write, append or truncation that fails leaves the tree as it was, and blames a node only if it disagrees and is on the change's own paths. One that succeeds gives it the right size. A `write` or an `append` marks every node above its bytes, and any change of size makes `needs_refresh()` true.
@@ -82,14 +84,14 @@ Proved, for any kind of file:
 - A saved tree loads with the same blocks, the same root and the same damaged nodes. So do any bytes that stand for a tree in either format (core/format.stet). Whatever loads has the size, the block size and the root that its footer gives.
 - No index, range or sum can fail, whatever a saved tree or a file holds, apart from one 64-bit count of entries.
 
-Proved for `Memory`, and for any file that tells the proofs what it holds (`known_bytes` in storage.stet). A real file runs the same code:
+Proved for `Memory`, which never fails and tells the proofs what it holds (`known_bytes` in storage.stet). A real file runs the same code:
 - After any writes, appends, truncations, refreshes, rebuilds, saves and loads of an undamaged file, a refresh gives the root of a tree built from scratch, and no step reports damage.
 - A read succeeds if its own blocks and their paths are sound, whatever else is damaged. It never gives wrong bytes, unless a damaged block has the right sum by chance. The block that it blames is the first that doesn't match its sum.
 - After a write or a truncation, the blocks' sums are those of what the file should hold, so damaged bytes don't pass as good, with the same exception. A write is refused for a damaged block only if it starts or ends inside that block. A change that's refused leaves the file as it was.
 
 Where the proofs stop:
 - What they say of blocks' bytes, and of saving, takes the CRC's algebra as given: a sum can be carried on from where it stopped, and `zeros_sum` is the sum of that many zeros. std doesn't prove that for this polynomial, so it's tested (`laws_hold` in core/checksum.stet). It's also only for blocks of up to 2^48 bytes.
-- They're about calls that return. A call can still run out of memory, since it reads whole blocks, and two things panic on purpose: an append or a build past 2^56 bytes, and a `Source` that tells `build` that it read more than it was asked for.
+- They're about calls that return. A call can still run out of memory, since it holds whole blocks, and two things panic on purpose: an append or a build past 2^56 bytes, and a `Source` that tells `build` that it read more than it was asked for.
 - They take the sums to change only through these calls, or while they're saved. They say nothing of one that decays in memory.
 - They don't say that damage changes a sum. Random damage has about one chance in 2^64 of matching.
 
@@ -97,7 +99,7 @@ Only tested, mostly against a plain list of bytes and a slow tree that's built f
 - The sums, the root and the saved bytes are exactly those of earlier versions, and the choice of format depends only on the contents and the block size.
 - Real files, and files that fail: a change that's torn, or that fills the disk, spares the bytes beside it, leaves none past the end, and can be repeated.
 - A read takes only its own blocks from the file.
-- Which error a damaged saved tree is refused with, and that damage to one tile or to one copy of the counts spares the rest.
+- Which error a damaged saved tree is refused with, and that a flipped bit in one tile or in one copy of the counts spares the rest.
 - How much memory a tree takes.
 
 Run slow/user.sh after a change to a generic function. It releases a program that uses the package, which the package's own proofs don't try. On a new machine, `stet add` spends a minute or two proving that the package's helpers are called rightly.
