@@ -370,7 +370,6 @@ fn Tree.record_zeros(edit self, count: Size) {
 
   new_size = @size + count
   zeros = List.filled(min(count, @block_size), u8(0))
-  proof added_no_zeros(self)
   filling = zeros.first_items(@offset_of(@block_count()) - @size)
   @record_append(filling)
   proof added_more_zeros(old self, old self, self, filling)

@@ -129,8 +129,6 @@ fn Sums.damage_over_first(self, level: Level) -> Node? {
   claim if result is some(node) { @is_blamed(node) } else { @agrees_above(level) }
 
   for high in level + 1..top_level(@block_count()) + 1 {
-    invariant every done in level + 1..high { not @disagrees(done, 0) }
-
     node = Node { level: high, index: 0 }
     if @is_damaged(node) { return node }
   }
@@ -193,7 +191,6 @@ fn Sums.descend(self, other: Sums, node: Node, edit blocks: List<Size>) fails Da
   if @is_damaged(node) { fail :this(node) }
   if other.is_damaged(node) { fail :other(node) }
 
-  proof levels_narrow(@block_count(), node.level)
   proof levels_narrow(other.block_count(), node.level)
   (first, end) = @array.children(node)
   (_, other_end) = other.array.children(node)
@@ -207,6 +204,7 @@ fn Sums.descend(self, other: Sums, node: Node, edit blocks: List<Size>) fails Da
   spec var next = 0
   proof listed_nothing(self, other, blocks, node.level, node.index)
   while candidates != 0 {
+    // The children before `next` are done, and the bits are those of the rest that differ.
     invariant 0 <= next <= count
       and @lists(other, blocks, old blocks, below.level, first, first + next)
     invariant every place in 0..count {
@@ -218,7 +216,6 @@ fn Sums.descend(self, other: Sums, node: Node, edit blocks: List<Size>) fails Da
     decreases candidates
 
     place = candidates.trailing_zeros()
-    proof lowest_bit(candidates)
     if place >= count { break }
 
     proof skipped_matches(
@@ -231,9 +228,7 @@ fn Sums.descend(self, other: Sums, node: Node, edit blocks: List<Size>) fails Da
       first + next,
       first + place,
     )
-    spec before = blocks
     @descend(other, Node { level: below.level, index: first + place }, edit blocks)
-    proof listed_more(self, other, old blocks, before, blocks, below.level, first, first + place)
     spec next = place + 1
     candidates &= candidates - 1
   }

@@ -120,7 +120,6 @@ inline fn rank(entries: [u8], count: Size, position: Size) -> Size {
   // No two entries have one position, so the fuller the tile is, the less there is to search.
   var low = max(0, position - (tile_positions - count)), left = min(count - 1, position) - low + 1
   while left > 1 {
-    invariant 0 <= low and 1 <= left and low + left <= count
     invariant position <= key(entries, low + left - 1)
     decreases left
 

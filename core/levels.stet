@@ -273,11 +273,7 @@ inline fn Array.set_blocks(edit self, first: Size, end: Size, sum_of: fn(Size) -
   if end <= @flat_count {
     @set_flat_sums(0, first, end, sum_of)
   } else {
-    for block in first..end {
-      invariant every done in first..block { @at(0, done) == sum_of(done) }
-
-      @set_sum(Node { level: 0, index: block }, sum_of(block))
-    }
+    for block in first..end { @set_sum(Node { level: 0, index: block }, sum_of(block)) }
   }
 }
 
@@ -484,6 +480,5 @@ fn Array.level_bytes(self, level: Level) -> [u8] {
   claim result.size == 8 * @flat_nodes(level)
   claim every index in 0..@flat_nodes(level) { result.load_le64(8 * index) == @at(level, index) }
 
-  proof valid_parts(self)
   @bytes[@offset(level, 0)..@offset(level, @flat_width(level))]
 }

@@ -235,7 +235,6 @@ pub fn Sums.damage_above(self, first: Size, end: Size) -> Node? {
     // No lower node disagrees, so the first that does is the one to blame.
     invariant @is_sound_before(first, end, level, 0)
 
-    proof path_is_in_tree(@block_count(), end - 1, level)
     for index in ancestor(first, level)..ancestor(end - 1, level) + 1 {
       node = Node { level, index }
       if @is_damaged(node) { return node }
@@ -342,7 +341,6 @@ pub fn Sums.add_zeros(edit self, block_count: Size, zero_sum: u64) {
     boundary = max(@block_count(), 1).round_up(tile_blocks)
     (first, end) =
       (@block_count(), if block_count < boundary + tile_blocks { block_count } else { boundary })
-    proof sound_over_less(self, count, max_blocks, first, end)
     if first < end { @set_blocks(first, end, _ => zero_sum) }
     if end == block_count { return }
   }
@@ -371,11 +369,7 @@ fn Sums.add_tiled_zeros(edit self, block_count: Size, zero_sum: u64) {
   top = top_level(block_count)
   @stale.mark_edges(top, first, block_count, proof_only(first))
   proof zeros_agree(@array, first)
-  prove every level in 1..=max_level { above(first, level) <= above(block_count - 1, level) } by {
-    paths_keep_order(first, block_count - 1, level)
-  }
-
-  prove every level in top + 1..=max_level { nodes_on(block_count, level) == 0 }
+  prove every level in 1..=max_level { above(first, level) <= above(block_count - 1, level) }
 
   proof changed_paths(old self, self, first, block_count)
 }
@@ -423,7 +417,6 @@ pub fn Sums.refresh(edit self) {
   for level in 1..max(1, @stale.levels.size) {
     // The levels are refreshed from the bottom, so each node's children are done before it.
     invariant @array.is_refreshed_below(old @array, old @stale, level)
-    invariant every low in 1..level { not @stale.has_any(low) }
 
     if @stale.levels[level].is_empty() { break }
 

@@ -142,18 +142,11 @@ proof fn filled_last_block(before: Tree, after: Tree, data: [u8]) {
     now = contents.bytes + data
     prove every block in 0..last + 1 { after.block_matches(now, 0, block) } by {
       start = after.block_start(block)
-      starts_keep_order(block, last, before.block_size)
       if block == last {
         checksum.sum_carries_on(before.block_size, contents.bytes[start..], data)
-        prove now[start..after.block_end(block)] == contents.bytes[start..] + data
       }
     }
   }
-}
-
-proof fn added_no_zeros(tree: Tree) {
-  require tree.is_last_path_sound()
-  claim tree.has_added_zeros(tree, 0)
 }
 
 proof fn added_more_zeros(start: Tree, before: Tree, after: Tree, zeros: [u8]) {
@@ -190,10 +183,7 @@ proof fn added_zero_blocks(before: Tree, after: Tree, zeros: [u8]) {
     }
   } by {
     now = contents.bytes + added
-    prove every block in 0..count { after.block_matches(now, 0, block) } by {
-      starts_keep_order(block, was, before.block_size)
-      if block < was { described_block(before, contents.bytes, block) }
-    }
+    prove every block in 0..count { after.block_matches(now, 0, block) }
   }
 }
 

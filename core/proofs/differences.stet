@@ -2,17 +2,6 @@
 
 part of sums
 
-proof fn lowest_bit(bits: u32) {
-  require bits != 0
-
-  spec lowest = bits.trailing_zeros()
-  claim lowest < 32 and has_bit32(bits, lowest)
-  claim every place in 0..32 {
-    (place >= lowest or not has_bit32(bits, place))
-      and has_bit32(bits & (bits - 1), place) == (has_bit32(bits, place) and place != lowest)
-  }
-}
-
 proof fn shared_top(count: Int, other_count: Int) {
   require 0 <= count <= max_blocks, 0 <= other_count <= max_blocks
 
@@ -54,21 +43,6 @@ proof fn skipped_matches(
   claim one.lists(other, blocks, before, level, first, end)
 }
 
-proof fn listed_more(
-  one: Sums,
-  other: Sums,
-  start: [Size],
-  before: [Size],
-  blocks: [Size],
-  level: Int,
-  first: Int,
-  index: Int,
-) {
-  require first <= index, one.lists(other, before, start, level, first, index)
-  require one.lists(other, blocks, before, level, index, index + 1)
-  claim one.lists(other, blocks, start, level, first, index + 1)
-}
-
 proof fn listed_children(
   one: Sums,
   other: Sums,
@@ -98,7 +72,6 @@ proof fn listed_children(
   prove every block in 0..min(one.block_count(), other.block_count()) {
     if above(block, level) == index { one.agrees_down_from(other, block, level) }
   } by {
-    parent_on_path(block, level)
     path_is_in_tree(one.block_count(), block, level - 1)
     path_is_in_tree(other.block_count(), block, level - 1)
   }
@@ -150,14 +123,11 @@ proof fn child_is_right(sums: Sums, sound: Sums, block: Int, level: Int) {
 
   index = above(block, level)
   child = above(block, level - 1) - 16 * index
-  parent_on_path(block, level)
   path_is_in_tree(sums.block_count(), block, level)
   path_is_in_tree(sums.block_count(), block, level - 1)
   sound_node_agrees(sound, level, index)
   prove sums.at(level, index) == sums.array.due(level, index)
-  prove sums.array.child_sums(level, index) == sound.array.child_sums(level, index)
   prove sums.array.child_sums(level, index)[child] == sums.at(level - 1, above(block, level - 1))
-  prove sound.array.child_sums(level, index)[child] == sound.at(level - 1, above(block, level - 1))
 }
 
 proof fn first_node_is_right(sums: Sums, sound: Sums, level: Int) {

@@ -45,7 +45,6 @@ proof fn loaded_sums(before: Array, after: Array, bytes: [u8]) {
     }
   } by {
     level_has_room(before, level)
-    same_word(before.bytes, 0, bytes, 0, before.bytes.size, before.starts[level] + 8 * index)
   }
 
   prove every level in 0..tile_level {
@@ -277,8 +276,6 @@ proof fn packed_with_tiles(
   claim is_packed(bytes, count, true)
   claim array.has_levels_in(bytes, flat_count) and array.has_tiles_in(bytes, zero_sums[0])
 
-  prove saved_counts(bytes, count) == counts
-  prove saved_entries(bytes, count) == entries
   unfold array.are_tiles_listed(flat_count, zero_sums, entries, counts)
   prove every number in 0..counts.size / 2 {
     stays_within(saved_tile(entries, counts, number), count - flat_count - 4096 * number)

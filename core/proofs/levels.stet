@@ -41,9 +41,7 @@ proof fn levels_have_room(array: Array, starts: Starts, room: Int, upper_room: I
   require is_layout(starts, room, upper_room)
   require array.flat_count <= room, array.flat_count <= array.block_count <= upper_room
   claim array.fits_in(starts)
-  claim every level in height(array.block_count) + 1..15 { array.flat_nodes(level) == 0 } by {
-    more_blocks_more_nodes(array.flat_count, array.block_count, level)
-  }
+  claim every level in height(array.block_count) + 1..15 { array.flat_nodes(level) == 0 }
 
   prove every high in 0..16 {
     every low in 0..high { starts[low] + 8 * array.flat_nodes(low) <= starts[high] }
@@ -95,17 +93,6 @@ proof fn gaps_widen(
     more_blocks_more_nodes(room, more, high - 1)
     more_blocks_more_nodes(upper, more_upper, high - 1)
   }
-}
-
-proof fn same_word(a: [u8], in_a: Int, b: [u8], in_b: Int, size: Int, at: Int) {
-  require 0 <= in_a,
-    in_a + size <= a.size,
-    0 <= in_b,
-    in_b + size <= b.size,
-    0 <= at,
-    at + 8 <= size
-  require a[in_a..in_a + size] == b[in_b..in_b + size]
-  claim a.load_le64(in_a + at) == b.load_le64(in_b + at)
 }
 
 proof fn moved_levels(before: Array, after: Array) {
@@ -251,7 +238,6 @@ proof fn changed_counts(before: Array, after: Array) {
     }
   } by {
     if after.is_tiled(level, index) {
-      node_in_tile(after, level, index)
       number = after.tile_of(level, index)
       unfold is_trimmed_from(before.tile(number), after.tile(number), after.blocks_from(number))
     } else {

@@ -94,7 +94,6 @@ proof fn marks_stay_closed(
       paths_keep_order(end - 1, max(count, 1) - 1, level)
     } else {
       if index > 0 or level < height(count_before) {} else {
-        if count <= count_before { more_blocks_more_nodes(count, count_before, 0) }
         top_is_first_single(count_before, level)
         paths_keep_order(first, max(count_before, 1), level)
         next_block_is_near(max(count_before, 1), level)
@@ -217,8 +216,6 @@ proof fn zeros_agree(array: Array, first: Int) {
       array.at(level, index) == array.due(level, index)
     }
   } by {
-    low_levels(first)
-    low_levels(array.block_count)
     zero_node_agrees(array, level, index)
   }
 }
@@ -253,8 +250,6 @@ proof fn all_marked(sums: Sums) {
     }
   } by {
     node_in_tile(array, level, index)
-    number = array.tile_of(level, index)
-    stored_is_an_entry(array.tile(number), place_of(level, index))
   }
 
   prove every level in 1..=max_level {
@@ -262,7 +257,6 @@ proof fn all_marked(sums: Sums) {
   } by {
     prove not is_over(0, max(array.flat_count, 1), level, index) and index < above(end - 1, level)
     prove level < tile_level and not array.tiles.is_empty()
-    low_levels(array.block_count)
     if level == 1 {
       zero_node_agrees(array, 1, index)
     } else {
