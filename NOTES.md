@@ -1,30 +1,34 @@
 # Notes
 
 ## Open questions
-- SPEC.md speaks of blocks that differ "by accident". We took that to mean that there's no attacker, so the sums are 64 bits and not cryptographic.
-- SPEC.md doesn't say what a read does between a write and the next refresh. It's allowed: its blocks are checked, and so is each node on its path that isn't waiting for the refresh.
-- SPEC.md asks for a sum for each block, packed in one flat array. We took that to allow leaving the sums of a long run of zeros out of the array, since they're all alike. Those blocks are still read and checked like any others.
-- Should `append` fail with `OutOfRange` past 2^56 bytes, as `write` does? It panics. Failing would be kinder, but callers that list or match its failures would have to change.
-- Should the block size have a limit? Any size is accepted, but a read, a partial write and `append_zeros` hold up to a whole block in memory, so with blocks of 2^50 bytes they end the program. A limit would refuse trees that load today.
-- If a change fails, and putting its edge blocks back fails too, those blocks read as damaged until they're wholly written from a good copy. Is that enough? The alternative is for the tree to keep their old bytes until the change is repeated.
-- A load trusts the first copy of a saved tree's counts if it adds up. If damage changes two counts and keeps their total, the tiles between them read as damaged, though the second copy is right. Should a load check the tiles to choose a copy?
+None.
 
 ## Rules that must always hold
 1. After a refresh, the root is that of a tree built from scratch, whatever was written, appended or cut off.
-2. A read gives back the bytes that were written, or no bytes at all. If nothing is damaged, it gives them.
+2. A read gives back the bytes that were written, or no bytes at all. If nothing is damaged, it gives them. What a recovery took from a block in doubt counts as written.
 3. A read that fails its check says whether a block or a tree node disagreed, and which one.
 4. A read touches only its own blocks and their paths to the root, so damage elsewhere doesn't stop it.
 5. No write, append, truncation or refresh makes damaged bytes pass as good.
 6. A comparison lists exactly the blocks that differ or else fails, even if a tree is damaged. It never descends into subtrees whose sums match.
 7. A tree that any earlier version saved still loads.
 8. A change that fails costs no bytes outside its range and leaves none past the end, if the file lets it clean up.
+9. Replaying an intact journal gives exactly the tree of its last checkpoint. However it's cut or damaged, it gives exactly one of its checkpoints, or the tree that it began with.
+10. Neither replay nor recovery makes damaged bytes outside the blocks in doubt pass as good.
+11. If every change had its notice and nothing rotted, then replay, recovery and a refresh give the root of a tree built from scratch, wherever the crash came.
 
 ## Other rules
+- There's no attacker, so the sums are 64 bits and not cryptographic. That goes for a journal's records too.
+- A read is allowed between a write and the next refresh. Its blocks are checked, and so is each node on its path that isn't waiting for the refresh.
+- The sums of a long run of zeros may be left out of the array. Those blocks are still read and checked like any others.
+- The block size has no limit. A read, a partial write and `append_zeros` hold up to a whole block in memory, so with blocks of 2^50 bytes they end the program.
+- If a change fails, and putting its edge blocks back fails too, those blocks read as damaged until they're wholly written from a good copy.
+- A load trusts the first copy of a saved tree's counts if it adds up. If damage changes two counts and keeps their total, the tiles between them read as damaged.
+- A refresh doesn't guard against sums that decay in memory.
 - A range that isn't wholly inside the file fails with `OutOfRange`. A read is never cut short, and `truncate` never grows a file.
 - A file has at most 2^56 bytes. A `write` or `append_zeros` that would pass that fails with `OutOfRange`. An `append` panics before it touches the file, since it has no such failure.
 - An empty read or write checks nothing but its offset.
 - If a range has several faults, nodes are reported before blocks, the lowest level first, and then the first in the file.
-- The tree's size is the file's size. Bytes past it, such as those that were appended just before a crash, are ignored by reads and by the root. `truncate` and `append_zeros` cut them off. So does a write or an append that fails while it's growing the file, if the file allows.
+- The tree's size is the file's size. Bytes past it, such as those that were appended just before a crash, are ignored by reads and by the root, unless a recovery takes them in. `truncate` and `append_zeros` cut them off. So does a write or an append that fails while it's growing the file, if the file allows.
 - An append doesn't read the last block. If that was damaged it stays so, along with the bytes that were added to it.
 - If a write or a truncation fails, the blocks that it only partly covers are put back as they were, if the file allows. Those that it wholly covers may read as damaged until it's repeated.
 - Loading checks only the footer, the size and the top sum. Damage to other sums is found by the calls that use them.
@@ -32,3 +36,11 @@
 - A read may read its blocks from the file even if a node on their path turns out to be damaged. It still reports the node, and returns no data.
 - A comparison fails if the block sizes differ, or if it meets a damaged node, and then says in which tree. It meets the nodes that it descends from, and those of the taller tree that are above the shorter one's top.
 - The package never syncs a file.
+- A checkpoint takes at most 256 bytes, plus 32 for each distinct block that was given data or recovered. Making and applying it take time by the changes, of which a rebuild is one.
+- Without a journal, keeping track of the changes adds at most a tenth to time and memory.
+- A checkpoint follows from any tree that has the root that it began with. One with a rebuild also has to end at its own root, so it doesn't follow if the two trees' blocks' sums were damaged differently.
+- A checkpoint's own paths are those of the old blocks that it sets, and that of the last block that it keeps, if it cuts off or adds any. One with a rebuild meets no damaged node.
+- A notice names no tree, so it follows from any. An empty one puts no block in doubt.
+- Whether a range in doubt contains or adjoins the tree's end goes by bytes. One that starts after a last block that isn't full does neither, and isn't read.
+- A recovery's paths are those of the tree's blocks in doubt, even any that it would cut off, and that of the last block that it keeps, if it cuts off or adds any.
+- A recovery takes ranges in any order, and they may overlap. A refresh is due after one that took a block or changed the size, even if it lists nothing.
