@@ -1,0 +1,46 @@
+// Blocks have to meet each other, so each is near the start of one of a few pages.
+type Nudge = Int where -40 <= it <= 40
+type PageNumber = Int where 1 <= it <= 9
+data Spot { page: PageNumber, nudge: Nudge }
+
+fn Spot.block(self) -> Size { @page * page_blocks + @nudge }
+
+type Step = add(Spot, Bool) | trim(Spot) | take_before(Spot)
+
+test "a set lists what was added since it was last emptied" (steps: List<Step>) {
+  var set = BlockSet.new(), added = Set<Size>(), end: Size = 1 << 56
+  for step in steps {
+    match step {
+      :add(spot, is_flat) => {
+        set.add(spot.block(), is_flat)
+        added.add(spot.block())
+      }
+      :trim(spot) => {
+        end = min(end, spot.block())
+        set.trim(end)
+      }
+      :take_before(spot) => {
+        end = min(end, spot.block())
+        expect set.take_before(end) == added.keys().filter(block => block < end).sorted()
+        (added, end) = (Set(), 1 << 56)
+      }
+    }
+  }
+
+  expect set.take_before(end) == added.keys().filter(block => block < end).sorted()
+}
+
+test "a page can be filled in any order" {
+  var set = BlockSet.new()
+  for step in 0..page_blocks { set.add(step * 4099 % page_blocks, is_flat: false) }
+  set.add(7, is_flat: true)
+  expect set.take_before(page_blocks) == List.filled_by(page_blocks, block => block)
+}
+
+test "a deep cut frees the memory of the blocks that it drops" {
+  var set = BlockSet.new()
+  for block in [3, 5000, 900_000] { set.add(block, is_flat: block < 8192) }
+  set.trim(100)
+  expect set.flat.is_empty() and set.pages.size == 1
+  expect set.take_before(100) == [3]
+}
