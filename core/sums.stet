@@ -4,7 +4,7 @@
 import ./checksum
 import ./marks { Marks }
 
-part array, differences, entries, format, levels, packing, shape, stale, tiles, unpacking
+part array, differences, entries, format, levels, packing, patching, shape, stale, tiles, unpacking
 part proofs/differences
 part proofs/entries
 part proofs/format

@@ -271,3 +271,40 @@ test "a TiB of zeros takes less than a MiB" {
   sums.add_zeros(1 << 28, zero)
   expect sums.array.bytes.size < 1 << 20
 }
+
+test "a patch lists only what isn't kept or zeros, and makes the same tree" {
+  before = sums_of(numbered(300))
+  (kept, count) = (each(20, 300), each(400, 20_000))
+  var after = copy before
+  after.truncate(kept)
+  after.set_blocks(kept, kept + 1, _ => 1)
+  after.add_zeros(count, 77)
+  for block in [5, count - 2, count - 1] { after.set_blocks(block, block + 1, _ => 1) }
+  after.set_blocks(count - 2, count - 1, _ => 77)
+  after.refresh()
+
+  patch = after.patch(kept, [5], 77)
+  expect patch.sums.map(each => each.block) == [5, kept, count - 1]
+
+  var patched = copy before
+  patched.apply(patch, 77)
+  patched.refresh()
+  expect patched.top_sum() == after.top_sum()
+  expect patched.array.flat_count == after.array.flat_count
+}
+
+test "a patch meets the damage above the blocks that it sets, and above where it cuts or adds" {
+  var sums = sums_of(numbered(300))
+  sums.damage(Node { level: 0, index: 299 })
+  node = Node { level: 1, index: 18 }
+  for (kept, block_count, block, expected) in [
+    (300, 300, 287, none),
+    (300, 300, 288, some(node)),
+    (300, 301, 0, some(node)),
+    (289, 289, 0, some(node)),
+    (288, 300, 299, none),
+  ] {
+    expect sums.damage_met_by(Patch { kept, block_count, sums: [BlockSum { block, sum: 1 }] })
+      == expected
+  }
+}
