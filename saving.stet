@@ -113,7 +113,7 @@ fn Tree.unpack(take bytes: List<u8>, has_tiles: Bool, size: Size, block_size: Bl
     Sums.unpack(bytes, block_count)
   }
 
-  tree = Tree { size, block_size, sums: unpacked }
+  tree = Tree.of(size, block_size, unpacked)
   prove every saved: Tree {
     if (saved.size, saved.block_size) == (size, block_size)
         and not saved.needs_refresh()

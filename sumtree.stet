@@ -11,10 +11,12 @@ pub module
 must only panic explicitly
 
 import io
+import ./core/block_set { BlockSet }
 import ./core/checksum
-import ./core/sums { Sums }
+import ./core/records { Checkpoint }
+import ./core/sums { Patch, Sums }
 
-part comparing, laws, meaning, reading, saving, storage, writing
+part comparing, journal, laws, meaning, reading, saving, storage, writing
 part lemmas/blocks, lemmas/changes
 
 pub type BlockSize = Size where it >= 1
@@ -28,7 +30,13 @@ const max_file_size = 1 << 56  // This is the largest Size.
 const piece_size = 256 * 1024
 
 // The sums of one file. It doesn't hold the file, so pass the same one to each call.
-pub type Tree { pub readonly size: Size, pub readonly block_size: BlockSize, sums: Sums }
+pub type Tree {
+  pub readonly size: Size,
+  pub readonly block_size: BlockSize,
+  sums: Sums,
+  changes: Changes,
+}
+  claim @changes.kept <= @sums.block_count()
   claim @sums.block_count() == @size.ceil_div(@block_size)
   claim if checksum.is_lawful(@block_size) and @sums.zero_sum() is some(sum) {
     sum == checksum.zeros_sum(@block_size)
@@ -46,7 +54,16 @@ pub fn Tree.new(block_size: BlockSize = default_block_size) -> Tree {
   claim result.block_size == block_size and result.describes([])
   claim result.is_sound() and not result.needs_refresh()
 
-  Tree { size: 0, block_size, sums: Sums.new() }
+  Tree.of(0, block_size, Sums.new())
+}
+
+fn Tree.of(size: Size, block_size: BlockSize, take sums: Sums) -> Tree {
+  proved require sums.block_count() == size.ceil_div(block_size), not sums.needs_refresh()
+  proved require sums.zero_sum() is none or sums.zero_sum() == checksum.zeros_sum(block_size)
+
+  base_root = checksum.root_sum(sums.top_sum(), size, block_size)
+  changes = Changes { base_root, kept: sums.block_count() }
+  Tree { size, block_size, sums, changes }
 }
 
 // Reads a file to its end, and returns its tree. Whatever the file holds now is taken to be good.
@@ -91,6 +108,7 @@ pub fn Tree.build<S: Source>(file: S, block_size: BlockSize = default_block_size
   tree.sums.shrink_to_fit()
   spec fitted = tree
   tree.refresh()
+  tree.forget_changes()
   proof sums.keeps_soundness(roomy.sums, fitted.sums, 0, 0)
   proof sums.keeps_soundness(fitted.sums, tree.sums, 0, 0)
   proof if file.known_bytes() is some(bytes) { same_blocks(roomy, tree, bytes) }
@@ -214,6 +232,8 @@ fn Tree.record(edit self, at: Size, data: [u8], sum_before: u64, after: [u8]) {
 
     if block == end - 1 { checksum.extend_sum(sum, after) } else { sum }
   })
+
+  @changes.add(@sums, first, end)
 }
 
 // Returns the bytes that fall in a block, of `data` that's written at an offset.

@@ -243,6 +243,7 @@ fn Tree.record_in_marked_block(edit self, data: [u8]) {
 
   last = @block_count() - 1
   @sums.set_stale_block(last, checksum.extend_sum(@sums.block_sum(last), data))
+  @changes.add(@sums, last, last + 1)
   @size += data.size
   proof filled_last_block(old self, self, data)
 }
@@ -308,11 +309,13 @@ fn Tree.record_cut(edit self, size: Size, last: [u8], file: ProofOnly<List<u8>?>
   kept_blocks = size.ceil_div(@block_size)
   @size = size
   @sums.truncate(kept_blocks)
+  @changes.cut(kept_blocks)
   if not last.is_empty() {
     spec cut = @sums
     sum = checksum.block_sum(last[..size % @block_size])
     proof sums.keeps_soundness(old @sums, cut, kept_blocks - 1, kept_blocks)
     @sums.set_blocks(kept_blocks - 1, kept_blocks, _ => sum)
+    @changes.add(@sums, kept_blocks - 1, kept_blocks)
     proof sums.damage_carries_on(old @sums, cut, @sums)
   }
 

@@ -1,4 +1,5 @@
-// The three kinds of sum in a tree. Changing any of them changes every root.
+// The three kinds of sum in a tree, and the one in a journal. Changing any of the three changes
+// every root.
 
 import crc
 import xxh
@@ -111,3 +112,6 @@ pub fn root_sum(top: u64, file_size: Size, block_size: Size) -> u64 {
   bytes.store_le64(16, u64(block_size))
   xxh.xxh64(bytes)
 }
+
+// A CRC won't do here either: a record that ends in its own would still pass with zeros after it.
+pub fn record_sum(record: [u8]) -> u64 { xxh.xxh64(record) }

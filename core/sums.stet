@@ -190,6 +190,8 @@ pub inline fn Sums.likely_zero_sum(self, block: Size) -> u64? {
   if block < @array.flat_count { none } else { @array.zero_sums[0] }
 }
 
+pub fn Sums.is_flat(self, block: Size) -> Bool { block < @array.flat_count }
+
 // Whether the blocks first..end share a path that's marked already, so that there's nothing on it
 // to check, or to mark.
 pub inline fn Sums.is_path_stale(self, first: Size, end: Size) -> Bool {

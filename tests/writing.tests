@@ -1,6 +1,6 @@
 import sumtree { Damage, Memory, NeedsRefresh, OutOfRange, Source, Storage, Tree }
 import ../core/plain
-import ./samples { noise, noisy_file }
+import ./samples { Bottomless, noise, noisy_file }
 
 test "every write reads back at once, and gives the plain root after a refresh" {
   before = noisy_file(each(47, 48))
@@ -148,21 +148,6 @@ test "an impossible size is refused" {
   }
 
   expect file == noisy_file(10)
-}
-
-// A file of zeros that takes any size, and counts its writes.
-data Bottomless { writes: Int = 0 }
-
-Bottomless is Source {
-  fn read_at(self, _at: Size, edit into: [u8]) -> Size {
-    into.fill(0)
-    into.size
-  }
-}
-
-Bottomless is Storage {
-  fn write_at(edit self, _at: Size, _data: [u8]) { @writes += 1 }
-  fn resize(edit self, _size: Size) {}
 }
 
 test "a write can reach the largest size, and is refused if it would pass it" {

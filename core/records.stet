@@ -1,0 +1,64 @@
+// A journal's records, as bytes. Each is a run of little-endian 64-bit words: a signature, the size
+// of its body in bytes, the body, and a sum of all of those.
+//
+// A checkpoint's signature is "sumstep1". Its body has the root that it follows from, the file's
+// new size and how many of the old blocks are kept, and then a block and its sum for each that's
+// set. Any other new block is all zeros.
+
+import ./checksum
+import ./sums { BlockSum }
+
+const checkpoint_signature = "sumstep1"
+const header_size = 16
+
+pub data Checkpoint { base_root: u64, size: Size, kept: Size, sums: List<BlockSum> }
+
+pub fn Checkpoint.to_bytes(self) -> List<u8> {
+  var bytes = header(checkpoint_signature, 24 + 16 * @sums.size)
+  for word in [@base_root, u64(@size), u64(@kept)] { bytes.put_le64(word) }
+  for each in @sums {
+    bytes.put_le64(u64(each.block))
+    bytes.put_le64(each.sum)
+  }
+
+  sealed(bytes)
+}
+
+fn header(signature: [u8], body_size: Size) -> List<u8> {
+  var bytes = List<u8>()
+  bytes.reserve_exact(header_size + body_size + 8)
+  bytes.extend(signature)
+  bytes.put_le64(u64(body_size))
+  bytes
+}
+
+fn sealed(take bytes: List<u8>) -> List<u8> {
+  bytes.put_le64(checksum.record_sum(bytes))
+  bytes
+}
+
+// Returns the record that the bytes start with, and its size. It's none if that's torn or damaged.
+pub fn first_record(bytes: [u8]) -> (Checkpoint, Size)? {
+  claim if result is some((_, size)) { 0 < size <= bytes.size }
+
+  end = header_size + (try size_at(bytes, 8))
+  if (try bytes.le64(end)) != checksum.record_sum(bytes[..end]) { return none }
+  if not bytes.starts_with(checkpoint_signature) { return none }
+  (try read_checkpoint(bytes[header_size..end]), end + 8)
+}
+
+fn read_checkpoint(body: [u8]) -> Checkpoint? {
+  var sums = List<BlockSum>()
+  for pair in (try body.slice(24, body.size)).chunks(16) {
+    sums.push(BlockSum { block: try size_at(pair, 0), sum: try pair.le64(8) })
+  }
+
+  Checkpoint {
+    base_root: try body.le64(0),
+    size: try size_at(body, 8),
+    kept: try size_at(body, 16),
+    sums,
+  }
+}
+
+fn size_at(bytes: [u8], at: Size) -> Size? { Size.of(try bytes.le64(at)) }

@@ -1,0 +1,120 @@
+// A journal is a run of records (core/records.stet) that the caller appends to a file and syncs.
+// README.md gives the safe order.
+
+part of sumtree
+
+// What the next checkpoint has to say.
+type Changes {
+  base_root: u64,
+  kept: Size,  // The fewest blocks that the tree has had. The later ones are all new.
+  rewritten: BlockSet = BlockSet.new(),  // The kept blocks whose sums have been set.
+}
+
+// Notes that the sums of the blocks first..end have been set.
+inline fn Changes.add(edit self, sums: Sums, first: Size, end: Size) {
+  for block in min(first, @kept)..min(end, @kept) { @rewritten.add(block, sums.is_flat(block)) }
+}
+
+fn Changes.cut(edit self, block_count: Size) {
+  @kept = min(@kept, block_count)
+  @rewritten.trim(@kept)
+}
+
+// Makes the tree as it is now the one that the next checkpoint follows from.
+fn Tree.forget_changes(edit self) {
+  proved require not @needs_refresh()
+
+  _ = @changes.rewritten.take_before(0)
+  @changes.base_root = @fresh_root()
+  @changes.kept = @block_count()
+}
+
+// Returns a record of all that has changed since the tree was made or loaded, or last gave or
+// applied a checkpoint. Sync the file before you add it to the journal. The next one follows from
+// this one, so don't lose it.
+pub fn Tree.checkpoint(edit self) -> List<u8> fails NeedsRefresh {
+  if @needs_refresh() { fail NeedsRefresh {} }
+
+  rewritten = @changes.rewritten.take_before(@changes.kept)
+  patch = @sums.patch(@changes.kept, rewritten, checksum.zeros_sum(@block_size))
+  checkpoint = Checkpoint {
+    base_root: @changes.base_root,
+    size: @size,
+    kept: patch.kept,
+    sums: patch.sums,
+  }
+
+  @forget_changes()
+  checkpoint.to_bytes()
+}
+
+// Why a replay stopped at a record.
+pub type RecordFault =
+  | torn_or_damaged
+  | does_not_follow     // It's for a tree in some other state.
+  | damaged_node(Node)  // This node is on one of its paths, and disagrees with its children.
+
+RecordFault is Shown {
+  fn text(self) -> Text {
+    match self {
+      :torn_or_damaged => "a record in the journal is torn or damaged"
+      :does_not_follow => "a record in the journal doesn't follow from the tree"
+      :damaged_node(node) => "a record in the journal meets tree {node}, which is damaged"
+    }
+  }
+}
+
+pub data Replay {
+  checkpoints: Size,    // How many were applied.
+  bytes_used: Size,     // Cut the journal here before you add to it.
+  fault: RecordFault?,  // What's wrong with the record that starts there, if there is one.
+}
+
+// Applies a journal's records in order, until one has a fault. Each applies wholly or not at all.
+pub fn Tree.replay(edit self, journal: [u8]) -> Replay fails NeedsRefresh {
+  if @needs_refresh() { fail NeedsRefresh {} }
+
+  var checkpoints: Size = 0, bytes_used: Size = 0, fault: RecordFault? = none
+  while bytes_used < journal.size {
+    decreases journal.size - bytes_used
+
+    (checkpoint, size) = records.first_record(journal[bytes_used..]) else {
+      fault = :torn_or_damaged
+      break
+    }
+
+    @apply(checkpoint) catch refusal {
+      fault = refusal
+      break
+    }
+
+    checkpoints += 1
+    bytes_used += size
+  }
+
+  Replay { checkpoints, bytes_used, fault }
+}
+
+// The root vouches for every sum beside a path that passes its check. So this ends at the root of
+// the tree that gave the checkpoint, and nothing has to be undone.
+fn Tree.apply(edit self, take checkpoint: Checkpoint) fails RecordFault {
+  proved require not @needs_refresh()
+
+  Checkpoint { base_root, size, kept, sums } = take checkpoint
+  patch = Patch { kept, block_count: size.ceil_div(@block_size), sums }
+  if base_root != @fresh_root() or not patch.fits(@block_count()) { fail :does_not_follow }
+  if @sums.damage_met_by(patch) is some(node) { fail :damaged_node(node) }
+
+  @record_patch(patch, size)
+  @refresh()
+  @forget_changes()
+}
+
+fn Tree.record_patch(edit self, patch: Patch, size: Size) {
+  proved require patch.fits(@block_count()), patch.block_count == size.ceil_div(@block_size)
+
+  @size = size
+  @sums.apply(patch, checksum.zeros_sum(@block_size))
+  @changes.cut(patch.kept)
+  for each in patch.sums { @changes.add(@sums, each.block, each.block + 1) }
+}

@@ -1,0 +1,183 @@
+import sumtree { Damage, Memory, NeedsRefresh, Node, RecordFault, Replay, Tree }
+import xxh
+import ./samples { Bottomless, alphabet, noise }
+
+// Returns the tree after three changes, and a checkpoint of each.
+fn three_checkpoints() -> (Tree, List<u8>, List<u8>, List<u8>) {
+  var (tree, file) = alphabet()
+  tree.write(edit file, 5, "X")
+  tree.refresh()
+  a = tree.checkpoint()
+  tree.append(edit file, "123")
+  expect tree.checkpoint() fails NeedsRefresh {}
+  tree.refresh()
+  b = tree.checkpoint()
+  tree.truncate(edit file, 10)
+  tree.append_zeros(edit file, 6)
+  tree.refresh()
+  c = tree.checkpoint()
+  (tree, a, b, c)
+}
+
+fn report(checkpoints: Size, bytes_used: Size, fault: RecordFault? = none) -> Replay {
+  Replay { checkpoints, bytes_used, fault }
+}
+
+test "a replay gives the tree of the last checkpoint" {
+  (live, a, b, c) = three_checkpoints()
+  var tree = alphabet().0
+  expect tree.replay(a + b + c) == report(3, a.size + b.size + c.size)
+  expect tree.size == 16 and tree.root() == 2011908810815917961
+  expect tree.to_bytes() == live.to_bytes()
+}
+
+test "a record that's cut anywhere, or has any bit flipped, isn't applied" {
+  (_, a, b, c) = three_checkpoints()
+  var broken = List.filled_by(c.size - 1, size => copy c[..size + 1])
+  for bit in 0..8 * c.size {
+    var flipped = copy c
+    flipped[bit / 8] ^= u8(1) << (bit % 8)
+    broken.push(flipped + List.filled(100, u8(0)))
+    broken.push(flipped)
+  }
+
+  for record in broken {
+    var tree = alphabet().0
+    expect tree.replay(a + b + record) == report(2, a.size + b.size, :torn_or_damaged)
+    expect tree.size == 29 and tree.root() == 5512231034407769222
+  }
+}
+
+test "a journal carries on from where a replay stopped" {
+  (_, a, b, c) = three_checkpoints()
+  var live = alphabet().0, file = Memory { bytes: "abcdeXghijklmnopqrstuvwxyz123".bytes }
+  _ = live.replay(a + b + c[..30])
+  live.write(edit file, 27, "more")
+  live.refresh()
+  journal = a + b + live.checkpoint()
+
+  var tree = alphabet().0
+  expect tree.replay(journal) == report(3, journal.size)
+  expect tree.to_bytes() == live.to_bytes()
+}
+
+test "a replay says why it stopped" {
+  (_, a, b, c) = three_checkpoints()
+  for (journal, expected) in [
+    (a + b + c + List.filled(100, u8(0)), report(3, a.size + b.size + c.size, :torn_or_damaged)),
+    (a + c, report(1, a.size, :does_not_follow)),
+    (a + a, report(1, a.size, :does_not_follow)),
+    (b, report(0, 0, :does_not_follow)),
+    (List<u8>(), report(0, 0)),
+  ] {
+    var tree = alphabet().0
+    expect tree.replay(journal) == expected
+  }
+}
+
+test "a replay is refused while a refresh is due" {
+  var (tree, file) = alphabet()
+  tree.append(edit file, "!")
+  expect tree.replay([]) fails NeedsRefresh {}
+}
+
+test "a checkpoint starts from when the tree was made, whether or not it's been saved since" {
+  var file = Memory { bytes: noise(each(0, 5000)) }
+  var live = if file.bytes.is_empty() { Tree.new(4) } else { Tree.build(file, 4) }
+  var tree = Tree.from_bytes(live.to_bytes())
+  live.write(edit file, 0, "X")
+  live.refresh()
+  saved = live.to_bytes()
+  checkpoint = live.checkpoint()
+  expect checkpoint.size <= 256 + 32
+  expect tree.replay(checkpoint) == report(1, checkpoint.size) and tree.to_bytes() == saved
+}
+
+test "cuts and zeros take no room in a checkpoint, however many there are" {
+  var (live, file) = alphabet()
+  var tree = copy live
+  live.truncate(edit file, 9)
+  for _ in 0..100 {
+    live.append_zeros(edit file, 7)
+    live.truncate(edit file, live.size - 2)
+  }
+
+  live.refresh()
+  checkpoint = live.checkpoint()
+  expect checkpoint.size <= 256
+  expect tree.replay(checkpoint).fault is none and tree.to_bytes() == live.to_bytes()
+}
+
+fn letters_a() -> Memory { Memory { bytes: List.filled(300, u8('a')) } }
+
+// Loads their tree, in blocks of 1 byte, with the lowest bit of one block's sum flipped.
+fn flipped_at(block: Size) -> Tree {
+  var bytes = Tree.build(letters_a(), 1).to_bytes()
+  bytes[8 * block] ^= 1
+  Tree.from_bytes(bytes)
+}
+
+test "only a damaged node on its own paths stops a checkpoint" {
+  var file = letters_a(), live = Tree.build(file, 1)
+  live.write(edit file, 0, "X")
+  live.refresh()
+  checkpoint = live.checkpoint()
+
+  var tree = flipped_at(299)
+  expect tree.replay(checkpoint) == report(1, checkpoint.size)
+  expect tree.read(file, 0, 1) == "X".bytes
+  expect tree.read(file, 299, 1) fails Damage.node(Node { level: 1, index: 18 })
+
+  tree = flipped_at(1)
+  expect tree.replay(checkpoint) == report(0, 0, :damaged_node(Node { level: 1, index: 0 }))
+  expect tree.to_bytes() == flipped_at(1).to_bytes()
+}
+
+test "the checkpoints of a sparse TiB are as small as its changes" {
+  var file = Bottomless {}, live = Tree.new(), tree = Tree.from_bytes(live.to_bytes())
+  live.append_zeros(edit file, 1 << 40)
+  live.refresh()
+  grown = live.checkpoint()
+  for round in 0..5 {
+    data = noise(4096, seed: round)
+    for step in 0..1000 { live.write(edit file, step * 268_399 * 4096, data) }
+    live.refresh()
+  }
+
+  written = live.checkpoint()
+  idle = live.checkpoint()
+  expect grown.size <= 256 and written.size <= 32_256 and idle.size <= 256
+
+  journal = grown + written + idle
+  expect tree.replay(journal) == report(3, journal.size) and tree.root() == live.root()
+}
+
+fn record(signature: Str, body: [u64]) -> List<u8> {
+  var bytes = copy signature.bytes
+  bytes.put_le64(u64(8 * body.size))
+  for word in body { bytes.put_le64(word) }
+  bytes.put_le64(xxh.xxh64(bytes))
+  bytes
+}
+
+type Word = small(u8) | large(u64)
+
+test "a record with a good sum applies wholly or not at all, whatever it says" (
+  size: u8,
+  words: List<Word>,
+) {
+  before = alphabet().0
+  var tree = copy before, body: List<u64> = [before.root(), u64(size)]
+  for word in words {
+    body.push(match word {
+      :small(number) => u64(number % 10)
+      :large(number) => number
+    })
+  }
+
+  if tree.replay(record("sumstep1", body)).fault is none {
+    expect tree.size == size and tree.root() == tree.rebuild_nodes()
+  } else {
+    expect tree.to_bytes() == before.to_bytes()
+  }
+}
