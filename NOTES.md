@@ -38,8 +38,8 @@ None.
 - The package never syncs a file.
 - A checkpoint takes at most 256 bytes, plus 32 for each distinct block that was given data or recovered. Making and applying it take time by the changes, of which a rebuild is one.
 - Without a journal, keeping track of the changes adds at most a tenth to time and memory.
-- A checkpoint follows from any tree that has the root that it began with. One with a rebuild also has to end at its own root, so it doesn't follow if the two trees' blocks' sums were damaged differently.
-- A checkpoint's own paths are those of the old blocks that it sets, and that of the last block that it keeps, if it cuts off or adds any. One with a rebuild meets no damaged node.
+- A checkpoint follows from any tree that has the root that it began with. One with a rebuild mends damaged nodes, but has to end at its own root. If it doesn't, replay names a damaged node above the blocks that it keeps, or says that it doesn't follow if there's none.
+- A checkpoint's own paths are those of the old blocks that it sets, and that of the last block that it keeps, if it cuts off or adds any. Of several damaged paths, the first in the file is blamed.
 - A notice names no tree, so it follows from any. An empty one puts no block in doubt.
 - Whether a range in doubt contains or adjoins the tree's end goes by bytes. One that starts after a last block that isn't full does neither, and isn't read.
 - A recovery's paths are those of the tree's blocks in doubt, even any that it would cut off, and that of the last block that it keeps, if it cuts off or adds any.

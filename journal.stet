@@ -8,6 +8,7 @@ type Changes {
   base_root: u64,
   kept: Size,  // The fewest blocks that the tree has had. The later ones are all new.
   rewritten: BlockSet = BlockSet.new(),  // The kept blocks whose sums have been set.
+  is_rebuilt: Bool = false,
 }
 
 // Notes that the sums of the blocks first..end have been set.
@@ -27,6 +28,7 @@ fn Tree.forget_changes(edit self) {
   _ = @changes.rewritten.take_before(0)
   @changes.base_root = @fresh_root()
   @changes.kept = @block_count()
+  @changes.is_rebuilt = false
 }
 
 // Returns a record of all that has changed since the tree was made or loaded, or last gave or
@@ -41,6 +43,7 @@ pub fn Tree.checkpoint(edit self) -> List<u8> fails NeedsRefresh {
     base_root: @changes.base_root,
     size: @size,
     kept: patch.kept,
+    rebuilt_root: if @changes.is_rebuilt { @fresh_root() } else { none },
     sums: patch.sums,
   }
 
@@ -95,19 +98,38 @@ pub fn Tree.replay(edit self, journal: [u8]) -> Replay fails NeedsRefresh {
   Replay { checkpoints, bytes_used, fault }
 }
 
-// The root vouches for every sum beside a path that passes its check. So this ends at the root of
-// the tree that gave the checkpoint, and nothing has to be undone.
 fn Tree.apply(edit self, take checkpoint: Checkpoint) fails RecordFault {
   proved require not @needs_refresh()
 
-  Checkpoint { base_root, size, kept, sums } = take checkpoint
+  Checkpoint { base_root, size, kept, rebuilt_root, sums } = take checkpoint
   patch = Patch { kept, block_count: size.ceil_div(@block_size), sums }
   if base_root != @fresh_root() or not patch.fits(@block_count()) { fail :does_not_follow }
-  if @sums.damage_met_by(patch) is some(node) { fail :damaged_node(node) }
 
-  @record_patch(patch, size)
-  @refresh()
+  if rebuilt_root is some(root) {
+    self = @rebuilt_with(patch, size, root)
+  } else {
+    // The root vouches for every sum beside a path that passes its check. So this ends at the root
+    // of the tree that gave the checkpoint, and never has to be undone.
+    if @sums.damage_met_by(patch) is some(node) { fail :damaged_node(node) }
+    @record_patch(patch, size)
+    @refresh()
+  }
+
   @forget_changes()
+}
+
+// A rebuild takes every block's sum on trust, and only the root that it ends at can show that those
+// were the checkpoint's. So it's made on a copy.
+fn Tree.rebuilt_with(self, patch: Patch, size: Size, root: u64) -> Tree fails RecordFault {
+  proved require patch.fits(@block_count()), patch.block_count == size.ceil_div(@block_size)
+
+  var tree = copy self
+  tree.sums.mark_all()
+  tree.record_patch(patch, size)
+  if tree.refresh() == root { return tree }
+
+  if patch.kept > 0 and @sums.damage_above(0, patch.kept) is some(node) { fail :damaged_node(node) }
+  fail :does_not_follow
 }
 
 fn Tree.record_patch(edit self, patch: Patch, size: Size) {

@@ -135,6 +135,7 @@ pub fn Tree.rebuild_nodes(edit self) -> ignorable u64 {
   claim not @needs_refresh() and result == @root()
   claim @has_blocks_of(old self) and @is_sound()
 
+  @changes.is_rebuilt = true
   @sums.mark_all()
   root = @refresh()
   root

@@ -2,20 +2,30 @@
 // of its body in bytes, the body, and a sum of all of those.
 //
 // A checkpoint's signature is "sumstep1". Its body has the root that it follows from, the file's
-// new size and how many of the old blocks are kept, and then a block and its sum for each that's
-// set. Any other new block is all zeros.
+// new size and how many of the old blocks are kept. Next come 1 and the new root if the nodes were
+// rebuilt, and otherwise 0 and 0. Then it has a block and its sum for each that's set. Any other
+// new block is all zeros.
 
 import ./checksum
 import ./sums { BlockSum }
 
 const checkpoint_signature = "sumstep1"
 const header_size = 16
+const sums_start = 40  // In a checkpoint's body.
 
-pub data Checkpoint { base_root: u64, size: Size, kept: Size, sums: List<BlockSum> }
+pub data Checkpoint {
+  base_root: u64,
+  size: Size,
+  kept: Size,
+  rebuilt_root: u64?,
+  sums: List<BlockSum>,
+}
 
 pub fn Checkpoint.to_bytes(self) -> List<u8> {
-  var bytes = header(checkpoint_signature, 24 + 16 * @sums.size)
+  var bytes = header(checkpoint_signature, sums_start + 16 * @sums.size)
   for word in [@base_root, u64(@size), u64(@kept)] { bytes.put_le64(word) }
+  bytes.put_le64(if @rebuilt_root is none { 0 } else { 1 })
+  bytes.put_le64(@rebuilt_root else 0)
   for each in @sums {
     bytes.put_le64(u64(each.block))
     bytes.put_le64(each.sum)
@@ -49,7 +59,7 @@ pub fn first_record(bytes: [u8]) -> (Checkpoint, Size)? {
 
 fn read_checkpoint(body: [u8]) -> Checkpoint? {
   var sums = List<BlockSum>()
-  for pair in (try body.slice(24, body.size)).chunks(16) {
+  for pair in (try body.slice(sums_start, body.size)).chunks(16) {
     sums.push(BlockSum { block: try size_at(pair, 0), sum: try pair.le64(8) })
   }
 
@@ -57,6 +67,7 @@ fn read_checkpoint(body: [u8]) -> Checkpoint? {
     base_root: try body.le64(0),
     size: try size_at(body, 8),
     kept: try size_at(body, 16),
+    rebuilt_root: if body.le64(24) == 0 { none } else { body.le64(32) },
     sums,
   }
 }

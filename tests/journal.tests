@@ -1,6 +1,6 @@
 import sumtree { Damage, Memory, NeedsRefresh, Node, RecordFault, Replay, Tree }
 import xxh
-import ./samples { Bottomless, alphabet, noise }
+import ./samples { Bottomless, alphabet, noise, with_damaged_sum }
 
 // Returns the tree after three changes, and a checkpoint of each.
 fn three_checkpoints() -> (Tree, List<u8>, List<u8>, List<u8>) {
@@ -131,6 +131,44 @@ test "only a damaged node on its own paths stops a checkpoint" {
   tree = flipped_at(1)
   expect tree.replay(checkpoint) == report(0, 0, :damaged_node(Node { level: 1, index: 0 }))
   expect tree.to_bytes() == flipped_at(1).to_bytes()
+}
+
+// Returns the checkpoint of a rebuild and then a write.
+fn rebuild_and_write(edit tree: Tree, edit file: Memory) -> List<u8> {
+  tree.rebuild_nodes()
+  tree.write(edit file, 0, "X")
+  tree.refresh()
+  tree.checkpoint()
+}
+
+test "a checkpoint repeats a rebuild" {
+  var file = letters_a(), live = flipped_at(299), tree = flipped_at(299)
+  checkpoint = rebuild_and_write(edit live, edit file)
+  expect tree.replay(checkpoint) == report(1, checkpoint.size)
+  expect tree.root() == 10118713748003507105 and tree.to_bytes() == live.to_bytes()
+  expect tree.read(file, 299, 1) fails Damage.block(299)
+}
+
+test "a rebuild isn't repeated over other sums than those that it had" {
+  sound = Tree.build(letters_a(), 1)
+  for (rebuilt, loaded, fault) in [
+    (sound, flipped_at(299), RecordFault.damaged_node(Node { level: 1, index: 18 })),
+    (flipped_at(299), sound, RecordFault.does_not_follow),
+  ] {
+    var file = letters_a(), live = copy rebuilt, tree = copy loaded
+    expect tree.replay(rebuild_and_write(edit live, edit file)) == report(0, 0, fault)
+    expect tree.to_bytes() == loaded.to_bytes()
+  }
+}
+
+test "only the first checkpoint after a rebuild repeats it" {
+  var live = Tree.build(letters_a(), 1)
+  damaged = with_damaged_sum(live, 318)
+  live.rebuild_nodes()
+  for expected in [live.to_bytes(), damaged.to_bytes()] {
+    var tree = copy damaged
+    expect tree.replay(live.checkpoint()).fault is none and tree.to_bytes() == expected
+  }
 }
 
 test "the checkpoints of a sparse TiB are as small as its changes" {
