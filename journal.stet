@@ -51,6 +51,18 @@ pub fn Tree.checkpoint(edit self) -> List<u8> fails NeedsRefresh {
   checkpoint.to_bytes()
 }
 
+// Returns a record that `size` bytes at offset `at` are about to be written, appended or cut off.
+// Add it to the journal, and sync that, before you make the change. The next checkpoint cancels it.
+pub fn Tree.notice(self, at: Int, size: Int) -> List<u8> fails OutOfRange {
+  if at < 0 or size < 0 or at > max_file_size - size {
+    fail OutOfRange { at, size, file_size: @size }
+  }
+
+  Notice { start: at, end: at + size }.to_bytes()
+}
+
+pub type BlockRange = block_ranges.BlockRange
+
 // Why a replay stopped at a record.
 pub type RecordFault =
   | torn_or_damaged
@@ -71,6 +83,9 @@ pub data Replay {
   checkpoints: Size,    // How many were applied.
   bytes_used: Size,     // Cut the journal here before you add to it.
   fault: RecordFault?,  // What's wrong with the record that starts there, if there is one.
+
+  // The blocks of the notices that no checkpoint canceled, as ascending, merged ranges.
+  in_doubt: List<BlockRange>,
 }
 
 // Applies a journal's records in order, until one has a fault. Each applies wholly or not at all.
@@ -78,24 +93,35 @@ pub fn Tree.replay(edit self, journal: [u8]) -> Replay fails NeedsRefresh {
   if @needs_refresh() { fail NeedsRefresh {} }
 
   var checkpoints: Size = 0, bytes_used: Size = 0, fault: RecordFault? = none
+  var noticed = List<BlockRange>()
   while bytes_used < journal.size {
     decreases journal.size - bytes_used
 
-    (checkpoint, size) = records.first_record(journal[bytes_used..]) else {
+    (record, size) = records.first_record(journal[bytes_used..]) else {
       fault = :torn_or_damaged
       break
     }
 
-    @apply(checkpoint) catch refusal {
-      fault = refusal
-      break
+    match take record {
+      :notice(notice) => if notice.start < notice.end {
+        (first, end) = @blocks_of(notice.start, notice.end)
+        noticed.push(BlockRange { first, last: end - 1 })
+      }
+      :checkpoint(checkpoint) => {
+        @apply(checkpoint) catch refusal {
+          fault = refusal
+          break
+        }
+
+        checkpoints += 1
+        noticed.clear()
+      }
     }
 
-    checkpoints += 1
     bytes_used += size
   }
 
-  Replay { checkpoints, bytes_used, fault }
+  Replay { checkpoints, bytes_used, fault, in_doubt: block_ranges.merged(noticed) }
 }
 
 fn Tree.apply(edit self, take checkpoint: Checkpoint) fails RecordFault {

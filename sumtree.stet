@@ -11,9 +11,10 @@ pub module
 must only panic explicitly
 
 import io
+import ./core/block_ranges
 import ./core/block_set { BlockSet }
 import ./core/checksum
-import ./core/records { Checkpoint }
+import ./core/records { Checkpoint, Notice }
 import ./core/sums { Patch, Sums }
 
 part comparing, journal, laws, meaning, reading, saving, storage, writing

@@ -5,13 +5,20 @@
 // new size and how many of the old blocks are kept. Next come 1 and the new root if the nodes were
 // rebuilt, and otherwise 0 and 0. Then it has a block and its sum for each that's set. Any other
 // new block is all zeros.
+//
+// A notice's signature is "sumnote1". Its body has the offsets at which its bytes start and end.
 
 import ./checksum
 import ./sums { BlockSum }
 
 const checkpoint_signature = "sumstep1"
+const notice_signature = "sumnote1"
 const header_size = 16
 const sums_start = 40  // In a checkpoint's body.
+
+pub type Record = checkpoint(Checkpoint) | notice(Notice)
+
+pub data Notice { start: Size, end: Size }
 
 pub data Checkpoint {
   base_root: u64,
@@ -34,6 +41,13 @@ pub fn Checkpoint.to_bytes(self) -> List<u8> {
   sealed(bytes)
 }
 
+pub fn Notice.to_bytes(self) -> List<u8> {
+  var bytes = header(notice_signature, 16)
+  bytes.put_le64(u64(@start))
+  bytes.put_le64(u64(@end))
+  sealed(bytes)
+}
+
 fn header(signature: [u8], body_size: Size) -> List<u8> {
   var bytes = List<u8>()
   bytes.reserve_exact(header_size + body_size + 8)
@@ -48,13 +62,18 @@ fn sealed(take bytes: List<u8>) -> List<u8> {
 }
 
 // Returns the record that the bytes start with, and its size. It's none if that's torn or damaged.
-pub fn first_record(bytes: [u8]) -> (Checkpoint, Size)? {
+pub fn first_record(bytes: [u8]) -> (Record, Size)? {
   claim if result is some((_, size)) { 0 < size <= bytes.size }
 
   end = header_size + (try size_at(bytes, 8))
   if (try bytes.le64(end)) != checksum.record_sum(bytes[..end]) { return none }
-  if not bytes.starts_with(checkpoint_signature) { return none }
-  (try read_checkpoint(bytes[header_size..end]), end + 8)
+  (try read_record(bytes[..8], bytes[header_size..end]), end + 8)
+}
+
+fn read_record(signature: [u8], body: [u8]) -> Record? {
+  if signature == checkpoint_signature.bytes { return :checkpoint(try read_checkpoint(body)) }
+  if signature != notice_signature.bytes { return none }
+  :notice(Notice { start: try size_at(body, 0), end: try size_at(body, 8) })
 }
 
 fn read_checkpoint(body: [u8]) -> Checkpoint? {

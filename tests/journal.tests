@@ -1,6 +1,7 @@
-import sumtree { Damage, Memory, NeedsRefresh, Node, RecordFault, Replay, Tree }
+import sumtree { Damage, Memory, NeedsRefresh, Node, OutOfRange, RecordFault, Replay, Tree }
 import xxh
-import ./samples { Bottomless, alphabet, noise, with_damaged_sum }
+import ../core/plain
+import ./samples { Bottomless, alphabet, blocks, noise, with_damaged_sum }
 
 // Returns the tree after three changes, and a checkpoint of each.
 fn three_checkpoints() -> (Tree, List<u8>, List<u8>, List<u8>) {
@@ -20,7 +21,7 @@ fn three_checkpoints() -> (Tree, List<u8>, List<u8>, List<u8>) {
 }
 
 fn report(checkpoints: Size, bytes_used: Size, fault: RecordFault? = none) -> Replay {
-  Replay { checkpoints, bytes_used, fault }
+  Replay { checkpoints, bytes_used, fault, in_doubt: [] }
 }
 
 test "a replay gives the tree of the last checkpoint" {
@@ -190,12 +191,44 @@ test "the checkpoints of a sparse TiB are as small as its changes" {
   expect tree.replay(journal) == report(3, journal.size) and tree.root() == live.root()
 }
 
+test "the blocks in doubt are those of the notices since the last checkpoint that was applied" {
+  (live, a, b, _) = three_checkpoints()
+  notices =
+    [(40, 1), (3, 2), (17, 0), (8, 1), (0, 1)].flat_map(((at, size)) => live.notice(at, size))
+  passed = live.notice(20, 1) + a + notices
+  var tree = alphabet().0
+  replay = tree.replay(passed + b[..each(0, 50)])
+  expect replay.in_doubt == [blocks(0, 2), blocks(10, 10)] and replay.bytes_used == passed.size
+
+  tree = alphabet().0
+  expect tree.replay(passed + a + live.notice(20, 1)).in_doubt == replay.in_doubt
+}
+
+test "a notice can be given at any time, for any bytes that a file could have" {
+  var (tree, file) = alphabet()
+  tree.append(edit file, "!")
+  notice = tree.notice(1, (1 << 56) - 1)
+  expect notice.size <= 64 and tree.needs_refresh()
+  for (at, size) in [(-1, 1), (5, -1), (1, 1 << 56), ((1 << 56) + 1, 0), (1, Int.max_value())] {
+    expect tree.notice(at, size) fails OutOfRange { at, size, file_size: 27 }
+  }
+
+  tree.refresh()
+  expect tree.replay(notice + tree.notice(1 << 56, 0)).in_doubt == [blocks(0, (1 << 54) - 1)]
+}
+
 fn record(signature: Str, body: [u64]) -> List<u8> {
   var bytes = copy signature.bytes
   bytes.put_le64(u64(8 * body.size))
   for word in body { bytes.put_le64(word) }
   bytes.put_le64(xxh.xxh64(bytes))
   bytes
+}
+
+test "a record is a signature, a size, a body and a sum" {
+  (live, a, _, _) = three_checkpoints()
+  expect a == record("sumstep1", [alphabet().0.root(), 26, 7, 0, 0, 1, plain.block_sum("eXgh")])
+  expect live.notice(5, 3) == record("sumnote1", [5, 8])
 }
 
 type Word = small(u8) | large(u64)

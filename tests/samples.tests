@@ -1,5 +1,5 @@
 import random
-import sumtree { Memory, Source, Storage, Tree }
+import sumtree { BlockRange, Memory, Source, Storage, Tree }
 
 pub fn noise(size: Size, seed: Int = 1) -> List<u8> {
   var rng = random.new(seed)
@@ -14,6 +14,8 @@ pub fn with_damaged_sum(tree: Tree, word: Size) -> Tree {
   bytes[8 * word + 3] ^= 1
   Tree.from_bytes(bytes)
 }
+
+pub fn blocks(first: Size, last: Size) -> BlockRange { BlockRange { first, last } }
 
 // Returns the letters from a to z, and their tree in blocks of 4 bytes, freshly loaded.
 pub fn alphabet() -> (Tree, Memory) {
