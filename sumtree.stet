@@ -15,9 +15,9 @@ import ./core/block_ranges
 import ./core/block_set { BlockSet }
 import ./core/checksum
 import ./core/records { Checkpoint, Notice }
-import ./core/sums { Patch, Sums }
+import ./core/sums { BlockSum, Patch, Sums }
 
-part comparing, journal, laws, meaning, reading, saving, storage, writing
+part comparing, journal, laws, meaning, reading, recovery, saving, storage, writing
 part lemmas/blocks, lemmas/changes
 
 pub type BlockSize = Size where it >= 1
