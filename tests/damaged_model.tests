@@ -201,3 +201,25 @@ test "whatever is done around damaged sums, they're blamed until a rebuild, and 
   world.rebuild()
   expect world.tree.refresh() == plain.root(world.expected, block_size)
 }
+
+test "a replay onto a tree with the same damaged sums gives the live tree, damage and all" (
+  block_size: SmallBlock,
+  flips: [(Place, SumLevel); 2],
+  steps: Steps,
+) {
+  set_time_limit(120s)
+  var world = World.new(block_size)
+  for (place, level) in flips { world.apply(:flip(place, level), 0) }
+  world.apply(:save_and_load, 0)
+
+  var follower = copy world.tree
+  for seed, step in steps + [Step.refresh] {
+    if step is :flip(_, _) | :save_and_load { continue }  // These would start a new journal.
+
+    world.apply(step, seed)
+    if step is :refresh {
+      expect follower.replay(world.tree.checkpoint()).fault is none
+      expect follower.to_bytes() == world.tree.to_bytes()
+    }
+  }
+}
