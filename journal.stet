@@ -13,7 +13,9 @@ type Changes {
 
 // Notes that the sums of the blocks first..end have been set.
 inline fn Changes.add(edit self, sums: Sums, first: Size, end: Size) {
-  for block in min(first, @kept)..min(end, @kept) { @rewritten.add(block, sums.is_flat(block)) }
+  proved require first < end
+
+  if first < @kept { @rewritten.add(first, min(end, @kept), sums.is_flat(first)) }
 }
 
 fn Changes.cut(edit self, block_count: Size) {

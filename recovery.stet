@@ -48,9 +48,8 @@ fn Tree.scan_of(self, range: BlockRange) -> Scan? {
 }
 
 // A Source has no size, so the file's end is where a read falls short.
-fn Tree.read_range<S: Source>(self, file: S, take scan: Scan, edit found: Findings)
-    fails S.Failure {
-  var piece = List<u8>()
+fn Tree.read_range<S: Source>(self, file: S, start: Scan, edit found: Findings) fails S.Failure {
+  var scan = start, piece = List<u8>()
   while scan.at < scan.end {
     decreases scan.end - scan.at
 

@@ -2,47 +2,79 @@
 // afford a bit whether or not it's in the set. A tiled block that was never written takes no room,
 // so those are listed instead, at 4 bytes for each group of 16 that has any.
 
-import ./marks { Index, Marks }
+import ./marks { Marks }
 
 const group_blocks = 16
-const page_blocks = 1 << 16
+const page_groups = 1 << 14
 
-type Place = u16 where it < page_blocks / group_blocks
+type Place = u16 where it < page_groups
 
 // A group's place in its page, and a bit for each of its blocks.
 type Group { place: Place, bits: u16 }
 
+// A search would miss the cache, so groups are only added to the end. Those that share a place are
+// joined once there are `limit` in all.
+type Page { groups: List<Group> = [], limit: Size = 16 }
+
 pub type BlockSet {
   flat: Marks = Marks.new(),
-  pages: List<List<Group>> = [],  // Each is in order of place.
-  used_pages: List<Size> = [],    // These let a few blocks be listed without a look at every page.
-  highest: Size = 0,
+  pages: List<Page> = [],
+  used_pages: List<Size> = [],  // These let a few blocks be listed without a look at every page.
+  end: Size = 0,                // No block from here on has been added.
 }
 
 pub fn BlockSet.new() -> BlockSet { BlockSet {} }
 
-pub inline fn BlockSet.add(edit self, block: Index, is_flat: Bool) {
-  @highest = max(@highest, block)
-  if is_flat { @flat.add(block) } else { @add_to_page(block) }
+// Adds the blocks first..end.
+pub inline fn BlockSet.add(edit self, first: Size, end: Size, is_flat: Bool) {
+  proved require first < end
+
+  @end = max(@end, end)
+  if is_flat and end == first + 1 { @flat.add(first) } else { @add_groups(first, end, is_flat) }
 }
 
-fn BlockSet.add_to_page(edit self, block: Index) {
-  number = block / page_blocks
-  @pages.grow_to(number + 1, [])
-  if @pages[number].is_empty() { @used_pages.push(number) }
-  add_to_groups(edit @pages[number], block % page_blocks)
-}
+fn BlockSet.add_groups(edit self, first: Size, end: Size, is_flat: Bool) {
+  proved require first < end
 
-fn add_to_groups(edit groups: List<Group>, offset: Size) {
-  proved require offset < page_blocks
-
-  (place, bit) = (u16(offset / group_blocks), u16(1) << (offset % group_blocks))
-  index = groups.partition_point(group => group.place < place)
-  if index < groups.size and groups[index].place == place {
-    groups[index].bits |= bit
-  } else {
-    groups.insert(index, Group { place, bits: bit })
+  for group in first / group_blocks..end.ceil_div(group_blocks) {
+    start = group * group_blocks
+    bits = bits_between(max(first - start, 0), min(end - start, group_blocks))
+    if is_flat { @flat.add_group(start, bits) } else { @add_group(group, bits) }
   }
+}
+
+inline fn bits_between(first: Size, end: Size) -> u16 {
+  proved require first <= end <= 16
+
+  u16((1 << end) - (1 << first))
+}
+
+fn BlockSet.add_group(edit self, group: Size, bits: u16) {
+  number = group / page_groups
+  @pages.grow_to(number + 1, Page {})
+  edit page = @pages[number]
+  if page.groups.is_empty() { @used_pages.push(number) }
+  if page.groups.size >= page.limit { page.make_room() }
+  page.groups.push(Group { place: u16(group % page_groups), bits })
+}
+
+// A list that doubled would take too much memory, so this leaves room for about an eighth more.
+fn Page.make_room(edit self) {
+  var joined = [u16(0); page_groups]
+  for group in @groups { joined[group.place] |= group.bits }
+
+  var count: Size = 0
+  for index in 0..@groups.size {
+    place = @groups[index].place
+    if joined[place] != 0 {
+      @groups[count] = Group { place, bits: replace(edit joined[place], 0) }
+      count += 1
+    }
+  }
+
+  @groups.truncate(count)
+  @limit = count + count / 8 + 16
+  @groups.reserve_exact(@limit - count)
 }
 
 // Empties the set, and returns the blocks that it had before `end`, in ascending order.
@@ -56,8 +88,8 @@ pub fn BlockSet.take_before(edit self, end: Size) -> List<Size> {
   }
 
   for number in @used_pages.take() {
-    for group in @pages[number].take() {
-      first = number * page_blocks + group_blocks * Int(group.place)
+    for group in replace(edit @pages[number], Page {}).groups {
+      first = group_blocks * (number * page_groups + Int(group.place))
       list_bits(group.bits, first, end, edit blocks)
     }
   }
@@ -81,9 +113,9 @@ fn list_bits(word: u64, first: Size, end: Size, edit blocks: List<Size>) {
 
 // Says that the blocks from `end` on no longer matter. They're dropped if that frees much memory.
 pub fn BlockSet.trim(edit self, end: Size) {
-  if end >= @highest / 4 { return }
+  if end >= @end / 4 { return }
 
   blocks = @take_before(end)
   self = BlockSet.new()
-  for block in blocks { @add(block, is_flat: false) }
+  for block in blocks { @add(block, block + 1, is_flat: false) }
 }

@@ -60,6 +60,15 @@ pub inline fn Marks.add(edit self, index: Index) {
   @pages[@slots[number] - 1].words[index % page_bits / 64] |= u64(1) << (index % 64)
 }
 
+// Adds those of the 16 indexes from `first` on whose bits are set.
+pub inline fn Marks.add_group(edit self, first: Index, bits: u16) {
+  proved require first % 16 == 0
+
+  number = first / page_bits
+  if (@slots.get(number) else 0) == 0 { @add_page(number) }
+  @pages[@slots[number] - 1].words[first % page_bits / 64] |= u64(bits) <<% (first % 64)
+}
+
 fn Marks.add_page(edit self, number: PageNumber) {
   proved require (@slots.get(number) else 0) == 0
   claim number < @slots.size and @slots[number] > 0

@@ -72,7 +72,7 @@ pub fn Sums.damage_met_by(self, patch: Patch) -> Node? {
 
 // Marks the paths that it changes, so ask `damage_met_by` first.
 pub fn Sums.apply(edit self, patch: Patch, zero_sum: u64) {
-  require patch.fits(@block_count())
+  proved require patch.fits(@block_count())
 
   @truncate(patch.kept)
   for each in patch.sums {
