@@ -1,0 +1,84 @@
+// Keeps a disk image, its saved tree and a journal in a folder, so that a crash at any point is
+// recovered from.
+
+import io
+import sumtree { Tree }
+
+// If any of its calls fails, drop it and open it again. If that was a sync, restart the machine
+// first, since the cache may still show writes that the disk has lost.
+type Image { folder: Path, file: io.File, journal: io.File, tree: Tree }
+
+fn Image.open(folder: Path) -> Image {
+  // These sync the folder too, in case the last run was killed before it could.
+  file = io.open_to_write("{folder}/disk.img")
+  journal = io.open_to_write("{folder}/disk.journal")
+  if io.exists("{folder}/disk.folded") { finish_fold(folder, journal) }
+  if not io.exists("{folder}/disk.sums") {
+    file.sync()
+    io.save("{folder}/disk.sums", Tree.build(file).to_bytes())
+  }
+
+  var tree = Tree.from_bytes(io.read("{folder}/disk.sums"))
+  replay = tree.replay(journal.read_all())
+
+  // A crash can tear a record, but can't cause the other faults.
+  if replay.fault is some(fault) and fault is not :torn_or_damaged { fail fault }
+  journal.resize(replay.bytes_used)
+  journal.sync()
+  tree.recover(file, replay.in_doubt)
+
+  var image = Image { folder, file, journal, tree }
+  image.checkpoint()
+  image
+}
+
+fn Image.log(self, record: [u8]) {
+  @journal.add(record)
+  @journal.sync()
+}
+
+fn Image.write(edit self, at: Size, data: [u8]) {
+  @log(@tree.notice(at, data.size))
+  @tree.write(edit @file, at, data)
+}
+
+fn Image.truncate(edit self, size: Size) {
+  @log(@tree.notice(size, @tree.size - size))
+  @tree.truncate(edit @file, size)
+}
+
+fn Image.checkpoint(edit self) {
+  @file.sync()  // This has to come first, since the checkpoint cancels the notices.
+  @tree.refresh()
+  record = @tree.checkpoint()
+  @log(record)
+}
+
+// Replaces the saved tree, and empties the journal.
+fn Image.fold(edit self) {
+  @checkpoint()  // The next one then follows from the tree that's saved.
+  io.save("{@folder}/disk.folded", @tree.to_bytes())
+  finish_fold(@folder, @journal)
+}
+
+// The new save keeps its own name until the journal is empty, so it never meets the old records.
+fn finish_fold(folder: Path, journal: io.File) {
+  journal.resize(0)
+  journal.sync()
+  io.rename("{folder}/disk.folded", "{folder}/disk.sums")
+}
+
+fn main() {
+  io.with_temp_folder(folder => {
+    var image = Image.open(folder)
+    image.write(0, "hello, world")
+    image.fold()
+    image.truncate(5)
+    image.checkpoint()
+    image.write(0, "J")
+
+    // The last write has no checkpoint, as if the program had crashed.
+    image = Image.open(folder)
+    Console.print(image.tree.read(image.file, 0, image.tree.size).utf8_lossy())
+  })
+}
