@@ -61,8 +61,16 @@ fn scatter(edit tree: Tree, edit file: io.File, edit rng: random.Rng) {
   tree.refresh()
 }
 
+// Brings an earlier copy of the tree up to date by a checkpoint.
+fn catch_up(edit follower: Tree, edit tree: Tree) {
+  checkpoint = timed("checkpoint", () => tree.checkpoint())
+  _ = timed("replay its {checkpoint.size} bytes", () => follower.replay(checkpoint))
+  ensure(follower.root() == tree.root(), "a replay gives the live tree")
+}
+
 fn run(path: Path, file_mib: Size, sparse_gib: Size) {
   var file = io.open_to_write(path), tree = Tree.new(), rng = random.new(1)
+  var follower = Tree.new()
   noise = rng.bytes(2 * mib)
 
   Console.print("{file_mib} MiB of noise")
@@ -72,18 +80,26 @@ fn run(path: Path, file_mib: Size, sparse_gib: Size) {
 
   _ = timed("refresh", () => tree.refresh())
   timed("verify", () => tree.verify(file, 0, tree.size))
+  catch_up(edit follower, edit tree)
   scatter(edit tree, edit file, edit rng)
+  catch_up(edit follower, edit tree)
 
   Console.print("with {sparse_gib} GiB of zeros")
   timed("append zeros", () => tree.append_zeros(edit file, sparse_gib * 1024 * mib))
   _ = timed("refresh", () => tree.refresh())
+  catch_up(edit follower, edit tree)
   scatter(edit tree, edit file, edit rng)
+  catch_up(edit follower, edit tree)
   tree = timed("to bytes and back", () => Tree.from_bytes(tree.to_bytes()))
 
   Console.print("cut back to the noise")
+  notice = tree.notice(0, tree.size)
   timed("truncate", () => tree.truncate(edit file, file_mib * mib - 1))
   built = timed("build", () => Tree.build(file))
   ensure(tree.refresh() == built.root(), "the root is that of a tree built from scratch")
+  in_doubt = follower.replay(notice).in_doubt
+  _ = timed("recover all of it", () => follower.recover(file, in_doubt))
+  ensure(follower.refresh() == built.root(), "a recovery gives that root too")
 }
 
 fn main() -> u8 {
