@@ -14,12 +14,7 @@ pub fn Tree.recover<S: Source>(
 ) -> ignorable List<BlockRange> fails Damage | S.Failure {
   ranges = block_ranges.merged(in_doubt)
   @check_paths_in_doubt(ranges)
-
-  var found = Findings { size: @size, zero_sum: checksum.zeros_sum(@block_size) }
-  for range in ranges {
-    if @scan_of(range) is some(scan) { @read_range(file, scan, edit found) }
-  }
-
+  found = @read_in_doubt(file, ranges)
   @record_findings(found)
 }
 
@@ -27,8 +22,16 @@ pub fn Tree.recover<S: Source>(
 // has the sum that it had, or if it's new and all zeros.
 type Findings { size: Size, zero_sum: u64, sums: List<BlockSum> = [] }
 
-// The bytes at..end are still to be read. `sum` is that of those before them in the same block.
-type Scan { at: Size, end: Size, sum: u64 = checksum.empty_sum }
+// The bytes at..end are still to be read. The first `room` of them would fill `block`, and `sum` is
+// that of its earlier bytes.
+type Scan { at: Size, end: Size, block: Size, room: Size, sum: u64 = checksum.empty_sum }
+
+spec fn Tree.is_scanning(self, scan: Scan, found: Findings) -> Bool {
+  scan.at <= scan.end
+    and 1 <= scan.room <= @block_size
+    and scan.at + scan.room == @block_start(scan.block) + @block_size
+    and sums.ascend_before(found.sums, scan.block)
+}
 
 fn Tree.check_paths_in_doubt(self, ranges: [BlockRange]) fails Damage {
   for range in ranges {
@@ -38,19 +41,53 @@ fn Tree.check_paths_in_doubt(self, ranges: [BlockRange]) fails Damage {
   }
 }
 
+fn Tree.read_in_doubt<S: Source>(self, file: S, ranges: [BlockRange]) -> Findings fails S.Failure {
+  proved require block_ranges.are_merged(ranges)
+  claim if succeeds {
+    sums.ascend_before(result.sums, result.size.ceil_div(@block_size))
+  }
+
+  var found = Findings { size: @size, zero_sum: checksum.zeros_sum(@block_size) }
+  for index, range in ranges {
+    invariant found.size == @size and sums.ascend_before(found.sums, @block_count())
+    invariant index == ranges.size or sums.ascend_before(found.sums, ranges[index].first)
+
+    var scan = @scan_of(range) else break
+    @read_range(file, edit scan, edit found)
+    if scan.end >= @size {
+      @end_file_at(scan, edit found)
+      break
+    }
+  }
+
+  found
+}
+
 // It's none if there's a gap between the tree's end and the range.
 fn Tree.scan_of(self, range: BlockRange) -> Scan? {
+  claim (result is none) == (@block_start(range.first) > @size)
+  claim if result is some(scan) {
+    scan.at == @block_start(range.first)
+      and scan.at <= scan.end == min(@block_start(range.last + 1), max_file_size)
+      and (scan.block, scan.room, scan.sum) == (range.first, @block_size, checksum.empty_sum)
+  }
+
   if range.first > @size / @block_size { return none }
 
   fits = range.last < max_file_size / @block_size
   end = if fits { (range.last + 1) * @block_size } else { max_file_size }
-  Scan { at: range.first * @block_size, end }
+  Scan { at: range.first * @block_size, end, block: range.first, room: @block_size }
 }
 
 // A Source has no size, so the file's end is where a read falls short.
-fn Tree.read_range<S: Source>(self, file: S, start: Scan, edit found: Findings) fails S.Failure {
-  var scan = start, piece = List<u8>()
+fn Tree.read_range<S: Source>(self, file: S, edit scan: Scan, edit found: Findings)
+    fails S.Failure {
+  proved require @is_scanning(scan, found)
+  claim @is_scanning(scan, found)
+
+  var piece = List<u8>()
   while scan.at < scan.end {
+    invariant @is_scanning(scan, found)
     decreases scan.end - scan.at
 
     scan.fit(edit piece)
@@ -58,8 +95,6 @@ fn Tree.read_range<S: Source>(self, file: S, start: Scan, edit found: Findings) 
     @sum_piece(edit scan, piece, count, edit found)
     if count < piece.size { break }
   }
-
-  if scan.end >= @size { @end_file_at(scan, edit found) }
 }
 
 fn Scan.fit(self, edit piece: List<u8>) {
@@ -73,27 +108,43 @@ fn Scan.fit(self, edit piece: List<u8>) {
 // Takes in the first `count` bytes of a piece, which may start and end inside blocks.
 fn Tree.sum_piece(self, edit scan: Scan, piece: [u8], count: Size, edit found: Findings) {
   proved require scan.at + piece.size <= scan.end
+  proved require @is_scanning(scan, found)
+  claim @is_scanning(scan, found) and scan.at == old scan.at + count
 
   if count > piece.size { panic("a Source can't read more than it's asked for") }
 
   var done: Size = 0
   while done < count {
+    invariant @is_scanning(scan, found) and scan.at == old scan.at + done and done <= count
     decreases count - done
 
-    (block, room) = (scan.at / @block_size, @block_size - scan.at % @block_size)
-    share = piece[done..min(done + room, count)]
-    scan.sum = checksum.extend_sum(scan.sum, share)
-    scan.at += share.size
+    share = piece[done..min(done + scan.room, count)]
+    @sum_share(edit scan, share, edit found)
     done += share.size
-    if share.size == room {
-      @add_finding(block, replace(edit scan.sum, checksum.empty_sum), edit found)
-    }
   }
 }
 
+// Takes in bytes that are all in one block.
+fn Tree.sum_share(self, edit scan: Scan, share: [u8], edit found: Findings) {
+  proved require @is_scanning(scan, found), share.size <= min(scan.room, scan.end - scan.at)
+  claim @is_scanning(scan, found) and scan.at == old scan.at + share.size
+
+  proof starts_keep_order(scan.block, scan.block + 1, @block_size)
+  scan.sum = checksum.extend_sum(scan.sum, share)
+  scan.at += share.size
+  scan.room -= share.size
+  if scan.room > 0 { return }
+
+  @add_finding(scan.block, scan.sum, edit found)
+  (scan.block, scan.room, scan.sum) = (scan.block + 1, @block_size, checksum.empty_sum)
+}
+
 fn Tree.end_file_at(self, scan: Scan, edit found: Findings) {
+  proved require @is_scanning(scan, found)
+  claim found.size == scan.at and sums.ascend_before(found.sums, found.size.ceil_div(@block_size))
+
   found.size = scan.at
-  if scan.at % @block_size != 0 { @add_finding(scan.at / @block_size, scan.sum, edit found) }
+  if scan.room < @block_size { @add_finding(scan.block, scan.sum, edit found) }
 }
 
 // Leaving out what's known keeps a sparse tree sparse, and the next checkpoint small. The first
@@ -104,9 +155,11 @@ fn Tree.add_finding(self, block: Size, sum: u64, edit found: Findings) {
 }
 
 fn Tree.record_findings(edit self, take found: Findings) -> List<BlockRange> fails Damage {
-  Findings { size, sums, .. } = take found
+  proved require sums.ascend_before(found.sums, found.size.ceil_div(@block_size))
+
+  size = found.size
   block_count = size.ceil_div(@block_size)
-  patch = Patch { kept: min(@block_count(), block_count), block_count, sums }
+  patch = Patch { kept: min(@block_count(), block_count), block_count, sums: take found.sums }
   if @sums.damage_met_by(patch) is some(node) { fail Damage.node(node) }
 
   changed = @changed_by(patch)
@@ -115,10 +168,16 @@ fn Tree.record_findings(edit self, take found: Findings) -> List<BlockRange> fai
 }
 
 fn Tree.changed_by(self, patch: Patch) -> List<BlockRange> {
-  proved require patch.kept <= @block_count()
+  proved require patch.kept <= @block_count(), sums.ascend_before(patch.sums, patch.block_count)
 
   var changed = List<BlockRange>()
-  for each in patch.sums {
+  for index, each in patch.sums {
+    invariant block_ranges.are_merged(changed)
+    invariant every range in changed {
+      range.first < patch.kept
+        and (index == patch.sums.size or range.first < patch.sums[index].block)
+    }
+
     if each.block < patch.kept and each.sum != @sums.block_sum(each.block) {
       block_ranges.add(edit changed, BlockRange { first: each.block, last: each.block })
     }

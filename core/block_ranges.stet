@@ -3,16 +3,41 @@
 // The blocks from `first` to `last`, including both.
 pub data BlockRange { first: Size, last: Size } where first <= last
 
-// Returns the same blocks as ascending ranges, of which no two overlap or adjoin.
+pub spec fn covers(ranges: [BlockRange], block: Int) -> Bool {
+  any range in ranges { range.first <= block <= range.last }
+}
+
+// The ranges ascend, and no two overlap or adjoin.
+pub spec fn are_merged(ranges: [BlockRange]) -> Bool {
+  every late in 0..ranges.size {
+    every early in 0..late { ranges[early].last + 1 < ranges[late].first }
+  }
+}
+
 pub fn merged(ranges: [BlockRange]) -> List<BlockRange> {
+  claim are_merged(result)
+  claim every block: Size { covers(result, block) == covers(ranges, block) }
+
   var joined = List<BlockRange>()
-  for range in ranges.sorted_by(range => range.first) { add(edit joined, range) }
+  sorted = ranges.sorted_by(range => range.first)
+  for index, range in sorted {
+    invariant are_merged(joined)
+    invariant index == sorted.size or every each in joined { each.first <= sorted[index].first }
+    invariant every block: Size { covers(joined, block) == covers(sorted[..index], block) }
+
+    add(edit joined, range)
+  }
 
   joined
 }
 
-// Adds a range to merged ones, none of which starts after it.
 pub fn add(edit ranges: List<BlockRange>, range: BlockRange) {
+  proved require are_merged(ranges), every each in ranges { each.first <= range.first }
+  claim are_merged(ranges) and every each in ranges { each.first <= range.first }
+  claim every block: Size {
+    covers(ranges, block) == (covers(old ranges, block) or range.first <= block <= range.last)
+  }
+
   if ranges.last() is some(latest) and range.first <= latest.last + 1 {
     ranges[ranges.size - 1] = BlockRange { first: latest.first, last: max(latest.last, range.last) }
   } else {

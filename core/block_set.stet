@@ -22,6 +22,7 @@ pub type BlockSet {
   used_pages: List<Size> = [],  // These let a few blocks be listed without a look at every page.
   end: Size = 0,                // No block from here on has been added.
 }
+  claim @pages.size <= 1 << 38 and every number in @used_pages { number < @pages.size }
 
 pub fn BlockSet.new() -> BlockSet { BlockSet {} }
 
@@ -50,6 +51,8 @@ inline fn bits_between(first: Size, end: Size) -> u16 {
 }
 
 fn BlockSet.add_group(edit self, group: Size, bits: u16) {
+  proved require group < 1 << 52
+
   number = group / page_groups
   @pages.grow_to(number + 1, Page {})
   edit page = @pages[number]
@@ -79,6 +82,8 @@ fn Page.make_room(edit self) {
 
 // Empties the set, and returns the blocks that it had before `end`, in ascending order.
 pub fn BlockSet.take_before(edit self, end: Size) -> List<Size> {
+  claim every block in result { block < end }
+
   var blocks = List<Size>()
   while not @flat.is_empty() {
     decreases @flat.page_count()

@@ -4,6 +4,13 @@ part of sums
 
 pub data BlockSum { block: Size, sum: u64 }
 
+// Each is for a later block than the one before, and for none from `end` on.
+pub spec fn ascend_before(sums: [BlockSum], end: Int) -> Bool {
+  every late in 0..sums.size {
+    sums[late].block < end and every early in 0..late { sums[early].block < sums[late].block }
+  }
+}
+
 // This cuts a tree to `kept` blocks, adds blocks of zeros until it has `block_count`, and then sets
 // some of their sums.
 pub data Patch { kept: Size, block_count: Size, sums: List<BlockSum> }
@@ -16,7 +23,7 @@ pub fn Patch.fits(self, block_count: Size) -> Bool {
 // Returns the patch that makes this tree from any other whose first `kept` blocks are the same,
 // apart from those that were rewritten.
 pub fn Sums.patch(self, kept: Size, rewritten: [Size], zero_sum: u64) -> Patch {
-  require kept <= @block_count()
+  proved require kept <= @block_count(), every block in rewritten { block < kept }
 
   var sums = rewritten.map(block => BlockSum { block, sum: @block_sum(block) })
   @array.list_flat_blocks(kept, zero_sum, edit sums)
