@@ -153,6 +153,7 @@ fn Tree.rebuilt_with(self, patch: Patch, size: Size, root: u64) -> Tree fails Re
 
   var tree = copy self
   tree.sums.mark_all()
+  proof sums.sound_for_any_patch(tree.sums, patch)
   tree.record_patch(patch, size)
   if tree.refresh() == root { return tree }
 
@@ -162,9 +163,17 @@ fn Tree.rebuilt_with(self, patch: Patch, size: Size, root: u64) -> Tree fails Re
 
 fn Tree.record_patch(edit self, patch: Patch, size: Size) {
   proved require patch.fits(@block_count()), patch.block_count == size.ceil_div(@block_size)
+  proved require @sums.is_sound_for(patch)
+  claim @is_patched(old self, patch, size) and @sums.has_kept_damage_of(old @sums, patch.kept)
 
   @size = size
   @sums.apply(patch, checksum.zeros_sum(@block_size))
   @changes.cut(patch.kept)
   for each in patch.sums { @changes.add(@sums, each.block, each.block + 1) }
+}
+
+spec fn Tree.is_patched(self, before: Tree, patch: Patch, size: Int) -> Bool {
+  @size == size
+    and @block_size == before.block_size
+    and (not @is_lawful() or @sums.is_patched(before.sums, patch, checksum.zeros_sum(@block_size)))
 }

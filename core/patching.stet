@@ -11,6 +11,20 @@ pub spec fn ascend_before(sums: [BlockSum], end: Int) -> Bool {
   }
 }
 
+// The last of the sums that's for a block.
+pub spec fn sum_for(sums: [BlockSum], block: Int) -> u64? {
+  opaque
+
+  claim if result is some(sum) {
+    any each in sums { each.block == block and each.sum == sum }
+  } else {
+    every each in sums { each.block != block }
+  }
+
+  last = try sums.last()
+  if last.block == block { last.sum } else { sum_for(sums[..sums.size - 1], block) }
+}
+
 // This cuts a tree to `kept` blocks, adds blocks of zeros until it has `block_count`, and then sets
 // some of their sums.
 pub data Patch { kept: Size, block_count: Size, sums: List<BlockSum> }
@@ -18,6 +32,35 @@ pub data Patch { kept: Size, block_count: Size, sums: List<BlockSum> }
 // Whether the patch makes sense for a tree of this many blocks.
 pub fn Patch.fits(self, block_count: Size) -> Bool {
   @kept <= min(block_count, @block_count) and @sums.all(each => each.block < @block_count)
+}
+
+// The tree has the blocks' sums that the patch gives the other one.
+pub spec fn Sums.is_patched(self, before: Sums, patch: Patch, zero_sum: u64) -> Bool {
+  @block_count() == patch.block_count and every block in 0..@block_count() {
+    unset = if block < patch.kept { before.at(0, block) } else { zero_sum }
+    @at(0, block) == (sum_for(patch.sums, block) else unset)
+  }
+}
+
+// No node disagrees above a kept block that the patch sets, or above where it cuts or adds.
+pub spec fn Sums.is_sound_for(self, patch: Patch) -> Bool {
+  (every each in patch.sums {
+    each.block >= patch.kept or @is_sound_over(each.block, each.block + 1)
+  })
+    and (not 0 < patch.kept < max(@block_count(), patch.block_count)
+      or @is_sound_over(patch.kept - 1, patch.kept))
+}
+
+// The nodes that disagree are those that did before above the first `kept` blocks.
+pub spec fn Sums.has_kept_damage_of(self, before: Sums, kept: Int) -> Bool {
+  opaque
+
+  (@is_sound_if_empty() or not before.is_sound_if_empty()) and every level in 1..=max_level {
+    every index in 0..max_blocks {
+      @disagrees(level, index)
+        == (before.disagrees(level, index) and kept > 0 and index < nodes_on(kept, level))
+    }
+  }
 }
 
 // Returns the patch that makes this tree from any other whose first `kept` blocks are the same,
@@ -65,12 +108,24 @@ fn Array.list_tiled_blocks(
 // Returns a node that disagrees with its children, if the patch would mark one.
 pub fn Sums.damage_met_by(self, patch: Patch) -> Node? {
   require patch.kept <= @block_count()
+  claim (result is none) == @is_sound_for(patch)
+  claim if result is some(node) { @disagrees(node.level, node.index) }
 
-  var checked_parent = -1
-  for each in patch.sums {
-    if each.block >= patch.kept or ancestor(each.block, 1) == checked_parent { continue }
+  var checked: Size? = none
+  for index, each in patch.sums {
+    invariant if checked is some(block) { @is_sound_over(block, block + 1) }
+    invariant every done in patch.sums[..index] {
+      done.block >= patch.kept or @is_sound_over(done.block, done.block + 1)
+    }
+
+    if each.block >= patch.kept { continue }
+    if checked is some(sibling) and sibling / fan_out == each.block / fan_out {
+      proof siblings_share_path(self, sibling, each.block)
+      continue
+    }
+
     if @damage_above(each.block, each.block + 1) is some(node) { return node }
-    checked_parent = ancestor(each.block, 1)
+    checked = each.block
   }
 
   if not 0 < patch.kept < max(@block_count(), patch.block_count) { return none }
@@ -79,14 +134,48 @@ pub fn Sums.damage_met_by(self, patch: Patch) -> Node? {
 
 // Marks the paths that it changes, so ask `damage_met_by` first.
 pub fn Sums.apply(edit self, patch: Patch, zero_sum: u64) {
-  proved require patch.fits(@block_count())
-
-  @truncate(patch.kept)
-  for each in patch.sums {
-    // The zeros wait for the first gap, so that appended data doesn't go into tiles.
-    if each.block > @block_count() { @add_zeros(patch.block_count, zero_sum) }
-    @set_blocks(each.block, each.block + 1, _ => each.sum)
+  spec has_zero_sum = ((old self).zero_sum() else zero_sum) == zero_sum
+  proved require patch.fits(@block_count()), @is_sound_for(patch)
+  claim @block_count() == patch.block_count and @has_kept_damage_of(old self, patch.kept)
+  claim if has_zero_sum {
+    (@zero_sum() else zero_sum) == zero_sum and @is_patched(old self, patch, zero_sum)
   }
 
-  if @block_count() < patch.block_count { @add_zeros(patch.block_count, zero_sum) }
+  @truncate(patch.kept)
+  spec cut = self
+  proof cut_for_patch(old self, cut, patch)
+  for index, each in patch.sums {
+    invariant patch.kept <= @block_count() <= patch.block_count and @has_damage_of(cut)
+    invariant every done in patch.sums[..index] { done.block < @block_count() }
+    invariant if has_zero_sum { @has_set(cut, patch.sums[..index], zero_sum) }
+
+    // The zeros wait for the first gap, so that appended data doesn't go into tiles.
+    spec short = self
+    if each.block > @block_count() {
+      @add_zeros(patch.block_count, zero_sum)
+      proof patched_a_part(cut, short, self, short.block_count(), max_blocks)
+    }
+
+    spec unset = self
+    prove if has_zero_sum { @has_set(cut, patch.sums[..index], zero_sum) }
+    @set_blocks(each.block, each.block + 1, _ => each.sum)
+    proof patched_a_part(cut, unset, self, each.block, each.block + 1)
+    proof one_more_sum(patch.sums[..index], patch.sums[..index + 1], each)
+  }
+
+  spec short = self
+  if @block_count() < patch.block_count {
+    @add_zeros(patch.block_count, zero_sum)
+    proof patched_a_part(cut, short, self, short.block_count(), max_blocks)
+  }
+
+  proof kept_damage(old self, cut, self)
+}
+
+// The tree is the other one, with any zeros added and these sums set.
+spec fn Sums.has_set(self, before: Sums, sums: [BlockSum], zero_sum: u64) -> Bool {
+  (@zero_sum() else zero_sum) == zero_sum and every block in 0..@block_count() {
+    unset = if block < before.block_count() { before.at(0, block) } else { zero_sum }
+    @at(0, block) == (sum_for(sums, block) else unset)
+  }
 }

@@ -9,6 +9,7 @@ part proofs/differences
 part proofs/entries
 part proofs/format
 part proofs/levels
+part proofs/patching
 part proofs/shape
 part proofs/sums
 part proofs/tiles
@@ -306,7 +307,12 @@ pub inline fn Sums.set_stale_block(edit self, block: Size, sum: u64) {
 pub fn Sums.truncate(edit self, block_count: Size) {
   require block_count <= @block_count()
   claim @block_count() == block_count and @keeps_blocks_of(old self, 0, 0)
-  claim block_count == (old self).block_count() or @needs_refresh()
+  claim if block_count == (old self).block_count() {
+    identical(self, old self)
+  } else {
+    @needs_refresh()
+  }
+
   claim if block_count == 0 or (old self).is_sound_over(block_count - 1, block_count) {
     @has_damage_of(old self)
   }
