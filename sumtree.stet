@@ -18,7 +18,7 @@ import ./core/records { Checkpoint, Notice }
 import ./core/sums { BlockSum, Patch, Sums }
 
 part comparing, journal, laws, meaning, reading, recovery, saving, storage, writing
-part lemmas/blocks, lemmas/changes
+part lemmas/blocks, lemmas/changes, lemmas/recovery
 
 pub type BlockSize = Size where it >= 1
 

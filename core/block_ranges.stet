@@ -44,3 +44,13 @@ pub fn add(edit ranges: List<BlockRange>, range: BlockRange) {
     ranges.push(range)
   }
 }
+
+// Only the ranges before one have earlier blocks, and they have no others.
+pub proof fn around_a_range(ranges: [BlockRange], index: Int, block: Int) {
+  require are_merged(ranges), 0 <= index < ranges.size
+
+  spec is_inside = ranges[index].first <= block <= ranges[index].last
+  claim covers(ranges[..index], block) == (covers(ranges, block) and block < ranges[index].first)
+  claim covers(ranges[..index + 1], block) == (covers(ranges[..index], block) or is_inside)
+  claim if is_inside { covers(ranges, block) }
+}
