@@ -109,3 +109,59 @@ pub proof fn damage_never_changes_comparison(
 
   sums.shows_what_sound_trees_do(one.sums, other.sums, sound.sums, other_sound.sums, block)
 }
+
+// A block that isn't in doubt is neither added nor cut by a recovery, and just the same bytes pass
+// its check.
+pub proof fn recovery_spares_other_blocks(
+  before: Tree,
+  after: Tree,
+  file: [u8]?,
+  ranges: [BlockRange],
+  block: Size,
+  bytes: [u8],
+) {
+  require after.has_recovered(before, file, ranges), not block_ranges.covers(ranges, block)
+  claim (block < after.block_count()) == (block < before.block_count())
+  claim if block < after.block_count() {
+    after.block_matches(bytes, 0, block) == before.block_matches(bytes, 0, block)
+  }
+
+  block_is_in_file(block, before.size, before.block_size)
+  block_is_in_file(block, after.size, before.block_size)
+  start = before.block_start(block)
+  prove every range in ranges {
+    start + before.block_size <= before.block_start(range.first)
+      or before.block_start(range.last + 1) <= start
+  } by {
+    starts_keep_order(block, range.first, before.block_size)
+    starts_keep_order(block, range.last + 1, before.block_size)
+  }
+}
+
+// If only blocks in doubt have changed, the recovered tree describes the file.
+pub proof fn recovery_catches_up(
+  before: Tree,
+  after: Tree,
+  contents: [u8],
+  file: [u8],
+  ranges: [BlockRange],
+) {
+  require before.describes(contents),
+    before.differs_only_in(ranges, file, contents),
+    file.size <= 1 << 56
+  require block_ranges.are_merged(ranges), after.has_recovered(before, file, ranges)
+  claim after.describes(file)
+
+  found_real_size(before, after.size, contents, file, ranges)
+  prove every block in 0..after.block_count() { after.block_matches(file, 0, block) } by {
+    if not block_ranges.covers(ranges, block) {
+      recovery_spares_other_blocks(before, after, file, ranges, block, file)
+      described_block(before, contents, block)
+      start = before.block_start(block)
+      prove part(file, start, start + before.block_size)
+        == part(contents, start, start + before.block_size)
+      prove before.block_in(file, block) == before.block_in(contents, block)
+      block_against_contents(before, file, contents, block)
+    }
+  }
+}

@@ -198,3 +198,11 @@ pub spec fn Tree.has_no_collision_with(self, other: Tree, mine: [u8], theirs: [u
 pub spec fn Tree.stands_for(self, sound: Tree) -> Bool {
   @size == sound.size and @block_size == sound.block_size and @sums.stands_for(sound.sums)
 }
+
+// Outside these blocks, the file has just the bytes of `contents`: no more, and no fewer.
+pub spec fn Tree.differs_only_in(self, ranges: [BlockRange], file: [u8], contents: [u8]) -> Bool {
+  every block: Size {
+    (start, end) = (@block_start(block), @block_start(block) + @block_size)
+    block_ranges.covers(ranges, block) or part(file, start, end) == part(contents, start, end)
+  }
+}

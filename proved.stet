@@ -1,6 +1,7 @@
 // The rules that span several calls, proved of the real ones. Nothing runs this.
 
-import ./sumtree { BlockSize, Contents, Damage, Memory, OutOfRange, Tree }
+import ./core/block_ranges
+import ./sumtree { BlockRange, BlockSize, Contents, Damage, Memory, OutOfRange, Tree }
 
 pub type Step =
   | write(Int, List<u8>)
@@ -89,4 +90,39 @@ pub fn reloaded(tree: Tree) -> Tree? {
   claim if tree.needs_refresh() { result is none }
 
   Tree.from_bytes(tree.to_bytes()) catch _ { none }
+}
+
+// If a file has changed only in the blocks in doubt, recovery and a refresh give the root of a tree
+// built from scratch.
+pub fn recovers_to_root_from_scratch(
+  edit tree: Tree,
+  was: Memory,
+  file: Memory,
+  in_doubt: [BlockRange],
+) -> Bool {
+  spec was_noticed = (old tree).is_lawful()
+    and is_true_to(old tree, was)
+    and (old tree).differs_only_in(in_doubt, file.bytes, was.bytes)
+  claim if was_noticed { succeeds and result }
+
+  proof if was_noticed { sumtree.finds_no_fault(tree, was.bytes) }
+  tree.recover(file, in_doubt)
+  spec stale = tree
+  root = tree.refresh()
+  scratch = Tree.build(file, tree.block_size)
+  proof if was_noticed {
+    sumtree.recovery_catches_up(
+      old tree,
+      stale,
+      was.bytes,
+      file.bytes,
+      block_ranges.merged(in_doubt),
+    )
+    sumtree.stays_sound(old tree, stale)
+    sumtree.stays_sound(stale, tree)
+    sumtree.blocks_decide_contents(stale, tree, file.bytes)
+    sumtree.contents_decide_root(tree, scratch, file.bytes)
+  }
+
+  root == scratch.root()
 }

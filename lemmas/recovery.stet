@@ -246,3 +246,46 @@ proof fn recorded_findings(
     block_is_in_file(block, after.size, after.block_size)
   }
 }
+
+// Every block between the two ends has changed, so one range has them both.
+proof fn found_real_size(tree: Tree, size: Int, contents: [u8], file: [u8], ranges: [BlockRange]) {
+  require contents.size == tree.size,
+    tree.differs_only_in(ranges, file, contents),
+    file.size <= 1 << 56
+  require block_ranges.are_merged(ranges), tree.is_size_found(size, file, ranges)
+  claim size == file.size
+
+  (low, high) = (min(file.size, tree.size), max(file.size, tree.size))
+  prove every block: Size {
+    start = tree.block_start(block)
+    low == high
+      or block_ranges.covers(ranges, block)
+      or start + tree.block_size <= low
+      or high <= start
+  } by {
+    starts_keep_order(block, block, tree.block_size)
+  }
+
+  prove every range in ranges {
+    not tree.ends_in(range)
+      or tree.block_start(range.first) <= file.size <= tree.block_start(range.last + 1)
+  } by {
+    prove not block_ranges.covers(ranges, range.first - 1)
+      and not block_ranges.covers(ranges, range.last + 1)
+    starts_keep_order(range.first - 1, range.first, tree.block_size)
+    starts_keep_order(range.last + 1, range.last + 1, tree.block_size)
+  }
+
+  if low < high {
+    at = if file.size < tree.size { tree.size - 1 } else { tree.size }
+    block_holds(at, tree.block_size)
+    block = tree.block_at(at)
+    prove block_ranges.covers(ranges, block)
+    prove every range in ranges {
+      not range.first <= block <= range.last or tree.ends_in(range)
+    } by {
+      starts_keep_order(block, range.first, tree.block_size)
+      starts_keep_order(block, range.last + 1, tree.block_size)
+    }
+  }
+}
