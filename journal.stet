@@ -15,12 +15,14 @@ type Changes {
 inline fn Changes.add(edit self, sums: Sums, first: Size, end: Size) {
   proved require first < end
 
-  if first < @kept { @rewritten.add(first, min(end, @kept), sums.is_flat(first)) }
+  if first < @kept {
+    @rewritten.add(first, min(end, @kept), first < sums.flat_count())
+  }
 }
 
-fn Changes.cut(edit self, block_count: Size) {
+fn Changes.cut(edit self, sums: Sums, block_count: Size) {
   @kept = min(@kept, block_count)
-  @rewritten.trim(@kept)
+  @rewritten.trim(@kept, sums.flat_count())
 }
 
 // Makes the tree as it is now the one that the next checkpoint follows from.
@@ -168,7 +170,7 @@ fn Tree.record_patch(edit self, patch: Patch, size: Size) {
 
   @size = size
   @sums.apply(patch, checksum.zeros_sum(@block_size))
-  @changes.cut(patch.kept)
+  @changes.cut(@sums, patch.kept)
   for each in patch.sums { @changes.add(@sums, each.block, each.block + 1) }
 }
 

@@ -309,7 +309,7 @@ fn Tree.record_cut(edit self, size: Size, last: [u8], file: ProofOnly<List<u8>?>
   kept_blocks = size.ceil_div(@block_size)
   @size = size
   @sums.truncate(kept_blocks)
-  @changes.cut(kept_blocks)
+  @changes.cut(@sums, kept_blocks)
   if not last.is_empty() {
     spec cut = @sums
     sum = checksum.block_sum(last[..size % @block_size])

@@ -20,7 +20,7 @@ test "a set lists what was added since it was last emptied" (steps: List<Step>) 
       }
       :trim(spot) => {
         end = min(end, spot.block())
-        set.trim(end)
+        set.trim(end, flat_count: page_blocks)
       }
       :take_before(spot) => {
         end = min(end, spot.block())
@@ -48,7 +48,7 @@ test "a page can be filled in any order, and keeps few repeats" {
 test "a deep cut frees the memory of the blocks that it drops" {
   var set = BlockSet.new()
   for block in [3, 5000, 900_000] { set.add(block, block + 1, is_flat: block < 8192) }
-  set.trim(100)
-  expect set.flat.is_empty() and set.pages.size == 1
+  set.trim(100, flat_count: 100)
+  expect set.flat.page_count() == 1 and set.pages.is_empty()
   expect set.take_before(100) == [3]
 }

@@ -63,10 +63,22 @@ pub inline fn Marks.add(edit self, index: Index) {
 // Adds those of the 16 indexes from `first` on whose bits are set.
 pub inline fn Marks.add_group(edit self, first: Index, bits: u16) {
   proved require first % 16 == 0
+  claim every index: Int {
+    @holds(index)
+      == ((old self).holds(index) or (first <= index < first + 16 and has_bit(bits, index - first)))
+  }
 
   number = first / page_bits
   if (@slots.get(number) else 0) == 0 { @add_page(number) }
   @pages[@slots[number] - 1].words[first % page_bits / 64] |= u64(bits) <<% (first % 64)
+  proof shifted_group(bits, first % 64)
+}
+
+proof fn shifted_group(bits: u16, shift: Int) {
+  require shift == 0 or shift == 16 or shift == 32 or shift == 48
+  claim every bit in 0..64 {
+    has_bit(u64(bits) <<% shift, bit) == (shift <= bit < shift + 16 and has_bit(bits, bit - shift))
+  }
 }
 
 fn Marks.add_page(edit self, number: PageNumber) {
@@ -96,4 +108,14 @@ pub fn Marks.pop_page(edit self) -> (Index, [u64; page_words]) {
   page = @pages.pop() else never
   @slots[page.number] = 0
   (page.number * page_bits, page.words)
+}
+
+pub proof fn lowest_of_64(bits: u64) {
+  require bits != 0
+
+  spec lowest = bits.trailing_zeros()
+  claim lowest < 64 and has_bit(bits, lowest)
+  claim every bit in 0..64 {
+    has_bit(bits & (bits - 1), bit) == (has_bit(bits, bit) and bit != lowest)
+  }
 }

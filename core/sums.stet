@@ -191,7 +191,8 @@ pub inline fn Sums.likely_zero_sum(self, block: Size) -> u64? {
   if block < @array.flat_count { none } else { @array.zero_sums[0] }
 }
 
-pub fn Sums.is_flat(self, block: Size) -> Bool { block < @array.flat_count }
+// The later blocks are in tiles.
+pub fn Sums.flat_count(self) -> Size { @array.flat_count }
 
 // Whether the blocks first..end share a path that's marked already, so that there's nothing on it
 // to check, or to mark.
@@ -528,7 +529,7 @@ fn Array.refresh_word(edit self, level: Level, first: marks.Index, word: u64) {
 
     decreases left
 
-    proof lowest_of_64(left)
+    proof marks.lowest_of_64(left)
     index = first + left.trailing_zeros()
     left &= left - 1
     if index < end {
