@@ -5,10 +5,20 @@ part of sumtree
 
 // What the next checkpoint has to say.
 type Changes {
+  base: ProofOnly<Sums>,  // The sums as they were before any of the changes.
   base_root: u64,
   kept: Size,  // The fewest blocks that the tree has had. The later ones are all new.
   rewritten: BlockSet = BlockSet.new(),  // The kept blocks whose sums have been set.
   is_rebuilt: Bool = false,
+}
+
+// Each kept block has the sum that it had, or is known to have been rewritten.
+spec fn Changes.lead_to(self, sums: Sums) -> Bool {
+  opaque
+
+  @kept <= @base.block_count() and every block in 0..@kept {
+    sums.at(0, block) == @base.at(0, block) or @rewritten.holds(block)
+  }
 }
 
 // Notes that the sums of the blocks first..end have been set.
@@ -25,39 +35,70 @@ fn Changes.cut(edit self, sums: Sums, block_count: Size) {
   @rewritten.trim(@kept, sums.flat_count())
 }
 
-// Makes the tree as it is now the one that the next checkpoint follows from.
-fn Tree.forget_changes(edit self) {
-  proved require not @needs_refresh()
+// Starts afresh from these sums, and returns the kept blocks that had been rewritten.
+fn Changes.restart(edit self, sums: Sums, root: u64) -> ignorable List<Size> {
+  claim @start_from(sums, root) and @lead_to(sums)
+  claim every block in result { block < old @kept }
+  claim every block in 0..old @kept {
+    if (old @rewritten).holds(block) { result.has(block) }
+  }
 
-  _ = @changes.rewritten.take_before(0)
-  @changes.base_root = @fresh_root()
-  @changes.kept = @block_count()
-  @changes.is_rebuilt = false
+  rewritten = @rewritten.take_before(@kept)
+  (@base, @base_root, @kept, @is_rebuilt) = (proof_only(sums), root, sums.block_count(), false)
+  rewritten
+}
+
+spec fn Changes.start_from(self, sums: Sums, root: u64) -> Bool {
+  identical(@base, sums) and (@base_root, @kept, @is_rebuilt) == (root, sums.block_count(), false)
+}
+
+// The next checkpoint will follow from the tree as it is now.
+pub spec fn Tree.has_no_changes(self) -> Bool {
+  not @needs_refresh() and @changes.start_from(@sums, @fresh_root())
 }
 
 // Returns a record of all that has changed since the tree was made or loaded, or last gave or
 // applied a checkpoint. Sync the file before you add it to the journal. The next one follows from
 // this one, so don't lose it.
 pub fn Tree.checkpoint(edit self) -> List<u8> fails NeedsRefresh {
-  if @needs_refresh() { fail NeedsRefresh {} }
-
-  rewritten = @changes.rewritten.take_before(@changes.kept)
-  patch = @sums.patch(@changes.kept, rewritten, checksum.zeros_sum(@block_size))
-  checkpoint = Checkpoint {
-    base_root: @changes.base_root,
-    size: @size,
-    kept: patch.kept,
-    rebuilt_root: if @changes.is_rebuilt { @fresh_root() } else { none },
-    sums: patch.sums,
+  claim fails == (old self).needs_refresh()
+  claim if fails {
+    identical(self, old self)
+  } else {
+    identical(@sums, old @sums) and @has_no_changes()
   }
 
-  @forget_changes()
+  if @needs_refresh() { fail NeedsRefresh {} }
+  checkpoint = @take_changes()
   checkpoint.to_bytes()
+}
+
+fn Tree.take_changes(edit self) -> Checkpoint {
+  proved require not @needs_refresh()
+  claim identical(@sums, old @sums)
+    and @has_no_changes()
+    and @is_given_by(result, old @changes.base)
+
+  (kept, base_root, is_rebuilt) = (@changes.kept, @changes.base_root, @changes.is_rebuilt)
+  root = @fresh_root()
+  rewritten = @changes.restart(@sums, root)
+  patch = @sums.patch(kept, rewritten, checksum.zeros_sum(@block_size))
+  rebuilt_root = if is_rebuilt { some(root) } else { none }
+  Checkpoint { base_root, size: @size, kept, rebuilt_root, sums: patch.sums }
+}
+
+// The tree has the size and the blocks' sums that a checkpoint makes of some earlier sums.
+internal spec fn Tree.is_given_by(self, checkpoint: Checkpoint, base: Sums) -> Bool {
+  patch = Patch { kept: checkpoint.kept, block_count: @block_count(), sums: checkpoint.sums }
+  @is_patched(base, patch, checkpoint.size)
 }
 
 // Returns a record that `size` bytes at offset `at` are about to be written, appended or cut off.
 // Add it to the journal, and sync that, before you make the change. The next checkpoint cancels it.
 pub fn Tree.notice(self, at: Int, size: Int) -> List<u8> fails OutOfRange {
+  claim fails == not (0 <= at <= at + size <= 1 << 56)
+  claim if succeeds { result.size <= 64 }
+
   if at < 0 or size < 0 or at > max_file_size - size {
     fail OutOfRange { at, size, file_size: @size }
   }
@@ -94,11 +135,26 @@ pub data Replay {
 
 // Applies a journal's records in order, until one has a fault. Each applies wholly or not at all.
 pub fn Tree.replay(edit self, journal: [u8]) -> Replay fails NeedsRefresh {
+  claim fails == (old self).needs_refresh()
+  claim if fails or result.checkpoints == 0 { identical(self, old self) } else { @has_no_changes() }
+  claim if (old self).is_sound() { @is_sound() }
+  claim if succeeds {
+    (result.fault is none) == (result.bytes_used == journal.size)
+      and result.bytes_used <= journal.size
+  }
+
+  claim if succeeds and result.fault is :damaged_node(node) { @has_fault(none, :node(node)) }
+  claim if succeeds { block_ranges.are_merged(result.in_doubt) }
+
   if @needs_refresh() { fail NeedsRefresh {} }
 
   var checkpoints: Size = 0, bytes_used: Size = 0, fault: RecordFault? = none
   var noticed = List<BlockRange>()
   while bytes_used < journal.size {
+    invariant if checkpoints == 0 { identical(self, old self) } else { @has_no_changes() }
+    invariant (@is_sound() or not (old self).is_sound())
+      and fault is none
+      and bytes_used <= journal.size
     decreases journal.size - bytes_used
 
     (record, size) = records.first_record(journal[bytes_used..]) else {
@@ -130,9 +186,24 @@ pub fn Tree.replay(edit self, journal: [u8]) -> Replay fails NeedsRefresh {
 
 fn Tree.apply(edit self, take checkpoint: Checkpoint) fails RecordFault {
   proved require not @needs_refresh()
+  claim if fails { identical(self, old self) } else { @has_no_changes() }
+  claim if fails :damaged_node(node) { @has_fault(none, :node(node)) }
+  claim if succeeds {
+    (old self).fresh_root() == old checkpoint.base_root and @is_given_by(old checkpoint, old @sums)
+  }
 
-  Checkpoint { base_root, size, kept, rebuilt_root, sums } = take checkpoint
-  patch = Patch { kept, block_count: size.ceil_div(@block_size), sums }
+  claim if succeeds {
+    if old checkpoint.rebuilt_root is some(root) {
+      @is_sound() and @fresh_root() == root
+    } else {
+      @sums.has_kept_damage_of(old @sums, old checkpoint.kept)
+    }
+  }
+
+  claim @block_size == old @block_size and (@is_sound() or not (old self).is_sound())
+
+  Checkpoint { base_root, size, kept, rebuilt_root, sums: set } = take checkpoint
+  patch = Patch { kept, block_count: size.ceil_div(@block_size), sums: set }
   if base_root != @fresh_root() or not patch.fits(@block_count()) { fail :does_not_follow }
 
   if rebuilt_root is some(root) {
@@ -142,16 +213,28 @@ fn Tree.apply(edit self, take checkpoint: Checkpoint) fails RecordFault {
     // of the tree that gave the checkpoint, and never has to be undone.
     if @sums.damage_met_by(patch) is some(node) { fail :damaged_node(node) }
     @record_patch(patch, size)
+    spec stale = @sums
     @refresh()
+    proof sums.keeps_kept_damage(old @sums, stale, @sums, kept)
+    proof sums.damage_after_patch(old @sums, @sums, kept)
   }
 
-  @forget_changes()
+  @changes.restart(@sums, @fresh_root())
 }
 
 // A rebuild takes every block's sum on trust, and only the root that it ends at can show that those
 // were the checkpoint's. So it's made on a copy.
 fn Tree.rebuilt_with(self, patch: Patch, size: Size, root: u64) -> Tree fails RecordFault {
   proved require patch.fits(@block_count()), patch.block_count == size.ceil_div(@block_size)
+  claim if succeeds {
+    result.is_sound() and not result.needs_refresh() and result.fresh_root() == root
+  }
+
+  claim if succeeds {
+    result.block_size == @block_size and result.is_patched(@sums, patch, size)
+  }
+
+  claim if fails :damaged_node(node) { @has_fault(none, :node(node)) }
 
   var tree = copy self
   tree.sums.mark_all()
@@ -166,16 +249,25 @@ fn Tree.rebuilt_with(self, patch: Patch, size: Size, root: u64) -> Tree fails Re
 fn Tree.record_patch(edit self, patch: Patch, size: Size) {
   proved require patch.fits(@block_count()), patch.block_count == size.ceil_div(@block_size)
   proved require @sums.is_sound_for(patch)
-  claim @is_patched(old self, patch, size) and @sums.has_kept_damage_of(old @sums, patch.kept)
+  claim @is_patched(old @sums, patch, size) and @sums.has_kept_damage_of(old @sums, patch.kept)
 
   @size = size
   @sums.apply(patch, checksum.zeros_sum(@block_size))
   @changes.cut(@sums, patch.kept)
-  for each in patch.sums { @changes.add(@sums, each.block, each.block + 1) }
+  for index, each in patch.sums {
+    invariant every block in 0..@changes.kept {
+      if (old @changes.rewritten).holds(block)
+          or any done in patch.sums[..index] { done.block == block } {
+        @changes.rewritten.holds(block)
+      }
+    }
+
+    @changes.add(@sums, each.block, each.block + 1)
+  }
 }
 
-spec fn Tree.is_patched(self, before: Tree, patch: Patch, size: Int) -> Bool {
+spec fn Tree.is_patched(self, base: Sums, patch: Patch, size: Int) -> Bool {
   @size == size
-    and @block_size == before.block_size
-    and (not @is_lawful() or @sums.is_patched(before.sums, patch, checksum.zeros_sum(@block_size)))
+    and patch.kept <= base.block_count()
+    and (not @is_lawful() or @sums.is_patched(base, patch, checksum.zeros_sum(@block_size)))
 }

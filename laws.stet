@@ -110,6 +110,36 @@ pub proof fn damage_never_changes_comparison(
   sums.shows_what_sound_trees_do(one.sums, other.sums, sound.sums, other_sound.sums, block)
 }
 
+// A tree that applies a checkpoint gets the blocks of the one that gave it, if it had those that
+// the checkpoint began with.
+internal proof fn checkpoint_carries_every_change(
+  live: Tree,
+  replayed: Tree,
+  checkpoint: Checkpoint,
+  base: Sums,
+  same_base: Sums,
+) {
+  require live.is_lawful(), replayed.block_size == live.block_size
+  require same_base.has_blocks_of(base, 0, 0)
+  require live.is_given_by(checkpoint, base), replayed.is_given_by(checkpoint, same_base)
+  claim replayed.has_blocks_of(live)
+  claim if live.is_sound()
+      and replayed.is_sound()
+      and live.has_no_changes()
+      and replayed.has_no_changes() {
+    replayed.root() == live.root()
+  }
+
+  prove replayed.has_blocks_of(live)
+
+  if live.is_sound()
+      and replayed.is_sound()
+      and live.has_no_changes()
+      and replayed.has_no_changes() {
+    sums.blocks_decide_top(replayed.sums, live.sums)
+  }
+}
+
 // A block that isn't in doubt is neither added nor cut by a recovery, and just the same bytes pass
 // its check.
 pub proof fn recovery_spares_other_blocks(

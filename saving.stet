@@ -77,6 +77,7 @@ pub fn Tree.from_bytes(take bytes: List<u8>) -> Tree fails LoadError {
     not result.needs_refresh() and result.matches_footer_of(old bytes)
   }
 
+  claim if succeeds { result.has_no_changes() }
   claim every saved: Tree {
     if saved.is_saved_in(old bytes) { succeeds and result.is_copy_of(saved) }
   }

@@ -37,11 +37,12 @@ pub type Tree {
   sums: Sums,
   changes: Changes,
 }
-  claim @changes.kept <= @sums.block_count()
+  claim @changes.kept <= @sums.block_count() and @changes.lead_to(@sums)
   claim @sums.block_count() == @size.ceil_div(@block_size)
   claim if checksum.is_lawful(@block_size) and @sums.zero_sum() is some(sum) {
     sum == checksum.zeros_sum(@block_size)
   }
+  claim every pub method except [checkpoint, replay] { identical(@changes.base, old @changes.base) }
 
 // The tree has changed since its last refresh.
 pub data NeedsRefresh {}
@@ -54,6 +55,7 @@ NeedsRefresh is Shown {
 pub fn Tree.new(block_size: BlockSize = default_block_size) -> Tree {
   claim result.block_size == block_size and result.describes([])
   claim result.is_sound() and not result.needs_refresh()
+  claim result.has_no_changes()
 
   Tree.of(0, block_size, Sums.new())
 }
@@ -63,7 +65,7 @@ fn Tree.of(size: Size, block_size: BlockSize, take sums: Sums) -> Tree {
   proved require sums.zero_sum() is none or sums.zero_sum() == checksum.zeros_sum(block_size)
 
   base_root = checksum.root_sum(sums.top_sum(), size, block_size)
-  changes = Changes { base_root, kept: sums.block_count() }
+  changes = Changes { base: proof_only(sums), base_root, kept: sums.block_count() }
   Tree { size, block_size, sums, changes }
 }
 
@@ -74,6 +76,7 @@ pub fn Tree.build<S: Source>(file: S, block_size: BlockSize = default_block_size
     result.block_size == block_size and result.is_sound() and not result.needs_refresh()
   }
 
+  claim if succeeds { result.has_no_changes() }
   claim if file.known_bytes() is some(bytes) {
     succeeds and (result.describes(bytes) or not result.is_lawful())
   }
@@ -108,8 +111,8 @@ pub fn Tree.build<S: Source>(file: S, block_size: BlockSize = default_block_size
   spec roomy = tree
   tree.sums.shrink_to_fit()
   spec fitted = tree
-  tree.refresh()
-  tree.forget_changes()
+  root = tree.refresh()
+  tree.changes.restart(tree.sums, root)
   proof sums.keeps_soundness(roomy.sums, fitted.sums, 0, 0)
   proof sums.keeps_soundness(fitted.sums, tree.sums, 0, 0)
   proof if file.known_bytes() is some(bytes) { same_blocks(roomy, tree, bytes) }

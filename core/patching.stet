@@ -42,6 +42,13 @@ pub spec fn Sums.is_patched(self, before: Sums, patch: Patch, zero_sum: u64) -> 
   }
 }
 
+// The kept blocks that the patch doesn't set have the sums that they had.
+pub spec fn Sums.sets_only(self, before: Sums, patch: Patch) -> Bool {
+  every block in 0..patch.kept {
+    @at(0, block) == before.at(0, block) or any each in patch.sums { each.block == block }
+  }
+}
+
 // No node disagrees above a kept block that the patch sets, or above where it cuts or adds.
 pub spec fn Sums.is_sound_for(self, patch: Patch) -> Bool {
   (every each in patch.sums {
@@ -63,46 +70,90 @@ pub spec fn Sums.has_kept_damage_of(self, before: Sums, kept: Int) -> Bool {
   }
 }
 
+// Each sum is the tree's own. They include those of the blocks first..end that aren't zeros, and of
+// any blocks that are named.
+spec fn Sums.are_listed(
+  self,
+  sums: [BlockSum],
+  named: [Size],
+  first: Int,
+  end: Int,
+  zero_sum: u64,
+) -> Bool {
+  (every each in sums {
+    each.block < @block_count() and each.sum == @at(0, each.block)
+  })
+    and every block in 0..@block_count() {
+      if named.has(block) or (first <= block < end and @at(0, block) != zero_sum) {
+        any each in sums { each.block == block }
+      }
+    }
+}
+
 // Returns the patch that makes this tree from any other whose first `kept` blocks are the same,
 // apart from those that were rewritten.
 pub fn Sums.patch(self, kept: Size, rewritten: [Size], zero_sum: u64) -> Patch {
+  spec has_zero_sum = (@zero_sum() else zero_sum) == zero_sum
   proved require kept <= @block_count(), every block in rewritten { block < kept }
+  claim result.kept == kept and result.block_count == @block_count()
+  claim if has_zero_sum { @is_listed_in(result, rewritten, zero_sum) }
 
+  proof valid_parts(@array)
   var sums = rewritten.map(block => BlockSum { block, sum: @block_sum(block) })
-  @array.list_flat_blocks(kept, zero_sum, edit sums)
-  for number in max(kept - @array.flat_count, 0) / tile_blocks..@array.tiles.size {
-    @array.list_tiled_blocks(number, kept, zero_sum, edit sums)
+  for block in min(kept, @flat_count())..@flat_count() {
+    invariant @are_listed(sums, rewritten, kept, block, zero_sum)
+
+    sum = @block_sum(block)
+    if sum != zero_sum { sums.push(BlockSum { block, sum }) }
+  }
+
+  for number in max(kept - @flat_count(), 0) / tile_blocks..@array.tiles.size {
+    invariant if has_zero_sum {
+      @are_listed(sums, rewritten, kept, @flat_count() + 4096 * number, zero_sum)
+    }
+
+    @list_tile(number, kept, zero_sum, edit sums)
   }
 
   Patch { kept, block_count: @block_count(), sums }
 }
 
-// Adds the flat blocks from `first` on that aren't zeros.
-fn Array.list_flat_blocks(self, first: Size, zero_sum: u64, edit sums: List<BlockSum>) {
-  proved require @is_valid()
-
-  for block in min(first, @flat_count)..@flat_count {
-    sum = @sum(Node { level: 0, index: block })
-    if sum != zero_sum { sums.push(BlockSum { block, sum }) }
-  }
+pub spec fn Sums.is_listed_in(self, patch: Patch, rewritten: [Size], zero_sum: u64) -> Bool {
+  @are_listed(patch.sums, rewritten, patch.kept, @block_count(), zero_sum)
 }
 
-// The same, for the blocks of one tile.
-fn Array.list_tiled_blocks(
-  self,
-  number: Size,
-  first: Size,
-  zero_sum: u64,
-  edit sums: List<BlockSum>,
-) {
-  proved require @is_valid(), number < @tiles.size
+// Adds a tile's blocks from `first` on that aren't zeros.
+fn Sums.list_tile(self, number: Size, first: Size, zero_sum: u64, edit sums: List<BlockSum>) {
+  spec start = @flat_count() + 4096 * number
+  spec count = old sums.size
+  proved require number < @array.tiles.size
+  claim count <= sums.size and sums[..count] == old sums
+  claim if @zero_sum() == zero_sum {
+    @are_listed(sums[count..], [], max(first, start), start + 4096, zero_sum)
+  }
 
-  for index in 0..@tiles[number].count() {
-    (node, sum) = @entry(number, index)
+  proof valid_parts(@array)
+  spec tile = @array.tile(number)
+  for index in 0..@array.tiles[number].count() {
+    invariant count <= sums.size and sums[..count] == old sums
+    invariant every each in sums[count..] {
+      each.block < @block_count() and each.sum == @at(0, each.block)
+    }
+
+    invariant every done in 0..index {
+      block = start + key(tile, done) - 272
+      if block >= max(first, start) and @at(0, block) != zero_sum {
+        any each in sums[count..] { each.block == block }
+      }
+    }
+
+    (node, sum) = @array.entry(number, index)
     if node.level == 0 and node.index >= first and sum != zero_sum {
       sums.push(BlockSum { block: node.index, sum })
     }
   }
+
+  proof blocks_have_entries(@array, number)
 }
 
 // Returns a node that disagrees with its children, if the patch would mark one.
@@ -137,6 +188,7 @@ pub fn Sums.apply(edit self, patch: Patch, zero_sum: u64) {
   spec has_zero_sum = ((old self).zero_sum() else zero_sum) == zero_sum
   proved require patch.fits(@block_count()), @is_sound_for(patch)
   claim @block_count() == patch.block_count and @has_kept_damage_of(old self, patch.kept)
+  claim @sets_only(old self, patch)
   claim if has_zero_sum {
     (@zero_sum() else zero_sum) == zero_sum and @is_patched(old self, patch, zero_sum)
   }
@@ -147,6 +199,7 @@ pub fn Sums.apply(edit self, patch: Patch, zero_sum: u64) {
   for index, each in patch.sums {
     invariant patch.kept <= @block_count() <= patch.block_count and @has_damage_of(cut)
     invariant every done in patch.sums[..index] { done.block < @block_count() }
+    invariant @sets_only(old self, patch)
     invariant if has_zero_sum { @has_set(cut, patch.sums[..index], zero_sum) }
 
     // The zeros wait for the first gap, so that appended data doesn't go into tiles.

@@ -85,3 +85,25 @@ pub proof fn sound_for_any_patch(sums: Sums, patch: Patch) {
   require sums.is_sound()
   claim sums.is_sound_for(patch)
 }
+
+// A tile has an entry for each of its blocks that isn't zeros.
+proof fn blocks_have_entries(array: Array, number: Int) {
+  spec start = array.flat_count + 4096 * number
+
+  require array.is_valid(), 0 <= number < array.tiles.size
+
+  claim every block in start..min(start + 4096, array.block_count) {
+    array.at(0, block) == array.zero_sums[0] or any index in 0..array.tiles[number].count() {
+      key(array.tile(number), index) == 272 + block - start
+    }
+  } by {
+    valid_parts(array)
+    node_in_tile(array, 0, block)
+  }
+}
+
+pub proof fn keeps_kept_damage(before: Sums, patched: Sums, after: Sums, kept: Int) {
+  require patched.has_kept_damage_of(before, kept), after.has_damage_of(patched)
+  require after.block_count() == patched.block_count()
+  claim after.has_kept_damage_of(before, kept)
+}
