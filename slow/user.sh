@@ -43,6 +43,13 @@ fn try_out<S: Storage>(edit file: S) {
   loaded = Tree.from_bytes(tree.to_bytes())
   loaded.verify(file, 0, loaded.size)
   Console.print("{loaded.read(file, 0, 5).utf8_lossy()} {loaded.differing_blocks(before)}")
+
+  var journal = tree.checkpoint(), reopened = Tree.new(4)
+  journal += tree.notice(12, 1)
+  tree.append(edit file, "!")
+  replay = reopened.replay(journal)
+  reopened.recover(file, replay.in_doubt)
+  Console.print(reopened.read(file, 7, 6).utf8_lossy())
 }
 
 fn main() {
@@ -57,6 +64,9 @@ stet release
 out/main >answers
 diff - answers <<END
 Jello [0]
+world!
 Jello [0]
+world!
 Jello [0]
+world!
 END
