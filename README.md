@@ -40,19 +40,76 @@ demo/main.stet goes on to compare two trees, and to mend a damaged block from a 
 | `differing_blocks(other)` | Lists the blocks that differ, or that only one file has, without reading either file. |
 | `to_bytes()`, `Tree.from_bytes(bytes)` | Save and load a tree. saving.stet describes the format. |
 | `rebuild_nodes()` | Recomputes every node from the blocks' sums. |
+| `notice(at, size)` | Returns a journal record that those bytes are about to be written, appended or cut off. |
+| `checkpoint()` | Returns a record of all that changed since the tree was made or loaded, or last gave or applied one. It cancels the notices before it. |
+| `replay(journal)` | Applies a journal's records, without reading the file, and gives the blocks in doubt. |
+| `recover(file, in_doubt)` | Takes those blocks as the file now holds them, and lists the ones that differ. A `BlockRange` includes both `first` and `last`. |
 
-You can read at any time, but `root`, `differing_blocks` and `to_bytes` fail with `NeedsRefresh` while paths are marked. A file is an `io.File`, a `Memory`, or your own type that meets `Source` or `Storage` (storage.stet).
+You can read at any time, but `root`, `differing_blocks`, `to_bytes`, `checkpoint` and `replay` fail with `NeedsRefresh` while paths are marked. A file is an `io.File`, a `Memory`, or your own type that meets `Source` or `Storage` (storage.stet).
 
 ## When a check fails
 - **`Damage.block(n)`**: block n's bytes are wrong or missing. Write the whole block again from a good copy. A write or a truncation that would keep only part of it fails in the same way, since a new sum would hide the damage.
 - **`Damage.node(node)`**: that node isn't the sum of its children, so the tree is damaged, and the file may be fine. Reads and changes below it fail until you call `rebuild_nodes`. If the root then changes, a block's own sum was hit, and `verify` names that block.
 
-The file and its saved tree aren't updated atomically. After a crash, blocks that changed since the last save read as damaged, and later appends aren't seen. A sum that decays in memory while its parent waits for a refresh is still noticed by a read, but a block's sum is then blamed on the block, and the root is wrong until that's mended.
+The file and its saved tree aren't updated atomically. After a crash with no journal, blocks that changed since the last save read as damaged, and later appends aren't seen. A sum that decays in memory while its parent waits for a refresh is still noticed by a read, but a block's sum is then blamed on the block, and the root is wrong until that's mended.
+
+## Keeping a journal
+A journal is a file of records that you append and sync. It saves a change without saving the whole tree, and lets you recover from a crash. A notice takes 40 bytes. A checkpoint takes at most 96, plus 16 for each distinct block that was given data or recovered. demo/journal/main.stet has the code below as a whole program.
+
+**The safe order.** A notice has to be on the disk before its change starts, and a change has to be there before its checkpoint is added. Several notices can share a sync, and a checkpoint can cover any number of changes.
+
+```stet
+journal.add(tree.notice(at, data.size))  // For a truncation, give the bytes that it cuts off.
+journal.sync()
+tree.write(edit file, at, data)
+
+file.sync()
+tree.refresh()
+journal.add(tree.checkpoint())
+journal.sync()
+```
+
+If the file or the journal fails, reopen as you would after a crash. Don't carry on, since a checkpoint would cancel the notice of a torn write, or follow one that was lost. If it was a sync that failed, restart the machine first: the cache may still show writes that the disk has lost, and those would later read as damaged.
+
+**Reopening,** whether or not there was a crash:
+
+```stet
+if io.exists("disk.folded") { finish_fold(journal) }  // See below.
+var tree = Tree.from_bytes(io.read("disk.sums"))
+replay = tree.replay(journal.read_all())
+if replay.fault is some(fault) and fault is not :torn_or_damaged { fail fault }
+journal.resize(replay.bytes_used)
+journal.sync()
+changed = tree.recover(file, replay.in_doubt)
+// Then sync the file and add a checkpoint, as above.
+```
+
+Replay applies each record wholly or not at all. It counts its `checkpoints`, and stops at the first record that has a `fault`:
+- **`torn_or_damaged`** is normal for the end of a journal after a crash. If it's rot further back, the later records are lost, and the blocks that they changed read as damaged.
+- **`does_not_follow`**: the checkpoint began from another root, so the journal is for another save, or lacks a record.
+- **`damaged_node(node)`**: the saved tree is damaged on one of the checkpoint's paths. Load it, call `rebuild_nodes` and replay again, and then fold. If a block's own sum was hit, the journal no longer follows, and you need a good copy of the save.
+
+The blocks *in doubt* are those of the notices that no checkpoint canceled. Recovery reads only those, and never writes the file. **Rot inside a block in doubt can't be told from a write,** so it's taken as good. Keep notices narrow, and checkpoints frequent. If a range in doubt contains or adjoins the tree's end, the size becomes the file's real length, or the nearest within that range. A block that's missing or incomplete at that size keeps its old sum. If recovery fails, for the file or for a damaged node, the tree is as it was.
+
+**Folding** a long journal into a new save. Add a checkpoint first, since saving doesn't move where the next one begins. The new save keeps its own name until the journal is empty, so after a crash at any point, reopening finds the old pair or finishes the fold.
+
+```stet
+io.save("disk.folded", tree.to_bytes())  // This is atomic, and syncs.
+finish_fold(journal)
+
+fn finish_fold(journal: io.File) {
+  journal.resize(0)
+  journal.sync()
+  io.rename("disk.folded", "disk.sums")
+}
+```
 
 ## How it works
 Each block has a CRC-64, and each node has the XXH64 of up to 16 children. The levels lie one after another in a single array. That takes about 8.5 bytes of memory for each block, which is 2.1 GiB for a TiB of 4 KiB blocks, or 137 MiB with 64 KiB blocks. Growing a large tree reserves up to a sixteenth more.
 
 After a long run from `append_zeros`, the array leaves out the sums that are those of zeros (core/tiles.stet). A TiB of them takes about 1 MiB, and each scattered write there adds 50 to 100 bytes. Once about a tenth of those blocks have been written, their sums are all stored again. A saved tree leaves them out too, if that at least halves its size. `build` stores every sum, so the tree of a sparse file that it has read shrinks only when it's saved and loaded.
+
+For its next checkpoint, a tree remembers which of its old blocks were rewritten (core/block_set.stet). That takes about a bit for each block, or 5 bytes for each scattered write among zeros. On a sparse TiB, the checkpoint of 20,000 writes takes 1 ms to make and 15 ms to replay. Replaying a rebuild works on a copy of the tree, so it briefly doubles the memory.
 
 These times are from `bench/image 4096 1024 1000000`, on one core of a Xeon with AVX-512, with the file in the page cache. The mix is a million checked reads and 100,000 writes at random places, a million small appends, 100 truncations, and a refresh after every 1,000 changes. About 85% of the time is spent in the kernel, reading and writing the file. The whole run peaks at 45 MB.
 
@@ -82,23 +139,30 @@ Proved, whatever the file holds and however it fails:
 - Two sound, refreshed trees with the same block size can be compared. The list is ascending, and has exactly the blocks that differ, unless two sums collide. A comparison descends only from nodes whose two sums differ, and blames only a tree that's damaged.
 - If sums below the trees' tops are damaged, a comparison either fails or gives the list that it would without the damage, unless two sums collide.
 - A saved tree loads with the same blocks, the same root and the same damaged nodes. So do any bytes that stand for a tree in either format (core/format.stet). Whatever loads has the size, the block size and the root that its footer gives.
-- No index, range or sum can fail, whatever a saved tree or a file holds, apart from one 64-bit count of entries.
+- A checkpoint misses no change. A tree that applies it gets the size and the blocks' sums of the tree that gave it, if it had the sums that the checkpoint began with. If both end up sound, they have the same root. Writing a record as bytes and reading it back are only tested.
+- A checkpoint that's refused leaves the tree as it was. One without a rebuild neither hides a damaged node nor makes one, and one with a rebuild is checked against its root each time. A replay keeps a sound tree sound, and names a node only if it disagrees.
+- A recovery neither adds nor cuts a block that isn't in doubt, and just the same bytes pass that block's check. It hides no damaged node, and lists exactly the blocks whose sums changed, or that it added or cut off. One that fails leaves the tree as it was.
+- No index, range or sum can fail, whatever a saved tree, a journal or a file holds, apart from one 64-bit count of entries.
 
 Proved for `Memory`, which never fails and tells the proofs what it holds (`known_bytes` in storage.stet). A real file runs the same code:
 - After any writes, appends, truncations, refreshes, rebuilds, saves and loads of an undamaged file, a refresh gives the root of a tree built from scratch, and no step reports damage.
 - A read succeeds if its own blocks and their paths are sound, whatever else is damaged. It never gives wrong bytes, unless a damaged block has the right sum by chance. The block that it blames is the first that doesn't match its sum.
 - After a write or a truncation, the blocks' sums are those of what the file should hold, so damaged bytes don't pass as good, with the same exception. A write is refused for a damaged block only if it starts or ends inside that block. A change that's refused leaves the file as it was.
+- A recovery takes the size and the sums by the rules above. If a sound tree's file has changed only in the blocks in doubt, recovery succeeds, and a refresh gives the root of a tree built from scratch. That a journal's notices put those blocks in doubt is only tested.
 
 Where the proofs stop:
-- What they say of blocks' bytes, and of saving, takes the CRC's algebra as given: a sum can be carried on from where it stopped, and `zeros_sum` is the sum of that many zeros. std doesn't prove that for this polynomial, so it's tested (`laws_hold` in core/checksum.stet). It's also only for blocks of up to 2^48 bytes.
-- They're about calls that return. A call can still run out of memory, since it holds whole blocks, and two things panic on purpose: an append or a build past 2^56 bytes, and a `Source` that tells `build` that it read more than it was asked for.
+- What they say of blocks' bytes, saving, checkpoints and recovery takes the CRC's algebra as given: a sum can be carried on from where it stopped, and `zeros_sum` is the sum of that many zeros. std doesn't prove that for this polynomial, so it's tested (`laws_hold` in core/checksum.stet). It's also only for blocks of up to 2^48 bytes.
+- They're about calls that return. A call can still run out of memory, since it holds whole blocks, and two things panic on purpose: an append or a build past 2^56 bytes, and a `Source` that tells `build` or `recover` that it read more than it was asked for.
 - They take the sums to change only through these calls, or while they're saved. They say nothing of one that decays in memory.
 - They don't say that damage changes a sum. Random damage has about one chance in 2^64 of matching.
 
 Only tested, mostly against a plain list of bytes and a slow tree that's built from scratch:
 - The sums, the root and the saved bytes are exactly those of earlier versions, and the choice of format depends only on the contents and the block size.
 - Real files, and files that fail: a change that's torn, or that fills the disk, spares the bytes beside it, leaves none past the end, and can be repeated.
-- A read takes only its own blocks from the file.
+- A read or a recovery takes only its own blocks from the file.
+- An intact journal replays to its end, and gives a tree that saves to the same bytes as the live one, even with damaged sums. One that's cut or damaged gives one of its checkpoints, or the tree that you began with.
+- Which fault stops a replay, which blocks are in doubt, that damage on other paths stops neither a replay nor a recovery, and how large a checkpoint is.
+- The order above, with the power cut at each change to a simulated disk.
 - Which error a damaged saved tree is refused with, and that a flipped bit in one tile or in one copy of the counts spares the rest.
 - How much memory a tree takes.
 

@@ -45,7 +45,7 @@ fn World.write(edit self, at: Size, data: [u8]) {
 fn World.checkpoint(edit self) {
   @tree.refresh()
   checkpoint = @tree.checkpoint()
-  expect checkpoint.size <= 256 + 32 * @given.size
+  expect checkpoint.size <= 96 + 16 * @given.size
   @journal += checkpoint
   @history.push((@journal.size, @tree.to_bytes()))
   (@versions, @given) = ([], Set())
