@@ -151,10 +151,8 @@ pub fn Tree.replay(edit self, journal: [u8]) -> Replay fails NeedsRefresh {
   var checkpoints: Size = 0, bytes_used: Size = 0, fault: RecordFault? = none
   var noticed = List<BlockRange>()
   while bytes_used < journal.size {
+    // Only a checkpoint that's wholly applied changes the tree.
     invariant if checkpoints == 0 { identical(self, old self) } else { @has_no_changes() }
-    invariant (@is_sound() or not (old self).is_sound())
-      and fault is none
-      and bytes_used <= journal.size
     decreases journal.size - bytes_used
 
     (record, size) = records.first_record(journal[bytes_used..]) else {
@@ -213,9 +211,7 @@ fn Tree.apply(edit self, take checkpoint: Checkpoint) fails RecordFault {
     // of the tree that gave the checkpoint, and never has to be undone.
     if @sums.damage_met_by(patch) is some(node) { fail :damaged_node(node) }
     @record_patch(patch, size)
-    spec stale = @sums
     @refresh()
-    proof sums.keeps_kept_damage(old @sums, stale, @sums, kept)
     proof sums.damage_after_patch(old @sums, @sums, kept)
   }
 
@@ -238,7 +234,6 @@ fn Tree.rebuilt_with(self, patch: Patch, size: Size, root: u64) -> Tree fails Re
 
   var tree = copy self
   tree.sums.mark_all()
-  proof sums.sound_for_any_patch(tree.sums, patch)
   tree.record_patch(patch, size)
   if tree.refresh() == root { return tree }
 

@@ -130,8 +130,6 @@ internal proof fn checkpoint_carries_every_change(
     replayed.root() == live.root()
   }
 
-  prove replayed.has_blocks_of(live)
-
   if live.is_sound()
       and replayed.is_sound()
       and live.has_no_changes()
@@ -156,16 +154,7 @@ pub proof fn recovery_spares_other_blocks(
     after.block_matches(bytes, 0, block) == before.block_matches(bytes, 0, block)
   }
 
-  block_is_in_file(block, before.size, before.block_size)
   block_is_in_file(block, after.size, before.block_size)
-  start = before.block_start(block)
-  prove every range in ranges {
-    start + before.block_size <= before.block_start(range.first)
-      or before.block_start(range.last + 1) <= start
-  } by {
-    starts_keep_order(block, range.first, before.block_size)
-    starts_keep_order(block, range.last + 1, before.block_size)
-  }
 }
 
 // If only blocks in doubt have changed, the recovered tree describes the file.
@@ -186,12 +175,6 @@ pub proof fn recovery_catches_up(
   prove every block in 0..after.block_count() { after.block_matches(file, 0, block) } by {
     if not block_ranges.covers(ranges, block) {
       recovery_spares_other_blocks(before, after, file, ranges, block, file)
-      described_block(before, contents, block)
-      start = before.block_start(block)
-      prove part(file, start, start + before.block_size)
-        == part(contents, start, start + before.block_size)
-      prove before.block_in(file, block) == before.block_in(contents, block)
-      block_against_contents(before, file, contents, block)
     }
   }
 }

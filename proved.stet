@@ -119,7 +119,6 @@ pub fn recovers_to_root_from_scratch(
       block_ranges.merged(in_doubt),
     )
     sumtree.stays_sound(old tree, stale)
-    sumtree.stays_sound(stale, tree)
     sumtree.blocks_decide_contents(stale, tree, file.bytes)
     sumtree.contents_decide_root(tree, scratch, file.bytes)
   }

@@ -198,9 +198,6 @@ fn Tree.sum_piece(
 
   var done: Size = 0
   while done < count {
-    invariant @is_scanning(scan, found) and scan.at == old scan.at + done and done <= count
-    invariant @has_summed(scan, file)
-      and @has_scanned(old found, found, file, old scan.block, scan.block)
     decreases count - done
 
     share = piece[done..min(done + scan.room, count)]
@@ -225,7 +222,6 @@ fn Tree.sum_share(
   claim @has_scanned(old found, found, file, old scan.block, scan.block)
 
   proof summed_more(self, scan, found, file, share)
-  proof starts_keep_order(scan.block, scan.block + 1, @block_size)
   scan.sum = checksum.extend_sum(scan.sum, share)
   scan.at += share.size
   scan.room -= share.size
@@ -251,10 +247,7 @@ fn Tree.add_finding(self, block: Size, sum: u64, edit found: Findings) {
   claim sums.ascend_before(found.sums, block + 1) and @has_added(old found, found, block, sum)
 
   known = if block < @block_count() { @sums.block_sum(block) } else { found.zero_sum }
-  if sum != known or found.sums.is_empty() {
-    found.sums.push(BlockSum { block, sum })
-    proof sums.one_more_sum(old found.sums, found.sums, BlockSum { block, sum })
-  }
+  if sum != known or found.sums.is_empty() { found.sums.push(BlockSum { block, sum }) }
 }
 
 fn Tree.record_findings(edit self, take found: Findings) -> List<BlockRange> fails Damage {
@@ -281,7 +274,6 @@ fn Tree.record_findings(edit self, take found: Findings) -> List<BlockRange> fai
 
   changed = @changed_by(patch)
   @record_patch(patch, size)
-  proof sums.damage_after_patch(old @sums, @sums, patch.kept)
   changed
 }
 
@@ -299,7 +291,6 @@ fn Tree.changed_by(self, patch: Patch) -> List<BlockRange> {
 
   var changed = List<BlockRange>()
   for index, each in patch.sums {
-    invariant block_ranges.are_merged(changed)
     invariant every range in changed {
       range.first < patch.kept
         and (index == patch.sums.size or range.first < patch.sums[index].block)
@@ -310,8 +301,6 @@ fn Tree.changed_by(self, patch: Patch) -> List<BlockRange> {
         == (block < patch.kept and @is_changed_by(patch.sums[..index], block))
     }
 
-    proof sums.one_more_sum(patch.sums[..index], patch.sums[..index + 1], each)
-    prove sums.sum_for(patch.sums[..index], each.block) is none
     if each.block < patch.kept and each.sum != @sums.block_sum(each.block) {
       block_ranges.add(edit changed, BlockRange { first: each.block, last: each.block })
     }

@@ -21,8 +21,6 @@ pub fn merged(ranges: [BlockRange]) -> List<BlockRange> {
   var joined = List<BlockRange>()
   sorted = ranges.sorted_by(range => range.first)
   for index, range in sorted {
-    invariant are_merged(joined)
-    invariant index == sorted.size or every each in joined { each.first <= sorted[index].first }
     invariant every block: Size { covers(joined, block) == covers(sorted[..index], block) }
 
     add(edit joined, range)

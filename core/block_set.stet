@@ -150,7 +150,6 @@ pub fn BlockSet.take_before(edit self, end: Size) -> List<Size> {
   var blocks = take_marks(edit @flat, end)
   used = @used_pages.take()
   for index, number in used {
-    invariant every block in blocks { block < end }
     invariant every each, page in @pages { page.groups.is_empty() or used[index..].has(each) }
     invariant every block in 0..end {
       if (old self).holds(block) { blocks.has(block) or is_in_pages(@pages, block) }
@@ -159,7 +158,7 @@ pub fn BlockSet.take_before(edit self, end: Size) -> List<Size> {
     list_page(replace(edit @pages[number], Page {}), number, end, edit blocks)
   }
 
-  sort_without_repeats(edit blocks)
+  sort_without_repeats(edit blocks)  // A block may be in several groups, and be flat by now too.
   blocks
 }
 
@@ -187,7 +186,6 @@ fn take_marks(edit flat: Marks, end: Size) -> List<Size> {
 
     (first, words) = flat.pop_page()
     for place, word in words {
-      invariant every block in blocks { block < end }
       invariant every block in 0..end {
         if (old flat).holds(block) and not (blocks.has(block) or flat.holds(block)) {
           first + 64 * place <= block < first + 1024
@@ -207,10 +205,7 @@ fn list_page(page: Page, number: Size, end: Size, edit blocks: List<Size>) {
   claim every block in blocks { block < end }
   claim has_listed(old blocks, blocks, page.groups, number, end)
 
-  for index, group in page.groups {
-    invariant every block in blocks { block < end }
-    invariant has_listed(old blocks, blocks, page.groups[..index], number, end)
-
+  for group in page.groups {
     first = group_blocks * (number * page_groups + Int(group.place))
     list_bits(group.bits, first, end, edit blocks)
   }
@@ -235,17 +230,8 @@ fn list_bits(word: u64, first: Size, end: Size, edit blocks: List<Size>) {
 
   var left = word
   while left != 0 {
-    invariant every each in blocks { each < end }
-    invariant every each: Size {
-      is_done = first <= each < min(first + 64, end)
-        and has_bit(word, each - first)
-        and not has_bit(left, each - first)
-      if (old blocks).has(each) or is_done { blocks.has(each) }
-    }
-
     decreases left
 
-    proof marks.lowest_of_64(left)
     block = first + left.trailing_zeros()
     if block < end { blocks.push(block) }
     left &= left - 1

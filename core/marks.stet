@@ -109,13 +109,3 @@ pub fn Marks.pop_page(edit self) -> (Index, [u64; page_words]) {
   @slots[page.number] = 0
   (page.number * page_bits, page.words)
 }
-
-pub proof fn lowest_of_64(bits: u64) {
-  require bits != 0
-
-  spec lowest = bits.trailing_zeros()
-  claim lowest < 64 and has_bit(bits, lowest)
-  claim every bit in 0..64 {
-    has_bit(bits & (bits - 1), bit) == (has_bit(bits, bit) and bit != lowest)
-  }
-}

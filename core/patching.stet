@@ -98,7 +98,6 @@ pub fn Sums.patch(self, kept: Size, rewritten: [Size], zero_sum: u64) -> Patch {
   claim result.kept == kept and result.block_count == @block_count()
   claim if has_zero_sum { @is_listed_in(result, rewritten, zero_sum) }
 
-  proof valid_parts(@array)
   var sums = rewritten.map(block => BlockSum { block, sum: @block_sum(block) })
   for block in min(kept, @flat_count())..@flat_count() {
     invariant @are_listed(sums, rewritten, kept, block, zero_sum)
@@ -132,10 +131,8 @@ fn Sums.list_tile(self, number: Size, first: Size, zero_sum: u64, edit sums: Lis
     @are_listed(sums[count..], [], max(first, start), start + 4096, zero_sum)
   }
 
-  proof valid_parts(@array)
   spec tile = @array.tile(number)
   for index in 0..@array.tiles[number].count() {
-    invariant count <= sums.size and sums[..count] == old sums
     invariant every each in sums[count..] {
       each.block < @block_count() and each.sum == @at(0, each.block)
     }
@@ -164,7 +161,6 @@ pub fn Sums.damage_met_by(self, patch: Patch) -> Node? {
 
   var checked: Size? = none
   for index, each in patch.sums {
-    invariant if checked is some(block) { @is_sound_over(block, block + 1) }
     invariant every done in patch.sums[..index] {
       done.block >= patch.kept or @is_sound_over(done.block, done.block + 1)
     }
@@ -199,7 +195,6 @@ pub fn Sums.apply(edit self, patch: Patch, zero_sum: u64) {
   for index, each in patch.sums {
     invariant patch.kept <= @block_count() <= patch.block_count and @has_damage_of(cut)
     invariant every done in patch.sums[..index] { done.block < @block_count() }
-    invariant @sets_only(old self, patch)
     invariant if has_zero_sum { @has_set(cut, patch.sums[..index], zero_sum) }
 
     // The zeros wait for the first gap, so that appended data doesn't go into tiles.
@@ -209,11 +204,7 @@ pub fn Sums.apply(edit self, patch: Patch, zero_sum: u64) {
       proof patched_a_part(cut, short, self, short.block_count(), max_blocks)
     }
 
-    spec unset = self
-    prove if has_zero_sum { @has_set(cut, patch.sums[..index], zero_sum) }
     @set_blocks(each.block, each.block + 1, _ => each.sum)
-    proof patched_a_part(cut, unset, self, each.block, each.block + 1)
-    proof one_more_sum(patch.sums[..index], patch.sums[..index + 1], each)
   }
 
   spec short = self

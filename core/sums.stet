@@ -529,7 +529,7 @@ fn Array.refresh_word(edit self, level: Level, first: marks.Index, word: u64) {
 
     decreases left
 
-    proof marks.lowest_of_64(left)
+    proof lowest_of_64(left)
     index = first + left.trailing_zeros()
     left &= left - 1
     if index < end {

@@ -137,9 +137,7 @@ proof fn summed_more(tree: Tree, scan: Scan, found: Findings, file: [u8]?, share
 
   if tree.is_lawful() and file is some(bytes) {
     start = tree.block_start(scan.block)
-    starts_keep_order(scan.block, scan.block, tree.block_size)
     checksum.sum_carries_on(tree.block_size, part(bytes, start, scan.at), share)
-    prove part(bytes, start, scan.at) + share == part(bytes, start, scan.at + share.size)
   }
 }
 
@@ -166,34 +164,12 @@ proof fn passed_a_range(
 
   range = ranges[index]
   starts_keep_order(scan.block, range.last + 1, tree.block_size)
-  block_is_in_file(scan.block, tree.size, tree.block_size)
-  prove every block in 0..tree.block_count() {
-    is_in_doubt = block_ranges.covers(ranges[..index + 1], block)
-    tree.is_due(tree.sum_found(after, block), block, tree.size, file, is_in_doubt)
-  } by {
-    block_ranges.around_a_range(ranges, index, block)
-    starts_keep_order(block, scan.block, tree.block_size)
-    starts_keep_order(block, range.first, tree.block_size)
-  }
 }
 
 proof fn found_no_end(tree: Tree, found: Findings, file: [u8]?, ranges: [BlockRange], index: Int) {
   require block_ranges.are_merged(ranges), tree.has_passed(found, file, ranges, index)
   require index == ranges.size or tree.block_start(ranges[index].first) > tree.size
   claim tree.has_found_all(found, file, ranges)
-
-  prove every late in index..ranges.size { not tree.ends_in(ranges[late]) } by {
-    starts_keep_order(ranges[index].first, ranges[late].first, tree.block_size)
-  }
-
-  prove every block in 0..tree.block_count() {
-    block_ranges.covers(ranges, block) == block_ranges.covers(ranges[..index], block)
-  } by {
-    if index < ranges.size {
-      block_is_in_file(ranges[index].first, tree.size, tree.block_size)
-      block_ranges.around_a_range(ranges, index, block)
-    }
-  }
 }
 
 proof fn found_the_end(
@@ -213,7 +189,6 @@ proof fn found_the_end(
   require tree.has_ended(whole, after, scan)
   claim tree.has_found_all(after, file, ranges)
 
-  range = ranges[index]
   prove every block in 0..after.size.ceil_div(tree.block_size) {
     is_in_doubt = block_ranges.covers(ranges, block)
     tree.is_due(tree.sum_found(after, block), block, after.size, file, is_in_doubt)
@@ -222,8 +197,6 @@ proof fn found_the_end(
     block_is_in_file(block, after.size, tree.block_size)
     block_is_in_file(block, tree.size, tree.block_size)
     starts_keep_order(block, scan.block, tree.block_size)
-    starts_keep_order(block, range.first, tree.block_size)
-    starts_keep_order(block, range.last + 1, tree.block_size)
   }
 }
 
@@ -241,10 +214,6 @@ proof fn recorded_findings(
   }
 
   claim after.has_recovered(before, file, ranges)
-
-  prove every block in 0..after.block_count() { 0 <= after.block_start(block) < after.size } by {
-    block_is_in_file(block, after.size, after.block_size)
-  }
 }
 
 // Every block between the two ends has changed, so one range has them both.
@@ -256,15 +225,6 @@ proof fn found_real_size(tree: Tree, size: Int, contents: [u8], file: [u8], rang
   claim size == file.size
 
   (low, high) = (min(file.size, tree.size), max(file.size, tree.size))
-  prove every block: Size {
-    start = tree.block_start(block)
-    low == high
-      or block_ranges.covers(ranges, block)
-      or start + tree.block_size <= low
-      or high <= start
-  } by {
-    starts_keep_order(block, block, tree.block_size)
-  }
 
   prove every range in ranges {
     not tree.ends_in(range)
@@ -272,20 +232,11 @@ proof fn found_real_size(tree: Tree, size: Int, contents: [u8], file: [u8], rang
   } by {
     prove not block_ranges.covers(ranges, range.first - 1)
       and not block_ranges.covers(ranges, range.last + 1)
-    starts_keep_order(range.first - 1, range.first, tree.block_size)
-    starts_keep_order(range.last + 1, range.last + 1, tree.block_size)
   }
 
   if low < high {
     at = if file.size < tree.size { tree.size - 1 } else { tree.size }
-    block_holds(at, tree.block_size)
     block = tree.block_at(at)
     prove block_ranges.covers(ranges, block)
-    prove every range in ranges {
-      not range.first <= block <= range.last or tree.ends_in(range)
-    } by {
-      starts_keep_order(block, range.first, tree.block_size)
-      starts_keep_order(block, range.last + 1, tree.block_size)
-    }
   }
 }

@@ -2,16 +2,6 @@
 
 part of sums
 
-pub proof fn one_more_sum(before: [BlockSum], after: [BlockSum], added: BlockSum) {
-  require after == before + [added]
-  claim every block: Int {
-    sum_for(after, block)
-      == if block == added.block { some(added.sum) } else { sum_for(before, block) }
-  }
-
-  prove after[..after.size - 1] == before
-}
-
 proof fn siblings_share_path(sums: Sums, one: Int, other: Int) {
   require one >= 0, other >= 0, one / 16 == other / 16, sums.is_sound_over(one, one + 1)
   claim sums.is_sound_over(other, other + 1)
@@ -28,14 +18,6 @@ proof fn cut_for_patch(before: Sums, cut: Sums, patch: Patch) {
   }
 
   claim patch.block_count <= patch.kept or cut.is_sound_over(patch.kept - 1, patch.kept)
-
-  nothing_to_check(cut, patch.kept - 1, patch.kept)
-  keeps_soundness(before, cut, patch.kept - 1, patch.kept)
-  prove every each in patch.sums {
-    each.block >= patch.kept or cut.is_sound_over(each.block, each.block + 1)
-  } by {
-    keeps_soundness(before, cut, each.block, each.block + 1)
-  }
 }
 
 // A change to the blocks first..end hides no damage, if their paths were sound after the cut, or
@@ -50,7 +32,6 @@ proof fn patched_a_part(cut: Sums, before: Sums, after: Sums, first: Int, end: I
   claim after.has_damage_of(cut)
 
   if first >= kept { sound_over_less(cut, kept - 1, kept, first, end) }
-  keeps_soundness(cut, before, first, end)
   damage_carries_on(cut, before, after)
 }
 
@@ -71,19 +52,6 @@ pub proof fn damage_after_patch(before: Sums, after: Sums, kept: Int) {
   require after.has_kept_damage_of(before, kept)
   claim if before.is_sound() { after.is_sound() }
   claim if kept == min(before.block_count(), after.block_count()) { after.has_damage_of(before) }
-
-  if before.block_count() <= after.block_count() {
-    prove every level in 1..=max_level {
-      nodes_on(before.block_count(), level) <= nodes_on(after.block_count(), level)
-    } by {
-      more_blocks_more_nodes(before.block_count(), after.block_count(), level)
-    }
-  }
-}
-
-pub proof fn sound_for_any_patch(sums: Sums, patch: Patch) {
-  require sums.is_sound()
-  claim sums.is_sound_for(patch)
 }
 
 // A tile has an entry for each of its blocks that isn't zeros.
@@ -96,14 +64,5 @@ proof fn blocks_have_entries(array: Array, number: Int) {
     array.at(0, block) == array.zero_sums[0] or any index in 0..array.tiles[number].count() {
       key(array.tile(number), index) == 272 + block - start
     }
-  } by {
-    valid_parts(array)
-    node_in_tile(array, 0, block)
   }
-}
-
-pub proof fn keeps_kept_damage(before: Sums, patched: Sums, after: Sums, kept: Int) {
-  require patched.has_kept_damage_of(before, kept), after.has_damage_of(patched)
-  require after.block_count() == patched.block_count()
-  claim after.has_kept_damage_of(before, kept)
 }

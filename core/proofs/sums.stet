@@ -356,3 +356,13 @@ proof fn same_level_below(before: Array, after: Array, level: Int) {
     after.due(level, index) == before.due(level, index)
   }
 }
+
+proof fn lowest_of_64(bits: u64) {
+  require bits != 0
+
+  spec lowest = bits.trailing_zeros()
+  claim lowest < 64 and has_bit(bits, lowest)
+  claim every bit in 0..64 {
+    has_bit(bits & (bits - 1), bit) == (has_bit(bits, bit) and bit != lowest)
+  }
+}
