@@ -109,7 +109,7 @@ Each block has a CRC-64, and each node has the XXH64 of up to 16 children. The l
 
 After a long run from `append_zeros`, the array leaves out the sums that are those of zeros (core/tiles.stet). A TiB of them takes about 1 MiB, and each scattered write there adds 50 to 100 bytes. Once about a tenth of those blocks have been written, their sums are all stored again. A saved tree leaves them out too, if that at least halves its size. `build` stores every sum, so the tree of a sparse file that it has read shrinks only when it's saved and loaded.
 
-For its next checkpoint, a tree remembers which of its old blocks were rewritten (core/block_set.stet). That takes about a bit for each block, or 5 bytes for each scattered write among zeros. On a sparse TiB, the checkpoint of 20,000 writes takes 1 ms to make and 15 ms to replay. Replaying a rebuild works on a copy of the tree, so it briefly doubles the memory.
+For its next checkpoint, a tree remembers which of its old blocks were rewritten (core/block_set.stet). That takes about a bit for each block, or 5 bytes for each scattered write among zeros. On a sparse TiB, the checkpoint of 20,000 writes takes 1 ms to make and 15 ms to replay. Replaying a rebuild works on a copy of the tree, so it briefly doubles the memory. Like an append, a replay that outgrows the array moves its upper levels, which takes 60 ms for a full TiB.
 
 These times are from `bench/image 4096 1024 1000000`, on one core of a Xeon with AVX-512, with the file in the page cache. The mix is a million checked reads and 100,000 writes at random places, a million small appends, 100 truncations, and a refresh after every 1,000 changes. About 85% of the time is spent in the kernel, reading and writing the file. The whole run peaks at 45 MB.
 
