@@ -1,7 +1,7 @@
 # Notes
 
 ## Open questions
-None.
+- Should a notice that starts past the end cover the gap before it? The ticket for such writes doesn't mention the journal. It does now, since rule 11 would otherwise fail for a caller who gives every write the same notice. The price is that a recovery reads the whole gap, as it does for appended zeros.
 
 ## Rules that must always hold
 1. After a refresh, the root is that of a tree built from scratch, whatever was written, appended or cut off.
@@ -20,15 +20,17 @@ None.
 - There's no attacker, so the sums are 64 bits and not cryptographic. That goes for a journal's records too.
 - A read is allowed between a write and the next refresh. Its blocks are checked, and so is each node on its path that isn't waiting for the refresh.
 - The sums of a long run of zeros may be left out of the array. Those blocks are still read and checked like any others.
-- The block size has no limit. A read, a partial write and `append_zeros` hold up to a whole block in memory, so with blocks of 2^50 bytes they end the program.
+- The block size has no limit. A read, a partial write, a write past the end and `append_zeros` hold up to a whole block in memory, so with blocks of 2^50 bytes they end the program.
 - If a change fails, and putting its edge blocks back fails too, those blocks read as damaged until they're wholly written from a good copy.
 - A load trusts the first copy of a saved tree's counts if it adds up. If damage changes two counts and keeps their total, the tiles between them read as damaged.
 - A refresh doesn't guard against sums that decay in memory.
-- A range that isn't wholly inside the file fails with `OutOfRange`. A read is never cut short, and `truncate` never grows a file.
+- A write of one byte or more may start past the end. It gives the file and the tree that appending zeros up to its offset, and then its data, would give, at about that cost. It reads none of the file, and is refused if a node on the old last block's path is damaged. If it fails, the gap isn't added either.
+- A write is out of range only if its offset is negative, or it would end past 2^56 bytes. That goes for an empty one too.
+- Reading or verifying a range that isn't wholly inside the file fails with `OutOfRange`. A read is never cut short, and `truncate` never grows a file.
 - A file has at most 2^56 bytes. A `write` or `append_zeros` that would pass that fails with `OutOfRange`. An `append` panics before it touches the file, since it has no such failure.
-- An empty read or write checks nothing but its offset.
+- An empty read or write checks nothing but its offset. An empty write past the end doesn't grow the file.
 - If a range has several faults, nodes are reported before blocks, the lowest level first, and then the first in the file.
-- The tree's size is the file's size. Bytes past it, such as those that were appended just before a crash, are ignored by reads and by the root, unless a recovery takes them in. `truncate` and `append_zeros` cut them off. So does a write or an append that fails while it's growing the file, if the file allows.
+- The tree's size is the file's size. Bytes past it, such as those that were appended just before a crash, are ignored by reads and by the root, unless a recovery takes them in. `truncate`, `append_zeros` and a write that leaves a gap cut them off. So does a write or an append that fails while it's growing the file, if the file allows.
 - An append doesn't read the last block. If that was damaged it stays so, along with the bytes that were added to it.
 - If a write or a truncation fails, the blocks that it only partly covers are put back as they were, if the file allows. Those that it wholly covers may read as damaged until it's repeated.
 - Loading checks only the footer, the size and the top sum. Damage to other sums is found by the calls that use them.
@@ -40,7 +42,7 @@ None.
 - Without a journal, keeping track of the changes adds at most a tenth to time and memory.
 - A checkpoint follows from any tree that has the root that it began with. One with a rebuild mends damaged nodes, but has to end at its own root. If it doesn't, replay names a damaged node above the blocks that it keeps, or says that it doesn't follow if there's none.
 - A checkpoint's own paths are those of the old blocks that it sets, and that of the last block that it keeps, if it cuts off or adds any. Of several damaged paths, the first in the file is blamed.
-- A notice names no tree, so it follows from any. An empty one puts no block in doubt.
+- A notice names no tree, so it follows from any. An empty one puts no block in doubt. Any other that starts past the end of the tree that gives it also covers the gap from that end.
 - Whether a range in doubt contains or adjoins the tree's end goes by bytes. One that starts after a last block that isn't full does neither, and isn't read.
 - A recovery's paths are those of the tree's blocks in doubt, even any that it would cut off, and that of the last block that it keeps, if it cuts off or adds any.
 - A recovery takes ranges in any order, and they may overlap. A refresh is due after one that took a block or changed the size, even if it lists nothing.
