@@ -95,6 +95,8 @@ internal spec fn Tree.is_given_by(self, checkpoint: Checkpoint, base: Sums) -> B
 
 // Returns a record that `size` bytes at offset `at` are about to be written, appended or cut off.
 // Add it to the journal, and sync that, before you make the change. The next checkpoint cancels it.
+//
+// If the bytes start past the end, it also covers the gap that writing them would fill with zeros.
 pub fn Tree.notice(self, at: Int, size: Int) -> List<u8> fails OutOfRange {
   claim fails == not (0 <= at <= at + size <= 1 << 56)
   claim if succeeds { result.size <= 64 }
@@ -103,7 +105,8 @@ pub fn Tree.notice(self, at: Int, size: Int) -> List<u8> fails OutOfRange {
     fail OutOfRange { at, size, file_size: @size }
   }
 
-  Notice { start: at, end: at + size }.to_bytes()
+  start = if size == 0 { at } else { min(at, @size) }
+  Notice { start, end: at + size }.to_bytes()
 }
 
 pub type BlockRange = block_ranges.BlockRange

@@ -1,7 +1,7 @@
 import sumtree { Damage, Memory, NeedsRefresh, Node, OutOfRange, RecordFault, Replay, Tree }
 import xxh
 import ../core/plain
-import ./samples { Bottomless, alphabet, blocks, noise, with_damaged_sum }
+import ./samples { Bottomless, alphabet, blocks, noise, noisy_file, with_damaged_sum }
 
 // Returns the tree after three changes, and a checkpoint of each.
 fn three_checkpoints() -> (Tree, List<u8>, List<u8>, List<u8>) {
@@ -193,8 +193,9 @@ test "the checkpoints of a sparse TiB are as small as its changes" {
 
 test "the blocks in doubt are those of the notices since the last checkpoint that was applied" {
   (live, a, b, _) = three_checkpoints()
+  longer = Tree.build(noisy_file(40), 4)
   notices =
-    [(40, 1), (3, 2), (17, 0), (8, 1), (0, 1)].flat_map(((at, size)) => live.notice(at, size))
+    [(40, 1), (3, 2), (17, 0), (8, 1), (0, 1)].flat_map(((at, size)) => longer.notice(at, size))
   passed = live.notice(20, 1) + a + notices
   var tree = alphabet().0
   replay = tree.replay(passed + b[..each(0, 50)])
@@ -202,6 +203,13 @@ test "the blocks in doubt are those of the notices since the last checkpoint tha
 
   tree = alphabet().0
   expect tree.replay(passed + a + live.notice(20, 1)).in_doubt == replay.in_doubt
+}
+
+test "a notice that starts past the end covers the gap too, unless it's empty" {
+  var tree = alphabet().0
+  expect tree.notice(33, 3) == tree.notice(26, 10)
+  expect tree.replay(tree.notice(33, 3)).in_doubt == [blocks(6, 8)]
+  expect tree.replay(tree.notice(33, 0)).in_doubt == []
 }
 
 test "a notice can be given at any time, for any bytes that a file could have" {

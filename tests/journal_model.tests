@@ -132,15 +132,18 @@ test "whatever the file holds, recovery takes from it just the blocks in doubt" 
   block_size: SmallBlock,
   notices: List<(Offset, Offset)>,
   flips: List<Offset>,
+  noticed_size: Offset,  // The size of the tree that gives the notices.
 ) {
   before = copy noise(40)[..size]
   var file = Memory { bytes: noise(40)[..real_size] }
   for at in flips.filter(at => at < real_size) { file.bytes[at] ^= 1 }
 
-  // A byte is in doubt if any in its block had a notice.
+  // A byte is in doubt if any in its block had a notice, or was in the gap before one.
   var doubted = List.filled(100, false)
   for (start, count) in notices {
-    for at in start..start + count % 9 {
+    if count % 9 == 0 { continue }
+
+    for at in min(start, noticed_size)..start + count % 9 {
       doubted[at.round_down(block_size)..][..block_size].fill(true)
     }
   }
@@ -155,7 +158,8 @@ test "whatever the file holds, recovery takes from it just the blocks in doubt" 
   })
 
   var tree = Tree.build(Memory { bytes: before }, block_size)
-  replay = tree.replay(notices.flat_map(((start, count)) => tree.notice(start, count % 9)))
+  giver = Tree.build(noisy_file(noticed_size), block_size)
+  replay = tree.replay(notices.flat_map(((start, count)) => giver.notice(start, count % 9)))
   changed = tree.recover(file, replay.in_doubt)
   expect tree.refresh() == plain.root(expected, block_size)
   for index in 1..max(1, changed.size) { expect changed[index - 1].last + 1 < changed[index].first }

@@ -36,8 +36,16 @@ test "the size grows only as far as the range in doubt" {
 }
 
 test "a range that starts past the tree's end changes nothing" {
-  (tree, changed) = recovered(noisy_file(40), each(28, 32), 8)
+  var tree = alphabet().0
+  changed = tree.recover(noisy_file(40), [each(blocks(7, 8), blocks(8, 9))])
   expect changed == [] and tree.to_bytes() == alphabet().0.to_bytes()
+}
+
+test "a notice past the end is enough to recover its write, however far the file had grown" {
+  whole = concat([alphabet().1.bytes, [u8(0); 7], "XYZ"])
+  file = Memory { bytes: whole[..each(26..=36)] }
+  var tree = recovered(file, 33, 3).0
+  expect tree.refresh() == plain.root(file.bytes, 4)
 }
 
 test "the size shrinks only within a range in doubt that reaches the tree's end" {
