@@ -9,6 +9,7 @@ pub spec fn part(bytes: [u8], start: Int, end: Int) -> [u8] {
 
 // What a file holds after a write, and after it's cut or grown by zeros.
 pub spec fn written(bytes: [u8], at: Int, data: [u8]) -> [u8] {
+  if at > bytes.size and not data.is_empty() { return resized(bytes, at) + data }
   part(bytes, 0, at) + data + part(bytes, at + data.size, bytes.size)
 }
 

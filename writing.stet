@@ -4,7 +4,8 @@
 
 part of sumtree
 
-// Writes `data` at offset `at`. It may run past the end of the file, but can't start past it.
+// Writes `data` at offset `at`. If that's past the end of the file, the gap is filled as it would
+// be by `append_zeros`. An empty write changes nothing, wherever it is.
 //
 // A block that's only partly replaced has to pass its check. One that's wholly replaced isn't read,
 // so that's the way to mend it. If the file fails, a block in the range may read as damaged until
@@ -12,7 +13,12 @@ part of sumtree
 pub fn Tree.write<S: Storage>(edit self, edit file: S, at: Int, data: [u8])
     fails Damage | OutOfRange | S.Failure {
   spec was = (old file).known_bytes()
-  claim if fails { identical(self, old self) } else { @size == max(old @size, at + data.size) }
+  claim if fails or data.is_empty() {
+    identical(self, old self)
+  } else {
+    @size == max(old @size, at + data.size)
+  }
+
   claim if succeeds { @has_damage_of(old self) and @has_marked(at, data.size) }
   claim every contents: Contents {
     if succeeds and (old self).can_tell(was, contents.bytes) {
@@ -20,7 +26,7 @@ pub fn Tree.write<S: Storage>(edit self, edit file: S, at: Int, data: [u8])
     }
   }
 
-  claim (fails OutOfRange) == not (0 <= at <= old @size and at + data.size <= 1 << 56)
+  claim (fails OutOfRange) == not (0 <= at and at + data.size <= 1 << 56)
   claim if fails Damage(damage) { @has_fault(was, damage) }
   claim if fails Damage.block(block) { @splits(block, at) or @splits(block, at + data.size) }
   claim if fails Damage.node(node) {
@@ -31,10 +37,15 @@ pub fn Tree.write<S: Storage>(edit self, edit file: S, at: Int, data: [u8])
   claim if was is some(bytes) {
     fails Damage
       or fails OutOfRange
-      or (succeeds and (bytes.size < at or file.known_bytes() == written(bytes, at, data)))
+      or (succeeds
+        and if at > old @size and not data.is_empty() {
+          file.known_bytes() == written(resized(bytes, old @size), at, data)
+        } else {
+          bytes.size < min(at, old @size) or file.known_bytes() == written(bytes, at, data)
+        })
   }
 
-  if not 0 <= at <= min(@size, max_file_size - data.size) {
+  if not 0 <= at <= max_file_size - data.size {
     fail OutOfRange { at, size: data.size, file_size: @size }
   }
 
@@ -44,6 +55,11 @@ pub fn Tree.write<S: Storage>(edit self, edit file: S, at: Int, data: [u8])
   }
 
   if data.is_empty() { return }
+
+  if at > @size {
+    @write_past_end(edit file, at, data)
+    return
+  }
 
   data_end = at + data.size
   (first, end) = @blocks_of(at, data_end)
@@ -66,6 +82,22 @@ pub fn Tree.write<S: Storage>(edit self, edit file: S, at: Int, data: [u8])
   }
 
   @record_write(at, data, head, tail, proof_only(was))
+}
+
+// This isn't `append_zeros` and then `append`, since the gap would stay if the data then failed.
+fn Tree.write_past_end<S: Storage>(edit self, edit file: S, at: Size, data: [u8])
+    fails Damage | S.Failure {
+  proved require @size < at, data.size > 0, at + data.size <= max_file_size
+
+  @check_last_path(@block_count())
+  @grow_file(edit file, at)
+  file.write_at(at, data) catch failure {
+    @drop_excess(edit file)
+    fail failure
+  }
+
+  @record_zeros(at - @size)
+  @record_append(data)
 }
 
 // Writes back what a failed change may have overwritten or cut off. Pass it no more than that,
@@ -357,13 +389,17 @@ pub fn Tree.append_zeros<S: Storage>(edit self, edit file: S, count: Int)
   if count == 0 { return }
 
   @check_last_path(@block_count())
+  @grow_file(edit file, @size + count)
+  @record_zeros(count)
+}
+
+// Gives the file zeros from the tree's end to `size`, without writing them out.
+fn Tree.grow_file<S: Storage>(self, edit file: S, size: Size) fails S.Failure {
   file.resize(@size)  // This drops what a crash may have left where the zeros will go.
-  file.resize(@size + count) catch failure {
+  file.resize(size) catch failure {
     @drop_excess(edit file)
     fail failure
   }
-
-  @record_zeros(count)
 }
 
 // Fills the last block, adds whole blocks, which all have one sum, and then adds the rest.

@@ -26,9 +26,9 @@ test "an outdated root is never given out" {
   expect tree.root() == root
 }
 
-test "a write can't start outside the file" {
+test "a write can't start before the file, or past the largest size" {
   var file = noisy_file(10), tree = Tree.build(file, 4)
-  at = each(-1, 11, Int.max_value())
+  at = each(-1, 1 << 56, Int.max_value())
   expect tree.write(edit file, at, "x") fails OutOfRange { at, size: 1, file_size: 10 }
   expect file == noisy_file(10)
 }
