@@ -18,6 +18,7 @@ data Place { landmark: Landmark, nudge: Nudge, is_far: Bool }
 type Step =
   | flip(Place, SumLevel)
   | write(Place, Count)
+  | write_past_end(Count, Count)
   | append(Count)
   | append_zeros(Count)
   | truncate(Place)
@@ -109,7 +110,8 @@ fn World.write(edit self, at: Size, data: [u8]) {
   }
 
   @tree.write(edit @file, at, data)
-  @expected.replace_range(at, end, data)
+  @expected.grow_to(at + data.size, 0)
+  @expected[at..at + data.size].copy_from(data)
   @last_write = at
 }
 
@@ -167,6 +169,7 @@ fn World.apply(edit self, step: Step, seed: Int) {
   match step {
     :flip(place, level) => @flip(@offset(place), level)
     :write(place, count) => @write(@offset(place), noise(count, seed))
+    :write_past_end(gap, count) => @write(@expected.size + gap * gap % 9001 + 1, noise(count, seed))
     :append(count) => @write(@expected.size, noise(count, seed))
     :append_zeros(count) => @append_zeros(count * count % 9001 + 1)
     :truncate(place) => @truncate(@offset(place))

@@ -54,7 +54,12 @@ fn Disk.fail_once(edit self) {
   fail Failed {}
 }
 
-type Change = write(u8, Amount) | append(Amount) | append_zeros(Amount) | truncate(u8)
+type Change =
+  | write(u8, Amount)
+  | write_past_end(Amount, Amount)
+  | append(Amount)
+  | append_zeros(Amount)
+  | truncate(u8)
 
 data World { tree: Tree, disk: Disk = Disk {}, expected: List<u8> = [] }
 
@@ -64,7 +69,7 @@ fn World.range_of(self, change: Change) -> (Size, Size) {
   match change {
     :write(place, count) => (place % (size + 1), min(place % (size + 1) + count, size))
     :truncate(place) => (place % (size + 1), size)
-    :append(_) | :append_zeros(_) => (size, size)
+    :write_past_end(_, _) | :append(_) | :append_zeros(_) => (size, size)
   }
 }
 
@@ -72,12 +77,15 @@ fn World.apply(edit self, change: Change, seed: Int) {
   (start, end) = @range_of(change)
   data = match change {
     :write(_, count) | :append(count) => noise(count, seed)
+    :write_past_end(_, 0) => []
+    :write_past_end(gap, count) => List.filled(gap, u8(0)) + noise(count, seed)
     :append_zeros(count) => List.filled(count, u8(0))
     :truncate(_) => []
   }
 
   match change {
     :write(_, _) => @tree.write(edit @disk, start, data)
+    :write_past_end(gap, count) => @tree.write(edit @disk, start + gap, noise(count, seed))
     :append(_) => @tree.append(edit @disk, data)
     :append_zeros(count) => @tree.append_zeros(edit @disk, count)
     :truncate(_) => @tree.truncate(edit @disk, start)
@@ -118,4 +126,17 @@ test "a change that fails leaves nothing outside its range changed, and can be r
     expect world.disk.file.bytes == world.expected
     expect world.tree.refresh() == plain.root(world.expected, block_size)
   }
+}
+
+test "a write past the end that fails adds no gap to the file or the tree" {
+  var world = World { tree: Tree.new(4) }
+  world.apply(:append(10), 0)
+  root = world.tree.refresh()
+  world.disk.fault = each(
+    Fault.full(each(0, 2)),
+    :torn_write(each(0, 3)),
+    :failed_resize(each(0, 1), each(false, true)),
+  )
+  expect world.tree.write(edit world.disk, 30, "XYZ") fails Failed {}
+  expect world.tree.root() == root and world.disk.file.bytes == world.expected
 }

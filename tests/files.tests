@@ -59,6 +59,9 @@ test "whatever the disk fails at, the tree has just the changes that succeeded" 
       expected.grow_by(30, 0)
       tree.truncate(edit file, 150)
       expected.truncate(150)
+      tree.write(edit file, 200, data)
+      expected.grow_to(200, 0)
+      expected.extend(data)
     } catch io.Error(_) {}
   })
 

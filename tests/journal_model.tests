@@ -7,10 +7,13 @@ import ./samples { blocks, noise, noisy_file }
 type SmallBlock = Int where 1 <= it <= 5
 type Amount = Int where 0 <= it <= 100
 
+data Zeros { amount: Amount, is_long: Bool }  // A long run is enough to start tiles.
+
 type Step =
   | write(u16, Amount)
+  | write_past_end(Zeros, Amount)
   | append(Amount)
-  | append_zeros(Amount, Bool)  // A long run is enough to start tiles.
+  | append_zeros(Zeros)
   | truncate(u16)
   | refresh
   | rebuild
@@ -40,6 +43,10 @@ fn World.write(edit self, at: Size, data: [u8]) {
   @journal += @tree.notice(at, data.size)
   @tree.write(edit @file, at, data)
   for offset in at..at + data.size { @given.add(offset / @tree.block_size) }
+}
+
+fn World.count_of(self, zeros: Zeros) -> Size {
+  zeros.amount + if zeros.is_long and @tree.size < 20_000 { 8192 * @tree.block_size } else { 0 }
 }
 
 fn World.checkpoint(edit self) {
@@ -77,9 +84,10 @@ fn World.apply(edit self, step: Step, seed: Int) {
   size = @tree.size
   match step {
     :write(place, count) => @write(place % (size + 1), noise(count, seed))
+    :write_past_end(gap, count) => @write(size + @count_of(gap), noise(count, seed))
     :append(count) => @write(size, noise(count, seed))
-    :append_zeros(amount, is_long) => {
-      count = amount + if is_long and size < 20_000 { 8192 * @tree.block_size } else { 0 }
+    :append_zeros(zeros) => {
+      count = @count_of(zeros)
       @journal += @tree.notice(size, count)
       @tree.append_zeros(edit @file, count)
     }

@@ -10,6 +10,7 @@ type Amount = Int where 0 <= it <= 600
 
 type Step =
   | write(Amount, Amount)
+  | write_past_end(Amount, Amount)
   | append(Amount)
   | append_zeros(Amount)
   | truncate(Amount)
@@ -31,6 +32,11 @@ fn World.apply(edit self, step: Step, seed: Int) {
       data = noise(size, seed)
       @tree.write(edit @file, at, data)
       @expected.replace_range(at, min(at + size, @expected.size), data)
+    }
+    :write_past_end(gap, size) => {
+      data = noise(size, seed)
+      @tree.write(edit @file, @expected.size + gap, data)
+      if size > 0 { @expected.extend(List.filled(gap, u8(0)) + data) }
     }
     :append(size) => {
       data = noise(size, seed)

@@ -21,6 +21,8 @@ fn work(letter: u8) -> Bool {
     image.fold()
     image.write(5000, List.filled(4000, letter + 2))
     image.checkpoint()
+    image.write(30_000, List.filled(5000, letter + 3))  // This starts past the end.
+    image.checkpoint()
   } catch io.Error(_) {
     return false
   }
