@@ -26,6 +26,11 @@ pub fn Tree.write<S: Storage>(edit self, edit file: S, at: Int, data: [u8])
     }
   }
 
+  // Past the end, it's an append of the zeros and the data, even if the file is damaged.
+  claim if succeeds and at > old @size and not data.is_empty() {
+    @has_appended(old self, repeated_byte(0, at - old @size) + data)
+  }
+
   claim (fails OutOfRange) == not (0 <= at and at + data.size <= 1 << 56)
   claim if fails Damage(damage) { @has_fault(was, damage) }
   claim if fails Damage.block(block) { @splits(block, at) or @splits(block, at + data.size) }
@@ -96,8 +101,20 @@ fn Tree.write_past_end<S: Storage>(edit self, edit file: S, at: Size, data: [u8]
     fail failure
   }
 
+  @record_past_end(at, data)
+}
+
+fn Tree.record_past_end(edit self, at: Size, data: [u8]) {
+  proved require @size < at, data.size > 0, at + data.size <= max_file_size, @is_last_path_sound()
+  claim @has_appended(old self, repeated_byte(0, at - old @size) + data)
+  claim @has_damage_of(old self) and @has_marked(at, data.size)
+
   @record_zeros(at - @size)
+  spec grown = self
   @record_append(data)
+  proof appended_twice(old self, grown, self, repeated_byte(0, at - old @size), data)
+  proof last_path_stays_sound(grown, self)
+  proof sums.damage_carries_on(old @sums, grown.sums, @sums)
 }
 
 // Writes back what a failed change may have overwritten or cut off. Pass it no more than that,
