@@ -112,8 +112,6 @@ fn Tree.record_past_end(edit self, at: Size, data: [u8]) {
   @record_zeros(at - @size)
   spec grown = self
   @record_append(data)
-  proof appended_twice(old self, grown, self, repeated_byte(0, at - old @size), data)
-  proof last_path_stays_sound(grown, self)
   proof sums.damage_carries_on(old @sums, grown.sums, @sums)
 }
 

@@ -123,21 +123,6 @@ proof fn appended_to(before: Tree, after: Tree, contents: [u8], data: [u8]) {
   claim if after.is_lawful() and before.describes(contents) { after.describes(contents + data) }
 }
 
-proof fn appended_twice(before: Tree, between: Tree, after: Tree, early: [u8], late: [u8]) {
-  require between.has_appended(before, early), after.has_appended(between, late)
-  claim after.has_appended(before, early + late)
-
-  prove every contents: Contents {
-    if after.is_lawful() and before.describes(contents.bytes) {
-      after.describes(contents.bytes + (early + late))
-    }
-  } by {
-    appended_to(before, between, contents.bytes, early)
-    appended_to(between, after, contents.bytes + early, late)
-    prove contents.bytes + early + late == contents.bytes + (early + late)
-  }
-}
-
 // An append that fits in the last block needs only to carry that block's sum on.
 proof fn filled_last_block(before: Tree, after: Tree, data: [u8]) {
   spec last = before.block_count() - 1
