@@ -38,6 +38,7 @@ fn try_out<S: Storage>(edit file: S) {
   before = copy tree
   tree.write(edit file, 0, "J")
   tree.append_zeros(edit file, 100_000)
+  tree.write(edit file, 200_000, "far")
   tree.truncate(edit file, 12)
   tree.rebuild_nodes()
   loaded = Tree.from_bytes(tree.to_bytes())
