@@ -34,18 +34,20 @@ demo/main.stet goes on to compare two trees, and to mend a damaged block from a 
 | `Tree.build(file, block_size)`, `Tree.new(block_size)` | Make the tree of a file as it is now, or of an empty one. Blocks are 4,096 bytes by default. |
 | `read(file, at, size)` | Returns the bytes, once their blocks and paths have passed the check. `read_into` reuses your list. |
 | `verify(file, at, size)` | Makes the same check a piece at a time, so the range can be the whole file. |
-| `write(edit file, at, data)`, `append(edit file, data)`, `append_zeros(edit file, count)`, `truncate(edit file, size)` | Change the file and its blocks' sums, and mark their paths. A write may run past the end, but can't start past it. |
+| `write(edit file, at, data)`, `append(edit file, data)`, `append_zeros(edit file, count)`, `truncate(edit file, size)` | Change the file and its blocks' sums, and mark their paths. A write may run past the end, or start past it, and zeros then fill the gap. |
 | `refresh()` | Recomputes each marked node once, without reading the file, and returns the root. |
 | `root()` | Returns one 64-bit sum of the contents, the size and the block size. |
 | `differing_blocks(other)` | Lists the blocks that differ, or that only one file has, without reading either file. |
 | `to_bytes()`, `Tree.from_bytes(bytes)` | Save and load a tree. saving.stet describes the format. |
 | `rebuild_nodes()` | Recomputes every node from the blocks' sums. |
-| `notice(at, size)` | Returns a journal record that those bytes are about to be written, appended or cut off. |
+| `notice(at, size)` | Returns a journal record that those bytes are about to be written, appended or cut off. If they start past the end, it covers the gap too. |
 | `checkpoint()` | Returns a record of all that changed since the tree was made or loaded, or last gave or applied one. It cancels the notices before it. |
 | `replay(journal)` | Applies a journal's records, without reading the file, and gives the blocks in doubt. |
 | `recover(file, in_doubt)` | Takes those blocks as the file now holds them, and lists the ones that differ. A `BlockRange` includes both `first` and `last`. |
 
 You can read at any time, but `root`, `differing_blocks`, `to_bytes`, `checkpoint` and `replay` fail with `NeedsRefresh` while paths are marked. A file is an `io.File`, a `Memory`, or your own type that meets `Source` or `Storage` (storage.stet).
+
+A write that starts past the end gives what `append_zeros` and then `append` would, at about the same cost, but adds no gap if it fails. The zeros aren't written out, so a sparse file and its tree stay sparse. A `Memory` isn't sparse, and holds them all. An empty write changes nothing, wherever it is, and a write is out of range only if its offset is negative or it would end past 2^56 bytes.
 
 ## When a check fails
 - **`Damage.block(n)`**: block n's bytes are wrong or missing. Write the whole block again from a good copy. A write or a truncation that would keep only part of it fails in the same way, since a new sum would hide the damage.
@@ -89,7 +91,7 @@ Replay applies each record wholly or not at all. It counts its `checkpoints`, an
 - **`does_not_follow`**: the checkpoint began from another root, so the journal is for another save, or lacks a record.
 - **`damaged_node(node)`**: the saved tree is damaged on one of the checkpoint's paths. Load it, call `rebuild_nodes` and replay again, and then fold. If a block's own sum was hit, the journal no longer follows, and you need a good copy of the save.
 
-The blocks *in doubt* are those of the notices that no checkpoint canceled. Recovery reads only those, and never writes the file. **Rot inside a block in doubt can't be told from a write,** so it's taken as good. Keep notices narrow, and checkpoints frequent. If a range in doubt contains or adjoins the tree's end, the size becomes the file's real length, or the nearest within that range. A block that's missing or incomplete at that size keeps its old sum. If recovery fails, for the file or for a damaged node, the tree is as it was.
+The blocks *in doubt* are those of the notices that no checkpoint canceled. Recovery reads only those, and never writes the file. **Rot inside a block in doubt can't be told from a write,** so it's taken as good. Keep notices narrow, and checkpoints frequent. The notice of a write past the end puts the whole gap in doubt, so a recovery reads all of it, as it does appended zeros. If a range in doubt contains or adjoins the tree's end, the size becomes the file's real length, or the nearest within that range. A block that's missing or incomplete at that size keeps its old sum. If recovery fails, for the file or for a damaged node, the tree is as it was.
 
 **Folding** a long journal into a new save. Add a checkpoint first, since saving doesn't move where the next one begins. The new save keeps its own name until the journal is empty, so after a crash at any point, reopening finds the old pair or finishes the fold.
 
@@ -107,7 +109,7 @@ fn finish_fold(journal: io.File) {
 ## How it works
 Each block has a CRC-64, and each node has the XXH64 of up to 16 children. The levels lie one after another in a single array. That takes about 8.5 bytes of memory for each block, which is 2.1 GiB for a TiB of 4 KiB blocks, or 137 MiB with 64 KiB blocks. Growing a large tree reserves up to a sixteenth more.
 
-After a long run from `append_zeros`, the array leaves out the sums that are those of zeros (core/tiles.stet). A TiB of them takes about 1 MiB, and each scattered write there adds 50 to 100 bytes. Once about a tenth of those blocks have been written, their sums are all stored again. A saved tree leaves them out too, if that at least halves its size. `build` stores every sum, so the tree of a sparse file that it has read shrinks only when it's saved and loaded.
+After a long run of zeros from `append_zeros` or a write past the end, the array leaves out the sums that are those of zeros (core/tiles.stet). A TiB of them takes about 1 MiB, and each scattered write there adds 50 to 100 bytes. Once about a tenth of those blocks have been written, their sums are all stored again. A saved tree leaves them out too, if that at least halves its size. `build` stores every sum, so the tree of a sparse file that it has read shrinks only when it's saved and loaded.
 
 For its next checkpoint, a tree remembers which of its old blocks were rewritten (core/block_set.stet). That takes about a bit for each block, or 5 bytes for each scattered write among zeros. On a sparse TiB, the checkpoint of 20,000 writes takes 1 ms to make and 15 ms to replay. Replaying a rebuild works on a copy of the tree, so it briefly doubles the memory. Like an append, a replay that outgrows the array moves its upper levels, which takes 60 ms for a full TiB.
 
@@ -122,7 +124,7 @@ These times are from `bench/image 4096 1024 1000000`, on one core of a Xeon with
 | Find the 200,000 changed blocks by comparing | 6 ms | 40 ms |
 | Save the tree to disk, and load it | 17 ms | 30 ms |
 
-bench/main.stet times single calls. A checked read of a random 4 KiB block takes about 0.35 µs more than an unchecked one.
+bench/main.stet times single calls. A checked read of a random 4 KiB block takes about 0.35 µs more than an unchecked one. A write a TiB past the end takes 2 ms with its refresh (bench/gap).
 
 ## What's proved and what's tested
 The claims are on each call, in the words of meaning.stet, and the rules that follow from them are in laws.stet and proved.stet. They cover the code as it ships, with its tiles, its paged marks and its shortcuts. Below, a tree is *sound* if each node is the sum of its children or waits for a refresh.
@@ -134,7 +136,8 @@ Proved, whatever the file holds and however it fails:
 - What a read returns is cut from whole blocks that match their sums, and is as long as you asked for. A `read_into` that fails leaves your list empty.
 - A write, append or truncation that fails leaves the tree as it was, and blames a node only if it disagrees and is on the change's own paths. One that succeeds gives it the right size. A `write` or an `append` marks every node above its bytes, and any change of size makes `needs_refresh()` true.
 - No change or refresh hides a damaged node, or makes one: the same nodes disagree afterward, apart from any that were cut off. `rebuild_nodes` leaves the tree sound, with its blocks' sums as they were.
-- After an append, of data or of zeros, the blocks' sums are those of the old contents and the new bytes, even if the file is damaged.
+- After an append, of data or of zeros, the blocks' sums are those of the old contents and the new bytes, even if the file is damaged. The same goes for a write past the end, whose new bytes are the gap's zeros and then the data.
+- A write is out of range just if its offset is negative or it would end past 2^56 bytes. An empty one leaves the tree as it was.
 - Two sound, refreshed trees of the same contents and block size have the same root. `root`, `to_bytes` and `differing_blocks` fail while a refresh is due.
 - Two sound, refreshed trees with the same block size can be compared. The list is ascending, and has exactly the blocks that differ, unless two sums collide. A comparison descends only from nodes whose two sums differ, and blames only a tree that's damaged.
 - If sums below the trees' tops are damaged, a comparison either fails or gives the list that it would without the damage, unless two sums collide.
@@ -148,6 +151,7 @@ Proved for `Memory`, which never fails and tells the proofs what it holds (`know
 - After any writes, appends, truncations, refreshes, rebuilds, saves and loads of an undamaged file, a refresh gives the root of a tree built from scratch, and no step reports damage.
 - A read succeeds if its own blocks and their paths are sound, whatever else is damaged. It never gives wrong bytes, unless a damaged block has the right sum by chance. The block that it blames is the first that doesn't match its sum.
 - After a write or a truncation, the blocks' sums are those of what the file should hold, so damaged bytes don't pass as good, with the same exception. A write is refused for a damaged block only if it starts or ends inside that block. A change that's refused leaves the file as it was.
+- After a write past the end, the file has zeros from the tree's old end to the offset, and then just the data, whatever it had there before.
 - A recovery takes the size and the sums by the rules above. If a sound tree's file has changed only in the blocks in doubt, recovery succeeds, and a refresh gives the root of a tree built from scratch. That a journal's notices put those blocks in doubt is only tested.
 
 Where the proofs stop:
@@ -159,7 +163,7 @@ Where the proofs stop:
 Only tested, mostly against a plain list of bytes and a slow tree that's built from scratch:
 - The sums, the root and the saved bytes are exactly those of earlier versions, and the choice of format depends only on the contents and the block size.
 - Real files, and files that fail: a change that's torn, or that fills the disk, spares the bytes beside it, leaves none past the end, and can be repeated.
-- A read or a recovery takes only its own blocks from the file.
+- A read or a recovery takes only its own blocks from the file. A write past the end reads none, writes only its data, and gives the saved bytes and the checkpoint that the two appends would.
 - An intact journal replays to its end, and gives a tree that saves to the same bytes as the live one, even with damaged sums. One that's cut or damaged gives one of its checkpoints, or the tree that you began with.
 - Which fault stops a replay, which blocks are in doubt, that damage on other paths stops neither a replay nor a recovery, and how large a checkpoint is.
 - The order above, with the power cut at each change to a simulated disk.
