@@ -1,0 +1,33 @@
+# Reviews
+
+## 2027-01-07, at 8bb50c3
+
+### What was tried
+- 31,000 random runs (2.8 million calls) on real files of up to 256 GiB, against a model with its own CRC and XXH64. They mixed every kind of change with torn writes, reopening, folds, rebuilds and comparisons, at 13 block sizes from 1 to 300,001. Every root, read and list was right. The saved bytes were the same after a replay, and on files of up to 40 MiB, after a build.
+- Each single flipped bit in a small saved tree and in its journal. No read gave wrong bytes.
+- Offsets at the ends of `Int`, a read and a write of 2.3 GB, a file that's cut short while in use, and writes that the file system refuses as too large.
+- The same sparse writes in different orders, demo/journal with rot and crashes, and the gaps below.
+
+### Bugs
+**1. In demo/journal, a write that's refused for damage makes that damage pass as good.**
+- Input: with the demo's `Image`, write "pay 100 to alice" at 0 and take a checkpoint. Change byte 4 of disk.img to "9". `image.write(11, "carol")` is refused with `Damage.block(0)`. Then do as the comment on `Image` says for any call that fails: drop it, and open it again.
+- Right: block 0 still reads as damaged. Nothing crashed, no byte was written, and the package had just reported the rot (rule 5, and README.md's "a new sum would hide the damage").
+- Seen: the read gives "pay 900 to alice", `verify` passes, and there's no warning. README.md's safe order and reopening do the same, unless a checkpoint comes between them. It warns of rot in a block in doubt, but doesn't say what to do after a refused write.
+
+**2. After rot in the journal, appended data vanishes with no damage reported, and a later write destroys it.**
+- Input: in blocks of 4, save the tree of "abcdefgh". Append "ijklmnop" and then "qrstuvwxyz", each with its notice and its checkpoint. Flip the lowest bit of the journal's byte 20, and reopen as README.md shows. Then write 1 byte at 10.
+- Right: README.md says that after rot further back in a journal, the blocks that the later records changed "read as damaged". So the caller should learn that bytes 8 to 25 are affected.
+- Seen: the only sign is `torn_or_damaged`, which that code ignores as normal. The size is 8, `verify` of the whole file passes, and reading byte 8 is `OutOfRange`. The file still has all 26 letters until the write, which cuts it to 11 bytes.
+
+**3. The tree of a sparse file doesn't stay sparse if it's written in ascending order, with gaps of 16 MiB.**
+- Input: begin with an empty real file and blocks of 4,096 bytes. Write 1 byte at each multiple of 16 MiB below 2^40, lowest first, and refresh. That's 65,536 writes, and 256 MiB of disk.
+- Right: about 12 MiB of memory, which is what the same writes take highest first. The ticket and README.md say that after writes past the end "a sparse file and its tree stay sparse".
+- Seen: 2,197 MiB, as much as for a full TiB. The root is right, and the tree saves to 2.8 MB. `append_zeros` and `append` do the same. With gaps of 31 MiB, the tree stays small.
+
+### For the owner to decide
+README.md or NOTES.md allows each of these, but they could hurt a user.
+- **A crash after a far write makes reopening take minutes.** In demo/journal, writing "end" at 2^40 took 1 ms. Reopening with no checkpoint since took 265 s, since it reads the whole gap. This is the open question in NOTES.md.
+- **A write past the end puts the old last block in doubt, if that isn't full.** Take the 26 letters in blocks of 4, and let byte 24 rot to "!". Write "XYZ" at 33 with its notice: block 6 still reads as damaged. Crash and reopen: it reads "!z" as good, though the write changed neither byte.
+- **A write past the tree's end cuts off all that the file has beyond it.** With no journal, save the tree of 4 bytes, write 6 bytes at 20, and crash. Load the save, and write 4 bytes at 8. The file goes from 26 bytes to 12, where an ordinary file would keep the piece at 20.
+- **One far offset can end the program, after the file has grown.** In blocks of 4,096, a write at 2^48 takes 187 MiB, and that grows in step with the offset. On a file system that allows it, 3 bytes at 2^56 - 3 ran out of memory (capped at 8 GB) and left a file of 2^56 bytes. So did a write at 2^40 in blocks of 2^50, leaving a TiB. If a guest chooses the offsets, the caller needs a limit of its own.
+- **A comparison lists each block of a gap.** After one write at 2^40, comparing with the tree from before gives 268,435,457 blocks, in 2 GiB of memory.
