@@ -127,38 +127,39 @@ These times are from `bench/image 4096 1024 1000000`, on one core of a Xeon with
 bench/main.stet times single calls. A checked read of a random 4 KiB block takes about 0.35 µs more than an unchecked one. A write a TiB past the end takes 2 ms with its refresh (bench/gap).
 
 ## What's proved and what's tested
-The claims are on each call, in the words of meaning.stet, and the rules that follow from them are in laws.stet and proved.stet. They cover the code as it ships, with its tiles, its paged marks and its shortcuts. Below, a tree is *sound* if each node is the sum of its children or waits for a refresh.
+The claims are on each call, in the words of meaning.stet, and the rules that follow from them are in laws.stet and proved.stet. They cover the code as it ships, with its tiles, its paged marks and its shortcuts. Below, a node *disagrees* if it isn't the sum of its children and isn't waiting for a refresh. A tree or a path is *sound* if none of its nodes disagrees. Two sums *collide* if they're equal by chance.
 
-The calls that take a file are proved for `io.File` and `Memory`, apart from `verify` on a `Memory`. Your own type runs the same code, but these proofs aren't made for it.
+The calls that take a file are proved for `io.File` and `Memory`, apart from `verify` on a `Memory`. Your own type runs the same code, but these proofs aren't made for it. No proof sees what a real file holds, so only a `Memory` is proved to get the right bytes and to give them back.
 
 Proved, whatever the file holds and however it fails:
-- A read or `verify` succeeds only if no node on its paths disagrees. If it blames a node, that's the lowest and first one there that does. If it blames a block, that's one of its own, and its paths are sound.
-- What a read returns is cut from whole blocks that match their sums, and is as long as you asked for. A `read_into` that fails leaves your list empty.
+- A read or `verify` succeeds only if its paths are sound. If it blames a node, that's the lowest and first one on them that disagrees. If it blames a block, that's one of its own, and its paths are sound.
+- A read returns as many bytes as you asked for, and each block that's wholly among them matches its sum. A `read_into` that fails leaves your list empty.
 - A write, append or truncation that fails leaves the tree as it was, and blames a node only if it disagrees and is on the change's own paths. One that succeeds gives it the right size. A `write` or an `append` marks every node above its bytes, and any change of size makes `needs_refresh()` true.
 - No change or refresh hides a damaged node, or makes one: the same nodes disagree afterward, apart from any that were cut off. `rebuild_nodes` leaves the tree sound, with its blocks' sums as they were.
 - After an append, of data or of zeros, the blocks' sums are those of the old contents and the new bytes, even if the file is damaged. The same goes for a write past the end, whose new bytes are the gap's zeros and then the data.
-- A write is out of range just if its offset is negative or it would end past 2^56 bytes. An empty one leaves the tree as it was.
+- A write is out of range if its offset is negative or it would end past 2^56 bytes, and never otherwise. An empty one leaves the tree as it was.
 - Two sound, refreshed trees of the same contents and block size have the same root. `root`, `to_bytes` and `differing_blocks` fail while a refresh is due.
 - Two sound, refreshed trees with the same block size can be compared. The list is ascending, and has exactly the blocks that differ, unless two sums collide. A comparison descends only from nodes whose two sums differ, and blames only a tree that's damaged.
 - If sums below the trees' tops are damaged, a comparison either fails or gives the list that it would without the damage, unless two sums collide.
-- A saved tree loads with the same blocks, the same root and the same damaged nodes. So do any bytes that stand for a tree in either format (core/format.stet). Whatever loads has the size, the block size and the root that its footer gives.
-- A checkpoint misses no change. A tree that applies it gets the size and the blocks' sums of the tree that gave it, if it had the sums that the checkpoint began with. If both end up sound, they have the same root. Writing a record as bytes and reading it back are only tested.
+- A saved tree loads with the same blocks, the same root and the same damaged nodes. That holds for both formats (core/format.stet). Whatever loads has the size, the block size and the root that its footer gives.
+- A checkpoint misses no change. Applied to the sums that it began with, it gives the size and the blocks' sums of the tree that made it. If both trees are then sound, they have the same root. The way there is only tested: writing it as bytes, reading it back, and that `replay` doesn't refuse or skip it.
 - A checkpoint that's refused leaves the tree as it was. One without a rebuild neither hides a damaged node nor makes one, and one with a rebuild is checked against its root each time. A replay keeps a sound tree sound, and names a node only if it disagrees.
-- A recovery neither adds nor cuts a block that isn't in doubt, and just the same bytes pass that block's check. It hides no damaged node, and lists exactly the blocks whose sums changed, or that it added or cut off. One that fails leaves the tree as it was.
-- No index, range or sum can fail, whatever a saved tree, a journal or a file holds, apart from one 64-bit count of entries.
+- A recovery leaves alone each block that isn't in doubt: it's neither added nor cut off, and if it was damaged it stays so. It hides no damaged node, and lists exactly the blocks whose sums changed, or that it added or cut off. One that fails leaves the tree as it was.
+- No index goes out of bounds and no arithmetic overflows, whatever a saved tree, a journal or a file holds. The one exception is a 64-bit count of the stored sums.
 
 Proved for `Memory`, which never fails and tells the proofs what it holds (`known_bytes` in storage.stet). A real file runs the same code:
 - After any writes, appends, truncations, refreshes, rebuilds, saves and loads of an undamaged file, a refresh gives the root of a tree built from scratch, and no step reports damage.
 - A read succeeds if its own blocks and their paths are sound, whatever else is damaged. It never gives wrong bytes, unless a damaged block has the right sum by chance. The block that it blames is the first that doesn't match its sum.
-- After a write or a truncation, the blocks' sums are those of what the file should hold, so damaged bytes don't pass as good, with the same exception. A write is refused for a damaged block only if it starts or ends inside that block. A change that's refused leaves the file as it was.
+- After a write or a truncation, the blocks' sums are those of what the file should hold, so damaged bytes don't pass as good, unless two sums collide. A write is refused for a damaged block only if it starts or ends inside that block. A change that's refused leaves the file as it was.
 - After a write past the end, the file has zeros from the tree's old end to the offset, and then just the data, whatever it had there before.
-- A recovery takes the size and the sums by the rules above. If a sound tree's file has changed only in the blocks in doubt, recovery succeeds, and a refresh gives the root of a tree built from scratch. That a journal's notices put those blocks in doubt is only tested.
+- A recovery takes the size and the sums as "Keeping a journal" says. If a sound tree's file has changed only in the blocks in doubt, recovery succeeds, and a refresh gives the root of a tree built from scratch. That a journal's notices put those blocks in doubt is only tested.
 
 Where the proofs stop:
-- What they say of blocks' bytes, saving, checkpoints and recovery takes the CRC's algebra as given: a sum can be carried on from where it stopped, and `zeros_sum` is the sum of that many zeros. std doesn't prove that for this polynomial, so it's tested (`laws_hold` in core/checksum.stet). It's also only for blocks of up to 2^48 bytes.
-- They're about calls that return. A call can still run out of memory, since it holds whole blocks, and two things panic on purpose: an append or a build past 2^56 bytes, and a `Source` that tells `build` or `recover` that it read more than it was asked for.
+- What they say of blocks' bytes, saving, checkpoints and recovery is for blocks of up to 2^48 bytes, and assumes two facts about the CRC: a sum can be carried on from where it stopped, and the shortcut for a block of zeros gives that block's sum. Those are only tested (`laws_hold` in core/checksum.stet).
+- They're about calls that return. A call can still run out of memory, even after it has changed the file: it holds whole blocks, a tree grows with the file's size even if that's all zeros, and a comparison lists every block that only one file has. Two things panic on purpose: an append or a build past 2^56 bytes, and a `Source` that tells `build` or `recover` that it read more than it was asked for.
 - They take the sums to change only through these calls, or while they're saved. They say nothing of one that decays in memory.
-- They don't say that damage changes a sum. Random damage has about one chance in 2^64 of matching.
+- They don't say that damage changes a sum, or that different files have different roots. Random damage has about one chance in 2^64 of matching.
+- They don't protect a block in doubt. A recovery takes its bytes as good, even if a read or a refused write has already reported them as damaged.
 
 Only tested, mostly against a plain list of bytes and a slow tree that's built from scratch:
 - The sums, the root and the saved bytes are exactly those of earlier versions, and the choice of format depends only on the contents and the block size.
