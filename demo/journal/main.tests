@@ -1,3 +1,4 @@
+import sumtree { Damage }
 import system { FakeDisk, FakeEnv, FakeLog, FakeStdout }
 import unix
 
@@ -71,5 +72,63 @@ test "without a restart after a failed sync, the writes that it lost are later f
 
   Disk.restart(0)
   reopened = Image.open(".")
-  expect reopened.tree.read(reopened.file, 0, 3) fails sumtree.Damage.block(0)
+  expect reopened.tree.read(reopened.file, 0, 3) fails Damage.block(0)
+}
+
+// Changes one byte of a file, behind the image's back.
+fn rot(path: Path, at: Size, byte: u8) {
+  file = io.open_to_write(path)
+  file.write_at(at, [byte])
+  file.sync()
+}
+
+fn Image.read(self, at: Size, size: Size) -> List<u8> { @tree.read(@file, at, size) }
+
+fn Image.verify(self) { @tree.verify(@file, 0, @tree.size) }
+
+// Drops the image with no further checkpoint.
+fn Image.crash(take self) {}
+
+fn Image.reopened(take self) -> Image {
+  @crash()
+  Image.open(".")
+}
+
+test "a block that refused a change still reads as damaged after reopening" {
+  var image = Image.open(".")
+  image.write(0, "pay 100 to alice")
+  if each(true, false) { image.checkpoint() }
+  rot("disk.img", 4, '9')
+  if each(true, false) {
+    expect image.write(11, "carol") fails Damage.block(0)
+  } else {
+    expect image.truncate(7) fails Damage.block(0)
+  }
+
+  image = image.reopened()
+  expect image.tree.size == 16
+  expect image.read(0, 16) fails Damage.block(0)
+  expect image.verify() fails Damage.block(0)
+
+  image.write(0, "pay 100 to alice")
+  expect image.verify() succeeds
+}
+
+fn folded_mib() -> Image {
+  var image = Image.open(".")
+  image.write(0, List.filled(1 << 20, u8('a')))
+  image.fold()
+  image
+}
+
+test "a refused write hides the rot in none of its blocks, and costs no earlier write" {
+  var image = folded_mib()
+  image.write(40_960, "hello")
+  for at in [4, 5000] { rot("disk.img", at, '9') }
+  expect image.write(11, List.filled(9000, u8('b'))) fails Damage.block(0)
+
+  image = image.reopened()
+  expect image.read(4, 1) fails Damage.block(0)
+  expect image.read(5000, 1) fails Damage.block(1)
+  expect image.read(8192, 1) == "a".bytes and image.read(40_960, 5) == "hello".bytes
 }
