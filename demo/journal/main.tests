@@ -1,4 +1,4 @@
-import sumtree { Damage }
+import sumtree { Damage, Memory }
 import system { FakeDisk, FakeEnv, FakeLog, FakeStdout }
 import unix
 
@@ -131,4 +131,104 @@ test "a refused write hides the rot in none of its blocks, and costs no earlier 
   expect image.read(4, 1) fails Damage.block(0)
   expect image.read(5000, 1) fails Damage.block(1)
   expect image.read(8192, 1) == "a".bytes and image.read(40_960, 5) == "hello".bytes
+}
+
+// An offset on or beside a block's edge, or in its middle.
+data Place { block: Block, within: Within }
+type Block = Int where 0 <= it <= 3
+
+table Within | offset: Size {
+  start      | 0
+  second     | 1
+  middle     | 2048
+  last       | 4095
+}
+
+fn Place.offset(self) -> Size { 4096 * @block + @within.offset }
+
+// Returns the offset and the size of the bytes from one place to another, including both.
+fn span(one: Place, other: Place) -> (Size, Size) {
+  (min(one.offset(), other.offset()), (one.offset() - other.offset()).abs() + 1)
+}
+
+type Change = write(Place, Place) | truncate(Place)
+type Changes = List<Change> where it.size <= 4
+
+// Makes a change to the image, and then to the bytes that it should hold.
+fn Image.apply(edit self, change: Change, letter: u8, edit expected: List<u8>) {
+  match change {
+    :write(one, other) => {
+      (at, size) = span(one, other)
+      @write(at, List.filled(size, letter))
+      expected.grow_to(at + size, 0)
+      expected[at..at + size].fill(letter)
+    }
+    :truncate(place) => {
+      @truncate(min(place.offset(), expected.size))
+      expected.truncate(place.offset())
+    }
+  }
+}
+
+// Tries the change on copies of the tree and the file.
+fn Image.would_refuse(self, change: Change) -> Bool {
+  var tree = copy @tree, file = Memory { bytes: @file.read_all() }
+  match change {
+    :write(one, other) => {
+      (at, size) = span(one, other)
+      tree.write(edit file, at, List.filled(size, u8(0)))
+    }
+    :truncate(place) => tree.truncate(edit file, min(place.offset(), tree.size))
+  } catch Damage(_) {
+    return true
+  }
+
+  false
+}
+
+type Mishap = nothing | bad_node | power_cut(DiskCall) | disk_failure(DiskCall)
+type DiskCall = Int where 0 <= it <= 6
+
+test "after any refused change, and whatever the disk does then, no damaged block passes" (
+  earlier: Changes,
+  rotten: List<Place>,
+  change: Change,
+  mishap: Mishap,
+) {
+  var image = Image.open("."), expected = List.filled(14_000, u8('a'))
+  image.write(0, expected)
+  image.fold()
+  for done in earlier { image.apply(done, 'b', edit expected) }
+
+  // Rot in a block that an accepted change left in doubt is beyond help if the disk then fails.
+  if mishap is not :nothing { image.fold() }
+  offsets = rotten.map(place => place.offset()).filter(at => at < expected.size)
+  for at in offsets { rot("disk.img", at, '9') }
+
+  good_save = io.read("disk.sums")
+  if mishap is :bad_node and not expected.is_empty() {
+    rot("disk.sums", 0, ~good_save[0])
+    image = image.reopened()
+  }
+
+  if not image.would_refuse(change) { return }
+
+  if mishap is :power_cut(call) { Disk.power_loss_after = call }
+  if mishap is :disk_failure(call) { Disk.failing_changes = [call] }
+  var unused = copy expected
+  expect image.apply(change, 'c', edit unused) fails _
+  image.crash()
+  Disk.restart(1)
+  Disk.failing_changes = []
+  io.save("disk.sums", good_save)
+
+  reopened = Image.open(".")
+  expect reopened.tree.size == expected.size
+  for block, bytes in expected.chunks(4096).list() {
+    if offsets.any(at => at / 4096 == block) {
+      expect reopened.read(4096 * block, bytes.size) fails Damage.block(block)
+    } else {
+      expect reopened.read(4096 * block, bytes.size) == bytes
+    }
+  }
 }
