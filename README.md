@@ -40,7 +40,8 @@ demo/main.stet goes on to compare two trees, and to mend a damaged block from a 
 | `differing_blocks(other)` | Lists the blocks that differ, or that only one file has, without reading either file. |
 | `to_bytes()`, `Tree.from_bytes(bytes)` | Save and load a tree. saving.stet describes the format. |
 | `rebuild_nodes()` | Recomputes every node from the blocks' sums. |
-| `notice(at, size)` | Returns a journal record that those bytes are about to be written, appended or cut off. If they start past the end, it covers the gap too. |
+| `notice_of_write(file, at, size)`, `notice_of_truncation(file, size)` | Return a journal record that the change is about to be made, or fail as the change would be refused. An append, of data or of zeros, is a write at the end. A notice that starts past the end covers the gap too. |
+| `notice(at, size)` | Returns such a record for any bytes, with no check. |
 | `checkpoint()` | Returns a record of all that changed since the tree was made or loaded, or last gave or applied one. It cancels the notices before it. |
 | `replay(journal)` | Applies a journal's records, without reading the file, and gives the blocks in doubt. |
 | `recover(file, in_doubt)` | Takes those blocks as the file now holds them, and lists the ones that differ. A `BlockRange` includes both `first` and `last`. |
@@ -151,6 +152,7 @@ Proved for `Memory`, which never fails and tells the proofs what it holds (`know
 - After any writes, appends, truncations, refreshes, rebuilds, saves and loads of an undamaged file, a refresh gives the root of a tree built from scratch, and no step reports damage.
 - A read succeeds if its own blocks and their paths are sound, whatever else is damaged. It never gives wrong bytes, unless a damaged block has the right sum by chance. The block that it blames is the first that doesn't match its sum.
 - After a write or a truncation, the blocks' sums are those of what the file should hold, so damaged bytes don't pass as good, unless two sums collide. A write is refused for a damaged block only if it starts or ends inside that block. A change that's refused leaves the file as it was.
+- A change that has just been given its notice by `notice_of_write` or `notice_of_truncation` isn't refused. Those blame only real damage, in a block that the change splits or a node on its paths.
 - After a write past the end, the file has zeros from the tree's old end to the offset, and then just the data, whatever it had there before.
 - A recovery takes the size and the sums as "Keeping a journal" says. If a sound tree's file has changed only in the blocks in doubt, recovery succeeds, and a refresh gives the root of a tree built from scratch. That a journal's notices put those blocks in doubt is only tested.
 

@@ -97,6 +97,9 @@ internal spec fn Tree.is_given_by(self, checkpoint: Checkpoint, base: Sums) -> B
 // Add it to the journal, and sync that, before you make the change. The next checkpoint cancels it.
 //
 // If the bytes start past the end, it also covers the gap that writing them would fill with zeros.
+//
+// Careful: it checks nothing. If the change is then refused for damage, a recovery takes that
+// damage as good, so prefer the next two calls.
 pub fn Tree.notice(self, at: Int, size: Int) -> List<u8> fails OutOfRange {
   claim fails == not (0 <= at <= at + size <= 1 << 56)
   claim if succeeds { result.size <= 64 }
@@ -107,6 +110,55 @@ pub fn Tree.notice(self, at: Int, size: Int) -> List<u8> fails OutOfRange {
 
   start = if size == 0 { at } else { min(at, @size) }
   Notice { start, end: at + size }.to_bytes()
+}
+
+// Returns the notice of a write, an append or `append_zeros`, or else fails as that change would be
+// refused. It reads the blocks that the change would only partly replace.
+pub fn Tree.notice_of_write<S: Source>(self, file: S, at: Int, size: Int) -> List<u8>
+    fails Damage | OutOfRange | S.Failure {
+  claim (fails OutOfRange) == not (0 <= at <= at + size <= 1 << 56)
+  claim if fails Damage(damage) { @stops_write(file.known_bytes(), at, size, damage) }
+  claim every damage: Damage {
+    if succeeds and @is_lawful() and file.known_bytes() is not none {
+      not @stops_write(file.known_bytes(), at, size, damage)
+    }
+  }
+
+  notice = @notice(at, size)
+  if size == 0 { return notice }
+
+  if at >= @size {
+    @check_last_path(@block_count())
+  } else {
+    (first, end) = @blocks_of(at, at + size)
+    @check_before_marking(first, min(end, @block_count()))
+    var head = List<u8>(), tail = List<u8>()
+    @read_edges(file, at, at + size, edit head, edit tail)
+  }
+
+  notice
+}
+
+// The same, for a truncation to `size` bytes.
+pub fn Tree.notice_of_truncation<S: Source>(self, file: S, size: Int) -> List<u8>
+    fails Damage | OutOfRange | S.Failure {
+  claim (fails OutOfRange) == not 0 <= size <= @size
+  claim if fails Damage(damage) { @stops_truncation(file.known_bytes(), size, damage) }
+  claim every damage: Damage {
+    if succeeds and @is_lawful() and file.known_bytes() is not none {
+      not @stops_truncation(file.known_bytes(), size, damage)
+    }
+  }
+
+  @check_range(0, size)
+  kept_blocks = size.ceil_div(@block_size)
+  @check_last_path(kept_blocks)
+  if size < @size and size % @block_size != 0 {
+    var last = List<u8>()
+    @read_blocks(file, kept_blocks - 1, kept_blocks, edit last)
+  }
+
+  @notice(size, @size - size)
 }
 
 pub type BlockRange = block_ranges.BlockRange

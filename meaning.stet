@@ -151,6 +151,21 @@ pub spec fn Tree.has_fault(self, file: [u8]?, damage: Damage) -> Bool {
   }
 }
 
+// The damage is real, and it's in a block that the write splits or a node on the write's paths.
+pub spec fn Tree.stops_write(self, file: [u8]?, at: Int, size: Int, damage: Damage) -> Bool {
+  size > 0 and @has_fault(file, damage) and match damage {
+    :block(block) => @splits(block, at) or @splits(block, at + size)
+    :node(node) => @is_above(node, min(at, @size - 1), min(at + size, @size))
+  }
+}
+
+pub spec fn Tree.stops_truncation(self, file: [u8]?, size: Int, damage: Damage) -> Bool {
+  size > 0 and @has_fault(file, damage) and match damage {
+    :block(block) => @splits(block, size)
+    :node(node) => @is_above(node, size - 1, size)
+  }
+}
+
 // The nodes that disagree are those that did before, apart from any that were cut off. So a change
 // has neither hidden any damage to the tree nor made any.
 pub spec fn Tree.has_damage_of(self, before: Tree) -> Bool {

@@ -92,6 +92,33 @@ pub fn reloaded(tree: Tree) -> Tree? {
   Tree.from_bytes(tree.to_bytes()) catch _ { none }
 }
 
+// Once a change has been given its notice, it isn't refused.
+pub fn is_refused_after_notice(edit tree: Tree, edit file: Memory, step: Step) -> Bool {
+  claim if (old tree).is_lawful() { not result }
+
+  _ = match step {
+    :write(at, data) => tree.notice_of_write(file, at, data.size)
+    :append(data) => tree.notice_of_write(file, tree.size, data.size)
+    :append_zeros(count) => tree.notice_of_write(file, tree.size, count)
+    :truncate(size) => tree.notice_of_truncation(file, size)
+    else => return false
+  } catch _ {
+    return false
+  }
+
+  match step {
+    :write(at, data) => tree.write(edit file, at, data)
+    :append(data) => tree.append(edit file, data)
+    :append_zeros(count) => tree.append_zeros(edit file, count)
+    :truncate(size) => tree.truncate(edit file, size)
+    else => {}
+  } catch _ {
+    return true
+  }
+
+  false
+}
+
 // If a file has changed only in the blocks in doubt, recovery and a refresh give the root of a tree
 // built from scratch.
 pub fn recovers_to_root_from_scratch(

@@ -32,12 +32,7 @@ pub fn Tree.write<S: Storage>(edit self, edit file: S, at: Int, data: [u8])
   }
 
   claim (fails OutOfRange) == not (0 <= at and at + data.size <= 1 << 56)
-  claim if fails Damage(damage) { @has_fault(was, damage) }
-  claim if fails Damage.block(block) { @splits(block, at) or @splits(block, at + data.size) }
-  claim if fails Damage.node(node) {
-    @is_above(node, min(at, @size - 1), min(at + data.size, @size))
-  }
-
+  claim if fails Damage(damage) { @stops_write(was, at, data.size, damage) }
   claim if fails Damage(_) or fails OutOfRange(_) { file.known_bytes() == was }
   claim if was is some(bytes) {
     fails Damage
@@ -312,9 +307,7 @@ pub fn Tree.truncate<S: Storage>(edit self, edit file: S, size: Int)
   }
 
   claim (fails OutOfRange) == not 0 <= size <= old @size
-  claim if fails Damage(damage) { @has_fault(was, damage) }
-  claim if fails Damage.block(block) { @splits(block, size) }
-  claim if fails Damage.node(node) { @is_above(node, size - 1, size) }
+  claim if fails Damage(damage) { @stops_truncation(was, size, damage) }
   claim if fails Damage(_) or fails OutOfRange(_) { file.known_bytes() == was }
   claim if was is some(bytes) {
     fails Damage or fails OutOfRange or (succeeds and file.known_bytes() == resized(bytes, size))

@@ -46,7 +46,7 @@ fn try_out<S: Storage>(edit file: S) {
   Console.print("{loaded.read(file, 0, 5).utf8_lossy()} {loaded.differing_blocks(before)}")
 
   var journal = tree.checkpoint(), reopened = Tree.new(4)
-  journal += tree.notice(12, 1)
+  journal += tree.notice_of_truncation(file, 12) + tree.notice_of_write(file, 12, 1)
   tree.append(edit file, "!")
   replay = reopened.replay(journal)
   reopened.recover(file, replay.in_doubt)

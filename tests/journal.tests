@@ -225,6 +225,33 @@ test "a notice can be given at any time, for any bytes that a file could have" {
   expect tree.replay(notice + tree.notice(1 << 56, 0)).in_doubt == [blocks(0, (1 << 54) - 1)]
 }
 
+// Returns what a call gave, or why it was refused.
+fn outcome(call: fn() -> List<u8> fails Damage | OutOfRange) -> Text {
+  "{call().map(byte => Int(byte))}" catch refusal { "{refusal}" }
+}
+
+test "a change is given its notice just if it would be accepted, and is otherwise refused alike" {
+  var file = noisy_file(70), tree = Tree.build(file, 2)
+  for at in [3, 20, 69] { file.bytes[at] ^= 1 }
+  if each(none, some(0), some(16), some(34)) is some(word) { tree = with_damaged_sum(tree, word) }
+
+  for at in -1..=73 {
+    expect outcome(() => tree.notice_of_truncation(file, at)) == outcome(() => {
+      var changed = copy tree, bytes = copy file
+      changed.truncate(edit bytes, at)
+      tree.notice(at, 70 - at)
+    })
+
+    for size in [0, 1, 2, 3, 40] {
+      expect outcome(() => tree.notice_of_write(file, at, size)) == outcome(() => {
+        var changed = copy tree, bytes = copy file
+        changed.write(edit bytes, at, noise(size))
+        tree.notice(at, size)
+      })
+    }
+  }
+}
+
 fn record(signature: Str, body: [u64]) -> List<u8> {
   var bytes = copy signature.bytes
   bytes.put_le64(u64(8 * body.size))
