@@ -1,7 +1,7 @@
 # Notes
 
 ## Open questions
-- Should a notice that starts past the end cover the gap before it? The ticket for such writes doesn't mention the journal. It does now, since rule 11 would otherwise fail for a caller who gives every write the same notice. The price is that a recovery reads the whole gap, as it does for appended zeros.
+None.
 
 ## Rules that must always hold
 1. After a refresh, the root is that of a tree built from scratch, whatever was written, appended or cut off.
@@ -15,6 +15,7 @@
 9. Replaying an intact journal gives exactly the tree of its last checkpoint. However it's cut or damaged, it gives exactly one of its checkpoints, or the tree that it began with.
 10. Neither replay nor recovery makes damaged bytes outside the blocks in doubt pass as good.
 11. If every change had its notice and nothing rotted, then replay, recovery and a refresh give the root of a tree built from scratch, wherever the crash came.
+12. A change that's refused for damage never makes damaged bytes pass as good, even after reopening.
 
 ## Other rules
 - There's no attacker, so the sums are 64 bits and not cryptographic. That goes for a journal's records too.

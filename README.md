@@ -62,15 +62,26 @@ A journal is a file of records that you append and sync. It saves a change witho
 **The safe order.** A notice has to be on the disk before its change starts, and a change has to be there before its checkpoint is added. Several notices can share a sync, and a checkpoint can cover any number of changes.
 
 ```stet
-journal.add(tree.notice(at, data.size))  // For a truncation, give the bytes that it cuts off.
-journal.sync()
-tree.write(edit file, at, data)
+{
+  journal.add(tree.notice_of_write(file, at, data.size))  // Or `notice_of_truncation`.
+  journal.sync()
+  tree.write(edit file, at, data)
+} catch Damage(damage) {
+  add_checkpoint(edit tree, file, journal)
+  fail damage
+}
 
-file.sync()
-tree.refresh()
-journal.add(tree.checkpoint())
-journal.sync()
+add_checkpoint(edit tree, file, journal)  // Now, or after more changes.
+
+fn add_checkpoint(edit tree: Tree, file: io.File, journal: io.File) {
+  file.sync()
+  tree.refresh()
+  journal.add(tree.checkpoint())
+  journal.sync()
+}
 ```
+
+**If a change is refused for damage, add a checkpoint,** as that code does. Then you can carry on or reopen, and the damage still shows. The refused change gets no notice, but an earlier one may cover the same block, and a recovery would take the damage as good.
 
 If the file or the journal fails, reopen as you would after a crash. Don't carry on, since a checkpoint would cancel the notice of a torn write, or follow one that was lost. If it was a sync that failed, restart the machine first: the cache may still show writes that the disk has lost, and those would later read as damaged.
 
@@ -84,7 +95,7 @@ if replay.fault is some(fault) and fault is not :torn_or_damaged { fail fault }
 journal.resize(replay.bytes_used)
 journal.sync()
 changed = tree.recover(file, replay.in_doubt)
-// Then sync the file and add a checkpoint, as above.
+add_checkpoint(edit tree, file, journal)
 ```
 
 Replay applies each record wholly or not at all. It counts its `checkpoints`, and stops at the first record that has a `fault`:
@@ -161,7 +172,7 @@ Where the proofs stop:
 - They're about calls that return. A call can still run out of memory, even after it has changed the file: it holds whole blocks, a tree grows with the file's size even if that's all zeros, and a comparison lists every block that only one file has. Two things panic on purpose: an append or a build past 2^56 bytes, and a `Source` that tells `build` or `recover` that it read more than it was asked for.
 - They take the sums to change only through these calls, or while they're saved. They say nothing of one that decays in memory.
 - They don't say that damage changes a sum, or that different files have different roots. Random damage has about one chance in 2^64 of matching.
-- They don't protect a block in doubt. A recovery takes its bytes as good, even if a read or a refused write has already reported them as damaged.
+- They don't protect a block in doubt. A recovery takes its bytes as good, even if a read or a refused write has already reported them as damaged. That's why a refusal is followed by a checkpoint.
 
 Only tested, mostly against a plain list of bytes and a slow tree that's built from scratch:
 - The sums, the root and the saved bytes are exactly those of earlier versions, and the choice of format depends only on the contents and the block size.
@@ -170,6 +181,7 @@ Only tested, mostly against a plain list of bytes and a slow tree that's built f
 - An intact journal replays to its end, and gives a tree that saves to the same bytes as the live one, even with damaged sums. One that's cut or damaged gives one of its checkpoints, or the tree that you began with.
 - Which fault stops a replay, which blocks are in doubt, that damage on other paths stops neither a replay nor a recovery, and how large a checkpoint is.
 - The order above, with the power cut at each change to a simulated disk.
+- Damage still shows after a refused change and a reopening, even if the disk fails or the power is cut during the refusal. In that case, it's only so for blocks that no earlier change had left in doubt.
 - Which error a damaged saved tree is refused with, and that a flipped bit in one tile or in one copy of the counts spares the rest.
 - How much memory a tree takes.
 

@@ -2,10 +2,11 @@
 // recovered from.
 
 import io
-import sumtree { Tree }
+import sumtree { Damage, Tree }
 
 // If any of its calls fails, drop it and open it again. If that was a sync, restart the machine
-// first, since the cache may still show writes that the disk has lost.
+// first, since the cache may still show writes that the disk has lost. After a change that's only
+// refused, for damage or for its range, you can also just carry on.
 type Image { folder: Path, file: io.File, journal: io.File, tree: Tree }
 
 fn Image.open(folder: Path) -> Image {
@@ -38,13 +39,27 @@ fn Image.log(self, record: [u8]) {
 }
 
 fn Image.write(edit self, at: Size, data: [u8]) {
-  @log(@tree.notice(at, data.size))
-  @tree.write(edit @file, at, data)
+  {
+    @log(@tree.notice_of_write(@file, at, data.size))
+    @tree.write(edit @file, at, data)
+  } catch Damage(damage) {
+    @refuse(damage)
+  }
 }
 
 fn Image.truncate(edit self, size: Size) {
-  @log(@tree.notice(size, @tree.size - size))
-  @tree.truncate(edit @file, size)
+  {
+    @log(@tree.notice_of_truncation(@file, size))
+    @tree.truncate(edit @file, size)
+  } catch Damage(damage) {
+    @refuse(damage)
+  }
+}
+
+// An earlier notice may cover the damage, and reopening would then take it as good.
+fn Image.refuse(edit self, damage: Damage) {
+  @checkpoint()
+  fail damage
 }
 
 fn Image.checkpoint(edit self) {
