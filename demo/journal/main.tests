@@ -232,3 +232,45 @@ test "after any refused change, and whatever the disk does then, no damaged bloc
     }
   }
 }
+
+fn flip(path: Path, at: Size, bit: Size = 0) { rot(path, at, io.read(path)[at] ^ (u8(1) << bit)) }
+
+const alphabet = "abcdefghijklmnopqrstuvwxyz"
+
+// Leaves 8 letters in the save, and the rest in the journal.
+fn write_alphabet() {
+  var image = Image.open(".")
+  image.write(0, "abcdefgh")
+  image.fold()
+  for (at, letters) in [(8, "ijklmnop"), (16, "qrstuvwxyz")] {
+    image.write(at, letters)
+    image.checkpoint()
+  }
+}
+
+fn stored() -> List<List<u8>> {
+  [io.read("disk.img"), io.read("disk.sums"), io.read("disk.journal")]
+}
+
+test "after rot in the journal, opening doesn't leave out what was appended" {
+  write_alphabet()
+  flip("disk.journal", 20)
+  before = stored()
+  for _ in 0..2 {
+    expect Image.open(".") fails _
+    expect stored() == before
+  }
+}
+
+test "the image opens by itself if only the last checkpoint is cut short or damaged" {
+  write_alphabet()
+  journal = io.read("disk.journal")
+  start = journal.size - 80
+  expect journal[start..].starts_with("sumstep1")
+
+  at = each(start..journal.size)
+  bit = each(0..=8)
+  if bit == 8 { io.save("disk.journal", journal[..at]) } else { flip("disk.journal", at, bit) }
+  image = Image.open(".")
+  expect image.read(0, 26) == alphabet.bytes and image.tree.root() == 6299218353314750291
+}
