@@ -274,3 +274,57 @@ test "the image opens by itself if only the last checkpoint is cut short or dama
   image = Image.open(".")
   expect image.read(0, 26) == alphabet.bytes and image.tree.root() == 6299218353314750291
 }
+
+type Step = change(Change) | checkpoint | fold
+type Steps = List<Step> where it.size <= 8
+
+// Takes the steps and crashes. It returns the bytes that the image should hold.
+fn run(steps: [Step]) -> List<u8> {
+  var image = Image.open("."), expected = List<u8>()
+  for index, step in steps {
+    match step {
+      :change(change) => image.apply(change, u8(index + 1), edit expected)
+      :checkpoint => image.checkpoint()
+      :fold => image.fold()
+    }
+  }
+
+  expected
+}
+
+// Every block either reads as the file has it, or is blamed.
+fn Image.accounts_for(self, bytes: [u8]) -> Bool {
+  for block in 0..@tree.block_count() {
+    (at, end) = (4096 * block, min(4096 * (block + 1), @tree.size))
+    found = @read(at, end - at) catch Damage.block(_) { continue }
+    if found != bytes[at..end] { return false }
+  }
+
+  @tree.size >= bytes.size and @file.read_all() == bytes
+}
+
+type Harm = nothing | flipped(u8) | cut(u8) | lost
+
+test "however the journal is harmed, opening covers all that the file holds, or changes nothing" (
+  steps: Steps,
+  latest: Changes,
+  harm: Harm,
+) {
+  expected = run(steps + [Step.checkpoint] + latest.map(change => Step.change(change)))
+  journal = io.read("disk.journal")
+  match harm {
+    :nothing => {}
+    :flipped(place) => flip("disk.journal", 37 * Int(place) % journal.size)
+    :cut(place) => io.save("disk.journal", journal[..37 * Int(place) % journal.size])
+    :lost => io.save("disk.journal", [])
+  }
+
+  before = stored()
+  image = Image.open(".") catch _ {
+    expect harm is not :nothing and stored() == before
+    return
+  }
+
+  expect image.accounts_for(expected)
+  if harm is :nothing { expect image.read(0, image.tree.size) == expected }
+}
