@@ -21,7 +21,7 @@ None.
 - There's no attacker, so the sums are 64 bits and not cryptographic. That goes for a journal's records too.
 - A read is allowed between a write and the next refresh. Its blocks are checked, and so is each node on its path that isn't waiting for the refresh.
 - The sums of a long run of zeros may be left out of the array. Those blocks are still read and checked like any others.
-- The block size has no limit. A read, a partial write, a write past the end and `append_zeros` hold up to a whole block in memory, so with blocks of 2^50 bytes they end the program.
+- The block size has no limit. A read, a partial write and its notice, a write past the end, `append_zeros` and `recover_appended` hold up to a whole block in memory, so with blocks of 2^50 bytes they end the program.
 - If a change fails, and putting its edge blocks back fails too, those blocks read as damaged until they're wholly written from a good copy.
 - A load trusts the first copy of a saved tree's counts if it adds up. If damage changes two counts and keeps their total, the tiles between them read as damaged.
 - A refresh doesn't guard against sums that decay in memory.
@@ -47,3 +47,4 @@ None.
 - Whether a range in doubt contains or adjoins the tree's end goes by bytes. One that starts after a last block that isn't full does neither, and isn't read.
 - A recovery's paths are those of the tree's blocks in doubt, even any that it would cut off, and that of the last block that it keeps, if it cuts off or adds any.
 - A recovery takes ranges in any order, and they may overlap. A refresh is due after one that took a block or changed the size, even if it lists nothing.
+- `recover_appended` is refused if a node on the last block's path is damaged. If the file fails, it may have taken some of the bytes, and can be repeated.

@@ -45,6 +45,7 @@ demo/main.stet goes on to compare two trees, and to mend a damaged block from a 
 | `checkpoint()` | Returns a record of all that changed since the tree was made or loaded, or last gave or applied one. It cancels the notices before it. |
 | `replay(journal)` | Applies a journal's records, without reading the file, and gives the blocks in doubt. |
 | `recover(file, in_doubt)` | Takes those blocks as the file now holds them, and lists the ones that differ. A `BlockRange` includes both `first` and `last`. |
+| `recover_appended(file)` | Takes all that the file has past the tree's end, as if it had been appended. |
 
 You can read at any time, but `root`, `differing_blocks`, `to_bytes`, `checkpoint` and `replay` fail with `NeedsRefresh` while paths are marked. A file is an `io.File`, a `Memory`, or your own type that meets `Source` or `Storage` (storage.stet).
 
@@ -169,7 +170,7 @@ Proved for `Memory`, which never fails and tells the proofs what it holds (`know
 
 Where the proofs stop:
 - What they say of blocks' bytes, saving, checkpoints and recovery is for blocks of up to 2^48 bytes, and assumes two facts about the CRC: a sum can be carried on from where it stopped, and the shortcut for a block of zeros gives that block's sum. Those are only tested (`laws_hold` in core/checksum.stet).
-- They're about calls that return. A call can still run out of memory, even after it has changed the file: it holds whole blocks, a tree grows with the file's size even if that's all zeros, and a comparison lists every block that only one file has. Two things panic on purpose: an append or a build past 2^56 bytes, and a `Source` that tells `build` or `recover` that it read more than it was asked for.
+- They're about calls that return. A call can still run out of memory, even after it has changed the file: it holds whole blocks, a tree grows with the file's size even if that's all zeros, and a comparison lists every block that only one file has. Two things panic on purpose: an append or a build past 2^56 bytes, and a `Source` that tells `build` or a recovery that it read more than it was asked for.
 - They take the sums to change only through these calls, or while they're saved. They say nothing of one that decays in memory.
 - They don't say that damage changes a sum, or that different files have different roots. Random damage has about one chance in 2^64 of matching.
 - They don't protect a block in doubt. A recovery takes its bytes as good, even if a read or a refused write has already reported them as damaged. That's why a refusal is followed by a checkpoint.
@@ -179,6 +180,7 @@ Only tested, mostly against a plain list of bytes and a slow tree that's built f
 - Real files, and files that fail: a change that's torn, or that fills the disk, spares the bytes beside it, leaves none past the end, and can be repeated.
 - A read or a recovery takes only its own blocks from the file. A write past the end reads none, writes only its data, and gives the saved bytes and the checkpoint that the two appends would.
 - An intact journal replays to its end, and gives a tree that saves to the same bytes as the live one, even with damaged sums. One that's cut or damaged gives one of its checkpoints, or the tree that you began with.
+- `recover_appended` gives the sums that an append of those bytes would, so damage to the old last block still shows.
 - Which fault stops a replay, which blocks are in doubt, that damage on other paths stops neither a replay nor a recovery, and how large a checkpoint is.
 - The order above, with the power cut at each change to a simulated disk.
 - Damage still shows after a refused change and a reopening, even if the disk fails or the power is cut during the refusal. In that case, it's only so for blocks that no earlier change had left in doubt.

@@ -32,6 +32,35 @@ pub fn Tree.recover<S: Source>(
   changed
 }
 
+// Takes all that the file has past the tree's end, as if it had been appended. Those bytes can't be
+// checked, but the tree's own aren't read, so any damage to them still shows. If the file fails,
+// some of the bytes may have been taken.
+pub fn Tree.recover_appended<S: Source>(edit self, file: S) fails Damage | S.Failure {
+  claim @size >= old @size and @has_damage_of(old self)
+  claim if fails Damage(damage) { damage is :node(_) and @has_fault(none, damage) }
+
+  // A recovery takes whole blocks, so the last one is filled first.
+  @check_last_path(@block_count())
+  var filling = List.filled(@room_in_last_block(), u8(0))
+  count = file.read_at(@size, edit filling)
+  @record_filling(filling, count)
+  @recover(file, [BlockRange { first: @block_count(), last: max_file_size }])
+}
+
+fn Tree.room_in_last_block(self) -> Size {
+  claim @size + result <= max_file_size
+
+  min(@offset_of(@block_count()), max_file_size) - @size
+}
+
+fn Tree.record_filling(edit self, filling: [u8], count: Size) {
+  proved require @size + filling.size <= max_file_size, @is_last_path_sound()
+  claim @size >= old @size and @has_damage_of(old self)
+
+  if count > filling.size { panic("a Source can't read more than it's asked for") }
+  @record_append(filling[..count])
+}
+
 // Each block in doubt that the file wholly has matches its sum, and every other has its old one.
 pub spec fn Tree.has_recovered(self, before: Tree, file: [u8]?, ranges: [BlockRange]) -> Bool {
   @block_size == before.block_size

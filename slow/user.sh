@@ -50,6 +50,7 @@ fn try_out<S: Storage>(edit file: S) {
   tree.append(edit file, "!")
   replay = reopened.replay(journal)
   reopened.recover(file, replay.in_doubt)
+  reopened.recover_appended(file)
   Console.print(reopened.read(file, 7, 6).utf8_lossy())
 }
 

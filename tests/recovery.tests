@@ -130,3 +130,24 @@ test "zeros that are recovered take no room in the next checkpoint" {
   expect tree.refresh() == plain.root(List.filled(20_000, u8(0)), 2)
   expect tree.checkpoint().size <= 256
 }
+
+test "the bytes past the end are taken as if appended, whatever has become of the others" {
+  (size, real_size, block_size) = (each(0, 1, 7, 8), each(0, 5, 7, 8, 9, 12, 70), each(1, 4, 100))
+  good = noise(70)
+  var file = Memory { bytes: good[..real_size] }
+  if each(false, true) {
+    for at in 0..min(size, real_size) { file.bytes[at] ^= 1 }
+  }
+
+  var tree = Tree.build(Memory { bytes: good[..size] }, block_size), follower = copy tree
+  tree.recover_appended(file)
+  expect tree.refresh() == plain.root(good[..max(size, real_size)], block_size)
+  expect follower.replay(tree.checkpoint()).fault is none and follower.root() == tree.root()
+}
+
+test "no bytes past the end are taken beside a damaged sum" {
+  damaged = with_damaged_sum(Tree.build(noisy_file(each(599, 600)), 2), 299)
+  var tree = copy damaged
+  expect tree.recover_appended(noisy_file(700)) fails Damage.node(Node { level: 1, index: 18 })
+  expect tree.to_bytes() == damaged.to_bytes()
+}
