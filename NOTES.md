@@ -16,6 +16,7 @@ None.
 10. Neither replay nor recovery makes damaged bytes outside the blocks in doubt pass as good.
 11. If every change had its notice and nothing rotted, then replay, recovery and a refresh give the root of a tree built from scratch, wherever the crash came.
 12. A change that's refused for damage never makes damaged bytes pass as good, even after reopening.
+13. Reopening never silently leaves out bytes that the file holds. After a crash alone, it succeeds by itself.
 
 ## Other rules
 - There's no attacker, so the sums are 64 bits and not cryptographic. That goes for a journal's records too.
@@ -31,7 +32,7 @@ None.
 - A file has at most 2^56 bytes. A `write` or `append_zeros` that would pass that fails with `OutOfRange`. An `append` panics before it touches the file, since it has no such failure.
 - An empty read or write checks nothing but its offset. An empty write past the end doesn't grow the file.
 - If a range has several faults, nodes are reported before blocks, the lowest level first, and then the first in the file.
-- The tree's size is the file's size. Bytes past it, such as those that were appended just before a crash, are ignored by reads and by the root, unless a recovery takes them in. `truncate`, `append_zeros` and a write that leaves a gap cut them off. So does a write or an append that fails while it's growing the file, if the file allows.
+- The tree's size is the file's size. Bytes past it, such as those that were appended just before a crash, are ignored by reads and by the root, unless a recovery takes them in. Reopening with a journal fails if any are left. `truncate`, `append_zeros` and a write that leaves a gap cut them off. So does a write or an append that fails while it's growing the file, if the file allows.
 - An append doesn't read the last block. If that was damaged it stays so, along with the bytes that were added to it.
 - If a write or a truncation fails, the blocks that it only partly covers are put back as they were, if the file allows. Those that it wholly covers may read as damaged until it's repeated.
 - Loading checks only the footer, the size and the top sum. Damage to other sums is found by the calls that use them.

@@ -55,7 +55,7 @@ A write that starts past the end gives what `append_zeros` and then `append` wou
 - **`Damage.block(n)`**: block n's bytes are wrong or missing. Write the whole block again from a good copy. A write or a truncation that would keep only part of it fails in the same way, since a new sum would hide the damage.
 - **`Damage.node(node)`**: that node isn't the sum of its children, so the tree is damaged, and the file may be fine. Reads and changes below it fail until you call `rebuild_nodes`. If the root then changes, a block's own sum was hit, and `verify` names that block.
 
-The file and its saved tree aren't updated atomically. After a crash with no journal, blocks that changed since the last save read as damaged, and later appends aren't seen. A sum that decays in memory while its parent waits for a refresh is still noticed by a read, but a block's sum is then blamed on the block, and the root is wrong until that's mended.
+The file and its saved tree aren't updated atomically. After a crash with no journal, blocks that changed since the last save read as damaged, and later appends aren't seen, so compare the file's size with the tree's, and call `recover_appended` to keep them. A sum that decays in memory while its parent waits for a refresh is still noticed by a read, but a block's sum is then blamed on the block, and the root is wrong until that's mended.
 
 ## Keeping a journal
 A journal is a file of records that you append and sync. It saves a change without saving the whole tree, and lets you recover from a crash. A notice takes 40 bytes. A checkpoint takes at most 96, plus 16 for each distinct block that was given data or recovered. demo/journal/main.stet has the code below as a whole program.
@@ -89,22 +89,36 @@ If the file or the journal fails, reopen as you would after a crash. Don't carry
 **Reopening,** whether or not there was a crash:
 
 ```stet
-if io.exists("disk.folded") { finish_fold(journal) }  // See below.
-var tree = Tree.from_bytes(io.read("disk.sums"))
-replay = tree.replay(journal.read_all())
+is_folding = io.exists("disk.folded")  // See below.
+var tree = Tree.from_bytes(io.read(if is_folding { "disk.folded" } else { "disk.sums" }))
+replay = tree.replay(if is_folding { [] } else { journal.read_all() })
 if replay.fault is some(fault) and fault is not :torn_or_damaged { fail fault }
+changed = tree.recover(file, replay.in_doubt)
+if file.size() > tree.size {
+  fail Unaccounted { first: tree.size, last: file.size() - 1 }  // A failure of your own.
+}
+
+// Nothing on the disk has changed until here.
+if is_folding { finish_fold(journal) }
 journal.resize(replay.bytes_used)
 journal.sync()
-changed = tree.recover(file, replay.in_doubt)
 add_checkpoint(edit tree, file, journal)
 ```
 
 Replay applies each record wholly or not at all. It counts its `checkpoints`, and stops at the first record that has a `fault`:
-- **`torn_or_damaged`** is normal for the end of a journal after a crash. If it's rot further back, the later records are lost, and the blocks that they changed read as damaged.
+- **`torn_or_damaged`** is normal for the end of a journal after a crash. It may also be rot further back, and then the later records are lost (see below).
 - **`does_not_follow`**: the checkpoint began from another root, so the journal is for another save, or lacks a record.
 - **`damaged_node(node)`**: the saved tree is damaged on one of the checkpoint's paths. Load it, call `rebuild_nodes` and replay again, and then fold. If a block's own sum was hit, the journal no longer follows, and you need a good copy of the save.
 
 The blocks *in doubt* are those of the notices that no checkpoint canceled. Recovery reads only those, and never writes the file. **Rot inside a block in doubt can't be told from a write,** so it's taken as good. Keep notices narrow, and checkpoints frequent. The notice of a write past the end puts the whole gap in doubt, so a recovery reads all of it, as it does appended zeros. If a range in doubt contains or adjoins the tree's end, the size becomes the file's real length, or the nearest within that range. A block that's missing or incomplete at that size keeps its old sum. If recovery fails, for the file or for a damaged node, the tree is as it was.
+
+**If bytes are unaccounted for,** the file is longer than its tree. A crash alone never causes that, but rot in the journal does if it costs the record of an append. Reopening then fails, and leaves the file and the journal as they were. To go on, reopen once with one of these in place of the `fail`, and after that as usual:
+- **With those bytes:** `tree.recover_appended(file)`. They're taken as good, since no sum is left to check them by. In the demo, that's `Image.open(folder, :keep)`.
+- **Without them:** `file.resize(tree.size)`, which cuts them from the file for good. In the demo, that's `Image.open(folder, :cut_off)`.
+
+**Rot in a journal can still cost** you the damaged record and all that follow it, since a reopening that succeeds cuts them off. If they didn't leave the file longer, there's no warning until you read, so `verify` the file if you suspect it.
+- The blocks that they rewrote or cut off read as damaged, though the file may be right. So do any kept bytes that share such a block. Write each block again from a good copy, or if you trust the file, pass them to `recover`.
+- If the damaged record is a checkpoint, the notices that it canceled are in doubt again, so rot in their blocks is taken as good.
 
 **Folding** a long journal into a new save. Add a checkpoint first, since saving doesn't move where the next one begins. The new save keeps its own name until the journal is empty, so after a crash at any point, reopening finds the old pair or finishes the fold.
 
@@ -183,6 +197,7 @@ Only tested, mostly against a plain list of bytes and a slow tree that's built f
 - `recover_appended` gives the sums that an append of those bytes would, so damage to the old last block still shows.
 - Which fault stops a replay, which blocks are in doubt, that damage on other paths stops neither a replay nor a recovery, and how large a checkpoint is.
 - The order above, with the power cut at each change to a simulated disk.
+- With a journal that's damaged, cut or lost, reopening covers all of the file or else fails and changes nothing.
 - Damage still shows after a refused change and a reopening, even if the disk fails or the power is cut during the refusal. In that case, it's only so for blocks that no earlier change had left in doubt.
 - Which error a damaged saved tree is refused with, and that a flipped bit in one tile or in one copy of the counts spares the rest.
 - How much memory a tree takes.

@@ -9,24 +9,47 @@ import sumtree { Damage, Tree }
 // refused, for damage or for its range, you can also just carry on.
 type Image { folder: Path, file: io.File, journal: io.File, tree: Tree }
 
-fn Image.open(folder: Path) -> Image {
+// What to do if the file is longer than its tree, as it is when rot has cost the journal an append.
+type Excess = refuse | keep | cut_off
+
+// The bytes from `first` to `last`, including both.
+data Unaccounted { first: Size, last: Size }
+
+Unaccounted is Shown {
+  fn text(self) -> Text { "the image's bytes {@first} to {@last} are unaccounted for" }
+}
+
+fn Image.open(folder: Path, excess: Excess = :refuse) -> Image {
   // These sync the folder too, in case the last run was killed before it could.
   file = io.open_to_write("{folder}/disk.img")
   journal = io.open_to_write("{folder}/disk.journal")
-  if io.exists("{folder}/disk.folded") { finish_fold(folder, journal) }
-  if not io.exists("{folder}/disk.sums") {
+  is_folding = io.exists("{folder}/disk.folded")
+  if not is_folding and not io.exists("{folder}/disk.sums") {
     file.sync()
     io.save("{folder}/disk.sums", Tree.build(file).to_bytes())
   }
 
-  var tree = Tree.from_bytes(io.read("{folder}/disk.sums"))
-  replay = tree.replay(journal.read_all())
+  // An unfinished fold's save already has all that's in the journal.
+  save = if is_folding { "disk.folded" } else { "disk.sums" }
+  var tree = Tree.from_bytes(io.read("{folder}/{save}"))
+  replay = tree.replay(if is_folding { [] } else { journal.read_all() })
 
-  // A crash can tear a record, but can't cause the other faults.
+  // A crash can tear a record, but can't cause the other faults, or leave the file too long.
   if replay.fault is some(fault) and fault is not :torn_or_damaged { fail fault }
+  tree.recover(file, replay.in_doubt)
+  file_size = file.size()
+  if file_size > tree.size {
+    match excess {
+      :refuse => fail Unaccounted { first: tree.size, last: file_size - 1 }
+      :keep => tree.recover_appended(file)
+      :cut_off => file.resize(tree.size)
+    }
+  }
+
+  // The journal changes only now, so that a refusal leaves it as it was.
+  if is_folding { finish_fold(folder, journal) }
   journal.resize(replay.bytes_used)
   journal.sync()
-  tree.recover(file, replay.in_doubt)
 
   var image = Image { folder, file, journal, tree }
   image.checkpoint()

@@ -257,9 +257,51 @@ test "after rot in the journal, opening doesn't leave out what was appended" {
   flip("disk.journal", 20)
   before = stored()
   for _ in 0..2 {
-    expect Image.open(".") fails _
+    expect Image.open(".") fails Unaccounted { first: 8, last: 25 }
     expect stored() == before
   }
+
+  (excess, size, root) =
+    each((Excess.keep, 26, u64(6299218353314750291)), (Excess.cut_off, 8, u64(9163472880241460666)))
+  var image = Image.open(".", excess)
+  for _ in 0..2 {
+    expect image.tree.root() == root and image.read(0, size) == alphabet.bytes[..size]
+    expect io.read("disk.img") == alphabet.bytes[..size]
+    image = image.reopened()
+  }
+}
+
+expect "{Unaccounted { first: 8, last: 25 }}" == "the image's bytes 8 to 25 are unaccounted for"
+
+test "keeping the unaccounted bytes doesn't hide rot in the block that they were added to" {
+  write_alphabet()
+  flip("disk.journal", 20)
+  flip("disk.img", 3)
+  image = Image.open(".", :keep).reopened()
+  expect image.tree.size == 26 and image.verify() fails Damage.block(0)
+}
+
+test "if the power fails while going on with those bytes or without them, it can be repeated" {
+  write_alphabet()
+  flip("disk.journal", 20)
+  (excess, size) = each((Excess.keep, 26), (Excess.cut_off, 8))
+  calls = each(0..=12)
+  Disk.power_loss_after = calls
+  { Image.open(".", excess).crash() } catch io.Error(_) { expect calls < 12 }
+  Disk.restart(each(0..4))
+
+  image = Image.open(".") catch Unaccounted(_) { Image.open(".", excess) }
+  expect image.tree.size == size and image.read(0, size) == alphabet.bytes[..size]
+}
+
+test "a refusal leaves an unfinished fold as it was too" {
+  write_alphabet()
+  io.save("disk.folded", Tree.build(Memory { bytes: alphabet.bytes }).to_bytes())
+  rot("disk.img", 26, '!')
+  before = stored()
+  expect Image.open(".") fails Unaccounted { first: 26, last: 26 }
+  expect stored() == before
+  expect Image.open(".", :keep).reopened().read(24, 3) == "yz!".bytes
 }
 
 test "the image opens by itself if only the last checkpoint is cut short or damaged" {
@@ -320,9 +362,9 @@ test "however the journal is harmed, opening covers all that the file holds, or 
   }
 
   before = stored()
-  image = Image.open(".") catch _ {
-    expect harm is not :nothing and stored() == before
-    return
+  image = Image.open(".") catch Unaccounted(bytes) {
+    expect harm is not :nothing and stored() == before and bytes.last == expected.size - 1
+    Image.open(".", :keep).reopened()
   }
 
   expect image.accounts_for(expected)
