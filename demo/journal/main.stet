@@ -7,7 +7,7 @@ import sumtree { Damage, Tree }
 // If any of its calls fails, drop it and open it again. If that was a sync, restart the machine
 // first, since the cache may still show writes that the disk has lost. After a change that's only
 // refused, for damage or for its range, you can also just carry on.
-type Image { folder: Path, file: io.File, journal: io.File, tree: Tree }
+internal data Image { folder: Path, file: io.File, journal: io.File, tree: Tree }
 
 // What to do if the file is longer than its tree, as it is when rot has cost the journal an append.
 type Excess = refuse | keep | cut_off
@@ -19,7 +19,7 @@ Unaccounted is Shown {
   fn text(self) -> Text { "the image's bytes {@first} to {@last} are unaccounted for" }
 }
 
-fn Image.open(folder: Path, excess: Excess = :refuse) -> Image {
+internal fn Image.open(folder: Path, excess: Excess = :refuse) -> Image {
   // These sync the folder too, in case the last run was killed before it could.
   file = io.open_to_write("{folder}/disk.img")
   journal = io.open_to_write("{folder}/disk.journal")
@@ -61,7 +61,7 @@ fn Image.log(self, record: [u8]) {
   @journal.sync()
 }
 
-fn Image.write(edit self, at: Size, data: [u8]) {
+internal fn Image.write(edit self, at: Size, data: [u8]) {
   {
     @log(@tree.notice_of_write(@file, at, data.size))
     @tree.write(edit @file, at, data)

@@ -370,3 +370,16 @@ test "however the journal is harmed, opening covers all that the file holds, or 
   expect image.accounts_for(expected)
   if harm is :nothing { expect image.read(0, image.tree.size) == expected }
 }
+
+test "a second open fails at once and changes nothing, until the first is dropped" {
+  var image = Image.open(".")
+  image.write(0, "hello")
+  (before, start) = (stored(), Clock.monotonic())
+  expect Image.open(".") fails _
+  expect stored() == before and Clock.monotonic() - start < 1ms
+
+  image.checkpoint()
+  image.fold()
+  expect Image.open(".") fails _
+  expect image.reopened().read(0, 5) == "hello".bytes
+}
