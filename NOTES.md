@@ -17,6 +17,7 @@ None.
 11. If every change had its notice and nothing rotted, then replay, recovery and a refresh give the root of a tree built from scratch, wherever the crash came.
 12. A change that's refused for damage never makes damaged bytes pass as good, even after reopening.
 13. Reopening never silently leaves out bytes that the file holds. After a crash alone, it succeeds by itself.
+14. Only one opener has a journaled image at a time. A second fails at once as in use, and changes nothing.
 
 ## Other rules
 - There's no attacker, so the sums are 64 bits and not cryptographic. That goes for a journal's records too.
@@ -39,7 +40,7 @@ None.
 - The saved bytes depend only on the file's contents and the block size. The tree of a file that's mostly zeros is saved as "sumtree2", which versions from before that format refuse with `not_a_tree`. It has two copies of its tiles' counts, and is refused with `wrong_size` if neither adds up.
 - A read may read its blocks from the file even if a node on their path turns out to be damaged. It still reports the node, and returns no data.
 - A comparison fails if the block sizes differ, or if it meets a damaged node, and then says in which tree. It meets the nodes that it descends from, and those of the taller tree that are above the shorter one's top.
-- The package never syncs a file.
+- The package never syncs or locks a file. The lock that reopening takes keeps out only those who ask for it too.
 - A checkpoint takes at most 256 bytes, plus 32 for each distinct block that was given data or recovered. Making and applying it take time by the changes, of which a rebuild is one.
 - Without a journal, keeping track of the changes adds at most a tenth to time and memory.
 - A checkpoint follows from any tree that has the root that it began with. One with a rebuild mends damaged nodes, but has to end at its own root. If it doesn't, replay names a damaged node above the blocks that it keeps, or says that it doesn't follow if there's none.

@@ -84,18 +84,22 @@ fn add_checkpoint(edit tree: Tree, file: io.File, journal: io.File) {
 
 **If a change is refused for damage, add a checkpoint,** as that code does. Then you can carry on or reopen, and the damage still shows. The refused change gets no notice, but an earlier one may cover the same block, and a recovery would take the damage as good.
 
-If the file or the journal fails, reopen as you would after a crash. Don't carry on, since a checkpoint would cancel the notice of a torn write, or follow one that was lost. If it was a sync that failed, restart the machine first: the cache may still show writes that the disk has lost, and those would later read as damaged.
+If the file or the journal fails, drop both, and reopen as you would after a crash. Don't carry on, since a checkpoint would cancel the notice of a torn write, or follow one that was lost. If it was a sync that failed, restart the machine first: the cache may still show writes that the disk has lost, and those would later read as damaged.
 
-**Reopening,** whether or not there was a crash:
+**Reopening,** whether or not there was a crash. **Only one may have the image open at a time,** even to read it or back it up, since reopening adds to the journal. So lock the journal first. The lock lasts until you drop the journal or your process ends, and a second open fails at once, from this program or another.
 
 ```stet
+journal = io.open_to_write("disk.journal")
+journal.lock(0s) catch io.Error { reason: :busy, .. } { fail InUse {} }  // A failure of your own.
+var file = io.open_to_write("disk.img")
+
 is_folding = io.exists("disk.folded")  // See below.
 var tree = Tree.from_bytes(io.read(if is_folding { "disk.folded" } else { "disk.sums" }))
 replay = tree.replay(if is_folding { [] } else { journal.read_all() })
 if replay.fault is some(fault) and fault is not :torn_or_damaged { fail fault }
 changed = tree.recover(file, replay.in_doubt)
 if file.size() > tree.size {
-  fail Unaccounted { first: tree.size, last: file.size() - 1 }  // A failure of your own.
+  fail Unaccounted { first: tree.size, last: file.size() - 1 }  // This one is yours too.
 }
 
 // Nothing on the disk has changed until here.
@@ -198,6 +202,7 @@ Only tested, mostly against a plain list of bytes and a slow tree that's built f
 - Which fault stops a replay, which blocks are in doubt, that damage on other paths stops neither a replay nor a recovery, and how large a checkpoint is.
 - The order above, with the power cut at each change to a simulated disk.
 - With a journal that's damaged, cut or lost, reopening covers all of the file or else fails and changes nothing.
+- A second open is refused, whether it's from this program or another, and changes nothing.
 - Damage still shows after a refused change and a reopening, even if the disk fails or the power is cut during the refusal. In that case, it's only so for blocks that no earlier change had left in doubt.
 - Which error a damaged saved tree is refused with, and that a flipped bit in one tile or in one copy of the counts spares the rest.
 - How much memory a tree takes.

@@ -4,10 +4,18 @@
 import io
 import sumtree { Damage, Tree }
 
+// Only one may have it open at a time.
+//
 // If any of its calls fails, drop it and open it again. If that was a sync, restart the machine
 // first, since the cache may still show writes that the disk has lost. After a change that's only
 // refused, for damage or for its range, you can also just carry on.
 internal data Image { folder: Path, file: io.File, journal: io.File, tree: Tree }
+
+data InUse {}
+
+InUse is Shown {
+  fn text(self) -> Text { "the image is in use" }
+}
 
 // What to do if the file is longer than its tree, as it is when rot has cost the journal an append.
 type Excess = refuse | keep | cut_off
@@ -20,9 +28,12 @@ Unaccounted is Shown {
 }
 
 internal fn Image.open(folder: Path, excess: Excess = :refuse) -> Image {
-  // These sync the folder too, in case the last run was killed before it could.
-  file = io.open_to_write("{folder}/disk.img")
+  // Opening syncs the folder too, in case the last run was killed before it could. The lock lasts
+  // until the journal is dropped, or the process ends.
   journal = io.open_to_write("{folder}/disk.journal")
+  journal.lock(0s) catch io.Error { reason: :busy, .. } { fail InUse {} }
+  file = io.open_to_write("{folder}/disk.img")
+
   is_folding = io.exists("{folder}/disk.folded")
   if not is_folding and not io.exists("{folder}/disk.sums") {
     file.sync()
@@ -116,7 +127,8 @@ fn main() {
     image.write(0, "J")
 
     // The last write has no checkpoint, as if the program had crashed.
-    image = Image.open(folder)
-    Console.print(image.tree.read(image.file, 0, image.tree.size).utf8_lossy())
+    _ = take image
+    reopened = Image.open(folder)
+    Console.print(reopened.tree.read(reopened.file, 0, reopened.tree.size).utf8_lossy())
   })
 }

@@ -1,5 +1,7 @@
+import sim
 import sumtree { Damage, Memory }
 import system { FakeDisk, FakeEnv, FakeLog, FakeStdout }
+import tasks
 import unix
 
 with Fs, Disk, FileInfo, FileControl = FakeDisk.new(), Env = FakeEnv.new()
@@ -68,6 +70,7 @@ test "without a restart after a failed sync, the writes that it lost are later f
   image.write(0, "new")
   Disk.failing_syncs = 1
   expect image.checkpoint() fails io.Error { .. }
+  image.crash()
   expect reopens_right()
 
   Disk.restart(0)
@@ -372,14 +375,33 @@ test "however the journal is harmed, opening covers all that the file holds, or 
 }
 
 test "a second open fails at once and changes nothing, until the first is dropped" {
+  sim.set_max_delay(0ms)
   var image = Image.open(".")
   image.write(0, "hello")
   (before, start) = (stored(), Clock.monotonic())
-  expect Image.open(".") fails _
+  expect Image.open(".") fails InUse {}
   expect stored() == before and Clock.monotonic() - start < 1ms
 
   image.checkpoint()
   image.fold()
-  expect Image.open(".") fails _
+  expect Image.open(".") fails InUse {}
   expect image.reopened().read(0, 5) == "hello".bytes
+}
+
+// Returns the letter that it appended, or none if the image was in use.
+fn append_if_free(letter: u8) -> u8? {
+  _ = Timer.sleep(Sim.below(3) * 1ms)
+  var image = Image.open(".") catch InUse(_) { return none }
+  image.write(image.tree.size, [letter])
+  _ = Timer.sleep(Sim.below(3) * 1ms)
+  if Sim.below(2) == 0 { image.checkpoint() } else { image.fold() }
+  letter
+}
+
+test "of several openers at once, each is either refused or has its append kept" {
+  simulate(only: [], () => {
+    appended = tasks.map("abc".bytes, letter => append_if_free(letter)).filter_map(each => each)
+    image = Image.open(".")
+    expect not appended.is_empty() and image.read(0, image.tree.size).sorted() == appended
+  })
 }
