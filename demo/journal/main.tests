@@ -1,5 +1,5 @@
 import sim
-import sumtree { Damage, Memory }
+import sumtree { Damage, Memory, Node, RecordFault }
 import system { FakeDisk, FakeEnv, FakeLog, FakeStdout }
 import tasks
 import unix
@@ -404,4 +404,31 @@ test "of several openers at once, each is either refused or has its append kept"
     image = Image.open(".")
     expect not appended.is_empty() and image.read(0, image.tree.size).sorted() == appended
   })
+}
+
+// README.md's cure for a damaged node, word for word.
+fn cure() {
+  journal = io.open_to_write("disk.journal")
+  var tree = Tree.from_bytes(io.read("disk.sums"))
+  tree.rebuild_nodes()
+  _ = tree.replay(journal.read_all())
+  journal.add(tree.checkpoint())
+  io.save("disk.folded", tree.to_bytes())
+  finish_fold(".", journal)
+}
+
+test "the cure for a damaged node keeps the changes that had no checkpoint" {
+  var image = folded_mib()
+  image.write(0, "hello")
+  image.checkpoint()
+  image.write(40_960, "X")
+  image.write(1 << 20, "end")
+  image.crash()
+  flip("disk.sums", 2048)
+  expect Image.open(".") fails RecordFault.damaged_node(Node { level: 1, index: 0 })
+
+  cure()
+  cured = Image.open(".")
+  expect cured.tree.size == 1_048_579 and cured.verify() succeeds
+  expect cured.tree.root() == 12545583767091144687
 }
