@@ -157,18 +157,20 @@ fn span(one: Place, other: Place) -> (Size, Size) {
 type Change = write(Place, Place) | truncate(Place)
 type Changes = List<Change> where it.size <= 4
 
-// Makes a change to the image, and then to the bytes that it should hold.
-fn Image.apply(edit self, change: Change, letter: u8, edit expected: List<u8>) {
+// Makes a change to the image, and then to the bytes that it should hold. Its places count from the
+// offset `from`.
+fn Image.apply(edit self, change: Change, letter: u8, edit expected: List<u8>, from: Size = 0) {
   match change {
     :write(one, other) => {
-      (at, size) = span(one, other)
+      (start, size) = span(one, other)
+      at = from + start
       @write(at, List.filled(size, letter))
       expected.grow_to(at + size, 0)
       expected[at..at + size].fill(letter)
     }
     :truncate(place) => {
-      @truncate(min(place.offset(), expected.size))
-      expected.truncate(place.offset())
+      @truncate(min(from + place.offset(), expected.size))
+      expected.truncate(from + place.offset())
     }
   }
 }
@@ -431,4 +433,34 @@ test "the cure for a damaged node keeps the changes that had no checkpoint" {
   cured = Image.open(".")
   expect cured.tree.size == 1_048_579 and cured.verify() succeeds
   expect cured.tree.root() == 12545583767091144687
+}
+
+type CureCall = Int where 0 <= it <= 25
+
+test "whatever came before, and if the power fails, a cure gives all that reopening would have" (
+  earlier: Changes,
+  latest: Changes,
+  is_first_node: Bool,
+  power_cut: CureCall?,
+) {
+  // The changes lie on both sides of the edge between the save's two lower nodes.
+  var image = Image.open("."), expected = List.filled(16 * 4096 + 100, u8('a'))
+  image.write(0, expected)
+  image.fold()
+  for change in earlier { image.apply(change, 'b', edit expected, from: 14 * 4096) }
+  if not earlier.is_empty() { image.checkpoint() }
+  for change in latest { image.apply(change, 'c', edit expected, from: 14 * 4096) }
+  image.crash()
+  flip("disk.sums", 8 * if is_first_node { 17 } else { 18 })
+
+  if power_cut is some(calls) {
+    Disk.power_loss_after = calls
+    cure() catch io.Error(_) {}
+    Disk.restart(calls)
+  }
+
+  cure()
+  cured = Image.open(".")
+  expect cured.read(0, cured.tree.size) == expected
+  expect cured.tree.to_bytes() == Tree.build(cured.file).to_bytes()
 }
