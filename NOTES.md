@@ -16,7 +16,7 @@ None.
 10. Neither replay nor recovery makes damaged bytes outside the blocks in doubt pass as good.
 11. If every change had its notice and nothing rotted, then replay, recovery and a refresh give the root of a tree built from scratch, wherever the crash came.
 12. A change that's refused for damage never makes damaged bytes pass as good, even after reopening.
-13. Reopening never silently leaves out bytes that the file holds. After a crash alone, it succeeds by itself.
+13. Reopening, or curing a damaged node, never silently leaves out bytes that the file holds. After a crash alone, reopening succeeds by itself.
 14. Only one opener has a journaled image at a time. A second fails at once as in use, and changes nothing.
 
 ## Other rules

@@ -112,9 +112,11 @@ add_checkpoint(edit tree, file, journal)
 Replay applies each record wholly or not at all. It counts its `checkpoints`, and stops at the first record that has a `fault`:
 - **`torn_or_damaged`** is normal for the end of a journal after a crash. It may also be rot further back, and then the later records are lost (see below).
 - **`does_not_follow`**: the checkpoint began from another root, so the journal is for another save, or lacks a record.
-- **`damaged_node(node)`**: the saved tree is damaged on one of the checkpoint's paths. Load it, call `rebuild_nodes` and replay again, and then fold. If a block's own sum was hit, the journal no longer follows, and you need a good copy of the save.
+- **`damaged_node(node)`**: the saved tree is damaged on one of the checkpoint's paths. The cure is below.
 
 The blocks *in doubt* are those of the notices that no checkpoint canceled. Recovery reads only those, and never writes the file. **Rot inside a block in doubt can't be told from a write,** so it's taken as good. Keep notices narrow, and checkpoints frequent. The notice of a write past the end puts the whole gap in doubt, so a recovery reads all of it, as it does appended zeros. If a range in doubt contains or adjoins the tree's end, the size becomes the file's real length, or the nearest within that range. A block that's missing or incomplete at that size keeps its old sum. If recovery fails, for the file or for a damaged node, the tree is as it was.
+
+**To cure a damaged node** that stops the replay or the recovery, reopen once more, and call `tree.rebuild_nodes()` between the load and the replay. Take all the other steps as usual, since it's the recovery that keeps the changes which had no checkpoint. After the last of them, fold, which replaces the damaged save. In the demo, that's `Image.open(folder, rebuilds: true)`. If a block's own sum was hit, the journal's checkpoints no longer follow, and you need a good copy of the save.
 
 **If bytes are unaccounted for,** the file is longer than its tree. A crash alone never causes that, but rot in the journal does if it costs the record of an append. Reopening then fails, and leaves the file and the journal as they were. To go on, reopen once with one of these in place of the `fail`, and after that as usual:
 - **With those bytes:** `tree.recover_appended(file)`. They're taken as good, since no sum is left to check them by. In the demo, that's `Image.open(folder, :keep)`.
@@ -202,6 +204,7 @@ Only tested, mostly against a plain list of bytes and a slow tree that's built f
 - Which fault stops a replay, which blocks are in doubt, that damage on other paths stops neither a replay nor a recovery, and how large a checkpoint is.
 - The order above, with the power cut at each change to a simulated disk.
 - With a journal that's damaged, cut or lost, reopening covers all of the file or else fails and changes nothing.
+- The cure for a damaged node gives all that reopening would have, even if the power is cut during it.
 - A second open is refused, whether it's from this program or another, and changes nothing.
 - Damage still shows after a refused change and a reopening, even if the disk fails or the power is cut during the refusal. In that case, it's only so for blocks that no earlier change had left in doubt.
 - Which error a damaged saved tree is refused with, and that a flipped bit in one tile or in one copy of the counts spares the rest.

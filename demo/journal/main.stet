@@ -27,7 +27,8 @@ Unaccounted is Shown {
   fn text(self) -> Text { "the image's bytes {@first} to {@last} are unaccounted for" }
 }
 
-internal fn Image.open(folder: Path, excess: Excess = :refuse) -> Image {
+// If this fails for a damaged node, the cure is to open it once with `rebuilds: true`.
+internal fn Image.open(folder: Path, excess: Excess = :refuse, rebuilds: Bool = false) -> Image {
   // Opening syncs the folder too, in case the last run was killed before it could. The lock lasts
   // until the journal is dropped, or the process ends.
   journal = io.open_to_write("{folder}/disk.journal")
@@ -43,6 +44,7 @@ internal fn Image.open(folder: Path, excess: Excess = :refuse) -> Image {
   // An unfinished fold's save already has all that's in the journal.
   save = if is_folding { "disk.folded" } else { "disk.sums" }
   var tree = Tree.from_bytes(io.read("{folder}/{save}"))
+  if rebuilds { tree.rebuild_nodes() }
   replay = tree.replay(if is_folding { [] } else { journal.read_all() })
 
   // A crash can tear a record, but can't cause the other faults, or leave the file too long.
@@ -63,7 +65,7 @@ internal fn Image.open(folder: Path, excess: Excess = :refuse) -> Image {
   journal.sync()
 
   var image = Image { folder, file, journal, tree }
-  image.checkpoint()
+  if rebuilds { image.fold() } else { image.checkpoint() }  // The fold replaces the damaged save.
   image
 }
 

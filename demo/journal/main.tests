@@ -408,16 +408,7 @@ test "of several openers at once, each is either refused or has its append kept"
   })
 }
 
-// README.md's cure for a damaged node, word for word.
-fn cure() {
-  journal = io.open_to_write("disk.journal")
-  var tree = Tree.from_bytes(io.read("disk.sums"))
-  tree.rebuild_nodes()
-  _ = tree.replay(journal.read_all())
-  journal.add(tree.checkpoint())
-  io.save("disk.folded", tree.to_bytes())
-  finish_fold(".", journal)
-}
+fn cure() { Image.open(".", rebuilds: true).crash() }
 
 test "the cure for a damaged node keeps the changes that had no checkpoint" {
   var image = folded_mib()
@@ -435,6 +426,30 @@ test "the cure for a damaged node keeps the changes that had no checkpoint" {
   expect cured.tree.root() == 12545583767091144687
 }
 
+test "a cure that can't account for the file changes nothing" {
+  var image = folded_mib()
+  image.write(0, "hello")
+  image.checkpoint()
+  image.write(1 << 20, "end")
+  image.crash()
+
+  // Either a block's own sum is hit, or a node is and the append's notice is lost too.
+  is_block_hit = each(true, false)
+  flip("disk.sums", if is_block_hit { 8 } else { 2048 })
+  if not is_block_hit { flip("disk.journal", io.read("disk.journal").size - 1) }
+  before = stored()
+  if is_block_hit {
+    expect cure() fails RecordFault.does_not_follow
+  } else {
+    expect cure() fails Unaccounted { first: 1_048_576, last: 1_048_578 }
+  }
+
+  expect stored() == before
+  if not is_block_hit {
+    expect Image.open(".", :keep, rebuilds: true).reopened().read(1 << 20, 3) == "end".bytes
+  }
+}
+
 type CureCall = Int where 0 <= it <= 25
 
 test "whatever came before, and if the power fails, a cure gives all that reopening would have" (
@@ -450,6 +465,7 @@ test "whatever came before, and if the power fails, a cure gives all that reopen
   for change in earlier { image.apply(change, 'b', edit expected, from: 14 * 4096) }
   if not earlier.is_empty() { image.checkpoint() }
   for change in latest { image.apply(change, 'c', edit expected, from: 14 * 4096) }
+  image.file.sync()  // Otherwise the power cut could take these from the file itself.
   image.crash()
   flip("disk.sums", 8 * if is_first_node { 17 } else { 18 })
 
