@@ -1,3 +1,4 @@
+import random
 import ./plain
 
 fn numbered(count: Size) -> List<u64> { List.filled_by(count, block => u64(block)) }
@@ -307,4 +308,46 @@ test "a patch meets the damage above the blocks that it sets, and above where it
     expect sums.damage_met_by(Patch { kept, block_count, sums: [BlockSum { block, sum: 1 }] })
       == expected
   }
+}
+
+type Order = ascending | descending | shuffled
+type Run = Int where 1 <= it <= 600
+type Shift = Int where -600 <= it <= 600
+
+// Runs of blocks come at a steady pace, which is often in step with the tiles.
+const paces = [32, 256, 1000, 1024, 4096, 6000, 8192, 20_000]
+type Pace = Int where 0 <= it < 8
+
+// Writes blocks as a file's writes would, with zeros in any gap before them.
+fn Sums.write(edit self, first: Size, count: Size) {
+  if first > @block_count() { @add_zeros(first, zero) }
+  @set_blocks(first, first + count, _ => 7)
+}
+
+test "if a 32nd of the blocks or fewer are written, in any order, the array stays small" (
+  pace: Pace,
+  run: Run,
+  shift: Shift,
+  order: Order,
+  refreshes: Bool,
+) {
+  // Each run touches a multiple of the pace, or is close to one.
+  count = min(run, paces[pace] / 32)
+  var starts = List.filled_by(200_000 / paces[pace], index => {
+    (index + 1) * paces[pace] + shift % (count + 1)
+  })
+
+  if order is :descending { starts.reverse() }
+  var rng = random.new(shift)
+  if order is :shuffled { rng.shuffle(edit starts) }
+
+  var sums = Sums.new()
+  for first in starts {
+    sums.write(first, count)
+    if refreshes { sums.refresh() }
+  }
+
+  // With every sum, it would take 1.7 MB.
+  sums.refresh()
+  expect sums.array.bytes.size < 350_000
 }
