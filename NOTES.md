@@ -18,11 +18,12 @@ None.
 12. A change that's refused for damage never makes damaged bytes pass as good, even after reopening.
 13. Reopening, or curing a damaged node, never silently leaves out bytes that the file holds. After a crash alone, reopening succeeds by itself.
 14. Only one opener has a journaled image at a time. A second fails at once as in use, and changes nothing.
+15. The tree of a file that's written sparsely stays small, whatever the order of the writes.
 
 ## Other rules
 - There's no attacker, so the sums are 64 bits and not cryptographic. That goes for a journal's records too.
 - A read is allowed between a write and the next refresh. Its blocks are checked, and so is each node on its path that isn't waiting for the refresh.
-- The sums of a long run of zeros may be left out of the array. Those blocks are still read and checked like any others.
+- The sums of blocks of zeros may be left out of the array. Those blocks are still read and checked like any others.
 - The block size has no limit. A read, a partial write and its notice, a write past the end, `append_zeros` and `recover_appended` hold up to a whole block in memory, so with blocks of 2^50 bytes they end the program.
 - If a change fails, and putting its edge blocks back fails too, those blocks read as damaged until they're wholly written from a good copy.
 - A load trusts the first copy of a saved tree's counts if it adds up. If damage changes two counts and keeps their total, the tiles between them read as damaged.

@@ -49,7 +49,7 @@ demo/main.stet goes on to compare two trees, and to mend a damaged block from a 
 
 You can read at any time, but `root`, `differing_blocks`, `to_bytes`, `checkpoint` and `replay` fail with `NeedsRefresh` while paths are marked. A file is an `io.File`, a `Memory`, or your own type that meets `Source` or `Storage` (storage.stet).
 
-A write that starts past the end gives what `append_zeros` and then `append` would, at about the same cost, but adds no gap if it fails. The zeros aren't written out, so a sparse file and its tree stay sparse. A `Memory` isn't sparse, and holds them all. An empty write changes nothing, wherever it is, and a write is out of range only if its offset is negative or it would end past 2^56 bytes.
+A write that starts past the end gives what `append_zeros` and then `append` would, at about the same cost, but adds no gap if it fails. The zeros aren't written out, so a sparse file and its tree stay sparse, whatever the order of the writes. A `Memory` isn't sparse, and holds them all. An empty write changes nothing, wherever it is, and a write is out of range only if its offset is negative or it would end past 2^56 bytes.
 
 ## When a check fails
 - **`Damage.block(n)`**: block n's bytes are wrong or missing. Write the whole block again from a good copy. A write or a truncation that would keep only part of it fails in the same way, since a new sum would hide the damage.
@@ -142,7 +142,7 @@ fn finish_fold(journal: io.File) {
 ## How it works
 Each block has a CRC-64, and each node has the XXH64 of up to 16 children. The levels lie one after another in a single array. That takes about 8.5 bytes of memory for each block, which is 2.1 GiB for a TiB of 4 KiB blocks, or 137 MiB with 64 KiB blocks. Growing a large tree reserves up to a sixteenth more.
 
-After a long run of zeros from `append_zeros` or a write past the end, the array leaves out the sums that are those of zeros (core/tiles.stet). A TiB of them takes about 1 MiB, and each scattered write there adds 50 to 100 bytes. Once about a tenth of those blocks have been written, their sums are all stored again. A saved tree leaves them out too, if that at least halves its size. `build` stores every sum, so the tree of a sparse file that it has read shrinks only when it's saved and loaded.
+Where `append_zeros` or writes past the end leave a file mostly zeros, by one long gap or by many short ones, the array leaves out the sums that are those of zeros (core/tiles.stet). A TiB of them takes about 1 MiB, and each scattered write there adds 50 to 100 bytes. A byte at every 16 MiB of a TiB takes 10 MiB in either order, and one at every 4 MiB takes 24 MiB (bench/sparse). Once about a tenth of those blocks have been written, their sums are all stored again. A block counts as written if the file has ever ended inside it, so append zeros in large pieces. A saved tree leaves them out too, if that at least halves its size. `build` stores every sum, so the tree of a sparse file that it has read shrinks only when it's saved and loaded.
 
 For its next checkpoint, a tree remembers which of its old blocks were rewritten (core/block_set.stet). That takes about a bit for each block, or 5 bytes for each scattered write among zeros. On a sparse TiB, the checkpoint of 20,000 writes takes 1 ms to make and 15 ms to replay. Replaying a rebuild works on a copy of the tree, so it briefly doubles the memory. Like an append, a replay that outgrows the array moves its upper levels, which takes 60 ms for a full TiB.
 
@@ -208,6 +208,6 @@ Only tested, mostly against a plain list of bytes and a slow tree that's built f
 - A second open is refused, whether it's from this program or another, and changes nothing.
 - Damage still shows after a refused change and a reopening, even if the disk fails or the power is cut during the refusal. In that case, it's only so for blocks that no earlier change had left in doubt.
 - Which error a damaged saved tree is refused with, and that a flipped bit in one tile or in one copy of the counts spares the rest.
-- How much memory a tree takes.
+- How much memory a tree takes, and that a sparse file's stays small in any order.
 
-Run slow/user.sh after a change to a generic function. It releases a program that uses the package, which the package's own proofs don't try. On a new machine, `stet add` spends a minute or two proving that the package's helpers are called rightly.
+Run slow/sparse.sh after a change to the tiles, and slow/user.sh after a change to a generic function. That one releases a program that uses the package, which the package's own proofs don't try. On a new machine, `stet add` spends a minute or two proving that the package's helpers are called rightly.

@@ -345,12 +345,27 @@ pub fn Sums.add_zeros(edit self, block_count: Size, zero_sum: u64) {
 
   claim if (old self).is_sound_over(count, max_blocks) { @has_damage_of(old self) }
 
+  // Tiles start at the next boundary, if the zeros will fill at least one. Shorter gaps add up too,
+  // so for those they start at the last boundary, if the blocks since then are mostly zeros.
+  boundary = max(@block_count(), 1).round_up(tile_blocks)
+  is_short = block_count < boundary + tile_blocks
+  if @array.tiles.is_empty() and is_short and boundary > tile_blocks {
+    @array.tile_if_sparse(boundary - tile_blocks, block_count, zero_sum)
+    proof same_sums(old self, self)
+    proof keeps_soundness(old self, self, count, max_blocks)
+  }
+
+  spec settled = self
   if @array.tiles.is_empty() {
-    // Tiles start at the next boundary, if the zeros will fill at least one.
-    boundary = max(@block_count(), 1).round_up(tile_blocks)
-    (first, end) =
-      (@block_count(), if block_count < boundary + tile_blocks { block_count } else { boundary })
+    (first, end) = (@block_count(), if is_short { block_count } else { boundary })
     if first < end { @set_blocks(first, end, _ => zero_sum) }
+    proof if (old self).is_sound_over(count, max_blocks) {
+      if first < end {
+        sound_over_less(settled, count, max_blocks, first, end)
+        damage_carries_on(old self, settled, self)
+      }
+    }
+
     if end == block_count { return }
   }
 

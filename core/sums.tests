@@ -310,6 +310,34 @@ test "a patch meets the damage above the blocks that it sets, and above where it
   }
 }
 
+test "a short gap moves the last sums to a tile as they are, even if they're damaged or stale" {
+  var pair = Pair.new(4096, each(4400, 8191))
+  pair.write(4100, 3, 7)
+  expect pair.sums.array.tiles.is_empty()
+  pair.sums.refresh()
+  level = each(0, 1, 2)
+  damaged = Node { level, index: ancestor(4096, level) }
+  pair.sums.damage(damaged)
+  blamed = pair.sums.damage_above(4096, 4097)
+  if pair.blocks.size > 8000 { pair.write(8000, 20, 7) }
+
+  pair.add_zeros(100)
+  expect pair.sums.array.flat_count == 4096 and pair.sums.damage_above(4096, 4097) == blamed
+  pair.sums.array.set_sum(damaged, pair.sums.array.sum(damaged) ^ 1)
+  expect pair.refreshes_right()
+}
+
+test "a file that's mostly data keeps no more than its last few sums in a tile" {
+  var pair = Pair.new(0, 1)
+  for _ in 0..1000 {
+    pair.write(pair.blocks.size, 19, 7)
+    pair.add_zeros(1)
+    expect pair.sums.array.entry_count < 820 and pair.sums.array.tiles.size <= 2
+  }
+
+  expect pair.refreshes_right()
+}
+
 type Order = ascending | descending | shuffled
 type Run = Int where 1 <= it <= 600
 type Shift = Int where -600 <= it <= 600

@@ -1,4 +1,4 @@
-// The sums that follow a long run of zeros, most of which needn't be stored.
+// The sums of a part of the file that's mostly zeros, most of which needn't be stored.
 //
 // A tile is the part of the tree below one node on level 3: 4,096 blocks, and the nodes on levels 1
 // and 2. Only those of its sums that differ from a tile of zeros' are in the array, each in an
@@ -447,16 +447,51 @@ fn Array.replace_entries(edit self, tile_number: Size, entries: [u8]) {
 // Flat levels are faster to change, so tiles are kept only while they're this many times smaller.
 const least_saving = 8
 
+// Whether tiles for this many blocks aren't worth having. The last one counts as whole, since its
+// first few writes say little of those to come.
+fn is_dense(entry_count: Int, block_count: Size) -> Bool {
+  proved require 0 <= entry_count <= 1 << 57
+
+  entry_size * entry_count > sum_size * block_count.round_up(tile_blocks) / least_saving
+}
+
+// Counting more would slow a file that's mostly data, with many small gaps. One that's sparse has
+// longer gaps, or meets one early in its next tile.
+const sums_counted_per_zero = 64
+
+// Moves the sums from `first_block` on to a tile, if that would be sparse once zeros had brought
+// the tree to `block_count`.
+fn Array.tile_if_sparse(edit self, first_block: Size, block_count: Size, zero_sum: u64) {
+  proved require @is_valid(), @tiles.is_empty(), first_block > 0, first_block % 4096 == 0
+  proved require first_block < @block_count <= min(first_block + 4096, block_count)
+  claim @is_valid() and @block_count == old @block_count and @keeps_sums_of(old self)
+  claim @tiles.is_empty() or @zero_sums[0] == zero_sum
+
+  if @block_count - first_block > sums_counted_per_zero * (block_count - @block_count) { return }
+
+  zero_sums = zero_sums_above(zero_sum)
+  if is_dense(@count_entries(first_block, zero_sums), block_count - first_block) { return }
+
+  var entries = List<u8>()
+  @list_entries(first_block, zero_sums, edit entries)
+  proof keys_spread(entries)
+  @bytes.truncate(@entry_offset(0))
+  @bytes.extend(entries)
+  @entry_count = entries.size / entry_size
+  @tiles = [Tile.of(0, @entry_count)]
+  (@flat_count, @zero_sums) = (first_block, zero_sums)
+  proof made_a_tile(old self, self)
+}
+
 // Moves the tiles' sums to the flat levels, if they'd be too large with `more` entries.
 inline fn Array.flatten_if_dense(edit self, more: Size = 0) {
   proved require @is_valid()
   claim @is_valid() and @block_count == old @block_count and @keeps_sums_of(old self)
   claim @zero_sums == old @zero_sums and (@tiles.is_empty() or not (old @tiles).is_empty())
 
-  if @tiles.is_empty() { return }
-
-  tiled_size = entry_size * (@entry_count + more)
-  if tiled_size > sum_size * (@block_count - @flat_count) / least_saving { @flatten() }
+  if not @tiles.is_empty() and is_dense(@entry_count + more, @block_count - @flat_count) {
+    @flatten()
+  }
 }
 
 fn Array.flatten(edit self) {

@@ -24,6 +24,7 @@ fn run(path: Path, step: Size, order: Order) {
 
   root = tree.refresh()
   Log.line("write and refresh: {Clock.monotonic() - start}")
+  if tree.read(file, tree.size - 1, 1) != "x".bytes { panic("expected to read the last byte back") }
   Console.print("size {tree.size}, root {root}, saves to {tree.to_bytes().size} bytes")
 }
 

@@ -193,3 +193,28 @@ proof fn dropped_tiles(before: Array, after: Array) {
   room_for_all(before)
   same_levels(before, after)
 }
+
+// The last flat sums have been listed in a tile, which is the only one.
+proof fn made_a_tile(before: Array, after: Array) {
+  require before.is_valid(), before.tiles.is_empty()
+  require after.is_laid_out(), after.do_tiles_fit(), after.tiles.size == 1
+  require after.block_count == before.block_count, after.has_levels_of(before)
+  require is_ordered(after.tile(0))
+  require before.is_listed(after.flat_count, after.zero_sums, after.tile(0), tile_positions)
+  claim after.is_valid() and after.keeps_sums_of(before)
+
+  valid_parts(before)
+  same_levels(before, after)
+  prove stays_within(after.tile(0), after.blocks_from(0))
+  prove after.is_valid()
+  prove every level in 0..=max_level {
+    every index in 0..nodes_on(after.block_count, level) {
+      after.at(level, index) == before.at(level, index)
+    }
+  } by {
+    if after.is_tiled(level, index) {
+      node_in_tile(after, level, index)
+      wanted_for(before, after.flat_count, after.zero_sums, level, index)
+    }
+  }
+}
