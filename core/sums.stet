@@ -352,7 +352,6 @@ pub fn Sums.add_zeros(edit self, block_count: Size, zero_sum: u64) {
   if @array.tiles.is_empty() and is_short and boundary > tile_blocks {
     @array.tile_if_sparse(boundary - tile_blocks, block_count, zero_sum)
     proof same_sums(old self, self)
-    proof keeps_soundness(old self, self, count, max_blocks)
   }
 
   spec settled = self
@@ -373,7 +372,6 @@ pub fn Sums.add_zeros(edit self, block_count: Size, zero_sum: u64) {
   @add_tiled_zeros(block_count, zero_sum)
   proof if (old self).is_sound_over(count, max_blocks) {
     sound_over_less(flat, count, max_blocks, flat.block_count(), block_count)
-    damage_carries_on(old self, flat, self)
   }
 }
 

@@ -203,18 +203,12 @@ proof fn made_a_tile(before: Array, after: Array) {
   require before.is_listed(after.flat_count, after.zero_sums, after.tile(0), tile_positions)
   claim after.is_valid() and after.keeps_sums_of(before)
 
-  valid_parts(before)
   same_levels(before, after)
-  prove stays_within(after.tile(0), after.blocks_from(0))
-  prove after.is_valid()
   prove every level in 0..=max_level {
     every index in 0..nodes_on(after.block_count, level) {
       after.at(level, index) == before.at(level, index)
     }
   } by {
-    if after.is_tiled(level, index) {
-      node_in_tile(after, level, index)
-      wanted_for(before, after.flat_count, after.zero_sums, level, index)
-    }
+    if after.is_tiled(level, index) { node_in_tile(after, level, index) }
   }
 }
