@@ -4,21 +4,17 @@
 None.
 
 ## Rules that must always hold
-1. After a refresh, the root is that of a tree built from scratch, whatever was written, appended or cut off.
-2. A read gives back the bytes that were written, or no bytes at all. If nothing is damaged, it gives them. What a recovery took from a block in doubt counts as written.
-3. A read that fails its check says whether a block or a tree node disagreed, and which one.
-4. A read touches only its own blocks and their paths to the root, so damage elsewhere doesn't stop it.
-5. No write, append, truncation or refresh makes damaged bytes pass as good.
-6. A comparison lists exactly the blocks that differ or else fails, even if a tree is damaged. It never descends into subtrees whose sums match.
-7. A tree that any earlier version saved still loads.
-8. A change that fails costs no bytes outside its range and leaves none past the end, if the file lets it clean up.
-9. Replaying an intact journal gives exactly the tree of its last checkpoint. However it's cut or damaged, it gives exactly one of its checkpoints, or the tree that it began with.
-10. Neither replay nor recovery makes damaged bytes outside the blocks in doubt pass as good.
-11. If every change had its notice and nothing rotted, then replay, recovery and a refresh give the root of a tree built from scratch, wherever the crash came.
-12. A change that's refused for damage never makes damaged bytes pass as good, even after reopening.
-13. Reopening, or curing a damaged node, never silently leaves out bytes that the file holds. After a crash alone, reopening succeeds by itself.
-14. Only one opener has a journaled image at a time. A second fails at once as in use, and changes nothing.
-15. The tree of a file that's written sparsely stays small, whatever the order of the writes.
+1. After a refresh, the root is that of a tree built from scratch, whatever was written, appended or cut off. If every change had its notice and nothing rotted, that also holds after a replay and a recovery, wherever the crash came.
+2. A read gives back the bytes that were written, or else gives none, and says which block or tree node disagreed. What a recovery took from a block in doubt counts as written.
+3. A read touches only its own blocks and their paths to the root. If none of those is damaged it gives its bytes, whatever is damaged elsewhere.
+4. No write, append, truncation or refresh makes damaged bytes pass as good, and one that's refused for damage doesn't do so even after reopening. Nor does a replay or a recovery, outside the blocks in doubt.
+5. A comparison lists exactly the blocks that differ or else fails, even if a tree is damaged. It never descends into subtrees whose sums match.
+6. A tree that any earlier version saved still loads.
+7. A change that fails costs no bytes outside its range and leaves none past the end, if the file lets it clean up.
+8. Replaying an intact journal gives exactly the tree of its last checkpoint. However it's cut or damaged, it gives exactly one of its checkpoints, or the tree that it began with.
+9. Reopening, or curing a damaged node, never silently leaves out bytes that the file holds. After a crash alone, reopening succeeds by itself.
+10. Only one opener has a journaled image at a time. A second fails at once as in use, and changes nothing.
+11. The tree of a file that's written sparsely stays small, whatever the order of the writes.
 
 ## Other rules
 - There's no attacker, so the sums are 64 bits and not cryptographic. That goes for a journal's records too.
