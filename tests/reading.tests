@@ -1,5 +1,5 @@
 import sumtree { Damage, Memory, OutOfRange, Source, Tree }
-import ./samples { noisy_file }
+import ./samples { alphabet, noisy_file }
 
 // A file that may be read only between two offsets.
 data Fenced { file: Memory, start: Int, end: Int }
@@ -80,4 +80,14 @@ test "a range outside the file is refused" {
   (at, size) = each((-1, 1), (0, -1), (0, 11), (10, 1), (11, 0), (huge, huge), (1, Int.min_value()))
   expect tree.read(file, at, size) fails OutOfRange { at, size, file_size: 10 }
   expect tree.verify(file, at, size) fails OutOfRange { at, size, file_size: 10 }
+}
+
+test "verify blames the first damaged block of its range" {
+  var (tree, file) = alphabet()
+  for at in [1, 9, 25] { file.bytes[at] = '!' }
+  for (at, block) in [(0, 0), (4, 2), (12, 6)] {
+    expect tree.verify(file, at, 26 - at) fails Damage.block(block)
+  }
+
+  expect tree.verify(file, 12, 12) succeeds
 }

@@ -141,3 +141,22 @@ test "in a tile, damage to zeros is found, and so is data that has turned to zer
   expect tree.read(file, at, 1) fails Damage.block(at / 2)
   expect tree.verify(file, 0, tree.size) fails Damage.block(at / 2)
 }
+
+test "short gaps give the same tree whether they're written upward or downward, or replayed" {
+  var file = Memory {}, upward = Tree.new(1), other_file = Memory {}, downward = Tree.new(1)
+  for at in 0..100_000 by 1000 {
+    upward.write(edit file, at, "x")
+    downward.write(edit other_file, 99_000 - at, "x")
+  }
+
+  expect upward.refresh() == 878990793635900270 and downward.refresh() == upward.root()
+  expect upward.differing_blocks(downward) == []
+  saved = upward.to_bytes()
+  expect saved.size == 38_154 and downward.to_bytes() == saved
+
+  var replayed = Tree.new(1)
+  expect replayed.replay(upward.checkpoint()).fault is none and replayed.to_bytes() == saved
+
+  upward.truncate(edit file, 50_001)
+  expect upward.refresh() == 1098238007639500310
+}

@@ -480,3 +480,69 @@ test "whatever came before, and if the power fails, a cure gives all that reopen
   expect cured.read(0, cured.tree.size) == expected
   expect cured.tree.to_bytes() == Tree.build(cured.file).to_bytes()
 }
+
+test "a first run takes the file as it is, and saves its tree for the next" {
+  io.save("disk.img", "hello")
+  var image = Image.open(".")
+  expect image.read(0, 5) == "hello".bytes and image.tree.root() == 3018454774623690001
+
+  rot("disk.img", 0, 'J')
+  image = image.reopened()
+  expect image.verify() fails Damage.block(0)
+}
+
+test "if the journal's file is lost, opening names the bytes that were appended since the fold" {
+  var image = Image.open(".")
+  image.write(0, "hello")
+  image.fold()
+  image.write(5, " world")
+  image.checkpoint()
+  image.crash()
+  io.remove("disk.journal")
+  expect Image.open(".") fails Unaccounted { first: 5, last: 10 }
+
+  kept = Image.open(".", :keep)
+  expect kept.read(0, 11) == "hello world".bytes and kept.tree.root() == 11830769741208598742
+}
+
+test "after a crash alone, every way of opening gives the same image" {
+  var image = Image.open(".")
+  image.write(0, "hello")
+  image.checkpoint()
+  image.write(5, " world")
+  image.crash()
+
+  opened = Image.open(".", each(Excess.all), rebuilds: each(false, true))
+  expect opened.read(0, 11) == "hello world".bytes and opened.tree.root() == 11830769741208598742
+}
+
+test "rot in the journal that costs only a rewrite shows as damage to its block" {
+  var image = Image.open(".")
+  image.write(0, "abcdefgh")
+  image.fold()
+  image.write(0, "X")
+  image.checkpoint()
+  flip("disk.journal", 20)
+  image = image.reopened()
+  expect image.tree.size == 8 and image.verify() fails Damage.block(0)
+
+  image.write(0, "Xbcdefgh")
+  image.checkpoint()
+  expect image.verify() succeeds and image.tree.root() == 7165042977551510736
+}
+
+test "bytes that are added to a damaged last block can't be read until it's wholly written" {
+  var image = Image.open(".")
+  image.write(0, "pay 100 to alice")
+  image.checkpoint()
+  rot("disk.img", 4, '9')
+  image.write(16, " and bob")
+  image.checkpoint()
+  image = image.reopened()
+  expect image.tree.size == 24 and image.read(16, 8) fails Damage.block(0)
+  expect image.truncate(16) fails Damage.block(0)
+
+  image.write(0, "pay 100 to alice and bob")
+  image.checkpoint()
+  expect image.verify() succeeds and image.tree.root() == 15103119309639376152
+}
