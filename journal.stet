@@ -104,10 +104,7 @@ pub fn Tree.notice(self, at: Int, size: Int) -> List<u8> fails OutOfRange {
   claim fails == not (0 <= at <= at + size <= 1 << 56)
   claim if succeeds { result.size <= 64 }
 
-  if at < 0 or size < 0 or at > max_file_size - size {
-    fail OutOfRange { at, size, file_size: @size }
-  }
-
+  @check_possible_range(at, size)
   start = if size == 0 { at } else { min(at, @size) }
   Notice { start, end: at + size }.to_bytes()
 }
@@ -124,19 +121,8 @@ pub fn Tree.notice_of_write<S: Source>(self, file: S, at: Int, size: Int) -> Lis
     }
   }
 
-  notice = @notice(at, size)
-  if size == 0 { return notice }
-
-  if at >= @size {
-    @check_last_path(@block_count())
-  } else {
-    (first, end) = @blocks_of(at, at + size)
-    @check_before_marking(first, min(end, @block_count()))
-    var head = List<u8>(), tail = List<u8>()
-    @read_edges(file, at, at + size, edit head, edit tail)
-  }
-
-  notice
+  _ = @check_write(file, at, size)
+  @notice(at, size)
 }
 
 // The same, for a truncation to `size` bytes.
@@ -150,14 +136,7 @@ pub fn Tree.notice_of_truncation<S: Source>(self, file: S, size: Int) -> List<u8
     }
   }
 
-  @check_range(0, size)
-  kept_blocks = size.ceil_div(@block_size)
-  @check_last_path(kept_blocks)
-  if size < @size and size % @block_size != 0 {
-    var last = List<u8>()
-    @read_blocks(file, kept_blocks - 1, kept_blocks, edit last)
-  }
-
+  _ = @check_truncation(file, size)
   @notice(size, @size - size)
 }
 

@@ -45,29 +45,56 @@ pub fn Tree.write<S: Storage>(edit self, edit file: S, at: Int, data: [u8])
         })
   }
 
-  if not 0 <= at <= max_file_size - data.size {
-    fail OutOfRange { at, size: data.size, file_size: @size }
+  match @check_write(file, at, data.size) {
+    :empty => {}
+    :at_end => @write_at_end(edit file, data, @fits_in_marked_block(data.size))
+    :past_end => @write_past_end(edit file, at, data)
+    :over(head, tail) => @write_over(edit file, at, data, head, tail)
+  }
+}
+
+// Where a write that has passed its checks lies. One that starts inside the file has the blocks
+// that `read_edges` read for it.
+type CheckedWrite = empty | at_end | past_end | over(List<u8>, List<u8>)
+
+// Makes every check that can refuse a write. `notice_of_write` calls this too, so that a write that
+// has its notice isn't refused.
+inline fn Tree.check_write<S: Source>(self, file: S, at: Int, size: Int) -> CheckedWrite
+    fails Damage | OutOfRange | S.Failure {
+  @check_possible_range(at, size)
+  if size == 0 { return :empty }
+
+  if at >= @size {
+    @check_last_path(@block_count())
+    return if at == @size { :at_end } else { :past_end }
   }
 
-  if at == @size {
-    @append(edit file, data)
-    return
-  }
-
-  if data.is_empty() { return }
-
-  if at > @size {
-    @write_past_end(edit file, at, data)
-    return
-  }
-
-  data_end = at + data.size
-  (first, end) = @blocks_of(at, data_end)
+  (first, end) = @blocks_of(at, at + size)
   @sums.prefetch_path(first)
   @check_before_marking(first, min(end, @block_count()))  // New blocks have no paths yet.
 
   var head = List<u8>(), tail = List<u8>()
-  @read_edges(file, at, data_end, edit head, edit tail)
+  @read_edges(file, at, at + size, edit head, edit tail)
+  :over(head, tail)
+}
+
+// Refuses a range that no file could have. It may lie past the end of this one.
+inline fn Tree.check_possible_range(self, at: Int, size: Int) fails OutOfRange {
+  if at < 0 or size < 0 or at > max_file_size - size {
+    fail OutOfRange { at, size, file_size: @size }
+  }
+}
+
+inline fn Tree.write_over<S: Storage>(
+  edit self,
+  edit file: S,
+  at: Size,
+  data: [u8],
+  head: [u8],
+  tail: [u8],
+) fails S.Failure {
+  spec was = (old file).known_bytes()
+  data_end = at + data.size
   file.write_at(at, data) catch failure {
     if data_end > @size { @drop_excess(edit file) }
 
@@ -75,7 +102,8 @@ pub fn Tree.write<S: Storage>(edit self, edit file: S, at: Int, data: [u8])
     // range would be lost with it.
     put_back(edit file, at, @rest_of_block(head, at).first_items(data.size))
     if not tail.is_empty() {
-      put_back(edit file, @offset_in_file(end - 1), tail.first_items(data_end % @block_size))
+      covered = data_end % @block_size
+      put_back(edit file, data_end - covered, tail.first_items(covered))
     }
 
     fail failure
@@ -85,11 +113,9 @@ pub fn Tree.write<S: Storage>(edit self, edit file: S, at: Int, data: [u8])
 }
 
 // This isn't `append_zeros` and then `append`, since the gap would stay if the data then failed.
-fn Tree.write_past_end<S: Storage>(edit self, edit file: S, at: Size, data: [u8])
-    fails Damage | S.Failure {
-  proved require @size < at, data.size > 0, at + data.size <= max_file_size
+fn Tree.write_past_end<S: Storage>(edit self, edit file: S, at: Size, data: [u8]) fails S.Failure {
+  proved require @size < at, data.size > 0, at + data.size <= max_file_size, @is_last_path_sound()
 
-  @check_last_path(@block_count())
   @grow_file(edit file, at)
   file.write_at(at, data) catch failure {
     @drop_excess(edit file)
@@ -260,6 +286,13 @@ pub fn Tree.append<S: Storage>(edit self, edit file: S, data: [u8]) fails Damage
   @require_room_for(data.size)
   fits = @fits_in_marked_block(data.size)
   if not fits { @check_last_path(@block_count()) }
+  @write_at_end(edit file, data, fits)
+}
+
+inline fn Tree.write_at_end<S: Storage>(edit self, edit file: S, data: [u8], fits: Bool)
+    fails S.Failure {
+  proved require data.size > 0, @size + data.size <= max_file_size
+  proved require if fits { @fits_in_marked_block(data.size) } else { @is_last_path_sound() }
 
   file.write_at(@size, data) catch failure {
     @drop_excess(edit file)
@@ -313,14 +346,7 @@ pub fn Tree.truncate<S: Storage>(edit self, edit file: S, size: Int)
     fails Damage or fails OutOfRange or (succeeds and file.known_bytes() == resized(bytes, size))
   }
 
-  @check_range(0, size)
-  kept_blocks = size.ceil_div(@block_size)
-  @check_last_path(kept_blocks)
-
-  splits_block = size < @size and size % @block_size != 0
-  var last = List<u8>()
-  if splits_block { @read_blocks(file, kept_blocks - 1, kept_blocks, edit last) }
-
+  last = @check_truncation(file, size)
   file.resize(size) catch failure {
     // If it took effect anyway, the block that it split would never pass its check again.
     put_back(edit file, size, @rest_of_block(last, size))
@@ -328,6 +354,20 @@ pub fn Tree.truncate<S: Storage>(edit self, edit file: S, size: Int)
   }
 
   @record_cut(size, last, proof_only(was))
+}
+
+// Makes every check that can refuse a truncation, for `notice_of_truncation` too. It returns the
+// block that the cut would split, or nothing if there's none.
+inline fn Tree.check_truncation<S: Source>(self, file: S, size: Int) -> List<u8>
+    fails Damage | OutOfRange | S.Failure {
+  @check_range(0, size)
+  kept_blocks = size.ceil_div(@block_size)
+  @check_last_path(kept_blocks)
+
+  splits_block = size < @size and size % @block_size != 0
+  var last = List<u8>()
+  if splits_block { @read_blocks(file, kept_blocks - 1, kept_blocks, edit last) }
+  last
 }
 
 // If the cut splits a block, `last` has that block as it was read from the file.
@@ -390,10 +430,7 @@ pub fn Tree.append_zeros<S: Storage>(edit self, edit file: S, count: Int)
         and (count == 0 or file.known_bytes() == resized(resized(bytes, old @size), @size)))
   }
 
-  if not 0 <= count <= max_file_size - @size {
-    fail OutOfRange { at: @size, size: count, file_size: @size }
-  }
-
+  @check_possible_range(@size, count)
   if count == 0 { return }
 
   @check_last_path(@block_count())
