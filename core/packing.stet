@@ -5,8 +5,6 @@ part of sums
 
 const count_size = 2
 
-type EntryCount = u16 where it <= tile_positions
-
 fn flat_size(flat_count: Size, block_count: Size) -> Int {
   claim result == level_start(flat_count, block_count, 15) and 0 <= result <= 15 << 59
 
@@ -115,45 +113,6 @@ fn Array.plan_tiles(self, zero_sums: ZeroSums) -> (Size, Int)? {
   (flat_count, levels_size + tiles_size)
 }
 
-// Returns how many entries `list_entries` would give, several times faster.
-inline fn Array.count_entries(self, first_block: Size, zero_sums: ZeroSums) -> EntryCount {
-  proved require @is_valid(), first_block < @block_count, first_block % 4096 == 0
-  proved require @block_count >= 4096
-
-  var count = 0
-  if first_block >= @flat_count {
-    number = (first_block - @flat_count) / tile_blocks
-    for index in 0..@tiles[number].count() {
-      (node, sum) = @entry(number, index)
-      count += Int(sum != zero_sums[node.level])
-    }
-  } else {
-    for level in 0..tile_level {
-      sums = @flat_part(first_block, level)
-      for index in 0..sums.size / sum_size {
-        count += Int(sums.load_le64(sum_size * index) != zero_sums[level])
-      }
-    }
-  }
-
-  u16(count)
-}
-
-// Returns the sums on one level of a tile that's flat.
-inline fn Array.flat_part(self, first_block: Size, level: Level) -> [u8] {
-  proved require @is_valid(), first_block < @flat_count, first_block % 4096 == 0, level < tile_level
-  proved require @block_count >= 4096
-  spec first = above(first_block, level)
-  claim result.size == 8 * min(above(4096, level), nodes_on(@block_count, level) - first)
-  claim every index in 0..result.size / 8 {
-    result.load_le64(8 * index) == @at(level, first + index)
-  }
-
-  proof valid_parts(self)
-  sums = @level_bytes(level)[sum_size * ancestor(first_block, level)..]
-  sums.first_items(sum_size * ancestor(tile_blocks, level))
-}
-
 // Adds the entries of each tile from `flat_count` on to `bytes`, and returns their counts.
 fn Array.pack_tiles(self, flat_count: Size, zero_sums: ZeroSums, edit bytes: List<u8>) -> List<u8> {
   proved require @is_valid(), 0 < flat_count < @block_count, flat_count % 4096 == 0
@@ -180,87 +139,6 @@ fn Array.pack_tiles(self, flat_count: Size, zero_sums: ZeroSums, edit bytes: Lis
   }
 
   counts
-}
-
-// Replaces `entries` with those of a tile's sums that aren't those of zeros, whether or not the
-// array has the tile flat.
-fn Array.list_entries(self, first_block: Size, zero_sums: ZeroSums, edit entries: List<u8>) {
-  proved require @is_valid(), 0 < first_block < @block_count, first_block % 4096 == 0
-  claim ends_before(entries, tile_positions)
-  claim if @has_zero_sums(zero_sums) { @is_listed(first_block, zero_sums, entries, tile_positions) }
-
-  entries.clear()
-  if first_block >= @flat_count {
-    @list_tiled_entries(first_block, zero_sums, edit entries)
-  } else {
-    @list_flat_entries(first_block, 2, zero_sums, edit entries)
-    @list_flat_entries(first_block, 1, zero_sums, edit entries)
-    @list_flat_entries(first_block, 0, zero_sums, edit entries)
-  }
-}
-
-inline fn Array.list_tiled_entries(
-  self,
-  first_block: Size,
-  zero_sums: ZeroSums,
-  edit entries: List<u8>,
-) {
-  proved require @is_valid(), @flat_count <= first_block < @block_count, first_block % 4096 == 0
-  proved require ends_before(entries, 0), @is_listed(first_block, zero_sums, entries, 0)
-  claim ends_before(entries, tile_positions)
-  claim if @has_zero_sums(zero_sums) { @is_listed(first_block, zero_sums, entries, tile_positions) }
-
-  number = (first_block - @flat_count) / tile_blocks
-  spec tile = @tile(number)
-  proof if @has_zero_sums(zero_sums) { listed_a_gap(self, first_block, zero_sums, entries, 0) }
-  for index in 0..@tiles[number].count() {
-    spec next = if index < @tiles[number].count() { key(tile, index) } else { tile_positions }
-
-    invariant ends_before(entries, next)
-    invariant if @has_zero_sums(zero_sums) { @is_listed(first_block, zero_sums, entries, next) }
-
-    (node, sum) = @entry(number, index)
-    spec before = entries
-    if sum != zero_sums[node.level] { add_entry(edit entries, position(node), sum) }
-    proof if @has_zero_sums(zero_sums) {
-      listed_a_node(self, first_block, zero_sums, before, entries, node.level, node.index)
-      listed_a_gap(self, first_block, zero_sums, entries, index + 1)
-    }
-  }
-}
-
-fn Array.list_flat_entries(
-  self,
-  first_block: Size,
-  level: Level,
-  zero_sums: ZeroSums,
-  edit entries: List<u8>,
-) {
-  spec from = place_of(level, 0)
-  spec to = from + if level == 0 { 4096 } else if level == 1 { 256 } else { 16 }
-  proved require @is_valid(),
-    0 < first_block < @flat_count,
-    first_block % 4096 == 0,
-    level < tile_level
-  proved require ends_before(entries, from), @is_listed(first_block, zero_sums, entries, from)
-  claim ends_before(entries, to) and @is_listed(first_block, zero_sums, entries, to)
-
-  proof low_levels(@block_count)
-  proof path_of(first_block)
-  proof path_of(tile_blocks)
-  first = ancestor(first_block, level)
-  sums = @flat_part(first_block, level)
-  for index in 0..sums.size / sum_size {
-    invariant ends_before(entries, from + index)
-      and @is_listed(first_block, zero_sums, entries, from + index)
-
-    sum = sums.load_le64(sum_size * index)
-    prove place_of(level, first + index) == from + index
-      and tile_above(level, first + index) == first_block / 4096
-    if sum != zero_sums[level] { add_entry(edit entries, first_positions[level] + index, sum) }
-  }
-
-  proof listed_past_end(self, first_block, zero_sums, entries, from + sums.size / 8, to)
 }
 
 // Returns how many tiles to save flat, for the smallest size. The first always is.

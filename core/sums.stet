@@ -4,7 +4,8 @@
 import ./checksum
 import ./marks { Marks }
 
-part array, differences, entries, format, levels, packing, patching, shape, stale, tiles, unpacking
+part array, differences, entries, format, levels, listing, packing, patching, shape, stale
+part tile_space, tiles, tiling, unpacking
 part proofs/differences
 part proofs/entries
 part proofs/format

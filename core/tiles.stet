@@ -3,13 +3,14 @@
 // A tile is the part of the tree below one node on level 3: 4,096 blocks, and the nodes on levels 1
 // and 2. Only those of its sums that differ from a tile of zeros' are in the array, each in an
 // entry (entries.stet). The entries come after the flat levels, and each tile's are together.
+//
+// This finds and sets their sums. tile_space.stet makes room for the entries, and tiling.stet says
+// when there are tiles.
 
 part of sums
 
 const tile_level = 3
 const tile_blocks = 1 << (fan_out_bits * tile_level)
-
-const free_position = 0xffff  // The tile before an entry with this position may grow into it.
 
 // Where a tile's entries start, and how many there are. A TiB has 65,536 tiles, so it's one word.
 type Tile { word: Int = 0 } where word >= 0
@@ -286,88 +287,6 @@ spec fn is_inserted(before: [u8], after: [u8], index: Int) -> Bool {
     and after[10 * index + 10..] == before[10 * index..]
 }
 
-// The entry after a tile's last is free.
-spec fn Array.has_space_after(self, number: Int) -> Bool {
-  require 0 <= number < @tiles.size
-
-  end = @tiles[number].end()
-  @starts[15] + 10 * end < @bytes.size and is_clear(@tiles, number, end, end + 1)
-}
-
-fn Array.can_grow(self, tile_number: Size) -> Bool {
-  proved require @is_laid_out(), @are_tiles_ordered(), tile_number < @tiles.size
-  claim if result { @has_space_after(tile_number) }
-
-  tile = @tiles[tile_number]
-  tile.count() > 0 and @bytes.le16(@entry_offset(tile.start() + tile.count())) == free_position
-}
-
-// How many entries the array has, with the free ones.
-fn Array.entry_room(self) -> Size {
-  proved require 0 <= @starts[15] <= @bytes.size
-
-  (@bytes.size - @entry_offset(0)) / entry_size
-}
-
-// A tile gets free entries in proportion to its size, so that it seldom has to move.
-fn spare_entries(count: Size) -> Size { count / 8 }
-
-// This many more let a small tile take a write and the nodes above it without moving again.
-const extra_entries = 4
-
-// Moves a tile to the end of the array, unless it's there already, and puts free entries after it.
-fn Array.make_room_in(edit self, tile_number: Size) {
-  proved require @is_laid_out(), tile_number < @tiles.size
-  claim @differs_only_in_tile(old self, -1) and @has_space_after(tile_number)
-
-  // Closing the gaps visits every tile and entry, so it waits until enough are free to pay for
-  // that.
-  if @entry_room() - @entry_count > (@entry_count + @tiles.size) / 3 + tile_positions {
-    @close_gaps()
-  }
-
-  spec closed = self
-  proof tile_is_inside(self, tile_number)
-  tile = @tiles[tile_number]
-  if tile.start() + tile.count() != @entry_room() {
-    (from, to, size) = (@entry_offset(tile.start()), @bytes.size, entry_size * tile.count())
-    @tiles[tile_number] = Tile.of(@entry_room(), tile.count())
-    @bytes.grow_by(size, 0)
-    @bytes.copy_items(from, to, size)
-    @bytes[from..from + size].fill(0xff)
-  }
-
-  @bytes.grow_by(entry_size * (spare_entries(tile.count()) + extra_entries), 0xff)
-  proof moved_tile_to_end(closed, self, tile_number)
-}
-
-fn Array.close_gaps(edit self) {
-  proved require @is_laid_out()
-  claim @differs_only_in_tile(old self, -1)
-
-  var entries = List<u8>()
-  entries.reserve_exact(entry_size * (@entry_count + spare_entries(@entry_count)))
-  for number in 0..@tiles.size {
-    invariant @entry_count == @tiles.sum(tile => tile.count())
-    invariant entries.size % 10 == 0 and are_packed(@tiles[..number], entries.size / 10)
-    invariant every done in 0..number {
-      @tiles[done].end() <= entries.size / 10
-        and span(entries, 10 * @tiles[done].start(), 10 * @tiles[done].count())
-          == (old self).tile(done)
-    }
-
-    proof tile_is_inside(old self, number)
-    tile = @tiles[number]
-    start = if tile.count() == 0 { 0 } else { entries.size / entry_size }
-    entries.extend(@bytes[@entry_offset(tile.start())..@entry_offset(tile.start() + tile.count())])
-    entries.grow_by(entry_size * spare_entries(tile.count()), 0xff)
-    @tiles[number] = Tile.of(start, tile.count())
-  }
-
-  @bytes.truncate(@entry_offset(0))
-  @bytes.extend(entries)
-}
-
 // Adds or drops tiles to fit `block_count`. It drops the entries of nodes that were cut off too, so
 // that those are zeros if they come back.
 fn Array.fit_tiles(edit self, was_cut: Bool) {
@@ -442,124 +361,4 @@ fn Array.replace_entries(edit self, tile_number: Size, entries: [u8]) {
   place[entries.size..].fill(0xff)
   @tiles[tile_number] = Tile.of(tile.start(), entries.size / entry_size)
   @entry_count -= tile.count() - entries.size / entry_size
-}
-
-// Flat levels are faster to change, so tiles are kept only while they're this many times smaller.
-const least_saving = 8
-
-// Whether tiles for this many blocks aren't worth having. The last one counts as whole, since its
-// first few writes say little of those to come.
-fn is_dense(entry_count: Int, block_count: Size) -> Bool {
-  proved require 0 <= entry_count <= 1 << 57
-
-  entry_size * entry_count > sum_size * block_count.round_up(tile_blocks) / least_saving
-}
-
-// Counting more would slow a file that's mostly data, with many small gaps. One that's sparse has
-// longer gaps, or meets one early in its next tile.
-const sums_counted_per_zero = 64
-
-// Moves the sums from `first_block` on to a tile, if that would be sparse once zeros had brought
-// the tree to `block_count`.
-fn Array.tile_if_sparse(edit self, first_block: Size, block_count: Size, zero_sum: u64) {
-  proved require @is_valid(), @tiles.is_empty(), first_block > 0, first_block % 4096 == 0
-  proved require first_block < @block_count <= min(first_block + 4096, block_count)
-  claim @is_valid() and @block_count == old @block_count and @keeps_sums_of(old self)
-  claim @tiles.is_empty() or @zero_sums[0] == zero_sum
-
-  if @block_count - first_block > sums_counted_per_zero * (block_count - @block_count) { return }
-
-  zero_sums = zero_sums_above(zero_sum)
-  if is_dense(@count_entries(first_block, zero_sums), block_count - first_block) { return }
-
-  var entries = List<u8>()
-  @list_entries(first_block, zero_sums, edit entries)
-  proof keys_spread(entries)
-  @bytes.truncate(@entry_offset(0))
-  @bytes.extend(entries)
-  @entry_count = entries.size / entry_size
-  @tiles = [Tile.of(0, @entry_count)]
-  (@flat_count, @zero_sums) = (first_block, zero_sums)
-  proof made_a_tile(old self, self)
-}
-
-// Moves the tiles' sums to the flat levels, if they'd be too large with `more` entries.
-inline fn Array.flatten_if_dense(edit self, more: Size = 0) {
-  proved require @is_valid()
-  claim @is_valid() and @block_count == old @block_count and @keeps_sums_of(old self)
-  claim @zero_sums == old @zero_sums and (@tiles.is_empty() or not (old @tiles).is_empty())
-
-  if not @tiles.is_empty() and is_dense(@entry_count + more, @block_count - @flat_count) {
-    @flatten()
-  }
-}
-
-fn Array.flatten(edit self) {
-  proved require @is_valid(), not @tiles.is_empty()
-  claim @is_valid() and @block_count == old @block_count and @keeps_sums_of(old self)
-  claim @zero_sums == old @zero_sums and @tiles.is_empty()
-
-  @make_room(@block_count, @block_count)
-  @fill_room_with_zeros()
-  for number in 0..@tiles.size { @copy_tile_to_room(number) }
-
-  spec copied = self
-  @tiles = []
-  @bytes.truncate(@entry_offset(0))
-  (@flat_count, @entry_count) = (@block_count, 0)
-  proof dropped_tiles(copied, self)
-}
-
-spec fn Array.is_only_room_changed(self, before: Array) -> Bool {
-  identical(self, Array { ..before, bytes: @bytes }) and @keeps_sums_of(before)
-}
-
-// The room after the flat levels has the tiles' sums, as far as a position in one tile, and then
-// those of zeros.
-spec fn Array.has_copied(self, number: Int, position: Int) -> Bool {
-  opaque
-
-  every level in 0..tile_level {
-    every index in @flat_nodes(level)..nodes_on(@block_count, level) {
-      tile = @tile_of(level, index)
-      is_done = tile < number or (tile == number and place_of(level, index) < position)
-      @slot(level, index) == if is_done { @at(level, index) } else { @zero_sums[level] }
-    }
-  }
-}
-
-inline fn Array.fill_room_with_zeros(edit self) {
-  proved require @is_valid(), @block_count <= @starts[1] / 8
-  claim @is_valid() and @is_only_room_changed(old self) and @has_copied(0, 0)
-
-  for level in 0..tile_level {
-    proof room_for_all(self)
-    sum = @zero_sums[level]
-    @set_flat_sums(level, @flat_width(level), width(@block_count, level), _ => sum)
-  }
-
-  proof nothing_copied(self)
-}
-
-inline fn Array.copy_tile_to_room(edit self, number: Size) {
-  proved require @is_valid(),
-    @block_count <= @starts[1] / 8,
-    number < @tiles.size,
-    @has_copied(number, 0)
-  claim @is_valid() and @is_only_room_changed(old self) and @has_copied(number + 1, 0)
-
-  spec entries = @tile(number)
-  for index in 0..@tiles[number].count() {
-    invariant @is_valid() and @is_only_room_changed(old self) and @tile(number) == entries
-    invariant if index < @tiles[number].count() {
-      @has_copied(number, key(entries, index))
-    } else {
-      @has_copied(number + 1, 0)
-    }
-
-    proof room_for_all(self)
-    (node, sum) = @entry(number, index)
-    @set_flat_sums(node.level, node.index, node.index + 1, _ => sum)
-    proof copied_a_gap(self, number, index + 1)
-  }
 }
