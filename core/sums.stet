@@ -346,33 +346,33 @@ pub fn Sums.add_zeros(edit self, block_count: Size, zero_sum: u64) {
 
   claim if (old self).is_sound_over(count, max_blocks) { @has_damage_of(old self) }
 
-  // Tiles start at the next boundary, if the zeros will fill at least one. Shorter gaps add up too,
-  // so for those they start at the last boundary, if the blocks since then are mostly zeros.
-  boundary = max(@block_count(), 1).round_up(tile_blocks)
-  is_short = block_count < boundary + tile_blocks
-  if @array.tiles.is_empty() and is_short and boundary > tile_blocks {
-    @array.tile_if_sparse(boundary - tile_blocks, block_count, zero_sum)
-    proof same_sums(old self, self)
-  }
-
-  spec settled = self
-  if @array.tiles.is_empty() {
-    (first, end) = (@block_count(), if is_short { block_count } else { boundary })
-    if first < end { @set_blocks(first, end, _ => zero_sum) }
-    proof if (old self).is_sound_over(count, max_blocks) {
-      if first < end {
-        sound_over_less(settled, count, max_blocks, first, end)
-        damage_carries_on(old self, settled, self)
-      }
+  match @array.plan_for_zeros(block_count, zero_sum) {
+    :stay_flat => return @add_flat_zeros(block_count, zero_sum)
+    :keep_tiles => {}
+    :start_ahead(boundary) => @add_flat_zeros(boundary, zero_sum)
+    :start_behind(boundary) => {
+      @array.move_to_tile(boundary, zero_sum)
+      proof same_sums(old self, self)
     }
-
-    if end == block_count { return }
   }
 
   spec flat = self
   @add_tiled_zeros(block_count, zero_sum)
   proof if (old self).is_sound_over(count, max_blocks) {
     sound_over_less(flat, count, max_blocks, flat.block_count(), block_count)
+    damage_carries_on(old self, flat, self)
+  }
+}
+
+inline fn Sums.add_flat_zeros(edit self, block_count: Size, zero_sum: u64) {
+  proved require block_count >= @block_count()
+  spec count = (old self).block_count()
+  claim if (old self).is_sound_over(count, max_blocks) { @has_damage_of(old self) }
+
+  first = @block_count()
+  if first < block_count { @set_blocks(first, block_count, _ => zero_sum) }
+  proof if (old self).is_sound_over(count, max_blocks) and first < block_count {
+    sound_over_less(old self, count, max_blocks, first, block_count)
   }
 }
 

@@ -1,4 +1,8 @@
 // When tiles (tiles.stet) start and stop.
+//
+// They start when zeros are added, if `plan_for_zeros` says so, and always at a boundary, which is
+// a multiple of `tile_blocks` other than 0. They stop when `flatten_if_dense` finds that a write or
+// a cut has left them too full, or when a cut takes all of their blocks.
 
 part of sums
 
@@ -13,23 +17,57 @@ fn is_dense(entry_count: Int, block_count: Size) -> Bool {
   entry_size * entry_count > sum_size * block_count.round_up(tile_blocks) / least_saving
 }
 
+// What to do about tiles when zeros are added.
+type ZerosPlan =
+  | stay_flat
+  | keep_tiles
+  | start_ahead(Size)   // The zeros are flat as far as this boundary.
+  | start_behind(Size)  // The sums since this boundary move to a tile, which the zeros then join.
+
+// Chooses for zeros that will bring the tree to `block_count`.
+inline fn Array.plan_for_zeros(self, block_count: Size, zero_sum: u64) -> ZerosPlan {
+  proved require @is_valid(), block_count > @block_count
+
+  if not @tiles.is_empty() { return :keep_tiles }
+
+  // A long gap fills at least one tile by itself.
+  next_boundary = max(@block_count, 1).round_up(tile_blocks)
+  if block_count >= next_boundary + tile_blocks { return :start_ahead(next_boundary) }
+
+  // Shorter gaps add up too.
+  last_boundary = next_boundary - tile_blocks
+  if last_boundary > 0 and @will_be_sparse(last_boundary, block_count, zero_sum) {
+    return :start_behind(last_boundary)
+  }
+
+  :stay_flat
+}
+
 // Counting more would slow a file that's mostly data, with many small gaps. One that's sparse has
 // longer gaps, or meets one early in its next tile.
 const sums_counted_per_zero = 64
 
-// Moves the sums from `first_block` on to a tile, if that would be sparse once zeros had brought
-// the tree to `block_count`.
-fn Array.tile_if_sparse(edit self, first_block: Size, block_count: Size, zero_sum: u64) {
-  proved require @is_valid(), @tiles.is_empty(), first_block > 0, first_block % 4096 == 0
-  proved require first_block < @block_count <= min(first_block + 4096, block_count)
-  claim @is_valid() and @block_count == old @block_count and @keeps_sums_of(old self)
-  claim @tiles.is_empty() or @zero_sums[0] == zero_sum
+// Whether the blocks from `first_block` on would be worth a tile, once zeros had brought the tree
+// to `block_count`.
+fn Array.will_be_sparse(self, first_block: Size, block_count: Size, zero_sum: u64) -> Bool {
+  proved require @is_valid(), first_block > 0, first_block % 4096 == 0
+  proved require first_block < @block_count <= block_count
 
-  if @block_count - first_block > sums_counted_per_zero * (block_count - @block_count) { return }
+  (sum_count, zero_count) = (@block_count - first_block, block_count - @block_count)
+  if sum_count > sums_counted_per_zero * zero_count { return false }
+
+  entry_count = @count_entries(first_block, zero_sums_above(zero_sum))
+  not is_dense(entry_count, sum_count + zero_count)
+}
+
+// Moves the sums from `first_block` on to a tile, which is the first.
+fn Array.move_to_tile(edit self, first_block: Size, zero_sum: u64) {
+  proved require @is_valid(), @tiles.is_empty(), first_block > 0, first_block % 4096 == 0
+  proved require first_block < @block_count <= first_block + 4096
+  claim @is_valid() and @block_count == old @block_count and @keeps_sums_of(old self)
+  claim not @tiles.is_empty() and @zero_sums[0] == zero_sum
 
   zero_sums = zero_sums_above(zero_sum)
-  if is_dense(@count_entries(first_block, zero_sums), block_count - first_block) { return }
-
   var entries = List<u8>()
   @list_entries(first_block, zero_sums, edit entries)
   proof keys_spread(entries)
