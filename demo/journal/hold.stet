@@ -4,13 +4,13 @@
 //
 // It prints what the image holds. Or else it writes TEXT, and keeps the image open for a minute.
 
-import ./main { Image }
+import ./image { Image }
 
 fn main() -> u8 {
   match Env.args() {
     [folder] => {
       image = Image.open("{folder}")
-      Console.print(image.tree.read(image.file, 0, image.tree.size).utf8_lossy())
+      Console.print(image.read(0, image.size()).utf8_lossy())
     }
     [folder, text] => {
       var image = Image.open("{folder}")

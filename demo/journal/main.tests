@@ -1,8 +1,10 @@
+import io
 import sim
-import sumtree { Damage, Memory, Node, RecordFault }
+import sumtree { Damage, Memory, Node, RecordFault, Tree }
 import system { FakeDisk, FakeEnv, FakeLog, FakeStdout }
 import tasks
 import unix
+import ./image { Excess, Image, InUse, Unaccounted }
 
 with Fs, Disk, FileInfo, FileControl = FakeDisk.new(), Env = FakeEnv.new()
 with Process = unix.FakeProcess.new()
@@ -35,7 +37,7 @@ fn work(letter: u8) -> Bool {
 
 fn reopens_right() -> Bool {
   image = Image.open(".")
-  image.tree.root() == Tree.build(image.file).root()
+  image.root() == Tree.build(io.open("disk.img")).root()
 }
 
 const most_changes = 60
@@ -75,7 +77,7 @@ test "without a restart after a failed sync, the writes that it lost are later f
 
   Disk.restart(0)
   reopened = Image.open(".")
-  expect reopened.tree.read(reopened.file, 0, 3) fails Damage.block(0)
+  expect reopened.read(0, 3) fails Damage.block(0)
 }
 
 // Changes one byte of a file, behind the image's back.
@@ -84,10 +86,6 @@ fn rot(path: Path, at: Size, byte: u8) {
   file.write_at(at, [byte])
   file.sync()
 }
-
-fn Image.read(self, at: Size, size: Size) -> List<u8> { @tree.read(@file, at, size) }
-
-fn Image.verify(self) { @tree.verify(@file, 0, @tree.size) }
 
 // Drops the image with no further checkpoint.
 fn Image.crash(take self) {}
@@ -109,7 +107,7 @@ test "a block that refused a change still reads as damaged after reopening" {
   }
 
   image = image.reopened()
-  expect image.tree.size == 16
+  expect image.size() == 16
   expect image.read(0, 16) fails Damage.block(0)
   expect image.verify() fails Damage.block(0)
 
@@ -175,9 +173,9 @@ fn Image.apply(edit self, change: Change, letter: u8, edit expected: List<u8>, f
   }
 }
 
-// Tries the change on copies of the tree and the file.
-fn Image.would_refuse(self, change: Change) -> Bool {
-  var tree = copy @tree, file = Memory { bytes: @file.read_all() }
+// Tries the change on a copy of the file.
+fn would_refuse(take tree: Tree, change: Change) -> Bool {
+  var file = Memory { bytes: io.read("disk.img") }
   match change {
     :write(one, other) => {
       (at, size) = span(one, other)
@@ -211,12 +209,14 @@ test "after any refused change, and whatever the disk does then, no damaged bloc
   for at in offsets { rot("disk.img", at, '9') }
 
   good_save = io.read("disk.sums")
+  var tree = Tree.build(Memory { bytes: expected })
   if mishap is :bad_node and not expected.is_empty() {
     rot("disk.sums", 0, ~good_save[0])
+    tree = Tree.from_bytes(io.read("disk.sums"))
     image = image.reopened()
   }
 
-  if not image.would_refuse(change) { return }
+  if not would_refuse(tree, change) { return }
 
   if mishap is :power_cut(call) { Disk.power_loss_after = call }
   if mishap is :disk_failure(call) { Disk.failing_changes = [call] }
@@ -228,7 +228,7 @@ test "after any refused change, and whatever the disk does then, no damaged bloc
   io.save("disk.sums", good_save)
 
   reopened = Image.open(".")
-  expect reopened.tree.size == expected.size
+  expect reopened.size() == expected.size
   for block, bytes in expected.chunks(4096).list() {
     if offsets.any(at => at / 4096 == block) {
       expect reopened.read(4096 * block, bytes.size) fails Damage.block(block)
@@ -270,7 +270,7 @@ test "after rot in the journal, opening doesn't leave out what was appended" {
     each((Excess.keep, 26, u64(6299218353314750291)), (Excess.cut_off, 8, u64(9163472880241460666)))
   var image = Image.open(".", excess)
   for _ in 0..2 {
-    expect image.tree.root() == root and image.read(0, size) == alphabet.bytes[..size]
+    expect image.root() == root and image.read(0, size) == alphabet.bytes[..size]
     expect io.read("disk.img") == alphabet.bytes[..size]
     image = image.reopened()
   }
@@ -283,7 +283,7 @@ test "keeping the unaccounted bytes doesn't hide rot in the block that they were
   flip("disk.journal", 20)
   flip("disk.img", 3)
   image = Image.open(".", :keep).reopened()
-  expect image.tree.size == 26 and image.verify() fails Damage.block(0)
+  expect image.size() == 26 and image.verify() fails Damage.block(0)
 }
 
 test "if the power fails while going on with those bytes or without them, it can be repeated" {
@@ -296,7 +296,7 @@ test "if the power fails while going on with those bytes or without them, it can
   Disk.restart(each(0..4))
 
   image = Image.open(".") catch Unaccounted(_) { Image.open(".", excess) }
-  expect image.tree.size == size and image.read(0, size) == alphabet.bytes[..size]
+  expect image.size() == size and image.read(0, size) == alphabet.bytes[..size]
 }
 
 test "a refusal leaves an unfinished fold as it was too" {
@@ -319,7 +319,7 @@ test "the image opens by itself if only the last checkpoint is cut short or dama
   bit = each(0..=8)
   if bit == 8 { io.save("disk.journal", journal[..at]) } else { flip("disk.journal", at, bit) }
   image = Image.open(".")
-  expect image.read(0, 26) == alphabet.bytes and image.tree.root() == 6299218353314750291
+  expect image.read(0, 26) == alphabet.bytes and image.root() == 6299218353314750291
 }
 
 type Step = change(Change) | checkpoint | fold
@@ -341,13 +341,13 @@ fn run(steps: [Step]) -> List<u8> {
 
 // Every block either reads as the file has it, or is blamed.
 fn Image.accounts_for(self, bytes: [u8]) -> Bool {
-  for block in 0..@tree.block_count() {
-    (at, end) = (4096 * block, min(4096 * (block + 1), @tree.size))
+  for block in 0..@size().ceil_div(4096) {
+    (at, end) = (4096 * block, min(4096 * (block + 1), @size()))
     found = @read(at, end - at) catch Damage.block(_) { continue }
     if found != bytes[at..end] { return false }
   }
 
-  @tree.size >= bytes.size and @file.read_all() == bytes
+  @size() >= bytes.size and io.read("disk.img") == bytes
 }
 
 type Harm = nothing | flipped(u8) | cut(u8) | lost
@@ -373,7 +373,7 @@ test "however the journal is harmed, opening covers all that the file holds, or 
   }
 
   expect image.accounts_for(expected)
-  if harm is :nothing { expect image.read(0, image.tree.size) == expected }
+  if harm is :nothing { expect image.read(0, image.size()) == expected }
 }
 
 test "a second open fails at once and changes nothing, until the first is dropped" {
@@ -394,7 +394,7 @@ test "a second open fails at once and changes nothing, until the first is droppe
 fn append_if_free(letter: u8) -> u8? {
   _ = Timer.sleep(Sim.below(3) * 1ms)
   var image = Image.open(".") catch InUse(_) { return none }
-  image.write(image.tree.size, [letter])
+  image.write(image.size(), [letter])
   _ = Timer.sleep(Sim.below(3) * 1ms)
   if Sim.below(2) == 0 { image.checkpoint() } else { image.fold() }
   letter
@@ -404,7 +404,7 @@ test "of several openers at once, each is either refused or has its append kept"
   simulate(only: [], () => {
     appended = tasks.map("abc".bytes, letter => append_if_free(letter)).filter_map(each => each)
     image = Image.open(".")
-    expect not appended.is_empty() and image.read(0, image.tree.size).sorted() == appended
+    expect not appended.is_empty() and image.read(0, image.size()).sorted() == appended
   })
 }
 
@@ -422,8 +422,8 @@ test "the cure for a damaged node keeps the changes that had no checkpoint" {
 
   cure()
   cured = Image.open(".")
-  expect cured.tree.size == 1_048_579 and cured.verify() succeeds
-  expect cured.tree.root() == 12545583767091144687
+  expect cured.size() == 1_048_579 and cured.verify() succeeds
+  expect cured.root() == 12545583767091144687
 }
 
 test "a cure that can't account for the file changes nothing" {
@@ -465,7 +465,9 @@ test "whatever came before, and if the power fails, a cure gives all that reopen
   for change in earlier { image.apply(change, 'b', edit expected, from: 14 * 4096) }
   if not earlier.is_empty() { image.checkpoint() }
   for change in latest { image.apply(change, 'c', edit expected, from: 14 * 4096) }
-  image.file.sync()  // Otherwise the power cut could take these from the file itself.
+
+  // Otherwise the power cut could take these from the file itself.
+  io.open_to_write("disk.img").sync()
   image.crash()
   flip("disk.sums", 8 * if is_first_node { 17 } else { 18 })
 
@@ -476,15 +478,16 @@ test "whatever came before, and if the power fails, a cure gives all that reopen
   }
 
   cure()
-  cured = Image.open(".")
-  expect cured.read(0, cured.tree.size) == expected
-  expect cured.tree.to_bytes() == Tree.build(cured.file).to_bytes()
+  var cured = Image.open(".")
+  expect cured.read(0, cured.size()) == expected
+  cured.fold()
+  expect io.read("disk.sums") == Tree.build(io.open("disk.img")).to_bytes()
 }
 
 test "a first run takes the file as it is, and saves its tree for the next" {
   io.save("disk.img", "hello")
   var image = Image.open(".")
-  expect image.read(0, 5) == "hello".bytes and image.tree.root() == 3018454774623690001
+  expect image.read(0, 5) == "hello".bytes and image.root() == 3018454774623690001
 
   rot("disk.img", 0, 'J')
   image = image.reopened()
@@ -502,7 +505,7 @@ test "if the journal's file is lost, opening names the bytes that were appended 
   expect Image.open(".") fails Unaccounted { first: 5, last: 10 }
 
   kept = Image.open(".", :keep)
-  expect kept.read(0, 11) == "hello world".bytes and kept.tree.root() == 11830769741208598742
+  expect kept.read(0, 11) == "hello world".bytes and kept.root() == 11830769741208598742
 }
 
 test "after a crash alone, every way of opening gives the same image" {
@@ -513,7 +516,7 @@ test "after a crash alone, every way of opening gives the same image" {
   image.crash()
 
   opened = Image.open(".", each(Excess.all), rebuilds: each(false, true))
-  expect opened.read(0, 11) == "hello world".bytes and opened.tree.root() == 11830769741208598742
+  expect opened.read(0, 11) == "hello world".bytes and opened.root() == 11830769741208598742
 }
 
 test "rot in the journal that costs only a rewrite shows as damage to its block" {
@@ -524,11 +527,11 @@ test "rot in the journal that costs only a rewrite shows as damage to its block"
   image.checkpoint()
   flip("disk.journal", 20)
   image = image.reopened()
-  expect image.tree.size == 8 and image.verify() fails Damage.block(0)
+  expect image.size() == 8 and image.verify() fails Damage.block(0)
 
   image.write(0, "Xbcdefgh")
   image.checkpoint()
-  expect image.verify() succeeds and image.tree.root() == 7165042977551510736
+  expect image.verify() succeeds and image.root() == 7165042977551510736
 }
 
 test "bytes that are added to a damaged last block can't be read until it's wholly written" {
@@ -539,10 +542,10 @@ test "bytes that are added to a damaged last block can't be read until it's whol
   image.write(16, " and bob")
   image.checkpoint()
   image = image.reopened()
-  expect image.tree.size == 24 and image.read(16, 8) fails Damage.block(0)
+  expect image.size() == 24 and image.read(16, 8) fails Damage.block(0)
   expect image.truncate(16) fails Damage.block(0)
 
   image.write(0, "pay 100 to alice and bob")
   image.checkpoint()
-  expect image.verify() succeeds and image.tree.root() == 15103119309639376152
+  expect image.verify() succeeds and image.root() == 15103119309639376152
 }
