@@ -1,58 +1,11 @@
 // Runs generated changes on a sparse file that fails, and repeats each one that does.
 
-import sumtree { Damage, Memory, Source, Storage, Tree }
+import sumtree { Damage, Tree }
 import ../core/plain
+import ./fakes { Amount, Disk, Failed, Fault }
 import ./samples { noise }
 
 type SmallBlock = Int where 1 <= it <= 12
-type Amount = Int where 0 <= it <= 40
-type Call = Int where 0 <= it <= 1
-
-type Fault =
-  | full(Amount)               // There's space for only so many more bytes, from now on.
-  | torn_write(Amount)         // The next write stops after so many bytes.
-  | failed_resize(Call, Bool)  // The first or second resize fails, and may have taken effect.
-
-data Failed {}
-
-// Only the bytes that have been written take up space.
-data Disk { file: Memory = Memory {}, is_written: List<Bool> = [], fault: Fault? = none }
-
-Disk is Source {
-  fn read_at(self, at: Size, edit into: [u8]) -> Size fails Failed { @file.read_at(at, edit into) }
-}
-
-Disk is Storage {
-  fn write_at(edit self, at: Size, data: [u8]) fails Failed {
-    for done, byte in data {
-      if @fault == :torn_write(done) { @fail_once() }
-
-      if @fault is :full(space) and not (@is_written.get(at + done) else false) {
-        if space == 0 { fail Failed {} }
-        @fault = :full(space - 1)
-      }
-
-      @file.write_at(at + done, [byte])
-      @is_written.grow_to(at + done + 1, false)
-      @is_written[at + done] = true
-    }
-
-    if @fault is :torn_write(_) { @fail_once() }
-  }
-
-  fn resize(edit self, size: Size) fails Failed {
-    if @fault is :failed_resize(0, false) { @fail_once() }
-    @file.resize(size)
-    @is_written.truncate(size)
-    if @fault is :failed_resize(0, _) { @fail_once() }
-    if @fault is :failed_resize(1, takes_effect) { @fault = :failed_resize(0, takes_effect) }
-  }
-}
-
-fn Disk.fail_once(edit self) {
-  @fault = none
-  fail Failed {}
-}
 
 type Change =
   | write(u8, Amount)

@@ -2,7 +2,8 @@
 
 import sumtree { Damage, Memory, Node, OutOfRange, Source, Storage, Tree }
 import ../core/plain
-import ./samples { Bottomless, alphabet, noise, noisy_file }
+import ./fakes { Bottomless }
+import ./samples { alphabet, letters_a, noise, noisy_file, tree_of_letters, with_damaged_sum }
 
 fn zeros(count: Size) -> List<u8> { List.filled(count, u8(0)) }
 
@@ -46,23 +47,15 @@ test "an empty write past the end changes nothing, and nor does a call that's ou
   expect file == alphabet().1 and tree.to_bytes() == alphabet().0.to_bytes()
 }
 
-// Returns 300 letters, and their tree in blocks of 1 byte with one block's sum damaged.
-fn letters_with_flipped_sum(block: Size) -> (Tree, Memory) {
-  file = Memory { bytes: List.filled(300, 'a') }
-  var saved = Tree.build(file, 1).to_bytes()
-  saved[8 * block] ^= 1
-  (Tree.from_bytes(saved), file)
-}
-
 test "a damaged node on the old last block's path refuses the write" {
-  var (tree, file) = letters_with_flipped_sum(299)
+  var file = letters_a(), tree = with_damaged_sum(tree_of_letters(), 299)
   expect tree.write(edit file, 310, "X") fails Damage.node(Node { level: 1, index: 18 })
   tree.write(edit file, 310, "")
   expect tree.size == 300 and file.bytes.size == 300
 }
 
 test "a damaged node elsewhere doesn't stop the write, and is still found" {
-  var (tree, file) = letters_with_flipped_sum(1)
+  var file = letters_a(), tree = with_damaged_sum(tree_of_letters(), 1)
   tree.write(edit file, 310, "X")
   if each(false, true) { tree.refresh() }
   expect tree.read(file, 299, 12) == concat(["a", zeros(10), "X"])

@@ -1,7 +1,10 @@
 import sumtree { Damage, Memory, NeedsRefresh, Node, OutOfRange, RecordFault, Replay, Tree }
 import xxh
 import ../core/plain
-import ./samples { Bottomless, alphabet, blocks, noise, noisy_file, with_damaged_sum }
+import ./fakes { Bottomless }
+import ./samples {
+  alphabet, blocks, letters_a, noise, noisy_file, tree_of_letters, with_damaged_sum,
+}
 
 // Returns the tree after three changes, and a checkpoint of each.
 fn three_checkpoints() -> (Tree, List<u8>, List<u8>, List<u8>) {
@@ -109,29 +112,21 @@ test "cuts and zeros take no room in a checkpoint, however many there are" {
   expect tree.replay(checkpoint).fault is none and tree.to_bytes() == live.to_bytes()
 }
 
-fn letters_a() -> Memory { Memory { bytes: List.filled(300, u8('a')) } }
-
-// Loads their tree, in blocks of 1 byte, with the lowest bit of one block's sum flipped.
-fn flipped_at(block: Size) -> Tree {
-  var bytes = Tree.build(letters_a(), 1).to_bytes()
-  bytes[8 * block] ^= 1
-  Tree.from_bytes(bytes)
-}
-
 test "only a damaged node on its own paths stops a checkpoint" {
   var file = letters_a(), live = Tree.build(file, 1)
   live.write(edit file, 0, "X")
   live.refresh()
   checkpoint = live.checkpoint()
 
-  var tree = flipped_at(299)
+  var tree = with_damaged_sum(tree_of_letters(), 299)
   expect tree.replay(checkpoint) == report(1, checkpoint.size)
   expect tree.read(file, 0, 1) == "X".bytes
   expect tree.read(file, 299, 1) fails Damage.node(Node { level: 1, index: 18 })
 
-  tree = flipped_at(1)
+  damaged = with_damaged_sum(tree_of_letters(), 1)
+  tree = copy damaged
   expect tree.replay(checkpoint) == report(0, 0, :damaged_node(Node { level: 1, index: 0 }))
-  expect tree.to_bytes() == flipped_at(1).to_bytes()
+  expect tree.to_bytes() == damaged.to_bytes()
 }
 
 // Returns the checkpoint of a rebuild and then a write.
@@ -143,7 +138,7 @@ fn rebuild_and_write(edit tree: Tree, edit file: Memory) -> List<u8> {
 }
 
 test "a checkpoint repeats a rebuild" {
-  var file = letters_a(), live = flipped_at(299), tree = flipped_at(299)
+  var file = letters_a(), live = with_damaged_sum(tree_of_letters(), 299), tree = copy live
   checkpoint = rebuild_and_write(edit live, edit file)
   expect tree.replay(checkpoint) == report(1, checkpoint.size)
   expect tree.root() == 10118713748003507105 and tree.to_bytes() == live.to_bytes()
@@ -151,10 +146,11 @@ test "a checkpoint repeats a rebuild" {
 }
 
 test "a rebuild isn't repeated over other sums than those that it had" {
-  sound = Tree.build(letters_a(), 1)
+  sound = tree_of_letters()
+  damaged = with_damaged_sum(sound, 299)
   for (rebuilt, loaded, fault) in [
-    (sound, flipped_at(299), RecordFault.damaged_node(Node { level: 1, index: 18 })),
-    (flipped_at(299), sound, RecordFault.does_not_follow),
+    (sound, damaged, RecordFault.damaged_node(Node { level: 1, index: 18 })),
+    (damaged, sound, RecordFault.does_not_follow),
   ] {
     var file = letters_a(), live = copy rebuilt, tree = copy loaded
     expect tree.replay(rebuild_and_write(edit live, edit file)) == report(0, 0, fault)
@@ -163,7 +159,7 @@ test "a rebuild isn't repeated over other sums than those that it had" {
 }
 
 test "only the first checkpoint after a rebuild repeats it" {
-  var live = Tree.build(letters_a(), 1)
+  var live = tree_of_letters()
   damaged = with_damaged_sum(live, 318)
   live.rebuild_nodes()
   for expected in [live.to_bytes(), damaged.to_bytes()] {

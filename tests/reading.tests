@@ -1,15 +1,6 @@
-import sumtree { Damage, Memory, OutOfRange, Source, Tree }
+import sumtree { Damage, Memory, OutOfRange, Tree }
+import ./fakes { Fenced }
 import ./samples { alphabet, noisy_file }
-
-// A file that may be read only between two offsets.
-data Fenced { file: Memory, start: Int, end: Int }
-
-Fenced is Source {
-  fn read_at(self, at: Size, edit into: [u8]) -> Size {
-    if at < @start or at + into.size > @end { panic("read outside the range's own blocks") }
-    @file.read_at(at, edit into)
-  }
-}
 
 test "every range reads back, from its own blocks alone" {
   file = noisy_file(70)

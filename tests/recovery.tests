@@ -1,6 +1,7 @@
-import sumtree { BlockRange, Damage, Memory, Node, Source, Tree }
+import sumtree { BlockRange, Damage, Memory, Node, Tree }
 import ../core/plain
-import ./samples { Bottomless, alphabet, blocks, noise, noisy_file, with_damaged_sum }
+import ./fakes { Bottomless, Fenced, Trespass }
+import ./samples { alphabet, blocks, noise, noisy_file, with_damaged_sum }
 
 test "recovery takes the blocks in doubt, and still finds rot in the others" {
   var (tree, file) = alphabet()
@@ -70,17 +71,6 @@ test "a block that's incomplete keeps its old sum" {
 test "a refresh is due even if the blocks were as they had been" {
   (tree, changed) = recovered(alphabet().1, 0, 40)
   expect changed == [] and tree.needs_refresh()
-}
-
-// A file that fails if it's asked for any bytes outside start..end.
-data Fenced { file: Memory, start: Size, end: Size }
-data Trespass {}
-
-Fenced is Source {
-  fn read_at(self, at: Size, edit into: [u8]) -> Size fails Trespass {
-    if at < @start or at + into.size > @end { fail Trespass {} }
-    @file.read_at(at, edit into)
-  }
 }
 
 test "recovery reads only the blocks in doubt, and leaves the tree as it was if the file fails" {

@@ -1,5 +1,5 @@
 import random
-import sumtree { BlockRange, Memory, Source, Storage, Tree }
+import sumtree { BlockRange, Memory, Tree }
 
 pub fn noise(size: Size, seed: Int = 1) -> List<u8> {
   var rng = random.new(seed)
@@ -8,12 +8,18 @@ pub fn noise(size: Size, seed: Int = 1) -> List<u8> {
 
 pub fn noisy_file(size: Size) -> Memory { Memory { bytes: noise(size) } }
 
-// Returns a copy of the tree with one of its sums damaged. `word` is its place in the saved array.
+// Returns a copy of the tree with the lowest bit of one sum flipped. `word` is its place in the
+// saved array, which for a block's own sum is the block's number.
 pub fn with_damaged_sum(tree: Tree, word: Size) -> Tree {
   var bytes = tree.to_bytes()
-  bytes[8 * word + 3] ^= 1
+  bytes[8 * word] ^= 1
   Tree.from_bytes(bytes)
 }
+
+pub fn letters_a() -> Memory { Memory { bytes: List.filled(300, u8('a')) } }
+
+// Returns their tree, in blocks of 1 byte.
+pub fn tree_of_letters() -> Tree { Tree.build(letters_a(), 1) }
 
 pub fn blocks(first: Size, last: Size) -> BlockRange { BlockRange { first, last } }
 
@@ -21,19 +27,4 @@ pub fn blocks(first: Size, last: Size) -> BlockRange { BlockRange { first, last 
 pub fn alphabet() -> (Tree, Memory) {
   file = Memory { bytes: "abcdefghijklmnopqrstuvwxyz".bytes }
   (Tree.from_bytes(Tree.build(file, 4).to_bytes()), file)
-}
-
-// A file of zeros that takes any size, and counts its writes.
-pub data Bottomless { writes: Int = 0 }
-
-pub Bottomless is Source {
-  fn read_at(self, _at: Size, edit into: [u8]) -> Size {
-    into.fill(0)
-    into.size
-  }
-}
-
-pub Bottomless is Storage {
-  fn write_at(edit self, _at: Size, _data: [u8]) { @writes += 1 }
-  fn resize(edit self, _size: Size) {}
 }

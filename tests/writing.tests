@@ -1,6 +1,7 @@
-import sumtree { Damage, Memory, NeedsRefresh, OutOfRange, Source, Storage, Tree }
+import sumtree { Damage, Memory, NeedsRefresh, OutOfRange, Tree }
 import ../core/plain
-import ./samples { Bottomless, noise, noisy_file }
+import ./fakes { Bottomless, Disk, Failed }
+import ./samples { noise, noisy_file }
 
 test "every write reads back at once, and gives the plain root after a refresh" {
   before = noisy_file(each(47, 48))
@@ -63,32 +64,14 @@ test "a write that the disk lost is noticed, before and after the refresh" {
   expect tree.read(noisy_file(20), 0, 20) fails Damage.block(3)
 }
 
-// A file whose next write stops after so many bytes.
-data Tearing { file: Memory, stops_after: Size? }
-data Torn {}
-
-Tearing is Source {
-  fn read_at(self, at: Size, edit into: [u8]) -> Size fails Torn { @file.read_at(at, edit into) }
-}
-
-Tearing is Storage {
-  fn write_at(edit self, at: Size, data: [u8]) fails Torn {
-    count = @stops_after.take() else return @file.write_at(at, data)
-    @file.write_at(at, data.first_items(count))
-    fail Torn {}
-  }
-
-  fn resize(edit self, size: Size) { @file.resize(size) }
-}
-
 test "a torn write spares the bytes beside it, and can be repeated" {
   before = noisy_file(22)
   block_size = each(4, 8)
-  var disk = Tearing { file: before, stops_after: each(0..=9) }
+  var disk = Disk { file: before, fault: :torn_write(each(0..=9)) }
   var tree = Tree.build(before, block_size)
   at = each(2, 4, 18, 22)
   end = min(at + 9, 22)
-  expect tree.write(edit disk, at, "new bytes") fails Torn {}
+  expect tree.write(edit disk, at, "new bytes") fails Failed {}
   expect tree.read(disk, 0, at) == before.bytes[..at]
   expect tree.read(disk, end, 22 - end) == before.bytes[end..]
 
@@ -125,8 +108,8 @@ test "added zeros give the plain root" {
 }
 
 test "zeros that follow a torn append are zeros" {
-  var disk = Tearing { file: Memory {}, stops_after: 2 }, tree = Tree.new()
-  expect tree.append(edit disk, "lost") fails Torn {}
+  var disk = Disk { fault: :torn_write(2) }, tree = Tree.new()
+  expect tree.append(edit disk, "lost") fails Failed {}
   tree.append_zeros(edit disk, 3)
   expect tree.read(disk, 0, 3) == [0, 0, 0]
 }
