@@ -3,25 +3,16 @@
 //     bench FILE_MIB SPARSE_GIB
 //
 // It writes FILE_MIB of noise to a temporary file, and later extends that by SPARSE_GIB of zeros.
+// Times go to the log.
 
 import io
 import random
 import sumtree { Damage, Tree }
+import ./measuring { ensure, timed }
 
 const mib = 1 << 20
 const block_size = sumtree.default_block_size
 const calls = 20_000
-
-fn timed<T: Owned, E>(label: Str, work: fn() -> T fails E) -> T fails E {
-  start = Clock.monotonic()
-  answer = work()
-  Console.print("  {label}: {Clock.monotonic() - start}")
-  answer
-}
-
-fn ensure(holds: Bool, what: Str) {
-  if not holds { panic("expected that {what}") }
-}
 
 // Overwrites random blocks, and then reads them, finds them by comparing, and damages one.
 fn scatter(edit tree: Tree, edit file: io.File, edit rng: random.Rng) {
@@ -30,23 +21,23 @@ fn scatter(edit tree: Tree, edit file: io.File, edit rng: random.Rng) {
   data = rng.bytes(block_size)
   before = copy tree
 
-  timed("{calls} writes", () => {
+  timed("  {calls} writes", () => {
     for block in blocks { tree.write(edit file, block * block_size, data) }
   })
 
-  _ = timed("their refresh", () => tree.refresh())
-  timed("{calls} reads", () => {
+  _ = timed("  their refresh", () => tree.refresh())
+  timed("  {calls} reads", () => {
     for block in blocks {
       tree.read_into(file, block * block_size, block_size, edit buffer)
     }
   })
 
   ensure(buffer == data, "a read returns what was written")
-  timed("the same reads, unchecked", () => {
+  timed("  the same reads, unchecked", () => {
     for block in blocks { _ = file.read_at(block * block_size, edit buffer) }
   })
 
-  found = timed("compare", () => tree.differing_blocks(before))
+  found = timed("  compare", () => tree.differing_blocks(before))
   ensure(found == Set.of(blocks).keys().sorted(), "a comparison finds the written blocks")
 
   block = blocks[0]
@@ -63,8 +54,8 @@ fn scatter(edit tree: Tree, edit file: io.File, edit rng: random.Rng) {
 
 // Brings an earlier copy of the tree up to date by a checkpoint.
 fn catch_up(edit follower: Tree, edit tree: Tree) {
-  checkpoint = timed("checkpoint", () => tree.checkpoint())
-  _ = timed("replay its {checkpoint.size} bytes", () => follower.replay(checkpoint))
+  checkpoint = timed("  checkpoint", () => tree.checkpoint())
+  _ = timed("  replay its {checkpoint.size} bytes", () => follower.replay(checkpoint))
   ensure(follower.root() == tree.root(), "a replay gives the live tree")
 }
 
@@ -73,32 +64,32 @@ fn run(path: Path, file_mib: Size, sparse_gib: Size) {
   var follower = Tree.new()
   noise = rng.bytes(2 * mib)
 
-  Console.print("{file_mib} MiB of noise")
-  timed("append", () => {
+  Log.line("{file_mib} MiB of noise")
+  timed("  append", () => {
     for _ in 0..file_mib { tree.append(edit file, noise[rng.below(mib)..][..mib]) }
   })
 
-  _ = timed("refresh", () => tree.refresh())
-  timed("verify", () => tree.verify(file, 0, tree.size))
+  _ = timed("  refresh", () => tree.refresh())
+  timed("  verify", () => tree.verify(file, 0, tree.size))
   catch_up(edit follower, edit tree)
   scatter(edit tree, edit file, edit rng)
   catch_up(edit follower, edit tree)
 
-  Console.print("with {sparse_gib} GiB of zeros")
-  timed("append zeros", () => tree.append_zeros(edit file, sparse_gib * 1024 * mib))
-  _ = timed("refresh", () => tree.refresh())
+  Log.line("with {sparse_gib} GiB of zeros")
+  timed("  append zeros", () => tree.append_zeros(edit file, sparse_gib * 1024 * mib))
+  _ = timed("  refresh", () => tree.refresh())
   catch_up(edit follower, edit tree)
   scatter(edit tree, edit file, edit rng)
   catch_up(edit follower, edit tree)
-  tree = timed("to bytes and back", () => Tree.from_bytes(tree.to_bytes()))
+  tree = timed("  to bytes and back", () => Tree.from_bytes(tree.to_bytes()))
 
-  Console.print("cut back to the noise")
+  Log.line("cut back to the noise")
   notice = tree.notice(0, tree.size)
-  timed("truncate", () => tree.truncate(edit file, file_mib * mib - 1))
-  built = timed("build", () => Tree.build(file))
+  timed("  truncate", () => tree.truncate(edit file, file_mib * mib - 1))
+  built = timed("  build", () => Tree.build(file))
   ensure(tree.refresh() == built.root(), "the root is that of a tree built from scratch")
   in_doubt = follower.replay(notice).in_doubt
-  _ = timed("recover all of it", () => follower.recover(file, in_doubt))
+  _ = timed("  recover all of it", () => follower.recover(file, in_doubt))
   ensure(follower.refresh() == built.root(), "a recovery gives that root too")
 }
 

@@ -9,21 +9,11 @@
 import io
 import random
 import sumtree { Tree }
+import ../measuring { ensure, timed }
 
 const mib = 1 << 20
 const block_size = sumtree.default_block_size
 const changes_per_refresh = 1000
-
-fn timed<T: Owned, E>(label: Literal, work: fn() -> T fails E) -> T fails E {
-  start = Clock.monotonic()
-  answer = work()
-  Log.line("{label}: {(Clock.monotonic() - start).ms()} ms")
-  answer
-}
-
-fn ensure(holds: Bool, what: Str) {
-  if not holds { panic("expected that {what}") }
-}
 
 // Returns an offset and a size. Half are whole blocks, and half are unaligned.
 fn any_range(edit rng: random.Rng, file_size: Size) -> (Int, Int) {
