@@ -44,7 +44,7 @@ pub fn Tree.recover_appended<S: Source>(edit self, file: S) fails Damage | S.Fai
   var filling = List.filled(@room_in_last_block(), u8(0))
   count = file.read_at(@size, edit filling)
   @record_filling(filling, count)
-  @recover(file, [BlockRange { first: @block_count(), last: max_file_size }])
+  @recover(file, [block_ranges.all_from(@block_count())])
 }
 
 fn Tree.room_in_last_block(self) -> Size {
@@ -57,7 +57,7 @@ fn Tree.record_filling(edit self, filling: [u8], count: Size) {
   proved require @size + filling.size <= max_file_size, @is_last_path_sound()
   claim @size >= old @size and @has_damage_of(old self)
 
-  if count > filling.size { panic("a Source can't read more than it's asked for") }
+  require_count_fits(count, filling)
   @record_append(filling[..count])
 }
 
@@ -223,7 +223,7 @@ fn Tree.sum_piece(
   claim @is_scanning(scan, found) and @has_summed(scan, file) and scan.at == old scan.at + count
   claim @has_scanned(old found, found, file, old scan.block, scan.block)
 
-  if count > piece.size { panic("a Source can't read more than it's asked for") }
+  require_count_fits(count, piece)
 
   var done: Size = 0
   while done < count {

@@ -17,6 +17,11 @@ pub trait Source {
     }
 }
 
+// Checks the count that `read_at` returned, before it's used to cut the buffer.
+inline fn require_count_fits(count: Size, buffer: [u8]) {
+  if count > buffer.size { panic("a Source can't read more than it's asked for") }
+}
+
 // Bytes that can also be changed.
 pub trait Storage: Source {
   // Grows the file if it has to. A failed call may have written a part of `data`.

@@ -92,7 +92,7 @@ pub fn Tree.build<S: Source>(file: S, block_size: BlockSize = default_block_size
     decreases max_file_size - at
 
     count = file.read_at(tree.size, edit piece)
-    if count > piece.size { panic("a Source can't read more than it's asked for") }
+    require_count_fits(count, piece)
 
     spec before = tree
     tree.require_room_for(count)
@@ -115,7 +115,7 @@ pub fn Tree.build<S: Source>(file: S, block_size: BlockSize = default_block_size
   tree.changes.restart(tree.sums, root)
   proof sums.keeps_soundness(roomy.sums, fitted.sums, 0, 0)
   proof sums.keeps_soundness(fitted.sums, tree.sums, 0, 0)
-  proof if file.known_bytes() is some(bytes) { same_blocks(roomy, tree, bytes) }
+  proof if file.known_bytes() is some(bytes) { blocks_decide_contents(roomy, tree, bytes) }
   tree
 }
 

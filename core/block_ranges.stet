@@ -3,6 +3,12 @@
 // The blocks from `first` to `last`, including both.
 pub data BlockRange { first: Size, last: Size } where first <= last
 
+// No block has a larger number, since this is the largest Size.
+const last_possible_block = 1 << 56
+
+// Returns every block from `first` on, however many the file turns out to have.
+pub fn all_from(first: Size) -> BlockRange { BlockRange { first, last: last_possible_block } }
+
 pub spec fn covers(ranges: [BlockRange], block: Int) -> Bool {
   any range in ranges { range.first <= block <= range.last }
 }

@@ -1,5 +1,6 @@
-// The set of a level's nodes that wait for a refresh. It's a bit set that has only the pages that
-// are in use, so a few marks are cheap to hold and to list, however wide the level is.
+// A set of indexes, kept as a bit set that has only the pages that are in use. So a few marks are
+// cheap to hold and to list, however far apart they are. stale.stet marks the nodes that wait for a
+// refresh, and block_set.stet marks the blocks that have been rewritten.
 
 pub const page_words = 16
 const page_bits = 64 * page_words

@@ -2,11 +2,6 @@
 
 part of sumtree
 
-proof fn same_blocks(before: Tree, after: Tree, contents: [u8]) {
-  require after.has_blocks_of(before)
-  claim if before.describes(contents) { after.describes(contents) }
-}
-
 // An append starts in the last block if that has room, and else in the next. It stays under the
 // last block's path, or to the right of it.
 proof fn last_block(tree: Tree, more: Int) {
