@@ -120,7 +120,7 @@ internal proof fn checkpoint_carries_every_change(
   same_base: Sums,
 ) {
   require live.is_lawful(), replayed.block_size == live.block_size
-  require same_base.has_blocks_of(base, 0, 0)
+  require same_base.has_blocks_of(base)
   require live.is_given_by(checkpoint, base), replayed.is_given_by(checkpoint, same_base)
   claim replayed.has_blocks_of(live)
   claim if live.is_sound()

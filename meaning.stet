@@ -77,7 +77,7 @@ pub spec fn Tree.describes(self, contents: [u8]) -> Bool {
 
 // The two trees have the same size and the same sum for each block.
 pub spec fn Tree.has_blocks_of(self, other: Tree) -> Bool {
-  @size == other.size and @block_size == other.block_size and @sums.has_blocks_of(other.sums, 0, 0)
+  @size == other.size and @block_size == other.block_size and @sums.has_blocks_of(other.sums)
 }
 
 // Every node is the sum of its children, or else waits for a refresh.

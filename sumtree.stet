@@ -261,7 +261,7 @@ spec fn Tree.has_recorded(
   (first, end) = (@block_at(at), @block_at(at + data.size - 1) + 1)
   @size == max(before.size, at + data.size)
     and @block_size == before.block_size
-    and @sums.has_blocks_of(before.sums, first, end)
+    and @sums.has_blocks_of_except(before.sums, first, end)
     and every block in first..end {
       from = @block_start(block) - at
       sum = checksum.extended(

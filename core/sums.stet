@@ -101,15 +101,21 @@ spec fn Sums.is_sound_before(self, first: Int, end: Int, level: Int, index: Int)
   }
 }
 
-// The blocks that both trees have, apart from first..end, have the same sums in both.
-pub spec fn Sums.keeps_blocks_of(self, before: Sums, first: Int, end: Int) -> Bool {
-  (@zero_sum() is none or @zero_sum() == before.zero_sum()) and @has_blocks_of(before, first, end)
+// Each block that both trees have has the same sum in both.
+pub spec fn Sums.has_blocks_of(self, other: Sums) -> Bool {
+  every block in 0..min(@block_count(), other.block_count()) { @at(0, block) == other.at(0, block) }
 }
 
-pub spec fn Sums.has_blocks_of(self, before: Sums, first: Int, end: Int) -> Bool {
-  every block in 0..min(@block_count(), before.block_count()) {
-    first <= block < end or @at(0, block) == before.at(0, block)
+// The same, apart from the blocks first..end.
+pub spec fn Sums.has_blocks_of_except(self, other: Sums, first: Int, end: Int) -> Bool {
+  every block in 0..min(@block_count(), other.block_count()) {
+    first <= block < end or @at(0, block) == other.at(0, block)
   }
+}
+
+// If the tree has tiles, it had them before, and with the same sum for a block of zeros.
+pub spec fn Sums.keeps_zero_sum_of(self, before: Sums) -> Bool {
+  @zero_sum() is none or @zero_sum() == before.zero_sum()
 }
 
 // What the tiles take a whole block of zeros' sum to be, if there are any.
@@ -140,7 +146,7 @@ pub fn Sums.block_count(self) -> Size { @array.block_count }
 
 pub fn Sums.shrink_to_fit(edit self) {
   claim @block_count() == (old self).block_count()
-  claim @keeps_blocks_of(old self, 0, 0) and @has_damage_of(old self)
+  claim @has_blocks_of(old self) and @keeps_zero_sum_of(old self) and @has_damage_of(old self)
 
   @array.shrink_to_fit()
   proof same_sums(old self, self)
@@ -256,7 +262,9 @@ pub inline fn Sums.set_blocks(edit self, first: Size, end: Size, sum_of: fn(Size
   require first < end, first <= @block_count()
   claim @block_count() == max((old self).block_count(), end)
   claim every block in first..end { @at(0, block) == sum_of(block) }
-  claim @keeps_blocks_of(old self, first, end) and @has_marked(first, end)
+  claim @has_blocks_of_except(old self, first, end)
+    and @keeps_zero_sum_of(old self)
+    and @has_marked(first, end)
   claim if (old self).is_sound_over(first, end) { @has_damage_of(old self) }
 
   was_stale = @is_path_stale(first, end)
@@ -296,7 +304,9 @@ pub spec fn Sums.has_marked(self, first: Int, end: Int) -> Bool {
 pub inline fn Sums.set_stale_block(edit self, block: Size, sum: u64) {
   require block < @block_count(), @is_path_stale(block, block + 1)
   claim @block_count() == (old self).block_count() and @at(0, block) == sum
-  claim @keeps_blocks_of(old self, block, block + 1) and @has_marked(block, block + 1)
+  claim @has_blocks_of_except(old self, block, block + 1)
+    and @keeps_zero_sum_of(old self)
+    and @has_marked(block, block + 1)
   claim @has_damage_of(old self)
 
   @array.set_sum(Node { level: 0, index: block }, sum)
@@ -308,7 +318,7 @@ pub inline fn Sums.set_stale_block(edit self, block: Size, sum: u64) {
 // about it first.
 pub fn Sums.truncate(edit self, block_count: Size) {
   require block_count <= @block_count()
-  claim @block_count() == block_count and @keeps_blocks_of(old self, 0, 0)
+  claim @block_count() == block_count and @has_blocks_of(old self) and @keeps_zero_sum_of(old self)
   claim if block_count == (old self).block_count() {
     identical(self, old self)
   } else {
@@ -338,7 +348,7 @@ pub fn Sums.truncate(edit self, block_count: Size) {
 pub fn Sums.add_zeros(edit self, block_count: Size, zero_sum: u64) {
   require block_count > @block_count()
   spec count = (old self).block_count()
-  claim @block_count() == block_count and @needs_refresh() and @has_blocks_of(old self, 0, 0)
+  claim @block_count() == block_count and @needs_refresh() and @has_blocks_of(old self)
   claim if ((old self).zero_sum() else zero_sum) == zero_sum {
     (@zero_sum() else zero_sum) == zero_sum
       and every block in count..block_count { @at(0, block) == zero_sum }
@@ -380,7 +390,7 @@ fn Sums.add_tiled_zeros(edit self, block_count: Size, zero_sum: u64) {
   proved require block_count > @block_count()
   proved require @zero_sum() is not none or (@block_count() > 0 and @block_count() % 4096 == 0)
   spec count = (old self).block_count()
-  claim @block_count() == block_count and @needs_refresh() and @has_blocks_of(old self, 0, 0)
+  claim @block_count() == block_count and @needs_refresh() and @has_blocks_of(old self)
   claim @zero_sum() == ((old self).zero_sum() else zero_sum)
   claim every block in count..block_count { @zero_sum() == @at(0, block) }
   claim if (old self).is_sound_over(count, block_count) { @has_damage_of(old self) }
@@ -401,7 +411,8 @@ fn Sums.add_tiled_zeros(edit self, block_count: Size, zero_sum: u64) {
 pub fn Sums.mark_all(edit self) {
   claim @is_sound()
     and @block_count() == (old self).block_count()
-    and @keeps_blocks_of(old self, 0, 0)
+    and @has_blocks_of(old self)
+    and @keeps_zero_sum_of(old self)
 
   (top, end) = (top_level(@block_count()), max(@block_count(), 1))
   proof valid_parts(@array)
@@ -435,7 +446,7 @@ fn Sums.mark_blocks(edit self, first: Size, end: Size) {
 pub fn Sums.refresh(edit self) {
   claim terminates
   claim not @needs_refresh() and @block_count() == (old self).block_count()
-  claim @keeps_blocks_of(old self, 0, 0) and @has_damage_of(old self)
+  claim @has_blocks_of(old self) and @keeps_zero_sum_of(old self) and @has_damage_of(old self)
 
   for level in 1..max(1, @stale.levels.size) {
     // The levels are refreshed from the bottom, so each node's children are done before it.

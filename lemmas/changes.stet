@@ -124,7 +124,7 @@ proof fn filled_last_block(before: Tree, after: Tree, data: [u8]) {
 
   require data.size > 0, after.size == before.size + data.size <= before.block_start(last + 1)
   require after.block_size == before.block_size, after.block_count() == last + 1
-  require after.sums.has_blocks_of(before.sums, last, last + 1)
+  require after.sums.has_blocks_of_except(before.sums, last, last + 1)
   require after.sums.at(0, last) == checksum.extended(before.sums.at(0, last), data)
 
   claim after.has_appended(before, data)
@@ -165,7 +165,7 @@ proof fn added_zero_blocks(before: Tree, after: Tree, zeros: [u8]) {
   require before.size == before.block_start(was),
     after.size == after.block_start(count),
     after.size > before.size
-  require after.sums.has_blocks_of(before.sums, 0, 0)
+  require after.sums.has_blocks_of(before.sums)
   require not after.is_lawful()
     or every block in was..count { after.sums.at(0, block) == checksum.sum_of(zeros) }
 
@@ -236,11 +236,11 @@ proof fn recorded_cut(before: Tree, after: Tree, contents: [u8]) {
   spec last = after.block_count() - 1
 
   require if after.size < before.size and after.size % after.block_size != 0 {
-    after.sums.has_blocks_of(before.sums, last, last + 1)
+    after.sums.has_blocks_of_except(before.sums, last, last + 1)
       and after.sums.at(0, last)
         == checksum.sum_of(part(contents, after.block_start(last), after.size))
   } else {
-    after.sums.has_blocks_of(before.sums, 0, 0)
+    after.sums.has_blocks_of(before.sums)
   }
 
   claim after.describes(part(contents, 0, after.size))

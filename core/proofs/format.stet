@@ -72,9 +72,7 @@ pub proof fn bytes_decide_sums(
     not other.needs_refresh()
   require one.is_packed_in(bytes, has_tiles, zero_sum),
     other.is_packed_in(bytes, has_tiles, zero_sum)
-  claim one.has_blocks_of(other, 0, 0)
-    and one.has_damage_of(other)
-    and one.top_sum() == other.top_sum()
+  claim one.has_blocks_of(other) and one.has_damage_of(other) and one.top_sum() == other.top_sum()
 
   same_sums(other, one)
 }

@@ -317,7 +317,7 @@ proof fn refreshed_all(before: Sums, after: Sums) {
 // Two fresh trees in which nothing disagrees have the same nodes, if they have the same blocks.
 proof fn blocks_decide_level(one: Sums, other: Sums, level: Int) {
   require one.is_sound(), other.is_sound(), not one.needs_refresh(), not other.needs_refresh()
-  require one.block_count() == other.block_count(), one.has_blocks_of(other, 0, 0)
+  require one.block_count() == other.block_count(), one.has_blocks_of(other)
   require 0 <= level <= height(one.block_count())
   decreases level
   claim every index in 0..nodes_on(one.block_count(), level) {
@@ -344,7 +344,7 @@ proof fn sound_node_agrees(sums: Sums, level: Int, index: Int) {
 
 pub proof fn blocks_decide_top(one: Sums, other: Sums) {
   require one.is_sound(), other.is_sound(), not one.needs_refresh(), not other.needs_refresh()
-  require one.block_count() == other.block_count(), one.has_blocks_of(other, 0, 0)
+  require one.block_count() == other.block_count(), one.has_blocks_of(other)
   claim one.top_sum() == other.top_sum()
 
   blocks_decide_level(one, other, height(one.block_count()))
