@@ -81,12 +81,12 @@ spec fn Array.are_levels_laid_out(self) -> Bool {
   is_layout(@starts, @starts[1] / 8, @upper_room)
     and @flat_count <= @starts[1] / 8
     and @flat_count <= @block_count <= @upper_room
-    and @starts[15] <= @bytes.size
+    and @starts[level_count] <= @bytes.size
 }
 
 spec fn Array.are_tiles_laid_out(self) -> Bool {
-  (@bytes.size - @starts[15]) % 10 == 0
-    and are_packed(@tiles, (@bytes.size - @starts[15]) / 10)
+  (@bytes.size - @starts[level_count]) % entry_size == 0
+    and are_packed(@tiles, (@bytes.size - @starts[level_count]) / entry_size)
     and @entry_count == @tiles.sum(tile => tile.count())
 }
 
@@ -96,9 +96,9 @@ spec fn Array.are_tiles_ordered(self) -> Bool {
 
 // There's a tile for every 4,096 blocks that aren't flat. Those start at a boundary, and not at 0.
 spec fn Array.do_tiles_fit(self) -> Bool {
-  @tiles.size == (@block_count - @flat_count + 4095) / 4096
+  @tiles.size == (@block_count - @flat_count + tile_blocks - 1) / tile_blocks
     and (@tiles.is_empty()
-      or (@flat_count > 0 and @flat_count % 4096 == 0 and are_zero_sums(@zero_sums)))
+      or (@flat_count > 0 and @flat_count % tile_blocks == 0 and are_zero_sums(@zero_sums)))
 }
 
 // No entry is for a node past the end of the tree, so a node that's added has the sum of zeros.
@@ -106,7 +106,9 @@ spec fn Array.are_tiles_trimmed(self) -> Bool {
   every number in 0..@tiles.size { stays_within(@tile(number), @blocks_from(number)) }
 }
 
-spec fn Array.blocks_from(self, number: Int) -> Int { @block_count - @flat_count - 4096 * number }
+spec fn Array.blocks_from(self, number: Int) -> Int {
+  @block_count - @flat_count - tile_blocks * number
+}
 
 // How many of a level's sums are flat.
 spec fn Array.flat_nodes(self, level: Int) -> Int { flat_nodes(@flat_count, @block_count, level) }
@@ -127,7 +129,7 @@ spec fn Array.tile(self, number: Int) -> [u8] {
   opaque
 
   tile = @tiles.get(number) else return []
-  span(@bytes, @starts[15] + 10 * tile.start(), 10 * tile.count())
+  span(@bytes, @starts[level_count] + entry_size * tile.start(), entry_size * tile.count())
 }
 
 spec fn word_at(bytes: [u8], at: Int) -> u64 {
@@ -150,7 +152,7 @@ spec fn Array.has_shape_of(self, other: Array) -> Bool {
 spec fn Array.has_levels_of(self, other: Array) -> Bool {
   @starts == other.starts
     and @upper_room == other.upper_room
-    and span(@bytes, 0, @starts[15]) == span(other.bytes, 0, @starts[15])
+    and span(@bytes, 0, @starts[level_count]) == span(other.bytes, 0, @starts[level_count])
 }
 
 spec fn Array.has_slots_of(self, other: Array) -> Bool {

@@ -13,20 +13,21 @@ const entry_size = 2 + sum_size
 spec fn stored(entries: [u8], position: Int) -> u64? {
   opaque
 
-  index = try range_list(0, entries.size / 10).first_where(index => key(entries, index) == position)
+  index = try range_list(0, entries.size / entry_size)
+    .first_where(index => key(entries, index) == position)
   value(entries, index)
 }
 
 spec fn key(entries: [u8], index: Int) -> Int {
-  if 0 <= index < entries.size / 10 { entries.load_le16(10 * index) } else { 0 }
+  if 0 <= index < entries.size / entry_size { entries.load_le16(entry_size * index) } else { 0 }
 }
 
-spec fn value(entries: [u8], index: Int) -> u64 { word_at(entries, 10 * index + 2) }
+spec fn value(entries: [u8], index: Int) -> u64 { word_at(entries, entry_size * index + 2) }
 
 spec fn is_ordered(entries: [u8]) -> Bool {
   opaque
 
-  entries.size % 10 == 0 and every late in 0..entries.size / 10 {
+  entries.size % entry_size == 0 and every late in 0..entries.size / entry_size {
     key(entries, late) < tile_positions
       and every early in 0..late { key(entries, early) < key(entries, late) }
   }
@@ -34,9 +35,9 @@ spec fn is_ordered(entries: [u8]) -> Bool {
 
 // `position` belongs at this index, whether or not the tile has it.
 spec fn is_rank(entries: [u8], position: Int, index: Int) -> Bool {
-  0 <= index <= entries.size / 10
+  0 <= index <= entries.size / entry_size
     and (index == 0 or key(entries, index - 1) < position)
-    and (index == entries.size / 10 or position <= key(entries, index))
+    and (index == entries.size / entry_size or position <= key(entries, index))
 }
 
 // Every entry is for a node above one of the tile's first blocks.
@@ -49,18 +50,24 @@ spec fn stays_within(entries: [u8], blocks: Int) -> Bool {
 }
 
 spec fn first_block_below(position: Int) -> Int {
-  if position < 16 {
+  if position < first_positions[1] {
     256 * position
-  } else if position < 272 {
-    16 * (position - 16)
+  } else if position < first_positions[0] {
+    16 * (position - first_positions[1])
   } else {
-    position - 272
+    position - first_positions[0]
   }
 }
 
 // A node's position in its tile.
 spec fn place_of(level: Int, index: Int) -> Int {
-  if level == 0 { 272 + index % 4096 } else if level == 1 { 16 + index % 256 } else { index % 16 }
+  if level == 0 {
+    first_positions[0] + index % tile_blocks
+  } else if level == 1 {
+    first_positions[1] + index % 256
+  } else {
+    index % 16
+  }
 }
 
 inline fn position(node: Node) -> Size {
@@ -72,7 +79,7 @@ inline fn position(node: Node) -> Size {
 
 // Returns the node at a position in the tile that starts at `first_block`.
 fn node_at(first_block: Size, position: Size) -> Node {
-  proved require first_block % 4096 == 0, first_block < max_blocks, position < tile_positions
+  proved require first_block % tile_blocks == 0, first_block < max_blocks, position < tile_positions
   claim result.level < tile_level and place_of(result.level, result.index) == position
   claim first_block_of(result.level, result.index) == first_block + first_block_below(position)
 
@@ -93,14 +100,14 @@ fn Node.first_block(self) -> Size {
 }
 
 inline fn position_at(entries: [u8], index: Int) -> Size {
-  proved require 0 <= index < entries.size / 10
+  proved require 0 <= index < entries.size / entry_size
   claim result == key(entries, index)
 
   entries.load_le16(entry_size * index)
 }
 
 inline fn sum_at(entries: [u8], index: Int) -> u64 {
-  proved require 0 <= index < entries.size / 10
+  proved require 0 <= index < entries.size / entry_size
   claim result == value(entries, index)
 
   entries.load_le64(entry_size * index + 2)
@@ -108,7 +115,7 @@ inline fn sum_at(entries: [u8], index: Int) -> u64 {
 
 // Returns how many of a tile's entries come before a position.
 inline fn rank(entries: [u8], count: Size, position: Size) -> Size {
-  proved require is_ordered(entries), entries.size == 10 * count, position < tile_positions
+  proved require is_ordered(entries), entries.size == entry_size * count, position < tile_positions
   claim is_rank(entries, position, result)
 
   proof keys_spread(entries)
@@ -134,18 +141,18 @@ inline fn rank(entries: [u8], count: Size, position: Size) -> Size {
 // The entries are in order, and `position` would come after all of them.
 spec fn ends_before(entries: [u8], position: Int) -> Bool {
   is_ordered(entries)
-    and entries.size % 10 == 0
-    and (entries.is_empty() or key(entries, entries.size / 10 - 1) < position)
+    and entries.size % entry_size == 0
+    and (entries.is_empty() or key(entries, entries.size / entry_size - 1) < position)
 }
 
 inline fn add_entry(edit entries: List<u8>, position: Size, sum: u64) {
   proved require ends_before(entries, position), position < tile_positions
-  claim ends_before(entries, position + 1) and entries.size == old entries.size + 10
+  claim ends_before(entries, position + 1) and entries.size == old entries.size + entry_size
   claim stores_one_more(old entries, entries, position, sum)
 
   entries.put_le16(u16(position))
   entries.put_le64(sum)
-  spec index = old entries.size / 10
+  spec index = old entries.size / entry_size
   proof inserted_entry(old entries, entries, index)
 }
 
@@ -161,7 +168,7 @@ spec fn is_trimmed_from(before: [u8], after: [u8], blocks: Int) -> Bool {
 
 fn trimmed(entries: [u8], blocks: Size) -> List<u8> {
   proved require is_ordered(entries)
-  claim is_ordered(result) and result.size <= entries.size and result.size % 10 == 0
+  claim is_ordered(result) and result.size <= entries.size and result.size % entry_size == 0
   claim is_trimmed_from(entries, result, blocks)
 
   var kept = List<u8>()
@@ -169,7 +176,7 @@ fn trimmed(entries: [u8], blocks: Size) -> List<u8> {
   for index in 0..count {
     spec next = if index < count { key(entries, index) } else { tile_positions }
 
-    invariant kept.is_empty() or key(kept, kept.size / 10 - 1) < next
+    invariant kept.is_empty() or key(kept, kept.size / entry_size - 1) < next
     invariant every place in 0..tile_positions {
       stored(kept, place)
         == if place < next and first_block_below(place) < blocks {
@@ -183,7 +190,7 @@ fn trimmed(entries: [u8], blocks: Size) -> List<u8> {
     if node.first_block() < blocks {
       spec before = kept
       kept.extend(entries[entry_size * index..entry_size * (index + 1)])
-      proof inserted_entry(before, kept, before.size / 10)
+      proof inserted_entry(before, kept, before.size / entry_size)
     }
   }
 

@@ -3,6 +3,10 @@
 
 part of sums
 
+// The claims use the code's names for these, so this is what ties them to the trees that are saved.
+claim tile_blocks == 4096 and entry_size == 10 and level_count == 15
+claim first_positions == [272, 16, 0]
+
 // The bytes are laid out right, and stand for each of this tree's sums. `zero_sum` is that of a
 // block of zeros.
 pub spec fn Sums.is_packed_in(self, bytes: [u8], has_tiles: Bool, zero_sum: u64) -> Bool {
@@ -22,25 +26,26 @@ pub spec fn is_packed(bytes: [u8], block_count: Int, has_tiles: Bool) -> Bool {
   opaque
 
   if not has_tiles {
-    return bytes.size == level_start(block_count, block_count, 15)
+    return bytes.size == level_start(block_count, block_count, level_count)
   }
 
   flat_count = saved_flat_count(bytes)
   counts = saved_counts(bytes, block_count)
   entries = saved_entries(bytes, block_count)
   0 < flat_count < block_count
-    and flat_count % 4096 == 0
+    and flat_count % tile_blocks == 0
     and counts.size == 2 * saved_tile_count(bytes, block_count)
-    and bytes.size == level_start(flat_count, block_count, 15) + entries.size + 2 * counts.size + 8
+    and bytes.size
+      == level_start(flat_count, block_count, level_count) + entries.size + 2 * counts.size + 8
     and do_counts_fit(counts, entries.size)
     and every number in 0..counts.size / 2 {
       tile = saved_tile(entries, counts, number)
-      is_ordered(tile) and stays_within(tile, block_count - flat_count - 4096 * number)
+      is_ordered(tile) and stays_within(tile, block_count - flat_count - tile_blocks * number)
     }
 }
 
 spec fn do_counts_fit(counts: [u8], entries_size: Int) -> Bool {
-  10 * entries_before(counts, counts.size / 2) == entries_size
+  entry_size * entries_before(counts, counts.size / 2) == entries_size
     and every number in 0..counts.size / 2 { count_at(counts, number) <= tile_positions }
 }
 
@@ -50,7 +55,7 @@ spec fn Array.has_tiles_in(self, bytes: [u8], zero_sum: u64) -> Bool {
   (entries, counts) = (saved_entries(bytes, @block_count), saved_counts(bytes, @block_count))
   every level in 0..tile_level {
     every index in nodes_on(flat_count, level)..nodes_on(@block_count, level) {
-      tile = saved_tile(entries, counts, tile_above(level, index) - flat_count / 4096)
+      tile = saved_tile(entries, counts, tile_above(level, index) - flat_count / tile_blocks)
       @at(level, index) == (stored(tile, place_of(level, index)) else zero_sum_on(level, zero_sum))
     }
   }
@@ -67,7 +72,7 @@ spec fn zero_sum_on(level: Int, zero_sum: u64) -> u64 {
 spec fn saved_flat_count(bytes: [u8]) -> Int { word_at(bytes, bytes.size - 8) }
 
 spec fn saved_tile_count(bytes: [u8], block_count: Int) -> Int {
-  (block_count - saved_flat_count(bytes) + 4095) / 4096
+  (block_count - saved_flat_count(bytes) + tile_blocks - 1) / tile_blocks
 }
 
 // This is the first of the two copies.
@@ -77,14 +82,14 @@ spec fn saved_counts(bytes: [u8], block_count: Int) -> [u8] {
 }
 
 spec fn saved_entries(bytes: [u8], block_count: Int) -> [u8] {
-  start = level_start(saved_flat_count(bytes), block_count, 15)
+  start = level_start(saved_flat_count(bytes), block_count, level_count)
   span(bytes, start, bytes.size - 8 - 4 * saved_tile_count(bytes, block_count) - start)
 }
 
 spec fn saved_tile(entries: [u8], counts: [u8], number: Int) -> [u8] {
   opaque
 
-  span(entries, 10 * entries_before(counts, number), 10 * count_at(counts, number))
+  span(entries, entry_size * entries_before(counts, number), entry_size * count_at(counts, number))
 }
 
 spec fn count_at(counts: [u8], number: Int) -> Int {

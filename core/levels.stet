@@ -4,7 +4,7 @@
 part of sums
 
 // Where each level starts in the array, and last, where the levels end.
-type Starts = [Int; max_level + 2]
+type Starts = [Int; level_count + 1]
 
 // The levels follow one another, with room for so many flat blocks, and so many in all.
 spec fn is_layout(starts: Starts, room: Int, upper_room: Int) -> Bool {
@@ -14,13 +14,13 @@ spec fn is_layout(starts: Starts, room: Int, upper_room: Int) -> Bool {
     starts[0] == 0 and starts[1] == 8 * room and 0 <= room <= 1 << 56 and 0 <= upper_room <= 1 << 56
   }
 
-  claim if result { 0 <= starts[15] <= 15 << 59 }
+  claim if result { 0 <= starts[level_count] <= level_count << 59 }
 
   starts[0] == 0
     and 0 <= room <= 1 << 56
     and 0 <= upper_room <= 1 << 56
-    and (every level in 0..16 { 0 <= starts[level] <= level * (1 << 59) })
-    and every level in 0..15 {
+    and (every level in 0..=level_count { 0 <= starts[level] <= level * (1 << 59) })
+    and every level in 0..level_count {
       starts[level + 1] == starts[level] + 8 * flat_nodes(room, upper_room, level)
     }
 }
@@ -34,10 +34,12 @@ fn flat_width(flat_count: Size, block_count: Size, level: Level) -> Size {
 
 fn layout(flat_count: Size, block_count: Size) -> Starts {
   claim is_layout(result, flat_count, block_count)
-  claim every level in 0..16 { result[level] == level_start(flat_count, block_count, level) }
+  claim every level in 0..=level_count {
+    result[level] == level_start(flat_count, block_count, level)
+  }
 
-  var starts = [0; max_level + 2]
-  for level in 0..max_level + 1 {
+  var starts = [0; level_count + 1]
+  for level in 0..level_count {
     invariant every low in 0..=level { starts[low] == level_start(flat_count, block_count, low) }
 
     starts[level + 1] = starts[level] + sum_size * flat_width(flat_count, block_count, level)
@@ -54,7 +56,7 @@ inline fn Array.of_levels(take bytes: List<u8>, flat_count: Size, block_count: S
 
 // `bytes` has every sum, and no room to grow.
 fn Array.of_flat_levels(take bytes: List<u8>, block_count: Size) -> Array {
-  proved require bytes.size == level_start(block_count, block_count, 15)
+  proved require bytes.size == level_start(block_count, block_count, level_count)
   claim result.is_valid() and result.block_count == block_count and result.tiles.is_empty()
   claim result.has_levels_in(bytes, block_count)
 
@@ -300,11 +302,11 @@ spec fn Array.keeps_all_but_blocks(self, other: Array, first: Int, end: Int) -> 
 // Adds blocks to the tiles, and starts those if there are none.
 inline fn Array.add_tiled_zeros(edit self, block_count: Size, zero_sum: u64) {
   proved require @is_valid(), block_count > @block_count
-  proved require not @tiles.is_empty() or (@block_count > 0 and @block_count % 4096 == 0)
+  proved require not @tiles.is_empty() or (@block_count > 0 and @block_count % tile_blocks == 0)
   claim @is_valid()
     and @block_count == block_count
     and not @tiles.is_empty()
-    and old @block_count >= 4096
+    and old @block_count >= tile_blocks
   claim @zero_sums[0] == if (old @tiles).is_empty() { zero_sum } else { (old @zero_sums)[0] }
   claim @keeps_sums_of(old self) and @has_zeros_past(old @block_count)
 
@@ -323,7 +325,7 @@ fn Array.set_counts(edit self, flat_count: Size, block_count: Size) {
   } else {
     flat_count == @flat_count
       and flat_count > 0
-      and flat_count % 4096 == 0
+      and flat_count % tile_blocks == 0
       and are_zero_sums(@zero_sums)
   }
 
@@ -402,40 +404,42 @@ fn Array.move_levels(edit self, room: Size, upper_room: Size) {
   proof levels_have_room(self, starts, room, upper_room)
   proof layouts_keep_order(@starts, @starts[1] / 8, @upper_room, starts, room, upper_room)
   proof layouts_keep_order(starts, room, upper_room, @starts, @starts[1] / 8, @upper_room)
-  if starts[max_level + 1] > @starts[max_level + 1] { @move_up(starts) } else { @move_down(starts) }
+  if starts[level_count] > @starts[level_count] { @move_up(starts) } else { @move_down(starts) }
   (@starts, @upper_room) = (starts, upper_room)
   proof moved_levels(old self, self)
 }
 
 // Each part moves before the one that takes its place.
 inline fn Array.move_up(edit self, starts: Starts) {
-  proved require @can_move_to(starts), every level in 0..16 { @starts[level] <= starts[level] }
+  proved require @can_move_to(starts),
+    every level in 0..=level_count { @starts[level] <= starts[level] }
   claim (old self).was_moved_to(@bytes, starts)
     and identical(self, Array { ..old self, bytes: @bytes })
 
-  (from, to) = (@starts[max_level + 1], starts[max_level + 1])
+  (from, to) = (@starts[level_count], starts[level_count])
   entries_size = @bytes.size - from
   @bytes.reserve_exact(to - from)
   @bytes.grow_by(to - from, 0)
   @bytes.copy_items(from, to, entries_size)
   for level in reverse 1..top_level(@block_count) + 1 {
     invariant every low in 0..level { (old self).is_level_at(low, @bytes, @starts) }
-    invariant every high in level..15 { (old self).is_level_at(high, @bytes, starts) }
+    invariant every high in level..level_count { (old self).is_level_at(high, @bytes, starts) }
 
     @bytes.copy_items(@starts[level], starts[level], sum_size * @flat_width(level))
   }
 }
 
 inline fn Array.move_down(edit self, starts: Starts) {
-  proved require @can_move_to(starts), every level in 0..16 { starts[level] <= @starts[level] }
+  proved require @can_move_to(starts),
+    every level in 0..=level_count { starts[level] <= @starts[level] }
   claim (old self).was_moved_to(@bytes, starts)
     and identical(self, Array { ..old self, bytes: @bytes })
 
-  (from, to) = (@starts[max_level + 1], starts[max_level + 1])
+  (from, to) = (@starts[level_count], starts[level_count])
   entries_size = @bytes.size - from
   for level in 1..top_level(@block_count) + 1 {
     invariant @bytes.size == from + entries_size and @bytes[from..] == (old @bytes)[from..]
-    invariant every high in level..15 { (old self).is_level_at(high, @bytes, @starts) }
+    invariant every high in level..level_count { (old self).is_level_at(high, @bytes, @starts) }
 
     @bytes.copy_items(@starts[level], starts[level], sum_size * @flat_width(level))
   }
@@ -445,30 +449,30 @@ inline fn Array.move_down(edit self, starts: Starts) {
 }
 
 spec fn Array.can_move_to(self, starts: Starts) -> Bool {
-  @starts[15] <= @bytes.size
+  @starts[level_count] <= @bytes.size
     and @fits_in(@starts)
     and @fits_in(starts)
-    and every level in height(@block_count) + 1..15 { @flat_nodes(level) == 0 }
+    and every level in height(@block_count) + 1..level_count { @flat_nodes(level) == 0 }
 }
 
 // Each level's flat sums end before any higher level starts.
 spec fn Array.fits_in(self, starts: Starts) -> Bool {
   starts[0] == 0
-    and (every level in 0..16 { 0 <= starts[level] <= 15 << 59 })
-    and every high in 0..16 {
+    and (every level in 0..=level_count { 0 <= starts[level] <= level_count << 59 })
+    and every high in 0..=level_count {
       every low in 0..high { starts[low] + 8 * @flat_nodes(low) <= starts[high] }
     }
 }
 
 spec fn Array.was_moved_to(self, bytes: [u8], starts: Starts) -> Bool {
-  0 <= starts[15] <= bytes.size
-    and 0 <= @starts[15] <= @bytes.size
-    and bytes[starts[15]..] == @bytes[@starts[15]..]
-    and every level in 0..15 { @is_level_at(level, bytes, starts) }
+  0 <= starts[level_count] <= bytes.size
+    and 0 <= @starts[level_count] <= @bytes.size
+    and bytes[starts[level_count]..] == @bytes[@starts[level_count]..]
+    and every level in 0..level_count { @is_level_at(level, bytes, starts) }
 }
 
 spec fn Array.is_level_at(self, level: Int, bytes: [u8], starts: Starts) -> Bool {
-  require 0 <= level < 15
+  require 0 <= level < level_count
 
   size = 8 * @flat_nodes(level)
   span(bytes, starts[level], size) == span(@bytes, @starts[level], size)

@@ -7,8 +7,8 @@ type EntryCount = u16 where it <= tile_positions
 
 // Returns how many entries `list_entries` would give, several times faster.
 inline fn Array.count_entries(self, first_block: Size, zero_sums: ZeroSums) -> EntryCount {
-  proved require @is_valid(), first_block < @block_count, first_block % 4096 == 0
-  proved require @block_count >= 4096
+  proved require @is_valid(), first_block < @block_count, first_block % tile_blocks == 0
+  proved require @block_count >= tile_blocks
 
   var count = 0
   if first_block >= @flat_count {
@@ -31,10 +31,13 @@ inline fn Array.count_entries(self, first_block: Size, zero_sums: ZeroSums) -> E
 
 // Returns the sums on one level of a tile that's flat.
 inline fn Array.flat_part(self, first_block: Size, level: Level) -> [u8] {
-  proved require @is_valid(), first_block < @flat_count, first_block % 4096 == 0, level < tile_level
-  proved require @block_count >= 4096
+  proved require @is_valid(),
+    first_block < @flat_count,
+    first_block % tile_blocks == 0,
+    level < tile_level
+  proved require @block_count >= tile_blocks
   spec first = above(first_block, level)
-  claim result.size == 8 * min(above(4096, level), nodes_on(@block_count, level) - first)
+  claim result.size == 8 * min(above(tile_blocks, level), nodes_on(@block_count, level) - first)
   claim every index in 0..result.size / 8 {
     result.load_le64(8 * index) == @at(level, first + index)
   }
@@ -47,7 +50,7 @@ inline fn Array.flat_part(self, first_block: Size, level: Level) -> [u8] {
 // Replaces `entries` with those of a tile's sums that aren't those of zeros, whether or not the
 // array has the tile flat.
 fn Array.list_entries(self, first_block: Size, zero_sums: ZeroSums, edit entries: List<u8>) {
-  proved require @is_valid(), 0 < first_block < @block_count, first_block % 4096 == 0
+  proved require @is_valid(), 0 < first_block < @block_count, first_block % tile_blocks == 0
   claim ends_before(entries, tile_positions)
   claim if @has_zero_sums(zero_sums) { @is_listed(first_block, zero_sums, entries, tile_positions) }
 
@@ -67,7 +70,9 @@ inline fn Array.list_tiled_entries(
   zero_sums: ZeroSums,
   edit entries: List<u8>,
 ) {
-  proved require @is_valid(), @flat_count <= first_block < @block_count, first_block % 4096 == 0
+  proved require @is_valid(),
+    @flat_count <= first_block < @block_count,
+    first_block % tile_blocks == 0
   proved require ends_before(entries, 0), @is_listed(first_block, zero_sums, entries, 0)
   claim ends_before(entries, tile_positions)
   claim if @has_zero_sums(zero_sums) { @is_listed(first_block, zero_sums, entries, tile_positions) }
@@ -99,10 +104,10 @@ fn Array.list_flat_entries(
   edit entries: List<u8>,
 ) {
   spec from = place_of(level, 0)
-  spec to = from + if level == 0 { 4096 } else if level == 1 { 256 } else { 16 }
+  spec to = from + if level == 0 { tile_blocks } else if level == 1 { 256 } else { 16 }
   proved require @is_valid(),
     0 < first_block < @flat_count,
-    first_block % 4096 == 0,
+    first_block % tile_blocks == 0,
     level < tile_level
   proved require ends_before(entries, from), @is_listed(first_block, zero_sums, entries, from)
   claim ends_before(entries, to) and @is_listed(first_block, zero_sums, entries, to)
@@ -118,7 +123,7 @@ fn Array.list_flat_entries(
 
     sum = sums.load_le64(sum_size * index)
     prove place_of(level, first + index) == from + index
-      and tile_above(level, first + index) == first_block / 4096
+      and tile_above(level, first + index) == first_block / tile_blocks
     if sum != zero_sums[level] { add_entry(edit entries, first_positions[level] + index, sum) }
   }
 

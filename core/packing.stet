@@ -6,9 +6,10 @@ part of sums
 const count_size = 2
 
 fn flat_size(flat_count: Size, block_count: Size) -> Int {
-  claim result == level_start(flat_count, block_count, 15) and 0 <= result <= 15 << 59
+  claim result == level_start(flat_count, block_count, level_count)
+    and 0 <= result <= level_count << 59
 
-  layout(flat_count, block_count)[max_level + 1]
+  layout(flat_count, block_count)[level_count]
 }
 
 // The size of the tiles' counts, which are saved twice, and of the number of flat blocks.
@@ -31,7 +32,7 @@ pub fn Sums.pack(self, block_size: Size, spare: Size) -> (List<u8>, Bool) {
 
 fn Array.pack_levels(self, flat_count: Size, capacity: Int) -> List<u8> {
   proved require @is_valid(), flat_count <= @block_count, capacity >= 0
-  claim result.size == level_start(flat_count, @block_count, 15)
+  claim result.size == level_start(flat_count, @block_count, level_count)
     and @has_levels_in(result, flat_count)
 
   var bytes = List<u8>()
@@ -67,7 +68,7 @@ inline fn Array.pack_level(self, level: Level, end: Size, edit bytes: List<u8>) 
 }
 
 fn Array.pack_with_tiles(self, zero_sum: u64, spare: Size) -> List<u8>? {
-  proved require @is_valid(), @block_count >= 4096
+  proved require @is_valid(), @block_count >= tile_blocks
   claim if result is some(bytes) and (@tiles.is_empty() or @zero_sums[0] == zero_sum) {
     is_packed(bytes, @block_count, true)
       and @has_levels_in(bytes, saved_flat_count(bytes))
@@ -93,9 +94,9 @@ fn Array.pack_with_tiles(self, zero_sum: u64, spare: Size) -> List<u8>? {
 // Returns how many blocks to save flat, and the size that's then saved. It's none if tiles aren't
 // worth having.
 fn Array.plan_tiles(self, zero_sums: ZeroSums) -> (Size, Int)? {
-  proved require @is_valid(), @block_count >= 4096
+  proved require @is_valid(), @block_count >= tile_blocks
   claim if result is some((flat_count, size)) {
-    0 < flat_count < @block_count and flat_count % 4096 == 0 and 0 <= size <= 1 << 62
+    0 < flat_count < @block_count and flat_count % tile_blocks == 0 and 0 <= size <= 1 << 62
   }
 
   counts = List.filled_by(
@@ -115,10 +116,10 @@ fn Array.plan_tiles(self, zero_sums: ZeroSums) -> (Size, Int)? {
 
 // Adds the entries of each tile from `flat_count` on to `bytes`, and returns their counts.
 fn Array.pack_tiles(self, flat_count: Size, zero_sums: ZeroSums, edit bytes: List<u8>) -> List<u8> {
-  proved require @is_valid(), 0 < flat_count < @block_count, flat_count % 4096 == 0
+  proved require @is_valid(), 0 < flat_count < @block_count, flat_count % tile_blocks == 0
   spec start = old bytes.size
   claim bytes.size >= start and bytes[..start] == old bytes
-  claim result.size == 2 * ((@block_count - flat_count + 4095) / 4096)
+  claim result.size == 2 * ((@block_count - flat_count + tile_blocks - 1) / tile_blocks)
   claim if @has_zero_sums(zero_sums) {
     @are_tiles_listed(flat_count, zero_sums, bytes[start..], result)
   }

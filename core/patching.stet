@@ -108,7 +108,7 @@ pub fn Sums.patch(self, kept: Size, rewritten: [Size], zero_sum: u64) -> Patch {
 
   for number in max(kept - @flat_count(), 0) / tile_blocks..@array.tiles.size {
     invariant if has_zero_sum {
-      @are_listed(sums, rewritten, kept, @flat_count() + 4096 * number, zero_sum)
+      @are_listed(sums, rewritten, kept, @flat_count() + tile_blocks * number, zero_sum)
     }
 
     @list_tile(number, kept, zero_sum, edit sums)
@@ -123,12 +123,12 @@ pub spec fn Sums.is_listed_in(self, patch: Patch, rewritten: [Size], zero_sum: u
 
 // Adds a tile's blocks from `first` on that aren't zeros.
 fn Sums.list_tile(self, number: Size, first: Size, zero_sum: u64, edit sums: List<BlockSum>) {
-  spec start = @flat_count() + 4096 * number
+  spec start = @flat_count() + tile_blocks * number
   spec count = old sums.size
   proved require number < @array.tiles.size
   claim count <= sums.size and sums[..count] == old sums
   claim if @zero_sum() == zero_sum {
-    @are_listed(sums[count..], [], max(first, start), start + 4096, zero_sum)
+    @are_listed(sums[count..], [], max(first, start), start + tile_blocks, zero_sum)
   }
 
   spec tile = @array.tile(number)
@@ -138,7 +138,7 @@ fn Sums.list_tile(self, number: Size, first: Size, zero_sum: u64, edit sums: Lis
     }
 
     invariant every done in 0..index {
-      block = start + key(tile, done) - 272
+      block = start + key(tile, done) - first_positions[0]
       if block >= max(first, start) and @at(0, block) != zero_sum {
         any each in sums[count..] { each.block == block }
       }

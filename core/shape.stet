@@ -7,6 +7,7 @@ const fan_out_bits = 4
 const fan_out = 1 << fan_out_bits
 const max_blocks = 1 << 56  // This is the largest Size.
 const max_level = 14        // This is enough for that many.
+const level_count = max_level + 1
 
 pub type Level = Int where 0 <= it <= max_level
 

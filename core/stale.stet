@@ -33,7 +33,7 @@ spec fn Stale.is_closed(self, top: Int) -> Bool {
 spec fn Stale.is_grounded(self) -> Bool {
   opaque
 
-  @levels.size <= max_level + 1 and every high in 2..=max_level {
+  @levels.size <= level_count and every high in 2..=max_level {
     every low in 1..high {
       if @has_any(high) { @has_any(low) }
     }
@@ -61,7 +61,7 @@ fn Stale.mark_paths(edit self, top: Level, first: Size, end: Size, lowest: Level
   }
 
   for level in lowest..max(lowest, top + 1) {
-    invariant top < @levels.size <= max_level + 1
+    invariant top < @levels.size <= level_count
       and @adds_paths_to(old self, first, end, lowest, level - 1)
     invariant every each in 1..=max_level {
       @has_any(each) == ((old self).has_any(each) or lowest <= each < level)
@@ -162,7 +162,8 @@ spec fn Stale.covers(self, array: Array, number: Int, count: Int) -> Bool {
   every index in 0..count {
     @holds(
       1,
-      (array.flat_count + 4096 * number + first_block_below(key(array.tile(number), index))) / 16,
+      (array.flat_count + tile_blocks * number + first_block_below(key(array.tile(number), index)))
+        / 16,
     )
   }
 }

@@ -388,7 +388,8 @@ inline fn Sums.add_flat_zeros(edit self, block_count: Size, zero_sum: u64) {
 
 fn Sums.add_tiled_zeros(edit self, block_count: Size, zero_sum: u64) {
   proved require block_count > @block_count()
-  proved require @zero_sum() is not none or (@block_count() > 0 and @block_count() % 4096 == 0)
+  proved require @zero_sum() is not none
+    or (@block_count() > 0 and @block_count() % tile_blocks == 0)
   spec count = (old self).block_count()
   claim @block_count() == block_count and @needs_refresh() and @has_blocks_of(old self)
   claim @zero_sum() == ((old self).zero_sum() else zero_sum)

@@ -9,7 +9,7 @@ spec fn Array.has_space_after(self, number: Int) -> Bool {
   require 0 <= number < @tiles.size
 
   end = @tiles[number].end()
-  @starts[15] + 10 * end < @bytes.size and is_clear(@tiles, number, end, end + 1)
+  @starts[level_count] + entry_size * end < @bytes.size and is_clear(@tiles, number, end, end + 1)
 }
 
 fn Array.can_grow(self, tile_number: Size) -> Bool {
@@ -22,7 +22,7 @@ fn Array.can_grow(self, tile_number: Size) -> Bool {
 
 // How many entries the array has, with the free ones.
 fn Array.entry_room(self) -> Size {
-  proved require 0 <= @starts[15] <= @bytes.size
+  proved require 0 <= @starts[level_count] <= @bytes.size
 
   (@bytes.size - @entry_offset(0)) / entry_size
 }
@@ -67,10 +67,11 @@ fn Array.close_gaps(edit self) {
   entries.reserve_exact(entry_size * (@entry_count + spare_entries(@entry_count)))
   for number in 0..@tiles.size {
     invariant @entry_count == @tiles.sum(tile => tile.count())
-    invariant entries.size % 10 == 0 and are_packed(@tiles[..number], entries.size / 10)
+    invariant entries.size % entry_size == 0
+      and are_packed(@tiles[..number], entries.size / entry_size)
     invariant every done in 0..number {
-      @tiles[done].end() <= entries.size / 10
-        and span(entries, 10 * @tiles[done].start(), 10 * @tiles[done].count())
+      @tiles[done].end() <= entries.size / entry_size
+        and span(entries, entry_size * @tiles[done].start(), entry_size * @tiles[done].count())
           == (old self).tile(done)
     }
 

@@ -85,12 +85,12 @@ inline fn repeated(sum: u64) -> Group {
 
 // A node's place in `tiles`.
 spec fn Array.tile_of(self, level: Int, index: Int) -> Int {
-  tile_above(level, index) - @flat_count / 4096
+  tile_above(level, index) - @flat_count / tile_blocks
 }
 
 // The index of the node on level 3 that's above a lower one.
 spec fn tile_above(level: Int, index: Int) -> Int {
-  if level == 0 { index / 4096 } else if level == 1 { index / 256 } else { index / 16 }
+  if level == 0 { index / tile_blocks } else if level == 1 { index / 256 } else { index / 16 }
 }
 
 spec fn Array.is_tiled(self, level: Int, index: Int) -> Bool {
@@ -111,14 +111,14 @@ fn Array.first_block(self, tile_number: Size) -> Size {
 }
 
 inline fn Array.entry_offset(self, entry: Size) -> Int {
-  proved require 0 <= @starts[15] <= @bytes.size
+  proved require 0 <= @starts[level_count] <= @bytes.size
 
-  @starts[max_level + 1] + entry_size * entry
+  @starts[level_count] + entry_size * entry
 }
 
 inline fn Array.entries(self, tile_number: Size) -> [u8] {
   proved require @is_laid_out(), tile_number < @tiles.size
-  claim result == @tile(tile_number) and result.size == 10 * @tiles[tile_number].count()
+  claim result == @tile(tile_number) and result.size == entry_size * @tiles[tile_number].count()
 
   tile = @tiles[tile_number]
   @bytes[@entry_offset(tile.start())..@entry_offset(tile.start() + tile.count())]
@@ -252,10 +252,10 @@ inline fn Array.replace_sum(edit self, tile_number: Size, index: Size, sum: u64)
 }
 
 spec fn is_replaced(before: [u8], after: [u8], index: Int) -> Bool {
-  0 <= index < before.size / 10
+  0 <= index < before.size / entry_size
     and after.size == before.size
-    and after[..10 * index + 2] == before[..10 * index + 2]
-    and after[10 * index + 10..] == before[10 * index + 10..]
+    and after[..entry_size * index + 2] == before[..entry_size * index + 2]
+    and after[entry_size * index + entry_size..] == before[entry_size * index + entry_size..]
 }
 
 fn Array.insert_entry(edit self, tile_number: Size, index: Size, position: Size, sum: u64) {
@@ -281,17 +281,17 @@ fn Array.insert_entry(edit self, tile_number: Size, index: Size, position: Size,
 }
 
 spec fn is_inserted(before: [u8], after: [u8], index: Int) -> Bool {
-  0 <= index <= before.size / 10
-    and after.size == before.size + 10
-    and after[..10 * index] == before[..10 * index]
-    and after[10 * index + 10..] == before[10 * index..]
+  0 <= index <= before.size / entry_size
+    and after.size == before.size + entry_size
+    and after[..entry_size * index] == before[..entry_size * index]
+    and after[entry_size * index + entry_size..] == before[entry_size * index..]
 }
 
 // Adds or drops tiles to fit `block_count`. It drops the entries of nodes that were cut off too, so
 // that those are zeros if they come back.
 fn Array.fit_tiles(edit self, was_cut: Bool) {
   proved require @is_laid_out(), @are_tiles_ordered()
-  proved require @flat_count == @block_count or (@flat_count > 0 and @flat_count % 4096 == 0)
+  proved require @flat_count == @block_count or (@flat_count > 0 and @flat_count % tile_blocks == 0)
   proved require was_cut or @are_tiles_trimmed()
   claim @was_fitted_from(old self)
 
@@ -309,7 +309,7 @@ spec fn Array.was_fitted_from(self, before: Array) -> Bool {
     and @has_levels_of(before)
     and (@block_count, @flat_count) == (before.block_count, before.flat_count)
     and @zero_sums == before.zero_sums
-    and @tiles.size == (@block_count - @flat_count + 4095) / 4096
+    and @tiles.size == (@block_count - @flat_count + tile_blocks - 1) / tile_blocks
     and every number in 0..@tiles.size {
       is_trimmed_from(before.tile(number), @tile(number), @blocks_from(number))
     }
@@ -340,7 +340,7 @@ inline fn Array.set_tile_count(edit self, tile_count: Size) {
 // Drops a tile's entries that aren't for nodes of the tree.
 fn Array.trim_tile(edit self, tile_number: Size) {
   proved require @is_laid_out(), tile_number < @tiles.size, is_ordered(@tile(tile_number))
-  proved require @flat_count > 0, @flat_count % 4096 == 0, @blocks_from(tile_number) > 0
+  proved require @flat_count > 0, @flat_count % tile_blocks == 0, @blocks_from(tile_number) > 0
   claim @differs_only_in_tile(old self, tile_number) and is_ordered(@tile(tile_number))
   claim is_trimmed_from((old self).tile(tile_number), @tile(tile_number), @blocks_from(tile_number))
 
@@ -351,7 +351,8 @@ fn Array.trim_tile(edit self, tile_number: Size) {
 // Gives a tile other entries, of which there are no more than it has.
 fn Array.replace_entries(edit self, tile_number: Size, entries: [u8]) {
   proved require @is_laid_out(), tile_number < @tiles.size
-  proved require entries.size % 10 == 0, entries.size <= 10 * @tiles[tile_number].count()
+  proved require entries.size % entry_size == 0,
+    entries.size <= entry_size * @tiles[tile_number].count()
   claim @differs_only_in_tile(old self, tile_number) and @tile(tile_number) == entries
 
   proof tile_is_inside(self, tile_number)

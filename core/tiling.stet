@@ -50,7 +50,7 @@ const sums_counted_per_zero = 64
 // Whether the blocks from `first_block` on would be worth a tile, once zeros had brought the tree
 // to `block_count`.
 fn Array.will_be_sparse(self, first_block: Size, block_count: Size, zero_sum: u64) -> Bool {
-  proved require @is_valid(), first_block > 0, first_block % 4096 == 0
+  proved require @is_valid(), first_block > 0, first_block % tile_blocks == 0
   proved require first_block < @block_count <= block_count
 
   (sum_count, zero_count) = (@block_count - first_block, block_count - @block_count)
@@ -62,8 +62,8 @@ fn Array.will_be_sparse(self, first_block: Size, block_count: Size, zero_sum: u6
 
 // Moves the sums from `first_block` on to a tile, which is the first.
 fn Array.move_to_tile(edit self, first_block: Size, zero_sum: u64) {
-  proved require @is_valid(), @tiles.is_empty(), first_block > 0, first_block % 4096 == 0
-  proved require first_block < @block_count <= first_block + 4096
+  proved require @is_valid(), @tiles.is_empty(), first_block > 0, first_block % tile_blocks == 0
+  proved require first_block < @block_count <= first_block + tile_blocks
   claim @is_valid() and @block_count == old @block_count and @keeps_sums_of(old self)
   claim not @tiles.is_empty() and @zero_sums[0] == zero_sum
 

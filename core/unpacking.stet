@@ -60,8 +60,8 @@ fn tiles_of(counts: [u8], entries_size: Size) -> List<Tile>? {
   proved require entries_size <= 1 << 48
   claim if result is some(tiles) {
     tiles.size == counts.size / 2
-      and 10 * tiles.sum(tile => tile.count()) == entries_size
-      and are_packed(tiles, entries_size / 10)
+      and entry_size * tiles.sum(tile => tile.count()) == entries_size
+      and are_packed(tiles, entries_size / entry_size)
   }
 
   claim if do_counts_fit(counts, entries_size) {
@@ -119,7 +119,7 @@ fn Array.order_tile(edit self, tile_number: Size) {
 }
 
 inline fn do_positions_rise(entries: [u8]) -> Bool {
-  proved require entries.size % 10 == 0
+  proved require entries.size % entry_size == 0
   claim result == is_ordered(entries)
 
   var previous = -1, is_rising = true
@@ -133,14 +133,14 @@ inline fn do_positions_rise(entries: [u8]) -> Bool {
 
 // Returns the first entry for each position that a tile has, in order.
 fn ordered(entries: [u8]) -> List<u8> {
-  claim is_ordered(result) and result.size <= entries.size and result.size % 10 == 0
+  claim is_ordered(result) and result.size <= entries.size and result.size % entry_size == 0
 
   var indexes = List.filled_by(entries.size / entry_size, index => index)
   indexes.sort_by(index => position_at(entries, index))
 
   var kept = List<u8>(), next: Size = 0
   for done, index in indexes {
-    invariant ends_before(kept, next) and kept.size <= 10 * done
+    invariant ends_before(kept, next) and kept.size <= entry_size * done
 
     place = position_at(entries, index)
     if next <= place < tile_positions {

@@ -4,15 +4,15 @@ part of sums
 
 proof fn keys_rise(entries: [u8]) {
   require is_ordered(entries)
-  claim entries.size % 10 == 0
-  claim every late in 0..entries.size / 10 {
+  claim entries.size % entry_size == 0
+  claim every late in 0..entries.size / entry_size {
     0 <= key(entries, late) < tile_positions
       and every early in 0..late { key(entries, early) < key(entries, late) }
   }
 }
 
 proof fn keys_apart(entries: [u8], early: Int, late: Int) {
-  require is_ordered(entries), 0 <= early <= late < entries.size / 10
+  require is_ordered(entries), 0 <= early <= late < entries.size / entry_size
   decreases late
   claim key(entries, late) - key(entries, early) >= late - early
 
@@ -23,7 +23,7 @@ proof fn keys_apart(entries: [u8], early: Int, late: Int) {
 proof fn keys_spread(entries: [u8]) {
   require is_ordered(entries)
 
-  spec count = entries.size / 10
+  spec count = entries.size / entry_size
   claim every index in 0..count {
     index <= key(entries, index) <= tile_positions - count + index
   } by {
@@ -33,34 +33,34 @@ proof fn keys_spread(entries: [u8]) {
 
 proof fn stored_is_an_entry(entries: [u8], position: Int) {
   claim if stored(entries, position) is some(sum) {
-    any index in 0..entries.size / 10 {
+    any index in 0..entries.size / entry_size {
       key(entries, index) == position and value(entries, index) == sum
     }
   } else {
-    every index in 0..entries.size / 10 { key(entries, index) != position }
+    every index in 0..entries.size / entry_size { key(entries, index) != position }
   }
 }
 
 proof fn stored_at_rank(entries: [u8], position: Int, index: Int) {
   require is_ordered(entries), is_rank(entries, position, index)
 
-  spec is_there = index < entries.size / 10 and key(entries, index) == position
+  spec is_there = index < entries.size / entry_size and key(entries, index) == position
   claim stored(entries, position) == if is_there { some(value(entries, index)) } else { none }
 }
 
 proof fn entries_are_stored(entries: [u8]) {
   require is_ordered(entries)
-  claim every index in 0..entries.size / 10 {
+  claim every index in 0..entries.size / entry_size {
     stored(entries, key(entries, index)) == value(entries, index)
   }
 }
 
 // Nothing is stored between an entry and the one before it.
 proof fn gaps_are_empty(entries: [u8], index: Int) {
-  require is_ordered(entries), 0 <= index <= entries.size / 10
+  require is_ordered(entries), 0 <= index <= entries.size / entry_size
 
   spec first = if index == 0 { 0 } else { key(entries, index - 1) + 1 }
-  spec end = if index == entries.size / 10 { 1 << 16 } else { key(entries, index) }
+  spec end = if index == entries.size / entry_size { 1 << 16 } else { key(entries, index) }
   claim every position in first..end { stored(entries, position) is none }
 }
 
@@ -76,7 +76,7 @@ proof fn replaced_entry(before: [u8], after: [u8], index: Int) {
   claim key(after, index) == key(before, index)
   claim stores_one_more(before, after, key(after, index), value(after, index))
 
-  prove every other in 0..before.size / 10 {
+  prove every other in 0..before.size / entry_size {
     if other != index {
       key(after, other) == key(before, other) and value(after, other) == value(before, other)
     }
@@ -89,7 +89,7 @@ proof fn inserted_entry(before: [u8], after: [u8], index: Int) {
   require is_ordered(before), is_inserted(before, after, index)
 
   spec position = key(after, index)
-  spec count = before.size / 10
+  spec count = before.size / entry_size
 
   require position < tile_positions, is_rank(before, position, index)
   require index == count or key(before, index) != position

@@ -13,7 +13,7 @@ spec fn Array.was_cut_from(self, bytes: [u8]) -> Bool {
     and @flat_count == saved_flat_count(bytes)
     and @tiles.size == saved_tile_count(bytes, @block_count)
     and @bytes == span(bytes, 0, bytes.size - 8 - 4 * @tiles.size)
-    and every level in 0..16 {
+    and every level in 0..=level_count {
       @starts[level] == level_start(@flat_count, @block_count, level)
     }
 }
@@ -84,10 +84,10 @@ proof fn packed_all_levels(array: Array, bytes: [u8], flat_count: Int) {
     bytes.size == level_start(flat_count, array.block_count, top + 1)
   require every level in 0..top + 1 { array.has_level_in(level, bytes, flat_count) }
 
-  claim bytes.size == level_start(flat_count, array.block_count, 15)
+  claim bytes.size == level_start(flat_count, array.block_count, level_count)
     and array.has_levels_in(bytes, flat_count)
 
-  levels_end_at_top(flat_count, array.block_count, 15)
+  levels_end_at_top(flat_count, array.block_count, level_count)
 }
 
 spec fn Array.has_zero_sums(self, zero_sums: ZeroSums) -> Bool {
@@ -99,7 +99,14 @@ spec fn Array.wanted(self, first_block: Int, zero_sums: ZeroSums, position: Int)
   opaque
 
   block = first_block + first_block_below(position)
-  level = if position < 16 { 2 } else if position < 272 { 1 } else { 0 }
+  level = if position < first_positions[1] {
+    2
+  } else if position < first_positions[0] {
+    1
+  } else {
+    0
+  }
+
   sum = @at(level, if level == 0 { block } else if level == 1 { block / 16 } else { block / 256 })
   if block < @block_count and sum != zero_sums[level] { sum } else { none }
 }
@@ -121,8 +128,8 @@ spec fn Array.is_listed(
 }
 
 proof fn wanted_for(array: Array, first_block: Int, zero_sums: ZeroSums, level: Int, index: Int) {
-  require 0 <= level < tile_level, array.block_count >= 4096, array.has(level, index)
-  require first_block == 4096 * tile_above(level, index)
+  require 0 <= level < tile_level, array.block_count >= tile_blocks, array.has(level, index)
+  require first_block == tile_blocks * tile_above(level, index)
 
   spec sum = array.at(level, index)
   claim array.wanted(first_block, zero_sums, place_of(level, index))
@@ -139,12 +146,12 @@ proof fn listed_a_node(
   level: Int,
   index: Int,
 ) {
-  require 0 <= level < tile_level, array.block_count >= 4096, array.has(level, index)
+  require 0 <= level < tile_level, array.block_count >= tile_blocks, array.has(level, index)
 
   spec place = place_of(level, index)
   spec sum = array.at(level, index)
 
-  require first_block == 4096 * tile_above(level, index),
+  require first_block == tile_blocks * tile_above(level, index),
     array.is_listed(first_block, zero_sums, before, place)
   require if sum == zero_sums[level] {
     after == before
@@ -178,15 +185,15 @@ proof fn listed_a_gap(
 ) {
   require array.is_valid(),
     array.flat_count <= first_block < array.block_count,
-    first_block % 4096 == 0
+    first_block % tile_blocks == 0
 
-  spec number = (first_block - array.flat_count) / 4096
+  spec number = (first_block - array.flat_count) / tile_blocks
   spec tile = array.tile(number)
 
-  require array.has_zero_sums(zero_sums), 0 <= entry <= tile.size / 10
+  require array.has_zero_sums(zero_sums), 0 <= entry <= tile.size / entry_size
 
   spec from = if entry == 0 { 0 } else { key(tile, entry - 1) + 1 }
-  spec to = if entry == tile.size / 10 { tile_positions } else { key(tile, entry) }
+  spec to = if entry == tile.size / entry_size { tile_positions } else { key(tile, entry) }
 
   require array.is_listed(first_block, zero_sums, entries, from)
 
@@ -208,7 +215,8 @@ spec fn Array.are_tiles_listed(
 
   do_counts_fit(counts, entries.size) and every number in 0..counts.size / 2 {
     tile = saved_tile(entries, counts, number)
-    is_ordered(tile) and @is_listed(flat_count + 4096 * number, zero_sums, tile, tile_positions)
+    is_ordered(tile)
+      and @is_listed(flat_count + tile_blocks * number, zero_sums, tile, tile_positions)
   }
 }
 
@@ -225,9 +233,9 @@ proof fn listed_a_tile(
 
   require array.are_tiles_listed(flat_count, zero_sums, entries, counts), counts.size % 2 == 0
   require is_ordered(tile),
-    array.is_listed(flat_count + 4096 * last, zero_sums, tile, tile_positions)
+    array.is_listed(flat_count + tile_blocks * last, zero_sums, tile, tile_positions)
   require more_counts.size == counts.size + 2, more_counts[..counts.size] == counts
-  require 10 * count_at(more_counts, last) == tile.size <= 10 * tile_positions
+  require entry_size * count_at(more_counts, last) == tile.size <= entry_size * tile_positions
 
   claim array.are_tiles_listed(flat_count, zero_sums, entries + tile, more_counts)
 
@@ -264,9 +272,10 @@ proof fn packed_with_tiles(
 ) {
   spec count = array.block_count
 
-  require 0 < flat_count < count, flat_count % 4096 == 0, are_zero_sums(zero_sums)
-  require levels.size == level_start(flat_count, count, 15), array.has_levels_in(levels, flat_count)
-  require counts.size == 2 * ((count - flat_count + 4095) / 4096)
+  require 0 < flat_count < count, flat_count % tile_blocks == 0, are_zero_sums(zero_sums)
+  require levels.size == level_start(flat_count, count, level_count),
+    array.has_levels_in(levels, flat_count)
+  require counts.size == 2 * ((count - flat_count + tile_blocks - 1) / tile_blocks)
   require array.are_tiles_listed(flat_count, zero_sums, entries, counts)
   require bytes.size >= 8, bytes[..bytes.size - 8] == levels + entries + counts + counts
   require saved_flat_count(bytes) == flat_count
@@ -276,7 +285,7 @@ proof fn packed_with_tiles(
 
   unfold array.are_tiles_listed(flat_count, zero_sums, entries, counts)
   prove every number in 0..counts.size / 2 {
-    stays_within(saved_tile(entries, counts, number), count - flat_count - 4096 * number)
+    stays_within(saved_tile(entries, counts, number), count - flat_count - tile_blocks * number)
   }
 
   prove every level in 0..=max_level {
@@ -284,18 +293,18 @@ proof fn packed_with_tiles(
       array.at(level, index) == word_at(bytes, level_start(flat_count, count, level) + 8 * index)
     }
   } by {
-    level_ends_in_time(flat_count, count, level, 15)
+    level_ends_in_time(flat_count, count, level, level_count)
   }
 
   zero_sums_follow(zero_sums)
   prove every level in 0..tile_level {
     every index in nodes_on(flat_count, level)..nodes_on(count, level) {
-      tile = saved_tile(entries, counts, tile_above(level, index) - flat_count / 4096)
+      tile = saved_tile(entries, counts, tile_above(level, index) - flat_count / tile_blocks)
       array.at(level, index) == (stored(tile, place_of(level, index)) else zero_sums[level])
     }
   } by {
-    number = tile_above(level, index) - flat_count / 4096
+    number = tile_above(level, index) - flat_count / tile_blocks
     low_levels(flat_count)
-    wanted_for(array, flat_count + 4096 * number, zero_sums, level, index)
+    wanted_for(array, flat_count + tile_blocks * number, zero_sums, level, index)
   }
 }

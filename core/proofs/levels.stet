@@ -18,9 +18,9 @@ proof fn valid_parts(array: Array) {
 }
 
 proof fn starts_rise(starts: Starts, room: Int, upper_room: Int, low: Int, high: Int) {
-  require is_layout(starts, room, upper_room), 0 <= low < high <= 15
+  require is_layout(starts, room, upper_room), 0 <= low < high <= level_count
   decreases high
-  claim 0 <= starts[low] <= starts[low + 1] <= starts[high] <= 15 << 59
+  claim 0 <= starts[low] <= starts[low + 1] <= starts[high] <= level_count << 59
   claim starts[low + 1] == starts[low] + 8 * flat_nodes(room, upper_room, low)
 
   if low + 1 < high { starts_rise(starts, room, upper_room, low, high - 1) }
@@ -28,7 +28,7 @@ proof fn starts_rise(starts: Starts, room: Int, upper_room: Int, low: Int, high:
 
 proof fn level_has_room(array: Array, level: Int) {
   require array.are_levels_laid_out(), 0 <= level <= max_level
-  claim 0 <= array.starts[level] and array.starts[level + 1] <= array.starts[15]
+  claim 0 <= array.starts[level] and array.starts[level + 1] <= array.starts[level_count]
   claim array.starts[level] + 8 * array.flat_nodes(level) <= array.starts[level + 1]
   claim array.flat_nodes(level) <= nodes_on(array.block_count, level)
 
@@ -41,9 +41,9 @@ proof fn levels_have_room(array: Array, starts: Starts, room: Int, upper_room: I
   require is_layout(starts, room, upper_room)
   require array.flat_count <= room, array.flat_count <= array.block_count <= upper_room
   claim array.fits_in(starts)
-  claim every level in height(array.block_count) + 1..15 { array.flat_nodes(level) == 0 }
+  claim every level in height(array.block_count) + 1..level_count { array.flat_nodes(level) == 0 }
 
-  prove every high in 0..16 {
+  prove every high in 0..=level_count {
     every low in 0..high { starts[low] + 8 * array.flat_nodes(low) <= starts[high] }
   } by {
     more_blocks_more_nodes(array.flat_count, room, low)
@@ -62,13 +62,17 @@ proof fn layouts_keep_order(
 ) {
   require is_layout(small, room, upper), is_layout(large, more, more_upper)
   claim if room <= more and upper <= more_upper {
-    every level in 0..16 { 0 <= large[level] - small[level] <= large[15] - small[15] }
+    every level in 0..=level_count {
+      0 <= large[level] - small[level] <= large[level_count] - small[level_count]
+    }
   }
 
   if room <= more and upper <= more_upper {
-    prove every level in 0..16 { 0 <= large[level] - small[level] <= large[15] - small[15] } by {
+    prove every level in 0..=level_count {
+      0 <= large[level] - small[level] <= large[level_count] - small[level_count]
+    } by {
       gaps_widen(small, room, upper, large, more, more_upper, 0, level)
-      gaps_widen(small, room, upper, large, more, more_upper, level, 15)
+      gaps_widen(small, room, upper, large, more, more_upper, level, level_count)
     }
   }
 }
@@ -84,7 +88,7 @@ proof fn gaps_widen(
   high: Int,
 ) {
   require is_layout(small, room, upper), is_layout(large, more, more_upper)
-  require room <= more, upper <= more_upper, 0 <= low <= high <= 15
+  require room <= more, upper <= more_upper, 0 <= low <= high <= level_count
   decreases high
   claim small[high] - small[low] <= large[high] - large[low]
 
@@ -264,7 +268,7 @@ proof fn changed_counts(before: Array, after: Array) {
 
 proof fn levels_as_saved(array: Array) {
   require array.are_levels_laid_out()
-  require every level in 0..16 {
+  require every level in 0..=level_count {
     array.starts[level] == level_start(array.flat_count, array.block_count, level)
   }
 
@@ -282,5 +286,5 @@ proof fn levels_end_at_top(flat_count: Int, block_count: Int, level: Int) {
 }
 
 proof fn flat_size_of_nothing() {
-  claim level_start(0, 0, 1) == 0 and level_start(0, 0, 15) == 8 and nodes_on(0, 1) == 1
+  claim level_start(0, 0, 1) == 0 and level_start(0, 0, level_count) == 8 and nodes_on(0, 1) == 1
 }

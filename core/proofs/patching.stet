@@ -56,13 +56,13 @@ pub proof fn damage_after_patch(before: Sums, after: Sums, kept: Int) {
 
 // A tile has an entry for each of its blocks that isn't zeros.
 proof fn blocks_have_entries(array: Array, number: Int) {
-  spec start = array.flat_count + 4096 * number
+  spec start = array.flat_count + tile_blocks * number
 
   require array.is_valid(), 0 <= number < array.tiles.size
 
-  claim every block in start..min(start + 4096, array.block_count) {
+  claim every block in start..min(start + tile_blocks, array.block_count) {
     array.at(0, block) == array.zero_sums[0] or any index in 0..array.tiles[number].count() {
-      key(array.tile(number), index) == 272 + block - start
+      key(array.tile(number), index) == first_positions[0] + block - start
     }
   }
 }

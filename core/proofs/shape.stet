@@ -73,9 +73,9 @@ proof fn more_blocks_more_nodes(few: Int, many: Int, level: Int) {
 
 // The levels of a tree that's large enough for tiles.
 proof fn low_levels(count: Int) {
-  require 4096 <= count <= 1 << 56
+  require tile_blocks <= count <= 1 << 56
   claim nodes_on(count, 1) == (count + 15) / 16 and nodes_on(count, 2) == (count + 255) / 256
-  claim nodes_on(count, 3) == (count + 4095) / 4096 and height(count) >= 3
+  claim nodes_on(count, 3) == (count + tile_blocks - 1) / tile_blocks and height(count) >= 3
 }
 
 proof fn next_block_is_near(block: Int, level: Int) {

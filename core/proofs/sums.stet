@@ -209,7 +209,7 @@ proof fn zero_node_agrees(array: Array, level: Int, index: Int) {
 }
 
 proof fn zeros_agree(array: Array, first: Int) {
-  require array.is_valid(), not array.tiles.is_empty(), 4096 <= first < array.block_count
+  require array.is_valid(), not array.tiles.is_empty(), tile_blocks <= first < array.block_count
   require array.has_zeros_past(first)
   claim every level in 1..tile_level {
     every index in above(first, level) + 1..above(array.block_count - 1, level) {
@@ -290,7 +290,7 @@ proof fn refreshed_a_level(start: Array, before: Array, after: Array, stale: Sta
 }
 
 proof fn no_marks(stale: Stale, top: Int) {
-  require stale.levels.size <= max_level + 1,
+  require stale.levels.size <= level_count,
     every level in 1..=max_level { not stale.has_any(level) }
   claim stale.is_grounded() and stale.is_closed(top)
 }
@@ -300,7 +300,7 @@ proof fn refreshed_all(before: Sums, after: Sums) {
   spec count = before.block_count()
 
   require after.block_count() == count, not after.needs_refresh()
-  require after.array.is_refreshed_below(before.array, before.stale, max_level + 1)
+  require after.array.is_refreshed_below(before.array, before.stale, level_count)
 
   claim after.has_damage_of(before)
 

@@ -6,8 +6,8 @@ proof fn tile_is_inside(array: Array, number: Int) {
   require array.is_laid_out(), 0 <= number < array.tiles.size
 
   spec tile = array.tiles[number]
-  spec from = array.starts[15] + 10 * tile.start()
-  spec to = array.starts[15] + 10 * tile.end()
+  spec from = array.starts[level_count] + entry_size * tile.start()
+  spec to = array.starts[level_count] + entry_size * tile.end()
   claim 0 <= from <= to <= array.bytes.size and array.tile(number) == array.bytes[from..to]
   claim tile.count() <= tile_positions and tile.count() <= array.entry_count
   claim array.entry_count <= tile_positions * array.tiles.size
@@ -20,7 +20,8 @@ proof fn node_in_tile(array: Array, level: Int, index: Int) {
   spec number = array.tile_of(level, index)
   spec place = place_of(level, index)
   claim level < tile_level and 0 <= number < array.tiles.size and 0 <= place < tile_positions
-  claim first_block_of(level, index) == array.flat_count + 4096 * number + first_block_below(place)
+  claim first_block_of(level, index)
+    == array.flat_count + tile_blocks * number + first_block_below(place)
   claim first_block_below(place) < array.blocks_from(number)
 
   valid_parts(array)
@@ -43,14 +44,14 @@ proof fn wrote_in_tile(before: Array, after: Array, number: Int) {
   require tile.count() <= was.count()
     or (tile.count() == was.count() + 1 and before.has_space_after(number))
 
-  spec from = before.starts[15] + 10 * was.start()
-  spec to = before.starts[15] + 10 * max(was.end(), tile.end())
+  spec from = before.starts[level_count] + entry_size * was.start()
+  spec to = before.starts[level_count] + entry_size * max(was.end(), tile.end())
 
   require to <= before.bytes.size, after.bytes.size == before.bytes.size
   require after.bytes[..from] == before.bytes[..from], after.bytes[to..] == before.bytes[to..]
 
   claim after.differs_only_in_tile(before, number)
-  claim after.tile(number) == after.bytes[from..from + 10 * tile.count()]
+  claim after.tile(number) == after.bytes[from..from + entry_size * tile.count()]
 }
 
 proof fn wrote_tiled_sum(before: Array, after: Array, changed: Int, at: Int, sum: u64) {
@@ -76,7 +77,7 @@ proof fn moved_tile_to_end(before: Array, after: Array, number: Int) {
 
   spec was = before.tiles[number]
   spec tile = after.tiles[number]
-  spec room = (before.bytes.size - before.starts[15]) / 10
+  spec room = (before.bytes.size - before.starts[level_count]) / entry_size
 
   require every other in 0..before.tiles.size {
     other == number or after.tiles[other] == before.tiles[other]
@@ -84,21 +85,24 @@ proof fn moved_tile_to_end(before: Array, after: Array, number: Int) {
 
   require after.entry_count == after.tiles.sum(each => each.count()), tile.count() == was.count()
   require tile.start() == room or (tile.start() == was.start() and tile.end() == room)
-  require (after.bytes.size - after.starts[15]) % 10 == 0,
-    after.starts[15] + 10 * tile.end() < after.bytes.size
+  require (after.bytes.size - after.starts[level_count]) % entry_size == 0,
+    after.starts[level_count] + entry_size * tile.end() < after.bytes.size
 
-  spec from = before.starts[15] + 10 * was.start()
-  spec to = before.starts[15] + 10 * was.end()
+  spec from = before.starts[level_count] + entry_size * was.start()
+  spec to = before.starts[level_count] + entry_size * was.end()
 
   require to <= before.bytes.size <= after.bytes.size
   require after.bytes[..from] == before.bytes[..from],
     after.bytes[to..before.bytes.size] == before.bytes[to..]
-  require span(after.bytes, after.starts[15] + 10 * tile.start(), 10 * tile.count())
-    == before.bytes[from..to]
+  require span(
+    after.bytes,
+    after.starts[level_count] + entry_size * tile.start(),
+    entry_size * tile.count(),
+  ) == before.bytes[from..to]
 
   claim after.differs_only_in_tile(before, -1) and after.has_space_after(number)
 
-  prove are_packed(after.tiles, (after.bytes.size - after.starts[15]) / 10)
+  prove are_packed(after.tiles, (after.bytes.size - after.starts[level_count]) / entry_size)
 }
 
 proof fn changed_tile_count(before: Array, after: Array) {
@@ -112,7 +116,7 @@ proof fn changed_tile_count(before: Array, after: Array) {
   }
 
   require after.tiles.is_empty() or after.bytes == before.bytes
-  claim are_packed(after.tiles, (after.bytes.size - after.starts[15]) / 10)
+  claim are_packed(after.tiles, (after.bytes.size - after.starts[level_count]) / entry_size)
     and after.has_tiles_of(before)
 }
 
@@ -120,7 +124,7 @@ proof fn changed_tile_count(before: Array, after: Array) {
 proof fn fitted_tiles(before: Array, counted: Array, after: Array) {
   require before.are_tiles_ordered(), counted.has_tiles_of(before), after.has_shape_of(counted)
   require (after.block_count, after.flat_count) == (before.block_count, before.flat_count)
-  require after.tiles.size == (after.block_count - after.flat_count + 4095) / 4096
+  require after.tiles.size == (after.block_count - after.flat_count + tile_blocks - 1) / tile_blocks
 
   spec last = after.tiles.size - 1
 
@@ -184,7 +188,9 @@ proof fn dropped_tiles(before: Array, after: Array) {
   require before.is_valid(),
     before.block_count <= before.starts[1] / 8,
     before.has_copied(before.tiles.size, 0)
-  require after.tiles.is_empty(), after.entry_count == 0, after.bytes.size == after.starts[15]
+  require after.tiles.is_empty(),
+    after.entry_count == 0,
+    after.bytes.size == after.starts[level_count]
   require after.flat_count == after.block_count,
     after.block_count == before.block_count,
     after.has_levels_of(before)
