@@ -38,13 +38,13 @@ spec fn Array.due(self, level: Int, index: Int) -> u64 {
 }
 
 spec fn Array.child_sums(self, level: Int, index: Int) -> [u64] {
-  range_list(0, @child_count(level, index)).map(child => @at(level - 1, 16 * index + child))
+  range_list(0, @child_count(level, index)).map(child => @at(level - 1, fan_out * index + child))
 }
 
 spec fn hash(level: Int, sums: [u64]) -> u64 {
   opaque
 
-  if 0 <= level <= max_level and sums.size <= 16 {
+  if 0 <= level <= max_level and sums.size <= fan_out {
     checksum.node_sum(level, bytes_of(sums))
   } else {
     0
@@ -78,8 +78,8 @@ spec fn Array.is_valid(self) -> Bool {
 spec fn Array.is_laid_out(self) -> Bool { @are_levels_laid_out() and @are_tiles_laid_out() }
 
 spec fn Array.are_levels_laid_out(self) -> Bool {
-  is_layout(@starts, @starts[1] / 8, @upper_room)
-    and @flat_count <= @starts[1] / 8
+  is_layout(@starts, @starts[1] / sum_size, @upper_room)
+    and @flat_count <= @starts[1] / sum_size
     and @flat_count <= @block_count <= @upper_room
     and @starts[level_count] <= @bytes.size
 }
@@ -121,7 +121,7 @@ spec fn flat_nodes(flat_count: Int, block_count: Int, level: Int) -> Int {
 spec fn Array.slot(self, level: Int, index: Int) -> u64 {
   opaque
 
-  if 0 <= level <= max_level { word_at(@bytes, @starts[level] + 8 * index) } else { 0 }
+  if 0 <= level <= max_level { word_at(@bytes, @starts[level] + sum_size * index) } else { 0 }
 }
 
 // A tile's entries.

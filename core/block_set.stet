@@ -33,10 +33,10 @@ pub spec fn BlockSet.holds(self, block: Int) -> Bool {
 }
 
 spec fn is_in_pages(pages: [Page], block: Int) -> Bool {
-  number = block / 16 / page_groups
+  number = block / group_blocks / page_groups
   0 <= block
     and number < pages.size
-    and has(pages[number].groups, block / 16 % page_groups, block % 16)
+    and has(pages[number].groups, block / group_blocks % page_groups, block % group_blocks)
 }
 
 spec fn has(groups: [Group], place: Int, bit: Int) -> Bool {
@@ -65,7 +65,7 @@ fn BlockSet.add_groups(edit self, first: Size, end: Size, is_flat: Bool) {
   claim @has_added(old self, first, end)
 
   for group in first / group_blocks..end.ceil_div(group_blocks) {
-    invariant @has_added(old self, first, min(16 * group, end))
+    invariant @has_added(old self, first, min(group_blocks * group, end))
 
     start = group * group_blocks
     bits = bits_between(max(first - start, 0), min(end - start, group_blocks))
@@ -74,8 +74,8 @@ fn BlockSet.add_groups(edit self, first: Size, end: Size, is_flat: Bool) {
 }
 
 inline fn bits_between(first: Size, end: Size) -> u16 {
-  proved require first <= end <= 16
-  claim every bit in 0..16 { has_bit(result, bit) == (first <= bit < end) }
+  proved require first <= end <= group_blocks
+  claim every bit in 0..group_blocks { has_bit(result, bit) == (first <= bit < end) }
 
   u16((1 << end) - (1 << first))
 }
@@ -83,7 +83,8 @@ inline fn bits_between(first: Size, end: Size) -> u16 {
 fn BlockSet.add_group(edit self, group: Size, bits: u16) {
   proved require group < 1 << 52
   claim every block: Size {
-    if (old self).holds(block) or (block / 16 == group and has_bit(bits, block % 16)) {
+    if (old self).holds(block)
+        or (block / group_blocks == group and has_bit(bits, block % group_blocks)) {
       @holds(block)
     }
   }
@@ -99,7 +100,7 @@ fn BlockSet.add_group(edit self, group: Size, bits: u16) {
 // A list that doubled would take too much memory, so this leaves room for about an eighth more.
 fn Page.make_room(edit self) {
   claim every place in 0..page_groups {
-    every bit in 0..16 {
+    every bit in 0..group_blocks {
       if has(old @groups, place, bit) { has(@groups, place, bit) }
     }
   }
@@ -107,7 +108,7 @@ fn Page.make_room(edit self) {
   var joined = [u16(0); page_groups]
   for index, group in @groups {
     invariant every done in 0..index {
-      every bit in 0..16 {
+      every bit in 0..group_blocks {
         if has_bit(@groups[done].bits, bit) { has_bit(joined[@groups[done].place], bit) }
       }
     }
@@ -188,8 +189,8 @@ fn take_marks(edit flat: Marks, end: Size) -> List<Size> {
     for place, word in words {
       invariant every block in 0..end {
         if (old flat).holds(block) and not (blocks.has(block) or flat.holds(block)) {
-          first + 64 * place <= block < first + 1024
-            and has_bit(words[block % 1024 / 64], block % 64)
+          first + 64 * place <= block < first + marks.page_bits
+            and has_bit(words[block % marks.page_bits / 64], block % 64)
         }
       }
 
@@ -213,8 +214,8 @@ fn list_page(page: Page, number: Size, end: Size, edit blocks: List<Size>) {
 
 spec fn has_listed(before: [Size], after: [Size], groups: [Group], number: Int, end: Int) -> Bool {
   every block: Size {
-    is_in_page =
-      block / 16 / page_groups == number and has(groups, block / 16 % page_groups, block % 16)
+    is_in_page = block / group_blocks / page_groups == number
+      and has(groups, block / group_blocks % page_groups, block % group_blocks)
     if before.has(block) or (block < end and is_in_page) { after.has(block) }
   }
 }

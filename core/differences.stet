@@ -249,15 +249,16 @@ fn Sums.descend(self, other: Sums, node: Node, edit blocks: List<Size>) fails Da
 // Returns a bit for each place at which two groups have different sums. Looking a child up in a
 // tile would take a search.
 inline fn differing_places(group: Group, other: Group) -> u32 {
-  claim every place in 0..16 {
-    has_bit32(result, place) == (group.load_le64(8 * place) != other.load_le64(8 * place))
+  claim every place in 0..fan_out {
+    has_bit32(result, place)
+      == (group.load_le64(sum_size * place) != other.load_le64(sum_size * place))
   }
 
   var places: u32 = 0
   for place in 0..fan_out {
-    invariant every each in 0..16 {
+    invariant every each in 0..fan_out {
       has_bit32(places, each)
-        == (each < place and group.load_le64(8 * each) != other.load_le64(8 * each))
+        == (each < place and group.load_le64(sum_size * each) != other.load_le64(sum_size * each))
     }
 
     at = sum_size * place

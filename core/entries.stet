@@ -53,7 +53,7 @@ spec fn first_block_below(position: Int) -> Int {
   if position < first_positions[1] {
     256 * position
   } else if position < first_positions[0] {
-    16 * (position - first_positions[1])
+    fan_out * (position - first_positions[1])
   } else {
     position - first_positions[0]
   }
@@ -66,7 +66,7 @@ spec fn place_of(level: Int, index: Int) -> Int {
   } else if level == 1 {
     first_positions[1] + index % 256
   } else {
-    index % 16
+    index % fan_out
   }
 }
 
@@ -89,7 +89,7 @@ fn node_at(first_block: Size, position: Size) -> Node {
 
 // The first block below a node of a tile.
 spec fn first_block_of(level: Int, index: Int) -> Int {
-  if level == 0 { index } else if level == 1 { 16 * index } else { 256 * index }
+  if level == 0 { index } else if level == 1 { fan_out * index } else { 256 * index }
 }
 
 fn Node.first_block(self) -> Size {

@@ -4,8 +4,9 @@
 part of sums
 
 // The claims use the code's names for these, so this is what ties them to the trees that are saved.
-claim tile_blocks == 4096 and entry_size == 10 and level_count == 15
-claim first_positions == [272, 16, 0]
+claim fan_out == 16 and level_count == 15 and sum_size == 8
+claim tile_blocks == 4096 and first_positions == [272, 16, 0]
+claim entry_size == 10 and count_size == 2
 
 // The bytes are laid out right, and stand for each of this tree's sums. `zero_sum` is that of a
 // block of zeros.
@@ -34,19 +35,19 @@ pub spec fn is_packed(bytes: [u8], block_count: Int, has_tiles: Bool) -> Bool {
   entries = saved_entries(bytes, block_count)
   0 < flat_count < block_count
     and flat_count % tile_blocks == 0
-    and counts.size == 2 * saved_tile_count(bytes, block_count)
+    and counts.size == count_size * saved_tile_count(bytes, block_count)
     and bytes.size
       == level_start(flat_count, block_count, level_count) + entries.size + 2 * counts.size + 8
     and do_counts_fit(counts, entries.size)
-    and every number in 0..counts.size / 2 {
+    and every number in 0..counts.size / count_size {
       tile = saved_tile(entries, counts, number)
       is_ordered(tile) and stays_within(tile, block_count - flat_count - tile_blocks * number)
     }
 }
 
 spec fn do_counts_fit(counts: [u8], entries_size: Int) -> Bool {
-  entry_size * entries_before(counts, counts.size / 2) == entries_size
-    and every number in 0..counts.size / 2 { count_at(counts, number) <= tile_positions }
+  entry_size * entries_before(counts, counts.size / count_size) == entries_size
+    and every number in 0..counts.size / count_size { count_at(counts, number) <= tile_positions }
 }
 
 // Each sum that isn't in the flat levels is in its tile's entries, or else is that of zeros.
@@ -66,7 +67,7 @@ spec fn zero_sum_on(level: Int, zero_sum: u64) -> u64 {
 
   decreases level
 
-  if level <= 0 { zero_sum } else { hash(level, [zero_sum_on(level - 1, zero_sum); 16]) }
+  if level <= 0 { zero_sum } else { hash(level, [zero_sum_on(level - 1, zero_sum); fan_out]) }
 }
 
 spec fn saved_flat_count(bytes: [u8]) -> Int { word_at(bytes, bytes.size - 8) }
@@ -77,13 +78,13 @@ spec fn saved_tile_count(bytes: [u8], block_count: Int) -> Int {
 
 // This is the first of the two copies.
 spec fn saved_counts(bytes: [u8], block_count: Int) -> [u8] {
-  size = 2 * saved_tile_count(bytes, block_count)
+  size = count_size * saved_tile_count(bytes, block_count)
   span(bytes, bytes.size - 8 - 2 * size, size)
 }
 
 spec fn saved_entries(bytes: [u8], block_count: Int) -> [u8] {
   start = level_start(saved_flat_count(bytes), block_count, level_count)
-  span(bytes, start, bytes.size - 8 - 4 * saved_tile_count(bytes, block_count) - start)
+  span(bytes, start, bytes.size - 8 - 2 * count_size * saved_tile_count(bytes, block_count) - start)
 }
 
 spec fn saved_tile(entries: [u8], counts: [u8], number: Int) -> [u8] {
@@ -93,7 +94,7 @@ spec fn saved_tile(entries: [u8], counts: [u8], number: Int) -> [u8] {
 }
 
 spec fn count_at(counts: [u8], number: Int) -> Int {
-  if 0 <= number < counts.size / 2 { counts.load_le16(2 * number) } else { 0 }
+  if 0 <= number < counts.size / count_size { counts.load_le16(count_size * number) } else { 0 }
 }
 
 spec fn entries_before(counts: [u8], number: Int) -> Int {

@@ -11,17 +11,20 @@ spec fn is_layout(starts: Starts, room: Int, upper_room: Int) -> Bool {
   opaque
 
   claim if result {
-    starts[0] == 0 and starts[1] == 8 * room and 0 <= room <= 1 << 56 and 0 <= upper_room <= 1 << 56
+    starts[0] == 0
+      and starts[1] == sum_size * room
+      and 0 <= room <= max_blocks
+      and 0 <= upper_room <= max_blocks
   }
 
   claim if result { 0 <= starts[level_count] <= level_count << 59 }
 
   starts[0] == 0
-    and 0 <= room <= 1 << 56
-    and 0 <= upper_room <= 1 << 56
+    and 0 <= room <= max_blocks
+    and 0 <= upper_room <= max_blocks
     and (every level in 0..=level_count { 0 <= starts[level] <= level * (1 << 59) })
     and every level in 0..level_count {
-      starts[level + 1] == starts[level] + 8 * flat_nodes(room, upper_room, level)
+      starts[level + 1] == starts[level] + sum_size * flat_nodes(room, upper_room, level)
     }
 }
 
@@ -69,7 +72,8 @@ fn Array.of_flat_levels(take bytes: List<u8>, block_count: Size) -> Array {
 spec fn Array.has_levels_in(self, bytes: [u8], flat_count: Int) -> Bool {
   every level in 0..=max_level {
     every index in 0..flat_nodes(flat_count, @block_count, level) {
-      @at(level, index) == word_at(bytes, level_start(flat_count, @block_count, level) + 8 * index)
+      @at(level, index)
+        == word_at(bytes, level_start(flat_count, @block_count, level) + sum_size * index)
     }
   }
 }
@@ -79,9 +83,9 @@ spec fn Array.has_level_in(self, level: Int, bytes: [u8], flat_count: Int) -> Bo
 
   start = level_start(flat_count, @block_count, level)
   count = flat_nodes(flat_count, @block_count, level)
-  0 <= start
-    and start + 8 * count <= bytes.size
-    and every index in 0..count { @at(level, index) == word_at(bytes, start + 8 * index) }
+  0 <= start and start + sum_size * count <= bytes.size and every index in 0..count {
+    @at(level, index) == word_at(bytes, start + sum_size * index)
+  }
 }
 
 // Where a level starts, if there's no room to grow.
@@ -92,7 +96,7 @@ spec fn level_start(flat_count: Int, block_count: Int, level: Int) -> Int {
 
   if level <= 0 { return 0 }
   level_start(flat_count, block_count, level - 1)
-    + 8 * flat_nodes(flat_count, block_count, level - 1)
+    + sum_size * flat_nodes(flat_count, block_count, level - 1)
 }
 
 fn Array.flat_width(self, level: Level) -> Size {
@@ -153,7 +157,7 @@ inline fn Array.set_flat_sums(
   end: Size,
   sum_of: fn(Size) -> u64,
 ) {
-  proved require @is_valid(), first <= end, 8 * end <= @starts[level + 1] - @starts[level]
+  proved require @is_valid(), first <= end, sum_size * end <= @starts[level + 1] - @starts[level]
   claim @is_valid() and identical(self, Array { ..old self, bytes: @bytes })
   claim every index in first..end { @slot(level, index) == sum_of(index) }
   claim @wrote_only(old self, level, first, end)
@@ -162,7 +166,9 @@ inline fn Array.set_flat_sums(
   (from, to) = @slot_range(level, first, end)
   edit sums = @bytes[from..to]
   for index in first..end {
-    invariant every done in first..index { sums.load_le64(8 * (done - first)) == sum_of(done) }
+    invariant every done in first..index {
+      sums.load_le64(sum_size * (done - first)) == sum_of(done)
+    }
 
     sums.store_le64(sum_size * (index - first), sum_of(index))
   }
@@ -175,8 +181,8 @@ inline fn Array.set_flat_sums(
 fn Array.slot_range(self, level: Level, first: Size, end: Size) -> (Int, Int) {
   proved require @are_levels_laid_out(),
     first <= end,
-    8 * end <= @starts[level + 1] - @starts[level]
-  claim 0 <= result.0 <= result.1 <= @bytes.size and result.1 == result.0 + 8 * (end - first)
+    sum_size * end <= @starts[level + 1] - @starts[level]
+  claim 0 <= result.0 <= result.1 <= @bytes.size and result.1 == result.0 + sum_size * (end - first)
 
   (from, to) = (@offset(level, first), @offset(level, end))
   if not 0 <= from <= to <= @bytes.size { never }
@@ -188,7 +194,7 @@ spec fn Array.wrote_only(self, before: Array, changed: Int, first: Int, end: Int
   @has_tiles_of(before)
     and @differs_only_at(before, changed, first, min(end, @flat_nodes(changed)))
     and every level in 0..=max_level {
-      every index in 0..(@starts[level + 1] - @starts[level]) / 8 {
+      every index in 0..(@starts[level + 1] - @starts[level]) / sum_size {
         (level == changed and first <= index < end)
           or @slot(level, index) == before.slot(level, index)
       }
@@ -205,10 +211,10 @@ inline fn Array.prefetch_group(self, level: Level, index: Size) {
 
 // Returns the sums of `first` and its later siblings. Only the first `count` mean anything.
 inline fn Array.group(self, first: Node, count: Size) -> Group {
-  proved require @is_valid(), first.index % 16 == 0, 1 <= count <= 16
+  proved require @is_valid(), first.index % fan_out == 0, 1 <= count <= fan_out
   proved require @has(first.level, first.index + count - 1)
   claim every child in 0..count {
-    result.load_le64(8 * child) == @at(first.level, first.index + child)
+    result.load_le64(sum_size * child) == @at(first.level, first.index + child)
   }
 
   if not @is_flat(first) {
@@ -247,7 +253,7 @@ fn Array.sum_of_children(self, node: Node) -> u64 {
     repeated(@zero_sums[below])
   }
 
-  proof hash_of_bytes(node.level, sums, group[..8 * (end - first)])
+  proof hash_of_bytes(node.level, sums, group[..sum_size * (end - first)])
   checksum.node_sum(node.level, group[..sum_size * (end - first)])
 }
 
@@ -383,7 +389,7 @@ fn grown(room: Size, count: Size) -> Size {
 inline fn Array.make_room(edit self, flat_count: Size, block_count: Size) {
   proved require @is_valid()
   claim @is_valid() and @has_shape_of(old self) and @keeps_sums_of(old self)
-  claim flat_count <= @starts[1] / 8 and block_count <= @upper_room
+  claim flat_count <= @starts[1] / sum_size and block_count <= @upper_room
 
   if flat_count > @room() or block_count > @upper_room {
     @move_levels(grown(@room(), flat_count), grown(@upper_room, block_count))
@@ -394,16 +400,16 @@ inline fn Array.make_room(edit self, flat_count: Size, block_count: Size) {
 // Level 0, which is nearly all of it, stays in place.
 fn Array.move_levels(edit self, room: Size, upper_room: Size) {
   proved require @is_laid_out(), room >= @flat_count, upper_room >= @block_count
-  proved require (room >= @starts[1] / 8 and upper_room >= @upper_room)
-    or (room <= @starts[1] / 8 and upper_room <= @upper_room)
-  claim @is_laid_out() and @starts[1] == 8 * room and @upper_room == upper_room
+  proved require (room >= @starts[1] / sum_size and upper_room >= @upper_room)
+    or (room <= @starts[1] / sum_size and upper_room <= @upper_room)
+  claim @is_laid_out() and @starts[1] == sum_size * room and @upper_room == upper_room
   claim @has_shape_of(old self) and @has_slots_of(old self) and @has_tiles_of(old self)
 
   starts = layout(room, upper_room)
-  proof levels_have_room(self, @starts, @starts[1] / 8, @upper_room)
+  proof levels_have_room(self, @starts, @starts[1] / sum_size, @upper_room)
   proof levels_have_room(self, starts, room, upper_room)
-  proof layouts_keep_order(@starts, @starts[1] / 8, @upper_room, starts, room, upper_room)
-  proof layouts_keep_order(starts, room, upper_room, @starts, @starts[1] / 8, @upper_room)
+  proof layouts_keep_order(@starts, @starts[1] / sum_size, @upper_room, starts, room, upper_room)
+  proof layouts_keep_order(starts, room, upper_room, @starts, @starts[1] / sum_size, @upper_room)
   if starts[level_count] > @starts[level_count] { @move_up(starts) } else { @move_down(starts) }
   (@starts, @upper_room) = (starts, upper_room)
   proof moved_levels(old self, self)
@@ -460,7 +466,7 @@ spec fn Array.fits_in(self, starts: Starts) -> Bool {
   starts[0] == 0
     and (every level in 0..=level_count { 0 <= starts[level] <= level_count << 59 })
     and every high in 0..=level_count {
-      every low in 0..high { starts[low] + 8 * @flat_nodes(low) <= starts[high] }
+      every low in 0..high { starts[low] + sum_size * @flat_nodes(low) <= starts[high] }
     }
 }
 
@@ -474,15 +480,17 @@ spec fn Array.was_moved_to(self, bytes: [u8], starts: Starts) -> Bool {
 spec fn Array.is_level_at(self, level: Int, bytes: [u8], starts: Starts) -> Bool {
   require 0 <= level < level_count
 
-  size = 8 * @flat_nodes(level)
+  size = sum_size * @flat_nodes(level)
   span(bytes, starts[level], size) == span(@bytes, @starts[level], size)
 }
 
 // Returns a level's flat sums.
 fn Array.level_bytes(self, level: Level) -> [u8] {
   proved require @is_valid()
-  claim result.size == 8 * @flat_nodes(level)
-  claim every index in 0..@flat_nodes(level) { result.load_le64(8 * index) == @at(level, index) }
+  claim result.size == sum_size * @flat_nodes(level)
+  claim every index in 0..@flat_nodes(level) {
+    result.load_le64(sum_size * index) == @at(level, index)
+  }
 
   @bytes[@offset(level, 0)..@offset(level, @flat_width(level))]
 }

@@ -37,9 +37,10 @@ inline fn Array.flat_part(self, first_block: Size, level: Level) -> [u8] {
     level < tile_level
   proved require @block_count >= tile_blocks
   spec first = above(first_block, level)
-  claim result.size == 8 * min(above(tile_blocks, level), nodes_on(@block_count, level) - first)
-  claim every index in 0..result.size / 8 {
-    result.load_le64(8 * index) == @at(level, first + index)
+  claim result.size
+    == sum_size * min(above(tile_blocks, level), nodes_on(@block_count, level) - first)
+  claim every index in 0..result.size / sum_size {
+    result.load_le64(sum_size * index) == @at(level, first + index)
   }
 
   proof valid_parts(self)
@@ -104,7 +105,7 @@ fn Array.list_flat_entries(
   edit entries: List<u8>,
 ) {
   spec from = place_of(level, 0)
-  spec to = from + if level == 0 { tile_blocks } else if level == 1 { 256 } else { 16 }
+  spec to = from + if level == 0 { tile_blocks } else if level == 1 { 256 } else { fan_out }
   proved require @is_valid(),
     0 < first_block < @flat_count,
     first_block % tile_blocks == 0,
@@ -127,5 +128,5 @@ fn Array.list_flat_entries(
     if sum != zero_sums[level] { add_entry(edit entries, first_positions[level] + index, sum) }
   }
 
-  proof listed_past_end(self, first_block, zero_sums, entries, from + sums.size / 8, to)
+  proof listed_past_end(self, first_block, zero_sums, entries, from + sums.size / sum_size, to)
 }

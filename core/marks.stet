@@ -3,7 +3,7 @@
 // refresh, and block_set.stet marks the blocks that have been rewritten.
 
 pub const page_words = 16
-const page_bits = 64 * page_words
+pub const page_bits = 64 * page_words
 
 pub type Index = Int where 0 <= it < 1 << 56
 

@@ -53,15 +53,17 @@ fn Array.pack_levels(self, flat_count: Size, capacity: Int) -> List<u8> {
 inline fn Array.pack_level(self, level: Level, end: Size, edit bytes: List<u8>) {
   proved require @is_valid(), end <= nodes_on(@block_count, level)
   spec start = old bytes.size
-  claim bytes.size == start + 8 * end and bytes[..start] == old bytes
-  claim every index in 0..end { word_at(bytes, start + 8 * index) == @at(level, index) }
+  claim bytes.size == start + sum_size * end and bytes[..start] == old bytes
+  claim every index in 0..end {
+    word_at(bytes, start + sum_size * index) == @at(level, index)
+  }
 
   flat_end = min(@flat_width(level), end)
   bytes.extend(@level_bytes(level)[..sum_size * flat_end])
 
   for index in flat_end..end {
-    invariant bytes.size == start + 8 * index and bytes[..start] == old bytes
-    invariant every done in 0..index { word_at(bytes, start + 8 * done) == @at(level, done) }
+    invariant bytes.size == start + sum_size * index and bytes[..start] == old bytes
+    invariant every done in 0..index { word_at(bytes, start + sum_size * done) == @at(level, done) }
 
     bytes.put_le64(@sum(Node { level, index }))
   }
@@ -119,14 +121,16 @@ fn Array.pack_tiles(self, flat_count: Size, zero_sums: ZeroSums, edit bytes: Lis
   proved require @is_valid(), 0 < flat_count < @block_count, flat_count % tile_blocks == 0
   spec start = old bytes.size
   claim bytes.size >= start and bytes[..start] == old bytes
-  claim result.size == 2 * ((@block_count - flat_count + tile_blocks - 1) / tile_blocks)
+  claim result.size == count_size * ((@block_count - flat_count + tile_blocks - 1) / tile_blocks)
   claim if @has_zero_sums(zero_sums) {
     @are_tiles_listed(flat_count, zero_sums, bytes[start..], result)
   }
 
   var counts = List<u8>(), entries = List<u8>()
   for number in 0..(@block_count - flat_count).ceil_div(tile_blocks) {
-    invariant bytes.size >= start and bytes[..start] == old bytes and counts.size == 2 * number
+    invariant bytes.size >= start
+      and bytes[..start] == old bytes
+      and counts.size == count_size * number
 
     spec earlier = bytes[start..]
     spec earlier_counts = counts

@@ -25,7 +25,7 @@ pub spec fn above(block: Int, level: Int) -> Int {
   decreases level
   claim if block >= 0 { 0 <= result <= block }
 
-  if level <= 0 { block } else { above(block, level - 1) / 16 }
+  if level <= 0 { block } else { above(block, level - 1) / fan_out }
 }
 
 // The node is above one of the blocks first..end.
@@ -80,7 +80,8 @@ fn Array.top(self) -> Node { Node { level: top_level(@block_count), index: 0 } }
 // Returns the range of a node's children on the level below.
 fn Array.children(self, node: Node) -> (Size, Size) {
   proved require node.level > 0, @has(node.level, node.index)
-  claim result.0 == 16 * node.index and result.1 == result.0 + @child_count(node.level, node.index)
+  claim result.0 == fan_out * node.index
+    and result.1 == result.0 + @child_count(node.level, node.index)
 
   first = node.index * fan_out
   (first, min(first + fan_out, width(@block_count, node.level - 1)))
@@ -91,5 +92,5 @@ spec fn Array.has(self, level: Int, index: Int) -> Bool {
 }
 
 spec fn Array.child_count(self, level: Int, index: Int) -> Int {
-  max(0, min(16, nodes_on(@block_count, level - 1) - 16 * index))
+  max(0, min(fan_out, nodes_on(@block_count, level - 1) - fan_out * index))
 }

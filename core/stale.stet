@@ -24,7 +24,7 @@ spec fn Stale.is_closed(self, top: Int) -> Bool {
 
   every level in 1..=max_level {
     every index in 0..max_blocks {
-      if @holds(level, index) and (index > 0 or level < top) { @holds(level + 1, index / 16) }
+      if @holds(level, index) and (index > 0 or level < top) { @holds(level + 1, index / fan_out) }
     }
   }
 }
@@ -163,7 +163,7 @@ spec fn Stale.covers(self, array: Array, number: Int, count: Int) -> Bool {
     @holds(
       1,
       (array.flat_count + tile_blocks * number + first_block_below(key(array.tile(number), index)))
-        / 16,
+        / fan_out,
     )
   }
 }

@@ -205,7 +205,7 @@ pub fn Sums.flat_count(self) -> Size { @array.flat_count }
 // to check, or to mark.
 pub inline fn Sums.is_path_stale(self, first: Size, end: Size) -> Bool {
   require first < end
-  claim result == (first / 16 == (end - 1) / 16 and @is_marked(1, first / 16))
+  claim result == (first / fan_out == (end - 1) / fan_out and @is_marked(1, first / fan_out))
   claim if result { @is_sound_over(first, end) }
 
   proof stale_path_is_sound(self, first, end)
@@ -511,17 +511,18 @@ inline fn Array.refresh_page(
   first: marks.Index,
   words: [u64; marks.page_words],
 ) {
-  proved require @is_valid(), level > 0, first % 1024 == 0
+  proved require @is_valid(), level > 0, first % marks.page_bits == 0
   claim @differs_only_on(old self, level)
   claim every index in 0..nodes_on(@block_count, level) {
-    is_marked = first <= index < first + 1024 and has_bit(words[index % 1024 / 64], index % 64)
+    is_marked = first <= index < first + marks.page_bits
+      and has_bit(words[index % marks.page_bits / 64], index % 64)
     @is_refreshed_if(is_marked, old self, level, index)
   }
 
   for place in 0..marks.page_words {
     invariant every index in 0..nodes_on(@block_count, level) {
-      is_done =
-        first <= index < first + 64 * place and has_bit(words[index % 1024 / 64], index % 64)
+      is_done = first <= index < first + 64 * place
+        and has_bit(words[index % marks.page_bits / 64], index % 64)
       @is_refreshed_if(is_done, old self, level, index)
     }
 

@@ -55,7 +55,7 @@ type ZeroSums = [u64; tile_level + 1]
 spec fn are_zero_sums(sums: ZeroSums) -> Bool {
   opaque
 
-  every level in 1..=tile_level { sums[level] == hash(level, [sums[level - 1]; 16]) }
+  every level in 1..=tile_level { sums[level] == hash(level, [sums[level - 1]; fan_out]) }
 }
 
 fn zero_sums_above(block_sum: u64) -> ZeroSums {
@@ -64,7 +64,7 @@ fn zero_sums_above(block_sum: u64) -> ZeroSums {
   var sums = [block_sum; tile_level + 1]
   for level in 1..tile_level + 1 {
     children = repeated(sums[level - 1])
-    proof hash_of_bytes(level, [sums[level - 1]; 16], children)
+    proof hash_of_bytes(level, [sums[level - 1]; fan_out], children)
     sums[level] = checksum.node_sum(level, children)
   }
 
@@ -75,7 +75,7 @@ fn zero_sums_above(block_sum: u64) -> ZeroSums {
 type Group = [u8; fan_out * sum_size]
 
 inline fn repeated(sum: u64) -> Group {
-  claim every child in 0..16 { result.load_le64(8 * child) == sum }
+  claim every child in 0..fan_out { result.load_le64(sum_size * child) == sum }
 
   var group = [u8(0); fan_out * sum_size]
   for child in 0..fan_out { group.store_le64(sum_size * child, sum) }
@@ -90,7 +90,7 @@ spec fn Array.tile_of(self, level: Int, index: Int) -> Int {
 
 // The index of the node on level 3 that's above a lower one.
 spec fn tile_above(level: Int, index: Int) -> Int {
-  if level == 0 { index / tile_blocks } else if level == 1 { index / 256 } else { index / 16 }
+  if level == 0 { index / tile_blocks } else if level == 1 { index / 256 } else { index / fan_out }
 }
 
 spec fn Array.is_tiled(self, level: Int, index: Int) -> Bool {
@@ -166,10 +166,14 @@ fn Array.tiled_sum(self, node: Node) -> u64 {
 
 // Returns the sums of `first` and its later siblings, or none if they're all those of zeros.
 inline fn Array.tiled_group(self, first: Node) -> Group? {
-  proved require @is_valid(), @is_tiled(first.level, first.index), first.index % 16 == 0
-  claim every child in 0..16 {
+  proved require @is_valid(), @is_tiled(first.level, first.index), first.index % fan_out == 0
+  claim every child in 0..fan_out {
     @at(first.level, first.index + child)
-      == if result is some(group) { group.load_le64(8 * child) } else { @zero_sums[first.level] }
+      == if result is some(group) {
+        group.load_le64(sum_size * child)
+      } else {
+        @zero_sums[first.level]
+      }
   }
 
   group_at(@entries(@tile_number(first)), position(first), @zero_sums[first.level])
@@ -178,9 +182,9 @@ inline fn Array.tiled_group(self, first: Node) -> Group? {
 // Returns the sums at 16 positions from `start` on, or none if the tile has none of them.
 inline fn group_at(entries: [u8], start: Size, zero_sum: u64) -> Group? {
   proved require is_ordered(entries), start < tile_positions
-  claim every child in 0..16 {
+  claim every child in 0..fan_out {
     (stored(entries, start + child) else zero_sum)
-      == if result is some(group) { group.load_le64(8 * child) } else { zero_sum }
+      == if result is some(group) { group.load_le64(sum_size * child) } else { zero_sum }
   }
 
   proof keys_rise(entries)
@@ -191,8 +195,8 @@ inline fn group_at(entries: [u8], start: Size, zero_sum: u64) -> Group? {
 
   var group = repeated(zero_sum)
   for index in from..count {
-    invariant every child in 0..16 {
-      group.load_le64(8 * child)
+    invariant every child in 0..fan_out {
+      group.load_le64(sum_size * child)
         == if index == count or start + child < key(entries, index) {
           stored(entries, start + child) else zero_sum
         } else {

@@ -125,7 +125,7 @@ spec fn Array.has_copied(self, number: Int, position: Int) -> Bool {
 }
 
 inline fn Array.fill_room_with_zeros(edit self) {
-  proved require @is_valid(), @block_count <= @starts[1] / 8
+  proved require @is_valid(), @block_count <= @starts[1] / sum_size
   claim @is_valid() and @is_only_room_changed(old self) and @has_copied(0, 0)
 
   for level in 0..tile_level {
@@ -139,7 +139,7 @@ inline fn Array.fill_room_with_zeros(edit self) {
 
 inline fn Array.copy_tile_to_room(edit self, number: Size) {
   proved require @is_valid(),
-    @block_count <= @starts[1] / 8,
+    @block_count <= @starts[1] / sum_size,
     number < @tiles.size,
     @has_copied(number, 0)
   claim @is_valid() and @is_only_room_changed(old self) and @has_copied(number + 1, 0)

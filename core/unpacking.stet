@@ -59,7 +59,7 @@ pub fn Sums.unpack_with_tiles(take bytes: List<u8>, block_count: Size, block_siz
 fn tiles_of(counts: [u8], entries_size: Size) -> List<Tile>? {
   proved require entries_size <= 1 << 48
   claim if result is some(tiles) {
-    tiles.size == counts.size / 2
+    tiles.size == counts.size / count_size
       and entry_size * tiles.sum(tile => tile.count()) == entries_size
       and are_packed(tiles, entries_size / entry_size)
   }

@@ -25,7 +25,7 @@ proof fn listed_a_block(one: Sums, other: Sums, before: [Size], blocks: [Size], 
 
 proof fn listed_nothing(one: Sums, other: Sums, blocks: [Size], level: Int, index: Int) {
   require level >= 1, one.lists(other, blocks, blocks, level, index, index)
-  claim one.lists(other, blocks, blocks, level - 1, 16 * index, 16 * index)
+  claim one.lists(other, blocks, blocks, level - 1, fan_out * index, fan_out * index)
 }
 
 proof fn skipped_matches(
@@ -57,12 +57,12 @@ proof fn listed_children(
   require min(one.block_count(), other.block_count()) == 0
     or not (one.disagrees(level, index) or other.disagrees(level, index))
   require count == min(one.array.child_count(level, index), other.array.child_count(level, index))
-  require one.lists(other, blocks, before, level - 1, 16 * index, 16 * index + count)
+  require one.lists(other, blocks, before, level - 1, fan_out * index, fan_out * index + count)
   claim one.lists(other, blocks, before, level, index, index + 1)
 
   prove every block in 0..min(one.block_count(), other.block_count()) {
     (above(block, level) == index and one.differs_up_to(other, block, level))
-      == (16 * index <= above(block, level - 1) < 16 * index + count
+      == (fan_out * index <= above(block, level - 1) < fan_out * index + count
         and one.differs_up_to(other, block, level - 1))
   } by {
     path_is_in_tree(one.block_count(), block, level - 1)
@@ -91,7 +91,7 @@ proof fn difference_reaches(one: Sums, other: Sums, block: Int, level: Int) {
     difference_reaches(one, other, block, level - 1)
     if one.is_sound() and other.is_sound() and one.has_no_collision_with(other) {
       index = above(block, level)
-      child = above(block, level - 1) - 16 * index
+      child = above(block, level - 1) - fan_out * index
       path_is_in_tree(one.block_count(), block, level)
       path_is_in_tree(other.block_count(), block, level)
       path_is_in_tree(one.block_count(), block, level - 1)
@@ -122,7 +122,7 @@ proof fn child_is_right(sums: Sums, sound: Sums, block: Int, level: Int) {
   claim sums.at(level - 1, above(block, level - 1)) == sound.at(level - 1, above(block, level - 1))
 
   index = above(block, level)
-  child = above(block, level - 1) - 16 * index
+  child = above(block, level - 1) - fan_out * index
   path_is_in_tree(sums.block_count(), block, level)
   path_is_in_tree(sums.block_count(), block, level - 1)
   sound_node_agrees(sound, level, index)

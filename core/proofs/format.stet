@@ -12,7 +12,7 @@ spec fn Array.was_cut_from(self, bytes: [u8]) -> Bool {
   @is_laid_out()
     and @flat_count == saved_flat_count(bytes)
     and @tiles.size == saved_tile_count(bytes, @block_count)
-    and @bytes == span(bytes, 0, bytes.size - 8 - 4 * @tiles.size)
+    and @bytes == span(bytes, 0, bytes.size - 8 - 2 * count_size * @tiles.size)
     and every level in 0..=level_count {
       @starts[level] == level_start(@flat_count, @block_count, level)
     }
@@ -40,8 +40,10 @@ proof fn loaded_sums(before: Array, after: Array, bytes: [u8]) {
   zero_sums_follow(after.zero_sums)
   prove every level in 0..=max_level {
     every index in 0..after.flat_nodes(level) {
-      after.at(level, index)
-        == word_at(bytes, level_start(after.flat_count, after.block_count, level) + 8 * index)
+      after.at(level, index) == word_at(
+        bytes,
+        level_start(after.flat_count, after.block_count, level) + sum_size * index,
+      )
     }
   } by {
     level_has_room(before, level)
@@ -107,7 +109,10 @@ spec fn Array.wanted(self, first_block: Int, zero_sums: ZeroSums, position: Int)
     0
   }
 
-  sum = @at(level, if level == 0 { block } else if level == 1 { block / 16 } else { block / 256 })
+  sum = @at(
+    level,
+    if level == 0 { block } else if level == 1 { block / fan_out } else { block / 256 },
+  )
   if block < @block_count and sum != zero_sums[level] { sum } else { none }
 }
 
@@ -213,7 +218,7 @@ spec fn Array.are_tiles_listed(
 ) -> Bool {
   opaque
 
-  do_counts_fit(counts, entries.size) and every number in 0..counts.size / 2 {
+  do_counts_fit(counts, entries.size) and every number in 0..counts.size / count_size {
     tile = saved_tile(entries, counts, number)
     is_ordered(tile)
       and @is_listed(flat_count + tile_blocks * number, zero_sums, tile, tile_positions)
@@ -229,12 +234,13 @@ proof fn listed_a_tile(
   tile: [u8],
   more_counts: [u8],
 ) {
-  spec last = counts.size / 2
+  spec last = counts.size / count_size
 
-  require array.are_tiles_listed(flat_count, zero_sums, entries, counts), counts.size % 2 == 0
+  require array.are_tiles_listed(flat_count, zero_sums, entries, counts),
+    counts.size % count_size == 0
   require is_ordered(tile),
     array.is_listed(flat_count + tile_blocks * last, zero_sums, tile, tile_positions)
-  require more_counts.size == counts.size + 2, more_counts[..counts.size] == counts
+  require more_counts.size == counts.size + count_size, more_counts[..counts.size] == counts
   require entry_size * count_at(more_counts, last) == tile.size <= entry_size * tile_positions
 
   claim array.are_tiles_listed(flat_count, zero_sums, entries + tile, more_counts)
@@ -251,7 +257,7 @@ proof fn level_ends_in_time(flat_count: Int, block_count: Int, level: Int, later
 
   spec start = level_start(flat_count, block_count, level)
   claim 0 <= start
-    and start + 8 * flat_nodes(flat_count, block_count, level)
+    and start + sum_size * flat_nodes(flat_count, block_count, level)
       <= level_start(flat_count, block_count, later)
 
   if level + 1 < later {
@@ -275,7 +281,7 @@ proof fn packed_with_tiles(
   require 0 < flat_count < count, flat_count % tile_blocks == 0, are_zero_sums(zero_sums)
   require levels.size == level_start(flat_count, count, level_count),
     array.has_levels_in(levels, flat_count)
-  require counts.size == 2 * ((count - flat_count + tile_blocks - 1) / tile_blocks)
+  require counts.size == count_size * ((count - flat_count + tile_blocks - 1) / tile_blocks)
   require array.are_tiles_listed(flat_count, zero_sums, entries, counts)
   require bytes.size >= 8, bytes[..bytes.size - 8] == levels + entries + counts + counts
   require saved_flat_count(bytes) == flat_count
@@ -284,13 +290,14 @@ proof fn packed_with_tiles(
   claim array.has_levels_in(bytes, flat_count) and array.has_tiles_in(bytes, zero_sums[0])
 
   unfold array.are_tiles_listed(flat_count, zero_sums, entries, counts)
-  prove every number in 0..counts.size / 2 {
+  prove every number in 0..counts.size / count_size {
     stays_within(saved_tile(entries, counts, number), count - flat_count - tile_blocks * number)
   }
 
   prove every level in 0..=max_level {
     every index in 0..flat_nodes(flat_count, count, level) {
-      array.at(level, index) == word_at(bytes, level_start(flat_count, count, level) + 8 * index)
+      array.at(level, index)
+        == word_at(bytes, level_start(flat_count, count, level) + sum_size * index)
     }
   } by {
     level_ends_in_time(flat_count, count, level, level_count)

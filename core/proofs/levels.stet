@@ -8,9 +8,9 @@ proof fn valid_parts(array: Array) {
   claim array.do_tiles_fit() and array.are_tiles_trimmed()
   claim array.tiles.is_empty() == (array.flat_count == array.block_count)
   claim if not array.tiles.is_empty() {
-    array.flat_nodes(1) == array.flat_count / 16
+    array.flat_nodes(1) == array.flat_count / fan_out
       and array.flat_nodes(2) == array.flat_count / 256
-      and nodes_on(array.block_count, 1) == (array.block_count + 15) / 16
+      and nodes_on(array.block_count, 1) == (array.block_count + fan_out - 1) / fan_out
       and nodes_on(array.block_count, 2) == (array.block_count + 255) / 256
   }
 
@@ -21,7 +21,7 @@ proof fn starts_rise(starts: Starts, room: Int, upper_room: Int, low: Int, high:
   require is_layout(starts, room, upper_room), 0 <= low < high <= level_count
   decreases high
   claim 0 <= starts[low] <= starts[low + 1] <= starts[high] <= level_count << 59
-  claim starts[low + 1] == starts[low] + 8 * flat_nodes(room, upper_room, low)
+  claim starts[low + 1] == starts[low] + sum_size * flat_nodes(room, upper_room, low)
 
   if low + 1 < high { starts_rise(starts, room, upper_room, low, high - 1) }
 }
@@ -29,10 +29,10 @@ proof fn starts_rise(starts: Starts, room: Int, upper_room: Int, low: Int, high:
 proof fn level_has_room(array: Array, level: Int) {
   require array.are_levels_laid_out(), 0 <= level <= max_level
   claim 0 <= array.starts[level] and array.starts[level + 1] <= array.starts[level_count]
-  claim array.starts[level] + 8 * array.flat_nodes(level) <= array.starts[level + 1]
+  claim array.starts[level] + sum_size * array.flat_nodes(level) <= array.starts[level + 1]
   claim array.flat_nodes(level) <= nodes_on(array.block_count, level)
 
-  more_blocks_more_nodes(array.flat_count, array.starts[1] / 8, level)
+  more_blocks_more_nodes(array.flat_count, array.starts[1] / sum_size, level)
   more_blocks_more_nodes(array.flat_count, array.block_count, level)
   more_blocks_more_nodes(array.block_count, array.upper_room, level)
 }
@@ -44,7 +44,9 @@ proof fn levels_have_room(array: Array, starts: Starts, room: Int, upper_room: I
   claim every level in height(array.block_count) + 1..level_count { array.flat_nodes(level) == 0 }
 
   prove every high in 0..=level_count {
-    every low in 0..high { starts[low] + 8 * array.flat_nodes(low) <= starts[high] }
+    every low in 0..high {
+      starts[low] + sum_size * array.flat_nodes(low) <= starts[high]
+    }
   } by {
     more_blocks_more_nodes(array.flat_count, room, low)
     more_blocks_more_nodes(array.block_count, upper_room, low)
@@ -118,7 +120,7 @@ proof fn moved_levels(before: Array, after: Array) {
 proof fn same_levels(before: Array, after: Array) {
   require before.are_levels_laid_out(), after.are_levels_laid_out(), after.has_levels_of(before)
   claim every level in 0..=max_level {
-    every index in 0..(after.starts[level + 1] - after.starts[level]) / 8 {
+    every index in 0..(after.starts[level + 1] - after.starts[level]) / sum_size {
       after.slot(level, index) == before.slot(level, index)
     }
   }
@@ -142,8 +144,8 @@ proof fn wrote_flat_sums(before: Array, after: Array, changed: Int, first: Int, 
   require before.is_valid(), identical(after, Array { ..before, bytes: after.bytes })
   require 0 <= changed <= max_level, 0 <= first <= end, after.bytes.size == before.bytes.size
 
-  spec from = before.starts[changed] + 8 * first
-  spec to = before.starts[changed] + 8 * end
+  spec from = before.starts[changed] + sum_size * first
+  spec to = before.starts[changed] + sum_size * end
 
   require 0 <= from, to <= before.starts[changed + 1] <= before.bytes.size
   require after.bytes[..from] == before.bytes[..from], after.bytes[to..] == before.bytes[to..]
@@ -154,7 +156,7 @@ proof fn wrote_flat_sums(before: Array, after: Array, changed: Int, first: Int, 
   prove every number in 0..after.tiles.size { after.tile(number) == before.tile(number) }
 
   prove every level in 0..=max_level {
-    every index in 0..(after.starts[level + 1] - after.starts[level]) / 8 {
+    every index in 0..(after.starts[level + 1] - after.starts[level]) / sum_size {
       (level == changed and first <= index < end)
         or after.slot(level, index) == before.slot(level, index)
     }
@@ -162,7 +164,7 @@ proof fn wrote_flat_sums(before: Array, after: Array, changed: Int, first: Int, 
     if level != changed {
       starts_rise(
         before.starts,
-        before.starts[1] / 8,
+        before.starts[1] / sum_size,
         before.upper_room,
         min(level, changed),
         max(level, changed),
@@ -182,14 +184,18 @@ proof fn wrote_flat_sums(before: Array, after: Array, changed: Int, first: Int, 
 
 // Siblings are flat together.
 proof fn flat_siblings(array: Array, level: Int, first: Int, count: Int) {
-  require array.is_valid(), 0 <= level <= max_level, 0 <= first, first % 16 == 0, 0 <= count <= 16
+  require array.is_valid(),
+    0 <= level <= max_level,
+    0 <= first,
+    first % fan_out == 0,
+    0 <= count <= fan_out
   require first + count <= nodes_on(array.block_count, level)
   require first < array.flat_nodes(level) or array.tiles.is_empty()
 
-  spec start = array.starts[level] + 8 * first
-  claim 0 <= start and start + 8 * count <= array.bytes.size
+  spec start = array.starts[level] + sum_size * first
+  claim 0 <= start and start + sum_size * count <= array.bytes.size
   claim every child in 0..count {
-    array.bytes.load_le64(start + 8 * child) == array.at(level, first + child)
+    array.bytes.load_le64(start + sum_size * child) == array.at(level, first + child)
   }
 
   level_has_room(array, level)
@@ -197,8 +203,8 @@ proof fn flat_siblings(array: Array, level: Int, first: Int, count: Int) {
 }
 
 proof fn hash_of_bytes(level: Int, sums: [u64], bytes: [u8]) {
-  require 0 <= level <= max_level, sums.size <= 16, bytes.size == 8 * sums.size
-  require every index in 0..sums.size { bytes.load_le64(8 * index) == sums[index] }
+  require 0 <= level <= max_level, sums.size <= fan_out, bytes.size == sum_size * sums.size
+  require every index in 0..sums.size { bytes.load_le64(sum_size * index) == sums[index] }
   claim bytes == bytes_of(sums) and hash(level, sums) == checksum.node_sum(level, bytes)
 
   prove every at in 0..bytes.size { bytes[at] == bytes_of(sums)[at] } by {
@@ -208,7 +214,7 @@ proof fn hash_of_bytes(level: Int, sums: [u64], bytes: [u8]) {
 
 proof fn hash_of_zeros(zero_sums: ZeroSums, level: Int, sums: [u64]) {
   require are_zero_sums(zero_sums), 1 <= level <= tile_level
-  require sums.size == 16, every child in 0..16 { sums[child] == zero_sums[level - 1] }
+  require sums.size == fan_out, every child in 0..fan_out { sums[child] == zero_sums[level - 1] }
   claim hash(level, sums) == zero_sums[level]
 }
 

@@ -3,7 +3,7 @@
 part of sums
 
 proof fn siblings_share_path(sums: Sums, one: Int, other: Int) {
-  require one >= 0, other >= 0, one / 16 == other / 16, sums.is_sound_over(one, one + 1)
+  require one >= 0, other >= 0, one / fan_out == other / fan_out, sums.is_sound_over(one, one + 1)
   claim sums.is_sound_over(other, other + 1)
 
   prove every level in 1..=max_level { above(one, level) == above(other, level) }

@@ -4,7 +4,7 @@ part of sums
 
 proof fn same_children(before: Array, after: Array, level: Int, index: Int) {
   require after.child_count(level, index) == before.child_count(level, index)
-  require every child in 16 * index..16 * index + after.child_count(level, index) {
+  require every child in fan_out * index..fan_out * index + after.child_count(level, index) {
     after.at(level - 1, child) == before.at(level - 1, child)
   }
 
@@ -30,7 +30,7 @@ proof fn same_sums(before: Sums, after: Sums) {
 proof fn parent_is_stale(stale: Stale, top: Int, level: Int, index: Int) {
   require stale.is_closed(top), 1 <= level <= max_level
   claim if stale.holds(level, index) and (index > 0 or level < top) {
-    stale.holds(level + 1, index / 16)
+    stale.holds(level + 1, index / fan_out)
   }
 }
 
@@ -38,7 +38,7 @@ proof fn parent_is_stale(stale: Stale, top: Int, level: Int, index: Int) {
 // make the tree taller.
 proof fn path_was_marked(stale: Stale, count: Int, first: Int, end: Int) {
   require 0 <= first < end <= max_blocks, 0 <= count <= max_blocks, stale.is_closed(height(count))
-  require first / 16 == (end - 1) / 16, stale.holds(1, first / 16)
+  require first / fan_out == (end - 1) / fan_out, stale.holds(1, first / fan_out)
 
   spec top = height(max(count, end))
   claim stale.adds_paths_to(stale, first, end, 1, top)
@@ -52,11 +52,11 @@ proof fn path_was_marked(stale: Stale, count: Int, first: Int, end: Int) {
 
 proof fn stale_path_is_sound(sums: Sums, first: Int, end: Int) {
   require 0 <= first < end <= max_blocks
-  claim if first / 16 == (end - 1) / 16 and sums.is_marked(1, first / 16) {
+  claim if first / fan_out == (end - 1) / fan_out and sums.is_marked(1, first / fan_out) {
     sums.is_sound_over(first, end)
   }
 
-  if first / 16 == (end - 1) / 16 and sums.is_marked(1, first / 16) {
+  if first / fan_out == (end - 1) / fan_out and sums.is_marked(1, first / fan_out) {
     path_was_marked(sums.stale, sums.block_count(), first, end)
     more_blocks_more_nodes(sums.block_count(), max(sums.block_count(), end), 0)
   }
@@ -83,7 +83,7 @@ proof fn marks_stay_closed(
   prove every level in 1..=max_level {
     every index in 0..max_blocks {
       if after.holds(level, index) and (index > 0 or level < top) {
-        after.holds(level + 1, index / 16)
+        after.holds(level + 1, index / fan_out)
       }
     }
   } by {
@@ -105,7 +105,7 @@ proof fn marks_stay_closed(
 proof fn marked_paths(before: Stale, after: Sums, first: Int, end: Int) {
   require 0 <= first < end <= max_blocks
   require after.stale.adds_paths_to(before, first, end, 1, height(after.block_count()))
-  claim after.has_marked(first, end) and after.is_marked(1, first / 16)
+  claim after.has_marked(first, end) and after.is_marked(1, first / fan_out)
 
   prove after.stale.holds(1, above(first, 1))
 }
@@ -198,8 +198,9 @@ pub proof fn damage_carries_on(before: Sums, between: Sums, after: Sums) {
 // A full node in a tile is right if it and its children have the sums of zeros.
 proof fn zero_node_agrees(array: Array, level: Int, index: Int) {
   require array.is_valid(), not array.tiles.is_empty(), 1 <= level < tile_level
-  require array.child_count(level, index) == 16, array.at(level, index) == array.zero_sums[level]
-  require every child in 16 * index..16 * index + 16 {
+  require array.child_count(level, index) == fan_out,
+    array.at(level, index) == array.zero_sums[level]
+  require every child in fan_out * index..fan_out * index + fan_out {
     array.at(level - 1, child) == array.zero_sums[level - 1]
   }
 
@@ -246,7 +247,7 @@ proof fn all_marked(sums: Sums) {
   prove every level in 0..tile_level {
     every index in array.flat_nodes(level)..nodes_on(array.block_count, level) {
       array.at(level, index) == array.zero_sums[level]
-        or stale.holds(1, first_block_of(level, index) / 16)
+        or stale.holds(1, first_block_of(level, index) / fan_out)
     }
   } by {
     node_in_tile(array, level, index)
@@ -260,7 +261,7 @@ proof fn all_marked(sums: Sums) {
     if level == 1 {
       zero_node_agrees(array, 1, index)
     } else {
-      prove every child in 16 * index..16 * index + 16 { not stale.holds(1, child) }
+      prove every child in fan_out * index..fan_out * index + fan_out { not stale.holds(1, child) }
     }
   }
 }

@@ -142,13 +142,14 @@ proof fn fitted_tiles(before: Array, counted: Array, after: Array) {
 }
 
 proof fn room_for_all(array: Array) {
-  require array.is_valid(), array.block_count <= array.starts[1] / 8
+  require array.is_valid(), array.block_count <= array.starts[1] / sum_size
   claim every level in 0..=max_level {
     array.flat_nodes(level) <= nodes_on(array.block_count, level)
-      and 8 * nodes_on(array.block_count, level) <= array.starts[level + 1] - array.starts[level]
+      and sum_size * nodes_on(array.block_count, level)
+        <= array.starts[level + 1] - array.starts[level]
   } by {
     level_has_room(array, level)
-    more_blocks_more_nodes(array.block_count, array.starts[1] / 8, level)
+    more_blocks_more_nodes(array.block_count, array.starts[1] / sum_size, level)
   }
 }
 
@@ -186,7 +187,7 @@ proof fn copied_a_gap(array: Array, number: Int, entry: Int) {
 
 proof fn dropped_tiles(before: Array, after: Array) {
   require before.is_valid(),
-    before.block_count <= before.starts[1] / 8,
+    before.block_count <= before.starts[1] / sum_size,
     before.has_copied(before.tiles.size, 0)
   require after.tiles.is_empty(),
     after.entry_count == 0,
