@@ -1,213 +1,177 @@
 # sumtree
-A flat tree of checksums that verifies any range of a huge file on demand, and stays current through writes, appends and truncation. It finds accidents, such as bit rot and lost or misplaced writes. It's no defense against an attacker.
+This package checks any part of a huge file, such as a disk image, without reading the rest. It keeps a checksum for each block of the file and a tree of sums above them, and keeps those current as you write, append and truncate. It can also compare two trees, to list the blocks that differ. It finds accidents, such as bit rot and lost or misplaced writes, and is no defense against an attacker.
 
-Add it with `stet add DIR local/sumtree`, where DIR is this folder. To use it on an `io.File`, put the indented line `may use files` below its entry in your package.stet. It opens no files of its own. This example also needs `may edit disk.img, disk.sums` in your program's limits.
+## A first program
+Run these commands in an empty folder, where DIR is this package's folder. The second takes a minute or two.
+
+```sh
+stet new . tool empty
+stet add DIR local/sumtree
+```
+
+The package opens no files itself, but needs permission to use an `io.File`. In package.stet, add the indented line `may use files` below `package local/sumtree`, and `may edit example.img, example.sums` below `limits`. Then put this in src/main.stet:
 
 ```stet
 import io
 import local/sumtree { Damage, Tree }
 
 fn main() {
-  var file = io.open_to_write("disk.img")
-  var tree = Tree.build(file)  // This reads the whole file, once.
-  tree.append(edit file, "hello, world")
+  // Building the tree reads the whole file, once. After that, make every change through the tree.
+  io.save("example.img", "hello")
+  var file = io.open_to_write("example.img")
+  var tree = Tree.build(file)
+  tree.append(edit file, ", world")
   tree.write(edit file, 0, "J")
+
+  // Sync the file before you save its tree.
   tree.refresh()
   file.sync()
-  io.save("disk.sums", tree.to_bytes())
+  io.save("example.sums", tree.to_bytes())
 
-  // A later run loads the tree, and checks only what it reads.
-  loaded = Tree.from_bytes(io.read("disk.sums"))
-  bytes = loaded.read(file, 0, 5) catch Damage(damage) {
-    Log.line("{damage}")  // Such as "block 0 disagrees with its checksum".
-    return
-  }
+  // A later run loads the tree, and checks only the blocks that it reads.
+  loaded = Tree.from_bytes(io.read("example.sums"))
+  Console.print(loaded.read(file, 0, 12).utf8_lossy())
 
-  Console.print(bytes.utf8_lossy())  // Jello
+  // If a byte changes behind the tree's back, the read fails and returns no data.
+  file.write_at(4, "y")
+  _ = loaded.read(file, 0, 12) catch Damage(damage) { Console.print("{damage}") }
 }
 ```
 
-demo/main.stet goes on to compare two trees, and to mend a damaged block from a mirror.
+`stet run` then prints:
+
+```text
+Jello, world
+block 0 disagrees with its checksum
+```
+
+demo/main.stet goes on to compare two trees, and to mend a block from a mirror.
+
+## The calls
+A file is an `io.File`, a `Memory`, or your own type that meets `Source` or `Storage` (storage.stet).
 
 | Call | What it does |
 |-|-|
-| `Tree.build(file, block_size)`, `Tree.new(block_size)` | Make the tree of a file as it is now, or of an empty one. Blocks are 4,096 bytes by default. |
-| `read(file, at, size)` | Returns the bytes, once their blocks and paths have passed the check. `read_into` reuses your list. |
-| `verify(file, at, size)` | Makes the same check a piece at a time, so the range can be the whole file. |
-| `write(edit file, at, data)`, `append(edit file, data)`, `append_zeros(edit file, count)`, `truncate(edit file, size)` | Change the file and its blocks' sums, and mark their paths. A write may run past the end, or start past it, and zeros then fill the gap. |
-| `refresh()` | Recomputes each marked node once, without reading the file, and returns the root. |
-| `root()` | Returns one 64-bit sum of the contents, the size and the block size. |
-| `differing_blocks(other)` | Lists the blocks that differ, or that only one file has, without reading either file. |
-| `to_bytes()`, `Tree.from_bytes(bytes)` | Save and load a tree. saving.stet describes the format. |
-| `rebuild_nodes()` | Recomputes every node from the blocks' sums. |
-| `notice_of_write(file, at, size)`, `notice_of_truncation(file, size)` | Return a journal record that the change is about to be made, or fail as the change would be refused. An append, of data or of zeros, is a write at the end. A notice that starts past the end covers the gap too. |
-| `notice(at, size)` | Returns such a record for any bytes, with no check. |
-| `checkpoint()` | Returns a record of all that changed since the tree was made or loaded, or last gave or applied one. It cancels the notices before it. |
-| `replay(journal)` | Applies a journal's records, without reading the file, and gives the blocks in doubt. |
-| `recover(file, in_doubt)` | Takes those blocks as the file now holds them, and lists the ones that differ. A `BlockRange` includes both `first` and `last`. |
-| `recover_appended(file)` | Takes all that the file has past the tree's end, as if it had been appended. |
+| `Tree.build`, `Tree.new` | They make the tree of a file as it is now, or of an empty one. Blocks are 4,096 bytes by default. |
+| `read`, `read_into`, `verify` | They check a range. `read_into` reuses your list, and `verify` keeps no bytes, so its range can be the whole file. |
+| `write`, `append`, `append_zeros`, `truncate` | They change the file, and mark the paths above its changed blocks. A write may start past the end, and zeros then fill the gap. |
+| `refresh` | It recomputes each marked node once, without reading the file, and returns the root. |
+| `root` | It returns one 64-bit sum of the contents, the size and the block size. |
+| `differing_blocks` | It lists the blocks that differ between two trees, or that only one has, without reading either file. |
+| `to_bytes`, `Tree.from_bytes` | They save and load a tree. |
 
-You can read at any time, but `root`, `differing_blocks`, `to_bytes`, `checkpoint` and `replay` fail with `NeedsRefresh` while paths are marked. A file is an `io.File`, a `Memory`, or your own type that meets `Source` or `Storage` (storage.stet).
+You can read at any time. After a change, `root`, `differing_blocks`, `to_bytes`, `checkpoint` and `replay` fail with `NeedsRefresh` until you refresh.
 
-A write that starts past the end gives what `append_zeros` and then `append` would, at about the same cost, but adds no gap if it fails. The zeros aren't written out, so a sparse file and its tree stay sparse, whatever the order of the writes. A `Memory` isn't sparse, and holds them all. An empty write changes nothing, wherever it is, and a write is out of range only if its offset is negative or it would end past 2^56 bytes.
+A check that fails blames a block or a node:
+- **`Damage.block(n)`** means that block n's bytes are wrong or missing. Write the whole block again from a good copy. A write or a truncation that would keep only part of it is refused, since a new sum would hide the damage.
+- **`Damage.node(node)`** means that the tree is damaged, and the file may be fine. Reads and changes below that node fail until you call `rebuild_nodes`. If the root then changes, a block's own sum was hit, and `verify` names that block.
 
-## When a check fails
-- **`Damage.block(n)`**: block n's bytes are wrong or missing. Write the whole block again from a good copy. A write or a truncation that would keep only part of it fails in the same way, since a new sum would hide the damage.
-- **`Damage.node(node)`**: that node isn't the sum of its children, so the tree is damaged, and the file may be fine. Reads and changes below it fail until you call `rebuild_nodes`. If the root then changes, a block's own sum was hit, and `verify` names that block.
+## Surviving a crash
+The file and its saved tree aren't updated together. So after a crash, the blocks that changed since the last save read as damaged, and later appends aren't seen until you call `recover_appended`. A journal prevents that, and saves a change without saving the whole tree. It's a file of two kinds of record. A *notice* says that some bytes are about to change, and puts their blocks *in doubt*. A *checkpoint* holds all that has changed in the tree since the last one, and cancels the notices before it.
 
-The file and its saved tree aren't updated atomically. After a crash with no journal, blocks that changed since the last save read as damaged, and later appends aren't seen, so compare the file's size with the tree's, and call `recover_appended` to keep them. A sum that decays in memory while its parent waits for a refresh is still noticed by a read, but a block's sum is then blamed on the block, and the root is wrong until that's mended.
+demo/journal/image.stet takes all of these steps, so start by copying it.
 
-## Keeping a journal
-A journal is a file of records that you append and sync. It saves a change without saving the whole tree, and lets you recover from a crash. A notice takes 40 bytes. A checkpoint takes at most 96, plus 16 for each distinct block that was given data or recovered. demo/journal/main.stet has the code below as a whole program.
+**Make the first save** once, with the journal empty and locked. Sync the file, and save `Tree.build(file).to_bytes()`. Then open the image as below.
 
-**The safe order.** A notice has to be on the disk before its change starts, and a change has to be there before its checkpoint is added. Several notices can share a sync, and a checkpoint can cover any number of changes.
+**To make a change:**
+1. Add `notice_of_write` or `notice_of_truncation` to the journal, and sync it. An append is a write at the end. Several notices can share a sync.
+2. Make the change.
+3. Now or after more changes, sync the file, refresh the tree, add its `checkpoint` to the journal, and sync that.
 
-```stet
-{
-  journal.add(tree.notice_of_write(file, at, data.size))  // Or `notice_of_truncation`.
-  journal.sync()
-  tree.write(edit file, at, data)
-} catch Damage(damage) {
-  add_checkpoint(edit tree, file, journal)
-  fail damage
-}
+If a change is refused for damage, add a checkpoint, or an earlier notice could make a recovery take the damage as good. If the file or the journal fails, don't carry on, but drop both and reopen. If it was a sync that failed, restart the machine first, since its cache may show writes that the disk has lost.
 
-add_checkpoint(edit tree, file, journal)  // Now, or after more changes.
+**To open the image,** whether or not there was a crash:
+1. Lock the journal. Only one may have the image open, even to read it, since opening adds to the journal.
+2. Load the save, and `replay` the journal. The fault `torn_or_damaged` is normal after a crash, but stop at any other. `does_not_follow` means that the journal is for another save, or lacks a record.
+3. Pass the replay's `in_doubt` to `recover`, which takes those blocks as the file now holds them.
+4. If the file is longer than the tree, stop. Rot in the journal can cause that, but a crash can't. To go on, either take those bytes unchecked with `recover_appended`, or cut them from the file. The demo fails with `Unaccounted`, and goes on if you open it with `:keep` or `:cut_off`.
+5. Cut the journal to the replay's `bytes_used`, sync it, and add a checkpoint.
 
-fn add_checkpoint(edit tree: Tree, file: io.File, journal: io.File) {
-  file.sync()
-  tree.refresh()
-  journal.add(tree.checkpoint())
-  journal.sync()
-}
-```
+**To fold** a long journal into a new save, add a checkpoint, and save the tree under a second name. Then empty and sync the journal, and rename the new save over the old. If opening finds the second name, load that save, replay nothing, and finish the fold before step 5.
 
-**If a change is refused for damage, add a checkpoint,** as that code does. Then you can carry on or reopen, and the damage still shows. The refused change gets no notice, but an earlier one may cover the same block, and a recovery would take the damage as good.
+**To cure a damaged node** that stops the replay or the recovery, open again with a call of `rebuild_nodes` between the load and the replay, and then fold. In the demo, that's `Image.open(folder, rebuilds: true)`.
 
-If the file or the journal fails, drop both, and reopen as you would after a crash. Don't carry on, since a checkpoint would cancel the notice of a torn write, or follow one that was lost. If it was a sync that failed, restart the machine first: the cache may still show writes that the disk has lost, and those would later read as damaged.
+## Limits
+**What a sum can miss**
+- Random damage has about one chance in 2^64 of matching its sum. Blocks that end in their own sum all have the same sum, so one can replace another unnoticed.
+- A sum that decays in memory while its parent waits for a refresh makes the root wrong. A read still notices, but if it's a block's own sum, it blames the block.
 
-**Reopening,** whether or not there was a crash. **Only one may have the image open at a time,** even to read it or back it up, since reopening adds to the journal. So lock the journal first. The lock lasts until you drop the journal or your process ends, and a second open fails at once, from this program or another.
+**Finding and mending damage**
+- `verify` names one fault at a time. To list all damage, verify about a MiB at a time, since asking for the rest of the file after each damaged block can take minutes.
+- An append or a write past the end doesn't read the last block. If that isn't full and is damaged, the bytes that are added to it can't be read back.
+- If one tree's `Source` reads through another tree, their `Damage` can't be told apart.
+- With no journal, a write that leaves a gap cuts off what the file has beyond the tree's end, such as appends from before a crash.
 
-```stet
-journal = io.open_to_write("disk.journal")
-journal.lock(0s) catch io.Error { reason: :busy, .. } { fail InUse {} }  // A failure of your own.
-var file = io.open_to_write("disk.img")
+**The journal**
+- Rot in a block in doubt can't be told from a write, so it's taken as good. Keep notices narrow, and checkpoints frequent.
+- An append or a write past the end puts a last block that isn't full in doubt. It puts any gap or added zeros in doubt too, and a recovery reads all of them.
+- Rot in the journal costs that record and all that follow it. Unless that leaves the file too long, there's no warning, and the blocks that they changed read as damaged. Write those again, or pass them to `recover` if you trust the file. A lost checkpoint also puts its notices back in doubt.
+- A fold keeps no earlier save, so keep a copy. If a block's own sum rots in the save, the journal no longer follows after a rebuild, and only that copy can cure it.
+- The demo takes a lost save for a first run, so rot in the file then passes as good.
+- The package never syncs or locks a file, and the demo's lock keeps out only programs that ask for it.
 
-is_folding = io.exists("disk.folded")  // See below.
-var tree = Tree.from_bytes(io.read(if is_folding { "disk.folded" } else { "disk.sums" }))
-replay = tree.replay(if is_folding { [] } else { journal.read_all() })
-if replay.fault is some(fault) and fault is not :torn_or_damaged { fail fault }
-changed = tree.recover(file, replay.in_doubt)
-if file.size() > tree.size {
-  fail Unaccounted { first: tree.size, last: file.size() - 1 }  // This one is yours too.
-}
+**Size and memory**
+- A file has at most 2^56 bytes. A tree takes about 8.5 bytes of memory for each block, which is 2.1 GiB for a TiB of 4 KiB blocks.
+- Gaps and `append_zeros` keep the tree and a real file sparse, so a TiB of zeros takes about 1 MiB of memory. That ends once about a tenth of those blocks have been written. A block counts as written if the file has ever ended inside it, so append zeros in large pieces.
+- `build` stores every sum, so a sparse file's tree shrinks only when it's saved and loaded. A `Memory` is never sparse.
+- One far offset can run out of memory after the file has grown, so limit the offsets that others choose. In 4 KiB blocks, a write at 2^48 takes 187 MiB.
+- Many calls hold a whole block in memory, so huge blocks can end the program. A comparison lists every block that only one file has.
 
-// Nothing on the disk has changed until here.
-if is_folding { finish_fold(journal) }
-journal.resize(replay.bytes_used)
-journal.sync()
-add_checkpoint(edit tree, file, journal)
-```
-
-Replay applies each record wholly or not at all. It counts its `checkpoints`, and stops at the first record that has a `fault`:
-- **`torn_or_damaged`** is normal for the end of a journal after a crash. It may also be rot further back, and then the later records are lost (see below).
-- **`does_not_follow`**: the checkpoint began from another root, so the journal is for another save, or lacks a record.
-- **`damaged_node(node)`**: the saved tree is damaged on one of the checkpoint's paths. The cure is below.
-
-The blocks *in doubt* are those of the notices that no checkpoint canceled. Recovery reads only those, and never writes the file. **Rot inside a block in doubt can't be told from a write,** so it's taken as good. Keep notices narrow, and checkpoints frequent. The notice of a write past the end puts the whole gap in doubt, so a recovery reads all of it, as it does appended zeros. If a range in doubt contains or adjoins the tree's end, the size becomes the file's real length, or the nearest within that range. A block that's missing or incomplete at that size keeps its old sum. If recovery fails, for the file or for a damaged node, the tree is as it was.
-
-**To cure a damaged node** that stops the replay or the recovery, reopen once more, and call `tree.rebuild_nodes()` between the load and the replay. Take all the other steps as usual, since it's the recovery that keeps the changes which had no checkpoint. After the last of them, fold, which replaces the damaged save. In the demo, that's `Image.open(folder, rebuilds: true)`. If a block's own sum was hit, the journal's checkpoints no longer follow, and you need a good copy of the save.
-
-**If bytes are unaccounted for,** the file is longer than its tree. A crash alone never causes that, but rot in the journal does if it costs the record of an append. Reopening then fails, and leaves the file and the journal as they were. To go on, reopen once with one of these in place of the `fail`, and after that as usual:
-- **With those bytes:** `tree.recover_appended(file)`. They're taken as good, since no sum is left to check them by. In the demo, that's `Image.open(folder, :keep)`.
-- **Without them:** `file.resize(tree.size)`, which cuts them from the file for good. In the demo, that's `Image.open(folder, :cut_off)`.
-
-**Rot in a journal can still cost** you the damaged record and all that follow it, since a reopening that succeeds cuts them off. If they didn't leave the file longer, there's no warning until you read, so `verify` the file if you suspect it.
-- The blocks that they rewrote or cut off read as damaged, though the file may be right. So do any kept bytes that share such a block. Write each block again from a good copy, or if you trust the file, pass them to `recover`.
-- If the damaged record is a checkpoint, the notices that it canceled are in doubt again, so rot in their blocks is taken as good.
-
-**Folding** a long journal into a new save. Add a checkpoint first, since saving doesn't move where the next one begins. The new save keeps its own name until the journal is empty, so after a crash at any point, reopening finds the old pair or finishes the fold.
-
-```stet
-io.save("disk.folded", tree.to_bytes())  // This is atomic, and syncs.
-finish_fold(journal)
-
-fn finish_fold(journal: io.File) {
-  journal.resize(0)
-  journal.sync()
-  io.rename("disk.folded", "disk.sums")
-}
-```
-
-## How it works
-Each block has a CRC-64, and each node has the XXH64 of up to 16 children. The levels lie one after another in a single array. That takes about 8.5 bytes of memory for each block, which is 2.1 GiB for a TiB of 4 KiB blocks, or 137 MiB with 64 KiB blocks. Growing a large tree reserves up to a sixteenth more.
-
-Where `append_zeros` or writes past the end leave a file mostly zeros, by one long gap or by many short ones, the array leaves out the sums that are those of zeros (core/tiles.stet). A TiB of them takes about 1 MiB, and each scattered write there adds 50 to 100 bytes. A byte at every 16 MiB of a TiB takes 10 MiB in either order, and one at every 4 MiB takes 24 MiB (bench/sparse). Once about a tenth of those blocks have been written, their sums are all stored again. A block counts as written if the file has ever ended inside it, so append zeros in large pieces. A saved tree leaves them out too, if that at least halves its size. `build` stores every sum, so the tree of a sparse file that it has read shrinks only when it's saved and loaded.
-
-For its next checkpoint, a tree remembers which of its old blocks were rewritten (core/block_set.stet). That takes about a bit for each block, or 5 bytes for each scattered write among zeros. On a sparse TiB, the checkpoint of 20,000 writes takes 1 ms to make and 15 ms to replay. Replaying a rebuild works on a copy of the tree, so it briefly doubles the memory. Like an append, a replay that outgrows the array moves its upper levels, which takes 60 ms for a full TiB.
-
-These times are from `bench/image 4096 1024 1000000`, on one core of a Xeon with AVX-512, with the file in the page cache. The mix is a million checked reads and 100,000 writes at random places, a million small appends, 100 truncations, and a refresh after every 1,000 changes. About 85% of the time is spent in the kernel, reading and writing the file. The whole run peaks at 45 MB.
-
-| | 4 GiB file | Grown to a sparse TiB |
-|-|-|-|
-| Build, or verify it all | 0.7 s | not timed |
-| Grow it by zeros | | 2 ms |
-| Copy the tree | 3 ms | 6 ms |
-| The mix | 5 s | 8 s |
-| Find the 200,000 changed blocks by comparing | 6 ms | 40 ms |
-| Save the tree to disk, and load it | 17 ms | 30 ms |
-
-bench/main.stet times single calls. A checked read of a random 4 KiB block takes about 0.35 µs more than an unchecked one. A write a TiB past the end takes 2 ms with its refresh (bench/gap).
+bench/README.md has measurements of time and memory.
 
 ## What's proved and what's tested
-The claims are on each call, in the words of meaning.stet, and the rules that follow from them are in laws.stet and proved.stet. They cover the code as it ships, with its tiles, its paged marks and its shortcuts. Below, a node *disagrees* if it isn't the sum of its children and isn't waiting for a refresh. A tree or a path is *sound* if none of its nodes disagrees. Two sums *collide* if they're equal by chance.
+The proofs are about the code as it ships. Below, a node *disagrees* if it isn't the sum of its children and isn't waiting for a refresh. A tree or a path is *sound* if none of its nodes disagrees. Two sums *collide* if they're equal by chance.
 
-The calls that take a file are proved for `io.File` and `Memory`, apart from `verify` on a `Memory`. Your own type runs the same code, but these proofs aren't made for it. No proof sees what a real file holds, so only a `Memory` is proved to get the right bytes and to give them back.
-
-Proved, whatever the file holds and however it fails:
-- A read or `verify` succeeds only if its paths are sound. If it blames a node, that's the lowest and first one on them that disagrees. If it blames a block, that's one of its own, and its paths are sound.
-- A read returns as many bytes as you asked for, and each block that's wholly among them matches its sum. A `read_into` that fails leaves your list empty.
-- A write, append or truncation that fails leaves the tree as it was, and blames a node only if it disagrees and is on the change's own paths. One that succeeds gives it the right size. A `write` or an `append` marks every node above its bytes, and any change of size makes `needs_refresh()` true.
-- No change or refresh hides a damaged node, or makes one: the same nodes disagree afterward, apart from any that were cut off. `rebuild_nodes` leaves the tree sound, with its blocks' sums as they were.
-- After an append, of data or of zeros, the blocks' sums are those of the old contents and the new bytes, even if the file is damaged. The same goes for a write past the end, whose new bytes are the gap's zeros and then the data.
-- A write is out of range if its offset is negative or it would end past 2^56 bytes, and never otherwise. An empty one leaves the tree as it was.
+These are proved for `io.File` and `Memory`, whatever the file holds and however it fails:
+- A read or `verify` succeeds only if its paths are sound. A node that it blames is the lowest and first on them that disagrees. A block that it blames is one of its own, and its paths are then sound.
+- A read returns as many bytes as you asked for, and each whole block among them matches its sum. A `read_into` that fails leaves your list empty.
+- A write, append or truncation that fails leaves the tree as it was, and blames a node only if it disagrees and is on the change's paths. One that succeeds gives the tree the right size. A `write` or an `append` marks every node above its bytes, and any change of size makes a refresh due.
+- A write is out of range just if its offset is negative or it would end past 2^56 bytes. An empty one leaves the tree as it was.
+- No change or refresh hides a damaged node, or makes one. `rebuild_nodes` leaves the tree sound, with its blocks' sums as they were.
+- After an append or a write past the end, the blocks' sums are those of the old contents, any zeros and the new bytes, even if the file is damaged.
 - Two sound, refreshed trees of the same contents and block size have the same root. `root`, `to_bytes` and `differing_blocks` fail while a refresh is due.
-- Two sound, refreshed trees with the same block size can be compared. The list is ascending, and has exactly the blocks that differ, unless two sums collide. A comparison descends only from nodes whose two sums differ, and blames only a tree that's damaged.
-- If sums below the trees' tops are damaged, a comparison either fails or gives the list that it would without the damage, unless two sums collide.
-- A saved tree loads with the same blocks, the same root and the same damaged nodes. That holds for both formats (core/format.stet). Whatever loads has the size, the block size and the root that its footer gives.
-- A checkpoint misses no change. Applied to the sums that it began with, it gives the size and the blocks' sums of the tree that made it. If both trees are then sound, they have the same root. The way there is only tested: writing it as bytes, reading it back, and that `replay` doesn't refuse or skip it.
+- Comparing two sound, refreshed trees of one block size lists exactly the blocks that differ, in ascending order, and descends only from nodes whose sums differ. If sums below the trees' tops are damaged, it gives the same list, or else fails and blames a damaged tree. Either list can be wrong if two sums collide.
+- A saved tree loads with the same blocks, root and damaged nodes. Whatever loads has the size, block size and root that its footer gives.
+- A checkpoint misses no change. Applied to the sums that it began with, it gives the size and the blocks' sums of the tree that made it, and the same root if both are sound. Writing it as bytes, reading it back, and that `replay` doesn't refuse or skip it are only tested.
 - A checkpoint that's refused leaves the tree as it was. One without a rebuild neither hides a damaged node nor makes one, and one with a rebuild is checked against its root each time. A replay keeps a sound tree sound, and names a node only if it disagrees.
-- A recovery leaves alone each block that isn't in doubt: it's neither added nor cut off, and if it was damaged it stays so. It hides no damaged node, and lists exactly the blocks whose sums changed, or that it added or cut off. One that fails leaves the tree as it was.
+- A recovery neither changes, adds nor cuts off a block that isn't in doubt. It hides no damaged node, and lists exactly the blocks whose sums it changed, or that it added or cut off. One that fails leaves the tree as it was.
 - No index goes out of bounds and no arithmetic overflows, whatever a saved tree, a journal or a file holds. The one exception is a 64-bit count of the stored sums.
 
-Proved for `Memory`, which never fails and tells the proofs what it holds (`known_bytes` in storage.stet). A real file runs the same code:
-- After any writes, appends, truncations, refreshes, rebuilds, saves and loads of an undamaged file, a refresh gives the root of a tree built from scratch, and no step reports damage.
-- A read succeeds if its own blocks and their paths are sound, whatever else is damaged. It never gives wrong bytes, unless a damaged block has the right sum by chance. The block that it blames is the first that doesn't match its sum.
-- After a write or a truncation, the blocks' sums are those of what the file should hold, so damaged bytes don't pass as good, unless two sums collide. A write is refused for a damaged block only if it starts or ends inside that block. A change that's refused leaves the file as it was.
+No proof sees what a real file holds, so these are proved only for `Memory`, which runs the same code:
+- After any changes, refreshes, rebuilds, saves and loads of an undamaged file, a refresh gives the root of a tree built from scratch, and no step reports damage.
+- A read succeeds if its own blocks and their paths are sound, whatever else is damaged. It never gives wrong bytes, unless two sums collide. The block that it blames is the first that doesn't match its sum.
+- After a write or a truncation, the blocks' sums are those of what the file should hold, so damaged bytes don't pass as good, unless two sums collide. A write is refused for a damaged block only if it starts or ends inside it. A refused change leaves the file as it was.
 - A change that has just been given its notice by `notice_of_write` or `notice_of_truncation` isn't refused. Those blame only real damage, in a block that the change splits or a node on its paths.
-- After a write past the end, the file has zeros from the tree's old end to the offset, and then just the data, whatever it had there before.
-- A recovery takes the size and the sums as "Keeping a journal" says. If a sound tree's file has changed only in the blocks in doubt, recovery succeeds, and a refresh gives the root of a tree built from scratch. That a journal's notices put those blocks in doubt is only tested.
+- After a write past the end, the file has zeros from the tree's old end to the offset, and then just the data.
+- A recovery takes the sum of each block in doubt that the file wholly has, and the size nearest to the file's that those blocks allow. If a sound tree's file has changed only in those blocks, recovery succeeds, and a refresh gives the root of a tree built from scratch.
 
-Where the proofs stop:
-- What they say of blocks' bytes, saving, checkpoints and recovery is for blocks of up to 2^48 bytes, and assumes two facts about the CRC: a sum can be carried on from where it stopped, and the shortcut for a block of zeros gives that block's sum. Those are only tested (`laws_hold` in core/checksum.stet).
-- They're about calls that return. A call can still run out of memory, even after it has changed the file: it holds whole blocks, a tree grows with the file's size even if that's all zeros, and a comparison lists every block that only one file has. Two things panic on purpose: an append or a build past 2^56 bytes, and a `Source` that tells `build` or a recovery that it read more than it was asked for.
-- They take the sums to change only through these calls, or while they're saved. They say nothing of one that decays in memory.
-- They don't say that damage changes a sum, or that different files have different roots. Random damage has about one chance in 2^64 of matching.
-- They don't protect a block in doubt. A recovery takes its bytes as good, even if a read or a refused write has already reported them as damaged. That's why a refusal is followed by a checkpoint.
+The proofs stop here:
+- They aren't made for your own type of file, or for `verify` on a `Memory`.
+- What they say of blocks' bytes, saving, checkpoints and recovery is for blocks of up to 2^48 bytes. It assumes that a CRC can be carried on from where it stopped, and that the shortcut for a block of zeros gives its sum. Those two facts are only tested.
+- They're about calls that return, and a call can run out of memory. Two things panic on purpose: an append or a build past 2^56 bytes, and a `Source` that tells `build` or a recovery that it read more than it was asked for.
+- They don't say that damage changes a sum, or that different files have different roots. They say nothing of a sum that decays in memory, and don't protect a block in doubt.
 
-Only tested, mostly against a plain list of bytes and a slow tree that's built from scratch:
-- The sums, the root and the saved bytes are exactly those of earlier versions, and the choice of format depends only on the contents and the block size.
-- Real files, and files that fail: a change that's torn, or that fills the disk, spares the bytes beside it, leaves none past the end, and can be repeated.
-- A read or a recovery takes only its own blocks from the file. A write past the end reads none, writes only its data, and gives the saved bytes and the checkpoint that the two appends would.
-- An intact journal replays to its end, and gives a tree that saves to the same bytes as the live one, even with damaged sums. One that's cut or damaged gives one of its checkpoints, or the tree that you began with.
-- `recover_appended` gives the sums that an append of those bytes would, so damage to the old last block still shows.
-- Which fault stops a replay, which blocks are in doubt, that damage on other paths stops neither a replay nor a recovery, and how large a checkpoint is.
-- The order above, with the power cut at each change to a simulated disk.
-- With a journal that's damaged, cut or lost, reopening covers all of the file or else fails and changes nothing.
-- The cure for a damaged node gives all that reopening would have, even if the power is cut during it.
-- A second open is refused, whether it's from this program or another, and changes nothing.
-- Damage still shows after a refused change and a reopening, even if the disk fails or the power is cut during the refusal. In that case, it's only so for blocks that no earlier change had left in doubt.
-- Which error a damaged saved tree is refused with, and that a flipped bit in one tile or in one copy of the counts spares the rest.
-- How much memory a tree takes, and that a sparse file's stays small in any order.
+These are only tested, mostly against a plain list of bytes and a slow tree that's built from scratch:
+- The sums, the root and the saved bytes are those of earlier versions, and the choice of format depends only on the contents and the block size.
+- On real files, and files that fail, a change that's torn or fills the disk spares the bytes beside it, leaves none past the end, and can be repeated.
+- A read or a recovery takes only its own blocks from the file. A write past the end reads none, writes only its data, and gives the same save and checkpoint as two appends. `recover_appended` gives the same sums as an append.
+- An intact journal replays to the live tree. One that's cut or damaged gives one of its checkpoints, or the tree that you began with. A replay reports the right fault and the right blocks in doubt, and damage on other paths stops neither it nor a recovery.
+- The demo survives a power cut at each change to a simulated disk, and during a cure. Whatever happens to its journal, opening covers all of the file, or else fails and changes nothing. A second open is refused.
+- Damage still shows after a refused change and a reopening. If the disk or the power fails during the refusal, that's only so for blocks that no earlier change had left in doubt.
+- A damaged save is refused with the right error, and a flipped bit in one tile (see below) or in one copy of the tiles' counts spares the rest.
+- Checkpoints are small, and so is a sparse file's tree, in any order of writes.
 
-Run slow/sparse.sh after a change to the tiles, and slow/user.sh after a change to a generic function. That one releases a program that uses the package, which the package's own proofs don't try. On a new machine, `stet add` spends a minute or two proving that the package's helpers are called rightly.
+## Where things are
+Each block has a CRC-64, and each node has the XXH64 of up to 16 children. The levels lie one after another in a single array. Where a file is mostly zeros, *tiles* leave out the sums that are those of zeros.
+
+| Place | What's there |
+|-|-|
+| sumtree.stet and the files beside it | These have the public calls, each with its claims. saving.stet describes the saved format. |
+| meaning.stet, laws.stet, proved.stet | These have the words that the claims use, and the rules that follow from the claims. |
+| core/ | It has the array of sums, the tiles and the journal's records, and knows nothing of files. |
+| lemmas/, core/proofs/ | These have the lemmas. proofs/ only has what the prover saved from its slow searches. |
+| tests/ | It has the Stet tests of the public calls, on simulated files. Those of core/ and demo/ are in those folders. |
+| test/ | It has shell scripts, which run built programs from bench/ and demo/ on real files. |
+| slow/ | It has the scripts that take too long to run on every change. |
+
+To check a change, run `stet prove --thorough`, and then `stet test --thorough --scripts`. Also run slow/sparse.sh after a change to the tiles, slow/user.sh after a change to a generic function, and slow/readme.sh after a change to the first program above. NOTES.md has the rules that must always hold, and the finer ones that this page leaves out.

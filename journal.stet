@@ -1,5 +1,5 @@
 // A journal is a run of records (core/records.stet) that the caller appends to a file and syncs.
-// README.md gives the safe order.
+// README.md gives the order of the steps.
 
 part of sumtree
 
