@@ -191,7 +191,6 @@ fn Sums.descend(self, other: Sums, node: Node, edit blocks: List<Size>) fails Da
   if @is_damaged(node) { fail :this(node) }
   if other.is_damaged(node) { fail :other(node) }
 
-  proof levels_narrow(other.block_count(), node.level)
   (first, end) = @array.children(node)
   (_, other_end) = other.array.children(node)
   count = min(end, other_end) - first
@@ -202,7 +201,6 @@ fn Sums.descend(self, other: Sums, node: Node, edit blocks: List<Size>) fails Da
   }
 
   spec var next = 0
-  proof listed_nothing(self, other, blocks, node.level, node.index)
   while candidates != 0 {
     // The children before `next` are done, and the bits are those of the rest that differ.
     invariant 0 <= next <= count

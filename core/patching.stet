@@ -133,10 +133,6 @@ fn Sums.list_tile(self, number: Size, first: Size, zero_sum: u64, edit sums: Lis
 
   spec tile = @array.tile(number)
   for index in 0..@array.tiles[number].count() {
-    invariant every each in sums[count..] {
-      each.block < @block_count() and each.sum == @at(0, each.block)
-    }
-
     invariant every done in 0..index {
       block = start + key(tile, done) - first_positions[0]
       if block >= max(first, start) and @at(0, block) != zero_sum {
@@ -161,6 +157,7 @@ pub fn Sums.damage_met_by(self, patch: Patch) -> Node? {
 
   var checked: Size? = none
   for index, each in patch.sums {
+    // This holds for the blocks that are skipped too, since siblings share a path.
     invariant every done in patch.sums[..index] {
       done.block >= patch.kept or @is_sound_over(done.block, done.block + 1)
     }

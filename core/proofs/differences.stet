@@ -23,11 +23,6 @@ proof fn listed_a_block(one: Sums, other: Sums, before: [Size], blocks: [Size], 
   claim one.lists(other, blocks, before, 0, last, last + 1)
 }
 
-proof fn listed_nothing(one: Sums, other: Sums, blocks: [Size], level: Int, index: Int) {
-  require level >= 1, one.lists(other, blocks, blocks, level, index, index)
-  claim one.lists(other, blocks, blocks, level - 1, fan_out * index, fan_out * index)
-}
-
 proof fn skipped_matches(
   one: Sums,
   other: Sums,

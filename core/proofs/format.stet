@@ -289,7 +289,6 @@ proof fn packed_with_tiles(
   claim is_packed(bytes, count, true)
   claim array.has_levels_in(bytes, flat_count) and array.has_tiles_in(bytes, zero_sums[0])
 
-  unfold array.are_tiles_listed(flat_count, zero_sums, entries, counts)
   prove every number in 0..counts.size / count_size {
     stays_within(saved_tile(entries, counts, number), count - flat_count - tile_blocks * number)
   }
