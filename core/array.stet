@@ -1,6 +1,6 @@
-// The array that has a tree's sums, and what its bytes stand for. levels.stet and tiles.stet are
-// proved to keep it valid and to change just the sums that they're asked to, so the rest of the
-// package is proved in terms of `at` alone.
+// The array that has a tree's sums, and what its bytes stand for. levels.stet and the files on
+// tiles are proved to keep it valid and to change just the sums that they're asked to, so the rest
+// of the package is proved in terms of `at` alone.
 
 part of sums
 
